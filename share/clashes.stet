@@ -1,0 +1,58 @@
+// Whether two trips can both be on the timetable, and if not, why.
+import ./passage { Conflict, Crossing, Direction }
+import ./site_time { clock }
+import ./trips { Trip }
+
+pub type Clash =
+  | in_squeeze(kind: Conflict, ours: Crossing, theirs: Crossing)
+  | same_caver(name: Text)
+
+pub fn between(ours: Trip, theirs: Trip) -> Clash? {
+  claim (result is none) == are_apart(ours, theirs)
+
+  in_squeeze(ours, :inward, theirs, :inward)
+    else in_squeeze(ours, :inward, theirs, :outward)
+    else in_squeeze(ours, :outward, theirs, :inward)
+    else in_squeeze(ours, :outward, theirs, :outward)
+    else same_caver(ours, theirs)
+}
+
+fn in_squeeze(ours: Trip, our_way: Direction, theirs: Trip, their_way: Direction) -> Clash? {
+  if not ours.holds(our_way) or not theirs.holds(their_way) { return none }
+  (a, b) = (ours.plan.crossing(our_way), theirs.plan.crossing(their_way))
+  :in_squeeze(try passage.conflict(a, b), a, b)
+}
+
+fn same_caver(ours: Trip, theirs: Trip) -> Clash? {
+  both_from = max(ours.plan.entry_at, theirs.plan.entry_at)
+  if both_from >= min(ours.ends_at(), theirs.ends_at()) { return none }
+  member = try ours.plan.crew.first_where(it => theirs.plan.has_caver(it.id))
+  :same_caver(member.name)
+}
+
+// What has to be true of every two trips on the timetable.
+pub spec fn are_apart(a: Trip, b: Trip) -> Bool {
+  share_the_squeeze_safely = every a_way: Direction {
+    every b_way: Direction {
+      if a.holds(a_way) and b.holds(b_way) {
+        passage.conflict(a.plan.crossing(a_way), b.plan.crossing(b_way)) is none
+      }
+    }
+  }
+
+  are_at_once = max(a.plan.entry_at, b.plan.entry_at) < min(a.ends_at(), b.ends_at())
+  share_a_caver = any one in a.plan.crew {
+    any other in b.plan.crew { one.id == other.id }
+  }
+
+  share_the_squeeze_safely and not (are_at_once and share_a_caver)
+}
+
+pub fn Clash.explain(self, other: Trip) -> Text {
+  match self {
+    :in_squeeze(:head_on, ours, theirs) => "The {ours.direction.noun}, {ours.times()}, would meet {other.name} {theirs.direction.verb} at {theirs.times()}."
+    :in_squeeze(:passing, ours, theirs) => "The {ours.direction.noun}, {ours.times()}, would have to pass or go abreast of {other.name} at {theirs.times()}. To follow them, start later and be through later."
+    :same_caver(name) =>
+      "{name} is with {other.name} from {clock(other.plan.entry_at)} to {clock(other.ends_at())}."
+  }
+}

@@ -1,0 +1,51 @@
+// The rules of the squeeze itself: which two crossings can both happen.
+import ./site_time { Minute, clock }
+
+pub table Direction | noun: Str | verb: Str {
+  inward            | "way in"  | "going in"
+  outward           | "way out" | "coming out"
+}
+
+// A crossing blocks the squeeze from `start` up to `end`. Another may start at the minute `end`.
+pub data Crossing { direction: Direction, start: Minute, end: Minute } where start < end
+
+pub fn Crossing.blocks(self, minute: Minute) -> Bool { @start <= minute < @end }
+pub fn Crossing.times(self) -> Text { "{clock(@start)}–{clock(@end)}" }
+
+pub type Conflict = head_on | passing
+
+pub fn conflict(a: Crossing, b: Crossing) -> Conflict? {
+  if a.end <= b.start or b.end <= a.start { return none }
+  if a.direction != b.direction { return :head_on }
+  if follows(a, b) or follows(b, a) { none } else { :passing }
+}
+
+fn follows(behind: Crossing, ahead: Crossing) -> Bool {
+  ahead.start < behind.start and ahead.end < behind.end
+}
+
+// If two crossings are allowed, there's no minute in which people in the squeeze face each other.
+pub proof fn nobody_meets(a: Crossing, b: Crossing, minute: Minute) {
+  claim if conflict(a, b) is none and a.blocks(minute) and b.blocks(minute) {
+    a.direction == b.direction
+  }
+}
+
+// If two crossings are allowed, the crew that starts first is through first.
+pub proof fn nobody_passes(a: Crossing, b: Crossing) {
+  claim if conflict(a, b) is none {
+    a.start != b.start and (a.start < b.start) == (a.end < b.end)
+  }
+}
+
+// A crew that stays behind another needn't wait for the squeeze to empty.
+pub proof fn crews_may_follow(ahead: Crossing, behind: Crossing) {
+  claim if ahead.direction == behind.direction
+      and ahead.start < behind.start
+      and ahead.end < behind.end {
+    conflict(ahead, behind) is none
+  }
+
+  claim if ahead.end <= behind.start { conflict(ahead, behind) is none }
+  claim conflict(ahead, behind) == conflict(behind, ahead)
+}

@@ -1,0 +1,73 @@
+// A trip is one crew's way in and way out. They're one value, so neither exists without the other.
+import ./cavers { Name, Pace }
+import ./passage { Crossing, Direction }
+import ./site_time { Minute, minutes_per_day }
+
+pub type Task = Text where it.char_count() <= 200, "Keep the task to 200 characters."
+
+// The longest that a crew may be underground, in minutes.
+pub type Stay = Int where 10 <= it <= minutes_per_day, "Enter from 10 to 1,440 minutes."
+
+// A trip keeps each caver's name and pace, so that it still makes sense once the roster has
+// changed.
+pub data Member { key id: Text, name: Name, pace: Pace }
+
+// A crew goes through one person at a time.
+pub fn crossing_minutes(crew: [Member]) -> Int { crew.sum(member => Int(member.pace)) }
+
+// The stay runs from the first person going in to the last person coming out.
+pub data Plan { crew: List<Member>, entry_at: Minute, exit_at: Minute, longest_stay: Stay }
+  where crossing_minutes(crew) > 0
+    and entry_at + crossing_minutes(crew) <= exit_at
+    and exit_at + crossing_minutes(crew) <= entry_at + longest_stay
+
+pub fn Plan.crossing(self, direction: Direction) -> Crossing {
+  claim result.direction == direction
+  claim result.end - result.start == @crew.sum(member => Int(member.pace))
+
+  start = if direction is :inward { @entry_at } else { @exit_at }
+  Crossing { direction, start, end: start + crossing_minutes(@crew) }
+}
+
+pub fn Plan.entry(self) -> Crossing { @crossing(:inward) }
+pub fn Plan.exit(self) -> Crossing { @crossing(:outward) }
+pub fn Plan.stay(self) -> Int { @exit().end - @entry_at }
+pub fn Plan.has_caver(self, id: Str) -> Bool { @crew.any(member => member.id == id) }
+
+// Everyone is in before anyone turns back, and everyone is out within the allowed stay.
+pub proof fn every_entry_has_an_exit(plan: Plan) {
+  claim plan.entry().end <= plan.exit().start
+  claim plan.exit().end - plan.entry().start <= plan.longest_stay
+}
+
+// One more person always blocks the squeeze for longer, by all of their minutes.
+pub proof fn a_larger_crew_takes_longer(crew: [Member], larger: [Member], extra: Member) {
+  claim if larger == crew + [extra] {
+    crossing_minutes(larger) == crossing_minutes(crew) + extra.pace
+  }
+}
+
+pub type Status = booked | inside(since: Minute) | out(since: Minute, until: Minute) | cancelled
+
+pub data Trip { name: Name, task: Task = "", plan: Plan, status: Status = :booked }
+
+// A crew that's out early gives back a crossing that hadn't begun. One that had begun still blocks
+// the squeeze for its full time.
+pub fn Trip.holds(self, direction: Direction) -> Bool {
+  claim if @status is :booked | :inside(_) { result }
+
+  match @status {
+    :booked | :inside(_) => true
+    :out(_, until) => @plan.crossing(direction).start <= until
+    :cancelled => false
+  }
+}
+
+// When its cavers are free for another trip, by the timetable.
+pub fn Trip.ends_at(self) -> Minute {
+  match @status {
+    :booked | :inside(_) => @plan.exit().end
+    :out(_, until) => min(until, @plan.exit().end)
+    :cancelled => @plan.entry_at
+  }
+}
