@@ -1,6 +1,6 @@
 // Whether two trips can both be on the timetable, and if not, why.
 import ./passage { Conflict, Crossing, Direction }
-import ./site_time { clock }
+import ./site_time { clock, minutes_per_day }
 import ./trips { Trip }
 
 pub type Clash =
@@ -32,6 +32,8 @@ fn same_caver(ours: Trip, theirs: Trip) -> Clash? {
 
 // What has to be true of every two trips on the timetable.
 pub spec fn are_apart(a: Trip, b: Trip) -> Bool {
+  opaque
+
   share_the_squeeze_safely = every a_way: Direction {
     every b_way: Direction {
       if a.holds(a_way) and b.holds(b_way) {
@@ -46,6 +48,15 @@ pub spec fn are_apart(a: Trip, b: Trip) -> Bool {
   }
 
   share_the_squeeze_safely and not (are_at_once and share_a_caver)
+}
+
+pub proof fn order_does_not_matter(a: Trip, b: Trip) { claim are_apart(a, b) == are_apart(b, a) }
+
+pub proof fn distant_trips_are_apart(a: Trip, b: Trip) {
+  claim if b.plan.entry_at < a.plan.entry_at - minutes_per_day
+      or b.plan.entry_at >= a.plan.exit().end {
+    are_apart(a, b)
+  }
 }
 
 pub fn Clash.explain(self, other: Trip) -> Text {

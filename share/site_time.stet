@@ -8,6 +8,9 @@ const minutes_ahead_of_utc = 2 * 60
 // Minutes since 1970 began at the dig.
 pub type Minute = Int
 
+// The minute at which the year 9999 ends.
+pub const end_of_calendar = (time.max_millis + 1) / 60_000
+
 pub fn minute_of(moment: Moment) -> Minute { moment.seconds().floor_div(60) + minutes_ahead_of_utc }
 
 pub fn start_of(day: Date) -> Minute { day.day_number() * minutes_per_day }

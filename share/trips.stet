@@ -18,6 +18,7 @@ pub fn crossing_minutes(crew: [Member]) -> Int { crew.sum(member => Int(member.p
 // The stay runs from the first person going in to the last person coming out.
 pub data Plan { crew: List<Member>, entry_at: Minute, exit_at: Minute, longest_stay: Stay }
   where crossing_minutes(crew) > 0
+    and 0 <= entry_at <= site_time.end_of_calendar
     and entry_at + crossing_minutes(crew) <= exit_at
     and exit_at + crossing_minutes(crew) <= entry_at + longest_stay
 

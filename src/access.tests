@@ -1,9 +1,13 @@
 import server/access_test { Customer }
 import server/scenarios { anonymous }
 import server/two_worlds
+import ../share/requests { Request }
 import ./account { joined, signed_in }
+import ./dig
 import ./main { play }
 import ./people { invited }
+import ./roster
+import ./booking
 
 // This fails if anyone can use what's above their role, or what a role that they've lost allowed.
 // It finds each export by itself. What the whole dig shares is listed here.
@@ -13,6 +17,7 @@ test "each route keeps users apart" with scenarios {
     :shared("/_calls/account/join"),
     :shared("/_calls/reset/*"),
     :shared("/_calls/roster/list"),
+    :shared_input("/_calls/booking/*", "caver_ids"),
   ])
 }
 
@@ -39,6 +44,10 @@ fn set_up_users(name: Str) -> Customer {
   signed_out = joined("old-{name}")
   expect signed_out.post("/_calls/sign_out", "").status() == 204
   (leaver, leaver_id) = invited("left-{name}", :officer)
+  caver_id = officer.send(Server.roster.add(roster.Details { name: "{name}'s caver" }))
+  day = if name == access_test.names[0] { dig.monday } else { dig.tuesday }
+  request = Request { name, caver_ids: [caver_id], times: dig.times("20:00", "22:00", day: day) }
+  _ = leader.send(Server.booking.reserve(request))
   Customer {
     people: [leader],
     staff: [copy officer],  // They may see every user's data.

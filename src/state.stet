@@ -5,7 +5,11 @@ import server/members
 import server/saved_state
 import server/store
 import ../share/cavers { Caver }
+import ../share/limits { Limits }
 import ../share/roles { Role }
+import ../share/site_time { Minute }
+import ../share/trips { Trip }
+import ./schedule
 
 // A form shows the message that follows each `where`.
 pub type UserName = Text
@@ -17,11 +21,23 @@ pub CaverIndexes is store.Indexes<Text, Caver> {
   fn add_keys(edit self, _id: Text, caver: Caver) { @name.add_unique(unicode.name_key(caver.name)) }
 }
 
+// `revision` goes up with each change, so that a decision can name the version that it was made on.
+pub data Reservation { leader_id: Text, trip: Trip, revision: Int = 1 }
+
+pub data ReservationIndexes { entry: store.Index<Minute> }
+
+pub ReservationIndexes is store.Indexes<Text, Reservation> {
+  fn add_keys(edit self, _id: Text, saved: Reservation) { @entry.add(saved.trip.plan.entry_at) }
+}
+
 // Everyone who has an account may see all of these rows.
 pub type State {
   // By user id. Show these to others, and not email addresses.
   pub names: store.Table<Text, UserName> = store.Table(),
   pub cavers: store.Table<Text, Caver, store.InMemory, CaverIndexes> = store.Table(),  // by id
+  pub reservations: store.Table<Text, Reservation, store.InMemory, ReservationIndexes> =
+    store.Table(),
+  pub limits: Limits = Limits { usual_pace: 5, longest_stay: 360 },
 }
 
 pub State is store.Tables
@@ -47,7 +63,7 @@ pub State is saved_state.Stored {
   // nothing is saved. To add a rule, copy one of these, and test it in state.tests.
   fn rules(before: State, after: State, edit tx: saved_state.Tx) {
     // A new table won't compile until it's listed here. Give it a rule, or write `name: _`.
-    State { names, cavers } = after
+    State { names, cavers, reservations: _, limits: _ } = after
     is_officer = tx.role >= Role.officer.rank
 
     only_own_name = names.all_changes(before.names, (member_id, _, _) => member_id == tx.user_id)
@@ -55,5 +71,23 @@ pub State is saved_state.Stored {
 
     same_roster = cavers.all_changes(before.cavers, (_, _, _) => false)
     tx.guard_rule("only a safety officer keeps the roster", same_roster or is_officer)
+
+    // The invariant below compares each trip that changed with its neighbors. This is about every
+    // two trips on the timetable.
+    if not tx.skips_proof {
+      proved require if schedule.has_no_clashes(before) { schedule.has_no_clashes(after) }
+    }
+  }
+
+  fn invariants(before: State, after: State, edit checks: saved_state.Checks) {
+    all_fit = after.reservations.all_changes(
+      before.reservations,
+      (id, _, _) => schedule.saved_trip_fits(after, id),
+    )
+
+    kept_all_fit = checks.keeps_rule("no two trips clash", all_fit)
+    proved require kept_all_fit
   }
 }
+
+pub proof fn a_new_timetable_has_no_clashes() { claim schedule.has_no_clashes(State {}) }

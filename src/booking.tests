@@ -1,0 +1,100 @@
+import tasks
+import server/scenarios { anonymous }
+import ./account { joined }
+import ./dig { Dig, tuesday }
+import ./main { play }
+
+with scenarios
+
+test "a crossing is refused if it would meet another, up to the last minute of the larger crew" {
+  play(() => {
+    dig = Dig()
+    _ = dig.reserve_survey()
+    expect dig.reserve("Dig", "Cy", "15:18", "16:00") fails e
+      and e.message == "The way in, 15:18–15:23, would meet Survey coming out at 15:00–15:19."
+    expect dig.reserve("Dig", "Cy", "11:30", "11:56") fails e
+      and e.message == "The way out, 11:56–12:01, would meet Survey going in at 12:00–12:19."
+    _ = dig.reserve("Dig", "Cy", "15:19", "16:00")
+    _ = dig.reserve("Dig", "Cy", "11:30", "11:55")
+  })
+}
+
+test "a crew may follow another, but not pass it" {
+  play(() => {
+    dig = Dig()
+    _ = dig.reserve_survey()
+    expect dig.reserve("Dig", "Cy Di", "12:05", "16:00") fails e and e.message.contains("to pass")
+    _ = dig.reserve("Dig", "Cy Di", "12:10", "15:19")
+  })
+}
+
+test "the last person has to be out within the longest stay" {
+  play(() => {
+    dig = Dig()
+    expect dig.reserve("Dig", "Cy Di", "12:00", "17:51") fails e
+      and e.message
+        == "That's 6 h 1 min underground, and the longest stay is 6 h. Start the way out by 17:50."
+    expect dig.reserve("Dig", "Cy Di", "12:00", "11:00") fails e
+      and e.message.starts_with("That's 23 h 10 min underground, until the next day,")
+    expect dig.reserve("Dig", "Cy Di", "12:00", "12:09") fails e
+      and e.message.starts_with("The crew is still going in until 12:10")
+    _ = dig.reserve("Dig", "Cy Di", "12:00", "17:50")
+  })
+}
+
+test "a way out after midnight blocks the next day's squeeze" {
+  play(() => {
+    dig = Dig()
+    _ = dig.reserve("Night", "Cy Di", "22:00", "01:00")
+    expect dig.reserve("Dawn", "Ed", "01:05", "03:00", day: tuesday) fails e
+      and e.message.contains("would meet Night")
+  })
+}
+
+test "a crew is made of people on the roster, each once, who aren't on another trip" {
+  play(() => {
+    dig = Dig()
+    _ = dig.reserve_survey()
+    expect dig.reserve("Dig", "", "13:00", "14:00") fails e
+      and e.message == "Choose at least one caver."
+    expect dig.reserve("Dig", "Cy Cy", "13:00", "14:00") fails e
+      and e.message == "Cy is in the crew twice."
+    expect dig.reserve("Dig", "Cy Bo", "13:00", "14:00") fails e
+      and e.message == "Bo is with Survey from 12:00 to 15:19."
+    unknown = Request { ..dig.request("Dig", "", "13:00", "14:00"), caver_ids: ["nobody"] }
+    expect dig.pieter.send(Server.booking.reserve(unknown)) fails e and e.message.contains("roster")
+  })
+}
+
+test "a time that has passed can't be reserved, but this minute can" {
+  play(() => {
+    dig = Dig()
+    expect dig.reserve("Dig", "Cy", "10:59", "14:00") fails e
+      and e.message == "That way in has already passed. It's 11:00 at the dig."
+    _ = dig.reserve("Dig", "Cy", "11:00", "14:00")
+  })
+}
+
+test "neither a crew member nor a visitor can reserve" {
+  play(() => {
+    reserving = Server.booking.reserve(Dig().request("Dig", "Cy", "13:00", "14:00"))
+    expect joined("cy").send(reserving) fails e and e.kind is :forbidden
+    expect anonymous().send(reserving) fails e and e.kind is :signed_out
+  })
+}
+
+test "of two leaders who ask for opposite crossings at once, exactly one gets theirs" {
+  play(() => {
+    dig = Dig()
+    attempts = [
+      (copy dig.lerato, dig.request("Survey", "Ann Bo", "12:00", "14:00")),
+      (copy dig.pieter, dig.request("Dig", "Cy Di", "14:05", "16:00")),
+    ]
+    simulate(only: [], () => {
+      replies =
+        tasks.map_index(2, i => attempts[i].0.post_call(Server.booking.reserve(attempts[i].1)))
+      expect replies.count(reply => reply.status() == 200) == 1
+      expect replies.count(reply => reply.contains("would meet")) == 1
+    })
+  })
+}

@@ -1,0 +1,65 @@
+// The dig that most scenes start from. A scene begins on Monday 1 March 2027, at 11:00 there. Each
+// person needs five minutes, except Gus, who needs nine, and the longest stay is six hours.
+import time { Date, TimeOfDay }
+import server/scenarios { TestClient }
+import ../share/requests { Request, Times }
+import ./account { signed_in }
+import ./booking
+import ./people { invited }
+import ./roster { Details }
+
+pub const monday = Date { year: 2027, month: 3, day: 1 }
+pub const tuesday = Date { year: 2027, month: 3, day: 2 }
+
+pub data Dig {
+  officer: TestClient,
+  lerato: TestClient,
+  pieter: TestClient,
+  cavers: Map<Text, Text>,
+}
+
+pub fn Dig.new() -> Dig {
+  officer = signed_in("admin")
+  var cavers = Map<Text, Text>()
+  for name in "Ann Bo Cy Di Ed Flo Gus".words() {
+    details = Details { name, own_pace: if name == "Gus" { 9 } else { none } }
+    cavers[name] = officer.send(Server.roster.add(details))
+  }
+
+  Dig {
+    officer,
+    lerato: invited("lerato", :leader).0,
+    pieter: invited("pieter", :leader).0,
+    cavers,
+  }
+}
+
+// `names` is written as in "Ann Bo".
+pub fn Dig.ids(self, names: Str) -> List<Text> {
+  names.words().list().map(name => copy (@cavers.get(name) else panic("not on the roster")))
+}
+
+pub fn times(entry: Str, exit: Str, day: Date = monday) -> Times {
+  Times { day, entry: TimeOfDay.parse(entry) else never, exit: TimeOfDay.parse(exit) else never }
+}
+
+pub fn Dig.request(
+  self,
+  name: Str,
+  crew: Str,
+  entry: Str,
+  exit: Str,
+  day: Date = monday,
+) -> Request {
+  Request { name, caver_ids: @ids(crew), times: times(entry, exit, day: day) }
+}
+
+// Lerato's crew of three, which goes in at 12:00–12:19 and comes out at 15:00–15:19.
+pub fn Dig.reserve_survey(self) -> Text {
+  @lerato.send(Server.booking.reserve(@request("Survey", "Ann Bo Gus", "12:00", "15:00")))
+}
+
+// Reserves a trip for Pieter.
+pub fn Dig.reserve(self, name: Str, crew: Str, entry: Str, exit: Str, day: Date = monday) -> Text {
+  @pieter.send(Server.booking.reserve(@request(name, crew, entry, exit, day: day)))
+}

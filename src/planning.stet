@@ -1,0 +1,63 @@
+// Turns what a leader asks for into a plan, or says in their words why it can't be one.
+import calls
+import ../share/requests { Times }
+import ../share/site_time { Minute, clock, day_of, length_text }
+import ../share/trips { Member, Plan, Trip }
+import ./schedule
+import ./state { State }
+
+pub fn crew_of(db: State, caver_ids: [Text]) -> List<Member> {
+  if caver_ids.is_empty() { fail calls.invalid("Choose at least one caver.") }
+  var crew = List<Member>()
+  for id in caver_ids {
+    member = schedule.member(db, id)
+      else fail calls.invalid("One of these cavers is no longer on the roster.")
+    if crew.has(member) { fail calls.invalid("{member.name} is in the crew twice.") }
+    crew.push(member)
+  }
+
+  crew
+}
+
+pub fn plan(db: State, caver_ids: [Text], entry_at: Minute, exit_at: Minute) -> Plan {
+  crew = crew_of(db, caver_ids)
+  (minutes, longest_stay) = (trips.crossing_minutes(crew), db.limits.longest_stay)
+  if exit_at < entry_at + minutes {
+    fail calls.invalid(
+      "The crew is still going in until {clock(entry_at + minutes)}, so it can't start out at {clock(exit_at)}."
+    )
+  }
+
+  stay = exit_at + minutes - entry_at
+  if stay > longest_stay {
+    overnight = if day_of(exit_at) == day_of(entry_at) { "" } else { ", until the next day" }
+    latest_exit = entry_at + longest_stay - minutes
+    advice = if latest_exit < entry_at + minutes {
+      "A crew of this size can't get in and out in that time."
+    } else {
+      "Start the way out by {clock(latest_exit)}."
+    }
+
+    fail calls.invalid(
+      "That's {length_text(stay)} underground{overnight}, and the longest stay is {length_text(longest_stay)}. {advice}"
+    )
+  }
+
+  Plan { crew, entry_at, exit_at, longest_stay }
+}
+
+pub fn future_plan(db: State, caver_ids: [Text], times: Times, now: Minute) -> Plan {
+  if times.entry_at() < now {
+    fail calls.invalid("That way in has already passed. It's {clock(now)} at the dig.")
+  }
+
+  plan(db, caver_ids, times.entry_at(), times.exit_at())
+}
+
+pub fn check_fits(db: State, id: Str, trip: Trip) {
+  claim succeeds == schedule.fits(db, id, trip)
+
+  if schedule.first_clash(db, id, trip) is some((clash, other)) {
+    fail calls.invalid(clash.explain(other))
+  }
+}

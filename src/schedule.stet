@@ -1,0 +1,79 @@
+// Questions about the saved timetable, which both the mutations and the rules ask.
+import ../share/clashes { Clash, are_apart }
+import ../share/site_time { Minute, minutes_per_day }
+import ../share/trips { Member, Plan, Trip }
+import ./state { Reservation, State }
+
+// Every trip that's under way at some time in this range, and some that ended just before it. No
+// stay is longer than a day, so the search needn't go further back.
+pub fn trips_near(db: State, from: Minute, to: Minute) -> List<(Text, Reservation)> {
+  claim every found in result {
+    db.reservations.row(found.0) is some(saved) and identical(saved, found.1)
+  }
+
+  claim every id: Text {
+    if db.reservations.row(id) is some(saved)
+        and from - minutes_per_day <= saved.trip.plan.entry_at < to {
+      any found in result { found.0 == id }
+    }
+  }
+
+  db.reservations.all_by(it => it.entry).from(from - minutes_per_day).before(to).to_list()
+}
+
+// Finds a trip that this one can't share the timetable with, other than the one saved as `id`.
+pub fn first_clash(db: State, id: Str, trip: Trip) -> (Clash, Trip)? {
+  claim (result is none) == fits(db, id, trip)
+
+  near = trips_near(db, trip.plan.entry_at, trip.plan.exit().end)
+  for done, (other_id, other) in near {
+    invariant every i in 0..done { near[i].0 == id or are_apart(trip, near[i].1.trip) }
+
+    if other_id != id and clashes.between(trip, other.trip) is some(clash) {
+      return (clash, other.trip)
+    }
+  }
+
+  prove every other_id: Text {
+    if other_id != id and db.reservations.row(other_id) is some(other) {
+      are_apart(trip, other.trip)
+    }
+  } by {
+    if db.reservations.row(other_id) is some(other) {
+      clashes.distant_trips_are_apart(trip, other.trip)
+    }
+  }
+
+  none
+}
+
+pub fn saved_trip_fits(db: State, id: Str) -> Bool {
+  claim result == if db.reservations.row(id) is some(row) { fits(db, id, row.trip) } else { true }
+
+  saved = db.reservations.get(id) else return true
+  first_clash(db, id, saved.trip) is none
+}
+
+pub spec fn fits(db: State, id: Str, trip: Trip) -> Bool {
+  every other_id: Text {
+    if other_id != id and db.reservations.row(other_id) is some(other) {
+      are_apart(trip, other.trip)
+    }
+  }
+}
+
+pub spec fn has_no_clashes(db: State) -> Bool {
+  every id: Text {
+    if db.reservations.row(id) is some(saved) { fits(db, id, saved.trip) }
+  }
+}
+
+// A caver as they'd be put on a trip now, or none if they aren't on the roster.
+pub fn member(db: State, id: Str) -> Member? {
+  caver = try db.cavers.get(id)
+  Member { id, name: caver.name, pace: caver.own_pace else db.limits.usual_pace }
+}
+
+pub fn is_timed_by_current_limits(db: State, plan: Plan) -> Bool {
+  plan.longest_stay == db.limits.longest_stay and plan.crew.all(it => member(db, it.id) == it)
+}
