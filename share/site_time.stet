@@ -43,6 +43,12 @@ const weekdays: [Str; 7] = [
 
 pub fn weekday_text(day: Date) -> Text { weekdays[day.weekday() - 1] }
 
+// Names the weekday too, unless the minute is on the day that the reader has in mind.
+pub fn clock_on(minute: Minute, day: Date) -> Text {
+  if day_of(minute) == day { return clock(minute) }
+  "{weekday_text(day_of(minute)).first_bytes(3)} {clock(minute)}"
+}
+
 pub fn day_text(day: Date) -> Text {
   "{weekday_text(day)} {day.day} {time.month_names[day.month - 1]}"
 }

@@ -33,6 +33,7 @@ pub fn Plan.crossing(self, direction: Direction) -> Crossing {
 pub fn Plan.entry(self) -> Crossing { @crossing(:inward) }
 pub fn Plan.exit(self) -> Crossing { @crossing(:outward) }
 pub fn Plan.stay(self) -> Int { @exit().end - @entry_at }
+pub fn Plan.names(self) -> Text { @crew.map(member => Text(member.name)).join(", ") }
 pub fn Plan.has_caver(self, id: Str) -> Bool { @crew.any(member => member.id == id) }
 
 // Everyone is in before anyone turns back, and everyone is out within the allowed stay.
@@ -71,4 +72,11 @@ pub fn Trip.ends_at(self) -> Minute {
     :out(_, until) => min(until, @plan.exit().end)
     :cancelled => @plan.entry_at
   }
+}
+
+// A crew that's late may still go in, for as long as its way out is ahead of it.
+pub fn Trip.can_still_go(self, now: Minute) -> Bool { @status is :booked and now < @plan.exit_at }
+
+pub fn Trip.is_overdue(self, now: Minute) -> Bool {
+  @status is :inside(_) and now > @plan.exit().end
 }

@@ -3,6 +3,10 @@
 /* The ochre of the breccia that the fossils lie in. */
 @palette { color: #a8501e; gray: warm }
 
+/* Each direction has one color everywhere. Arrows say the same for those who can't tell them apart. */
+.inward { --way: #f5b13d; --way-text: light-dark(#8a5200, #f5b13d) }
+.outward { --way: #6ec6f0; --way-text: light-dark(#0b628c, #6ec6f0) }
+
 .inline-form { display: flex; flex-wrap: wrap; align-items: start; gap: 0.75rem }
 .inline-form > div { flex: 1 1 9rem }
 .inline-form > button { margin-top: 1.65rem }

@@ -6,7 +6,7 @@ import ./people { invited }
 
 test "the officer adds cavers, who are listed by name, and only once" with scenarios, test_tabs {
   play(() => {
-    tab = signed_in("admin").open_tab("/")
+    tab = signed_in("admin").open_tab("/safety")
     for (name, minutes) in [("Zanele", ""), ("Anika", "9"), ("zanele", "")] {
       tab.type("Name", name)
       tab.type("Their own minutes", minutes)
@@ -21,7 +21,7 @@ test "the officer adds cavers, who are listed by name, and only once" with scena
 test "a team leader reads the roster, but can't add to it" with scenarios, test_tabs {
   play(() => {
     (leader, _) = invited("ann", :leader)
-    tab = leader.open_tab("/")
+    tab = leader.open_tab("/safety")
     expect tab.is_visible("Nobody is on the roster yet.") and not tab.is_visible("Add caver")
     expect leader.send(Server.roster.add(Details { name: "Ann" })) fails e and e.kind is :forbidden
   })

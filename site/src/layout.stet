@@ -7,6 +7,7 @@ import widgets/menus
 import widgets/toasts
 import widgets/tooltips
 import ../../src/account { Me }
+import ./dig_clock
 import ./sign_in { SignInAgain }
 
 // Goes around every screen.
@@ -37,12 +38,13 @@ pub view Shell(children: view()) in Layout {
     <header>
       <a class="brand" href="/"><Icon name={icons.mountain}/>"The Squeeze"</a>
       <nav>
-        <NavLink section=""><Icon name={icons.hard_hat}/>"Safety"</NavLink>
+        <NavLink section=""><Icon name={icons.calendar_clock}/>"Timetable"</NavLink>
+        <NavLink section="safety"><Icon name={icons.hard_hat}/>"Safety"</NavLink>
         if @me.role is :officer {
           <NavLink section="people"><Icon name={icons.users}/>"People"</NavLink>
         }
       </nav>
-      <div class="row"><AccountMenu me={@me}/></div>
+      <div class="row"><dig_clock.Ticker/><AccountMenu me={@me}/></div>
     </header>
     <main class="flow">children()</main>
   </div>

@@ -4,7 +4,7 @@ import ../../src/roster
 import ./layout { Shell }
 import ./roster_section { RosterSection }
 
-view SafetyScreen() at "/" in Shell {
+view SafetyScreen() at "/safety" in Shell {
   live me = await Server.account.me()
   live cavers = await Server.roster.list()
 

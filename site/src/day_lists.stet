@@ -1,0 +1,44 @@
+// The day's trips, and its crossings in the order that they happen.
+import icons { Icon }
+import time { Date }
+import ../../share/site_time { clock_on, length_text }
+import ../../share/traffic { ListedTrip, Turn }
+import ./dig_clock
+import ./trip_status { StatusBadge }
+
+pub view TripRow(listed: ListedTrip, day: Date) {
+  live plan = listed.trip.plan
+
+  <li class="trip">
+    <div>
+      <p class="row">
+        <a class="trip-name" href="/trips/{listed.id}">{listed.trip.name}</a>
+        <StatusBadge trip={listed.trip}/>
+      </p>
+      <p class="trip-crew">{@plan.names()}</p>
+      <small class="trip-times">
+        "{clock_on(@plan.entry_at, day)} to {clock_on(@plan.exit().end, day)} · {length_text(@plan.stay())} · led by {listed.leader}"
+      </small>
+    </div>
+  </li>
+}
+
+pub view TurnRow(turn: Turn) {
+  live crossing = turn.crossing
+
+  <li class="turn {@crossing.direction.name}" class.past={@crossing.end <= dig_clock.now}>
+    <span class="arrow">
+      if @crossing.direction is :inward {
+        <Icon name={icons.arrow_down}/>
+      } else {
+        <Icon name={icons.arrow_up}/>
+      }
+    </span>
+    <div>
+      <strong class="number">{@crossing.times()}</strong>
+      <small>"{turn.trip.name}, {turn.trip.plan.crew.size} {@crossing.direction.verb}"</small>
+    </div>
+    if @crossing.blocks(dig_clock.now) { <span class="badge primary">"Now"</span> }
+    <span class="muted number turn-length">{length_text(@crossing.end - @crossing.start)}</span>
+  </li>
+}

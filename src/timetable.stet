@@ -1,0 +1,50 @@
+// Reading the timetable, which everyone who has an account may do.
+import time { Date }
+import server/backend { Now, User }
+import ../share/site_time { day_of, minute_of, minutes_per_day }
+import ../share/traffic { ListedTrip }
+import ./access
+import ./account
+import ./schedule
+import ./state { Reservation, State }
+
+pub data Weekday { key date: Date, trip_count: Int }
+pub data Day { date: Date, trips: List<ListedTrip>, week: List<Weekday>, may_reserve: Bool }
+
+export query server_time(_: User, now: Now) -> Moment { now }
+
+// Gives today's timetable if no day is chosen.
+export query day(user: User, db: State, now: Now, chosen: Date?) -> Day {
+  date = chosen else day_of(minute_of(now))
+  Day {
+    date,
+    trips: trips_on(db, date).map(((id, saved)) => listed(db, user, id, saved)),
+    week: week_of(db, date),
+    may_reserve: access.may_reserve(user),
+  }
+}
+
+// A trip that runs past midnight is on both days.
+fn trips_on(db: State, date: Date) -> List<(Text, Reservation)> {
+  midnight = site_time.start_of(date)
+  near = schedule.trips_near(db, midnight, midnight + minutes_per_day)
+  near.filter(
+    ((_, saved)) => saved.trip.status != :cancelled and saved.trip.plan.exit().end > midnight
+  )
+}
+
+fn week_of(db: State, date: Date) -> List<Weekday> {
+  monday = date.monday()
+  days = monday.through(monday.plus_days(6) else date)
+  days.map(it => Weekday { date: it, trip_count: trips_on(db, it).size })
+}
+
+fn listed(db: State, user: User, id: Str, saved: Reservation) -> ListedTrip {
+  ListedTrip {
+    id,
+    revision: saved.revision,
+    trip: saved.trip,
+    leader: account.name_of(db, saved.leader_id),
+    may_manage: access.may_manage(user, saved),
+  }
+}

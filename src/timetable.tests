@@ -1,0 +1,85 @@
+import test_tabs { css, open_blank_tab }
+import server/scenarios { anonymous, becomes_true, kill, start, wait }
+import ./account { joined, sign_in_by_form }
+import ./booking
+import ./dig { Dig, tuesday }
+import ./main { play }
+
+with scenarios
+
+test "the day lists each trip and each crossing, and counts a shared minute once" with test_tabs {
+  play(() => {
+    dig = Dig()
+    _ = dig.reserve("Sieving", "Cy Di", "12:15", "13:00")
+    _ = dig.reserve_survey()
+    _ = dig.reserve("Scan", "Cy", "09:00", "10:00", day: tuesday)
+    (_, tab) = (joined("cy"), open_blank_tab())
+    tab.set_time_zone("America/Denver")
+    tab.visit("/")
+    sign_in_by_form(tab, "cy", "a-password")
+    expect tab.texts(css("h1")) == ["Monday 1 March 2027"]
+    expect tab.texts(css("#day-summary")) == ["2 trips · squeeze blocked for 54 min"]
+    expect tab.texts(css(".trip-crew")) == ["Ann, Bo, Gus", "Cy, Di"]
+    expect tab.texts(css(".trip-times"))
+      == ["12:00 to 15:19 · 3 h 19 min · led by lerato", "12:15 to 13:10 · 55 min · led by pieter"]
+    expect tab.texts(css(".turn strong"))
+      == ["12:00–12:19", "12:15–12:25", "13:00–13:10", "15:00–15:19"]
+    expect tab.texts(css(".turn small")) == [
+      "Survey, 3 going in",
+      "Sieving, 2 going in",
+      "Sieving, 2 coming out",
+      "Survey, 3 coming out",
+    ]
+    expect tab.texts(css(".turn-length")) == ["19 min", "10 min", "10 min", "19 min"]
+    expect tab.texts(css(".week small")) == ["2 trips", "1 trip", "–", "–", "–", "–", "–"]
+  })
+}
+
+test "a trip that runs past midnight is on both days" with test_tabs {
+  play(() => {
+    dig = Dig()
+    _ = dig.reserve("Night", "Cy Di", "23:57", "01:00")
+    tab = dig.pieter.open_tab("/")
+    expect tab.texts(css("#day-summary")) == ["1 trip · squeeze blocked for 3 min"]
+    expect tab.has_text(css(".trip-times"), "23:57 to Tue 01:10")
+    tab.type("Go to a day", "2027-03-02")
+    expect tab.texts(css("#day-summary")) == ["1 trip · squeeze blocked for 17 min"]
+    expect tab.has_text(css(".trip-times"), "Mon 23:57 to 01:10")
+  })
+}
+
+test "an open screen follows other people's reservations, and the clock" with test_tabs {
+  play(() => {
+    dig = Dig()
+    tab = dig.pieter.open_tab("/")
+    expect tab.is_visible("No crew has reserved the squeeze on this day.")
+    _ = dig.reserve_survey()
+    expect becomes_true(15s, () => tab.texts(css(".trip .badge")) == ["Booked"])
+    wait(1h)
+    expect tab.texts(css("#dig-clock")) == ["12:00 SAST"] and tab.is_visible("Due in now")
+    wait(19m)
+    expect tab.is_visible("Not marked in")
+    wait(161m)
+    expect tab.is_visible("Never marked in")
+  })
+}
+
+test "a trip is reserved once, even if it's sent again after the server is killed" {
+  play(() => {
+    dig = Dig()
+    same_call = dig.lerato.with_header("idempotency-key", "k1")
+    reserving = Server.booking.reserve(dig.request("Survey", "Ann", "12:00", "13:00"))
+    id = same_call.send(reserving)
+    kill()
+    start([])
+    expect same_call.send(reserving) == id
+    expect dig.pieter.send(Server.timetable.day(none)).trips.map(it => copy it.id) == [id]
+    expect dig.reserve("Dig", "Cy", "13:00", "14:00") fails e and e.message.contains("would meet")
+  })
+}
+
+test "a visitor can't read the timetable" {
+  play(() => {
+    expect anonymous().send(Server.timetable.day(none)) fails e and e.kind is :signed_out
+  })
+}
