@@ -1,4 +1,4 @@
-import test_tabs { css, open_blank_tab }
+import test_tabs { BrowserTab, css, open_blank_tab }
 import server/scenarios { anonymous, becomes_true, kill, start, wait }
 import ./account { joined, sign_in_by_form }
 import ./booking
@@ -32,6 +32,33 @@ test "the day lists each trip and each crossing, and counts a shared minute once
     ]
     expect tab.texts(css(".turn-length")) == ["19 min", "10 min", "10 min", "19 min"]
     expect tab.texts(css(".week small")) == ["2 trips", "1 trip", "–", "–", "–", "–", "–"]
+  })
+}
+
+// Measures the drawing, and gives each shape's two ends in minutes from its left edge.
+fn measure(tab: BrowserTab, selector: Str) -> List<(Int, Int)> {
+  plot = tab.bounding_box(css(".plot"))
+  per_pixel = F64(tab.count(css(".hour")) * 60) / plot.width
+  tab.bounding_boxes(css(selector)).map(box => {
+    from = (box.x - plot.x) * per_pixel
+    to = from + box.width * per_pixel
+    (from.round().to_int() else never, to.round().to_int() else never)
+  })
+}
+
+test "each crossing is drawn at its time, for its full length, in its direction" with test_tabs {
+  play(() => {
+    dig = Dig()
+    _ = dig.reserve_survey()
+    _ = dig.reserve("Sieving", "Cy Di", "12:15", "13:00")
+    tab = dig.pieter.open_tab("/")
+    expect tab.texts(css(".hour"))[..2] == ["11:00", "12:00"]
+    expect measure(tab, ".crossing.inward") == [(60, 79), (75, 85)]
+    expect measure(tab, ".crossing.outward") == [(240, 259), (120, 130)]
+    expect measure(tab, ".stay") == [(60, 259), (75, 130)]
+    expect tab.count(css(".inward .people span")) == 5
+    bars = tab.bounding_boxes(css(".stay"))
+    expect not bars[0].overlaps(bars[1])
   })
 }
 

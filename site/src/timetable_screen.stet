@@ -6,6 +6,7 @@ import ../../share/site_time { day_text, length_text, weekday_text }
 import ../../share/traffic
 import ../../src/timetable { Day }
 import ./day_lists { TripRow, TurnRow }
+import ./diagram { Diagram }
 import ./dig_clock
 import ./layout { Shell }
 
@@ -32,11 +33,12 @@ view TimetableScreen(day: Date? = none) at "/" in Shell {
     />
   </header>
   <WeekStrip day={@shown}/>
+  <Diagram day={@shown.date} trips={@shown.trips}/>
   if @shown.trips.is_empty() {
     <p class="empty">"No crew has reserved the squeeze on this day."</p>
   } else {
     <div class="columns">
-      <section class="wide">
+      <section>
         <h2>"Trips"</h2>
         <ul class="list">
           for listed in @shown.trips { <TripRow listed={listed} day={@shown.date}/> }

@@ -1,0 +1,82 @@
+figure { display: grid; gap: 0.5rem; margin: 0 }
+figcaption { font-size: 0.85rem; --gap: 1rem }
+.key { display: inline-flex; align-items: center; gap: 0.25rem; color: var(--way-text); font-weight: 600 }
+.scroller { overflow-x: auto; border-radius: calc(var(--radius) * 1.5) }
+
+/* The cave is dark in both themes. Its layers are measured down from the top. */
+.cave {
+  --surface: 3.25rem;
+  --squeeze: 3.5rem;
+  --lane-height: 2.3rem;
+  --layers: linear-gradient(
+    #6b5640 var(--surface),
+    #15100c 0 calc(var(--surface) + var(--squeeze)),
+    #33271e 0
+  );
+
+  display: flex;
+  min-width: 58rem;
+  height: calc(var(--surface) + var(--squeeze) + var(--lanes) * var(--lane-height) + 2.25rem);
+  background: var(--layers);
+  color: #f6eee3;
+  font-size: 0.8rem;
+  isolation: isolate;
+  print-color-adjust: exact;
+}
+
+.strata {
+  position: sticky;
+  left: 0;
+  z-index: 4;
+  display: grid;
+  grid-template-rows: var(--surface) var(--squeeze) 1fr;
+  align-items: center;
+  padding-inline: 0.75rem;
+  background: var(--layers);
+  font-size: 0.68rem;
+  letter-spacing: 0.08em;
+  text-transform: uppercase;
+}
+
+.plot { position: relative; flex: 1; overflow: hidden }
+.hour { position: absolute; inset-block: 0; padding: 0.35rem 0.25rem; border-left: 1px solid #ffffff1a; font-size: 0.72rem }
+.now { position: absolute; inset-block: 1.6rem 0; z-index: 1; border-left: 2px dotted #fff }
+.now span { position: absolute; bottom: 0.3rem; translate: -50%; padding: 0 0.4rem; border-radius: 1rem; background: #fff; color: #15100c; font-size: 0.7rem; font-weight: 600 }
+
+.route { --depth: calc(var(--squeeze) + 0.9rem + var(--lane) * var(--lane-height)) }
+
+/* The faint shaft joins a crossing to its crew's bar. */
+.crossing {
+  position: absolute;
+  top: var(--surface);
+  height: calc(var(--depth) + 0.4rem);
+  background: color-mix(in srgb, var(--way) 22%, transparent);
+}
+
+.pointer { position: absolute; bottom: 100%; left: 50%; translate: -50%; color: var(--way) }
+.people { display: flex; gap: 1px; height: var(--squeeze) }
+.people span { flex-basis: 0; background: var(--way); opacity: 0.9 }
+
+.stay {
+  position: absolute;
+  top: calc(var(--surface) + var(--depth));
+  z-index: 2;
+  overflow: hidden;
+  border-radius: 0 0 0.6rem 0.6rem;
+  background: #6b5640;
+  color: #fff;
+  line-height: 1.8rem;
+  text-align: center;
+  text-overflow: ellipsis;
+  white-space: nowrap;
+}
+
+.inside .stay { background: #fbe9c6; color: #33271e }
+.overdue .stay { background: #c62f24; color: #fff }
+.done .stay { background: #46382c; color: #cfc2b2 }
+.done .crossing { opacity: 0.55 }
+a:is(:hover, :focus-visible) :is(.stay, .people) { outline: 2px solid #fff }
+
+@media print {
+  .cave { min-width: 0 }
+}
