@@ -34,3 +34,4 @@
 - A way out that's earlier on the clock than its way in is on the next day.
 - A new dig starts with 5 minutes a person and a longest stay of 6 hours. A pace is 1 to 120 minutes, and the longest stay is 10 minutes to 24 hours.
 - No two cavers on the roster have the same name.
+- When times don't fit, the form offers the nearest that do, up to 12 hours away and at least 5 minutes from now. It prefers moving the whole trip to changing its length.

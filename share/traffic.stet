@@ -15,9 +15,8 @@ pub data Turn { trip_id: Text, trip: Trip, crossing: Crossing }
 pub fn turns(trips: [ListedTrip], from: Minute, to: Minute) -> List<Turn> {
   var found = List<Turn>()
   for listed in trips {
-    for direction in Direction.all {
-      crossing = listed.trip.plan.crossing(direction)
-      if listed.trip.holds(direction) and crossing.start < to and from < crossing.end {
+    for crossing in listed.trip.held_crossings() {
+      if crossing.start < to and from < crossing.end {
         found.push(Turn { trip_id: listed.id, trip: listed.trip, crossing })
       }
     }

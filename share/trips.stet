@@ -65,6 +65,10 @@ pub fn Trip.holds(self, direction: Direction) -> Bool {
   }
 }
 
+pub fn Trip.held_crossings(self) -> List<Crossing> {
+  Direction.all.filter(way => @holds(way)).map(way => @plan.crossing(way))
+}
+
 // When its cavers are free for another trip, by the timetable.
 pub fn Trip.ends_at(self) -> Minute {
   match @status {

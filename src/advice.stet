@@ -1,0 +1,55 @@
+// Tells a leader whether a trip would fit while they're still filling in the form.
+import server/backend { Now, User }
+import ../share/requests { Times }
+import ../share/site_time { Minute, minute_of }
+import ../share/trips { Plan, Trip }
+import ./access
+import ./gaps
+import ./planning
+import ./schedule
+import ./state { State }
+
+// A plan that clashes is still given, so that the page can draw the clash.
+pub data Advice { plan: Plan? = none, problem: Text? = none, alternative: Plan? = none }
+
+// `trip_id` is the trip that's being changed, which isn't in its own way, or "" for a new one.
+export query about(
+  user: User,
+  db: State,
+  now: Now,
+  trip_id: Text,
+  caver_ids: List<Text>,
+  times: Times?,
+) -> Advice {
+  access.check_may_reserve(user)
+  var advice = Advice {}
+  wanted = times else return advice
+  if caver_ids.is_empty() { return advice }
+
+  {
+    plan = planning.future_plan(db, caver_ids, wanted, minute_of(now))
+    advice.plan = plan
+    planning.check_fits(db, trip_id, Trip { name: "This trip", plan })
+  } catch refusal {
+    advice.problem = refusal.message
+    advice.alternative = alternative(db, trip_id, caver_ids, wanted, minute_of(now))
+  }
+
+  advice
+}
+
+// An offer that started this very minute would have passed by the time that it was accepted.
+const minutes_to_decide = 5
+
+fn alternative(db: State, trip_id: Str, caver_ids: [Text], times: Times, now: Minute) -> Plan? {
+  crew = planning.crew_of(db, caver_ids) catch _ { return none }
+  (minutes, longest_stay) = (trips.crossing_minutes(crew), db.limits.longest_stay)
+  if 2 * minutes > longest_stay { return none }
+
+  earliest = now + minutes_to_decide
+  entry_at = max(times.entry_at(), earliest)
+  exit_at = entry_at + (times.exit_at() - times.entry_at()).clamp(minutes, longest_stay - minutes)
+  near = schedule.trips_near(db, entry_at - gaps.reach, entry_at + gaps.reach + longest_stay)
+  others = near.filter(it => it.0 != trip_id).map(it => copy it.1.trip)
+  gaps.nearest(Plan { crew, entry_at, exit_at, longest_stay }, others, earliest)
+}
