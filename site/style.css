@@ -19,3 +19,4 @@
 .sign-in-again::backdrop { background: var(--background) }
 fieldset[name=code] { display: contents }
 .password-form { max-width: 26rem }
+.trip-form { grid-template-columns: minmax(0, 1fr); gap: 1.5rem }

@@ -18,7 +18,7 @@ test "each route keeps users apart" with scenarios {
     :shared("/_calls/reset/*"),
     :shared("/_calls/roster/list"),
     :shared("/_calls/timetable/*"),
-    :shared("/_calls/advice/about"),
+    :shared("/_calls/advice/*"),
     :shared_input("/_calls/booking/*", "caver_ids"),
   ])
 }

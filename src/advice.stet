@@ -1,13 +1,22 @@
 // Tells a leader whether a trip would fit while they're still filling in the form.
+import time { Date }
 import server/backend { Now, User }
 import ../share/requests { Times }
-import ../share/site_time { Minute, minute_of }
+import ../share/site_time { Minute, day_of, minute_of }
 import ../share/trips { Plan, Trip }
 import ./access
 import ./gaps
 import ./planning
 import ./schedule
 import ./state { State }
+
+// What a new trip's form starts with: the morning, or the next quarter hour once that has passed.
+export query first_times(user: User, db: State, now: Now, day: Date?) -> Times {
+  access.check_may_reserve(user)
+  soon = (minute_of(now) + minutes_to_decide).ceil_div(15) * 15
+  entry_at = max(soon, site_time.start_of(day else day_of(soon)) + 8 * 60)
+  Times(entry_at, entry_at + db.limits.longest_stay / 2)
+}
 
 // A plan that clashes is still given, so that the page can draw the clash.
 pub data Advice { plan: Plan? = none, problem: Text? = none, alternative: Plan? = none }

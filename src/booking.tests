@@ -1,7 +1,8 @@
 import tasks
-import server/scenarios { anonymous }
+import test_tabs { BrowserTab, css }
+import server/scenarios { anonymous, becomes_true, wait }
 import ./account { joined }
-import ./dig { Dig, tuesday }
+import ./dig { Dig, pick_caver, tuesday }
 import ./main { play }
 
 with scenarios
@@ -96,5 +97,71 @@ test "of two leaders who ask for opposite crossings at once, exactly one gets th
       expect replies.count(reply => reply.status() == 200) == 1
       expect replies.count(reply => reply.contains("would meet")) == 1
     })
+  })
+}
+
+// ## Through the page
+
+fn filled_form(dig: Dig, entry: Str, exit: Str) -> BrowserTab {
+  tab = dig.pieter.open_tab("/")
+  tab.click("Reserve a trip")
+  expect tab.value("Way in starts") == "11:15" and tab.value("Day") == "2027-03-01"
+  tab.type("Crew name", "Sieving")
+  for name in ["Cy", "Di"] { pick_caver(tab, name) }
+  tab.type("Way in starts", entry)
+  tab.type("Way out starts", exit)
+  tab
+}
+
+test "the form explains a clash, and the leader reserves the times that it offers" with test_tabs {
+  play(() => {
+    dig = Dig()
+    _ = dig.reserve_survey()
+    tab = filled_form(dig, "15:15", "17:00")
+    expect tab.texts(css("#problem"))
+      == ["The way in, 15:15–15:25, would meet Survey coming out at 15:00–15:19."]
+    expect tab.texts(css(".proposed .stay")) == ["Sieving · 2 cavers"]
+    expect tab.has_text(css("#alternative"), "in at 15:19 and out at 17:04")
+    tab.click("Use those times")
+    expect tab.texts(css(".verdict dd"))
+      == ["10 min for 2 cavers", "15:19–15:29", "17:04–17:14", "1 h 55 min, of 6 h allowed"]
+    tab.click("Reserve both ways")
+    expect tab.texts(css(".trip-times"))[1] == "15:19 to 17:14 · 1 h 55 min · led by pieter"
+  })
+}
+
+test "a leader whose slot is taken as they press is told, and keeps what they typed"
+    with test_tabs {
+  play(() => {
+    dig = Dig()
+    tab = filled_form(dig, "15:15", "17:00")
+    expect tab.is_visible("This fits")
+    tab.set_network(:late_request(2s))
+    tab.click("Reserve both ways")
+    _ = dig.reserve_survey()
+    expect becomes_true(
+      15s,
+      () => tab.texts(css(".form-error")).any(it => it.contains("would meet Survey")),
+    )
+    expect tab.value("Crew name") == "Sieving"
+  })
+}
+
+test "a trip is reserved once, whatever the network does" with test_tabs {
+  play(() => {
+    tab = filled_form(Dig(), "12:00", "13:00")
+    tab.set_network(each(:lost_request(1), :lost_reply(1), :repeat(5s)), only: "booking/reserve")
+    tab.click("Reserve both ways")
+    wait(45s)
+    expect tab.texts(css(".trip-name")) == ["Sieving"]
+  })
+}
+
+test "a crew member isn't offered the form" with test_tabs {
+  play(() => {
+    tab = joined("cy").open_tab("/")
+    expect not tab.is_visible("Reserve a trip")
+    tab.visit("/reserve")
+    expect tab.is_visible("Only a team leader can reserve a trip.")
   })
 }

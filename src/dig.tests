@@ -1,5 +1,6 @@
 // The dig that most scenes start from. A scene begins on Monday 1 March 2027, at 11:00 there. Each
 // person needs five minutes, except Gus, who needs nine, and the longest stay is six hours.
+import test_tabs { BrowserTab, css, role }
 import time { Date, TimeOfDay }
 import server/scenarios { TestClient }
 import ../share/requests { Request, Times }
@@ -62,4 +63,9 @@ pub fn Dig.reserve_survey(self) -> Text {
 // Reserves a trip for Pieter.
 pub fn Dig.reserve(self, name: Str, crew: Str, entry: Str, exit: Str, day: Date = monday) -> Text {
   @pieter.send(Server.booking.reserve(@request(name, crew, entry, exit, day: day)))
+}
+
+pub fn pick_caver(tab: BrowserTab, name: Str) {
+  tab.type(css("#cavers"), name)
+  tab.click(role(:option, name))
 }

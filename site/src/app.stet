@@ -4,6 +4,7 @@ import calls { CallError }
 import site
 import ./layout { Porch }
 import ./account_screen
+import ./booking_screens
 import ./people_screen
 import ./reset_screens
 import ./safety_screen

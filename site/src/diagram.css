@@ -75,6 +75,9 @@ figcaption { font-size: 0.85rem; --gap: 1rem }
 .overdue .stay { background: #c62f24; color: #fff }
 .done .stay { background: #46382c; color: #cfc2b2 }
 .done .crossing { opacity: 0.55 }
+.proposed .stay { background: #15100c }
+.proposed :is(.stay, .people) { outline: 2px dashed #fff; outline-offset: -1px }
+.proposed .people span { opacity: 0.65 }
 a:is(:hover, :focus-visible) :is(.stay, .people) { outline: 2px solid #fff }
 
 @media print {

@@ -9,8 +9,14 @@ import ../../share/trips { Trip }
 import ./chart { Span }
 import ./dig_clock
 
-pub view Diagram(day: Date, trips: List<ListedTrip>) {
-  live spans = trips.map(listed => span_of(listed.trip))
+// `proposed` is a trip that hasn't been saved, which is drawn among the others.
+pub view Diagram(day: Date, trips: List<ListedTrip>, proposed: Trip? = none) {
+  live spans = {
+    var all = trips.map(listed => span_of(listed.trip))
+    if proposed is some(trip) { all.push(span_of(trip)) }
+    all
+  }
+
   live window = chart.window(day, @spans)
   live lanes = chart.lanes(@spans)
 
@@ -24,6 +30,11 @@ pub view Diagram(day: Date, trips: List<ListedTrip>) {
             <a href="/trips/{listed.id}" aria-label={summary(listed.trip)}>
               <Route trip={listed.trip} window={@window} lane={@lanes[i]}/>
             </a>
+          }
+          if proposed is some(trip) {
+            <div class="proposed">
+              <Route trip={trip} window={@window} lane={@lanes[trips.size]}/>
+            </div>
           }
         </div>
       </div>

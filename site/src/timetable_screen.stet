@@ -31,6 +31,11 @@ view TimetableScreen(day: Date? = none) at "/" in Shell {
       value={@shown.date}
       on.change={router.replace("/?day={value}")}
     />
+    if @shown.may_reserve and @shown.date >= dig_clock.today {
+      <a class="button primary" href="/reserve?day={@shown.date}">
+        <Icon name={icons.plus}/>"Reserve a trip"
+      </a>
+    }
   </header>
   <WeekStrip day={@shown}/>
   <Diagram day={@shown.date} trips={@shown.trips}/>
