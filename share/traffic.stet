@@ -8,6 +8,11 @@ import ./trips { Trip }
 // A trip as the page gets it.
 pub data ListedTrip { key id: Text, revision: Int, trip: Trip, leader: Text, may_manage: Bool }
 
+// What a decision about a trip is made on.
+pub data Version { id: Text, revision: Int }
+
+pub fn ListedTrip.version(self) -> Version { Version { id: @id, revision: @revision } }
+
 // One crew's turn through the squeeze.
 pub data Turn { trip_id: Text, trip: Trip, crossing: Crossing }
 

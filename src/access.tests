@@ -1,7 +1,9 @@
+import calls { Seen }
 import server/access_test { Customer }
 import server/scenarios { anonymous }
 import server/two_worlds
 import ../share/requests { Request }
+import ../share/traffic { Version }
 import ./account { joined, signed_in }
 import ./dig
 import ./main { play }
@@ -49,6 +51,8 @@ fn set_up_users(name: Str) -> Customer {
   caver_id = officer.send(Server.roster.add(roster.Details { name: "{name}'s caver" }))
   day = if name == access_test.names[0] { dig.monday } else { dig.tuesday }
   request = Request { name, caver_ids: [caver_id], times: dig.times("20:00", "22:00", day: day) }
+  id = leader.send(Server.booking.reserve(request))
+  leader.send(Server.booking.cancel(Seen.of(Version { id, revision: 1 })))
   _ = leader.send(Server.booking.reserve(request))
   Customer {
     people: [leader],

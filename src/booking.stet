@@ -1,9 +1,12 @@
-// Reserving a trip.
+// Reserving a trip, and changing or cancelling it before it goes in.
+import calls { Edit, Seen }
 import server/backend { Tx, User }
-import ../share/requests { Request }
+import ../share/requests { Request, Times }
 import ../share/site_time { minute_of }
+import ../share/traffic { Version }
 import ../share/trips { Trip }
 import ./access
+import ./history
 import ./planning
 import ./state { Reservation, State }
 
@@ -14,6 +17,52 @@ export mutation reserve(user: User, edit db: State, edit tx: Tx, request: Reques
   trip = checked_trip(db, id, request, tx.now)
   db.reservations.insert(id, Reservation { leader_id: tx.user_id, trip })
   id
+}
+
+// What the form for changing a trip starts from.
+export query request_for(user: User, db: State, id: Text) -> Request {
+  saved = access.trip_to_manage(db, user, id)
+  check_is_booked(saved.trip)
+  as_request(saved.trip)
+}
+
+export mutation change(
+  user: User,
+  edit db: State,
+  edit tx: Tx,
+  id: Text,
+  request: Edit<Request>,
+) -> Request {
+  saved = access.trip_to_manage(db, user, id)
+  check_is_booked(saved.trip)
+  trip = checked_trip(db, id, request.over(as_request(saved.trip)), tx.now)
+  if trip != saved.trip { history.revise(edit db, id, saved, trip) }
+  as_request(trip)
+}
+
+export mutation cancel(user: User, edit db: State, seen: Seen<Version>) {
+  saved = access.trip_to_decide_on(db, user, seen)
+  check_is_booked(saved.trip)
+  history.revise(edit db, seen.value.id, saved, Trip { ..saved.trip, status: :cancelled })
+}
+
+pub fn check_is_booked(trip: Trip) {
+  match trip.status {
+    :booked => {}
+    :inside(_) =>
+      fail calls.invalid("{trip.name} is inside, so its way out can't be changed or cancelled.")
+    :out(_, _) => fail calls.invalid("{trip.name} has already come out.")
+    :cancelled => fail calls.invalid("{trip.name} has been cancelled.")
+  }
+}
+
+fn as_request(trip: Trip) -> Request {
+  Request {
+    name: trip.name,
+    task: trip.task,
+    caver_ids: trip.plan.crew.map(member => copy member.id),
+    times: Times(trip.plan.entry_at, trip.plan.exit_at),
+  }
 }
 
 fn checked_trip(db: State, id: Str, request: Request, now: Moment) -> Trip {

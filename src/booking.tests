@@ -4,6 +4,7 @@ import server/scenarios { anonymous, becomes_true, wait }
 import ./account { joined }
 import ./dig { Dig, pick_caver, tuesday }
 import ./main { play }
+import ./timetable
 
 with scenarios
 
@@ -163,5 +164,72 @@ test "a crew member isn't offered the form" with test_tabs {
     expect not tab.is_visible("Reserve a trip")
     tab.visit("/reserve")
     expect tab.is_visible("Only a team leader can reserve a trip.")
+  })
+}
+
+// ## Changing and cancelling
+
+test "a leader adds a caver, which lengthens both crossings, and then cancels" with test_tabs {
+  play(() => {
+    dig = Dig()
+    tab = dig.lerato.open_tab("/trips/{dig.reserve_survey()}")
+    tab.click("Change")
+    pick_caver(tab, "Flo")
+    tab.click("Save changes")
+    expect tab.texts(css(".stats dd"))
+      == ["12:00–12:24", "15:00–15:24", "24 min", "3 h 24 min", "of 6 h allowed"]
+    expect tab.texts(css("td")).filter(it => not it.is_empty())[6..]
+      == ["Gus", "12:10–12:19", "15:10–15:19", "Flo", "12:19–12:24", "15:19–15:24"]
+
+    tab.click("Cancel trip")
+    tab.click("Cancel the trip")
+    expect tab.is_visible("Cancelled") and not tab.is_visible("Change")
+    expect dig.lerato.send(Server.timetable.day(none)).trips.is_empty()
+    _ = dig.reserve_survey()
+  })
+}
+
+test "a crew can't grow into an opposite crossing, or past the longest stay" {
+  play(() => {
+    dig = Dig()
+    _ = dig.reserve_survey()
+    (entry, exit, reason) =
+      each(("14:55", "16:00", "would meet"), ("13:00", "18:55", "longest stay"))
+    id = dig.reserve("Dig", "Cy", entry, exit)
+    growth =
+      Edit.of(dig.request("Dig", "Cy", entry, exit), dig.request("Dig", "Cy Di", entry, exit))
+    expect dig.pieter.send(Server.booking.change(id, growth)) fails e and e.message.contains(reason)
+    expect dig.trip(id).plan.crew.size == 1
+  })
+}
+
+test "only its leader or an officer can change or cancel a trip" with test_tabs {
+  play(() => {
+    dig = Dig()
+    id = dig.reserve_survey()
+    tab = dig.pieter.open_tab("/trips/{id}")
+    expect not tab.is_visible("Change") and not tab.is_visible("Cancel trip")
+    for other in [copy dig.pieter, joined("cy")] {
+      expect other.send(Server.booking.change(id, dig.later_survey())) fails e
+        and e.kind is :forbidden
+      expect other.send(Server.booking.cancel(dig.seen(id))) fails e and e.kind is :forbidden
+    }
+
+    _ = dig.officer.send(Server.booking.change(id, dig.later_survey()))
+    dig.lerato.send(Server.booking.cancel(dig.seen(id)))
+    expect dig.lerato.send(Server.booking.change(id, dig.later_survey())) fails e
+      and e.message == "Survey has been cancelled."
+  })
+}
+
+test "a screen that's behind can't undo someone else's change, or cancel what it hasn't shown" {
+  play(() => {
+    dig = Dig()
+    id = dig.reserve_survey()
+    (seen, request) = (dig.seen(id), dig.lerato.send(Server.booking.request_for(id)))
+    _ = dig.officer.send(Server.booking.change(id, dig.later_survey()))
+    renaming = Server.booking.change(id, Edit.of(request, Request { ..request, name: "Mapping" }))
+    expect dig.lerato.send(renaming) fails e and e.code == "changed_elsewhere"
+    expect dig.lerato.send(Server.booking.cancel(seen)) fails e and e.code == "changed_elsewhere"
   })
 }

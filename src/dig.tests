@@ -1,13 +1,17 @@
 // The dig that most scenes start from. A scene begins on Monday 1 March 2027, at 11:00 there. Each
 // person needs five minutes, except Gus, who needs nine, and the longest stay is six hours.
+import calls { Edit, Seen }
 import test_tabs { BrowserTab, css, role }
 import time { Date, TimeOfDay }
 import server/scenarios { TestClient }
 import ../share/requests { Request, Times }
+import ../share/traffic { Version }
+import ../share/trips { Trip }
 import ./account { signed_in }
 import ./booking
 import ./people { invited }
 import ./roster { Details }
+import ./timetable
 
 pub const monday = Date { year: 2027, month: 3, day: 1 }
 pub const tuesday = Date { year: 2027, month: 3, day: 2 }
@@ -58,6 +62,18 @@ pub fn Dig.request(
 // Lerato's crew of three, which goes in at 12:00–12:19 and comes out at 15:00–15:19.
 pub fn Dig.reserve_survey(self) -> Text {
   @lerato.send(Server.booking.reserve(@request("Survey", "Ann Bo Gus", "12:00", "15:00")))
+}
+
+// Moves that crew's way out to 16:00.
+pub fn Dig.later_survey(self) -> Edit<Request> {
+  request = @request("Survey", "Ann Bo Gus", "12:00", "15:00")
+  Edit.of(request, Request { ..request, times: times("12:00", "16:00") })
+}
+
+pub fn Dig.trip(self, id: Str) -> Trip { @officer.send(Server.timetable.trip(id)).trip }
+
+pub fn Dig.seen(self, id: Str) -> Seen<Version> {
+  Seen.of(@officer.send(Server.timetable.trip(id)).version())
 }
 
 // Reserves a trip for Pieter.

@@ -7,7 +7,7 @@ import server/store
 import ../share/cavers { Caver }
 import ../share/limits { Limits }
 import ../share/roles { Role }
-import ../share/site_time { Minute }
+import ../share/site_time { Minute, minute_of }
 import ../share/trips { Trip }
 import ./schedule
 
@@ -63,7 +63,7 @@ pub State is saved_state.Stored {
   // nothing is saved. To add a rule, copy one of these, and test it in state.tests.
   fn rules(before: State, after: State, edit tx: saved_state.Tx) {
     // A new table won't compile until it's listed here. Give it a rule, or write `name: _`.
-    State { names, cavers, reservations: _, limits: _ } = after
+    State { names, cavers, reservations, limits: _ } = after
     is_officer = tx.role >= Role.officer.rank
 
     only_own_name = names.all_changes(before.names, (member_id, _, _) => member_id == tx.user_id)
@@ -71,6 +71,30 @@ pub State is saved_state.Stored {
 
     same_roster = cavers.all_changes(before.cavers, (_, _, _) => false)
     tx.guard_rule("only a safety officer keeps the roster", same_roster or is_officer)
+
+    is_leader = tx.role >= Role.leader.rank
+    only_own_trips = reservations.all_old_rows(
+      before.reservations,
+      saved => is_leader and saved.leader_id == tx.user_id,
+    )
+      and reservations.all_new_values(
+        before.reservations,
+        saved => saved.leader_id,
+        id => is_leader and id == tx.user_id,
+      )
+    tx.guard_rule(
+      "only its team leader or a safety officer changes a trip",
+      only_own_trips or is_officer,
+    )
+
+    now = minute_of(tx.now)
+    is_ahead = reservations.all_new_values(
+      before.reservations,
+      saved => saved.trip.plan.entry_at,
+      entry_at => entry_at >= now,
+    )
+    kept_is_ahead = tx.keeps_rule("nobody reserves a way in that has passed", is_ahead)
+    proved require kept_is_ahead
 
     // The invariant below compares each trip that changed with its neighbors. This is about every
     // two trips on the timetable.

@@ -1,9 +1,28 @@
 // These tests break each rule on purpose. The mutations never do, so nothing else would notice if a
 // rule were weakened or removed.
 
+import ../share/trips { Status, trip_for }
+
+// It's minute 120. Lerato's trip goes in at 200 and comes out at 300.
+fn sample_state(status: Status) -> State {
+  var db = State {}
+  for id in ["a", "b"] { db.cavers.insert(id, Caver { name: id }) }
+  put(edit db, "1", trip_for(["a"], 200, 300, status))
+  db
+}
+
+fn put(edit db: State, id: Str, trip: Trip, leader_id: Str = "lerato") {
+  db.reservations.put(id, Reservation { leader_id, trip })
+}
+
 // Returns whether the rules let this person make this edit.
-fn is_allowed(user_id: Str, role: Role, make_edit: fn(edit State)) -> Bool {
-  before = State {}
+fn is_allowed(
+  user_id: Str,
+  role: Role,
+  status: Status = :booked,
+  make_edit: fn(edit State),
+) -> Bool {
+  before = sample_state(status)
   var after = copy before, tx = saved_state.fake_tx(user_id, Moment.epoch(), role.rank)
   make_edit(edit after)
   saved_state.run_rules(before, after, edit tx)
@@ -19,4 +38,25 @@ test "only a safety officer can set someone else's name" {
 test "only a safety officer keeps the roster" (role: Role) {
   expect is_allowed("bo", role, db => db.cavers.put("cy", Caver { name: "Cy" }))
     == (role is :officer)
+}
+
+test "only its team leader or a safety officer changes a trip" {
+  later = trip_for(["a"], 400, 500)
+  id = each("1", "2")
+  expect is_allowed("lerato", :leader, db => put(edit db, id, later))
+  expect is_allowed("olga", :officer, db => put(edit db, id, later))
+  expect not is_allowed("lerato", :member, db => put(edit db, id, later))
+  expect not is_allowed("pieter", :leader, db => put(edit db, id, later))
+  expect not is_allowed("pieter", :leader, db => put(edit db, "1", later, "pieter"))
+}
+
+test "nobody reserves a way in that has passed" {
+  expect is_allowed("olga", :officer, db => put(edit db, "1", trip_for(["a"], 120, 300)))
+  expect not is_allowed("olga", :officer, db => put(edit db, "1", trip_for(["a"], 119, 300)))
+}
+
+test "no two trips clash" {
+  expect is_allowed("olga", :officer, db => put(edit db, "2", trip_for(["b"], 305, 400)))
+  expect not is_allowed("olga", :officer, db => put(edit db, "2", trip_for(["b"], 304, 400)))
+  expect not is_allowed("olga", :officer, db => put(edit db, "2", trip_for(["a"], 250, 400)))
 }

@@ -24,6 +24,10 @@ export query day(user: User, db: State, now: Now, chosen: Date?) -> Day {
   }
 }
 
+export query trip(user: User, db: State, id: Text) -> ListedTrip {
+  listed(db, user, id, access.trip_to_read(db, user, id))
+}
+
 // A trip that runs past midnight is on both days.
 fn trips_on(db: State, date: Date) -> List<(Text, Reservation)> {
   midnight = site_time.start_of(date)

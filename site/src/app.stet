@@ -10,6 +10,7 @@ import ./reset_screens
 import ./safety_screen
 import ./sign_in { SignInForm }
 import ./timetable_screen
+import ./trip_screen
 
 // The page's settings, which an ordinary app leaves as they are.
 const config = site.Config {}

@@ -1,4 +1,4 @@
-// The screens where a leader reserves a trip.
+// The screens where a leader reserves a trip, or changes one.
 import editing { Draft }
 import router
 import time { Date }
@@ -38,6 +38,32 @@ view ReserveScreen(day: Date? = none) at "/reserve" in Shell {
       <button type="button" class="ghost" on.click={router.push("/?day={@opened_with.day}")}>
         "Back"
       </button>
+    </TripFields>
+  </form>
+}
+
+view ChangeScreen(id: Text) at "/trips/{id}/change" in Shell {
+  live cavers = await Server.roster.list()
+  live request = await Server.booking.request_for(id)
+  var draft = Draft.of(@request)
+
+  <title>"Change {@request.name}"</title>
+  <hgroup>
+    <h1>"Change {@request.name}"</h1>
+    <p>"The trip keeps its old times until you save new ones that fit."</p>
+  </hgroup>
+  <form
+    class="trip-form"
+    edits={edit @draft}
+    key={id}
+    on.submit={
+      await Server.booking.change(id, form)
+      router.push("/trips/{id}")
+    }
+  >
+    <TripFields draft={edit @draft} trip_id={id} cavers={@cavers}>
+      <button class="primary">"Save changes"</button>
+      <button type="button" class="ghost" on.click={router.push("/trips/{id}")}>"Back"</button>
     </TripFields>
   </form>
 }

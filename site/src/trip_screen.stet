@@ -1,0 +1,99 @@
+// One trip, with each caver's turn through the squeeze.
+import calls
+import fields
+import icons { Icon }
+import extra/data_table
+import widgets/dialog
+import ../../share/site_time { clock, day_of, day_text, length_text }
+import ../../share/traffic { ListedTrip }
+import ../../share/trips { Plan }
+import ../../src/booking
+import ../../src/timetable
+import ./layout { Shell }
+import ./trip_status { StatusBadge }
+
+view TripScreen(id: Text) at "/trips/{id}" in Shell {
+  live listed = await Server.timetable.trip(id)
+  live trip = @listed.trip
+  live day = day_of(@trip.plan.entry_at)
+
+  <title>"{@trip.name} · The Squeeze"</title>
+  <nav><a href="/?day={@day}"><Icon name={icons.chevron_left}/>{day_text(@day)}</a></nav>
+  <header>
+    <hgroup>
+      <div class="row"><h1>{@trip.name}</h1><StatusBadge trip={@trip}/></div>
+      <p>
+        "Led by {@listed.leader}"
+        if not @trip.task.is_blank() { " · {@trip.task}" }
+      </p>
+    </hgroup>
+    if @listed.may_manage and @trip.status is :booked { <BookingButtons listed={@listed}/> }
+  </header>
+  <Figures plan={@trip.plan}/>
+  <section><h2>"Each caver's turn"</h2><TurnTable plan={@trip.plan}/></section>
+}
+
+view BookingButtons(listed: ListedTrip) {
+  live decision = calls.deciding_on(listed.version())
+
+  <button
+    class="ghost"
+    on.click={
+      is_sure = await dialog.confirm(
+        "Cancel {listed.trip.name}?",
+        detail: "Its way in and its way out will both be free for other crews.",
+        accept: "Cancel the trip",
+        decline: "Keep it",
+        is_destructive: true,
+      )
+      if is_sure { await Server.booking.cancel(@decision.seen) }
+    }
+  >
+    "Cancel trip"
+  </button>
+  <a class="button" href="/trips/{listed.id}/change">"Change"</a>
+}
+
+view Figures(plan: Plan) {
+  <dl class="stats">
+    <div><dt>"Way in"</dt><dd>{plan.entry().times()}</dd></div>
+    <div><dt>"Way out"</dt><dd>{plan.exit().times()}</dd></div>
+    <div><dt>"Each crossing"</dt><dd>{length_text(trips.crossing_minutes(plan.crew))}</dd></div>
+    <div>
+      <dt>"Planned stay"</dt>
+      <dd>{length_text(plan.stay())}</dd>
+      <dd>"of {length_text(plan.longest_stay)} allowed"</dd>
+    </div>
+  </dl>
+}
+
+data CaverTurns { name: Text, way_in: Text, way_out: Text }
+
+CaverTurns is fields.Fields
+
+fn caver_turns(plan: Plan) -> List<CaverTurns> {
+  var rows = List<CaverTurns>(), waited = 0
+  for member in plan.crew {
+    (goes_in, comes_out) = (plan.entry_at + waited, plan.exit_at + waited)
+    rows.push(CaverTurns {
+      name: member.name,
+      way_in: "{clock(goes_in)}–{clock(goes_in + member.pace)}",
+      way_out: "{clock(comes_out)}–{clock(comes_out + member.pace)}",
+    })
+
+    waited += member.pace
+  }
+
+  rows
+}
+
+view TurnTable(plan: Plan) {
+  live columns = [
+    data_table.column("name", "Caver", sortable: false),
+    data_table.column("way_in", "Goes in", sortable: false),
+    data_table.column("way_out", "Comes out", sortable: false),
+  ]
+  live table = data_table.table(caver_turns(plan), row => row.name, @columns, is_paged: false)
+
+  <data_table.Table table={@table} label="Each caver's turn" cards={false}/>
+}
