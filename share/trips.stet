@@ -36,6 +36,10 @@ pub fn Plan.stay(self) -> Int { @exit().end - @entry_at }
 pub fn Plan.names(self) -> Text { @crew.map(member => Text(member.name)).join(", ") }
 pub fn Plan.has_caver(self, id: Str) -> Bool { @crew.any(member => member.id == id) }
 
+// There's no signal underground, so a crew may be marked inside as it leaves the surface. That's
+// never so early that it would be marked inside for more than the longest stay.
+pub fn Plan.earliest_marking(self) -> Minute { max(@entry_at - 15, @exit().end - @longest_stay) }
+
 // Everyone is in before anyone turns back, and everyone is out within the allowed stay.
 pub proof fn every_entry_has_an_exit(plan: Plan) {
   claim plan.entry().end <= plan.exit().start
@@ -83,4 +87,9 @@ pub fn Trip.can_still_go(self, now: Minute) -> Bool { @status is :booked and now
 
 pub fn Trip.is_overdue(self, now: Minute) -> Bool {
   @status is :inside(_) and now > @plan.exit().end
+}
+
+// Marking a crew out can be undone for a day.
+pub fn Trip.could_be_inside(self, now: Minute) -> Bool {
+  @status is :out(_, until) and now - minutes_per_day <= until
 }

@@ -1,12 +1,13 @@
-import calls { Seen }
+import calls { Edit, Seen }
 import server/access_test { Customer }
-import server/scenarios { anonymous }
+import server/scenarios { TestClient, anonymous }
 import server/two_worlds
 import ../share/requests { Request }
 import ../share/traffic { Version }
 import ./account { joined, signed_in }
 import ./dig
 import ./main { play }
+import ./marking
 import ./people { invited }
 import ./roster
 import ./booking
@@ -48,12 +49,7 @@ fn set_up_users(name: Str) -> Customer {
   signed_out = joined("old-{name}")
   expect signed_out.post("/_calls/sign_out", "").status() == 204
   (leaver, leaver_id) = invited("left-{name}", :officer)
-  caver_id = officer.send(Server.roster.add(roster.Details { name: "{name}'s caver" }))
-  day = if name == access_test.names[0] { dig.monday } else { dig.tuesday }
-  request = Request { name, caver_ids: [caver_id], times: dig.times("20:00", "22:00", day: day) }
-  id = leader.send(Server.booking.reserve(request))
-  leader.send(Server.booking.cancel(Seen.of(Version { id, revision: 1 })))
-  _ = leader.send(Server.booking.reserve(request))
+  go_caving(leader, officer, name)
   Customer {
     people: [leader],
     staff: [copy officer],  // They may see every user's data.
@@ -62,3 +58,26 @@ fn set_up_users(name: Str) -> Customer {
     leavers: [(leaver, officer.new_call(Server.people.set_disabled(leaver_id, true)))],
   }
 }
+
+// Makes each call that needs a real trip. The two leaders' trips don't get in each other's way.
+fn go_caving(leader: TestClient, officer: TestClient, name: Str) {
+  caver_id = officer.send(Server.roster.add(roster.Details { name: "{name}'s caver" }))
+  times = if name == access_test.names[0] {
+    dig.times("11:14", "13:00")
+  } else {
+    dig.times("11:15", "14:00")
+  }
+
+  request = Request { name, caver_ids: [caver_id], times }
+  reserving = Server.booking.reserve(request)
+  leader.send(Server.booking.cancel(seen(leader.send(reserving), 1)))
+  id = leader.send(reserving)
+  leader.send(Server.marking.mark_inside(seen(id, 1)))
+  leader.send(Server.marking.mark_out(seen(id, 2)))
+  leader.send(Server.marking.mark_still_inside(seen(id, 3)))
+  leader.send(Server.marking.mark_out(seen(id, 4)))
+  new_task = Edit.of(request, Request { ..request, task: "Survey" })
+  _ = leader.send(Server.booking.change(leader.send(reserving), new_task))
+}
+
+fn seen(id: Str, revision: Int) -> Seen<Version> { Seen.of(Version { id, revision }) }

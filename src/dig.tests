@@ -3,12 +3,13 @@
 import calls { Edit, Seen }
 import test_tabs { BrowserTab, css, role }
 import time { Date, TimeOfDay }
-import server/scenarios { TestClient }
+import server/scenarios { TestClient, wait }
 import ../share/requests { Request, Times }
 import ../share/traffic { Version }
 import ../share/trips { Trip }
 import ./account { signed_in }
 import ./booking
+import ./marking
 import ./people { invited }
 import ./roster { Details }
 import ./timetable
@@ -64,6 +65,14 @@ pub fn Dig.reserve_survey(self) -> Text {
   @lerato.send(Server.booking.reserve(@request("Survey", "Ann Bo Gus", "12:00", "15:00")))
 }
 
+// The same crew, marked inside at 12:00.
+pub fn Dig.survey_inside(self) -> Text {
+  id = @reserve_survey()
+  wait(1h)
+  @lerato.send(Server.marking.mark_inside(@seen(id)))
+  id
+}
+
 // Moves that crew's way out to 16:00.
 pub fn Dig.later_survey(self) -> Edit<Request> {
   request = @request("Survey", "Ann Bo Gus", "12:00", "15:00")
@@ -80,6 +89,8 @@ pub fn Dig.seen(self, id: Str) -> Seen<Version> {
 pub fn Dig.reserve(self, name: Str, crew: Str, entry: Str, exit: Str, day: Date = monday) -> Text {
   @pieter.send(Server.booking.reserve(@request(name, crew, entry, exit, day: day)))
 }
+
+pub fn Dig.mark_inside(self, id: Str) { @pieter.send(Server.marking.mark_inside(@seen(id))) }
 
 pub fn pick_caver(tab: BrowserTab, name: Str) {
   tab.type(css("#cavers"), name)

@@ -5,6 +5,7 @@ import ./account
 import ./account_mail
 import ./advice
 import ./booking
+import ./marking
 import ./people
 import ./reset
 import ./roster
@@ -23,6 +24,7 @@ pub fn add(edit router: backend.Router) {
   account.add_routes(edit router)
   advice.add_routes(edit router)
   booking.add_routes(edit router)
+  marking.add_routes(edit router)
   people.add_routes(edit router)
   reset.add_routes(edit router)
   roster.add_routes(edit router)

@@ -21,6 +21,11 @@ pub fn trips_near(db: State, from: Minute, to: Minute) -> List<(Text, Reservatio
   db.reservations.all_by(it => it.entry).from(from - minutes_per_day).before(to).to_list()
 }
 
+// The crews that are marked inside, starting with the one that's due out first.
+pub fn trips_inside(db: State) -> List<(Text, Reservation)> {
+  db.reservations.all_by(it => it.due_out).to_list()
+}
+
 // Finds a trip that this one can't share the timetable with, other than the one saved as `id`.
 pub fn first_clash(db: State, id: Str, trip: Trip) -> (Clash, Trip)? {
   claim (result is none) == fits(db, id, trip)

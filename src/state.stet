@@ -24,10 +24,13 @@ pub CaverIndexes is store.Indexes<Text, Caver> {
 // `revision` goes up with each change, so that a decision can name the version that it was made on.
 pub data Reservation { leader_id: Text, trip: Trip, revision: Int = 1 }
 
-pub data ReservationIndexes { entry: store.Index<Minute> }
+pub data ReservationIndexes { entry: store.Index<Minute>, due_out: store.Index<Minute> }
 
 pub ReservationIndexes is store.Indexes<Text, Reservation> {
-  fn add_keys(edit self, _id: Text, saved: Reservation) { @entry.add(saved.trip.plan.entry_at) }
+  fn add_keys(edit self, _id: Text, saved: Reservation) {
+    @entry.add(saved.trip.plan.entry_at)
+    if saved.trip.status is :inside(_) { @due_out.add(saved.trip.plan.exit_at) }
+  }
 }
 
 // Everyone who has an account may see all of these rows.
@@ -96,8 +99,19 @@ pub State is saved_state.Stored {
     kept_is_ahead = tx.keeps_rule("nobody reserves a way in that has passed", is_ahead)
     proved require kept_is_ahead
 
-    // The invariant below compares each trip that changed with its neighbors. This is about every
-    // two trips on the timetable.
+    exits_stay = reservations.all_changes(before.reservations, (_, old_row, new_row) => {
+      was = old_row else return true
+      if was.trip.status is not :inside(_) { return true }
+      new_row is some(kept)
+        and kept.trip.plan == was.trip.plan
+        and kept.trip.status is :inside(_) | :out(_, _)
+    })
+
+    kept_exits_stay =
+      tx.keeps_rule("a crew that's inside keeps its exit until it's marked out", exits_stay)
+    proved require kept_exits_stay
+
+    // No change makes any two trips clash. The invariant below also tests that as it runs.
     if not tx.skips_proof {
       proved require if schedule.has_no_clashes(before) { schedule.has_no_clashes(after) }
     }
@@ -109,8 +123,7 @@ pub State is saved_state.Stored {
       (id, _, _) => schedule.saved_trip_fits(after, id),
     )
 
-    kept_all_fit = checks.keeps_rule("no two trips clash", all_fit)
-    proved require kept_all_fit
+    checks.guard_rule("no two trips clash", all_fit)
   }
 }
 

@@ -60,3 +60,17 @@ test "no two trips clash" {
   expect not is_allowed("olga", :officer, db => put(edit db, "2", trip_for(["b"], 304, 400)))
   expect not is_allowed("olga", :officer, db => put(edit db, "2", trip_for(["a"], 250, 400)))
 }
+
+test "a crew that's inside keeps its exit until it's marked out" {
+  inside: Status = :inside(200)
+  out = trip_for(["a"], 200, 300, :out(200, 305))
+  expect is_allowed("olga", :officer, inside, db => put(edit db, "1", out))
+  expect not is_allowed("olga", :officer, inside, db => db.reservations.remove("1"))
+  tampered = each(
+    trip_for(["a"], 200, 301, inside),
+    trip_for(["a", "b"], 200, 300, inside),
+    trip_for(["a"], 200, 300, :cancelled),
+    trip_for(["a"], 200, 300, :booked),
+  )
+  expect not is_allowed("olga", :officer, inside, db => put(edit db, "1", tampered))
+}

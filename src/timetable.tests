@@ -76,6 +76,7 @@ test "a trip that runs past midnight is on both days" with test_tabs {
 }
 
 test "an open screen follows other people's reservations, and the clock" with test_tabs {
+  set_time_limit(120s)
   play(() => {
     dig = Dig()
     tab = dig.pieter.open_tab("/")

@@ -4,6 +4,7 @@ import time { Date }
 import ../../share/site_time { clock_on, length_text }
 import ../../share/traffic { ListedTrip, Turn }
 import ./dig_clock
+import ./mark_buttons { MarkButton }
 import ./trip_status { StatusBadge }
 
 pub view TripRow(listed: ListedTrip, day: Date) {
@@ -20,6 +21,7 @@ pub view TripRow(listed: ListedTrip, day: Date) {
         "{clock_on(@plan.entry_at, day)} to {clock_on(@plan.exit().end, day)} · {length_text(@plan.stay())} · led by {listed.leader}"
       </small>
     </div>
+    <MarkButton listed={listed}/>
   </li>
 }
 

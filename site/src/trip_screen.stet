@@ -4,12 +4,14 @@ import fields
 import icons { Icon }
 import extra/data_table
 import widgets/dialog
-import ../../share/site_time { clock, day_of, day_text, length_text }
+import ../../share/site_time { clock, clock_on, day_of, day_text, length_text }
 import ../../share/traffic { ListedTrip }
 import ../../share/trips { Plan }
 import ../../src/booking
 import ../../src/timetable
+import ./dig_clock
 import ./layout { Shell }
+import ./mark_buttons { MarkButton, StillInsideButton }
 import ./trip_status { StatusBadge }
 
 view TripScreen(id: Text) at "/trips/{id}" in Shell {
@@ -28,7 +30,19 @@ view TripScreen(id: Text) at "/trips/{id}" in Shell {
       </p>
     </hgroup>
     if @listed.may_manage and @trip.status is :booked { <BookingButtons listed={@listed}/> }
+    <MarkButton listed={@listed}/>
+    <StillInsideButton listed={@listed}/>
   </header>
+  if @trip.status is :inside(since) {
+    <p class="alert primary">
+      <Icon name={icons.lock}/>
+      "Marked inside at {clock_on(since, dig_clock.today)}. Nobody can take, move or cancel this crew's way out."
+    </p>
+  } else if @trip.status is :booked and dig_clock.now < @trip.plan.earliest_marking() {
+    <p class="muted">
+      "It can be marked inside from {clock_on(@trip.plan.earliest_marking(), @day)}, which locks its way out."
+    </p>
+  }
   <Figures plan={@trip.plan}/>
   <section><h2>"Each caver's turn"</h2><TurnTable plan={@trip.plan}/></section>
 }

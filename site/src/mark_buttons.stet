@@ -1,0 +1,69 @@
+// The button that marks a crew inside or out, whichever comes next.
+import calls
+import widgets/dialog
+import ../../share/site_time { Minute, clock }
+import ../../share/traffic { ListedTrip }
+import ../../share/trips { Plan }
+import ../../src/marking
+import ./dig_clock
+
+pub view MarkButton(listed: ListedTrip) {
+  live trip = listed.trip
+  live decision = calls.deciding_on(listed.version())
+  live is_due = @trip.can_still_go(dig_clock.now) and dig_clock.now >= @trip.plan.earliest_marking()
+
+  fn mark_inside() {
+    detail = going_in_note(@trip.plan, dig_clock.now)
+    if await dialog.confirm("Mark {@trip.name} inside?", detail: detail, accept: "They're inside") {
+      await Server.marking.mark_inside(@decision.seen)
+    }
+  }
+
+  fn mark_out() {
+    detail = coming_out_note(@trip.plan, dig_clock.now)
+    if await dialog.confirm(
+      "Is all of {@trip.name} out?",
+      detail: detail,
+      accept: "Everyone is out",
+    ) {
+      await Server.marking.mark_out(@decision.seen)
+    }
+  }
+
+  if not listed.may_manage { return }
+  if @is_due {
+    <button aria-label="Mark inside: {@trip.name}" on.click={await mark_inside()}>
+      "Mark inside"
+    </button>
+  } else if @trip.status is :inside(_) {
+    <button aria-label="Mark out: {@trip.name}" on.click={await mark_out()}>"Mark out"</button>
+  }
+}
+
+pub view StillInsideButton(listed: ListedTrip) {
+  live decision = calls.deciding_on(listed.version())
+
+  if listed.may_manage and listed.trip.could_be_inside(dig_clock.now) {
+    <button on.click={await Server.marking.mark_still_inside(@decision.seen)}>
+      "Undo: they're still inside"
+    </button>
+  }
+}
+
+fn going_in_note(plan: Plan, now: Minute) -> Text {
+  timing = if now < plan.entry_at {
+    "They have to wait at the squeeze until {clock(plan.entry_at)}."
+  } else if now < plan.entry().end {
+    "They all have to be through by {clock(plan.entry().end)}. If they can't be, change the times instead."
+  } else {
+    "Their way in ended at {clock(plan.entry().end)}. If they aren't through already, change the times instead."
+  }
+
+  "{plan.names()}. {timing} Their way out, {plan.exit().times()}, will be locked."
+}
+
+fn coming_out_note(plan: Plan, now: Minute) -> Text {
+  roll_call = "Count them on the surface: {plan.names()}."
+  if now >= plan.exit_at { return roll_call }
+  "{roll_call} Their way out at {clock(plan.exit_at)} will be free for other crews."
+}

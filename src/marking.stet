@@ -1,0 +1,86 @@
+// Marking a crew inside and out again.
+import calls { Seen }
+import server/backend { Tx, User }
+import ../share/site_time { Minute, clock, clock_on, day_of, minute_of }
+import ../share/traffic { Version }
+import ../share/trips { Trip }
+import ./access
+import ./booking
+import ./history
+import ./planning
+import ./schedule
+import ./state { State }
+
+export mutation mark_inside(user: User, edit db: State, edit tx: Tx, seen: Seen<Version>) {
+  (saved, now) = (access.trip_to_decide_on(db, user, seen), minute_of(tx.now))
+  booking.check_is_booked(saved.trip)
+  check_is_due(saved.trip, now)
+  check_nobody_comes_out_first(db, saved.trip, now)
+  check_cavers_are_out(db, saved.trip)
+  if not access.is_officer(user) { check_nobody_is_overdue(db, now) }
+  history.revise(edit db, seen.value.id, saved, Trip { ..saved.trip, status: :inside(now) })
+}
+
+// Time never stands in the way of this, since the roll call has to be true.
+export mutation mark_out(user: User, edit db: State, edit tx: Tx, seen: Seen<Version>) {
+  (saved, now) = (access.trip_to_decide_on(db, user, seen), minute_of(tx.now))
+  :inside(since) =
+    saved.trip.status else fail calls.invalid("{saved.trip.name} isn't marked inside.")
+  history.revise(edit db, seen.value.id, saved, Trip { ..saved.trip, status: :out(since, now) })
+}
+
+// For a crew that was marked out by mistake, and that nobody would otherwise miss.
+export mutation mark_still_inside(user: User, edit db: State, edit tx: Tx, seen: Seen<Version>) {
+  (saved, now) = (access.trip_to_decide_on(db, user, seen), minute_of(tx.now))
+  :out(since, _) = saved.trip.status else fail calls.invalid("{saved.trip.name} isn't marked out.")
+  if not saved.trip.could_be_inside(now) {
+    fail calls.invalid("{saved.trip.name} was marked out over a day ago.")
+  }
+
+  trip = Trip { ..saved.trip, status: :inside(since) }
+  check_cavers_are_out(db, trip)
+  planning.check_fits(db, seen.value.id, trip)
+  history.revise(edit db, seen.value.id, saved, trip)
+}
+
+fn check_is_due(trip: Trip, now: Minute) {
+  opens_at = trip.plan.earliest_marking()
+  if now < opens_at {
+    fail calls.invalid(
+      "It's too early. {trip.name} can be marked inside from {clock_on(opens_at, day_of(now))}."
+    )
+  }
+
+  if not trip.can_still_go(now) {
+    fail calls.invalid("{trip.name} has missed its way out. Change its times before it goes in.")
+  }
+}
+
+fn check_nobody_comes_out_first(db: State, trip: Trip, now: Minute) {
+  if now >= trip.plan.entry_at { return }
+  for (_, other) in schedule.trips_near(db, now, trip.plan.entry_at) {
+    exit = other.trip.plan.exit()
+    if other.trip.holds(:outward) and now < exit.end <= trip.plan.entry_at {
+      fail calls.invalid("Wait until {clock(exit.end)}, since {other.trip.name} comes out first.")
+    }
+  }
+}
+
+fn check_cavers_are_out(db: State, trip: Trip) {
+  for (_, other) in schedule.trips_inside(db) {
+    if trip.plan.crew.first_where(it => other.trip.plan.has_caver(it.id)) is some(member) {
+      fail calls.invalid("{member.name} is still marked inside with {other.trip.name}.")
+    }
+  }
+}
+
+// A crew that has missed its way out may start through the squeeze at any moment.
+fn check_nobody_is_overdue(db: State, now: Minute) {
+  for (_, other) in schedule.trips_inside(db) {
+    if other.trip.is_overdue(now) {
+      fail calls.invalid(
+        "{other.trip.name} is overdue, and may be in the squeeze. Until it's out, only a safety officer can send a crew in."
+      )
+    }
+  }
+}

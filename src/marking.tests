@@ -1,0 +1,137 @@
+import tasks
+import test_tabs { css }
+import server/scenarios { kill, start, wait }
+import ./account { joined }
+import ./dig { Dig }
+import ./main { play }
+
+with scenarios
+
+test "nobody can take, move or cancel the exit of a crew that's inside, even after a restart" {
+  play(() => {
+    dig = Dig()
+    id = dig.survey_inside()
+    kill()
+    start([])
+    for person in [copy dig.lerato, copy dig.officer] {
+      expect person.send(Server.booking.cancel(dig.seen(id))) fails e
+        and e.message == "Survey is inside, so its way out can't be changed or cancelled."
+      expect person.send(Server.booking.change(id, dig.later_survey())) fails e
+        and e.message.contains("is inside")
+      for (entry, exit) in [("15:10", "16:00"), ("13:00", "15:00")] {
+        taking = Server.booking.reserve(dig.request("Dig", "Cy", entry, exit))
+        expect person.send(taking) fails e and e.message.contains("15:00–15:19")
+      }
+    }
+  })
+}
+
+test "of marking a crew inside and cancelling it at once, exactly one happens" {
+  play(() => {
+    dig = Dig()
+    id = dig.reserve("Dig", "Cy", "11:10", "13:00")
+    seen = dig.seen(id)
+    simulate(only: [], () => {
+      replies = tasks.map_index(2, i => {
+        if i == 0 {
+          dig.pieter.post_call(Server.marking.mark_inside(seen))
+        } else {
+          dig.officer.post_call(Server.booking.cancel(seen))
+        }
+      })
+
+      (went_in, was_cancelled) = (replies[0].status() < 300, replies[1].status() < 300)
+      expect went_in != was_cancelled
+      expect (dig.trip(id).status is :inside(_)) == went_in
+    })
+  })
+}
+
+test "a crew is marked inside from a quarter hour before its way in, until its way out" {
+  play(() => {
+    dig = Dig()
+    (first, missed) =
+      (dig.reserve("Dig", "Cy", "11:16", "13:00"), dig.reserve("Scan", "Di", "11:30", "12:00"))
+    expect dig.mark_inside(first) fails e
+      and e.message == "It's too early. Dig can be marked inside from 11:01."
+    wait(1m)
+    dig.mark_inside(first)
+    wait(59m)
+    expect dig.mark_inside(missed) fails e and e.message.contains("has missed its way out")
+  })
+}
+
+test "a crew isn't marked in early if that would outlast the stay, or someone comes out first" {
+  play(() => {
+    dig = Dig()
+    longest = dig.reserve("Dig", "Cy", "11:10", "17:05")
+    expect dig.mark_inside(longest) fails e and e.message.contains("from 11:10")
+    _ = dig.reserve("Errand", "Di", "11:00", "11:05")
+    expect dig.mark_inside(dig.reserve("Scan", "Ed", "11:15", "12:00")) fails e
+      and e.message == "Wait until 11:10, since Errand comes out first."
+  })
+}
+
+test "while a crew is overdue only an officer sends another in, and never with its cavers" {
+  play(() => {
+    dig = Dig()
+    dig.mark_inside(dig.reserve("Dig", "Cy", "11:00", "11:10"))
+    (again, rescue) =
+      (dig.reserve("Again", "Cy", "11:25", "13:00"), dig.reserve("Rescue", "Di", "11:20", "12:00"))
+    wait(20m)
+    expect dig.mark_inside(rescue) fails e and e.message.starts_with("Dig is overdue")
+    expect dig.officer.send(Server.marking.mark_inside(dig.seen(again))) fails e
+      and e.message == "Cy is still marked inside with Dig."
+    dig.officer.send(Server.marking.mark_inside(dig.seen(rescue)))
+  })
+}
+
+test "nobody marks someone else's crew" with test_tabs {
+  play(() => {
+    dig = Dig()
+    seen = dig.seen(dig.survey_inside())
+    expect not dig.pieter.open_tab("/").is_visible("Mark out")
+    for other in [copy dig.pieter, joined("cy")] {
+      expect other.send(Server.marking.mark_inside(seen)) fails e and e.kind is :forbidden
+      expect other.send(Server.marking.mark_out(seen)) fails e and e.kind is :forbidden
+      expect other.send(Server.marking.mark_still_inside(seen)) fails e and e.kind is :forbidden
+    }
+  })
+}
+
+test "an early exit frees the slot, and can be undone for a day if that's still free" {
+  play(() => {
+    dig = Dig()
+    id = dig.survey_inside()
+    dig.lerato.send(Server.marking.mark_out(dig.seen(id)))
+    taker = dig.reserve("Dig", "Cy", "15:00", "16:00")
+    undoing = Server.marking.mark_still_inside(dig.seen(id))
+    expect dig.lerato.send(undoing) fails e and e.message.contains("would meet Dig")
+    dig.officer.send(Server.booking.cancel(dig.seen(taker)))
+    dig.lerato.send(undoing)
+    dig.lerato.send(Server.marking.mark_out(dig.seen(id)))
+    wait(25h)
+    expect dig.lerato.send(Server.marking.mark_still_inside(dig.seen(id))) fails e
+      and e.message.contains("over a day ago")
+  })
+}
+
+test "a leader marks their crew inside, counts them out, and takes that back" with test_tabs {
+  play(() => {
+    dig = Dig()
+    _ = dig.reserve("Dig", "Cy Di", "11:10", "13:00")
+    tab = dig.pieter.open_tab("/")
+    tab.click("Mark inside: Dig")
+    expect tab.has_text(css("dialog"), "wait at the squeeze until 11:10")
+    tab.click("They're inside")
+    expect tab.texts(css(".trip .badge")) == ["Inside"]
+    tab.click("Dig")
+    expect not tab.is_visible("Change") and not tab.is_visible("Cancel trip")
+    tab.click("Mark out: Dig")
+    expect tab.has_text(css("dialog"), "Count them on the surface: Cy, Di.")
+    tab.click("Everyone is out")
+    expect tab.is_visible("Out at 11:00")
+    tab.click("Undo: they're still inside")
+    expect tab.is_visible("Inside")
+  })
+}
