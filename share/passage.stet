@@ -1,9 +1,9 @@
 // The rules of the squeeze itself: which two crossings can both happen.
 import ./site_time { Minute, clock }
 
-pub table Direction | noun: Str | verb: Str {
-  inward            | "way in"  | "going in"
-  outward           | "way out" | "coming out"
+pub table Direction | noun: Str | verb: Str    | title: Str {
+  inward            | "way in"  | "going in"   | "Going in"
+  outward           | "way out" | "coming out" | "Coming out"
 }
 
 // A crossing blocks the squeeze from `start` up to `end`. Another may start at the minute `end`.

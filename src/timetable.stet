@@ -24,6 +24,18 @@ export query day(user: User, db: State, now: Now, chosen: Date?) -> Day {
   }
 }
 
+// `inside` has every crew that's marked inside, however long ago it went in. `near` has the trips
+// that may cross in the next 24 hours.
+pub data Watch { inside: List<ListedTrip>, near: List<ListedTrip> }
+
+export query watch(user: User, db: State, now: Now) -> Watch {
+  near = schedule.trips_near(db, minute_of(now), minute_of(now) + minutes_per_day)
+  Watch {
+    inside: schedule.trips_inside(db).map(((id, saved)) => listed(db, user, id, saved)),
+    near: near.map(((id, saved)) => listed(db, user, id, saved)),
+  }
+}
+
 export query trip(user: User, db: State, id: Text) -> ListedTrip {
   listed(db, user, id, access.trip_to_read(db, user, id))
 }

@@ -4,6 +4,7 @@ import ./account { joined, sign_in_by_form }
 import ./booking
 import ./dig { Dig, tuesday }
 import ./main { play }
+import ./marking
 
 with scenarios
 
@@ -89,6 +90,46 @@ test "an open screen follows other people's reservations, and the clock" with te
     expect tab.is_visible("Not marked in")
     wait(161m)
     expect tab.is_visible("Never marked in")
+  })
+}
+
+test "the watch shows who is crossing, who is next and who is inside" with test_tabs {
+  play(() => {
+    dig = Dig()
+    _ = dig.reserve("Sieving", "Cy Di", "12:15", "13:00")
+    _ = dig.survey_inside()
+    tab = dig.pieter.open_tab("/")
+    expect tab.texts(css("#squeeze-now dd")) == ["Going in", "Survey, until 12:19"]
+    expect tab.texts(css("#next-crossing dd")) == ["12:15", "Sieving going in, 15 min from now"]
+    expect tab.texts(css("#roll-call dd")) == ["3 people", "Ann, Bo, Gus"]
+    wait(15m)
+    expect tab.texts(css("#squeeze-now dd")) == ["Going in", "Survey, then Sieving, until 12:25"]
+    expect tab.texts(css("#next-crossing dd")) == ["13:00", "Sieving coming out, 45 min from now"]
+    wait(10m)
+    expect tab.texts(css("#squeeze-now dd"))[0] == "Free"
+  })
+}
+
+test "an overdue crew is on every screen until it's marked out, even days later" with test_tabs {
+  play(() => {
+    dig = Dig()
+    id = dig.reserve("Dig", "Cy", "11:00", "11:05")
+    dig.mark_inside(id)
+    first = dig.lerato.open_tab("/account")
+    wait(10m)
+    expect first.count(css(".overdue-alert")) == 0
+    wait(1m)
+    expect first.texts(css(".overdue-alert"))
+      == ["Dig is 1 min overdue. Cy should have been out by 11:10."]
+    first.close()
+
+    wait(48h)
+    tab = dig.lerato.open_tab("/")
+    expect tab.texts(css(".overdue-alert"))
+      == ["Dig is 48 h 1 min overdue. Cy should have been out by Mon 11:10."]
+    expect tab.is_visible("Keep clear") and tab.texts(css("#roll-call dd")) == ["1 person", "Cy"]
+    dig.officer.send(Server.marking.mark_out(dig.seen(id)))
+    expect becomes_true(15s, () => tab.count(css(".overdue-alert")) == 0)
   })
 }
 

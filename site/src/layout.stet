@@ -7,8 +7,10 @@ import widgets/menus
 import widgets/toasts
 import widgets/tooltips
 import ../../src/account { Me }
+import ../../src/timetable
 import ./dig_clock
 import ./sign_in { SignInAgain }
+import ./watch { OverdueAlerts }
 
 // Goes around every screen.
 pub view Layout(children: view()) {
@@ -31,6 +33,7 @@ pub view Porch(children: view()) in Layout { <main class="flow narrow">children(
 // Goes around the screens that need an account.
 pub view Shell(children: view()) in Layout {
   live me = await Server.account.me()
+  live right_now = await Server.timetable.watch()
 
   task live { await Server.follow_changes() }
 
@@ -46,7 +49,7 @@ pub view Shell(children: view()) in Layout {
       </nav>
       <div class="row"><dig_clock.Ticker/><AccountMenu me={@me}/></div>
     </header>
-    <main class="flow">children()</main>
+    <main class="flow"><OverdueAlerts inside={@right_now.inside}/>children()</main>
   </div>
 }
 

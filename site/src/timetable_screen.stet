@@ -9,9 +9,11 @@ import ./day_lists { TripRow, TurnRow }
 import ./diagram { Diagram }
 import ./dig_clock
 import ./layout { Shell }
+import ./watch { RightNow }
 
 view TimetableScreen(day: Date? = none) at "/" in Shell {
   live shown = await Server.timetable.day(day)
+  live right_now = await Server.timetable.watch()
   live turns = traffic.turns_on(@shown.trips, @shown.date)
   live blocked = traffic.blocked_minutes(@turns, @shown.date)
 
@@ -38,6 +40,7 @@ view TimetableScreen(day: Date? = none) at "/" in Shell {
     }
   </header>
   <WeekStrip day={@shown}/>
+  if @shown.date == dig_clock.today { <RightNow watch={@right_now}/> }
   <Diagram day={@shown.date} trips={@shown.trips}/>
   if @shown.trips.is_empty() {
     <p class="empty">"No crew has reserved the squeeze on this day."</p>

@@ -1,0 +1,1 @@
+.right-now :is(.inward, .outward) { color: var(--way-text) }

@@ -1,0 +1,71 @@
+// What whoever keeps watch at the entrance needs to know right now.
+import icons { Icon }
+import ../../share/site_time { clock, clock_on, length_text, minutes_per_day }
+import ../../share/traffic { ListedTrip }
+import ../../src/timetable { Watch }
+import ./dig_clock
+
+// This is on every screen, since nothing else in the app matters as much.
+pub view OverdueAlerts(inside: List<ListedTrip>) {
+  for listed in inside if listed.trip.is_overdue(dig_clock.now) {
+    due = listed.trip.plan.exit().end
+    <div class="alert danger overdue-alert" role="alert">
+      <Icon name={icons.siren}/>
+      <p>
+        <a href="/trips/{listed.id}">
+          <strong>"{listed.trip.name} is {length_text(dig_clock.now - due)} overdue."</strong>
+        </a>
+        " {listed.trip.plan.names()} should have been out by {clock_on(due, dig_clock.today)}."
+      </p>
+    </div>
+  }
+}
+
+pub view RightNow(watch: Watch) {
+  live ahead = traffic.turns(watch.near, dig_clock.now, dig_clock.now + minutes_per_day)
+  live current = @ahead.filter(turn => turn.crossing.blocks(dig_clock.now))
+  live next = @ahead.first_where(turn => turn.crossing.start > dig_clock.now)
+
+  <dl class="stats right-now">
+    <div id="squeeze-now">
+      <dt>"The squeeze now"</dt>
+      if @current.last() is some(last) {
+        <dd class="{last.crossing.direction.name}">{last.crossing.direction.title}</dd>
+        <dd>
+          "{@current.map(turn => Text(turn.trip.name)).join(", then ")}, until {clock(last.crossing.end)}"
+        </dd>
+      } else if watch.inside.any(listed => listed.trip.is_overdue(dig_clock.now)) {
+        <dd class="danger">"Keep clear"</dd>
+        <dd>"An overdue crew may be coming out"</dd>
+      } else {
+        <dd>"Free"</dd>
+        <dd>"Nobody has reserved it"</dd>
+      }
+    </div>
+    <div id="next-crossing">
+      <dt>"Next crossing"</dt>
+      if @next is some(turn) {
+        <dd>{clock_on(turn.crossing.start, dig_clock.today)}</dd>
+        <dd>
+          "{turn.trip.name} {turn.crossing.direction.verb}, {length_text(turn.crossing.start - dig_clock.now)} from now"
+        </dd>
+      } else {
+        <dd>"None"</dd>
+        <dd>"in the next 24 hours"</dd>
+      }
+    </div>
+    <RollCall inside={watch.inside}/>
+  </dl>
+}
+
+view RollCall(inside: List<ListedTrip>) {
+  <div id="roll-call">
+    <dt>"Marked inside"</dt>
+    if inside.is_empty() {
+      <dd>"Nobody"</dd>
+    } else {
+      <dd>{inside.sum(listed => Int(listed.trip.plan.crew.size)).with_noun("person", "people")}</dd>
+      <dd>{inside.map(listed => listed.trip.plan.names()).join(", ")}</dd>
+    }
+  </div>
+}
