@@ -41,3 +41,4 @@
 - A crew is overdue once its way out has ended and it hasn't been marked out. Until it is, only a safety officer can mark another crew inside.
 - Nobody is marked inside with two crews at once.
 - A crew that's marked out early frees its cavers, and any crossing that hadn't begun. That can be undone for a day, unless another trip has taken them since.
+- New limits lengthen or shorten the crossings of trips that can still go in, and move none of their starts. If any of those would no longer fit, the limits are refused until it has been changed or cancelled.

@@ -34,6 +34,7 @@ pub fn Plan.entry(self) -> Crossing { @crossing(:inward) }
 pub fn Plan.exit(self) -> Crossing { @crossing(:outward) }
 pub fn Plan.stay(self) -> Int { @exit().end - @entry_at }
 pub fn Plan.names(self) -> Text { @crew.map(member => Text(member.name)).join(", ") }
+pub fn Plan.caver_ids(self) -> List<Text> { @crew.map(member => copy member.id) }
 pub fn Plan.has_caver(self, id: Str) -> Bool { @crew.any(member => member.id == id) }
 
 // There's no signal underground, so a crew may be marked inside as it leaves the surface. That's

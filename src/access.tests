@@ -20,6 +20,7 @@ test "each route keeps users apart" with scenarios {
     :shared("/_calls/account/join"),
     :shared("/_calls/reset/*"),
     :shared("/_calls/roster/list"),
+    :shared("/_calls/safety/current_limits"),
     :shared("/_calls/timetable/*"),
     :shared("/_calls/advice/*"),
     :shared_input("/_calls/booking/*", "caver_ids"),
@@ -53,7 +54,11 @@ fn set_up_users(name: Str) -> Customer {
   Customer {
     people: [leader],
     staff: [copy officer],  // They may see every user's data.
-    staff_only: ["/_calls/people/*", "/_calls/roster/* except /_calls/roster/list"],
+    staff_only: [
+      "/_calls/people/*",
+      "/_calls/roster/* except /_calls/roster/list",
+      "/_calls/safety/* except /_calls/safety/current_limits",
+    ],
     refused: [(signed_out, "/_calls/account/me")],
     leavers: [(leaver, officer.new_call(Server.people.set_disabled(leaver_id, true)))],
   }

@@ -15,7 +15,7 @@ export query first_times(user: User, db: State, now: Now, day: Date?) -> Times {
   access.check_may_reserve(user)
   soon = (minute_of(now) + minutes_to_decide).ceil_div(15) * 15
   entry_at = max(soon, site_time.start_of(day else day_of(soon)) + 8 * 60)
-  Times(entry_at, entry_at + db.limits.longest_stay / 2)
+  Times(entry_at, entry_at + db.longest_stay / 2)
 }
 
 // A plan that clashes is still given, so that the page can draw the clash.
@@ -52,7 +52,7 @@ const minutes_to_decide = 5
 
 fn alternative(db: State, trip_id: Str, caver_ids: [Text], times: Times, now: Minute) -> Plan? {
   crew = planning.crew_of(db, caver_ids) catch _ { return none }
-  (minutes, longest_stay) = (trips.crossing_minutes(crew), db.limits.longest_stay)
+  (minutes, longest_stay) = (trips.crossing_minutes(crew), db.longest_stay)
   if 2 * minutes > longest_stay { return none }
 
   earliest = now + minutes_to_decide

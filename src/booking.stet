@@ -60,7 +60,7 @@ fn as_request(trip: Trip) -> Request {
   Request {
     name: trip.name,
     task: trip.task,
-    caver_ids: trip.plan.crew.map(member => copy member.id),
+    caver_ids: trip.plan.caver_ids(),
     times: Times(trip.plan.entry_at, trip.plan.exit_at),
   }
 }

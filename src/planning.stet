@@ -21,7 +21,7 @@ pub fn crew_of(db: State, caver_ids: [Text]) -> List<Member> {
 
 pub fn plan(db: State, caver_ids: [Text], entry_at: Minute, exit_at: Minute) -> Plan {
   crew = crew_of(db, caver_ids)
-  (minutes, longest_stay) = (trips.crossing_minutes(crew), db.limits.longest_stay)
+  (minutes, longest_stay) = (trips.crossing_minutes(crew), db.longest_stay)
   if exit_at < entry_at + minutes {
     fail calls.invalid(
       "The crew is still going in until {clock(entry_at + minutes)}, so it can't start out at {clock(exit_at)}."

@@ -9,6 +9,7 @@ import ./marking
 import ./people
 import ./reset
 import ./roster
+import ./safety
 import ./state { database }
 import ./timetable
 
@@ -28,6 +29,7 @@ pub fn add(edit router: backend.Router) {
   people.add_routes(edit router)
   reset.add_routes(edit router)
   roster.add_routes(edit router)
+  safety.add_routes(edit router)
   timetable.add_routes(edit router)
   backend.add_sign_out(edit router, database)
   router.background(() => account_mail.send_codes(database))

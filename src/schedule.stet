@@ -21,6 +21,10 @@ pub fn trips_near(db: State, from: Minute, to: Minute) -> List<(Text, Reservatio
   db.reservations.all_by(it => it.entry).from(from - minutes_per_day).before(to).to_list()
 }
 
+pub fn trips_still_to_go(db: State, now: Minute) -> List<(Text, Reservation)> {
+  trips_near(db, now, site_time.end_of_calendar + 1).filter(it => it.1.trip.can_still_go(now))
+}
+
 // The crews that are marked inside, starting with the one that's due out first.
 pub fn trips_inside(db: State) -> List<(Text, Reservation)> {
   db.reservations.all_by(it => it.due_out).to_list()
@@ -76,9 +80,11 @@ pub spec fn has_no_clashes(db: State) -> Bool {
 // A caver as they'd be put on a trip now, or none if they aren't on the roster.
 pub fn member(db: State, id: Str) -> Member? {
   caver = try db.cavers.get(id)
-  Member { id, name: caver.name, pace: caver.own_pace else db.limits.usual_pace }
+  Member { id, name: caver.name, pace: caver.own_pace else db.usual_pace }
 }
 
-pub fn is_timed_by_current_limits(db: State, plan: Plan) -> Bool {
-  plan.longest_stay == db.limits.longest_stay and plan.crew.all(it => member(db, it.id) == it)
+pub fn is_timed_by_current_limits(db: State, trip: Trip, now: Minute) -> Bool {
+  if not trip.can_still_go(now) { return true }
+  plan = trip.plan
+  plan.longest_stay == db.longest_stay and plan.crew.all(it => member(db, it.id) == it)
 }

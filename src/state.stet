@@ -4,11 +4,10 @@ import unicode
 import server/members
 import server/saved_state
 import server/store
-import ../share/cavers { Caver }
-import ../share/limits { Limits }
+import ../share/cavers { Caver, Pace }
 import ../share/roles { Role }
 import ../share/site_time { Minute, minute_of }
-import ../share/trips { Trip }
+import ../share/trips { Stay, Trip }
 import ./schedule
 
 // A form shows the message that follows each `where`.
@@ -40,7 +39,8 @@ pub type State {
   pub cavers: store.Table<Text, Caver, store.InMemory, CaverIndexes> = store.Table(),  // by id
   pub reservations: store.Table<Text, Reservation, store.InMemory, ReservationIndexes> =
     store.Table(),
-  pub limits: Limits = Limits { usual_pace: 5, longest_stay: 360 },
+  pub usual_pace: Pace = 5,
+  pub longest_stay: Stay = 6 * 60,
 }
 
 pub State is store.Tables
@@ -66,14 +66,19 @@ pub State is saved_state.Stored {
   // nothing is saved. To add a rule, copy one of these, and test it in state.tests.
   fn rules(before: State, after: State, edit tx: saved_state.Tx) {
     // A new table won't compile until it's listed here. Give it a rule, or write `name: _`.
-    State { names, cavers, reservations, limits: _ } = after
+    State { names, cavers, reservations, usual_pace, longest_stay } = after
     is_officer = tx.role >= Role.officer.rank
 
     only_own_name = names.all_changes(before.names, (member_id, _, _) => member_id == tx.user_id)
     tx.guard_rule("only a safety officer can set someone else's name", only_own_name or is_officer)
 
-    same_roster = cavers.all_changes(before.cavers, (_, _, _) => false)
-    tx.guard_rule("only a safety officer keeps the roster", same_roster or is_officer)
+    same_terms = usual_pace == before.usual_pace
+      and longest_stay == before.longest_stay
+      and cavers.all_changes(before.cavers, (_, _, _) => false)
+    tx.guard_rule(
+      "only a safety officer sets the limits and keeps the roster",
+      same_terms or is_officer,
+    )
 
     is_leader = tx.role >= Role.leader.rank
     only_own_trips = reservations.all_old_rows(
@@ -98,6 +103,14 @@ pub State is saved_state.Stored {
     )
     kept_is_ahead = tx.keeps_rule("nobody reserves a way in that has passed", is_ahead)
     proved require kept_is_ahead
+
+    is_current = reservations.all_changes(before.reservations, (_, _, saved) => {
+      schedule.is_timed_by_current_limits(after, saved?.trip else return true, now)
+    })
+      and (same_terms
+        or schedule.trips_still_to_go(after, now)
+          .all(it => schedule.is_timed_by_current_limits(after, it.1.trip, now)))
+    tx.guard_rule("a trip that can still go in is timed by the current limits", is_current)
 
     exits_stay = reservations.all_changes(before.reservations, (_, old_row, new_row) => {
       was = old_row else return true

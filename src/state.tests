@@ -35,9 +35,21 @@ test "only a safety officer can set someone else's name" {
   expect is_allowed("bo", :officer, db => db.names.put("ann", "Ann"))
 }
 
-test "only a safety officer keeps the roster" (role: Role) {
-  expect is_allowed("bo", role, db => db.cavers.put("cy", Caver { name: "Cy" }))
-    == (role is :officer)
+test "only a safety officer sets the limits and keeps the roster" (role: Role) {
+  is_officer = role is :officer
+  expect is_allowed("bo", role, db => db.cavers.put("cy", Caver { name: "Cy" })) == is_officer
+  expect is_allowed("bo", role, :cancelled, db => { db.longest_stay = 400 }) == is_officer
+}
+
+test "a trip that can still go in is timed by the current limits" {
+  expect not is_allowed("olga", :officer, db => { db.usual_pace = 6 })
+  expect not is_allowed("olga", :officer, db => { db.longest_stay = 60 })
+  expect not is_allowed("olga", :officer, db => db.cavers.put("a", Caver {
+    name: "a",
+    own_pace: 9,
+  }))
+
+  expect not is_allowed("olga", :officer, db => put(edit db, "1", trip_for(["z"], 200, 300)))
 }
 
 test "only its team leader or a safety officer changes a trip" {

@@ -1,0 +1,75 @@
+// When the limits or the roster change, each trip that can still go in keeps its starting times and
+// has its crossings worked out again. A crew that's inside keeps what it went in with.
+import calls
+import ../share/site_time { Minute, day_of, day_text }
+import ../share/trips { Trip }
+import ./history
+import ./planning
+import ./schedule
+import ./state { State }
+
+// A trip that would no longer fit.
+pub data Obstacle { trip_id: Text, title: Text, reason: Text }
+
+fn Obstacle.new(trip_id: Str, trip: Trip, reason: Str) -> Obstacle {
+  Obstacle { trip_id, title: "{trip.name} on {day_text(day_of(trip.plan.entry_at))}", reason }
+}
+
+// Refuses the whole change if any trip is in its way. No trip is moved without someone deciding to.
+pub fn apply(edit db: State, now: Minute) {
+  [first, ..] = retime(edit db, now) else return
+  fail calls.invalid(
+    "Change or cancel {first.title} first, since it would no longer fit. {first.reason}"
+  )
+}
+
+// The result may only be saved if there are no obstacles.
+pub fn retime(edit db: State, now: Minute) -> List<Obstacle> {
+  claim if result.is_empty() and schedule.has_no_clashes(old db) { schedule.has_no_clashes(db) }
+
+  var obstacles = List<Obstacle>(), retimed = List<Text>()
+  for (id, _) in schedule.trips_still_to_go(db, now) {
+    invariant every other_id: Text {
+      retimed.has(other_id)
+        or identical(db.reservations.row(other_id), (old db).reservations.row(other_id))
+    }
+
+    saved = db.reservations.get(id) else continue
+    before = saved.trip.plan
+    plan = planning.plan(db, before.caver_ids(), before.entry_at, before.exit_at) catch refusal {
+      obstacles.push(Obstacle(id, saved.trip, refusal.message))
+      continue
+    }
+
+    if plan == before { continue }
+    history.revise(edit db, id, saved, Trip { ..saved.trip, plan })
+    retimed.push(id)
+  }
+
+  // A crew may only stay behind another once both have been slowed, so clashes are looked for last.
+  obstacles + clashes_of(db, retimed)
+}
+
+fn clashes_of(db: State, ids: [Text]) -> List<Obstacle> {
+  claim if result.is_empty() {
+    every id in ids {
+      if db.reservations.row(id) is some(row) { schedule.fits(db, id, row.trip) }
+    }
+  }
+
+  var obstacles = List<Obstacle>()
+  for done, id in ids {
+    invariant if obstacles.is_empty() {
+      every i in 0..done {
+        if db.reservations.row(ids[i]) is some(row) { schedule.fits(db, ids[i], row.trip) }
+      }
+    }
+
+    saved = db.reservations.get(id) else continue
+    if schedule.first_clash(db, id, saved.trip) is some((clash, other)) {
+      obstacles.push(Obstacle(id, saved.trip, clash.explain(other)))
+    }
+  }
+
+  obstacles
+}

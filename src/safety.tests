@@ -1,0 +1,74 @@
+import test_tabs { css }
+import server/scenarios { wait }
+import ./dig { Dig }
+import ./main { play }
+
+with scenarios
+
+fn set(dig: Dig, usual_pace: Int, longest_stay: Int) {
+  current = dig.officer.send(Server.safety.current_limits())
+  _ = dig.officer.send(Server.safety.set_limits(Edit.of(current, Limits {
+    usual_pace,
+    longest_stay,
+  })))
+}
+
+test "a slower pace lengthens every trip that can still go, even one that's late" {
+  play(() => {
+    dig = Dig()
+    (survey, follower) = (dig.reserve_survey(), dig.reserve("Dig", "Cy Di", "12:10", "16:00"))
+    wait(65m)
+    set(dig, 7, 300)
+    expect dig.trip(survey).plan.exit().times() == "15:00–15:23"
+    expect dig.trip(follower).plan.entry().times() == "12:10–12:24"
+    expect dig.trip(follower).plan.longest_stay == 300
+  })
+}
+
+test "limits that would break a trip are refused, and nothing changes" {
+  play(() => {
+    dig = Dig()
+    survey = dig.reserve_survey()
+    _ = dig.reserve("Dig", "Cy", "15:19", "16:00")
+    expect set(dig, 6, 360) fails e and e.message.contains("15:00–15:21, would meet Dig")
+    expect set(dig, 5, 198) fails e
+      and e.message.starts_with("Change or cancel Survey on Monday 1 March")
+    expect dig.trip(survey).plan.exit().times() == "15:00–15:19"
+    expect dig.lerato.send(Server.safety.current_limits())
+      == Limits { usual_pace: 5, longest_stay: 360 }
+    set(dig, 5, 199)
+  })
+}
+
+test "new limits neither shorten the exit of a crew that's inside, nor grow another trip into it" {
+  play(() => {
+    dig = Dig()
+    survey = dig.survey_inside()
+    _ = dig.reserve("Dig", "Cy", "14:55", "15:30")
+    expect set(dig, 6, 360) fails e and e.message.contains("would meet Survey coming out")
+    set(dig, 1, 60)
+    expect dig.trip(survey).plan.exit().times() == "15:00–15:19"
+  })
+}
+
+test "the officer sees what's in the way of new limits, and a leader can't set them"
+    with test_tabs {
+  play(() => {
+    dig = Dig()
+    _ = dig.reserve_survey()
+    tab = dig.officer.open_tab("/safety")
+    tab.click("Change the limits")
+    tab.type("Longest stay, in minutes", "120")
+    expect tab.has_text(css(".obstacle"), "Survey on Monday 1 March. That's 3 h 19 min underground")
+    tab.type("Longest stay, in minutes", "270")
+    tab.type("Minutes for each person", "6")
+    expect tab.count(css(".obstacle")) == 0
+    tab.click("Set limits")
+    expect tab.texts(css(".stats dt + dd")) == ["6 min", "4 h 30 min"]
+
+    expect not dig.lerato.open_tab("/safety").is_visible("Change the limits")
+    current = dig.lerato.send(Server.safety.current_limits())
+    loosening = Server.safety.set_limits(Edit.of(current, Limits { ..current, longest_stay: 999 }))
+    expect dig.lerato.send(loosening) fails e and e.kind is :forbidden
+  })
+}
