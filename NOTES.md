@@ -42,3 +42,4 @@
 - Nobody is marked inside with two crews at once.
 - A crew that's marked out early frees its cavers, and any crossing that hadn't begun. That can be undone for a day, unless another trip has taken them since.
 - New limits lengthen or shorten the crossings of trips that can still go in, and move none of their starts. If any of those would no longer fit, the limits are refused until it has been changed or cancelled.
+- The same goes for a caver's own minutes. A caver who is inside, or on a trip that can still go in, can't be taken off the roster.

@@ -94,3 +94,8 @@ pub fn Trip.is_overdue(self, now: Minute) -> Bool {
 pub fn Trip.could_be_inside(self, now: Minute) -> Bool {
   @status is :out(_, until) and now - minutes_per_day <= until
 }
+
+// A crew keeps its name from day to day, so this says which day's trip is meant.
+pub fn Trip.title(self) -> Text {
+  "{@name} on {site_time.day_text(site_time.day_of(@plan.entry_at))}"
+}

@@ -12,7 +12,7 @@ import ./state { State }
 pub data Obstacle { trip_id: Text, title: Text, reason: Text }
 
 fn Obstacle.new(trip_id: Str, trip: Trip, reason: Str) -> Obstacle {
-  Obstacle { trip_id, title: "{trip.name} on {day_text(day_of(trip.plan.entry_at))}", reason }
+  Obstacle { trip_id, title: trip.title(), reason }
 }
 
 // Refuses the whole change if any trip is in its way. No trip is moved without someone deciding to.

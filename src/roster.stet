@@ -1,9 +1,12 @@
 // The roster of cavers. Everyone may read it, and the safety officers keep it.
-import calls
+import calls { Edit, Seen }
 import fields
 import unicode
 import server/backend { Staff, Tx, User }
 import ../share/cavers { Caver, Name, Pace }
+import ../share/site_time { day_of, day_text, minute_of }
+import ./retiming
+import ./schedule
 import ./state { State }
 
 pub data Details { name: Name, own_pace: Pace? = none }
@@ -21,9 +24,45 @@ export query list(_: User, db: State) -> List<ListedCaver> {
 
 export mutation add(_: Staff, edit db: State, edit tx: Tx, details: Details) -> Text {
   id = tx.new_id()
-  check_name_is_free(db, id, details.name)
-  db.cavers.insert(id, Caver { name: details.name, own_pace: details.own_pace })
+  save(edit db, id, details)
   id
+}
+
+export mutation change(
+  _: Staff,
+  edit db: State,
+  edit tx: Tx,
+  id: Text,
+  details: Edit<Details>,
+) -> Details {
+  changed = details.over(Details(find(db, id)))
+  save(edit db, id, changed)
+  retiming.apply(edit db, minute_of(tx.now))
+  changed
+}
+
+export mutation remove(_: Staff, edit db: State, edit tx: Tx, seen: Seen<ListedCaver>) {
+  id = seen.value.id
+  caver = find(db, id)
+  seen.check_unchanged(ListedCaver { id, details: Details(caver) })
+  for (_, saved) in schedule.trips_inside(db) + schedule.trips_still_to_go(db, minute_of(tx.now)) {
+    if saved.trip.plan.has_caver(id) {
+      fail calls.invalid(
+        "{caver.name} is with {saved.trip.title()}, so has to stay on the roster for now."
+      )
+    }
+  }
+
+  db.cavers.remove(id)
+}
+
+fn find(db: State, id: Str) -> Caver {
+  db.cavers.get(id) else fail calls.not_found("That caver is no longer on the roster.")
+}
+
+fn save(edit db: State, id: Str, details: Details) {
+  check_name_is_free(db, id, details.name)
+  db.cavers.put(id, Caver { name: details.name, own_pace: details.own_pace })
 }
 
 // A roll call can't tell two people apart if they have the same name.

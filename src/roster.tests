@@ -1,6 +1,7 @@
 import test_tabs { css }
 import server/scenarios
 import ./account { signed_in }
+import ./dig { Dig }
 import ./main { play }
 import ./people { invited }
 
@@ -24,5 +25,42 @@ test "a team leader reads the roster, but can't add to it" with scenarios, test_
     tab = leader.open_tab("/safety")
     expect tab.is_visible("Nobody is on the roster yet.") and not tab.is_visible("Add caver")
     expect leader.send(Server.roster.add(Details { name: "Ann" })) fails e and e.kind is :forbidden
+  })
+}
+
+test "a caver's new time lengthens their trip, and another is removed" with scenarios, test_tabs {
+  play(() => {
+    dig = Dig()
+    id = dig.reserve_survey()
+    tab = dig.officer.open_tab("/safety")
+    tab.click("Edit Ann")
+    tab.type("Their minutes", "12")
+    tab.click("Save")
+    expect dig.trip(id).plan.entry().times() == "12:00–12:26"
+    tab.click("Edit Cy")
+    tab.click("Take off the roster")
+    tab.click("Remove")
+    expect tab.texts(css(".caver-name")) == ["Ann", "Bo", "Di", "Ed", "Flo", "Gus"]
+    expect tab.texts(css(".caver-pace"))[..2] == ["12 min", "usual 5 min"]
+  })
+}
+
+test "a caver's time can't grow into an opposite crossing" with scenarios {
+  play(() => {
+    dig = Dig()
+    _ = (dig.reserve_survey(), dig.reserve("Dig", "Cy", "14:55", "16:00"))
+    slower = Edit.of(Details { name: "Cy" }, Details { name: "Cy", own_pace: 6 })
+    expect dig.officer.send(Server.roster.change(dig.ids("Cy")[0], slower)) fails e
+      and e.message.contains("14:55–15:01, would meet Survey")
+  })
+}
+
+test "someone who is booked or inside stays on the roster" with scenarios {
+  play(() => {
+    dig = Dig()
+    _ = if each(true, false) { dig.survey_inside() } else { dig.reserve_survey() }
+    ann = copy dig.officer.send(Server.roster.list())[0]
+    expect dig.officer.send(Server.roster.remove(Seen.of(ann))) fails e
+      and e.message == "Ann is with Survey on Monday 1 March, so has to stay on the roster for now."
   })
 }

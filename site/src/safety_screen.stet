@@ -23,7 +23,7 @@ view SafetyScreen() at "/safety" in Shell {
     }
   </header>
   <LimitFigures limits={@limits}/>
-  <RosterSection cavers={@cavers} may_edit={@is_officer}/>
+  <RosterSection cavers={@cavers} usual_pace={@limits.usual_pace} may_edit={@is_officer}/>
   if @is_changing {
     <LimitsDialog limits={@limits} on.close={@is_changing = false}/>
   }
