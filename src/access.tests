@@ -21,6 +21,7 @@ test "each route keeps users apart" with scenarios {
     :shared("/_calls/reset/*"),
     :shared("/_calls/roster/list"),
     :shared("/_calls/safety/current_limits"),
+    :shared("/_calls/logbook/*"),
     :shared("/_calls/timetable/*"),
     :shared("/_calls/advice/*"),
     :shared_input("/_calls/booking/*", "caver_ids"),

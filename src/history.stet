@@ -1,7 +1,69 @@
-// Every change to a saved trip goes through here.
-import ../share/trips { Trip }
-import ./state { Reservation, State }
+// A trip's revisions, and the logbook's entries. Those are worked out from what each change did, so
+// no mutation can forget to write one.
+import server/saved_state { Tx }
+import ../share/cavers { Caver }
+import ../share/site_time { day_of, day_text, length_text, minute_of }
+import ../share/trips { Plan, Trip }
+import ./state { Entry, Reservation, State }
 
 pub fn revise(edit db: State, id: Str, saved: Reservation, trip: Trip) {
   db.reservations.put(id, Reservation { ..saved, trip, revision: saved.revision + 1 })
+}
+
+pub fn record(before: State, edit after: State, edit tx: Tx) {
+  for (trip_id, text) in describe_changes(before, after) {
+    after.log.insert(tx.new_id(), Entry { at: minute_of(tx.now), by_id: tx.user_id, trip_id, text })
+  }
+}
+
+// Gives a sentence for each thing that changed, with the id of the trip that it's about, if any.
+fn describe_changes(before: State, after: State) -> List<(Text?, Text)> {
+  var found = List<(Text?, Text)>()
+  if (after.usual_pace, after.longest_stay) != (before.usual_pace, before.longest_stay) {
+    (pace, stay) = (length_text(after.usual_pace), length_text(after.longest_stay))
+    found.push((none, "Set the limits to {pace} a person, and a longest stay of {stay}."))
+  }
+
+  _ = after.cavers.all_changes(before.cavers, (_, was, now) => {
+    found.push((none, describe_caver(was, now)))
+    true
+  })
+
+  _ = after.reservations.all_changes(before.reservations, (id, was, now) => {
+    if now is some(saved) {
+      found.push((some(copy id), describe_trip(was?.trip, saved.trip)))
+    }
+
+    true
+  })
+
+  found
+}
+
+fn describe_caver(was: Caver?, now: Caver?) -> Text {
+  match (was, now) {
+    (none, some(added)) => "Added {with_pace(added)} to the roster."
+    (some(removed), none) => "Took {removed.name} off the roster."
+    (some(earlier), some(later)) => "Changed {with_pace(earlier)} to {with_pace(later)}."
+    (none, none) => panic("a row that changed is there before or after")
+  }
+}
+
+fn with_pace(caver: Caver) -> Text {
+  "{caver.name} ({caver.own_pace.map(pace => length_text(pace)) else "usual time"})"
+}
+
+fn describe_trip(was: Trip?, now: Trip) -> Text {
+  match (was?.status, now.status) {
+    (none, _) => "Reserved {now.title()}: {describe_plan(now.plan)}."
+    (_, :booked) => "Changed {now.title()}: {describe_plan(now.plan)}."
+    (some(:out(_, _)), :inside(_)) => "Marked {now.name} as still inside: {now.plan.names()}."
+    (_, :inside(_)) => "Marked {now.name} inside: {now.plan.names()}."
+    (_, :out(since, until)) => "Marked {now.name} out, after {length_text(until - since)}."
+    (_, :cancelled) => "Cancelled {now.title()}."
+  }
+}
+
+fn describe_plan(plan: Plan) -> Text {
+  "in {plan.entry().times()} and out {plan.exit().times()}, with {plan.names()}"
 }

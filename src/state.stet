@@ -8,6 +8,7 @@ import ../share/cavers { Caver, Pace }
 import ../share/roles { Role }
 import ../share/site_time { Minute, minute_of }
 import ../share/trips { Stay, Trip }
+import ./history
 import ./schedule
 
 // A form shows the message that follows each `where`.
@@ -32,6 +33,17 @@ pub ReservationIndexes is store.Indexes<Text, Reservation> {
   }
 }
 
+// A line of the logbook.
+pub data Entry { at: Minute, by_id: Text, trip_id: Text?, text: Text }
+
+pub data EntryIndexes { trip: store.Index<Text> }
+
+pub EntryIndexes is store.Indexes<Text, Entry> {
+  fn add_keys(edit self, _id: Text, entry: Entry) {
+    if entry.trip_id is some(id) { @trip.add(id) }
+  }
+}
+
 // Everyone who has an account may see all of these rows.
 pub type State {
   // By user id. Show these to others, and not email addresses.
@@ -39,6 +51,7 @@ pub type State {
   pub cavers: store.Table<Text, Caver, store.InMemory, CaverIndexes> = store.Table(),  // by id
   pub reservations: store.Table<Text, Reservation, store.InMemory, ReservationIndexes> =
     store.Table(),
+  pub log: store.Table<Text, Entry, store.InMemory, EntryIndexes> = store.Table(),
   pub usual_pace: Pace = 5,
   pub longest_stay: Stay = 6 * 60,
 }
@@ -62,11 +75,15 @@ pub State is saved_state.Stored {
   keeps_jobs = true
   staff_role = Role.officer.rank  // The lowest rank for an export that takes `Staff`.
 
+  fn add_to_change(before: State, edit after: State, edit tx: saved_state.Tx) {
+    history.record(before, edit after, edit tx)
+  }
+
   // This runs after every change, whichever mutation, job or sign-up made it. If a rule is broken,
   // nothing is saved. To add a rule, copy one of these, and test it in state.tests.
   fn rules(before: State, after: State, edit tx: saved_state.Tx) {
     // A new table won't compile until it's listed here. Give it a rule, or write `name: _`.
-    State { names, cavers, reservations, usual_pace, longest_stay } = after
+    State { names, cavers, reservations, log, usual_pace, longest_stay } = after
     is_officer = tx.role >= Role.officer.rank
 
     only_own_name = names.all_changes(before.names, (member_id, _, _) => member_id == tx.user_id)
@@ -123,6 +140,8 @@ pub State is saved_state.Stored {
     kept_exits_stay =
       tx.keeps_rule("a crew that's inside keeps its exit until it's marked out", exits_stay)
     proved require kept_exits_stay
+
+    tx.guard_rule("the logbook is only added to", log.all_old_rows(before.log, _ => false))
 
     // No change makes any two trips clash. The invariant below also tests that as it runs.
     if not tx.skips_proof {

@@ -8,6 +8,7 @@ fn sample_state(status: Status) -> State {
   var db = State {}
   for id in ["a", "b"] { db.cavers.insert(id, Caver { name: id }) }
   put(edit db, "1", trip_for(["a"], 200, 300, status))
+  db.log.insert("1", Entry { at: 100, by_id: "lerato", trip_id: "1", text: "Reserved." })
   db
 }
 
@@ -85,4 +86,11 @@ test "a crew that's inside keeps its exit until it's marked out" {
     trip_for(["a"], 200, 300, :booked),
   )
   expect not is_allowed("olga", :officer, inside, db => put(edit db, "1", tampered))
+}
+
+test "the logbook is only added to" {
+  expect not is_allowed("olga", :officer, db => db.log.remove("1"))
+  expect not is_allowed("olga", :officer, db => {
+    _ = db.log.update("1", entry => { entry.at = 99 })
+  })
 }

@@ -5,6 +5,7 @@ import site
 import ./layout { Porch }
 import ./account_screen
 import ./booking_screens
+import ./logbook_screen
 import ./people_screen
 import ./reset_screens
 import ./safety_screen

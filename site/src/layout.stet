@@ -43,6 +43,7 @@ pub view Shell(children: view()) in Layout {
       <nav>
         <NavLink section=""><Icon name={icons.calendar_clock}/>"Timetable"</NavLink>
         <NavLink section="safety"><Icon name={icons.hard_hat}/>"Safety"</NavLink>
+        <NavLink section="logbook"><Icon name={icons.notebook_text}/>"Logbook"</NavLink>
         if @me.role is :officer {
           <NavLink section="people"><Icon name={icons.users}/>"People"</NavLink>
         }

@@ -8,6 +8,7 @@ import ../../share/site_time { clock, clock_on, day_of, day_text, length_text }
 import ../../share/traffic { ListedTrip }
 import ../../share/trips { Plan }
 import ../../src/booking
+import ../../src/logbook
 import ../../src/timetable
 import ./dig_clock
 import ./layout { Shell }
@@ -16,6 +17,7 @@ import ./trip_status { StatusBadge }
 
 view TripScreen(id: Text) at "/trips/{id}" in Shell {
   live listed = await Server.timetable.trip(id)
+  live lines = await Server.logbook.of_trip(id)
   live trip = @listed.trip
   live day = day_of(@trip.plan.entry_at)
 
@@ -44,7 +46,17 @@ view TripScreen(id: Text) at "/trips/{id}" in Shell {
     </p>
   }
   <Figures plan={@trip.plan}/>
-  <section><h2>"Each caver's turn"</h2><TurnTable plan={@trip.plan}/></section>
+  <div class="columns">
+    <section><h2>"Each caver's turn"</h2><TurnTable plan={@trip.plan}/></section>
+    <section>
+      <h2>"History"</h2>
+      <ol class="list history">
+        for line in @lines {
+          <li><div><p>{line.text}</p><small>"{line.time} · {line.person}"</small></div></li>
+        }
+      </ol>
+    </section>
+  </div>
 }
 
 view BookingButtons(listed: ListedTrip) {
