@@ -9,7 +9,11 @@
 
 .inline-form { display: flex; flex-wrap: wrap; align-items: start; gap: 0.75rem }
 .inline-form > div { flex: 1 1 9rem }
-.inline-form > button { margin-top: 1.65rem }
+
+/* This lines the button up with the fields beside it, below their labels. */
+@media (min-width: 30rem) {
+  .inline-form > button { margin-top: 1.65rem }
+}
 
 .sign-in { width: 100%; max-width: 24rem; margin-inline: auto }
 .signed-out { visibility: hidden }
@@ -19,4 +23,5 @@
 .sign-in-again::backdrop { background: var(--background) }
 fieldset[name=code] { display: contents }
 .password-form { max-width: 26rem }
-.trip-form { grid-template-columns: minmax(0, 1fr); gap: 1.5rem }
+.trip-form { max-width: none; grid-template-columns: minmax(0, 1fr); gap: 1.5rem }
+main > .alert { max-width: none }

@@ -147,6 +147,14 @@ test "a trip is reserved once, even if it's sent again after the server is kille
   })
 }
 
+test "a new dig says where to begin, and any day in the calendar can be shown" with test_tabs {
+  play(() => {
+    tab = joined("cy").open_tab(each("/", "/?day=0000-01-01", "/?day=9999-12-31"))
+    expect tab.is_visible("checks the limits and adds the cavers")
+    expect tab.texts(css("#day-summary")) == ["0 trips · squeeze blocked for 0 min"]
+  })
+}
+
 test "a visitor can't read the timetable" {
   play(() => {
     expect anonymous().send(Server.timetable.day(none)) fails e and e.kind is :signed_out

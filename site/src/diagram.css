@@ -1,7 +1,7 @@
 figure { display: grid; gap: 0.5rem; margin: 0 }
-figcaption { font-size: 0.85rem; --gap: 1rem }
+figcaption { font-size: 0.85rem; gap: 0.25rem 1rem }
 .key { display: inline-flex; align-items: center; gap: 0.25rem; color: var(--way-text); font-weight: 600 }
-.scroller { overflow-x: auto; border-radius: calc(var(--radius) * 1.5) }
+.lit { padding-inline: 0.5rem; border-radius: 0 0 0.4rem 0.4rem; background: #fbe9c6; color: #33271e }
 
 /* The cave is dark in both themes. Its layers are measured down from the top. */
 .cave {
@@ -15,7 +15,8 @@ figcaption { font-size: 0.85rem; --gap: 1rem }
   );
 
   display: flex;
-  min-width: 58rem;
+  overflow: hidden;
+  border-radius: calc(var(--radius) * 1.5);
   height: calc(var(--surface) + var(--squeeze) + var(--lanes) * var(--lane-height) + 2.25rem);
   background: var(--layers);
   color: #f6eee3;
@@ -25,14 +26,10 @@ figcaption { font-size: 0.85rem; --gap: 1rem }
 }
 
 .strata {
-  position: sticky;
-  left: 0;
-  z-index: 4;
   display: grid;
   grid-template-rows: var(--surface) var(--squeeze) 1fr;
   align-items: center;
   padding-inline: 0.75rem;
-  background: var(--layers);
   font-size: 0.68rem;
   letter-spacing: 0.08em;
   text-transform: uppercase;
@@ -66,6 +63,7 @@ figcaption { font-size: 0.85rem; --gap: 1rem }
   background: #6b5640;
   color: #fff;
   line-height: 1.8rem;
+  text-indent: 0.3rem;
   text-align: center;
   text-overflow: ellipsis;
   white-space: nowrap;
@@ -80,6 +78,14 @@ figcaption { font-size: 0.85rem; --gap: 1rem }
 .proposed .people span { opacity: 0.65 }
 a:is(:hover, :focus-visible) :is(.stay, .people) { outline: 2px solid #fff }
 
-@media print {
-  .cave { min-width: 0 }
+/* A narrow screen still shows the whole day, with fewer labels. */
+@media (max-width: 64rem) {
+  .hour.minor { color: transparent }
+}
+
+@media (max-width: 40rem) {
+  .strata { padding-inline: 0.2rem; font-size: 0.55rem; letter-spacing: 0.02em }
+  .strata span { writing-mode: vertical-rl; rotate: 180deg }
+  .people { gap: 0 }
+  .headcount { display: none }
 }

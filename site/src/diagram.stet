@@ -21,28 +21,32 @@ pub view Diagram(day: Date, trips: List<ListedTrip>, proposed: Trip? = none) {
   live lanes = chart.lanes(@spans)
 
   <figure>
-    <div class="scroller" tabindex="0" role="group" aria-label="The day's traffic">
-      <div class="cave" style.--lanes={max(2, (@lanes.max() else 0) + 1)}>
-        <div class="strata"><span>"Surface"</span><span>"Squeeze"</span><span>"Chamber"</span></div>
-        <div class="plot">
-          <Hours window={@window}/>
-          for i, listed in trips {
-            <a href="/trips/{listed.id}" aria-label={summary(listed.trip)}>
-              <Route trip={listed.trip} window={@window} lane={@lanes[i]}/>
-            </a>
-          }
-          if proposed is some(trip) {
-            <div class="proposed">
-              <Route trip={trip} window={@window} lane={@lanes[trips.size]}/>
-            </div>
-          }
-        </div>
+    <div
+      class="cave"
+      role="group"
+      aria-label="The day's traffic"
+      style.--lanes={max(2, (@lanes.max() else 0) + 1)}
+    >
+      <div class="strata"><span>"Surface"</span><span>"Squeeze"</span><span>"Chamber"</span></div>
+      <div class="plot">
+        <Hours window={@window}/>
+        for i, listed in trips {
+          <a href="/trips/{listed.id}" aria-label={summary(listed.trip)}>
+            <Route trip={listed.trip} window={@window} lane={@lanes[i]}/>
+          </a>
+        }
+        if proposed is some(trip) {
+          <div class="proposed">
+            <Route trip={trip} window={@window} lane={@lanes[trips.size]}/>
+          </div>
+        }
       </div>
     </div>
     <figcaption class="row muted">
       <span class="key inward"><Icon name={icons.arrow_down}/>"Going in"</span>
       <span class="key outward"><Icon name={icons.arrow_up}/>"Coming out"</span>
-      "Each stripe is one person's turn."
+      <span class="lit">"Marked inside"</span>
+      <span class="wide-only">"Each stripe is one person's turn."</span>
     </figcaption>
   </figure>
 }
@@ -65,9 +69,17 @@ fn summary(trip: Trip) -> Text {
 }
 
 view Hours(window: Span) {
-  for hour in 0..(window.to - window.from) / 60 {
+  hours = (window.to - window.from) / 60
+
+  for hour in 0..hours {
     minute = window.from + hour * 60
-    <span class="hour" style.left="{window.place(minute)}%">{clock(minute)}</span>
+    <span
+      class="hour"
+      class.minor={hour % hours.ceil_div(5) != 0 or hour == hours - 1}
+      style.left="{window.place(minute)}%"
+    >
+      {clock(minute)}
+    </span>
   }
   if window.from <= dig_clock.now < window.to {
     <span class="now" style.left="{window.place(dig_clock.now)}%"><span>"now"</span></span>
@@ -94,7 +106,7 @@ view Route(trip: Trip, window: Span, lane: Int) {
       style.width="{window.width(@span.from, @span.to)}%"
     >
       <strong>{trip.name}</strong>
-      " · {trip.plan.crew.size.with_noun("caver", "cavers")}"
+      <span class="headcount">" · {trip.plan.crew.size.with_noun("caver", "cavers")}"</span>
     </div>
   </div>
 }

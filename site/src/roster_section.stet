@@ -11,7 +11,7 @@ import ./layout { Field }
 pub view RosterSection(cavers: List<ListedCaver>, usual_pace: Pace, may_edit: Bool) {
   var editing_id = ""
   live columns = [
-    data_table.column("details.name", "Caver", cell_class: "caver-name"),
+    data_table.column("details.name", "Caver", cell_class: "caver-name wrap"),
     data_table.column("details.own_pace", "Time through", cell_class: "caver-pace"),
     data_table.actions_column("Edit", width: 80),
   ]

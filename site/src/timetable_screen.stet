@@ -4,6 +4,7 @@ import router
 import time { Date }
 import ../../share/site_time { day_text, length_text, weekday_text }
 import ../../share/traffic
+import ../../src/roster
 import ../../src/timetable { Day }
 import ./day_lists { TripRow, TurnRow }
 import ./diagram { Diagram }
@@ -43,7 +44,7 @@ view TimetableScreen(day: Date? = none) at "/" in Shell {
   if @shown.date == dig_clock.today { <RightNow watch={@right_now}/> }
   <Diagram day={@shown.date} trips={@shown.trips}/>
   if @shown.trips.is_empty() {
-    <p class="empty">"No crew has reserved the squeeze on this day."</p>
+    <NoTrips/>
   } else {
     <div class="columns">
       <section>
@@ -60,6 +61,20 @@ view TimetableScreen(day: Date? = none) at "/" in Shell {
       </section>
     </div>
   }
+}
+
+view NoTrips() {
+  live cavers = Server.roster.list()
+
+  <div class="empty">
+    <p>"No crew has reserved the squeeze on this day."</p>
+    if @cavers is some(listed) and listed.is_empty() {
+      <p>
+        "To begin, the safety officer "
+        <a href="/safety">"checks the limits and adds the cavers"</a>"."
+      </p>
+    }
+  </div>
 }
 
 view WeekStrip(day: Day) {

@@ -1,5 +1,5 @@
 .halves { display: grid; gap: 1.5rem }
-.pair { display: grid; grid-template-columns: repeat(auto-fit, minmax(9rem, 1fr)); gap: 0.75rem }
+.fields { display: grid; grid-template-columns: repeat(auto-fit, minmax(9rem, 1fr)); gap: 0.75rem }
 .picker { display: grid; gap: 0.35rem }
 .verdict { --gap: 0.5rem }
 .halves > .stack { align-content: start }
@@ -10,4 +10,9 @@ dd { margin: 0; font-weight: 500; font-variant-numeric: tabular-nums }
 
 @media (min-width: 52rem) {
   .halves { grid-template-columns: minmax(0, 3fr) minmax(0, 2fr) }
+}
+
+/* On a phone the day has its own row, so that the two times are side by side. */
+@media (max-width: 30rem) {
+  .times > :global(:first-child) { grid-column: 1 / -1 }
 }

@@ -27,12 +27,12 @@ pub view TripFields(
 
   <div class="halves">
     <div class="stack">
-      <div class="pair">
+      <div class="fields">
         <Field label="Crew name" value={edit @draft.name} required autocomplete="off"/>
         <Field label="Task (optional)" value={edit @draft.task} autocomplete="off"/>
       </div>
       <CaverPicker cavers={cavers} chosen={@caver_ids} on.change={@draft.caver_ids.set(value)}/>
-      <div class="pair">
+      <div class="fields times">
         <Field label="Day" type="date" value={edit @draft.times.day} required/>
         <Field label="Way in starts" type="time" value={edit @draft.times.entry} required/>
         <Field label="Way out starts" type="time" value={edit @draft.times.exit} required/>

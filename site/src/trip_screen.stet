@@ -115,7 +115,7 @@ fn caver_turns(plan: Plan) -> List<CaverTurns> {
 
 view TurnTable(plan: Plan) {
   live columns = [
-    data_table.column("name", "Caver", sortable: false),
+    data_table.column("name", "Caver", sortable: false, cell_class: "wrap"),
     data_table.column("way_in", "Goes in", sortable: false),
     data_table.column("way_out", "Comes out", sortable: false),
   ]

@@ -18,7 +18,7 @@ fn describe(trip: Trip, now: Minute) -> (Text, Literal) {
     :booked => ("Never marked in", "warning")
     :inside(_) if trip.is_overdue(now) =>
       ("Overdue by {length_text(now - trip.plan.exit().end)}", "danger")
-    :inside(_) => ("Inside", "primary")
+    :inside(_) => ("Inside", "inside")
     :out(_, until) => ("Out at {clock(until)}", "success")
     :cancelled => ("Cancelled", "")
   }
