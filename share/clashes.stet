@@ -50,8 +50,10 @@ pub spec fn are_apart(a: Trip, b: Trip) -> Bool {
   share_the_squeeze_safely and not (are_at_once and share_a_caver)
 }
 
+// So it makes no difference which of two trips was reserved first.
 pub proof fn order_does_not_matter(a: Trip, b: Trip) { claim are_apart(a, b) == are_apart(b, a) }
 
+// So a search for clashes only has to look at a trip's neighbors.
 pub proof fn distant_trips_are_apart(a: Trip, b: Trip) {
   claim if b.plan.entry_at < a.plan.entry_at - minutes_per_day
       or b.plan.entry_at >= a.plan.exit().end {

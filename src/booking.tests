@@ -1,5 +1,6 @@
 import tasks
 import test_tabs { BrowserTab, css }
+import time { Date }
 import server/scenarios { anonymous, becomes_true, wait }
 import ./account { joined }
 import ./dig { Dig, pick_caver, tuesday }
@@ -74,6 +75,16 @@ test "a time that has passed can't be reserved, but this minute can" {
     expect dig.reserve("Dig", "Cy", "10:59", "14:00") fails e
       and e.message == "That way in has already passed. It's 11:00 at the dig."
     _ = dig.reserve("Dig", "Cy", "11:00", "14:00")
+  })
+}
+
+test "the last minute of the calendar can be reserved, and the first can't" {
+  play(() => {
+    dig = Dig()
+    (first, last) = (Date { year: 0, month: 1, day: 1 }, Date { year: 9999, month: 12, day: 31 })
+    expect dig.reserve("Dig", "Cy", "00:00", "02:00", day: first) fails e and e.kind is :invalid
+    id = dig.reserve("Dig", "Cy", "23:59", "02:00", day: last)
+    expect dig.trip(id).plan.exit().times() == "02:00–02:05"
   })
 }
 

@@ -3,7 +3,9 @@ import test_tabs { css }
 import server/scenarios { kill, start, wait }
 import ./account { joined }
 import ./dig { Dig }
+import ./logbook
 import ./main { play }
+import ./people
 
 with scenarios
 
@@ -96,6 +98,32 @@ test "nobody marks someone else's crew" with test_tabs {
       expect other.send(Server.marking.mark_out(seen)) fails e and e.kind is :forbidden
       expect other.send(Server.marking.mark_still_inside(seen)) fails e and e.kind is :forbidden
     }
+  })
+}
+
+test "a leader who is demoted leaves their crew to the safety officer" {
+  play(() => {
+    dig = Dig()
+    id = dig.survey_inside()
+    lerato =
+      dig.officer.send(Server.people.list()).first_where(it => it.name == "lerato") else never
+    dig.officer.send(Server.people.set_role(lerato.id, :member))
+    expect dig.lerato.send(Server.marking.mark_out(dig.seen(id))) fails e and e.kind is :forbidden
+    dig.officer.send(Server.marking.mark_out(dig.seen(id)))
+  })
+}
+
+test "a crew is marked inside and logged once, even if the server crashes or its disk fails" {
+  set_time_limit(120s)
+  play(() => {
+    dig = Dig()
+    id = dig.reserve("Dig", "Cy", "11:10", "16:00")
+    same_call = dig.pieter.with_header("idempotency-key", "going-in")
+    going_in = Server.marking.mark_inside(dig.seen(id))
+    _ = simulate(() => same_call.post_call(going_in))
+    same_call.send(going_in)
+    expect dig.trip(id).status is :inside(_)
+    expect dig.pieter.send(Server.logbook.of_trip(id)).size == 2
   })
 }
 

@@ -77,6 +77,25 @@ pub spec fn has_no_clashes(db: State) -> Bool {
   }
 }
 
+// What a timetable with no clashes means for two crews, in terms of nothing but their saved rows.
+// One of them is never going in during any of the minutes that the other needs to come out.
+pub proof fn nobody_is_met_on_the_way_out(
+  db: State,
+  leaving_id: Text,
+  entering_id: Text,
+  minute: Minute,
+) {
+  claim if has_no_clashes(db)
+      and leaving_id != entering_id
+      and db.reservations.row(leaving_id)?.trip is some(leaving)
+      and db.reservations.row(entering_id)?.trip is some(entering)
+      and leaving.status is :booked | :inside(_)
+      and entering.status is :booked | :inside(_)
+      and 0 <= minute - leaving.plan.exit_at < leaving.plan.crew.sum(it => Int(it.pace)) {
+    not (0 <= minute - entering.plan.entry_at < entering.plan.crew.sum(it => Int(it.pace)))
+  }
+}
+
 // A caver as they'd be put on a trip now, or none if they aren't on the roster.
 pub fn member(db: State, id: Str) -> Member? {
   caver = try db.cavers.get(id)

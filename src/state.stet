@@ -9,6 +9,7 @@ import ../share/roles { Role }
 import ../share/site_time { Minute, minute_of }
 import ../share/trips { Stay, Trip }
 import ./history
+import ./rules
 import ./schedule
 
 // A form shows the message that follows each `where`.
@@ -82,64 +83,32 @@ pub State is saved_state.Stored {
   // This runs after every change, whichever mutation, job or sign-up made it. If a rule is broken,
   // nothing is saved. To add a rule, copy one of these, and test it in state.tests.
   fn rules(before: State, after: State, edit tx: saved_state.Tx) {
-    // A new table won't compile until it's listed here. Give it a rule, or write `name: _`.
-    State { names, cavers, reservations, log, usual_pace, longest_stay } = after
-    is_officer = tx.role >= Role.officer.rank
+    // A new table won't compile until it's listed here, which is the time to give it a rule.
+    State { names, log, cavers: _, reservations: _, usual_pace: _, longest_stay: _ } = after
+    (is_leader, is_officer) = (tx.role >= Role.leader.rank, tx.role >= Role.officer.rank)
+    now = minute_of(tx.now)
 
     only_own_name = names.all_changes(before.names, (member_id, _, _) => member_id == tx.user_id)
     tx.guard_rule("only a safety officer can set someone else's name", only_own_name or is_officer)
 
-    same_terms = usual_pace == before.usual_pace
-      and longest_stay == before.longest_stay
-      and cavers.all_changes(before.cavers, (_, _, _) => false)
-    tx.guard_rule(
-      "only a safety officer sets the limits and keeps the roster",
-      same_terms or is_officer,
-    )
+    may_set = is_officer or rules.keeps_limits_and_roster(before, after)
+    tx.guard_rule("only a safety officer sets the limits and keeps the roster", may_set)
 
-    is_leader = tx.role >= Role.leader.rank
-    only_own_trips = reservations.all_old_rows(
-      before.reservations,
-      saved => is_leader and saved.leader_id == tx.user_id,
-    )
-      and reservations.all_new_values(
-        before.reservations,
-        saved => saved.leader_id,
-        id => is_leader and id == tx.user_id,
-      )
-    tx.guard_rule(
-      "only its team leader or a safety officer changes a trip",
-      only_own_trips or is_officer,
-    )
+    may_change = is_officer
+      or rules.keeps_trips(before, after)
+      or (is_leader and rules.only_changes_trips_of(tx.user_id, before, after))
+    tx.guard_rule("only its team leader or a safety officer changes a trip", may_change)
 
-    now = minute_of(tx.now)
-    is_ahead = reservations.all_new_values(
-      before.reservations,
-      saved => saved.trip.plan.entry_at,
-      entry_at => entry_at >= now,
-    )
+    is_current = rules.trips_follow_limits(before, after, now)
+    tx.guard_rule("a trip that can still go in is timed by the current limits", is_current)
+
+    is_ahead = rules.new_entries_are_ahead(before, after, now)
     kept_is_ahead = tx.keeps_rule("nobody reserves a way in that has passed", is_ahead)
     proved require kept_is_ahead
 
-    is_current = reservations.all_changes(before.reservations, (_, _, saved) => {
-      schedule.is_timed_by_current_limits(after, saved?.trip else return true, now)
-    })
-      and (same_terms
-        or schedule.trips_still_to_go(after, now)
-          .all(it => schedule.is_timed_by_current_limits(after, it.1.trip, now)))
-    tx.guard_rule("a trip that can still go in is timed by the current limits", is_current)
-
-    exits_stay = reservations.all_changes(before.reservations, (_, old_row, new_row) => {
-      was = old_row else return true
-      if was.trip.status is not :inside(_) { return true }
-      new_row is some(kept)
-        and kept.trip.plan == was.trip.plan
-        and kept.trip.status is :inside(_) | :out(_, _)
-    })
-
-    kept_exits_stay =
-      tx.keeps_rule("a crew that's inside keeps its exit until it's marked out", exits_stay)
-    proved require kept_exits_stay
+    exits_stay = rules.crews_inside_keep_their_exits(before, after)
+    kept_exits = tx.keeps_rule("a crew that's inside keeps its exit until it's out", exits_stay)
+    proved require kept_exits
 
     tx.guard_rule("the logbook is only added to", log.all_old_rows(before.log, _ => false))
 

@@ -1,0 +1,52 @@
+// The tests behind `State.rules`. Each compares the saved rows before a change and after it.
+import ../share/site_time { Minute }
+import ./schedule { is_timed_by_current_limits }
+import ./state { State }
+
+pub fn keeps_limits_and_roster(before: State, after: State) -> Bool {
+  after.usual_pace == before.usual_pace
+    and after.longest_stay == before.longest_stay
+    and after.cavers.all_changes(before.cavers, (_, _, _) => false)
+}
+
+pub fn keeps_trips(before: State, after: State) -> Bool {
+  after.reservations.all_changes(before.reservations, (_, _, _) => false)
+}
+
+pub fn only_changes_trips_of(leader_id: Str, before: State, after: State) -> Bool {
+  after.reservations.all_old_rows(before.reservations, saved => saved.leader_id == leader_id)
+    and after.reservations.all_new_values(
+      before.reservations,
+      saved => saved.leader_id,
+      id => id == leader_id,
+    )
+}
+
+pub fn new_entries_are_ahead(before: State, after: State, now: Minute) -> Bool {
+  after.reservations.all_new_values(
+    before.reservations,
+    saved => saved.trip.plan.entry_at,
+    entry_at => entry_at >= now,
+  )
+}
+
+pub fn trips_follow_limits(before: State, after: State, now: Minute) -> Bool {
+  if not keeps_limits_and_roster(before, after) {
+    waiting = schedule.trips_still_to_go(after, now)
+    return waiting.all(((_, saved)) => is_timed_by_current_limits(after, saved.trip, now))
+  }
+
+  after.reservations.all_changes(before.reservations, (_, _, new_row) => {
+    saved = new_row else return true
+    is_timed_by_current_limits(after, saved.trip, now)
+  })
+}
+
+pub fn crews_inside_keep_their_exits(before: State, after: State) -> Bool {
+  after.reservations.all_changes(before.reservations, (_, old_row, new_row) => {
+    was = old_row else return true
+    if was.trip.status is not :inside(_) { return true }
+    kept = new_row else return false
+    kept.trip.plan == was.trip.plan and kept.trip.status is :inside(_) | :out(_, _)
+  })
+}
