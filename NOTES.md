@@ -37,7 +37,7 @@
 - When times don't fit, the form offers the nearest that do, up to 12 hours away and at least 5 minutes from now. It prefers moving the whole trip to changing its length.
 - A trip can be changed or cancelled until it's marked inside. A change needs a way in that hasn't passed. A cancelled trip leaves the timetable.
 - Someone who is no longer a team leader can't manage the trips that they reserved. The safety officer can.
-- A crew can be marked inside up to 15 minutes early, unless that would outlast the longest stay or another crew comes out first. It can be marked late until its way out begins.
+- A crew can be marked inside up to 15 minutes early, unless that would outlast the longest stay or another crew comes out first. It can be marked late until its way out begins. That only records that it went through, and reserves no new way in.
 - A crew is overdue once its way out has ended and it hasn't been marked out. Until it is, only a safety officer can mark another crew inside.
 - Nobody is marked inside with two crews at once.
 - A crew that's marked out early frees its cavers, and any crossing that hadn't begun. That can be undone for a day, unless another trip has taken them since.

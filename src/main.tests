@@ -1,4 +1,4 @@
-// Scenes run the real main on a simulated network, disk and clock. items.tests has examples.
+// Scenes run the real main on a simulated network, disk and clock. dig.tests has their helpers.
 import server/scenarios
 import ./dig { Dig }  // so that stet eval has it
 
