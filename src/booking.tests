@@ -186,6 +186,7 @@ test "a leader adds a caver, which lengthens both crossings, and then cancels" w
     tab = dig.lerato.open_tab("/trips/{dig.reserve_survey()}")
     tab.click("Change")
     pick_caver(tab, "Flo")
+    expect tab.texts(css(".stay")) == ["Survey · 4 cavers"]
     tab.click("Save changes")
     expect tab.texts(css(".stats dd"))
       == ["12:00–12:24", "15:00–15:24", "24 min", "3 h 24 min", "of 6 h allowed"]

@@ -102,11 +102,14 @@ test "the watch shows who is crossing, who is next and who is inside" with test_
     expect tab.texts(css("#squeeze-now dd")) == ["Going in", "Survey, until 12:19"]
     expect tab.texts(css("#next-crossing dd")) == ["12:15", "Sieving going in, 15 min from now"]
     expect tab.texts(css("#roll-call dd")) == ["3 people", "Ann, Bo, Gus"]
+    expect tab.texts(css(".route.inside strong")) == ["Survey"]
+    expect tab.count(css(".turn .badge")) == 1
     wait(15m)
     expect tab.texts(css("#squeeze-now dd")) == ["Going in", "Survey, then Sieving, until 12:25"]
     expect tab.texts(css("#next-crossing dd")) == ["13:00", "Sieving coming out, 45 min from now"]
     wait(10m)
     expect tab.texts(css("#squeeze-now dd"))[0] == "Free"
+    expect tab.count(css(".turn .badge")) == 0 and tab.count(css(".turn.past")) == 2
   })
 }
 
@@ -121,6 +124,9 @@ test "an overdue crew is on every screen until it's marked out, even days later"
     wait(1m)
     expect first.texts(css(".overdue-alert"))
       == ["Dig is 1 min overdue. Cy should have been out by 11:10."]
+    first.click("Timetable")
+    expect first.texts(css(".route.overdue strong")) == ["Dig"]
+      and first.is_visible("Overdue by 1 min")
     first.close()
 
     wait(48h)
