@@ -153,6 +153,40 @@ test "a trip is reserved once, even if it's sent again after the server is kille
   })
 }
 
+test "each link leads where it says, and signing out hides the timetable" with test_tabs {
+  play(() => {
+    dig = Dig()
+    id = dig.reserve_survey()
+    tab = dig.officer.open_tab("/")
+    steps: List<(Text, Text)> = [
+      ("Safety", "/safety"),
+      ("Logbook", "/logbook"),
+      ("Open", "/trips/{id}"),
+      ("Change", "/trips/{id}/change"),
+      ("Back", "/trips/{id}"),
+      ("Monday 1 March", "/?day=2027-03-01"),
+      (css(".stay"), "/trips/{id}"),
+      ("People", "/people"),
+      ("Timetable", "/"),
+      ("Next week", "/?day=2027-03-08"),
+      (css(".week strong", text: "Wed 10"), "/?day=2027-03-10"),
+      ("Reserve a trip", "/reserve?day=2027-03-10"),
+      ("Back", "/?day=2027-03-10"),
+      ("Previous week", "/?day=2027-03-03"),
+      ("Today", "/"),
+    ]
+
+    for (link, address) in steps {
+      tab.click(link)
+      expect tab.address() == address
+    }
+
+    tab.click("Account")
+    tab.click("Sign out")
+    expect tab.is_visible("Sign in") and not tab.has_text(css("body"), "Survey")
+  })
+}
+
 test "a new dig says where to begin, and any day in the calendar can be shown" with test_tabs {
   play(() => {
     tab = joined("cy").open_tab(each("/", "/?day=0000-01-01", "/?day=9999-12-31"))

@@ -41,11 +41,11 @@ pub view Shell(children: view()) in Layout {
     <header>
       <a class="brand" href="/"><Icon name={icons.mountain}/>"The Squeeze"</a>
       <nav>
-        <NavLink section=""><Icon name={icons.calendar_clock}/>"Timetable"</NavLink>
-        <NavLink section="safety"><Icon name={icons.hard_hat}/>"Safety"</NavLink>
-        <NavLink section="logbook"><Icon name={icons.notebook_text}/>"Logbook"</NavLink>
+        <NavLink href="/"><Icon name={icons.calendar_clock}/>"Timetable"</NavLink>
+        <NavLink href="/safety"><Icon name={icons.hard_hat}/>"Safety"</NavLink>
+        <NavLink href="/logbook"><Icon name={icons.notebook_text}/>"Logbook"</NavLink>
         if @me.role is :officer {
-          <NavLink section="people"><Icon name={icons.users}/>"People"</NavLink>
+          <NavLink href="/people"><Icon name={icons.users}/>"People"</NavLink>
         }
       </nav>
       <div class="row"><dig_clock.Ticker/><AccountMenu me={@me}/></div>
@@ -54,10 +54,10 @@ pub view Shell(children: view()) in Layout {
   </div>
 }
 
-view NavLink(section: Str, children: view()) {
-  live is_current = (router.segments().first() else "") == section
+view NavLink(href: Href, children: view()) {
+  live is_current = Text("/{router.segments().first() else ""}") == Text("{href}")
 
-  <a href="/{section}" aria-current={if @is_current { "page" }}>
+  <a href={href} aria-current={if @is_current { "page" }}>
     children()
   </a>
 }
