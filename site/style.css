@@ -25,3 +25,12 @@ fieldset[name=code] { display: contents }
 .password-form { max-width: 26rem }
 .trip-form { max-width: none; grid-template-columns: minmax(0, 1fr); gap: 1.5rem }
 main > .alert { max-width: none }
+.dead-end { padding: 4rem 1rem; text-align: center }
+
+.cave-mouth {
+  display: grid;
+  place-items: center;
+  min-height: 100dvh;
+  padding: 1rem;
+  background: radial-gradient(ellipse at center, #b9843f, #6b5640 30%, #33271e 60%, #15100c);
+}

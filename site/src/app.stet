@@ -2,7 +2,7 @@
 // import that file here.
 import calls { CallError }
 import site
-import ./layout { Porch }
+import ./layout { Layout }
 import ./account_screen
 import ./booking_screens
 import ./logbook_screen
@@ -17,13 +17,15 @@ import ./trip_screen
 const config = site.Config {}
 
 // This takes a screen's place if there's no such address, or if a query that the screen awaits is
-// refused.
-view ErrorPage(error: CallError) at else in Porch {
+// refused. It may be drawn inside the Shell or without it, so it brings its own margins.
+view ErrorPage(error: CallError) at else in Layout {
   // If a session has just ended, the layout is already offering a sign-in.
   if error.kind is :signed_out and not Server.session_ended {
-    <SignInForm/>
+    <main class="cave-mouth"><SignInForm/></main>
   } else {
-    <h1>{error.message}</h1>
-    <a href="/">"Go to the timetable"</a>
+    <div class="stack dead-end">
+      <h1>{error.message}</h1>
+      <a href="/">"Go to the timetable"</a>
+    </div>
   }
 }
