@@ -24,6 +24,7 @@ pub data Plan { crew: List<Member>, entry_at: Minute, exit_at: Minute, longest_s
 
 pub fn Plan.crossing(self, direction: Direction) -> Crossing {
   claim result.direction == direction
+  claim result.start == if direction is :inward { @entry_at } else { @exit_at }
   claim result.end - result.start == @crew.sum(member => Int(member.pace))
 
   start = if direction is :inward { @entry_at } else { @exit_at }
@@ -76,6 +77,10 @@ pub fn Trip.held_crossings(self) -> List<Crossing> {
 
 // When its cavers are free for another trip, by the timetable.
 pub fn Trip.ends_at(self) -> Minute {
+  claim if @status is :booked | :inside(_) {
+    result == @plan.exit_at + crossing_minutes(@plan.crew)
+  }
+
   match @status {
     :booked | :inside(_) => @plan.exit().end
     :out(_, until) => min(until, @plan.exit().end)
