@@ -1,9 +1,10 @@
 // These tests break each rule on purpose. The mutations never do, so nothing else would notice if a
-// rule were weakened or removed.
+// rule were weakened or removed. Each names the rule that it expects, so that one rule can't hide
+// the loss of another.
 
 import ../share/trips { Status, trip_for }
 
-// It's minute 120. Lerato's trip goes in at 200 and comes out at 300.
+// Lerato's trip goes in at minute 200 and comes out at 300.
 fn sample_state(status: Status) -> State {
   var db = State {}
   for id in ["a", "b"] { db.cavers.insert(id, Caver { name: id }) }
@@ -16,81 +17,100 @@ fn put(edit db: State, id: Str, trip: Trip, leader_id: Str = "lerato") {
   db.reservations.put(id, Reservation { leader_id, trip })
 }
 
-// Returns whether the rules let this person make this edit.
-fn is_allowed(
-  user_id: Str,
-  role: Role,
+// Who makes a change and when, and the status that Lerato's trip has before it.
+data Attempt {
+  user_id: Text = "olga",
+  role: Role = :officer,
+  now: Minute = 120,
   status: Status = :booked,
-  make_edit: fn(edit State),
-) -> Bool {
-  before = sample_state(status)
-  var after = copy before, tx = saved_state.fake_tx(user_id, Moment.epoch(), role.rank)
+}
+
+// Returns the name of the first rule that refuses this edit.
+fn Attempt.broken_rule(self, make_edit: fn(edit State)) -> Text? {
+  before = sample_state(@status)
+  moment = Moment.from_seconds((@now - minute_of(Moment.epoch())) * 60)
+  var after = copy before, tx = saved_state.fake_tx(@user_id, moment, @role.rank)
   make_edit(edit after)
   saved_state.run_rules(before, after, edit tx)
-  tx.broken_rule is none
+  tx.broken_rule.map(rule => Text("{rule.text()}"))
+}
+
+// The same, for an edit that saves one trip. Trip "1" is Lerato's, and any other is new.
+fn Attempt.saving(self, trip: Trip, id: Str = "1") -> Text? {
+  @broken_rule(db => put(edit db, id, trip))
 }
 
 test "only a safety officer can set someone else's name" {
-  expect is_allowed("ann", :member, db => db.names.put("ann", "Ann"))
-  expect not is_allowed("bo", :leader, db => db.names.put("ann", "Ann"))
-  expect is_allowed("bo", :officer, db => db.names.put("ann", "Ann"))
+  expect Attempt { user_id: "ann", role: :member }.broken_rule(db => db.names.put("ann", "Ann"))
+    is none
+  expect Attempt { role: :officer }.broken_rule(db => db.names.put("ann", "Ann")) is none
+  expect Attempt { role: :leader }.broken_rule(db => db.names.put("ann", "Ann"))
+    == "only a safety officer can set someone else's name"
 }
 
 test "only a safety officer sets the limits and keeps the roster" (role: Role) {
-  is_officer = role is :officer
-  expect is_allowed("bo", role, db => db.cavers.put("cy", Caver { name: "Cy" })) == is_officer
-  expect is_allowed("bo", role, :cancelled, db => { db.longest_stay = 400 }) == is_officer
+  rule = "only a safety officer sets the limits and keeps the roster"
+  (attempt, broken) =
+    (Attempt { role, status: :cancelled }, if role is :officer { none } else { some(rule) })
+  expect attempt.broken_rule(db => db.cavers.put("cy", Caver { name: "Cy" })) == broken
+  expect attempt.broken_rule(db => db.cavers.remove("b")) == broken
+  expect attempt.broken_rule(db => { db.longest_stay = 400 }) == broken
+  expect attempt.broken_rule(db => { db.usual_pace = 4 }) == broken
 }
 
 test "a trip that can still go in is timed by the current limits" {
-  expect not is_allowed("olga", :officer, db => { db.usual_pace = 6 })
-  expect not is_allowed("olga", :officer, db => { db.longest_stay = 60 })
-  expect not is_allowed("olga", :officer, db => db.cavers.put("a", Caver {
-    name: "a",
-    own_pace: 9,
-  }))
-
-  expect not is_allowed("olga", :officer, db => put(edit db, "1", trip_for(["z"], 200, 300)))
+  rule = "a trip that can still go in is timed by the current limits"
+  attempt = Attempt { now: each(120, 299) }
+  expect attempt.broken_rule(db => { db.usual_pace = 6 }) == rule
+  expect attempt.broken_rule(db => { db.longest_stay = 60 }) == rule
+  expect attempt.broken_rule(db => db.cavers.put("a", Caver { name: "a", own_pace: 9 })) == rule
+  expect attempt.broken_rule(db => db.cavers.remove("a")) == rule
+  expect attempt.saving(trip_for(["z"], 200, 300)) == rule
+  expect Attempt { now: 300 }.broken_rule(db => { db.usual_pace = 6 }) is none
 }
 
 test "only its team leader or a safety officer changes a trip" {
-  later = trip_for(["a"], 400, 500)
-  id = each("1", "2")
-  expect is_allowed("lerato", :leader, db => put(edit db, id, later))
-  expect is_allowed("olga", :officer, db => put(edit db, id, later))
-  expect not is_allowed("lerato", :member, db => put(edit db, id, later))
-  expect not is_allowed("pieter", :leader, db => put(edit db, id, later))
-  expect not is_allowed("pieter", :leader, db => put(edit db, "1", later, "pieter"))
+  rule = "only its team leader or a safety officer changes a trip"
+  (later, id) = (trip_for(["a"], 400, 500), each("1", "2"))
+  pieter = Attempt { user_id: "pieter", role: :leader }
+  expect Attempt { user_id: "lerato", role: :leader }.saving(later, id: id) is none
+  expect Attempt {}.saving(later, id: id) is none
+  expect Attempt { user_id: "lerato", role: :member }.saving(later, id: id) == rule
+  expect pieter.saving(later, id: id) == rule
+  expect pieter.broken_rule(db => put(edit db, "1", later, "pieter")) == rule
 }
 
 test "nobody reserves a way in that has passed" {
-  expect is_allowed("olga", :officer, db => put(edit db, "1", trip_for(["a"], 120, 300)))
-  expect not is_allowed("olga", :officer, db => put(edit db, "1", trip_for(["a"], 119, 300)))
+  expect Attempt {}.saving(trip_for(["a"], 120, 300)) is none
+  expect Attempt {}.saving(trip_for(["a"], 119, 300)) == "nobody reserves a way in that has passed"
 }
 
 test "no two trips clash" {
-  expect is_allowed("olga", :officer, db => put(edit db, "2", trip_for(["b"], 305, 400)))
-  expect not is_allowed("olga", :officer, db => put(edit db, "2", trip_for(["b"], 304, 400)))
-  expect not is_allowed("olga", :officer, db => put(edit db, "2", trip_for(["a"], 250, 400)))
+  expect Attempt {}.saving(trip_for(["b"], 305, 400), id: "2") is none
+  clashing = each(trip_for(["b"], 304, 400), trip_for(["a"], 250, 400))
+  expect Attempt {}.saving(clashing, id: "2") == "no two trips clash"
 }
 
 test "a crew that's inside keeps its exit until it's marked out" {
+  rule = "a crew that's inside keeps its exit until it's out"
   inside: Status = :inside(200)
-  out = trip_for(["a"], 200, 300, :out(200, 305))
-  expect is_allowed("olga", :officer, inside, db => put(edit db, "1", out))
-  expect not is_allowed("olga", :officer, inside, db => db.reservations.remove("1"))
+  attempt = Attempt { status: inside, now: 250 }
+  expect attempt.saving(trip_for(["a"], 200, 300, :out(200, 250))) is none
+  expect attempt.broken_rule(db => db.reservations.remove("1")) == rule
   tampered = each(
     trip_for(["a"], 200, 301, inside),
     trip_for(["a", "b"], 200, 300, inside),
+    trip_for(["a"], 200, 301, :out(200, 250)),
     trip_for(["a"], 200, 300, :cancelled),
     trip_for(["a"], 200, 300, :booked),
   )
-  expect not is_allowed("olga", :officer, inside, db => put(edit db, "1", tampered))
+  expect attempt.saving(tampered) == rule
 }
 
 test "the logbook is only added to" {
-  expect not is_allowed("olga", :officer, db => db.log.remove("1"))
-  expect not is_allowed("olga", :officer, db => {
+  rule = "the logbook is only added to"
+  expect Attempt {}.broken_rule(db => db.log.remove("1")) == rule
+  expect Attempt {}.broken_rule(db => {
     _ = db.log.update("1", entry => { entry.at = 99 })
-  })
+  }) == rule
 }
