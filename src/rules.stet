@@ -1,5 +1,6 @@
 // The tests behind `State.rules`. Each compares the saved rows before a change and after it.
 import ../share/site_time { Minute }
+import ../share/trips { Status }
 import ./schedule { is_timed_by_current_limits }
 import ./state { State }
 
@@ -49,4 +50,33 @@ pub fn crews_inside_keep_their_exits(before: State, after: State) -> Bool {
     kept = new_row else return false
     kept.trip.plan == was.trip.plan and kept.trip.status is :inside(_) | :out(_, _)
   })
+}
+
+// Otherwise, marking a crew out and undoing that would be a way to move its exit.
+pub fn trips_out_keep_their_plans(before: State, after: State) -> Bool {
+  after.reservations.all_changes(before.reservations, (_, old_row, new_row) => {
+    was = old_row else return true
+    if was.trip.status is not :out(_, _) { return true }
+    kept = new_row else return false
+    kept.trip.plan == was.trip.plan and kept.trip.status is :inside(_) | :out(_, _)
+  })
+}
+
+pub fn deletes_no_trip(before: State, after: State) -> Bool {
+  after.reservations.all_changes(before.reservations, (_, _, new_row) => new_row is not none)
+}
+
+pub fn statuses_go_in_order(before: State, after: State) -> Bool {
+  after.reservations.all_changes(before.reservations, (_, old_row, new_row) => {
+    saved = new_row else return true
+    was = old_row else return saved.trip.status is :booked
+    may_become(was.trip.status, saved.trip.status)
+  })
+}
+
+table may_become(was: Status, next: Status) -> Bool {
+  :booked | :booked or :inside(_) or :cancelled => true
+  :inside(_) or :out(_, _) | :inside(_) or :out(_, _) => true
+  :cancelled | :cancelled => true
+  _ | _ => false
 }

@@ -110,6 +110,19 @@ pub State is saved_state.Stored {
     kept_exits = tx.keeps_rule("a crew that's inside keeps its exit until it's out", exits_stay)
     proved require kept_exits
 
+    plans_stay = rules.trips_out_keep_their_plans(before, after)
+    kept_plans =
+      tx.keeps_rule("a trip that has come out keeps its cavers and its times", plans_stay)
+    proved require kept_plans
+
+    kept_trips = tx.keeps_rule("no trip is deleted", rules.deletes_no_trip(before, after))
+    proved require kept_trips
+
+    is_in_order = rules.statuses_go_in_order(before, after)
+    kept_order =
+      tx.keeps_rule("a trip is booked, and then is cancelled or goes in and comes out", is_in_order)
+    proved require kept_order
+
     tx.guard_rule("the logbook is only added to", log.all_old_rows(before.log, _ => false))
 
     // No change makes any two trips clash. The invariant below also tests that as it runs.

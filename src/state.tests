@@ -107,6 +107,37 @@ test "a crew that's inside keeps its exit until it's marked out" {
   expect attempt.saving(tampered) == rule
 }
 
+test "a trip that has come out keeps its cavers and its times, even if it's put back inside" {
+  rule = "a trip that has come out keeps its cavers and its times"
+  out: Status = :out(200, 250)
+  attempt = Attempt { user_id: "lerato", role: each(Role.leader, :officer), status: out, now: 260 }
+  expect attempt.saving(trip_for(["a"], 200, 300, :inside(200))) is none
+  expect attempt.broken_rule(db => db.reservations.remove("1")) == rule
+  expect attempt.saving(trip_for(["a"], 200, 300, :booked)) == rule
+  expect attempt.saving(trip_for(["a"], 200, 300, :cancelled)) == rule
+  status = each(out, :inside(200))
+  expect attempt.saving(trip_for(["a"], 200, 301, status)) == rule
+  expect attempt.saving(trip_for(["b"], 200, 300, status)) == rule
+}
+
+test "no trip is deleted" {
+  attempt = Attempt { status: each(Status.booked, :cancelled) }
+  expect attempt.broken_rule(db => db.reservations.remove("1")) == "no trip is deleted"
+}
+
+test "a trip begins as booked, is only out once it has been inside, and stays cancelled" {
+  rule = "a trip is booked, and then is cancelled or goes in and comes out"
+  (attempt, cancelled) = (Attempt { now: 200 }, Attempt { now: 200, status: :cancelled })
+  marked = each(Status.inside(200), :out(200, 200))
+  expect attempt.saving(trip_for(["a"], 200, 300, :cancelled)) is none
+  expect attempt.saving(trip_for(["a"], 200, 300, :inside(200))) is none
+  expect attempt.saving(trip_for(["a"], 200, 300, :out(200, 200))) == rule
+  expect attempt.saving(trip_for(["b"], 205, 400, marked), id: "2") == rule
+  expect attempt.saving(trip_for(["b"], 205, 400, :cancelled), id: "2") == rule
+  expect cancelled.saving(trip_for(["a"], 200, 300, marked)) == rule
+  expect cancelled.saving(trip_for(["a"], 200, 300, :booked)) == rule
+}
+
 test "the logbook is only added to" {
   rule = "the logbook is only added to"
   expect Attempt {}.broken_rule(db => db.log.remove("1")) == rule
