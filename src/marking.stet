@@ -15,6 +15,7 @@ export mutation mark_inside(user: User, edit db: State, edit tx: Tx, seen: Seen<
   (saved, now) = (access.trip_to_decide_on(db, user, seen), minute_of(tx.now))
   booking.check_is_booked(saved.trip)
   check_is_due(saved.trip, now)
+  check_has_current_limits(db, saved.trip)
   check_nobody_comes_out_first(db, saved.trip, now)
   check_cavers_are_out(db, saved.trip)
   if not access.is_officer(user) { check_nobody_is_overdue(db, now) }
@@ -53,6 +54,15 @@ fn check_is_due(trip: Trip, now: Minute) {
 
   if not trip.can_still_go(now) {
     fail calls.invalid("{trip.name} has missed its way out. Change its times before it goes in.")
+  }
+}
+
+// New limits skip a trip that has missed its way out, which is due again if the clock is put back.
+fn check_has_current_limits(db: State, trip: Trip) {
+  if not schedule.has_current_limits(db, trip.plan) {
+    fail calls.invalid(
+      "The limits or the roster have changed since {trip.name} was timed. Change the trip and save it before it goes in."
+    )
   }
 }
 

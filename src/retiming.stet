@@ -6,7 +6,7 @@ import ../share/trips { Trip }
 import ./history
 import ./planning
 import ./schedule
-import ./state { State }
+import ./state { Reservation, State }
 
 // A trip that would no longer fit.
 pub data Obstacle { trip_id: Text, title: Text, reason: Text }
@@ -26,12 +26,19 @@ pub fn apply(edit db: State, now: Minute) {
 // The result may only be saved if there are no obstacles.
 pub fn retime(edit db: State, now: Minute) -> List<Obstacle> {
   claim if result.is_empty() and schedule.has_no_clashes(old db) { schedule.has_no_clashes(db) }
+  claim every id: Text {
+    is_only_retimed((old db).reservations.row(id), db.reservations.row(id))
+  }
 
   var obstacles = List<Obstacle>(), retimed = List<Text>()
   for (id, _) in schedule.trips_still_to_go(db, now) {
     invariant every other_id: Text {
       retimed.has(other_id)
         or identical(db.reservations.row(other_id), (old db).reservations.row(other_id))
+    }
+
+    invariant every other_id: Text {
+      is_only_retimed((old db).reservations.row(other_id), db.reservations.row(other_id))
     }
 
     saved = db.reservations.get(id) else continue
@@ -48,6 +55,17 @@ pub fn retime(edit db: State, now: Minute) -> List<Obstacle> {
 
   // A crew may only stay behind another once both have been slowed, so clashes are looked for last.
   obstacles + clashes_of(db, retimed)
+}
+
+// A trip keeps its leader, its status and its starts, and is left alone unless it's booked.
+spec fn is_only_retimed(old_row: Reservation?, new_row: Reservation?) -> Bool {
+  (some(was), some(saved)) = (old_row, new_row) else return old_row is none and new_row is none
+  identical(saved, was)
+    or (was.trip.status is :booked
+      and saved.trip.status is :booked
+      and saved.leader_id == was.leader_id
+      and saved.trip.plan.entry_at == was.trip.plan.entry_at
+      and saved.trip.plan.exit_at == was.trip.plan.exit_at)
 }
 
 fn clashes_of(db: State, ids: [Text]) -> List<Obstacle> {

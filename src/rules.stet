@@ -43,6 +43,15 @@ pub fn trips_follow_limits(before: State, after: State, now: Minute) -> Bool {
   })
 }
 
+// A trip stops following the limits once it's inside, so this is the last chance to tie it to them.
+pub fn crews_go_in_as_booked(before: State, after: State) -> Bool {
+  after.reservations.all_changes(before.reservations, (_, old_row, new_row) => {
+    (some(was), some(saved)) = (old_row, new_row) else return true
+    if was.trip.status is not :booked or saved.trip.status is not :inside(_) { return true }
+    saved.trip.plan == was.trip.plan and schedule.has_current_limits(after, saved.trip.plan)
+  })
+}
+
 pub fn crews_inside_keep_their_exits(before: State, after: State) -> Bool {
   after.reservations.all_changes(before.reservations, (_, old_row, new_row) => {
     was = old_row else return true
@@ -75,8 +84,8 @@ pub fn statuses_go_in_order(before: State, after: State) -> Bool {
 }
 
 table may_become(was: Status, next: Status) -> Bool {
-  :booked | :booked or :inside(_) or :cancelled => true
-  :inside(_) or :out(_, _) | :inside(_) or :out(_, _) => true
-  :cancelled | :cancelled => true
-  _ | _ => false
+  :booked                  | :booked or :inside(_) or :cancelled => true
+  :inside(_) or :out(_, _) | :inside(_) or :out(_, _)            => true
+  :cancelled               | :cancelled                          => true
+  _                        | _                                   => false
 }

@@ -1,5 +1,6 @@
 import test_tabs { css }
-import server/scenarios { wait }
+import server/scenarios { move_clock, wait }
+import ./booking
 import ./dig { Dig }
 import ./main { play }
 
@@ -48,6 +49,23 @@ test "new limits neither shorten the exit of a crew that's inside, nor grow anot
     expect set(dig, 6, 360) fails e and e.message.contains("would meet Survey coming out")
     set(dig, 1, 60)
     expect dig.trip(survey).plan.exit().times() == "15:00–15:19"
+  })
+}
+
+test "a trip that missed new limits while the server's clock was fast can't go in on the old ones" {
+  play(() => {
+    dig = Dig()
+    id = dig.reserve("Dig", "Cy", "11:10", "12:00")
+    move_clock(2h)
+    set(dig, 9, 360)
+    move_clock(-2h)
+    expect dig.mark_inside(id) fails e
+      and e.message
+        == "The limits or the roster have changed since Dig was timed. Change the trip and save it before it goes in."
+    request = dig.pieter.send(Server.booking.request_for(id))
+    _ = dig.pieter.send(Server.booking.change(id, Edit.of(request, request)))
+    dig.mark_inside(id)
+    expect dig.trip(id).plan.exit().times() == "12:00–12:09"
   })
 }
 

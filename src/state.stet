@@ -106,6 +106,11 @@ pub State is saved_state.Stored {
     kept_is_ahead = tx.keeps_rule("nobody reserves a way in that has passed", is_ahead)
     proved require kept_is_ahead
 
+    goes_as_booked = rules.crews_go_in_as_booked(before, after)
+    kept_booking =
+      tx.keeps_rule("a crew goes in as it was booked, timed by the current limits", goes_as_booked)
+    proved require kept_booking
+
     exits_stay = rules.crews_inside_keep_their_exits(before, after)
     kept_exits = tx.keeps_rule("a crew that's inside keeps its exit until it's out", exits_stay)
     proved require kept_exits

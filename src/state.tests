@@ -2,7 +2,7 @@
 // rule were weakened or removed. Each names the rule that it expects, so that one rule can't hide
 // the loss of another.
 
-import ../share/trips { Status, trip_for }
+import ../share/trips { Member, Plan, Status, trip_for }
 
 // Lerato's trip goes in at minute 200 and comes out at 300.
 fn sample_state(status: Status) -> State {
@@ -89,6 +89,32 @@ test "no two trips clash" {
   expect Attempt {}.saving(trip_for(["b"], 305, 400), id: "2") is none
   clashing = each(trip_for(["b"], 304, 400), trip_for(["a"], 250, 400))
   expect Attempt {}.saving(clashing, id: "2") == "no two trips clash"
+}
+
+test "a trip isn't rewritten by the change that marks it inside" {
+  attempt = Attempt { user_id: "lerato", role: each(Role.leader, :officer), now: 200 }
+  inside: Status = :inside(200)
+  var stretched = trip_for(["a"], 200, 300, inside)
+  expect attempt.saving(stretched) is none
+  crew: List<Member> = [Member { id: "a", name: "a", pace: 1 }]
+  stretched.plan = Plan { crew, entry_at: 200, exit_at: 200 + 20 * 60, longest_stay: 24 * 60 }
+  rewritten = each(stretched, trip_for(["a"], 200, 301, inside), trip_for(["b"], 200, 300, inside))
+  expect attempt.saving(rewritten) == "a crew goes in as it was booked, timed by the current limits"
+}
+
+test "a crew doesn't go in on limits that have changed" {
+  what = each("pace", "stay", "own pace", "roster")
+  broken = Attempt { now: 200 }.broken_rule(db => {
+    put(edit db, "1", trip_for(["a"], 200, 300, :inside(200)))
+    match what {
+      "pace" => db.usual_pace = 6
+      "stay" => db.longest_stay = 60
+      "own pace" => db.cavers.put("a", Caver { name: "a", own_pace: 9 })
+      else => db.cavers.remove("a")
+    }
+  })
+
+  expect broken == "a crew goes in as it was booked, timed by the current limits"
 }
 
 test "a crew that's inside keeps its exit until it's marked out" {
