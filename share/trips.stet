@@ -89,7 +89,11 @@ pub fn Trip.ends_at(self) -> Minute {
 }
 
 // A crew that's late may still go in, for as long as its way out is ahead of it.
-pub fn Trip.can_still_go(self, now: Minute) -> Bool { @status is :booked and now < @plan.exit_at }
+pub fn Trip.can_still_go(self, now: Minute) -> Bool {
+  claim result == (@status is :booked and now < @plan.exit().start)
+
+  @status is :booked and now < @plan.exit_at
+}
 
 pub fn Trip.is_overdue(self, now: Minute) -> Bool {
   @status is :inside(_) and now > @plan.exit().end

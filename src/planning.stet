@@ -7,9 +7,19 @@ import ./schedule
 import ./state { State }
 
 pub fn crew_of(db: State, caver_ids: [Text]) -> List<Member> {
+  claim if succeeds {
+    result.size == caver_ids.size and every i in 0..result.size {
+      result[i].id == caver_ids[i] and schedule.is_as_on_roster(db, result[i])
+    }
+  }
+
   if caver_ids.is_empty() { fail calls.invalid("Choose at least one caver.") }
   var crew = List<Member>()
-  for id in caver_ids {
+  for done, id in caver_ids {
+    invariant crew.size == done and every i in 0..done {
+      crew[i].id == caver_ids[i] and schedule.is_as_on_roster(db, crew[i])
+    }
+
     member = schedule.member(db, id)
       else fail calls.invalid("One of these cavers is no longer on the roster.")
     if crew.has(member) { fail calls.invalid("{member.name} is in the crew twice.") }
@@ -20,6 +30,9 @@ pub fn crew_of(db: State, caver_ids: [Text]) -> List<Member> {
 }
 
 pub fn plan(db: State, caver_ids: [Text], entry_at: Minute, exit_at: Minute) -> Plan {
+  claim if succeeds { schedule.follows_limits(db, result) }
+  claim if succeeds { result.entry_at == entry_at and result.exit_at == exit_at }
+
   crew = crew_of(db, caver_ids)
   (minutes, longest_stay) = (trips.crossing_minutes(crew), db.longest_stay)
   if exit_at < entry_at + minutes {

@@ -30,8 +30,24 @@ pub fn retime(edit db: State, now: Minute) -> List<Obstacle> {
     is_only_retimed((old db).reservations.row(id), db.reservations.row(id))
   }
 
+  claim identical(db, State { ..old db, reservations: db.reservations })
+  claim if result.is_empty() {
+    every id: Text {
+      if db.reservations.row(id) is some(row) and row.trip.can_still_go(now) {
+        schedule.follows_limits(db, row.trip.plan)
+      }
+    }
+  }
+
   var obstacles = List<Obstacle>(), retimed = List<Text>()
-  for (id, _) in schedule.trips_still_to_go(db, now) {
+  waiting = schedule.trips_still_to_go(db, now)
+  for done, (id, _) in waiting {
+    invariant if obstacles.is_empty() {
+      every i in 0..done {
+        if db.reservations.row(waiting[i].0) is some(row) { schedule.follows_limits(db, row.trip.plan) }
+      }
+    }
+
     invariant every other_id: Text {
       retimed.has(other_id)
         or identical(db.reservations.row(other_id), (old db).reservations.row(other_id))

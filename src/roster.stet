@@ -1,10 +1,11 @@
-// The roster of cavers. Everyone may read it, and the safety officers keep it.
+// The roster of cavers. Everyone may read it, and the safety officers keep it. Every change to it
+// times the waiting trips again, since one may have missed new limits while the clock was fast.
 import calls { Edit, Seen }
 import fields
 import unicode
 import server/backend { Staff, Tx, User }
 import ../share/cavers { Caver, Name, Pace }
-import ../share/site_time { day_of, day_text, minute_of }
+import ../share/site_time { Minute, day_of, day_text, minute_of }
 import ./retiming
 import ./schedule
 import ./state { State }
@@ -24,7 +25,7 @@ export query list(_: User, db: State) -> List<ListedCaver> {
 
 export mutation add(_: Staff, edit db: State, edit tx: Tx, details: Details) -> Text {
   id = tx.new_id()
-  save(edit db, id, details)
+  save(edit db, id, details, minute_of(tx.now))
   id
 }
 
@@ -36,8 +37,7 @@ export mutation change(
   details: Edit<Details>,
 ) -> Details {
   changed = details.over(Details(find(db, id)))
-  save(edit db, id, changed)
-  retiming.apply(edit db, minute_of(tx.now))
+  save(edit db, id, changed, minute_of(tx.now))
   changed
 }
 
@@ -54,15 +54,17 @@ export mutation remove(_: Staff, edit db: State, edit tx: Tx, seen: Seen<ListedC
   }
 
   db.cavers.remove(id)
+  retiming.apply(edit db, minute_of(tx.now))
 }
 
 fn find(db: State, id: Str) -> Caver {
   db.cavers.get(id) else fail calls.not_found("That caver is no longer on the roster.")
 }
 
-fn save(edit db: State, id: Str, details: Details) {
+fn save(edit db: State, id: Str, details: Details, now: Minute) {
   check_name_is_free(db, id, details.name)
   db.cavers.put(id, Caver { name: details.name, own_pace: details.own_pace })
+  retiming.apply(edit db, now)
 }
 
 // A roll call can't tell two people apart if they have the same name.

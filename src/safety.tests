@@ -3,6 +3,7 @@ import server/scenarios { move_clock, wait }
 import ./booking
 import ./dig { Dig }
 import ./main { play }
+import ./roster
 
 with scenarios
 
@@ -52,19 +53,40 @@ test "new limits neither shorten the exit of a crew that's inside, nor grow anot
   })
 }
 
+// Cy's trip seemed to be over when the usual pace went up to nine minutes.
+fn trip_that_missed_limits(dig: Dig) -> Text {
+  id = dig.reserve("Dig", "Cy", "11:10", "12:00")
+  move_clock(2h)
+  set(dig, 9, 360)
+  move_clock(-2h)
+  id
+}
+
 test "a trip that missed new limits while the server's clock was fast can't go in on the old ones" {
   play(() => {
     dig = Dig()
-    id = dig.reserve("Dig", "Cy", "11:10", "12:00")
-    move_clock(2h)
-    set(dig, 9, 360)
-    move_clock(-2h)
+    id = trip_that_missed_limits(dig)
     expect dig.mark_inside(id) fails e
       and e.message
         == "The limits or the roster have changed since Dig was timed. Change the trip and save it before it goes in."
     request = dig.pieter.send(Server.booking.request_for(id))
     _ = dig.pieter.send(Server.booking.change(id, Edit.of(request, request)))
     dig.mark_inside(id)
+    expect dig.trip(id).plan.exit().times() == "12:00–12:09"
+  })
+}
+
+test "a trip that missed new limits is timed again by the next change to the roster" {
+  play(() => {
+    dig = Dig()
+    id = trip_that_missed_limits(dig)
+    if each(true, false) {
+      _ = dig.officer.send(Server.roster.add(roster.Details { name: "Hal" }))
+    } else {
+      ann = copy dig.officer.send(Server.roster.list())[0]
+      dig.officer.send(Server.roster.remove(calls.Seen.of(ann)))
+    }
+
     expect dig.trip(id).plan.exit().times() == "12:00–12:09"
   })
 }

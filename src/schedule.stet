@@ -23,6 +23,19 @@ pub fn trips_near(db: State, from: Minute, to: Minute) -> List<(Text, Reservatio
 }
 
 pub fn trips_still_to_go(db: State, now: Minute) -> List<(Text, Reservation)> {
+  // Retiming and its rule both use this, so only these claims would notice a trip that it missed.
+  claim every found in result {
+    db.reservations.row(found.0) is some(saved)
+      and identical(saved, found.1)
+      and saved.trip.can_still_go(now)
+  }
+
+  claim every id: Text {
+    if db.reservations.row(id) is some(saved) and saved.trip.can_still_go(now) {
+      any found in result { found.0 == id }
+    }
+  }
+
   trips_near(db, now, site_time.end_of_calendar + 1).filter(it => it.1.trip.can_still_go(now))
 }
 
@@ -115,9 +128,11 @@ pub fn has_current_limits(db: State, plan: Plan) -> Bool {
 }
 
 pub spec fn follows_limits(db: State, plan: Plan) -> Bool {
-  plan.longest_stay == db.longest_stay and every one in plan.crew {
-    db.cavers.row(one.id)?.name == one.name and one.pace == minutes_needed(db, one.id)
-  }
+  plan.longest_stay == db.longest_stay and every one in plan.crew { is_as_on_roster(db, one) }
+}
+
+pub spec fn is_as_on_roster(db: State, one: Member) -> Bool {
+  db.cavers.row(one.id)?.name == one.name and one.pace == minutes_needed(db, one.id)
 }
 
 // What the safety officer has set for this caver.

@@ -100,7 +100,9 @@ pub State is saved_state.Stored {
     tx.guard_rule("only its team leader or a safety officer changes a trip", may_change)
 
     is_current = rules.trips_follow_limits(before, after, now)
-    tx.guard_rule("a trip that can still go in is timed by the current limits", is_current)
+    kept_limits =
+      tx.keeps_rule("a trip that can still go in is timed by the current limits", is_current)
+    proved require kept_limits
 
     is_ahead = rules.new_entries_are_ahead(before, after, now)
     kept_is_ahead = tx.keeps_rule("nobody reserves a way in that has passed", is_ahead)
