@@ -8,6 +8,7 @@ import ./access
 import ./booking
 import ./history
 import ./planning
+import ./roll_call
 import ./schedule
 import ./state { State }
 
@@ -17,7 +18,7 @@ export mutation mark_inside(user: User, edit db: State, edit tx: Tx, seen: Seen<
   check_is_due(saved.trip, now)
   check_has_current_limits(db, saved.trip)
   check_nobody_comes_out_first(db, saved.trip, now)
-  check_cavers_are_out(db, saved.trip)
+  check_cavers_are_out(db, seen.value.id, saved.trip)
   if not access.is_officer(user) { check_nobody_is_overdue(db, now) }
   history.revise(edit db, seen.value.id, saved, Trip { ..saved.trip, status: :inside(now) })
 }
@@ -39,7 +40,7 @@ export mutation mark_still_inside(user: User, edit db: State, edit tx: Tx, seen:
   }
 
   trip = Trip { ..saved.trip, status: :inside(since) }
-  check_cavers_are_out(db, trip)
+  check_cavers_are_out(db, seen.value.id, trip)
   planning.check_fits(db, seen.value.id, trip)
   history.revise(edit db, seen.value.id, saved, trip)
 }
@@ -76,11 +77,9 @@ fn check_nobody_comes_out_first(db: State, trip: Trip, now: Minute) {
   }
 }
 
-fn check_cavers_are_out(db: State, trip: Trip) {
-  for (_, other) in schedule.trips_inside(db) {
-    if trip.plan.crew.first_where(it => other.trip.plan.has_caver(it.id)) is some(member) {
-      fail calls.invalid("{member.name} is still marked inside with {other.trip.name}.")
-    }
+fn check_cavers_are_out(db: State, id: Str, trip: Trip) {
+  if roll_call.first_elsewhere(db, id, trip.plan) is some((member, other)) {
+    fail calls.invalid("{member.name} is still marked inside with {other.name}.")
   }
 }
 

@@ -44,7 +44,9 @@ pub fn retime(edit db: State, now: Minute) -> List<Obstacle> {
   for done, (id, _) in waiting {
     invariant if obstacles.is_empty() {
       every i in 0..done {
-        if db.reservations.row(waiting[i].0) is some(row) { schedule.follows_limits(db, row.trip.plan) }
+        if db.reservations.row(waiting[i].0) is some(row) {
+          schedule.follows_limits(db, row.trip.plan)
+        }
       }
     }
 

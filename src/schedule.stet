@@ -41,6 +41,19 @@ pub fn trips_still_to_go(db: State, now: Minute) -> List<(Text, Reservation)> {
 
 // The crews that are marked inside, starting with the one that's due out first.
 pub fn trips_inside(db: State) -> List<(Text, Reservation)> {
+  claim every found in result {
+    db.reservations.row(found.0) is some(saved)
+      and identical(saved, found.1)
+      and saved.trip.status is :inside(_)
+  }
+
+  // Nobody who is marked inside is left off the roll call, however long ago they went in.
+  claim every id: Text {
+    if db.reservations.row(id) is some(saved) and saved.trip.status is :inside(_) {
+      any found in result { found.0 == id }
+    }
+  }
+
   db.reservations.all_by(it => it.due_out).to_list()
 }
 

@@ -9,6 +9,7 @@ import ../share/roles { Role }
 import ../share/site_time { Minute, minute_of }
 import ../share/trips { Stay, Trip }
 import ./history
+import ./roll_call
 import ./rules
 import ./schedule
 
@@ -132,9 +133,13 @@ pub State is saved_state.Stored {
 
     tx.guard_rule("the logbook is only added to", log.all_old_rows(before.log, _ => false))
 
-    // No change makes any two trips clash. The invariant below also tests that as it runs.
+    // No change makes two trips clash, or puts a caver inside with two crews. The invariants below
+    // also test those as it runs.
     if not tx.skips_proof {
       proved require if schedule.has_no_clashes(before) { schedule.has_no_clashes(after) }
+      proved require if roll_call.counts_everyone_once(before) {
+        roll_call.counts_everyone_once(after)
+      }
     }
   }
 
@@ -145,7 +150,15 @@ pub State is saved_state.Stored {
     )
 
     checks.guard_rule("no two trips clash", all_fit)
+
+    all_counted_once = after.reservations.all_changes(
+      before.reservations,
+      (id, _, _) => roll_call.counts_crew_once(after, id),
+    )
+
+    checks.guard_rule("nobody is inside with two crews at once", all_counted_once)
   }
 }
 
 pub proof fn a_new_timetable_has_no_clashes() { claim schedule.has_no_clashes(State {}) }
+pub proof fn a_new_roll_call_has_nobody_twice() { claim roll_call.counts_everyone_once(State {}) }

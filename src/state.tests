@@ -23,11 +23,13 @@ data Attempt {
   role: Role = :officer,
   now: Minute = 120,
   status: Status = :booked,
+  next: Trip? = none,  // Her trip "2", if she has one.
 }
 
 // Returns the name of the first rule that refuses this edit.
 fn Attempt.broken_rule(self, make_edit: fn(edit State)) -> Text? {
-  before = sample_state(@status)
+  var before = sample_state(@status)
+  if @next is some(next) { put(edit before, "2", next) }
   moment = Moment.from_seconds((@now - minute_of(Moment.epoch())) * 60)
   var after = copy before, tx = saved_state.fake_tx(@user_id, moment, @role.rank)
   make_edit(edit after)
@@ -35,7 +37,7 @@ fn Attempt.broken_rule(self, make_edit: fn(edit State)) -> Text? {
   tx.broken_rule.map(rule => Text("{rule.text()}"))
 }
 
-// The same, for an edit that saves one trip. Trip "1" is Lerato's, and any other is new.
+// The same, for an edit that saves one trip as Lerato's.
 fn Attempt.saving(self, trip: Trip, id: Str = "1") -> Text? {
   @broken_rule(db => put(edit db, id, trip))
 }
@@ -89,6 +91,21 @@ test "no two trips clash" {
   expect Attempt {}.saving(trip_for(["b"], 305, 400), id: "2") is none
   clashing = each(trip_for(["b"], 304, 400), trip_for(["a"], 250, 400))
   expect Attempt {}.saving(clashing, id: "2") == "no two trips clash"
+}
+
+test "nobody is inside with two crews at once, even if their times don't overlap" {
+  rule = "nobody is inside with two crews at once"
+  (crew, broken) = each<(Str, Text?)>(("b", none), ("b a", rule))
+  next = trip_for(crew.words().list(), 400, 500)
+  next_inside = Trip { ..next, status: :inside(400) }
+
+  // Lerato's first crew is overdue as her next goes in.
+  overdue = Attempt { now: 400, status: :inside(200), next }
+  expect overdue.saving(next_inside, id: "2") == broken
+
+  // Her first was marked out, and that's undone once the next has gone in.
+  marked_out = Attempt { now: 410, status: :out(200, 305), next: next_inside }
+  expect marked_out.saving(trip_for(["a"], 200, 300, :inside(200))) == broken
 }
 
 test "a trip isn't rewritten by the change that marks it inside" {
