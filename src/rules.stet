@@ -1,5 +1,5 @@
 // The tests behind `State.rules`. Each compares the saved rows before a change and after it.
-import ../share/site_time { Minute }
+import ../share/site_time { Minute, minutes_per_day }
 import ../share/trips { Status }
 import ./schedule { is_timed_by_current_limits }
 import ./state { State }
@@ -23,11 +23,12 @@ pub fn only_changes_trips_of(leader_id: Str, before: State, after: State) -> Boo
     )
 }
 
-pub fn new_entries_are_ahead(before: State, after: State, now: Minute) -> Bool {
+// A new way out needs a way in that's still ahead too, so it can't be put in the past either.
+pub fn new_times_are_ahead(before: State, after: State, now: Minute) -> Bool {
   after.reservations.all_new_values(
     before.reservations,
-    saved => saved.trip.plan.entry_at,
-    entry_at => entry_at >= now,
+    saved => (saved.trip.plan.entry_at, saved.trip.plan.exit_at),
+    ((entry_at, _)) => entry_at >= now,
   )
 }
 
@@ -88,4 +89,21 @@ table may_become(was: Status, next: Status) -> Bool {
   :inside(_) or :out(_, _) | :inside(_) or :out(_, _)            => true
   :cancelled               | :cancelled                          => true
   _                        | _                                   => false
+}
+
+// This doesn't call the helpers that marking does, so that a mistake in one of those breaks it.
+pub fn marks_are_on_time(before: State, after: State, now: Minute) -> Bool {
+  after.reservations.all_changes(before.reservations, (_, old_row, new_row) => {
+    (some(was), some(saved)) = (old_row, new_row) else return true
+    plan = saved.trip.plan
+    match (was.trip.status, saved.trip.status) {
+      (:booked, :inside(since)) => since == now
+        and plan.entry_at - 15 <= now < plan.exit_at
+        and plan.exit().end - now <= after.longest_stay
+      (:inside(since), :out(_, _)) => saved.trip.status == :out(since, now)
+      (:out(since, until), :inside(still_since)) => still_since == since and now - minutes_per_day <= until
+      (:inside(_) | :out(_, _), status) => status == was.trip.status
+      else => true
+    }
+  })
 }

@@ -105,10 +105,6 @@ pub State is saved_state.Stored {
       tx.keeps_rule("a trip that can still go in is timed by the current limits", is_current)
     proved require kept_limits
 
-    is_ahead = rules.new_entries_are_ahead(before, after, now)
-    kept_is_ahead = tx.keeps_rule("nobody reserves a way in that has passed", is_ahead)
-    proved require kept_is_ahead
-
     goes_as_booked = rules.crews_go_in_as_booked(before, after)
     kept_booking =
       tx.keeps_rule("a crew goes in as it was booked, timed by the current limits", goes_as_booked)
@@ -123,6 +119,10 @@ pub State is saved_state.Stored {
       tx.keeps_rule("a trip that has come out keeps its cavers and its times", plans_stay)
     proved require kept_plans
 
+    is_ahead = rules.new_times_are_ahead(before, after, now)
+    kept_is_ahead = tx.keeps_rule("nobody reserves a time that has passed", is_ahead)
+    proved require kept_is_ahead
+
     kept_trips = tx.keeps_rule("no trip is deleted", rules.deletes_no_trip(before, after))
     proved require kept_trips
 
@@ -130,6 +130,11 @@ pub State is saved_state.Stored {
     kept_order =
       tx.keeps_rule("a trip is booked, and then is cancelled or goes in and comes out", is_in_order)
     proved require kept_order
+
+    is_on_time = rules.marks_are_on_time(before, after, now)
+    kept_marks =
+      tx.keeps_rule("a crew is only marked when it may be, and with the true time", is_on_time)
+    proved require kept_marks
 
     tx.guard_rule("the logbook is only added to", log.all_old_rows(before.log, _ => false))
 

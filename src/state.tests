@@ -82,9 +82,12 @@ test "only its team leader or a safety officer changes a trip" {
   expect pieter.broken_rule(db => put(edit db, "1", later, "pieter")) == rule
 }
 
-test "nobody reserves a way in that has passed" {
+test "nobody reserves a time that has passed" {
+  rule = "nobody reserves a time that has passed"
   expect Attempt {}.saving(trip_for(["a"], 120, 300)) is none
-  expect Attempt {}.saving(trip_for(["a"], 119, 300)) == "nobody reserves a way in that has passed"
+  expect Attempt {}.saving(trip_for(["a"], 119, 300)) == rule
+  expect Attempt {}.saving(trip_for(["b"], 119, 150), id: "2") == rule
+  expect Attempt { now: 250 }.saving(trip_for(["a"], 200, 240)) == rule
 }
 
 test "no two trips clash" {
@@ -179,6 +182,35 @@ test "a trip begins as booked, is only out once it has been inside, and stays ca
   expect attempt.saving(trip_for(["b"], 205, 400, :cancelled), id: "2") == rule
   expect cancelled.saving(trip_for(["a"], 200, 300, marked)) == rule
   expect cancelled.saving(trip_for(["a"], 200, 300, :booked)) == rule
+}
+
+test "a crew is only marked when it may be, and with the true time" {
+  (booked, inside, out) = (Status.booked, Status.inside(200), Status.out(200, 250))
+  (status, now, marked, is_allowed) = each<(Status, Minute, Status, Bool)>(
+    (booked, 184, :inside(184), false),
+    (booked, 185, :inside(185), true),
+    (booked, 299, :inside(299), true),
+    (booked, 300, :inside(300), false),
+    (booked, 210, :inside(200), false),
+    (inside, 210, :inside(210), false),
+    (inside, 9000, :out(200, 9000), true),
+    (inside, 9000, :out(200, 305), false),
+    (inside, 9000, :out(8900, 9000), false),
+    (out, 260, :out(200, 260), false),
+    (out, 260, :inside(260), false),
+    (out, 250 + 1440, inside, true),
+    (out, 250 + 1441, inside, false),
+  )
+  rule = "a crew is only marked when it may be, and with the true time"
+  broken = Attempt { status, now }.saving(trip_for(["a"], 200, 300, marked))
+  expect if is_allowed { broken is none } else { broken == rule }
+}
+
+test "a crew isn't marked inside so early that it would outlast the longest stay" {
+  next = trip_for(["b"], 400, 750)
+  expect Attempt { next, now: 395 }.saving(Trip { ..next, status: :inside(395) }, id: "2") is none
+  expect Attempt { next, now: 394 }.saving(Trip { ..next, status: :inside(394) }, id: "2")
+    == "a crew is only marked when it may be, and with the true time"
 }
 
 test "the logbook is only added to" {
