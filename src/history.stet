@@ -2,7 +2,7 @@
 // no mutation can forget to write one.
 import server/saved_state { Tx }
 import ../share/cavers { Caver }
-import ../share/site_time { day_of, day_text, length_text, minute_of }
+import ../share/site_time { Minute, day_of, day_text, length_text, minute_of }
 import ../share/trips { Plan, Trip }
 import ./state { Entry, Reservation, State }
 
@@ -11,8 +11,22 @@ pub fn revise(edit db: State, id: Str, saved: Reservation, trip: Trip) {
 }
 
 pub fn record(before: State, edit after: State, edit tx: Tx) {
+  claim only_adds_entries(old after, after, (old tx).user_id, minute_of((old tx).now))
+
   for (trip_id, text) in describe_changes(before, after) {
+    invariant only_adds_entries(old after, after, (old tx).user_id, minute_of((old tx).now))
+
     after.log.insert(tx.new_id(), Entry { at: minute_of(tx.now), by_id: tx.user_id, trip_id, text })
+  }
+}
+
+spec fn only_adds_entries(before: State, after: State, by_id: Str, at: Minute) -> Bool {
+  every key: Text {
+    if before.log.row(key) is some(entry) {
+      after.log.row(key) is some(kept) and identical(kept, entry)
+    } else if after.log.row(key) is some(added) {
+      added.by_id == by_id and added.at == at
+    }
   }
 }
 
@@ -30,10 +44,7 @@ fn describe_changes(before: State, after: State) -> List<(Text?, Text)> {
   })
 
   _ = after.reservations.all_changes(before.reservations, (id, was, now) => {
-    if now is some(saved) {
-      found.push((some(copy id), describe_trip(was?.trip, saved.trip)))
-    }
-
+    found.push((some(copy id), describe_trip(was?.trip, now?.trip)))
     true
   })
 
@@ -53,7 +64,9 @@ fn with_pace(caver: Caver) -> Text {
   "{caver.name} ({caver.own_pace.map(pace => length_text(pace)) else "usual time"})"
 }
 
-fn describe_trip(was: Trip?, now: Trip) -> Text {
+fn describe_trip(was: Trip?, saved: Trip?) -> Text {
+  // The rules refuse this today, but the logbook doesn't rely on that.
+  now = saved else return "Deleted {was?.title() else "a trip"}."
   match (was?.status, now.status) {
     (none, _) => "Reserved {now.title()}: {describe_plan(now.plan)}."
     (_, :booked) => "Changed {now.title()}: {describe_plan(now.plan)}."

@@ -101,9 +101,16 @@ pub fn marks_are_on_time(before: State, after: State, now: Minute) -> Bool {
         and plan.entry_at - 15 <= now < plan.exit_at
         and plan.exit().end - now <= after.longest_stay
       (:inside(since), :out(_, _)) => saved.trip.status == :out(since, now)
-      (:out(since, until), :inside(still_since)) => still_since == since and now - minutes_per_day <= until
+      (:out(since, until), :inside(still_since)) =>
+        still_since == since and now - minutes_per_day <= until
       (:inside(_) | :out(_, _), status) => status == was.trip.status
       else => true
     }
+  })
+}
+
+pub fn logs_each_changed_trip(before: State, after: State) -> Bool {
+  after.reservations.all_changes(before.reservations, (id, _, _) => {
+    after.log.count_by(it => it.trip, id) > before.log.count_by(it => it.trip, id)
   })
 }

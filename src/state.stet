@@ -136,7 +136,20 @@ pub State is saved_state.Stored {
       tx.keeps_rule("a crew is only marked when it may be, and with the true time", is_on_time)
     proved require kept_marks
 
-    tx.guard_rule("the logbook is only added to", log.all_old_rows(before.log, _ => false))
+    kept_log =
+      tx.keeps_rule("the logbook is only added to", log.all_old_rows(before.log, _ => false))
+    proved require kept_log
+
+    is_signed = log.all_new_values(
+      before.log,
+      it => (it.by_id, it.at),
+      it => it.0 == tx.user_id and it.1 == now,
+    )
+    kept_signed = tx.keeps_rule("an entry says who made the change, and when", is_signed)
+    proved require kept_signed
+
+    is_logged = rules.logs_each_changed_trip(before, after)
+    tx.guard_rule("every change to a trip is in the logbook", is_logged)
 
     // No change makes two trips clash, or puts a caver inside with two crews. The invariants below
     // also test those as it runs.

@@ -213,6 +213,30 @@ test "a crew isn't marked inside so early that it would outlast the longest stay
     == "a crew is only marked when it may be, and with the true time"
 }
 
+test "an entry says who made the change, and when" {
+  entry = Entry { at: 120, by_id: "olga", trip_id: none, text: "Checked the ladder." }
+  expect Attempt {}.broken_rule(db => db.log.insert("2", entry)) is none
+  forged = each(Entry { ..entry, by_id: "lerato" }, Entry { ..entry, at: 119 })
+  expect Attempt {}.broken_rule(db => db.log.insert("2", forged))
+    == "an entry says who made the change, and when"
+}
+
+// The logbook writes itself before the rules run, so no edit can break this rule by way of them.
+test "each trip that's added, changed or deleted needs an entry of its own, and gets one" {
+  before = sample_state(:booked)
+  var after = copy before, tx = saved_state.fake_tx("olga", Moment.epoch())
+  (id, verb) = each(("2", "Reserved"), ("1", "Changed"), ("1", "Deleted"))
+  put(edit after, id, trip_for(["b"], 400, 500))
+  if verb == "Deleted" { after.reservations.remove(id) }
+  after.log.insert("2", Entry { at: 120, by_id: "olga", trip_id: "3", text: "Another trip." })
+  expect not rules.logs_each_changed_trip(before, after)
+
+  history.record(before, edit after, edit tx)
+  expect rules.logs_each_changed_trip(before, after)
+  entries = after.log.all_with_key(it => it.trip, id).values()
+  expect entries.count(it => it.text.starts_with("{verb} Survey on Thursday 1 January")) == 1
+}
+
 test "the logbook is only added to" {
   rule = "the logbook is only added to"
   expect Attempt {}.broken_rule(db => db.log.remove("1")) == rule
