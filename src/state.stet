@@ -93,12 +93,16 @@ pub State is saved_state.Stored {
     tx.guard_rule("only a safety officer can set someone else's name", only_own_name or is_officer)
 
     may_set = is_officer or rules.keeps_limits_and_roster(before, after)
-    tx.guard_rule("only a safety officer sets the limits and keeps the roster", may_set)
+    kept_may_set =
+      tx.keeps_rule("only a safety officer sets the limits and keeps the roster", may_set)
+    proved require kept_may_set
 
     may_change = is_officer
       or rules.keeps_trips(before, after)
       or (is_leader and rules.only_changes_trips_of(tx.user_id, before, after))
-    tx.guard_rule("only its team leader or a safety officer changes a trip", may_change)
+    kept_may_change =
+      tx.keeps_rule("only its team leader or a safety officer changes a trip", may_change)
+    proved require kept_may_change
 
     is_current = rules.trips_follow_limits(before, after, now)
     kept_limits =
