@@ -11,7 +11,12 @@ pub type Minute = Int
 // The minute at which the year 9999 ends.
 pub const end_of_calendar = (time.max_millis + 1) / 60_000
 
-pub fn minute_of(moment: Moment) -> Minute { moment.seconds().floor_div(60) + minutes_ahead_of_utc }
+pub fn minute_of(moment: Moment) -> Minute {
+  // The mutations and their rules both tell the time by this. It's the minute under way at UTC+2.
+  claim 0 <= moment.seconds() + 2 * 3600 - result * 60 < 60
+
+  moment.seconds().floor_div(60) + minutes_ahead_of_utc
+}
 
 pub fn start_of(day: Date) -> Minute { day.day_number() * minutes_per_day }
 

@@ -63,6 +63,10 @@ pub data Trip { name: Name, task: Task = "", plan: Plan, status: Status = :booke
 // the squeeze for its full time.
 pub fn Trip.holds(self, direction: Direction) -> Bool {
   claim if @status is :booked | :inside(_) { result }
+  claim if @status is :cancelled { not result }
+  claim if @status is :out(_, until) {
+    result == (until >= if direction is :inward { @plan.entry_at } else { @plan.exit_at })
+  }
 
   match @status {
     :booked | :inside(_) => true
@@ -96,6 +100,9 @@ pub fn Trip.can_still_go(self, now: Minute) -> Bool {
 }
 
 pub fn Trip.is_overdue(self, now: Minute) -> Bool {
+  claim result
+    == (@status is :inside(_) and now - @plan.exit_at > @plan.crew.sum(member => Int(member.pace)))
+
   @status is :inside(_) and now > @plan.exit().end
 }
 

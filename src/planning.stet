@@ -7,6 +7,11 @@ import ./schedule
 import ./state { State }
 
 pub fn crew_of(db: State, caver_ids: [Text]) -> List<Member> {
+  claim succeeds == is_a_crew(db, caver_ids)
+  claim if succeeds {
+    trips.crossing_minutes(result) == caver_ids.sum(id => schedule.minutes_needed(db, id))
+  }
+
   claim if succeeds {
     result.size == caver_ids.size and every i in 0..result.size {
       result[i].id == caver_ids[i] and schedule.is_as_on_roster(db, result[i])
@@ -20,6 +25,10 @@ pub fn crew_of(db: State, caver_ids: [Text]) -> List<Member> {
       crew[i].id == caver_ids[i] and schedule.is_as_on_roster(db, crew[i])
     }
 
+    invariant every i in 0..done { not caver_ids[..i].has(caver_ids[i]) }
+    invariant crew.sum(it => Int(it.pace))
+      == caver_ids[..done].sum(it => schedule.minutes_needed(db, it))
+
     member = schedule.member(db, id)
       else fail calls.invalid("One of these cavers is no longer on the roster.")
     if crew.has(member) { fail calls.invalid("{member.name} is in the crew twice.") }
@@ -29,7 +38,20 @@ pub fn crew_of(db: State, caver_ids: [Text]) -> List<Member> {
   crew
 }
 
+// A crew is one or more people from the roster, each named once.
+spec fn is_a_crew(db: State, ids: [Text]) -> Bool {
+  ids.size > 0 and every i in 0..ids.size {
+    db.cavers.row(ids[i]) is not none and not ids[..i].has(ids[i])
+  }
+}
+
 pub fn plan(db: State, caver_ids: [Text], entry_at: Minute, exit_at: Minute) -> Plan {
+  // It's accepted just if the crew can get in, and then out within the stay.
+  spec needed = caver_ids.sum(id => schedule.minutes_needed(db, id))
+  claim succeeds
+    == (is_a_crew(db, caver_ids)
+      and entry_at + needed <= exit_at
+      and exit_at + needed - entry_at <= db.longest_stay)
   claim if succeeds { schedule.follows_limits(db, result) }
   claim if succeeds { result.entry_at == entry_at and result.exit_at == exit_at }
 

@@ -123,6 +123,26 @@ pub proof fn nobody_is_met_on_the_way_out(
   }
 }
 
+// In the same terms, a caver's second trip only starts in once all of their first is out.
+pub proof fn nobody_is_due_in_two_places(
+  db: State,
+  first_id: Text,
+  second_id: Text,
+  caver_id: Text,
+) {
+  claim if has_no_clashes(db)
+      and first_id != second_id
+      and db.reservations.row(first_id)?.trip is some(first)
+      and db.reservations.row(second_id)?.trip is some(second)
+      and first.status is :booked | :inside(_)
+      and second.status is :booked | :inside(_)
+      and first.plan.crew.any(it => it.id == caver_id)
+      and second.plan.crew.any(it => it.id == caver_id)
+      and first.plan.entry_at <= second.plan.entry_at {
+    first.plan.exit_at + first.plan.crew.sum(it => Int(it.pace)) <= second.plan.entry_at
+  }
+}
+
 // A caver as they'd be put on a trip now, or none if they aren't on the roster.
 pub fn member(db: State, id: Str) -> Member? {
   caver = try db.cavers.get(id)
