@@ -88,6 +88,19 @@ test "while a crew is overdue only an officer sends another in, and never with i
   })
 }
 
+test "a crew only holds up the next once its way out has ended" {
+  play(() => {
+    dig = Dig()
+    dig.mark_inside(dig.reserve("Dig", "Cy", "11:00", "11:10"))
+    (next, last) =
+      (dig.reserve("Scan", "Di", "11:15", "12:00"), dig.reserve("Map", "Ed", "11:16", "13:00"))
+    wait(15m)
+    dig.mark_inside(next)
+    wait(1m)
+    expect dig.mark_inside(last) fails e and e.message.starts_with("Dig is overdue")
+  })
+}
+
 test "nobody marks someone else's crew" with test_tabs {
   play(() => {
     dig = Dig()

@@ -1,0 +1,271 @@
+// Plays a busy morning on the server and on a plain model, and compares them after every step. The
+// proofs would let the server refuse too much, or save something other than what was asked for.
+// The model is written from NOTES.md, and calls none of the server's code.
+import calls { Edit, Seen }
+import random
+import server/scenarios { TestClient, kill, start, wait }
+import ../share/requests { Request, Times }
+import ../share/site_time
+import ../share/traffic { Version }
+import ../share/trips { Status }
+import ./booking
+import ./dig { Dig, monday }
+import ./logbook
+import ./main { play }
+import ./marking
+import ./roster { Details }
+import ./safety { Limits }
+import ./timetable
+
+type Person = lerato | pieter | officer
+
+// The crew is a list of names.
+data Wish { crew: List<Text>, entry: Int, exit: Int }
+
+type TripStep = change(Wish) | cancel | mark_inside | mark_out | undo
+
+type Step =
+  | reserve(Wish)
+  | on_trip(index: Int, step: TripStep)
+  | set_limits(usual_pace: Int, stay: Int)
+  | set_gus_pace(Int)
+
+// ## The model
+
+data Outing {
+  leader: Person,
+  wish: Wish,
+  minutes: Int = 0,
+  stay: Int = 0,
+  status: Status = :booked,
+  changes: Int = 0,
+}
+
+data Model {
+  now: Int,
+  usual_pace: Int = 5,
+  gus_pace: Int = 9,
+  stay: Int = 360,
+  outings: List<Outing> = [],
+}
+
+fn Outing.end(self) -> Int { @wish.exit + @minutes }
+fn Outing.is_inside(self) -> Bool { @status is :inside(_) }
+
+// Each is whether it's going in, its start and its end.
+fn Outing.crossings(self) -> List<(Bool, Int, Int)> {
+  both = [(true, @wish.entry, @wish.entry + @minutes), (false, @wish.exit, @end())]
+  both.filter(it => if @status is :out(_, until) { it.1 <= until } else { @status != :cancelled })
+}
+
+fn Outing.needs_cavers_at(self, minute: Int) -> Bool {
+  if @status is :cancelled or (@status is :out(_, until) and minute >= until) { return false }
+  @wish.entry <= minute < @end()
+}
+
+// Each pair is tried both ways round.
+fn gets_in_the_way(a: Outing, b: Outing) -> Bool {
+  for (a_way, a_start, a_end) in a.crossings() {
+    for (b_way, b_start, b_end) in b.crossings() {
+      stays_behind = a_way == b_way and b_start > a_start and b_end > a_end
+      if a_start <= b_start < a_end and not stays_behind { return true }
+    }
+  }
+
+  are_at_once = a.needs_cavers_at(b.wish.entry) and b.needs_cavers_at(b.wish.entry)
+  a.wish.crew.any(name => b.wish.crew.has(name))
+    and (are_at_once or (a.is_inside() and b.is_inside()))
+}
+
+fn Model.is_safe(self) -> Bool {
+  for i, a in @outings {
+    if a.wish.exit - a.wish.entry < a.minutes or a.end() - a.wish.entry > a.stay { return false }
+    for j, b in @outings {
+      if i != j and gets_in_the_way(a, b) { return false }
+    }
+  }
+
+  true
+}
+
+fn Model.may_go_in(self, person: Person, outing: Outing) -> Bool {
+  entry = outing.wish.entry
+  is_due = entry - 15 <= @now < outing.wish.exit and outing.end() - @now <= @stay
+  must_wait =
+    @outings.any(it => it.crossings().any(((is_in, _, end)) => not is_in and @now < end <= entry))
+  is_anyone_overdue = @outings.any(it => it.is_inside() and it.end() < @now)
+  is_due and not must_wait and (person is :officer or not is_anyone_overdue)
+}
+
+fn Model.stepped(self, person: Person, outing: Outing, step: TripStep) -> Outing? {
+  if person != outing.leader and person != :officer { return none }
+  match (step, outing.status) {
+    (:change(wish), :booked) if wish.entry >= @now => Outing { ..outing, wish }
+    (:cancel, :booked) => Outing { ..outing, status: :cancelled }
+    (:mark_inside, :booked) if @may_go_in(person, outing) => Outing {
+      ..outing,
+      status: :inside(@now),
+    }
+    (:mark_out, :inside(since)) => Outing { ..outing, status: :out(since, @now) }
+    (:undo, :out(since, until)) if @now - until <= 24 * 60 => Outing {
+      ..outing,
+      status: :inside(since),
+    }
+    else => none
+  }
+}
+
+// Returns none if the step should be refused.
+fn Model.after(self, person: Person, step: Step) -> Model? {
+  var next = copy self
+  match step {
+    :reserve(wish) if wish.entry >= @now => next.outings.push(Outing { leader: person, wish })
+    :on_trip(index, trip_step) =>
+      next.outings[index] = try @stepped(person, @outings[index], trip_step)
+    :set_limits(usual_pace, stay) if person is :officer => next = Model { ..next, usual_pace, stay }
+    :set_gus_pace(pace) if person is :officer => next.gus_pace = pace
+    else => return none
+  }
+
+  for i in 0..next.outings.size {
+    var outing = copy next.outings[i]
+    if outing.status is :booked and @now < outing.wish.exit {
+      outing.minutes =
+        outing.wish.crew.sum(name => if name == "Gus" { next.gus_pace } else { next.usual_pace })
+      outing.stay = next.stay
+    }
+
+    if @outings.get(i) != outing { outing.changes += 1 }
+    next.outings[i] = outing
+  }
+
+  if next.is_safe() { next } else { none }
+}
+
+// ## The server
+
+data Played { dig: Dig, ids: List<Text> = [] }
+
+fn Played.request(self, wish: Wish) -> Request {
+  Request {
+    name: "Dig",
+    caver_ids: @dig.ids(wish.crew.join(" ")),
+    times: Times(wish.entry, wish.exit),
+  }
+}
+
+// `model` stands for what the person's screen shows.
+fn Played.send(edit self, model: Model, person: Person, step: Step) {
+  client: TestClient = [copy @dig.lerato, copy @dig.pieter, copy @dig.officer][Int(person)]
+  match step {
+    :reserve(wish) => {
+      id = client.send(Server.booking.reserve(@request(wish)))
+      @ids.push(id)
+    }
+    :on_trip(index, trip_step) => {
+      (id, outing) = (@ids[index], model.outings[index])
+      seen = Seen.of(Version { id, revision: outing.changes })
+      match trip_step {
+        :change(wish) =>
+          _ = client.send(Server.booking.change(id, Edit.of(@request(outing.wish), @request(wish))))
+        :cancel => client.send(Server.booking.cancel(seen))
+        :mark_inside => client.send(Server.marking.mark_inside(seen))
+        :mark_out => client.send(Server.marking.mark_out(seen))
+        :undo => client.send(Server.marking.mark_still_inside(seen))
+      }
+    }
+    :set_limits(usual_pace, longest_stay) => {
+      was = Limits { usual_pace: model.usual_pace, longest_stay: model.stay }
+      _ = client.send(Server.safety.set_limits(Edit.of(was, Limits { usual_pace, longest_stay })))
+    }
+    :set_gus_pace(pace) => {
+      was = Details { name: "Gus", own_pace: model.gus_pace }
+      change = Edit.of(was, Details { ..was, own_pace: pace })
+      _ = client.send(Server.roster.change(@dig.ids("Gus")[0], change))
+    }
+  }
+}
+
+fn Played.accepts(edit self, model: Model, person: Person, step: Step) -> Bool {
+  @send(model, person, step) catch refusal {
+    expect refusal.kind is :invalid | :forbidden
+    return false
+  }
+
+  true
+}
+
+fn Played.expect_to_show(self, model: Model) {
+  watch = @dig.lerato.send(Server.timetable.watch())
+  expect watch.near.size == model.outings.size
+  for index, outing in model.outings {
+    listed = watch.near.first_where(it => it.id == @ids[index]) else panic("a trip is missing")
+    plan = listed.trip.plan
+    expect plan.names() == outing.wish.crew.join(", ") and plan.longest_stay == outing.stay
+    expect (plan.entry_at, plan.exit_at, plan.exit().end)
+      == (outing.wish.entry, outing.wish.exit, outing.end())
+    expect listed.trip.status == outing.status and listed.revision == outing.changes
+    expect listed.may_manage == (outing.leader is :lerato)
+    expect watch.inside.any(it => it.id == listed.id) == outing.is_inside()
+  }
+}
+
+// ## The steps
+
+// There are few cavers, and the times are close together, so that trips often meet.
+fn draw_wish(edit rng: random.Rng, now: Int) -> Wish {
+  crew = ["Ann", "Bo", "Gus", "Cy", "Bo Ann", "Cy Gus"][rng.below(6)]
+  entry = now - 2 + rng.below(30)
+  Wish { crew: crew.words().list().map(name => Text(name)), entry, exit: entry + 3 + rng.below(40) }
+}
+
+// A step is mostly about one of the latest trips, and taken by someone who may take it.
+fn draw_step(edit rng: random.Rng, model: Model) -> (Person, Step) {
+  (anyone, kind) = (Person.all[rng.below(3)], rng.below(20))
+  if kind < 5 or model.outings.is_empty() {
+    return (anyone, :reserve(draw_wish(edit rng, model.now)))
+  }
+
+  index = model.outings.size - 1 - rng.below(min(4, model.outings.size))
+  step: Step = match kind {
+    5 => :set_limits(2 + rng.below(7), 25 + rng.below(50))
+    6 => :set_gus_pace(2 + rng.below(10))
+    7..=8 => :on_trip(index, :change(draw_wish(edit rng, model.now)))
+    9 => :on_trip(index, :cancel)
+    10..=14 => :on_trip(index, :mark_inside)
+    15..=17 => :on_trip(index, :mark_out)
+    else => :on_trip(index, :undo)
+  }
+
+  rightful = if step is :on_trip(_, _) { model.outings[index].leader } else { Person.officer }
+  (if rng.below(4) == 0 { anyone } else { rightful }, step)
+}
+
+test "the server accepts, refuses, saves and logs just what a plain model does" (seed: u64)
+    with scenarios {
+  set_time_limit(5m)
+  play(() => {
+    var rng = random.new(seed), server = Played { dig: Dig() }
+    var model = Model { now: site_time.start_of(monday) + 11 * 60 }
+    for _ in 0..80 {
+      (person, step) = draw_step(edit rng, model)
+      expected = model.after(person, step)
+      expect server.accepts(model, person, step) == (expected is not none)
+      if expected is some(next) { model = copy next }
+      server.expect_to_show(model)
+      if rng.below(4) == 0 {
+        minutes = 1 + rng.below(12)
+        wait(1m * minutes)
+        model.now += minutes
+      }
+    }
+
+    kill()
+    start([])
+    server.expect_to_show(model)
+    for index, outing in model.outings {
+      expect server.dig.pieter.send(Server.logbook.of_trip(server.ids[index])).size
+        == outing.changes
+    }
+  })
+}
