@@ -5,11 +5,13 @@ import server/two_worlds
 import ../share/requests { Request }
 import ../share/traffic { Version }
 import ./account { joined, signed_in }
+import ./advice
 import ./dig
 import ./main { play }
 import ./marking
 import ./people { invited }
 import ./roster
+import ./safety { Limits }
 import ./booking
 
 // This fails if anyone can use what's above their role, or what a role that they've lost allowed.
@@ -34,14 +36,43 @@ test "each route keeps users apart" with scenarios {
 test "only a safety officer can tell what a member's email address is" with scenarios {
   set_time_limit(5m)
   two_worlds.run(play, worlds => {
-    (admin, (bo, _)) = (signed_in("admin"), invited("bo"))
+    (admin, (bo, _), (leader, _)) = (signed_in("admin"), invited("bo"), invited("lerato", :leader))
+    caver_ids: List<Text> = [admin.send(Server.roster.add(roster.Details { name: "Cy" }))]
     _ = worlds.secretly_either(
       owner: admin,
-      outsiders: [bo, anonymous()],
+      outsiders: [bo, copy leader, anonymous()],
       () => admin.post_call(Server.people.invite("Ann", "ann@example.com", :member)),
       () => admin.post_call(Server.people.invite("Ann", "amy@example.com", :member)),
     )
+
+    // The test can't make up a trip that fits.
+    times = dig.times("12:00", "13:00")
+    _ = leader.send(Server.advice.about("", caver_ids, times))
+    _ = leader.send(Server.booking.reserve(Request { name: "Dig", caver_ids, times }))
   })
+}
+
+// `:shared` would also let a route be opened to visitors.
+test "a visitor can't tell anything about the roster, the limits or the trips" with scenarios {
+  set_time_limit(5m)
+
+  // The visitor would send the scene's own password to this, and get a random cookie.
+  signing_in = "POST /_calls/account/sign_in"
+  two_worlds.run(
+    play,
+    worlds => {
+      admin = signed_in("admin")
+      _ = worlds.secretly(owner: admin, outsiders: [anonymous()], () => {
+        go_caving(admin, admin, "Survey")
+        limits = admin.send(Server.safety.current_limits())
+        admin.post_call(Server.safety.set_limits(Edit.of(limits, Limits {
+          usual_pace: 6,
+          longest_stay: 300,
+        })))
+      })
+    },
+    except: [signing_in],
+  )
 }
 
 // This is called for each of two team leaders, on one server. If the test can't make an export
