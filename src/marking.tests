@@ -49,6 +49,30 @@ test "of marking a crew inside and cancelling it at once, exactly one happens" {
   })
 }
 
+test "of undoing a mark out and taking that crew's caver or its exit at once, exactly one happens" {
+  play(() => {
+    dig = Dig()
+    first = dig.survey_inside()
+    dig.lerato.send(Server.marking.mark_out(dig.seen(first)))
+    undoing = Server.marking.mark_still_inside(dig.seen(first))
+    takes_caver = each(true, false)
+    if takes_caver { wait(3h + 19m) }
+    going_in = Server.marking.mark_inside(dig.seen(dig.reserve("Again", "Ann", "15:20", "17:00")))
+    taking_exit = Server.booking.reserve(dig.request("Dig", "Cy", "15:00", "16:00"))
+    simulate(only: [], () => {
+      replies = tasks.map_index(2, i => {
+        if i == 0 { return dig.lerato.post_call(undoing) }
+        if takes_caver { dig.pieter.post_call(going_in) } else { dig.pieter.post_call(taking_exit) }
+      })
+
+      refusal = if takes_caver { "Ann is still marked inside" } else { "would meet" }
+      expect replies.count(reply => reply.status() < 300) == 1
+      expect replies.count(reply => reply.contains(refusal)) == 1
+      expect (dig.trip(first).status is :inside(_)) == (replies[0].status() < 300)
+    })
+  })
+}
+
 test "a crew is marked inside from a quarter hour before its way in, until its way out" {
   play(() => {
     dig = Dig()
