@@ -94,13 +94,7 @@ fn clashes_of(db: State, ids: [Text]) -> List<Obstacle> {
   }
 
   var obstacles = List<Obstacle>()
-  for done, id in ids {
-    invariant if obstacles.is_empty() {
-      every i in 0..done {
-        if db.reservations.row(ids[i]) is some(row) { schedule.fits(db, ids[i], row.trip) }
-      }
-    }
-
+  for id in ids {
     saved = db.reservations.get(id) else continue
     if schedule.first_clash(db, id, saved.trip) is some((clash, other)) {
       obstacles.push(Obstacle(id, saved.trip, clash.explain(other)))

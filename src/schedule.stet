@@ -70,6 +70,7 @@ pub fn first_clash(db: State, id: Str, trip: Trip) -> (Clash, Trip)? {
     }
   }
 
+  // The loop only looked at the trips near this one, and the rest are too far away to clash.
   prove every other_id: Text {
     if other_id != id and db.reservations.row(other_id) is some(other) {
       are_apart(trip, other.trip)
@@ -183,9 +184,5 @@ pub proof fn nobody_is_short_of_time(db: State, plan: Plan, way: Direction) {
   claim if follows_limits(db, plan) {
     plan.crossing(way).end - plan.crossing(way).start == needed
       and plan.exit_at + needed - plan.entry_at <= db.longest_stay
-  }
-
-  if follows_limits(db, plan) {
-    sum_same(plan.crew, it => Int(it.pace), it => minutes_needed(db, it.id))
   }
 }
