@@ -23,7 +23,10 @@
 - A crossing blocks the squeeze for the minutes of everyone in the crew, added up.
 - Every way in has a way out. From the first person going in to the last person coming out is never longer than the allowed stay.
 - Nobody can take, move, shorten or delete the exit of a crew that's marked inside.
-- Nobody is booked on two trips at once.
+- A crew goes in as it was booked, timed by the limits and the roster of that moment.
+- Once a crew has gone in, its cavers and its times never change, even after it's marked out.
+- No trip is ever deleted, and a cancelled trip stays cancelled.
+- Nobody is booked on two trips at once, or marked inside with two crews at once.
 - A trip that can still go in is always timed by today's limits and roster.
 - Nobody reserves a time that has passed.
 - Every change to a trip is in the logbook, and nothing in the logbook is ever changed or removed.
@@ -39,7 +42,8 @@
 - Someone who is no longer a team leader can't manage the trips that they reserved. The safety officer can.
 - A crew can be marked inside up to 15 minutes early, unless that would outlast the longest stay or another crew comes out first. It can be marked late until its way out begins. That only records that it went through, and reserves no new way in.
 - A crew is overdue once its way out has ended and it hasn't been marked out. Until it is, only a safety officer can mark another crew inside.
-- Nobody is marked inside with two crews at once.
 - A crew that's marked out early frees its cavers, and any crossing that hadn't begun. That can be undone for a day, unless another trip has taken them since.
 - New limits lengthen or shorten the crossings of trips that can still go in, and move none of their starts. If any of those would no longer fit, the limits are refused until it has been changed or cancelled.
 - The same goes for a caver's own minutes. A caver who is inside, or on a trip that can still go in, can't be taken off the roster.
+- Someone who is taken off the roster and added again counts as a different caver.
+- If the server's clock is put back, a trip that seemed to be over may have missed new limits. It can't go in until it has been timed again, which saving it does, and so does any change to the limits or the roster.

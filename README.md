@@ -10,29 +10,51 @@ An overdue crew is shown on every open screen, but nobody is phoned or mailed, s
 
 ## What's proved
 
-For every mutation, including any that's added later, and taking Stet's store on trust:
+For every mutation, including any that's added later:
 
 - No two reserved crossings overlap in opposite directions. Each lasts for the minutes of everyone in its crew, as they're saved with the trip.
 - No crew is timetabled to pass another, and no caver is timetabled on two trips at once.
-- A crew that's marked inside keeps its cavers and its times, and can't be cancelled or deleted. It can only be marked out.
-- No trip is given a way in that has passed. Turning the clock into the dig's time is only tested.
-
-It's also proved that the test for clashes refuses a trip only if it does clash, so a crew may follow another. That the trip is then saved is only tested.
-
-## What's checked on every change, and tested
-
-- Every way in has a way out within the longest stay.
-- A trip that can still go in has the current minutes for each caver, and the current longest stay.
+- Whenever a trip, the limits or the roster change, the trips concerned that can still go in have the officer's current minutes for each caver, and the current longest stay.
+- A crew goes in with the cavers and times that were booked. By the officer's figures at that moment, each crossing has its full time, and the way out ends within the longest stay.
+- Once a crew has gone in, its cavers and its times never change, even if it's marked out and that's undone. It can't be cancelled.
+- No trip is deleted. Each begins as booked, is only out after it has been inside, and stays cancelled once it's cancelled.
+- No caver is marked inside with two crews at once.
+- A crew is first marked inside at most 15 minutes early, never so early that it would outlast the stay, and before its way out begins. Marking it out can't be undone after a day. A mark has the time at which it was made.
+- No trip is given new times with a way in that has passed.
 - Only a trip's leader or a safety officer changes it, and only an officer changes the limits or the roster.
-- The logbook is only added to.
+- The logbook is only added to, and each entry has the person who made the change, and its time.
+
+And of the functions that the mutations use:
+
+- A crew from the roster is refused a plan only if it can't get in and then out within the stay. The test for clashes refuses a trip only if it does clash, so a crew may follow another.
+- The server's list of the crews inside has every crew that's marked inside, and no other.
+
+### Where the proofs stop
+
+- They take on trust Stet's store, its sign-in and the server's clock. New limits skip a trip whose way out has begun, so one can miss them while the clock is fast. It then shows its old minutes, but can't go in on them.
+- They're about the timetable and the marks, and not about where people are. A crew that's early or late crosses outside its slot.
+- They're about changes. The ones on clashes and on being inside twice say that a new dig has neither, and that no change brings one in.
+- They don't say that a valid request is saved, or saved as it was asked for.
+
+## What's checked as it runs, and tested
+
+- Every saved plan has a way out that follows its way in, within the longest stay that's saved with it.
+- Every change to a trip adds an entry about that trip to the logbook.
+- Only an officer sets someone else's name.
+- A server won't start on another release's rows if two trips clash, or a caver is inside twice. Those two checks are tested on changes, and not at a start.
 
 ## What's only tested
 
-Who may read what, when a crew may be marked inside, the offer of nearest times (against trying every minute), the logbook's entries, and all that the page shows. Its tests read back the figures and measure the drawing.
+- That the server accepts, saves and logs just what it should. src/model.tests compares it with a plain model over generated mornings, and scenes try races, crashes and a clock that's put back.
+- That a crew waits for one that comes out first, and that only an officer sends a crew in while another is overdue.
+- That a caver who is inside stays on the roster.
+- Who may read what, and who may invite people and give roles. Tests that find each route by themselves look for a reply that tells a visitor about the dig, or tells an email address to anyone but an officer.
+- The offer of nearest times (against trying every minute), and the wording of the logbook's entries.
+- All that the page shows. Its tests read back the figures and measure the drawing.
 
 ## The code
 
-Start with share/passage.stet, share/trips.stet and share/clashes.stet, which are the rules of the squeeze. src/state.stet has what's saved and what every change has to keep, and src/access.stet says who may manage a trip. The screens are in site/src/. No table is private, since everyone who has an account may read them all. Email addresses stay with the accounts, and only officers see them.
+Start with share/passage.stet, share/trips.stet and share/clashes.stet, which are the rules of the squeeze. src/state.stet has what's saved and what every change has to keep, src/rules.stet spells those rules out, and src/access.stet says who may manage a trip. The screens are in site/src/. No table is private, since everyone who has an account may read them all. Email addresses stay with the accounts, and only officers see them.
 
 The drawing is plain markup, since Stet has no part for charts. It doesn't use extra/zoomable, which would scale its labels too: the whole day fits a phone, and the running order has the exact times. Trips, crossings and accounts are short lists with nothing to sort, so they use the look's list and not extra/data_table.
 
