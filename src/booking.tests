@@ -31,6 +31,18 @@ test "a crew may follow another, but not pass it" {
   })
 }
 
+test "a crew can't follow so closely that one of its cavers would pass one of the crew ahead" {
+  play(() => {
+    dig = Dig()
+    _ = dig.reserve_survey()
+
+    // Gus is last, at 12:10–12:19 and at 15:10–15:19. Cy needs five minutes.
+    (entry, exit) = each(("12:01", "16:00"), ("12:11", "16:00"), ("13:00", "15:14"))
+    expect dig.reserve("Dig", "Cy Di Ed Flo", entry, exit) fails e and e.message.contains("to pass")
+    _ = dig.reserve("Dig", "Cy Di Ed Flo", "12:15", "15:15")
+  })
+}
+
 test "the last person has to be out within the longest stay" {
   play(() => {
     dig = Dig()
