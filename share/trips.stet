@@ -48,6 +48,25 @@ pub proof fn every_entry_has_an_exit(plan: Plan) {
   claim plan.exit().end - plan.entry().start <= plan.longest_stay
 }
 
+// When the caver at this place in the crew starts through, and when they're through.
+spec fn turn_of(plan: Plan, way: Direction, place: Int) -> (Int, Int) {
+  start = if way is :inward { plan.entry_at } else { plan.exit_at }
+  waited = plan.crew[..place].sum(member => Int(member.pace))
+  (start + waited, start + waited + plan.crew[place].pace)
+}
+
+// If two crossings are allowed, each caver of the later crew starts after each caver of the earlier
+// one, and is through after them.
+pub proof fn no_caver_passes_another(ahead: Plan, behind: Plan, way: Direction, i: Int, j: Int) {
+  claim if 0 <= i < ahead.crew.size
+      and 0 <= j < behind.crew.size
+      and turn_of(ahead, way, 0).0 <= turn_of(behind, way, 0).0
+      and passage.conflict(ahead.crossing(way), behind.crossing(way)) is none {
+    turn_of(ahead, way, i).0 < turn_of(behind, way, j).0
+      and turn_of(ahead, way, i).1 < turn_of(behind, way, j).1
+  }
+}
+
 // One more person always blocks the squeeze for longer, by all of their minutes.
 pub proof fn a_larger_crew_takes_longer(crew: [Member], larger: [Member], extra: Member) {
   claim if larger == crew + [extra] {

@@ -35,7 +35,7 @@ type Step =
 data Outing {
   leader: Person,
   wish: Wish,
-  minutes: Int = 0,
+  paces: List<Int> = [],
   stay: Int = 0,
   status: Status = :booked,
   changes: Int = 0,
@@ -49,13 +49,19 @@ data Model {
   outings: List<Outing> = [],
 }
 
-fn Outing.end(self) -> Int { @wish.exit + @minutes }
+fn Outing.minutes(self) -> Int { @paces.sum() }
+fn Outing.end(self) -> Int { @wish.exit + @minutes() }
 fn Outing.is_inside(self) -> Bool { @status is :inside(_) }
 
 // Each is whether it's going in, its start and its end.
 fn Outing.crossings(self) -> List<(Bool, Int, Int)> {
-  both = [(true, @wish.entry, @wish.entry + @minutes), (false, @wish.exit, @end())]
+  both = [(true, @wish.entry, @wish.entry + @minutes()), (false, @wish.exit, @end())]
   both.filter(it => if @status is :out(_, until) { it.1 <= until } else { @status != :cancelled })
+}
+
+// When each caver starts a crossing, and when they're through.
+fn Outing.turns(self, start: Int) -> List<(Int, Int)> {
+  List.filled_by(@paces.size, i => (start + @paces[..i].sum(), start + @paces[..i + 1].sum()))
 }
 
 fn Outing.needs_cavers_at(self, minute: Int) -> Bool {
@@ -66,8 +72,10 @@ fn Outing.needs_cavers_at(self, minute: Int) -> Bool {
 // Each pair is tried both ways round.
 fn gets_in_the_way(a: Outing, b: Outing) -> Bool {
   for (a_way, a_start, a_end) in a.crossings() {
-    for (b_way, b_start, b_end) in b.crossings() {
-      stays_behind = a_way == b_way and b_start > a_start and b_end > a_end
+    for (b_way, b_start, _) in b.crossings() {
+      stays_behind = a_way == b_way
+        and a.turns(a_start)
+          .all(ahead => b.turns(b_start).all(behind => behind.0 > ahead.0 and behind.1 > ahead.1))
       if a_start <= b_start < a_end and not stays_behind { return true }
     }
   }
@@ -79,7 +87,7 @@ fn gets_in_the_way(a: Outing, b: Outing) -> Bool {
 
 fn Model.is_safe(self) -> Bool {
   for i, a in @outings {
-    if a.wish.exit - a.wish.entry < a.minutes or a.end() - a.wish.entry > a.stay { return false }
+    if a.wish.exit - a.wish.entry < a.minutes() or a.end() - a.wish.entry > a.stay { return false }
     for j, b in @outings {
       if i != j and gets_in_the_way(a, b) { return false }
     }
@@ -130,8 +138,8 @@ fn Model.after(self, person: Person, step: Step) -> Model? {
   for i in 0..next.outings.size {
     var outing = copy next.outings[i]
     if outing.status is :booked and @now < outing.wish.exit {
-      outing.minutes =
-        outing.wish.crew.sum(name => if name == "Gus" { next.gus_pace } else { next.usual_pace })
+      outing.paces =
+        outing.wish.crew.map(name => if name == "Gus" { next.gus_pace } else { next.usual_pace })
       outing.stay = next.stay
     }
 
