@@ -2,7 +2,7 @@
 
 ## Open questions about the spec
 
-1. **How closely may crews follow one another?** Here, two crews going the same way may be in the squeeze together. The one behind has to start later and be through later, since nobody can pass. If the squeeze holds only one person at a time, the follower should wait for the whole crew ahead, which is a change to `conflict` in share/passage.stet.
+1. **How closely may crews follow one another?** Here, two crews going the same way may be in the squeeze together. The first caver of the crew behind has to start after the last caver of the crew ahead, and be through after them, since nobody can pass. If the squeeze holds only one person at a time, the follower should wait for the whole crew ahead, which is a change to `conflict` in share/passage.stet.
 2. **Is "the minutes each person needs" one figure, or one for each person?** Here it's both. The safety officer sets a usual figure, and may give any caver their own.
 3. **May a crew that's inside move its own exit?** Here nobody may, not even the safety officer. So a crew that leaves early or late has no slot for it, and someone at the entrance has to clear the way.
 4. **Do new limits apply to a crew that's already inside?** Here they don't, since that would change its exit. It keeps the minutes and the longest stay that it went in with.
@@ -19,7 +19,7 @@
 ### The passage
 
 - A crew going in and a crew coming out never have the squeeze at the same time.
-- A crew may follow another, but never passes it.
+- A crew may follow another, but none of its cavers ever passes one of that crew.
 - A crossing blocks the squeeze for the minutes of everyone in the crew, added up.
 - Every way in has a way out. From the first person going in to the last person coming out is never longer than the allowed stay.
 - Nobody can take, move, shorten or delete the exit of a crew that's marked inside.

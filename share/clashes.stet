@@ -64,7 +64,7 @@ pub proof fn distant_trips_are_apart(a: Trip, b: Trip) {
 pub fn Clash.explain(self, other: Trip) -> Text {
   match self {
     :in_squeeze(:head_on, ours, theirs) => "The {ours.direction.noun}, {ours.times()}, would meet {other.name} {theirs.direction.verb} at {theirs.times()}."
-    :in_squeeze(:passing, ours, theirs) => "The {ours.direction.noun}, {ours.times()}, would have to pass or go abreast of {other.name} at {theirs.times()}. To follow them, start later and be through later."
+    :in_squeeze(:passing, ours, theirs) => "The {ours.direction.noun}, {ours.times()}, would have to pass or go abreast of {other.name} at {theirs.times()}. To follow a crew, your first caver has to start after its last, and be through after them."
     :same_caver(name) =>
       "{name} is with {other.name} from {clock(other.plan.entry_at)} to {clock(other.ends_at())}."
   }

@@ -7,7 +7,14 @@ pub table Direction | noun: Str | verb: Str    | title: Str {
 }
 
 // A crossing blocks the squeeze from `start` up to `end`. Another may start at the minute `end`.
-pub data Crossing { direction: Direction, start: Minute, end: Minute } where start < end
+// Its first caver is through at `first_through`, and its last starts at `last_start`.
+pub data Crossing {
+  direction: Direction,
+  start: Minute,
+  first_through: Minute,
+  last_start: Minute,
+  end: Minute,
+} where start < first_through <= end and start <= last_start < end
 
 pub fn Crossing.blocks(self, minute: Minute) -> Bool { @start <= minute < @end }
 pub fn Crossing.times(self) -> Text { "{clock(@start)}–{clock(@end)}" }
@@ -20,8 +27,9 @@ pub fn conflict(a: Crossing, b: Crossing) -> Conflict? {
   if follows(a, b) or follows(b, a) { none } else { :passing }
 }
 
+// The first caver of the crew behind has to stay behind the last caver of the crew ahead.
 fn follows(behind: Crossing, ahead: Crossing) -> Bool {
-  ahead.start < behind.start and ahead.end < behind.end
+  ahead.last_start < behind.start and ahead.end < behind.first_through
 }
 
 // If two crossings are allowed, there's no minute in which people in the squeeze face each other.
@@ -41,8 +49,8 @@ pub proof fn nobody_passes(a: Crossing, b: Crossing) {
 // A crew that stays behind another needn't wait for the squeeze to empty.
 pub proof fn crews_may_follow(ahead: Crossing, behind: Crossing) {
   claim if ahead.direction == behind.direction
-      and ahead.start < behind.start
-      and ahead.end < behind.end {
+      and ahead.last_start < behind.start
+      and ahead.end < behind.first_through {
     conflict(ahead, behind) is none
   }
 

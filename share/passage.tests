@@ -1,5 +1,11 @@
-fn inward(start: Minute, end: Minute) -> Crossing { Crossing { direction: :inward, start, end } }
-fn outward(start: Minute, end: Minute) -> Crossing { Crossing { direction: :outward, start, end } }
+// These are for a crew of one.
+fn inward(start: Minute, end: Minute) -> Crossing {
+  Crossing { direction: :inward, start, first_through: end, last_start: start, end }
+}
+
+fn outward(start: Minute, end: Minute) -> Crossing {
+  Crossing { ..inward(start, end), direction: :outward }
+}
 
 test "opposite crossings may touch, but not share a minute" {
   expect conflict(inward(10, 30), each(outward(0, 10), outward(30, 40))) is none

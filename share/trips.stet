@@ -15,6 +15,14 @@ pub data Member { key id: Text, name: Name, pace: Pace }
 // A crew goes through one person at a time.
 pub fn crossing_minutes(crew: [Member]) -> Int { crew.sum(member => Int(member.pace)) }
 
+pub fn crossing_of(crew: [Member], direction: Direction, start: Minute) -> Crossing {
+  require crossing_minutes(crew) > 0
+
+  end = start + crossing_minutes(crew)
+  (first, last) = (crew[0], crew[crew.size - 1])
+  Crossing { direction, start, first_through: start + first.pace, last_start: end - last.pace, end }
+}
+
 // The stay runs from the first person going in to the last person coming out.
 pub data Plan { crew: List<Member>, entry_at: Minute, exit_at: Minute, longest_stay: Stay }
   where crossing_minutes(crew) > 0
@@ -27,8 +35,7 @@ pub fn Plan.crossing(self, direction: Direction) -> Crossing {
   claim result.start == if direction is :inward { @entry_at } else { @exit_at }
   claim result.end - result.start == @crew.sum(member => Int(member.pace))
 
-  start = if direction is :inward { @entry_at } else { @exit_at }
-  Crossing { direction, start, end: start + crossing_minutes(@crew) }
+  crossing_of(@crew, direction, if direction is :inward { @entry_at } else { @exit_at })
 }
 
 pub fn Plan.entry(self) -> Crossing { @crossing(:inward) }
@@ -64,6 +71,14 @@ pub proof fn no_caver_passes_another(ahead: Plan, behind: Plan, way: Direction, 
       and passage.conflict(ahead.crossing(way), behind.crossing(way)) is none {
     turn_of(ahead, way, i).0 < turn_of(behind, way, j).0
       and turn_of(ahead, way, i).1 < turn_of(behind, way, j).1
+  }
+}
+
+// And a crew is never made to wait longer than that.
+pub proof fn a_crew_may_follow_the_last_caver(ahead: Plan, behind: Plan, way: Direction) {
+  claim if turn_of(ahead, way, ahead.crew.size - 1).0 < turn_of(behind, way, 0).0
+      and turn_of(ahead, way, ahead.crew.size - 1).1 < turn_of(behind, way, 0).1 {
+    passage.conflict(ahead.crossing(way), behind.crossing(way)) is none
   }
 }
 

@@ -10,7 +10,9 @@ test "each crossing takes the minutes of the whole crew, and both count toward t
     Member { id: "b", name: "B", pace: 9 },
   ]
   plan = Plan { crew, entry_at: 100, exit_at: 200, longest_stay: 114 }
-  expect plan.entry() == Crossing { direction: :inward, start: 100, end: 114 }
-  expect plan.exit() == Crossing { direction: :outward, start: 200, end: 214 }
+  expect plan.entry()
+    == Crossing { direction: :inward, start: 100, first_through: 105, last_start: 105, end: 114 }
+  expect plan.exit()
+    == Crossing { direction: :outward, start: 200, first_through: 205, last_start: 205, end: 214 }
   expect plan.stay() == 114
 }

@@ -27,7 +27,7 @@ test "a crew may follow another, but not pass it" {
     dig = Dig()
     _ = dig.reserve_survey()
     expect dig.reserve("Dig", "Cy Di", "12:05", "16:00") fails e and e.message.contains("to pass")
-    _ = dig.reserve("Dig", "Cy Di", "12:10", "15:19")
+    _ = dig.reserve("Dig", "Cy Di", "12:15", "15:19")
   })
 }
 

@@ -1,7 +1,7 @@
 // Finds the times nearest to those that a leader wanted, among the gaps that other trips leave.
-import ../share/passage { Crossing, Direction }
+import ../share/passage { Direction }
 import ../share/site_time { Minute }
-import ../share/trips { Plan, Trip }
+import ../share/trips { Member, Plan, Trip }
 
 // How far a way in may be moved, in minutes.
 pub const reach = 12 * 60
@@ -10,8 +10,8 @@ pub const reach = 12 * 60
 pub fn nearest(wanted: Plan, others: [Trip], earliest: Minute, within: Int = reach) -> Plan? {
   minutes = trips.crossing_minutes(wanted.crew)
   (first, last) = (max(earliest, wanted.entry_at - within), wanted.entry_at + within)
-  entries = free_starts(others, :inward, minutes, first, min(last, site_time.end_of_calendar))
-  exits = free_starts(others, :outward, minutes, first, last + wanted.longest_stay)
+  entries = free_starts(others, :inward, wanted.crew, first, min(last, site_time.end_of_calendar))
+  exits = free_starts(others, :outward, wanted.crew, first, last + wanted.longest_stay)
   with_same_cavers = others.filter(other => wanted.crew.any(it => other.plan.has_caver(it.id)))
 
   var best: Plan? = none, least = Int.max_value()
@@ -38,14 +38,14 @@ fn distance(wanted: Plan, entry_at: Minute, exit_at: Minute) -> Int {
 fn free_starts(
   others: [Trip],
   direction: Direction,
-  minutes: Int,
+  crew: [Member],
   first: Minute,
   last: Minute,
 ) -> List<Minute> {
   held = others.flat_map(other => other.held_crossings())
   var starts = List<Minute>()
   for start in first..=last {
-    crossing = Crossing { direction, start, end: start + minutes }
+    crossing = trips.crossing_of(crew, direction, start)
     if held.all(it => passage.conflict(crossing, it) is none) { starts.push(start) }
   }
 

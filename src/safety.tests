@@ -18,11 +18,11 @@ fn set(dig: Dig, usual_pace: Int, longest_stay: Int) {
 test "a slower pace lengthens every trip that can still go, even one that's late" {
   play(() => {
     dig = Dig()
-    (survey, follower) = (dig.reserve_survey(), dig.reserve("Dig", "Cy Di", "12:10", "16:00"))
+    (survey, follower) = (dig.reserve_survey(), dig.reserve("Dig", "Cy Di", "12:17", "16:00"))
     wait(65m)
     set(dig, 7, 300)
     expect dig.trip(survey).plan.exit().times() == "15:00–15:23"
-    expect dig.trip(follower).plan.entry().times() == "12:10–12:24"
+    expect dig.trip(follower).plan.entry().times() == "12:17–12:31"
     expect dig.trip(follower).plan.longest_stay == 300
   })
 }
