@@ -46,4 +46,5 @@
 - New limits lengthen or shorten the crossings of trips that can still go in, and move none of their starts. If any of those would no longer fit, the limits are refused until it has been changed or cancelled.
 - The same goes for a caver's own minutes. A caver who is inside, or on a trip that can still go in, can't be taken off the roster.
 - Someone who is taken off the roster and added again counts as a different caver.
+- An earlier release may have reserved two trips whose cavers would pass each other. Neither can be marked inside until one has been changed or cancelled.
 - If the server's clock is put back, a trip that seemed to be over may have missed new limits. It can't go in until it has been timed again, which saving it does, and so does any change to the limits or the roster.

@@ -30,6 +30,15 @@ fn same_caver(ours: Trip, theirs: Trip) -> Clash? {
   :same_caver(member.name)
 }
 
+// All of that but the test for passing, which an earlier release's trips may fail.
+pub fn never_meet(a: Trip, b: Trip) -> Bool {
+  claim if are_apart(a, b) { result }
+
+  in_squeeze(a, :inward, b, :outward) is none
+    and in_squeeze(a, :outward, b, :inward) is none
+    and same_caver(a, b) is none
+}
+
 // What has to be true of every two trips on the timetable.
 pub spec fn are_apart(a: Trip, b: Trip) -> Bool {
   opaque

@@ -17,6 +17,7 @@ export mutation mark_inside(user: User, edit db: State, edit tx: Tx, seen: Seen<
   booking.check_is_booked(saved.trip)
   check_is_due(saved.trip, now)
   check_has_current_limits(db, saved.trip)
+  planning.check_fits(db, seen.value.id, saved.trip)  // An earlier release may have reserved it.
   check_nobody_comes_out_first(db, saved.trip, now)
   check_cavers_are_out(db, seen.value.id, saved.trip)
   if not access.is_officer(user) { check_nobody_is_overdue(db, now) }

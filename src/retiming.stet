@@ -26,6 +26,15 @@ pub fn apply(edit db: State, now: Minute) {
 // The result may only be saved if there are no obstacles.
 pub fn retime(edit db: State, now: Minute) -> List<Obstacle> {
   claim if result.is_empty() and schedule.has_no_clashes(old db) { schedule.has_no_clashes(db) }
+  claim if result.is_empty() {
+    every id: Text {
+      if db.reservations.row(id) is some(row) {
+        identical(db.reservations.row(id), (old db).reservations.row(id))
+          or schedule.fits(db, id, row.trip)
+      }
+    }
+  }
+
   claim every id: Text {
     is_only_retimed((old db).reservations.row(id), db.reservations.row(id))
   }

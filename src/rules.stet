@@ -72,6 +72,15 @@ pub fn trips_out_keep_their_plans(before: State, after: State) -> Bool {
   })
 }
 
+// Marking a crew out or cancelling it only frees the squeeze, so no clash stands in their way.
+pub fn changed_trips_fit(before: State, after: State) -> Bool {
+  after.reservations.all_changes(before.reservations, (id, _, new_row) => {
+    saved = new_row else return true
+    saved.trip.status is :out(_, _) | :cancelled
+      or schedule.first_clash(after, id, saved.trip) is none
+  })
+}
+
 pub fn deletes_no_trip(before: State, after: State) -> Bool {
   after.reservations.all_changes(before.reservations, (_, _, new_row) => new_row is not none)
 }

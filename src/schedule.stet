@@ -84,11 +84,9 @@ pub fn first_clash(db: State, id: Str, trip: Trip) -> (Clash, Trip)? {
   none
 }
 
-pub fn saved_trip_fits(db: State, id: Str) -> Bool {
-  claim result == if db.reservations.row(id) is some(row) { fits(db, id, row.trip) } else { true }
-
-  saved = db.reservations.get(id) else return true
-  first_clash(db, id, saved.trip) is none
+pub fn meets_nobody(db: State, id: Str, trip: Trip) -> Bool {
+  near = trips_near(db, trip.plan.entry_at, trip.plan.exit().end)
+  near.all(((other_id, other)) => other_id == id or clashes.never_meet(trip, other.trip))
 }
 
 pub spec fn fits(db: State, id: Str, trip: Trip) -> Bool {

@@ -140,6 +140,9 @@ pub State is saved_state.Stored {
       tx.keeps_rule("a crew is only marked when it may be, and with the true time", is_on_time)
     proved require kept_marks
 
+    kept_apart = tx.keeps_rule("no two trips clash", rules.changed_trips_fit(before, after))
+    proved require kept_apart
+
     kept_log =
       tx.keeps_rule("the logbook is only added to", log.all_old_rows(before.log, _ => false))
     proved require kept_log
@@ -155,8 +158,7 @@ pub State is saved_state.Stored {
     is_logged = rules.logs_each_changed_trip(before, after)
     tx.guard_rule("every change to a trip is in the logbook", is_logged)
 
-    // No change makes two trips clash, or puts a caver inside with two crews. The invariants below
-    // also test those as it runs.
+    // So a timetable that has no clashes, and nobody inside with two crews, never gets either.
     if not tx.skips_proof {
       proved require if schedule.has_no_clashes(before) { schedule.has_no_clashes(after) }
       proved require if roll_call.counts_everyone_once(before) {
@@ -165,13 +167,15 @@ pub State is saved_state.Stored {
     }
   }
 
+  // A start tests these on an earlier release's rows. Those may have cavers who pass each other, on
+  // trips that are over and can't be changed, so passing is left to the rules above.
   fn invariants(before: State, after: State, edit checks: saved_state.Checks) {
-    all_fit = after.reservations.all_changes(
-      before.reservations,
-      (id, _, _) => schedule.saved_trip_fits(after, id),
-    )
+    none_meet = after.reservations.all_changes(before.reservations, (id, _, new_row) => {
+      saved = new_row else return true
+      schedule.meets_nobody(after, id, saved.trip)
+    })
 
-    checks.guard_rule("no two trips clash", all_fit)
+    checks.guard_rule("no two trips meet head on, or need a caver at once", none_meet)
 
     all_counted_once = after.reservations.all_changes(
       before.reservations,

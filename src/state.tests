@@ -92,8 +92,26 @@ test "nobody reserves a time that has passed" {
 
 test "no two trips clash" {
   expect Attempt {}.saving(trip_for(["b"], 305, 400), id: "2") is none
-  clashing = each(trip_for(["b"], 304, 400), trip_for(["a"], 250, 400))
+  clashing = each(trip_for(["b"], 304, 400), trip_for(["a"], 250, 400), trip_for(["b"], 200, 400))
   expect Attempt {}.saving(clashing, id: "2") == "no two trips clash"
+}
+
+test "an earlier release's trip that passes another can be cancelled or marked out, but can't go in" {
+  abreast = trip_for(["b"], 200, 400)
+  (booked, inside) = (Attempt { now: 200, next: abreast }, Trip { ..abreast, status: :inside(200) })
+  expect booked.saving(Trip { ..abreast, status: :cancelled }, id: "2") is none
+  expect booked.saving(inside, id: "2") == "no two trips clash"
+  expect Attempt { now: 405, next: inside }.saving(
+    Trip { ..abreast, status: :out(200, 405) },
+    id: "2",
+  ) is none
+}
+
+test "no row may meet another head on or share its caver, even if its crew is out" {
+  next = each(trip_for(["b"], 304, 400), trip_for(["b"], 150, 196), trip_for(["a"], 250, 400))
+  attempt = Attempt { now: 410, status: :inside(200), next }
+  expect attempt.saving(trip_for(["a"], 200, 300, :out(200, 410)))
+    == "no two trips meet head on, or need a caver at once"
 }
 
 test "nobody is inside with two crews at once, even if their times don't overlap" {
