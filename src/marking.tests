@@ -125,6 +125,21 @@ test "a crew only holds up the next once its way out has ended" {
   })
 }
 
+test "a leader who is told to wait for a crew can't go in until that crew is really out" {
+  play(() => {
+    dig = Dig()
+    first = dig.reserve("Dig", "Cy", "11:00", "11:10")
+    dig.mark_inside(first)
+    next = dig.reserve("Scan", "Di", "11:15", "12:00")
+    wait(14m)
+    expect dig.mark_inside(next) fails e and e.message.starts_with("Wait until 11:15")
+    wait(1m + 30s)
+    expect dig.mark_inside(next) fails e and e.message.starts_with("Dig is overdue")
+    dig.pieter.send(Server.marking.mark_out(dig.seen(first)))
+    dig.mark_inside(next)
+  })
+}
+
 test "nobody marks someone else's crew" with test_tabs {
   play(() => {
     dig = Dig()
