@@ -140,6 +140,14 @@ pub fn Trip.is_overdue(self, now: Minute) -> Bool {
   @status is :inside(_) and now > @plan.exit().end
 }
 
+// There's no minute in which a crew that's inside is forgotten: either its way out is still being
+// kept for it, or it's overdue.
+pub proof fn a_crew_inside_is_awaited_or_overdue(trip: Trip, now: Minute) {
+  claim if trip.status is :inside(_) and now >= trip.plan.exit_at {
+    trip.plan.exit().blocks(now) != trip.is_overdue(now)
+  }
+}
+
 // Marking a crew out can be undone for a day.
 pub fn Trip.could_be_inside(self, now: Minute) -> Bool {
   @status is :out(_, until) and now - minutes_per_day <= until

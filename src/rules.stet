@@ -118,6 +118,15 @@ pub fn marks_are_on_time(before: State, after: State, now: Minute) -> Bool {
   })
 }
 
+// Like the rule above, this doesn't rely on `is_overdue`.
+pub fn sends_nobody_at_an_overdue_crew(before: State, after: State, now: Minute) -> Bool {
+  after.reservations.all_changes(before.reservations, (_, old_row, new_row) => {
+    (some(was), some(saved)) = (old_row, new_row) else return true
+    if was.trip.status is not :booked or saved.trip.status is not :inside(_) { return true }
+    schedule.trips_inside(before).all(((_, other)) => now < other.trip.plan.exit().end)
+  })
+}
+
 pub fn logs_each_changed_trip(before: State, after: State) -> Bool {
   after.reservations.all_changes(before.reservations, (id, _, _) => {
     after.log.count_by(it => it.trip, id) > before.log.count_by(it => it.trip, id)

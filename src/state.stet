@@ -140,6 +140,11 @@ pub State is saved_state.Stored {
       tx.keeps_rule("a crew is only marked when it may be, and with the true time", is_on_time)
     proved require kept_marks
 
+    is_clear = is_officer or rules.sends_nobody_at_an_overdue_crew(before, after, now)
+    kept_clear =
+      tx.keeps_rule("only a safety officer sends a crew in while another is overdue", is_clear)
+    proved require kept_clear
+
     kept_apart = tx.keeps_rule("no two trips clash", rules.changed_trips_fit(before, after))
     proved require kept_apart
 

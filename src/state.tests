@@ -231,6 +231,15 @@ test "a crew isn't marked inside so early that it would outlast the longest stay
     == "a crew is only marked when it may be, and with the true time"
 }
 
+test "only a safety officer sends a crew in while another is overdue" {
+  rule = "only a safety officer sends a crew in while another is overdue"
+  (role, now, broken) =
+    each<(Role, Minute, Text?)>((:leader, 304, none), (:leader, 305, rule), (:officer, 305, none))
+  next = trip_for(["b"], 305, 400)
+  attempt = Attempt { user_id: "lerato", role, now, status: :inside(200), next }
+  expect attempt.saving(Trip { ..next, status: :inside(now) }, id: "2") == broken
+}
+
 test "an entry says who made the change, and when" {
   entry = Entry { at: 120, by_id: "olga", trip_id: none, text: "Checked the ladder." }
   expect Attempt {}.broken_rule(db => db.log.insert("2", entry)) is none
