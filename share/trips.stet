@@ -135,9 +135,9 @@ pub fn Trip.can_still_go(self, now: Minute) -> Bool {
 
 pub fn Trip.is_overdue(self, now: Minute) -> Bool {
   claim result
-    == (@status is :inside(_) and now - @plan.exit_at > @plan.crew.sum(member => Int(member.pace)))
+    == (@status is :inside(_) and now - @plan.exit_at >= @plan.crew.sum(member => Int(member.pace)))
 
-  @status is :inside(_) and now > @plan.exit().end
+  @status is :inside(_) and now >= @plan.exit().end
 }
 
 // There's no minute in which a crew that's inside is forgotten: either its way out is still being

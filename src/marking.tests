@@ -117,8 +117,8 @@ test "a crew only holds up the next once its way out has ended" {
     dig = Dig()
     dig.mark_inside(dig.reserve("Dig", "Cy", "11:00", "11:10"))
     (next, last) =
-      (dig.reserve("Scan", "Di", "11:15", "12:00"), dig.reserve("Map", "Ed", "11:16", "13:00"))
-    wait(15m)
+      (dig.reserve("Scan", "Di", "11:05", "12:00"), dig.reserve("Map", "Ed", "11:15", "13:00"))
+    wait(14m)
     dig.mark_inside(next)
     wait(1m)
     expect dig.mark_inside(last) fails e and e.message.starts_with("Dig is overdue")

@@ -101,7 +101,7 @@ fn Model.may_go_in(self, person: Person, outing: Outing) -> Bool {
   is_due = entry - 15 <= @now < outing.wish.exit and outing.end() - @now <= @stay
   must_wait =
     @outings.any(it => it.crossings().any(((is_in, _, end)) => not is_in and @now < end <= entry))
-  is_anyone_overdue = @outings.any(it => it.is_inside() and it.end() < @now)
+  is_anyone_overdue = @outings.any(it => it.is_inside() and it.end() <= @now)
   is_due and not must_wait and (person is :officer or not is_anyone_overdue)
 }
 

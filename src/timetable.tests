@@ -119,8 +119,11 @@ test "an overdue crew is on every screen until it's marked out, even days later"
     id = dig.reserve("Dig", "Cy", "11:00", "11:05")
     dig.mark_inside(id)
     first = dig.lerato.open_tab("/account")
-    wait(10m)
+    wait(9m)
     expect first.count(css(".overdue-alert")) == 0
+    wait(1m)
+    expect first.texts(css(".overdue-alert"))
+      == ["Dig is now overdue. Cy should have been out by 11:10."]
     wait(1m)
     expect first.texts(css(".overdue-alert"))
       == ["Dig is 1 min overdue. Cy should have been out by 11:10."]

@@ -9,11 +9,12 @@ import ./dig_clock
 pub view OverdueAlerts(inside: List<ListedTrip>) {
   for listed in inside if listed.trip.is_overdue(dig_clock.now) {
     due = listed.trip.plan.exit().end
+    how_long = if dig_clock.now == due { "now" } else { length_text(dig_clock.now - due) }
     <div class="alert danger overdue-alert" role="alert">
       <Icon name={icons.siren}/>
       <p>
         <a href="/trips/{listed.id}">
-          <strong>"{listed.trip.name} is {length_text(dig_clock.now - due)} overdue."</strong>
+          <strong>"{listed.trip.name} is {how_long} overdue."</strong>
         </a>
         " {listed.trip.plan.names()} should have been out by {clock_on(due, dig_clock.today)}."
       </p>
