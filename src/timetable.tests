@@ -142,6 +142,20 @@ test "an overdue crew is on every screen until it's marked out, even days later"
   })
 }
 
+test "the watch doesn't wave the next crew in while one is overdue" with test_tabs {
+  play(() => {
+    dig = Dig()
+    dig.mark_inside(dig.reserve("Dig", "Cy", "11:00", "11:10"))
+    _ = dig.reserve("Map", "Ed", "11:20", "12:30")
+    wait(21m)
+    expect dig.lerato.open_tab("/").texts(css("#squeeze-now dd")) == [
+      "Keep clear",
+      "An overdue crew may be coming out",
+      "Going in by the timetable: Map, until 11:25",
+    ]
+  })
+}
+
 test "a trip is reserved once, even if it's sent again after the server is killed" {
   play(() => {
     dig = Dig()
