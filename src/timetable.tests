@@ -156,6 +156,26 @@ test "the watch doesn't wave the next crew in while one is overdue" with test_ta
   })
 }
 
+test "the watch says to keep clear just while a crew is overdue, whatever else is timetabled"
+    with test_tabs {
+  play(() => {
+    dig = Dig()
+    first = dig.reserve("Dig", "Cy", "11:00", "11:05")
+    dig.mark_inside(first)
+    next = dig.reserve("Map", "Ed", "11:11", "11:17")
+    is_sent_in = each(true, false)
+    tab = dig.lerato.open_tab("/")
+    for minute in 0..22 {
+      if is_sent_in and minute == 12 {
+        dig.officer.send(Server.marking.mark_inside(dig.seen(next)))
+      }
+
+      expect (tab.texts(css("#squeeze-now dd"))[0] == "Keep clear") == (minute >= 10)
+      wait(1m)
+    }
+  })
+}
+
 test "a trip is reserved once, even if it's sent again after the server is killed" {
   play(() => {
     dig = Dig()
