@@ -41,7 +41,7 @@
 - A trip can be changed or cancelled until it's marked inside. A change needs a way in that hasn't passed. A cancelled trip leaves the timetable.
 - Someone who is no longer a team leader can't manage the trips that they reserved. The safety officer can.
 - A crew can be marked inside up to 15 minutes early, unless that would outlast the longest stay or another crew comes out first. It can be marked late until its way out begins. That only records that it went through, and reserves no new way in.
-- A crew is overdue from the minute that its way out ends, so from 15:19 for 15:00–15:19. Until it's marked out, only a safety officer can mark another crew inside.
+- A crew is overdue from the minute that its way out ends, so from 15:19 for 15:00–15:19. Until it's marked out, the timetable says to keep the squeeze clear, whoever has reserved it, and only a safety officer can mark another crew inside.
 - A crew that's marked out early frees its cavers, and any crossing that hadn't begun. That can be undone for a day, unless another trip has taken them since.
 - New limits lengthen or shorten the crossings of trips that can still go in, and move none of their starts. If any of those would no longer fit, the limits are refused until it has been changed or cancelled.
 - The same goes for a caver's own minutes. A caver who is inside, or on a trip that can still go in, can't be taken off the roster.

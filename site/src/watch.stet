@@ -25,19 +25,23 @@ pub view OverdueAlerts(inside: List<ListedTrip>) {
 pub view RightNow(watch: Watch) {
   live ahead = traffic.turns(watch.near, dig_clock.now, dig_clock.now + minutes_per_day)
   live current = @ahead.filter(turn => turn.crossing.blocks(dig_clock.now))
+  live crews = @current.map(turn => Text(turn.trip.name)).join(", then ")
   live next = @ahead.first_where(turn => turn.crossing.start > dig_clock.now)
 
   <dl class="stats right-now">
     <div id="squeeze-now">
       <dt>"The squeeze now"</dt>
-      if @current.last() is some(last) {
-        <dd class="{last.crossing.direction.name}">{last.crossing.direction.title}</dd>
-        <dd>
-          "{@current.map(turn => Text(turn.trip.name)).join(", then ")}, until {clock(last.crossing.end)}"
-        </dd>
-      } else if watch.inside.any(listed => listed.trip.is_overdue(dig_clock.now)) {
+      if watch.inside.any(listed => listed.trip.is_overdue(dig_clock.now)) {
         <dd class="danger">"Keep clear"</dd>
         <dd>"An overdue crew may be coming out"</dd>
+        if @current.last() is some(last) {
+          <dd>
+            "{last.crossing.direction.title} by the timetable: {@crews}, until {clock(last.crossing.end)}"
+          </dd>
+        }
+      } else if @current.last() is some(last) {
+        <dd class="{last.crossing.direction.name}">{last.crossing.direction.title}</dd>
+        <dd>"{@crews}, until {clock(last.crossing.end)}"</dd>
       } else {
         <dd>"Free"</dd>
         <dd>"Nobody has reserved it"</dd>
