@@ -2,6 +2,7 @@
 import json
 import test_server { Server, TestRequest, TestResponse, text_response }
 import test_tabs { css, open_tab, wait }
+import ../../share/site_time { clock, minute_of }
 
 // The device's clock begins at 11:00 at the dig.
 type FakeServer { ahead_of_device: Duration = 0s, tells_time: Bool = true }
@@ -29,4 +30,22 @@ test "an open screen keeps the dig's time when the device's clock is put right"
   Server.ahead_of_device = 0s
   wait(1m)
   expect tab.texts(css("#dig-clock")) == ["11:01 SAST"]
+}
+
+type MinutesApart = Int where -2000 <= it <= 2000
+
+// Each step sets one of the clocks, and says whether the server then answers.
+test "the page has the server's time within a minute of an answer, and runs on without one" (
+  steps: [(MinutesApart, Bool); 3],
+) with test_tabs, Server = FakeServer { tells_time: false } {
+  tab = open_tab("/account")
+  wait(20s)
+  var last_told = 0s
+  for (minutes, tells_time) in steps {
+    Server.ahead_of_device = 1m * minutes
+    Server.tells_time = tells_time
+    if tells_time { last_told = 1m * minutes }
+    wait(1m)
+    expect tab.texts(css("#dig-clock")) == ["{clock(minute_of(Clock.now() + last_told))} SAST"]
+  }
 }
