@@ -33,7 +33,7 @@
 
 ## Other rules that a user would notice
 
-- All times are South African (UTC+2), whatever the device's zone.
+- All times are South African (UTC+2), whatever the device's zone. An open screen sets its clock by the server's every half minute.
 - A way out that's earlier on the clock than its way in is on the next day.
 - A new dig starts with 5 minutes a person and a longest stay of 6 hours. A pace is 1 to 120 minutes, and the longest stay is 10 minutes to 24 hours.
 - No two cavers on the roster have the same name.

@@ -10,8 +10,15 @@ pub live today = day_of(@now)
 pub view Ticker() {
   var correction = 0s
 
+  // Either clock may be set while a screen is open. Without an answer, the last correction stays.
   task set_by_server {
-    @correction = (await Server.timetable.server_time()) - Clock.now()
+    loop {
+      {
+        @correction = (await Server.timetable.server_time()) - Clock.now()
+      } catch _ {}
+
+      await sleep(30s)
+    }
   }
 
   task tick {

@@ -32,19 +32,17 @@ test "an open screen keeps the dig's time when the device's clock is put right"
   expect tab.texts(css("#dig-clock")) == ["11:01 SAST"]
 }
 
-type MinutesApart = Int where -2000 <= it <= 2000
-
-// Each step sets one of the clocks, and says whether the server then answers.
-test "the page has the server's time within a minute of an answer, and runs on without one" (
-  steps: [(MinutesApart, Bool); 3],
-) with test_tabs, Server = FakeServer { tells_time: false } {
+test "the page has the server's time within a minute of an answer, and runs on without one"
+    with test_tabs, Server = FakeServer { tells_time: false } {
   tab = open_tab("/account")
   wait(20s)
   var last_told = 0s
-  for (minutes, tells_time) in steps {
-    Server.ahead_of_device = 1m * minutes
-    Server.tells_time = tells_time
-    if tells_time { last_told = 1m * minutes }
+
+  // Each step sets one of the clocks, and the server then answers or doesn't.
+  for gap in [-1m, 25h, -90s] {
+    Server.ahead_of_device = gap
+    Server.tells_time = each(true, false)
+    if Server.tells_time { last_told = gap }
     wait(1m)
     expect tab.texts(css("#dig-clock")) == ["{clock(minute_of(Clock.now() + last_told))} SAST"]
   }
