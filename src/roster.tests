@@ -1,8 +1,9 @@
 import test_tabs { css }
-import server/scenarios
+import server/scenarios { wait }
 import ./account { signed_in }
 import ./dig { Dig }
 import ./main { play }
+import ./marking
 import ./people { invited }
 
 test "the officer adds cavers, who are listed by name, and only once" with scenarios, test_tabs {
@@ -62,5 +63,23 @@ test "someone who is booked or inside stays on the roster" with scenarios {
     ann = copy dig.officer.send(Server.roster.list())[0]
     expect dig.officer.send(Server.roster.remove(Seen.of(ann))) fails e
       and e.message == "Ann is with Survey on Monday 1 March, so has to stay on the roster for now."
+  })
+}
+
+test "someone stays on the roster until marking them out can't be undone" with scenarios {
+  play(() => {
+    dig = Dig()
+    id = dig.survey_inside()
+    wait(each(0h, 72h))
+    dig.lerato.send(Server.marking.mark_out(dig.seen(id)))
+    removing = Server.roster.remove(Seen.of(dig.officer.send(Server.roster.list())[0]))
+    wait(24h)
+    expect dig.officer.send(removing) fails e
+      and e.message
+        == "Ann was marked out with Survey within the last day. That can still be undone, so they have to stay on the roster for now."
+    wait(1m)
+    expect dig.lerato.send(Server.marking.mark_still_inside(dig.seen(id))) fails e
+      and e.kind is :invalid
+    dig.officer.send(removing)
   })
 }
