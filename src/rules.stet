@@ -127,6 +127,16 @@ pub fn sends_nobody_at_an_overdue_crew(before: State, after: State, now: Minute)
   })
 }
 
+// Someone who is added again gets a new id, so the roll call could otherwise count them twice.
+pub fn keeps_cavers_who_may_be_inside(before: State, after: State, now: Minute) -> Bool {
+  after.cavers.all_changes(before.cavers, (caver_id, _, new_row) => {
+    new_row is not none or after.reservations.all().values().all(saved => {
+      not (saved.trip.plan.has_caver(caver_id)
+        and (saved.trip.status is :inside(_) or saved.trip.could_be_inside(now)))
+    })
+  })
+}
+
 pub fn logs_each_changed_trip(before: State, after: State) -> Bool {
   after.reservations.all_changes(before.reservations, (id, _, _) => {
     after.log.count_by(it => it.trip, id) > before.log.count_by(it => it.trip, id)

@@ -145,6 +145,10 @@ pub State is saved_state.Stored {
       tx.keeps_rule("only a safety officer sends a crew in while another is overdue", is_clear)
     proved require kept_clear
 
+    stays_on_roster = rules.keeps_cavers_who_may_be_inside(before, after, now)
+    kept_cavers = tx.keeps_rule("a caver who may be inside stays on the roster", stays_on_roster)
+    proved require kept_cavers
+
     kept_apart = tx.keeps_rule("no two trips clash", rules.changed_trips_fit(before, after))
     proved require kept_apart
 

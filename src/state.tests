@@ -240,6 +240,17 @@ test "only a safety officer sends a crew in while another is overdue" {
   expect attempt.saving(Trip { ..next, status: :inside(now) }, id: "2") == broken
 }
 
+test "a caver who may be inside stays on the roster" {
+  rule = "a caver who may be inside stays on the roster"
+  (status, now, broken) = each<(Status, Minute, Text?)>(
+    (:inside(200), 9000, rule),
+    (:out(200, 250), 250 + 1440, rule),
+    (:out(200, 250), 250 + 1441, none),
+  )
+  expect Attempt { status, now }.broken_rule(db => db.cavers.remove("a")) == broken
+  expect Attempt { status, now }.broken_rule(db => db.cavers.remove("b")) is none
+}
+
 test "an entry says who made the change, and when" {
   entry = Entry { at: 120, by_id: "olga", trip_id: none, text: "Checked the ladder." }
   expect Attempt {}.broken_rule(db => db.log.insert("2", entry)) is none
