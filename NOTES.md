@@ -44,7 +44,7 @@
 - A crew is overdue from the minute that its way out ends, so from 15:19 for 15:00–15:19. Until it's marked out, the timetable says to keep the squeeze clear, whoever has reserved it, and only a safety officer can mark another crew inside.
 - A crew that's marked out early frees its cavers, and any crossing that hadn't begun. That can be undone for a day, unless another trip has taken them since.
 - New limits lengthen or shorten the crossings of trips that can still go in, and move none of their starts. If any of those would no longer fit, the limits are refused until it has been changed or cancelled.
-- The same goes for a caver's own minutes. A caver who is inside, or on a trip that can still go in, can't be taken off the roster.
+- The same goes for a caver's own minutes. A caver can't be taken off the roster while they're on a trip that can still go in, while they're inside, or for the day in which marking them out can be undone.
 - Someone who is taken off the roster and added again counts as a different caver.
 - An earlier release may have reserved two trips whose cavers would pass each other. Neither can be marked inside until one has been changed or cancelled.
 - If the server's clock is put back, a trip that seemed to be over may have missed new limits. It can't go in until it has been timed again, which saving it does, and so does any change to the limits or the roster.

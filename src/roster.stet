@@ -43,9 +43,9 @@ export mutation change(
 
 export mutation remove(_: Staff, edit db: State, edit tx: Tx, seen: Seen<ListedCaver>) {
   id = seen.value.id
-  caver = find(db, id)
+  (caver, now) = (find(db, id), minute_of(tx.now))
   seen.check_unchanged(ListedCaver { id, details: Details(caver) })
-  for (_, saved) in schedule.trips_inside(db) + schedule.trips_still_to_go(db, minute_of(tx.now)) {
+  for (_, saved) in schedule.trips_inside(db) + schedule.trips_still_to_go(db, now) {
     if saved.trip.plan.has_caver(id) {
       fail calls.invalid(
         "{caver.name} is with {saved.trip.title()}, so has to stay on the roster for now."
@@ -53,8 +53,17 @@ export mutation remove(_: Staff, edit db: State, edit tx: Tx, seen: Seen<ListedC
     }
   }
 
+  // This looks at every trip, since a crew may have been overdue for days before it came out.
+  all_trips = db.reservations.all().values()
+  if all_trips.first_where(it => it.trip.could_be_inside(now) and it.trip.plan.has_caver(id))
+      is some(saved) {
+    fail calls.invalid(
+      "{caver.name} was marked out with {saved.trip.name} within the last day. That can still be undone, so they have to stay on the roster for now."
+    )
+  }
+
   db.cavers.remove(id)
-  retiming.apply(edit db, minute_of(tx.now))
+  retiming.apply(edit db, now)
 }
 
 fn find(db: State, id: Str) -> Caver {
