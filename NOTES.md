@@ -6,6 +6,9 @@
 2. **Is "the minutes each person needs" one figure, or one for each person?** Here it's both. The safety officer sets a usual figure, and may give any caver their own.
 3. **May a crew that's inside move its own exit?** Here nobody may, not even the safety officer. So a crew that leaves early or late has no slot for it, and someone at the entrance has to clear the way.
 4. **Do new limits apply to a crew that's already inside?** Here they don't, since that would change its exit. It keeps the minutes and the longest stay that it went in with.
+5. **May a late crew be marked inside while another is coming out?** Here it may, since the mark is taken as a record that it went through earlier. A crew booked in at 11:30 can be marked at 15:05, in the middle of another's way out, and the question that's asked first only says to change the times if they aren't through. Refusing would stop a leader who takes the mark as permission, but would keep a crew that's already underground off the roll call for those minutes.
+6. **What if a crew is marked out by mistake, and its exit is then taken?** Here the undo is refused, even for a safety officer, until the other trip is changed or cancelled. If that crew has gone in too, the first can't be put back on the roll call, and is never overdue. Keeping its exit for it after it's marked out would prevent that, but a crew that's out early would then free nothing.
+7. **Should a crew that was never marked inside raise an alarm?** Here it only gets the badge "Never marked in", and it can't be marked once its way out has begun. So if it did go in, nobody is told that it hasn't come out.
 
 ## Rules that must always hold
 

@@ -6,19 +6,20 @@ The timetable for a cave passage that can be used in only one direction at a tim
 
 Open http://127.0.0.1:8081 and sign in with those, as the first safety officer. Check the limits and add cavers under Safety, and then invite the team leaders under People. Until mail is set up, the server prints each invitation's link. It needs Node 22.15 or later, and `.ci/run` runs the proofs and the tests.
 
-An overdue crew is shown on every open screen, but nobody is phoned or mailed, so someone has to keep watch. Any safety officer can demote or disable another. NOTES.md has the rules, and the open questions about them.
+An overdue crew is shown at the top of each signed-in screen, but nobody is phoned or mailed, so someone has to keep watch. Any safety officer can demote or disable another. NOTES.md has the rules, and the open questions about them.
 
 ## What's proved
 
 For every mutation, including any that's added later:
 
 - No two reserved crossings overlap in opposite directions. Each lasts for the minutes of everyone in its crew, as they're saved with the trip.
-- No crew is timetabled to pass another, and no caver is timetabled on two trips at once.
+- No caver is timetabled to pass one from another crew, or to be on two trips at once.
 - Whenever a trip, the limits or the roster change, the trips concerned that can still go in have the officer's current minutes for each caver, and the current longest stay.
 - A crew goes in with the cavers and times that were booked. By the officer's figures at that moment, each crossing has its full time, and the way out ends within the longest stay.
 - Once a crew has gone in, its cavers and its times never change, even if it's marked out and that's undone. It can't be cancelled.
 - No trip is deleted. Each begins as booked, is only out after it has been inside, and stays cancelled once it's cancelled.
-- No caver is marked inside with two crews at once.
+- No caver is marked inside with two crews at once, or taken off the roster while they're inside or their mark out can be undone.
+- From the minute that a crew's way out ends until it's marked out, only a safety officer sends another crew in.
 - A crew is first marked inside at most 15 minutes early, never so early that it would outlast the stay, and before its way out begins. Marking it out can't be undone after a day. A mark has the time at which it was made.
 - No trip is given new times with a way in that has passed.
 - Only a trip's leader or a safety officer changes it, and only an officer changes the limits or the roster.
@@ -26,14 +27,14 @@ For every mutation, including any that's added later:
 
 And of the functions that the mutations use:
 
-- A crew from the roster is refused a plan only if it can't get in and then out within the stay. The test for clashes refuses a trip only if it does clash, so a crew may follow another.
+- A crew from the roster is refused a plan only if it can't get in and then out within the stay. The test for clashes refuses a trip only if it does clash, so a crew may follow right behind another's last caver.
 - The server's list of the crews inside has every crew that's marked inside, and no other.
 
 ### Where the proofs stop
 
 - They take on trust Stet's store, its sign-in and the server's clock. New limits skip a trip whose way out has begun, so one can miss them while the clock is fast. It then shows its old minutes, but can't go in on them.
-- They're about the timetable and the marks, and not about where people are. A crew that's early or late crosses outside its slot.
-- They're about changes. The ones on clashes and on being inside twice say that a new dig has neither, and that no change brings one in.
+- They're about the timetable and the marks, and not about where people are. A crew that's early or late crosses outside its slot, and one that nobody marks inside is never overdue.
+- They're about changes. The ones on clashes and on being inside twice say that a new dig has neither, and that no change brings one in. An earlier release's trips may have cavers who pass each other, and those trips can't go in.
 - They don't say that a valid request is saved, or saved as it was asked for.
 
 ## What's checked as it runs, and tested
@@ -41,16 +42,15 @@ And of the functions that the mutations use:
 - Every saved plan has a way out that follows its way in, within the longest stay that's saved with it.
 - Every change to a trip adds an entry about that trip to the logbook.
 - Only an officer sets someone else's name.
-- A server won't start on another release's rows if two trips clash, or a caver is inside twice. Those two checks are tested on changes, and not at a start.
+- A server won't start on another release's rows if two trips meet head on or need the same caver, or a caver is inside twice. Those checks are tested on changes, and not at a start.
 
 ## What's only tested
 
 - That the server accepts, saves and logs just what it should. src/model.tests compares it with a plain model over generated mornings, and scenes try races, crashes and a clock that's put back.
-- That a crew waits for one that comes out first, and that only an officer sends a crew in while another is overdue.
-- That a caver who is inside stays on the roster.
+- That a crew waits for one that comes out first.
 - Who may read what, and who may invite people and give roles. Tests that find each route by themselves look for a reply that tells a visitor about the dig, or tells an email address to anyone but an officer.
 - The offer of nearest times (against trying every minute), and the wording of the logbook's entries.
-- All that the page shows. Its tests read back the figures and measure the drawing.
+- All that the page shows. Its tests read back the figures, measure the drawing, and set the server's clock apart from the device's.
 
 ## The code
 
