@@ -1,15 +1,5 @@
 # Notes
 
-## Open questions about the spec
-
-1. **How closely may crews follow one another?** Here, two crews going the same way may be in the squeeze together. The first caver of the crew behind has to start after the last caver of the crew ahead, and be through after them, since nobody can pass. If the squeeze holds only one person at a time, the follower should wait for the whole crew ahead, which is a change to `conflict` in share/passage.stet.
-2. **Is "the minutes each person needs" one figure, or one for each person?** Here it's both. The safety officer sets a usual figure, and may give any caver their own.
-3. **May a crew that's inside move its own exit?** Here nobody may, not even the safety officer. So a crew that leaves early or late has no slot for it, and someone at the entrance has to clear the way.
-4. **Do new limits apply to a crew that's already inside?** Here they don't, since that would change its exit. It keeps the minutes and the longest stay that it went in with.
-5. **May a late crew be marked inside while another is coming out?** Here it may, since the mark is taken as a record that it went through earlier. A crew booked in at 11:30 can be marked at 15:05, in the middle of another's way out, and the question that's asked first only says to change the times if they aren't through. Refusing would stop a leader who takes the mark as permission, but would keep a crew that's already underground off the roll call for those minutes.
-6. **What if a crew is marked out by mistake, and its exit is then taken?** Here the undo is refused, even for a safety officer, until the other trip is changed or cancelled. If that crew has gone in too, the first can't be put back on the roll call, and is never overdue. Keeping its exit for it after it's marked out would prevent that, but a crew that's out early would then free nothing.
-7. **Should a crew that was never marked inside raise an alarm?** Here it only gets the badge "Never marked in", and it can't be marked once its way out has begun. So if it did go in, nobody is told that it hasn't come out.
-
 ## Rules that must always hold
 
 ### Who may see and do what
@@ -25,7 +15,8 @@
 - A crew may follow another, but none of its cavers ever passes one of that crew.
 - A crossing blocks the squeeze for the minutes of everyone in the crew, added up.
 - Every way in has a way out. From the first person going in to the last person coming out is never longer than the allowed stay.
-- Nobody can take, move, shorten or delete the exit of a crew that's marked inside.
+- Nobody can take, move, shorten or delete the exit of a crew that's marked inside. That includes its own leader and the safety officer.
+- New limits don't apply to a crew that's inside. It keeps the minutes and the longest stay that it went in with.
 - A crew goes in as it was booked, timed by the limits and the roster of that moment.
 - Once a crew has gone in, its cavers and its times never change, even after it's marked out.
 - No trip is ever deleted, and a cancelled trip stays cancelled.
@@ -38,6 +29,8 @@
 
 - All times are South African (UTC+2), whatever the device's zone. An open screen sets its clock by the server's every half minute.
 - A way out that's earlier on the clock than its way in is on the next day.
+- A crew may follow right behind another's last caver, so both may be in the squeeze together. Its first caver has to start after that one, and be through after them.
+- The safety officer sets a usual pace, and may give any caver their own.
 - A new dig starts with 5 minutes a person and a longest stay of 6 hours. A pace is 1 to 120 minutes, and the longest stay is 10 minutes to 24 hours.
 - No two cavers on the roster have the same name.
 - When times don't fit, the form offers the nearest that do, up to 12 hours away and at least 5 minutes from now. It prefers moving the whole trip to changing its length.
@@ -45,7 +38,7 @@
 - Someone who is no longer a team leader can't manage the trips that they reserved. The safety officer can.
 - A crew can be marked inside up to 15 minutes early, unless that would outlast the longest stay or another crew comes out first. It can be marked late until its way out begins. That only records that it went through, and reserves no new way in.
 - A crew is overdue from the minute that its way out ends, so from 15:19 for 15:00–15:19. Until it's marked out, the timetable says to keep the squeeze clear, whoever has reserved it, and only a safety officer can mark another crew inside.
-- A crew that's marked out early frees its cavers, and any crossing that hadn't begun. That can be undone for a day, unless another trip has taken them since.
+- A crew that's marked out early frees its cavers, and any crossing that hadn't begun. That can be undone for a day. The undo is refused, even to a safety officer, while another trip has the exit or one of the cavers.
 - New limits lengthen or shorten the crossings of trips that can still go in, and move none of their starts. If any of those would no longer fit, the limits are refused until it has been changed or cancelled.
 - The same goes for a caver's own minutes. A caver can't be taken off the roster while they're on a trip that can still go in, while they're inside, or for the day in which marking them out can be undone.
 - Someone who is taken off the roster and added again counts as a different caver.

@@ -6,7 +6,9 @@ The timetable for a cave passage that can be used in only one direction at a tim
 
 Open http://127.0.0.1:8081 and sign in with those, as the first safety officer. Check the limits and add cavers under Safety, and then invite the team leaders under People. Until mail is set up, the server prints each invitation's link. It needs Node 22.15 or later, and `.ci/run` runs the proofs and the tests.
 
-An overdue crew is shown at the top of each signed-in screen, but nobody is phoned or mailed, so someone has to keep watch. Any safety officer can demote or disable another. NOTES.md has the rules, and the open questions about them.
+An overdue crew is shown at the top of each signed-in screen, but nobody is phoned or mailed, so someone has to keep watch. Any safety officer can demote or disable another. NOTES.md has the rules.
+
+If a crew is marked out by mistake, that can't be undone while another trip has its exit. So once that other crew has gone in, the first can't be put back on the roll call, and is never overdue.
 
 ## What's proved
 
