@@ -90,6 +90,9 @@ pub fn Dig.reserve(self, name: Str, crew: Str, entry: Str, exit: Str, day: Date 
   @pieter.send(Server.booking.reserve(@request(name, crew, entry, exit, day: day)))
 }
 
+// Pieter's crew of two, which is due in at 13:00–13:10 and out at 14:00–14:10.
+pub fn Dig.reserve_ghost(self) -> Text { @reserve("Ghost", "Di Ed", "13:00", "14:00") }
+
 pub fn Dig.mark_inside(self, id: Str) { @pieter.send(Server.marking.mark_inside(@seen(id))) }
 
 pub fn pick_caver(tab: BrowserTab, name: Str) {
