@@ -29,6 +29,15 @@ export query day(user: User, db: State, now: Now, chosen: Date?) -> Day {
 pub data Watch { inside: List<ListedTrip>, near: List<ListedTrip> }
 
 export query watch(user: User, db: State, now: Now) -> Watch {
+  // Once its way out has ended, a trip is sent to every screen until someone has settled it.
+  claim every id: Text {
+    if db.reservations.row(id)?.trip is some(it)
+        and it.status is :booked | :inside(_)
+        and it.plan.exit().end <= minute_of(now) {
+      succeeds and any shown in result.inside { shown.id == id }
+    }
+  }
+
   near = schedule.trips_near(db, minute_of(now), minute_of(now) + minutes_per_day)
   Watch {
     inside: schedule.trips_inside(db).map(((id, saved)) => listed(db, user, id, saved)),
