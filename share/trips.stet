@@ -148,6 +148,14 @@ pub proof fn a_crew_inside_is_awaited_or_overdue(trip: Trip, now: Minute) {
   }
 }
 
+// A crew that nobody marked inside may have gone in all the same.
+pub fn Trip.is_unaccounted_for(self, now: Minute) -> Bool {
+  claim result
+    == (@status is :booked and now - @plan.exit_at >= @plan.crew.sum(member => Int(member.pace)))
+
+  @status is :booked and now >= @plan.exit().end
+}
+
 // Marking a crew out can be undone for a day.
 pub fn Trip.could_be_inside(self, now: Minute) -> Bool {
   @status is :out(_, until) and now - minutes_per_day <= until

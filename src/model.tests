@@ -215,6 +215,7 @@ fn Played.expect_to_show(self, model: Model) {
     expect listed.trip.status == outing.status and listed.revision == outing.changes
     expect listed.may_manage == (outing.leader is :lerato)
     expect watch.inside.any(it => it.id == listed.id) == outing.is_inside()
+    expect watch.unmarked.any(it => it.id == listed.id) == (outing.status is :booked)
   }
 }
 

@@ -57,6 +57,25 @@ pub fn trips_inside(db: State) -> List<(Text, Reservation)> {
   db.reservations.all_by(it => it.due_out).to_list()
 }
 
+// The trips that are still only booked, and whose way out starts before `to`, however long before.
+pub fn trips_unmarked(db: State, to: Minute) -> List<(Text, Reservation)> {
+  claim every found in result {
+    db.reservations.row(found.0) is some(saved)
+      and identical(saved, found.1)
+      and saved.trip.status is :booked
+  }
+
+  claim every id: Text {
+    if db.reservations.row(id) is some(saved)
+        and saved.trip.status is :booked
+        and saved.trip.plan.exit_at < to {
+      any found in result { found.0 == id }
+    }
+  }
+
+  db.reservations.all_by(it => it.unmarked).before(to).to_list()
+}
+
 // Finds a trip that this one can't share the timetable with, other than the one saved as `id`.
 pub fn first_clash(db: State, id: Str, trip: Trip) -> (Clash, Trip)? {
   claim (result is none) == fits(db, id, trip)

@@ -26,12 +26,17 @@ pub CaverIndexes is store.Indexes<Text, Caver> {
 // `revision` goes up with each change, so that a decision can name the version that it was made on.
 pub data Reservation { leader_id: Text, trip: Trip, revision: Int = 1 }
 
-pub data ReservationIndexes { entry: store.Index<Minute>, due_out: store.Index<Minute> }
+pub data ReservationIndexes {
+  entry: store.Index<Minute>,
+  due_out: store.Index<Minute>,
+  unmarked: store.Index<Minute>,
+}
 
 pub ReservationIndexes is store.Indexes<Text, Reservation> {
   fn add_keys(edit self, _id: Text, saved: Reservation) {
     @entry.add(saved.trip.plan.entry_at)
     if saved.trip.status is :inside(_) { @due_out.add(saved.trip.plan.exit_at) }
+    if saved.trip.status is :booked { @unmarked.add(saved.trip.plan.exit_at) }
   }
 }
 

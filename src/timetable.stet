@@ -24,9 +24,10 @@ export query day(user: User, db: State, now: Now, chosen: Date?) -> Day {
   }
 }
 
-// `inside` has every crew that's marked inside, however long ago it went in. `near` has the trips
-// that may cross in the next 24 hours.
-pub data Watch { inside: List<ListedTrip>, near: List<ListedTrip> }
+// `inside` has every crew that's marked inside, however long ago it went in. `unmarked` has every
+// trip that's unaccounted for, and those that soon may be, so a screen that's offline still warns
+// of them. `near` has the trips that may cross in the next 24 hours.
+pub data Watch { inside: List<ListedTrip>, unmarked: List<ListedTrip>, near: List<ListedTrip> }
 
 export query watch(user: User, db: State, now: Now) -> Watch {
   // Once its way out has ended, a trip is sent to every screen until someone has settled it.
@@ -34,13 +35,19 @@ export query watch(user: User, db: State, now: Now) -> Watch {
     if db.reservations.row(id)?.trip is some(it)
         and it.status is :booked | :inside(_)
         and it.plan.exit().end <= minute_of(now) {
-      succeeds and any shown in result.inside { shown.id == id }
+      succeeds
+        and any shown in (if it.status is :booked { result.unmarked } else { result.inside }) {
+          shown.id == id and shown.trip == it
+        }
     }
   }
 
-  near = schedule.trips_near(db, minute_of(now), minute_of(now) + minutes_per_day)
+  horizon = minute_of(now) + minutes_per_day
+  near = schedule.trips_near(db, minute_of(now), horizon)
   Watch {
     inside: schedule.trips_inside(db).map(((id, saved)) => listed(db, user, id, saved)),
+    unmarked: schedule.trips_unmarked(db, horizon)
+      .map(((id, saved)) => listed(db, user, id, saved)),
     near: near.map(((id, saved)) => listed(db, user, id, saved)),
   }
 }

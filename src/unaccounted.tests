@@ -1,11 +1,10 @@
 // Trips that were never marked inside, once their way out has ended.
 import calls { Edit }
 import test_tabs { css }
-import server/scenarios { kill, start, wait }
-import ../share/requests { Request }
+import server/scenarios { becomes_true, kill, start, wait }
 import ./account { joined }
 import ./booking
-import ./dig { Dig }
+import ./dig { Dig, tuesday }
 import ./main { play }
 import ./marking
 
@@ -40,6 +39,45 @@ test "a crew that was never marked is warned of once its way out ends, and days 
   })
 }
 
+test "a screen that's left open, or has lost the network, warns by the clock alone" with test_tabs {
+  set_time_limit(120s)
+  play(() => {
+    dig = Dig()
+    _ = dig.reserve("Ghost", "Di Ed", "11:05", "11:15", day: tuesday)
+    tab = dig.lerato.open_tab("/account")
+    wait(24h + 24m)
+    tab.set_network(each(:ok, :offline))
+    expect tab.count(css(".unaccounted-warning")) == 0
+    wait(1m)
+    expect tab.has_text(css(".unaccounted-warning"), "should have been out by 11:25,")
+  })
+}
+
+test "a warning stops no other crew, and goes when its trip is cancelled or moved" with test_tabs {
+  play(() => {
+    dig = Dig()
+    id = dig.reserve_ghost()
+    flo = dig.lerato.send(Server.booking.reserve(dig.request("Scan", "Flo", "14:20", "15:30")))
+    wait(3h + 20m)
+    tab = dig.lerato.open_tab("/")
+    dig.lerato.send(Server.marking.mark_inside(dig.seen(flo)))
+    expect becomes_true(15s, () => tab.texts(css("#roll-call dd")) == ["1 person", "Flo"])
+    expect tab.count(css(".unaccounted-warning")) == 1
+    meet_fate(dig, id, each(:cancelled, :moved), days: 1)
+    expect becomes_true(15s, () => tab.count(css(".unaccounted-warning")) == 0)
+  })
+}
+
+test "warnings come below the overdue alerts, with the latest first" with test_tabs {
+  play(() => {
+    dig = Dig()
+    _ = (dig.reserve_ghost(), dig.reserve("Map", "Cy", "13:30", "15:20"), dig.survey_inside())
+    wait(3h + 25m)
+    expect dig.lerato.open_tab("/account").texts(css(".alert strong"))
+      == ["Survey is 6 min overdue.", "Map is unaccounted for.", "Ghost is unaccounted for."]
+  })
+}
+
 table Fate     | is_settled: Bool {
   never_marked | false
   inside       | false
@@ -49,7 +87,7 @@ table Fate     | is_settled: Bool {
   moved        | true
 }
 
-fn meet_fate(dig: Dig, id: Str, fate: Fate) {
+fn meet_fate(dig: Dig, id: Str, fate: Fate, days: Int = 30) {
   if fate is :inside | :out | :out_undone { dig.mark_inside(id) }
   if fate is :out | :out_undone { dig.pieter.send(Server.marking.mark_out(dig.seen(id))) }
   match fate {
@@ -58,7 +96,7 @@ fn meet_fate(dig: Dig, id: Str, fate: Fate) {
     :moved => {
       was = dig.pieter.send(Server.booking.request_for(id))
       var later = copy was
-      later.times.day = was.times.day.plus_days(30) else never
+      later.times.day = was.times.day.plus_days(days) else never
       _ = dig.pieter.send(Server.booking.change(id, Edit.of(was, later)))
     }
     else => {}

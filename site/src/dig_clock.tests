@@ -15,7 +15,7 @@ FakeServer is Server {
   fn handle(edit self, request: TestRequest) -> TestResponse? {
     match request.path.cut('?').0 {
       "/_calls/account/me" => reply(`{"name": "Ann", "role": "member"}`)
-      "/_calls/timetable/watch" => reply(`{"inside": [], "near": []}`)
+      "/_calls/timetable/watch" => reply(`{"inside": [], "unmarked": [], "near": []}`)
       "/_calls/timetable/server_time" if @tells_time =>
         reply(json.encode(Clock.now() + @ahead_of_device))
       else => text_response(503, "")

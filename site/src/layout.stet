@@ -10,7 +10,7 @@ import ../../src/account { Me }
 import ../../src/timetable
 import ./dig_clock
 import ./sign_in { SignInAgain }
-import ./watch { OverdueAlerts }
+import ./watch { Alerts }
 
 // Goes around every screen.
 pub view Layout(children: view()) {
@@ -50,7 +50,7 @@ pub view Shell(children: view()) in Layout {
       </nav>
       <div class="row"><dig_clock.Ticker/><AccountMenu me={@me}/></div>
     </header>
-    <main class="flow"><OverdueAlerts inside={@right_now.inside}/>children()</main>
+    <main class="flow"><Alerts watch={@right_now}/>children()</main>
   </div>
 }
 

@@ -15,6 +15,7 @@ fn describe(trip: Trip, now: Minute) -> (Text, Literal) {
     :booked if now < trip.plan.entry_at => ("Booked", "")
     :booked if now < trip.plan.entry().end => ("Due in now", "primary")
     :booked if trip.can_still_go(now) => ("Not marked in", "warning")
+    :booked if trip.is_unaccounted_for(now) => ("Unaccounted for", "warning")
     :booked => ("Never marked in", "warning")
     :inside(_) if now == trip.plan.exit().end => ("Overdue", "danger")
     :inside(_) if trip.is_overdue(now) =>

@@ -1,12 +1,17 @@
 // What whoever keeps watch at the entrance needs to know right now.
 import icons { Icon }
-import ../../share/site_time { clock, clock_on, length_text, minutes_per_day }
+import ../../share/site_time { clock, clock_on, day_of, day_text, length_text, minutes_per_day }
 import ../../share/traffic { ListedTrip }
 import ../../src/timetable { Watch }
 import ./dig_clock
 
 // This is on every screen, since nothing else in the app matters as much.
-pub view OverdueAlerts(inside: List<ListedTrip>) {
+pub view Alerts(watch: Watch) {
+  <OverdueAlerts inside={watch.inside}/>
+  <UnaccountedWarnings unmarked={watch.unmarked}/>
+}
+
+view OverdueAlerts(inside: List<ListedTrip>) {
   for listed in inside if listed.trip.is_overdue(dig_clock.now) {
     due = listed.trip.plan.exit().end
     how_long = if dig_clock.now == due { "now" } else { length_text(dig_clock.now - due) }
@@ -17,6 +22,21 @@ pub view OverdueAlerts(inside: List<ListedTrip>) {
           <strong>"{listed.trip.name} is {how_long} overdue."</strong>
         </a>
         " {listed.trip.plan.names()} should have been out by {clock_on(due, dig_clock.today)}."
+      </p>
+    </div>
+  }
+}
+
+// The latest comes first, so that it isn't lost under old trips that nobody has settled.
+view UnaccountedWarnings(unmarked: List<ListedTrip>) {
+  for listed in unmarked.reversed() if listed.trip.is_unaccounted_for(dig_clock.now) {
+    due = listed.trip.plan.exit().end
+    on_day = if day_of(due) == dig_clock.today { "" } else { " on {day_text(day_of(due))}" }
+    <div class="alert warning unaccounted-warning" role="alert">
+      <Icon name={icons.circle_question_mark}/>
+      <p>
+        <a href="/trips/{listed.id}"><strong>"{listed.trip.name} is unaccounted for."</strong></a>
+        " {listed.trip.plan.names()} should have been out by {clock(due)}{on_day}, but nobody marked them inside."
       </p>
     </div>
   }
