@@ -6,7 +6,7 @@
 
 - A visitor sees nothing but the sign-in form. People join only by a safety officer's invitation.
 - A **crew member** sees the timetable, the roster, the limits and the logbook, and changes none of them.
-- A **team leader** also reserves trips, and changes, cancels and marks their own.
+- A **team leader** also reserves trips, and changes, cancels, marks and accounts for their own.
 - A **safety officer** may do that for any trip. Only they set the limits, keep the roster, invite people, give roles and see email addresses.
 
 ### The passage
@@ -22,7 +22,8 @@
 - No trip is ever deleted, and a cancelled trip stays cancelled.
 - Nobody is booked on two trips at once, or marked inside with two crews at once.
 - A trip that can still go in is always timed by today's limits and roster.
-- Once a trip's way out has ended, every signed-in screen shows it until someone has marked it out, cancelled it or moved it.
+- Once a trip's way out has ended, every signed-in screen shows it until someone has marked it out, cancelled it, moved it or accounted for it.
+- Only a trip that's unaccounted for can be accounted for. It can't then be changed, cancelled or marked again.
 - Nobody reserves a time that has passed.
 - Every change to a trip is in the logbook, and nothing in the logbook is ever changed or removed.
 
@@ -40,6 +41,7 @@
 - A crew can be marked inside up to 15 minutes early, unless that would outlast the longest stay or another crew comes out first. It can be marked late until its way out begins. That only records that it went through, and reserves no new way in.
 - A crew is overdue from the minute that its way out ends, so from 15:19 for 15:00–15:19. Until it's marked out, the timetable says to keep the squeeze clear, whoever has reserved it, and only a safety officer can mark another crew inside.
 - From the minute that its way out ends, a trip that was never marked inside or cancelled is *unaccounted for*, however long ago that was. The warnings come below any overdue alerts, with the latest first. They stop nothing: the crew isn't on the roll call, and doesn't count as overdue.
+- A warning stays until the trip is cancelled, is given new times, or is *accounted for* by confirming that all of its cavers are on the surface. It then stays on its day, and keeps both crossings, since it may have used them.
 - A crew that's marked out early frees its cavers, and any crossing that hadn't begun. That can be undone for a day. The undo is refused, even to a safety officer, while another trip has the exit or one of the cavers.
 - New limits lengthen or shorten the crossings of trips that can still go in, and move none of their starts. If any of those would no longer fit, the limits are refused until it has been changed or cancelled.
 - The same goes for a caver's own minutes. A caver can't be taken off the roster while they're on a trip that can still go in, while they're inside, or for the day in which marking them out can be undone.

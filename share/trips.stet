@@ -89,21 +89,26 @@ pub proof fn a_larger_crew_takes_longer(crew: [Member], larger: [Member], extra:
   }
 }
 
-pub type Status = booked | inside(since: Minute) | out(since: Minute, until: Minute) | cancelled
+pub type Status =
+  | booked
+  | inside(since: Minute)
+  | out(since: Minute, until: Minute)
+  | cancelled
+  | accounted_for  // It was never marked inside, and its cavers have been seen on the surface.
 
 pub data Trip { name: Name, task: Task = "", plan: Plan, status: Status = :booked }
 
 // A crew that's out early gives back a crossing that hadn't begun. One that had begun still blocks
-// the squeeze for its full time.
+// the squeeze for its full time. One that's accounted for may have used both.
 pub fn Trip.holds(self, direction: Direction) -> Bool {
-  claim if @status is :booked | :inside(_) { result }
+  claim if @status is :booked | :inside(_) | :accounted_for { result }
   claim if @status is :cancelled { not result }
   claim if @status is :out(_, until) {
     result == (until >= if direction is :inward { @plan.entry_at } else { @plan.exit_at })
   }
 
   match @status {
-    :booked | :inside(_) => true
+    :booked | :inside(_) | :accounted_for => true
     :out(_, until) => @plan.crossing(direction).start <= until
     :cancelled => false
   }
@@ -120,7 +125,7 @@ pub fn Trip.ends_at(self) -> Minute {
   }
 
   match @status {
-    :booked | :inside(_) => @plan.exit().end
+    :booked | :inside(_) | :accounted_for => @plan.exit().end
     :out(_, until) => min(until, @plan.exit().end)
     :cancelled => @plan.entry_at
   }

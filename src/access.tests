@@ -1,8 +1,9 @@
 import calls { Edit, Seen }
 import server/access_test { Customer }
-import server/scenarios { TestClient, anonymous }
+import server/scenarios { TestClient, anonymous, wait }
 import server/two_worlds
-import ../share/requests { Request }
+import ../share/requests { Request, Times }
+import ../share/site_time { minute_of }
 import ../share/traffic { Version }
 import ./account { joined, signed_in }
 import ./advice
@@ -12,6 +13,7 @@ import ./marking
 import ./people { invited }
 import ./roster
 import ./safety { Limits }
+import ./timetable
 import ./booking
 
 // This fails if anyone can use what's above their role, or what a role that they've lost allowed.
@@ -99,13 +101,13 @@ fn set_up_users(name: Str) -> Customer {
 // Makes each call that needs a real trip. The two leaders' trips don't get in each other's way.
 fn go_caving(leader: TestClient, officer: TestClient, name: Str) {
   caver_id = officer.send(Server.roster.add(roster.Details { name: "{name}'s caver" }))
-  times = if name == access_test.names[0] {
-    dig.times("11:14", "13:00")
-  } else {
-    dig.times("11:15", "14:00")
-  }
+  began_at = minute_of(leader.send(Server.timetable.server_time()))
+  request = Request { name, caver_ids: [caver_id], times: Times(began_at + 25, began_at + 130) }
+  missed = Request { ..request, times: Times(began_at + 1, began_at + 6) }
+  missed_id = leader.send(Server.booking.reserve(missed))
+  wait(11m)
+  leader.send(Server.marking.account_for(seen(missed_id, 1)))
 
-  request = Request { name, caver_ids: [caver_id], times }
   reserving = Server.booking.reserve(request)
   leader.send(Server.booking.cancel(seen(leader.send(reserving), 1)))
   id = leader.send(reserving)

@@ -53,6 +53,7 @@ pub fn check_is_booked(trip: Trip) {
       fail calls.invalid("{trip.name} is inside, so its way out can't be changed or cancelled.")
     :out(_, _) => fail calls.invalid("{trip.name} has already come out.")
     :cancelled => fail calls.invalid("{trip.name} has been cancelled.")
+    :accounted_for => fail calls.invalid("{trip.name} has already been accounted for.")
   }
 }
 

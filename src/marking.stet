@@ -1,4 +1,4 @@
-// Marking a crew inside and out again.
+// Marking a crew inside and out again, or accounting for one that was never marked.
 import calls { Seen }
 import server/backend { Tx, User }
 import ../share/site_time { Minute, clock, clock_on, day_of, minute_of }
@@ -44,6 +44,18 @@ export mutation mark_still_inside(user: User, edit db: State, edit tx: Tx, seen:
   check_cavers_are_out(db, seen.value.id, trip)
   planning.check_fits(db, seen.value.id, trip)
   history.revise(edit db, seen.value.id, saved, trip)
+}
+
+// Confirms that all of a crew that's unaccounted for is on the surface.
+export mutation account_for(user: User, edit db: State, edit tx: Tx, seen: Seen<Version>) {
+  (saved, now) = (access.trip_to_decide_on(db, user, seen), minute_of(tx.now))
+  booking.check_is_booked(saved.trip)
+  if not saved.trip.is_unaccounted_for(now) {
+    due = clock_on(saved.trip.plan.exit().end, day_of(now))
+    fail calls.invalid("{saved.trip.name} isn't due out until {due}, so it can't be accounted for yet.")
+  }
+
+  history.revise(edit db, seen.value.id, saved, Trip { ..saved.trip, status: :accounted_for })
 }
 
 fn check_is_due(trip: Trip, now: Minute) {

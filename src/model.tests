@@ -22,7 +22,7 @@ type Person = lerato | pieter | officer
 // The crew is a list of names.
 data Wish { crew: List<Text>, entry: Int, exit: Int }
 
-type TripStep = change(Wish) | cancel | mark_inside | mark_out | undo
+type TripStep = change(Wish) | cancel | mark_inside | mark_out | undo | account_for
 
 type Step =
   | reserve(Wish)
@@ -119,6 +119,7 @@ fn Model.stepped(self, person: Person, outing: Outing, step: TripStep) -> Outing
       ..outing,
       status: :inside(since),
     }
+    (:account_for, :booked) if @now >= outing.end() => Outing { ..outing, status: :accounted_for }
     else => none
   }
 }
@@ -180,6 +181,7 @@ fn Played.send(edit self, model: Model, person: Person, step: Step) {
         :mark_inside => client.send(Server.marking.mark_inside(seen))
         :mark_out => client.send(Server.marking.mark_out(seen))
         :undo => client.send(Server.marking.mark_still_inside(seen))
+        :account_for => client.send(Server.marking.account_for(seen))
       }
     }
     :set_limits(usual_pace, longest_stay) => {
@@ -230,7 +232,7 @@ fn draw_wish(edit rng: random.Rng, now: Int) -> Wish {
 
 // A step is mostly about one of the latest trips, and taken by someone who may take it.
 fn draw_step(edit rng: random.Rng, model: Model) -> (Person, Step) {
-  (anyone, kind) = (Person.all[rng.below(3)], rng.below(20))
+  (anyone, kind) = (Person.all[rng.below(3)], rng.below(22))
   if kind < 5 or model.outings.is_empty() {
     return (anyone, :reserve(draw_wish(edit rng, model.now)))
   }
@@ -243,7 +245,8 @@ fn draw_step(edit rng: random.Rng, model: Model) -> (Person, Step) {
     9 => :on_trip(index, :cancel)
     10..=14 => :on_trip(index, :mark_inside)
     15..=17 => :on_trip(index, :mark_out)
-    else => :on_trip(index, :undo)
+    18..=19 => :on_trip(index, :undo)
+    else => :on_trip(index, :account_for)
   }
 
   rightful = if step is :on_trip(_, _) { model.outings[index].leader } else { Person.officer }

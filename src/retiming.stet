@@ -36,7 +36,7 @@ pub fn retime(edit db: State, now: Minute) -> List<Obstacle> {
   }
 
   claim every id: Text {
-    is_only_retimed((old db).reservations.row(id), db.reservations.row(id))
+    is_only_retimed((old db).reservations.row(id), db.reservations.row(id), now)
   }
 
   claim identical(db, State { ..old db, reservations: db.reservations })
@@ -65,7 +65,7 @@ pub fn retime(edit db: State, now: Minute) -> List<Obstacle> {
     }
 
     invariant every other_id: Text {
-      is_only_retimed((old db).reservations.row(other_id), db.reservations.row(other_id))
+      is_only_retimed((old db).reservations.row(other_id), db.reservations.row(other_id), now)
     }
 
     saved = db.reservations.get(id) else continue
@@ -84,11 +84,11 @@ pub fn retime(edit db: State, now: Minute) -> List<Obstacle> {
   obstacles + clashes_of(db, retimed)
 }
 
-// A trip keeps its leader, its status and its starts, and is left alone unless it's booked.
-spec fn is_only_retimed(old_row: Reservation?, new_row: Reservation?) -> Bool {
+// A trip keeps its leader, its status and its starts, and is left alone unless it can still go in.
+spec fn is_only_retimed(old_row: Reservation?, new_row: Reservation?, now: Minute) -> Bool {
   (some(was), some(saved)) = (old_row, new_row) else return old_row is none and new_row is none
   identical(saved, was)
-    or (was.trip.status is :booked
+    or (was.trip.can_still_go(now)
       and saved.trip.status is :booked
       and saved.leader_id == was.leader_id
       and saved.trip.plan.entry_at == was.trip.plan.entry_at

@@ -1,6 +1,6 @@
 // The tests behind `State.rules`. Each compares the saved rows before a change and after it.
 import ../share/site_time { Minute, minutes_per_day }
-import ../share/trips { Status }
+import ../share/trips { Status, Trip }
 import ./schedule { is_timed_by_current_limits }
 import ./state { State }
 
@@ -72,11 +72,12 @@ pub fn trips_out_keep_their_plans(before: State, after: State) -> Bool {
   })
 }
 
-// Marking a crew out or cancelling it only frees the squeeze, so no clash stands in their way.
+// Marking a crew out, cancelling it or accounting for it takes no more of the squeeze, so no clash
+// stands in their way.
 pub fn changed_trips_fit(before: State, after: State) -> Bool {
   after.reservations.all_changes(before.reservations, (id, _, new_row) => {
     saved = new_row else return true
-    saved.trip.status is :out(_, _) | :cancelled
+    saved.trip.status is :out(_, _) | :cancelled | :accounted_for
       or schedule.first_clash(after, id, saved.trip) is none
   })
 }
@@ -95,6 +96,7 @@ pub fn statuses_go_in_order(before: State, after: State) -> Bool {
 
 table may_become(was: Status, next: Status) -> Bool {
   :booked                  | :booked or :inside(_) or :cancelled => true
+  :booked or :accounted_for | :accounted_for => true
   :inside(_) or :out(_, _) | :inside(_) or :out(_, _)            => true
   :cancelled               | :cancelled                          => true
   _                        | _                                   => false
@@ -124,6 +126,25 @@ pub fn sends_nobody_at_an_overdue_crew(before: State, after: State, now: Minute)
     (some(was), some(saved)) = (old_row, new_row) else return true
     if was.trip.status is not :booked or saved.trip.status is not :inside(_) { return true }
     schedule.trips_inside(before).all(((_, other)) => now < other.trip.plan.exit().end)
+  })
+}
+
+// This doesn't rely on `is_unaccounted_for`, and nor does the next.
+pub fn only_accounts_for_missed_trips(before: State, after: State, now: Minute) -> Bool {
+  after.reservations.all_changes(before.reservations, (_, old_row, new_row) => {
+    (some(was), some(saved)) = (old_row, new_row) else return true
+    if saved.trip.status is not :accounted_for { return true }
+    saved.trip == Trip { ..was.trip, status: :accounted_for }
+      and (was.trip.status is :accounted_for or now >= was.trip.plan.exit().end)
+  })
+}
+
+// Otherwise a warning could go with nobody deciding that it should, as by new limits.
+pub fn missed_trips_wait_to_be_settled(before: State, after: State, now: Minute) -> Bool {
+  after.reservations.all_changes(before.reservations, (_, old_row, new_row) => {
+    (some(was), some(saved)) = (old_row, new_row) else return true
+    if was.trip.status is not :booked or now < was.trip.plan.exit().end { return true }
+    saved.trip.status is :cancelled | :accounted_for or saved.trip.plan.entry_at >= now
   })
 }
 

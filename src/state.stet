@@ -136,8 +136,10 @@ pub State is saved_state.Stored {
     proved require kept_trips
 
     is_in_order = rules.statuses_go_in_order(before, after)
-    kept_order =
-      tx.keeps_rule("a trip is booked, and then is cancelled or goes in and comes out", is_in_order)
+    kept_order = tx.keeps_rule(
+      "a trip is booked, and then is cancelled, is accounted for, or goes in and out",
+      is_in_order,
+    )
     proved require kept_order
 
     is_on_time = rules.marks_are_on_time(before, after, now)
@@ -149,6 +151,18 @@ pub State is saved_state.Stored {
     kept_clear =
       tx.keeps_rule("only a safety officer sends a crew in while another is overdue", is_clear)
     proved require kept_clear
+
+    was_missed = rules.only_accounts_for_missed_trips(before, after, now)
+    kept_accounts = tx.keeps_rule(
+      "a trip is only accounted for after its way out, and as it was booked",
+      was_missed,
+    )
+    proved require kept_accounts
+
+    is_settled = rules.missed_trips_wait_to_be_settled(before, after, now)
+    kept_warning =
+      tx.keeps_rule("a missed trip is only cancelled, given new times or accounted for", is_settled)
+    proved require kept_warning
 
     stays_on_roster = rules.keeps_cavers_who_may_be_inside(before, after, now)
     kept_cavers = tx.keeps_rule("a caver who may be inside stays on the roster", stays_on_roster)

@@ -96,11 +96,13 @@ test "no two trips clash" {
   expect Attempt {}.saving(clashing, id: "2") == "no two trips clash"
 }
 
-test "an earlier release's trip that passes another can be cancelled or marked out, but can't go in" {
+test "an earlier release's trip that passes another can be settled, but can't go in" {
   abreast = trip_for(["b"], 200, 400)
   (booked, inside) = (Attempt { now: 200, next: abreast }, Trip { ..abreast, status: :inside(200) })
   expect booked.saving(Trip { ..abreast, status: :cancelled }, id: "2") is none
   expect booked.saving(inside, id: "2") == "no two trips clash"
+  expect Attempt { ..booked, now: 405 }.saving(Trip { ..abreast, status: :accounted_for }, id: "2")
+    is none
   expect Attempt { now: 405, next: inside }.saving(
     Trip { ..abreast, status: :out(200, 405) },
     id: "2",
@@ -190,7 +192,7 @@ test "no trip is deleted" {
 }
 
 test "a trip begins as booked, is only out once it has been inside, and stays cancelled" {
-  rule = "a trip is booked, and then is cancelled or goes in and comes out"
+  rule = "a trip is booked, and then is cancelled, is accounted for, or goes in and out"
   (attempt, cancelled) = (Attempt { now: 200 }, Attempt { now: 200, status: :cancelled })
   marked = each(Status.inside(200), :out(200, 200))
   expect attempt.saving(trip_for(["a"], 200, 300, :cancelled)) is none
@@ -238,6 +240,31 @@ test "only a safety officer sends a crew in while another is overdue" {
   next = trip_for(["b"], 305, 400)
   attempt = Attempt { user_id: "lerato", role, now, status: :inside(200), next }
   expect attempt.saving(Trip { ..next, status: :inside(now) }, id: "2") == broken
+}
+
+test "a trip is only accounted for after its way out, and then never changes" {
+  rule = "a trip is only accounted for after its way out, and as it was booked"
+  accounted = trip_for(["a"], 200, 300, :accounted_for)
+  expect Attempt { now: 304 }.saving(accounted) == rule
+  expect Attempt { now: 305 }.saving(accounted) is none
+  rewritten = each(trip_for(["b"], 200, 300, :accounted_for), Trip { ..accounted, name: "Other" })
+  expect Attempt { now: 305, status: each(:booked, :accounted_for) }.saving(rewritten) == rule
+}
+
+test "only a booked trip is accounted for, and it stays so" {
+  rule = "a trip is booked, and then is cancelled, is accounted for, or goes in and out"
+  accounted = trip_for(["a"], 200, 300, :accounted_for)
+  expect Attempt { now: 305, status: :cancelled }.saving(accounted) == rule
+  status = each(Status.booked, :cancelled, :inside(305), :out(200, 305))
+  expect Attempt { now: 305, status: :accounted_for }.saving(Trip { ..accounted, status }) == rule
+}
+
+test "a missed trip is only cancelled, given new times or accounted for" {
+  (attempt, missed) = (Attempt { now: 305 }, trip_for(["a"], 200, 300))
+  expect attempt.saving(Trip { ..missed, status: each(:cancelled, :accounted_for) }) is none
+  expect attempt.saving(trip_for(["a"], 305, 400)) is none
+  expect attempt.saving(trip_for(["a", "b"], 200, 300))
+    == "a missed trip is only cancelled, given new times or accounted for"
 }
 
 test "a caver who may be inside stays on the roster" {

@@ -1,5 +1,6 @@
 // Trips that were never marked inside, once their way out has ended.
 import calls { Edit }
+import tasks
 import test_tabs { css }
 import server/scenarios { becomes_true, kill, start, wait }
 import ./account { joined }
@@ -75,6 +76,85 @@ test "warnings come below the overdue alerts, with the latest first" with test_t
     wait(3h + 25m)
     expect dig.lerato.open_tab("/account").texts(css(".alert strong"))
       == ["Survey is 6 min overdue.", "Map is unaccounted for.", "Ghost is unaccounted for."]
+  })
+}
+
+test "only its leader or an officer accounts for a crew, once it's due out, and that's final" {
+  play(() => {
+    (dig, member) = (Dig(), joined("cy"))
+    id = dig.reserve_ghost()
+    request = dig.pieter.send(Server.booking.request_for(id))
+    confirming = Server.marking.account_for(dig.seen(id))
+    wait(3h + 9m)
+    for person in [copy dig.pieter, copy dig.officer] {
+      expect person.send(confirming) fails e
+        and e.message == "Ghost isn't due out until 14:10, so it can't be accounted for yet."
+    }
+
+    wait(each(1m, 21m))
+    for other in [copy member, copy dig.lerato] {
+      expect other.send(confirming) fails e and e.kind is :forbidden
+    }
+
+    each(copy dig.pieter, copy dig.officer).send(confirming)
+    kill()
+    start([])
+    (seen, refusal) = (dig.seen(id), "Ghost has already been accounted for.")
+    moving = Edit.of(request, dig.request("Ghost", "Di Ed", "13:00", "14:00", day: tuesday))
+    for person in [copy dig.pieter, copy dig.officer] {
+      expect person.send(Server.booking.change(id, moving)) fails e and e.message == refusal
+      expect person.send(Server.booking.cancel(seen)) fails e and e.message == refusal
+      expect person.send(Server.marking.mark_inside(seen)) fails e and e.message == refusal
+      expect person.send(Server.marking.account_for(seen)) fails e and e.message == refusal
+      expect person.send(Server.marking.mark_out(seen)) fails e and e.kind is :invalid
+      expect person.send(Server.marking.mark_still_inside(seen)) fails e and e.kind is :invalid
+    }
+  })
+}
+
+test "a leader follows the warning and counts their crew, which stays on its day" with test_tabs {
+  play(() => {
+    dig = Dig()
+    _ = dig.reserve_ghost()
+    wait(3h + 30m)
+    other = dig.lerato.open_tab("/")
+    expect other.is_visible("Unaccounted for") and not other.is_visible("Confirm on the surface")
+    other.close()
+
+    tab = dig.pieter.open_tab("/account")
+    tab.click("Ghost is unaccounted for.")
+    tab.click("Confirm on the surface: Ghost")
+    expect tab.has_text(css("dialog"), "Count them: Di, Ed.")
+    tab.click("Everyone is on the surface")
+    expect tab.count(css(".unaccounted-warning")) == 0 and tab.is_visible("Accounted for")
+    expect tab.texts(css(".history p"))[1]
+      == "Accounted for Ghost on Monday 1 March, with everyone on the surface: Di, Ed."
+    expect tab.texts(css(".history small"))[1] == "2027-03-01 14:30 · pieter"
+    expect tab.count(css("main header :is(button, a)")) == 0
+    tab.click("Timetable")
+    expect tab.texts(css(".trip .badge")) == ["Accounted for"]
+    expect tab.texts(css("#day-summary")) == ["1 trip · squeeze blocked for 20 min"]
+  })
+}
+
+test "of accounting for a crew and moving it at once, exactly one happens" {
+  play(() => {
+    dig = Dig()
+    id = dig.reserve_ghost()
+    wait(4h)
+    confirming = Server.marking.account_for(dig.seen(id))
+    was = dig.request("Ghost", "Di Ed", "13:00", "14:00")
+    moving =
+      Server.booking.change(id, Edit.of(was, dig.request("Ghost", "Di Ed", "16:00", "17:00")))
+    simulate(only: [], () => {
+      replies = tasks.map_index(2, i => {
+        if i == 0 { dig.officer.post_call(confirming) } else { dig.pieter.post_call(moving) }
+      })
+
+      (was_confirmed, was_moved) = (replies[0].status() < 300, replies[1].status() < 300)
+      expect was_confirmed != was_moved
+      expect (dig.trip(id).status is :accounted_for) == was_confirmed
+    })
   })
 }
 

@@ -93,7 +93,7 @@ view Route(trip: Trip, window: Span, lane: Int) {
     class="route"
     class.inside={trip.status is :inside(_)}
     class.overdue={trip.is_overdue(dig_clock.now)}
-    class.done={trip.status is :out(_, _)}
+    class.done={trip.status is :out(_, _) | :accounted_for}
     style.--lane={lane}
   >
     for direction in Direction.all if trip.holds(direction) {

@@ -1,4 +1,4 @@
-// The button that marks a crew inside or out, whichever comes next.
+// The button that marks a crew inside or out, or accounts for it, whichever comes next.
 import calls
 import widgets/dialog
 import ../../share/site_time { Minute, clock }
@@ -30,6 +30,16 @@ pub view MarkButton(listed: ListedTrip) {
     }
   }
 
+  fn account_for() {
+    if await dialog.confirm(
+      "Is all of {@trip.name} on the surface?",
+      detail: "Count them: {@trip.plan.names()}. This ends the warning, and can't be undone.",
+      accept: "Everyone is on the surface",
+    ) {
+      await Server.marking.account_for(@decision.seen)
+    }
+  }
+
   if not listed.may_manage { return }
   if @is_due {
     <button aria-label="Mark inside: {@trip.name}" on.click={await mark_inside()}>
@@ -37,6 +47,10 @@ pub view MarkButton(listed: ListedTrip) {
     </button>
   } else if @trip.status is :inside(_) {
     <button aria-label="Mark out: {@trip.name}" on.click={await mark_out()}>"Mark out"</button>
+  } else if @trip.is_unaccounted_for(dig_clock.now) {
+    <button aria-label="Confirm on the surface: {@trip.name}" on.click={await account_for()}>
+      "Confirm on the surface"
+    </button>
   }
 }
 

@@ -23,5 +23,6 @@ fn describe(trip: Trip, now: Minute) -> (Text, Literal) {
     :inside(_) => ("Inside", "inside")
     :out(_, until) => ("Out at {clock(until)}", "success")
     :cancelled => ("Cancelled", "")
+    :accounted_for => ("Accounted for", "success")
   }
 }
