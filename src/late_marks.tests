@@ -1,0 +1,59 @@
+// Marking a crew inside once its way in has ended. Survey comes out at 15:00–15:19.
+import test_tabs { css }
+import server/scenarios { wait }
+import ./dig { Dig }
+import ./main { play }
+import ./marking
+
+with scenarios
+
+const meets_survey = "has missed its way in, and would meet Survey coming out until 15:19. If it's through already, ask a safety officer to mark it."
+
+test "a leader can't send a late crew in at one that's coming out" {
+  play(() => {
+    dig = Dig()
+    (late, survey) = (dig.reserve("Late", "Cy", "12:30", "16:30"), dig.survey_inside())
+    wait(2h + 56m)
+    for pause in [9m, 13m, 1m] {  // These are tried at 14:56, 15:05 and 15:18.
+      expect dig.mark_inside(late) fails e and e.message == "Late {meets_survey}"
+      wait(pause)
+    }
+
+    dig.lerato.send(Server.marking.mark_out(dig.seen(survey)))
+    dig.mark_inside(late)
+  })
+}
+
+test "a late crew can be marked inside if it would be through before the other starts out" {
+  play(() => {
+    dig = Dig()
+    (late, _) = (dig.reserve("Late", "Cy", "12:30", "16:30"), dig.survey_inside())
+    wait(2h + 55m)
+    dig.mark_inside(late)
+  })
+}
+
+test "a crew is only late once its way in has ended" {
+  play(() => {
+    dig = Dig()
+    (flo, _) = (dig.reserve("Scan", "Flo", "14:55", "16:00"), dig.survey_inside())
+    wait(2h + 59m)
+    if each(true, false) { return dig.mark_inside(flo) }
+    wait(1m)
+    expect dig.mark_inside(flo) fails e and e.message == "Scan {meets_survey}"
+  })
+}
+
+test "an officer may mark a late crew, after a question that names the crew coming out"
+    with test_tabs {
+  play(() => {
+    dig = Dig()
+    _ = (dig.reserve("Late", "Cy", "12:30", "16:30"), dig.survey_inside())
+    wait(3h + 5m)
+    tab = dig.officer.open_tab("/")
+    tab.click("Mark inside: Late")
+    expect tab.has_text(css("dialog"), "Going in now would meet Survey coming out at 15:00–15:19.")
+    tab.click("They're inside")
+    expect tab.texts(css("#roll-call dd")) == ["4 people", "Ann, Bo, Gus, Cy"]
+  })
+}
