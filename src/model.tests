@@ -59,6 +59,10 @@ fn Outing.crossings(self) -> List<(Bool, Int, Int)> {
   both.filter(it => if @status is :out(_, until) { it.1 <= until } else { @status != :cancelled })
 }
 
+fn Outing.comes_out_at(self, minute: Int) -> Bool {
+  @crossings().any(((is_in, start, end)) => not is_in and start <= minute < end)
+}
+
 // When each caver starts a crossing, and when they're through.
 fn Outing.turns(self, start: Int) -> List<(Int, Int)> {
   List.filled_by(@paces.size, i => (start + @paces[..i].sum(), start + @paces[..i + 1].sum()))
@@ -102,7 +106,11 @@ fn Model.may_go_in(self, person: Person, outing: Outing) -> Bool {
   must_wait =
     @outings.any(it => it.crossings().any(((is_in, _, end)) => not is_in and @now < end <= entry))
   is_anyone_overdue = @outings.any(it => it.is_inside() and it.end() <= @now)
-  is_due and not must_wait and (person is :officer or not is_anyone_overdue)
+  is_head_on = @now >= entry + outing.minutes() and any i in 0..outing.minutes() {
+    @outings.any(it => it != outing and it.comes_out_at(@now + i))
+  }
+
+  is_due and not must_wait and (person is :officer or not (is_anyone_overdue or is_head_on))
 }
 
 fn Model.stepped(self, person: Person, outing: Outing, step: TripStep) -> Outing? {

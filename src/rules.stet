@@ -129,6 +129,20 @@ pub fn sends_nobody_at_an_overdue_crew(before: State, after: State, now: Minute)
   })
 }
 
+// A crew that has missed its way in has no slot, so its mark may send it through from this minute.
+pub fn sends_no_late_crew_head_on(before: State, after: State, now: Minute) -> Bool {
+  after.reservations.all_changes(before.reservations, (id, old_row, new_row) => {
+    (some(was), some(saved)) = (old_row, new_row) else return true
+    if was.trip.status is not :booked or saved.trip.status is not :inside(_) { return true }
+    if now < saved.trip.plan.entry().end { return true }
+    through_at = now + trips.crossing_minutes(saved.trip.plan.crew)
+    schedule.trips_near(after, now, through_at).all(((other_id, other)) => {
+      exit = other.trip.plan.exit()
+      other_id == id or not other.trip.holds(:outward) or exit.end <= now or through_at <= exit.start
+    })
+  })
+}
+
 // This doesn't rely on `is_unaccounted_for`, and nor does the next.
 pub fn only_accounts_for_missed_trips(before: State, after: State, now: Minute) -> Bool {
   after.reservations.all_changes(before.reservations, (_, old_row, new_row) => {

@@ -152,6 +152,11 @@ pub State is saved_state.Stored {
       tx.keeps_rule("only a safety officer sends a crew in while another is overdue", is_clear)
     proved require kept_clear
 
+    meets_nobody = is_officer or rules.sends_no_late_crew_head_on(before, after, now)
+    kept_way =
+      tx.keeps_rule("only a safety officer marks a late crew that would meet another", meets_nobody)
+    proved require kept_way
+
     was_missed = rules.only_accounts_for_missed_trips(before, after, now)
     kept_accounts = tx.keeps_rule(
       "a trip is only accounted for after its way out, and as it was booked",

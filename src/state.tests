@@ -242,6 +242,25 @@ test "only a safety officer sends a crew in while another is overdue" {
   expect attempt.saving(Trip { ..next, status: :inside(now) }, id: "2") == broken
 }
 
+test "only a safety officer marks a late crew that would meet another" {
+  rule = "only a safety officer marks a late crew that would meet another"
+  (role, entry_at, now, status, broken) = each<(Role, Minute, Minute, Status, Text?)>(
+    (:leader, 250, 295, :inside(200), none),
+    (:leader, 250, 296, :inside(200), rule),
+    (:leader, 250, 304, :booked, rule),
+    (:leader, 250, 305, :booked, none),
+    (:leader, 250, 302, :out(200, 299), none),
+    (:leader, 250, 302, :out(200, 300), rule),
+    (:leader, 250, 302, :cancelled, none),
+    (:leader, 295, 299, :inside(200), none),
+    (:leader, 295, 300, :inside(200), rule),
+    (:officer, 250, 302, :inside(200), none),
+  )
+  next = trip_for(["b"], entry_at, 400)
+  attempt = Attempt { user_id: "lerato", role, now, status, next }
+  expect attempt.saving(Trip { ..next, status: :inside(now) }, id: "2") == broken
+}
+
 test "a trip is only accounted for after its way out, and then never changes" {
   rule = "a trip is only accounted for after its way out, and as it was booked"
   accounted = trip_for(["a"], 200, 300, :accounted_for)
