@@ -17,6 +17,7 @@
 - Every way in has a way out. From the first person going in to the last person coming out is never longer than the allowed stay.
 - Nobody can take, move, shorten or delete the exit of a crew that's marked inside. That includes its own leader and the safety officer.
 - New limits don't apply to a crew that's inside. It keeps the minutes and the longest stay that it went in with.
+- No team leader marks a crew inside after its way in, when it would meet another coming out.
 - A crew goes in as it was booked, timed by the limits and the roster of that moment.
 - Once a crew has gone in, its cavers and its times never change, even after it's marked out.
 - No trip is ever deleted, and a cancelled trip stays cancelled.
@@ -38,7 +39,8 @@
 - When times don't fit, the form offers the nearest that do, up to 12 hours away and at least 5 minutes from now. It prefers moving the whole trip to changing its length.
 - A trip can be changed or cancelled until it's marked inside. A change needs a way in that hasn't passed. A cancelled trip leaves the timetable.
 - Someone who is no longer a team leader can't manage the trips that they reserved. The safety officer can.
-- A crew can be marked inside up to 15 minutes early, unless that would outlast the longest stay or another crew comes out first. It can be marked late until its way out begins. That only records that it went through, and reserves no new way in.
+- A crew can be marked inside up to 15 minutes early, unless that would outlast the longest stay or another crew comes out first. It can be marked late until its way out begins. That reserves no new way in.
+- Once a trip's way in has ended, a leader's mark is refused if a crossing of the whole crew, starting now, would overlap a way out that another trip holds. A safety officer may still make it, since the crew may have gone in on time. The question that's asked first names each crew that's coming out, and its times. Undoing a mark out sends nobody in, so this doesn't apply to it.
 - A crew is overdue from the minute that its way out ends, so from 15:19 for 15:00–15:19. Until it's marked out, the timetable says to keep the squeeze clear, whoever has reserved it, and only a safety officer can mark another crew inside.
 - From the minute that its way out ends, a trip that was never marked inside or cancelled is *unaccounted for*, however long ago that was. The warnings come below any overdue alerts, with the latest first. They stop nothing: the crew isn't on the roll call, and doesn't count as overdue.
 - A warning stays until the trip is cancelled, is given new times, or is *accounted for* by confirming that all of its cavers are on the surface. It then stays on its day, and keeps both crossings, since it may have used them.

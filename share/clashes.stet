@@ -1,6 +1,6 @@
 // Whether two trips can both be on the timetable, and if not, why.
 import ./passage { Conflict, Crossing, Direction }
-import ./site_time { clock, minutes_per_day }
+import ./site_time { Minute, clock, minutes_per_day }
 import ./trips { Trip }
 
 pub type Clash =
@@ -37,6 +37,20 @@ pub fn never_meet(a: Trip, b: Trip) -> Bool {
   in_squeeze(a, :inward, b, :outward) is none
     and in_squeeze(a, :outward, b, :inward) is none
     and same_caver(a, b) is none
+}
+
+// Whether `late` has missed its way in, and would meet `other` coming out if it started in now.
+pub fn meets_by_going_late(late: Trip, other: Trip, now: Minute) -> Bool {
+  spec needed = late.plan.crew.sum(member => Int(member.pace))
+  claim result
+    == (now >= late.plan.entry_at + needed
+      and other.holds(:outward)
+      and max(now, other.plan.exit_at) < min(now + needed, other.plan.exit().end))
+
+  going_in = trips.crossing_of(late.plan.crew, :inward, now)
+  now >= late.plan.entry().end
+    and other.holds(:outward)
+    and passage.conflict(going_in, other.plan.exit()) is not none
 }
 
 // What has to be true of every two trips on the timetable.

@@ -57,3 +57,25 @@ test "an officer may mark a late crew, after a question that names the crew comi
     expect tab.texts(css("#roll-call dd")) == ["4 people", "Ann, Bo, Gus, Cy"]
   })
 }
+
+test "the question and the refusal name each crew that would be met, and no other" with test_tabs {
+  play(() => {
+    dig = Dig()
+    late = dig.reserve("Late", "Cy Di", "12:30", "15:24")
+    _ = dig.reserve("Map", "Ed", "11:30", "15:15")
+    _ = dig.reserve("Scan", "Flo", "11:40", "15:45")
+    _ = dig.survey_inside()
+    wait(3h + 16m)
+    tab = dig.pieter.open_tab("/trips/{late}")
+    tab.click("Mark inside: Late")
+    expect tab.has_text(
+      css("dialog"),
+      "would meet Survey coming out at 15:00–15:19, and Map coming out at 15:15–15:20. Cy, Di.",
+    )
+    tab.click("They're inside")
+    expect tab.has_text(
+      css("body"),
+      "would meet Survey coming out until 15:19, and Map coming out until 15:20. If",
+    )
+  })
+}

@@ -1,6 +1,7 @@
 // Marking a crew inside and out again, or accounting for one that was never marked.
 import calls { Seen }
 import server/backend { Tx, User }
+import ../share/clashes
 import ../share/site_time { Minute, clock, clock_on, day_of, minute_of }
 import ../share/traffic { Version }
 import ../share/trips { Trip }
@@ -20,7 +21,11 @@ export mutation mark_inside(user: User, edit db: State, edit tx: Tx, seen: Seen<
   planning.check_fits(db, seen.value.id, saved.trip)  // An earlier release may have reserved it.
   check_nobody_comes_out_first(db, saved.trip, now)
   check_cavers_are_out(db, seen.value.id, saved.trip)
-  if not access.is_officer(user) { check_nobody_is_overdue(db, now) }
+  if not access.is_officer(user) {
+    check_meets_nobody_if_late(db, seen.value.id, saved.trip, now)
+    check_nobody_is_overdue(db, now)
+  }
+
   history.revise(edit db, seen.value.id, saved, Trip { ..saved.trip, status: :inside(now) })
 }
 
@@ -52,7 +57,9 @@ export mutation account_for(user: User, edit db: State, edit tx: Tx, seen: Seen<
   booking.check_is_booked(saved.trip)
   if not saved.trip.is_unaccounted_for(now) {
     due = clock_on(saved.trip.plan.exit().end, day_of(now))
-    fail calls.invalid("{saved.trip.name} isn't due out until {due}, so it can't be accounted for yet.")
+    fail calls.invalid(
+      "{saved.trip.name} isn't due out until {due}, so it can't be accounted for yet."
+    )
   }
 
   history.revise(edit db, seen.value.id, saved, Trip { ..saved.trip, status: :accounted_for })
@@ -94,6 +101,26 @@ fn check_cavers_are_out(db: State, id: Str, trip: Trip) {
   if roll_call.first_elsewhere(db, id, trip.plan) is some((member, other)) {
     fail calls.invalid("{member.name} is still marked inside with {other.name}.")
   }
+}
+
+// A leader may take the mark as permission to go through.
+fn check_meets_nobody_if_late(db: State, id: Str, trip: Trip, now: Minute) {
+  claim succeeds == every other_id: Text {
+    if other_id != id and db.reservations.row(other_id) is some(other) {
+      not clashes.meets_by_going_late(trip, other.trip, now)
+    }
+  }
+
+  near = schedule.trips_near(db, now, now + trips.crossing_minutes(trip.plan.crew))
+  met = near.filter(it => it.0 != id and clashes.meets_by_going_late(trip, it.1.trip, now))
+  if met.is_empty() { return }
+  crews = met.sorted_by(it => it.1.trip.plan.exit_at).map(((_, other)) => {
+    "{other.trip.name} coming out until {clock(other.trip.plan.exit().end)}"
+  })
+
+  fail calls.invalid(
+    "{trip.name} has missed its way in, and would meet {crews.join(", and ")}. If it's through already, ask a safety officer to mark it."
+  )
 }
 
 // A crew that has missed its way out may start through the squeeze at any moment.

@@ -112,14 +112,16 @@ test "while a crew is overdue only an officer sends another in, and never with i
   })
 }
 
-test "a crew only holds up the next once its way out has ended" {
+test "a crew only holds up the next as overdue once its way out has ended" {
   play(() => {
     dig = Dig()
     dig.mark_inside(dig.reserve("Dig", "Cy", "11:00", "11:10"))
     (next, last) =
       (dig.reserve("Scan", "Di", "11:05", "12:00"), dig.reserve("Map", "Ed", "11:15", "13:00"))
-    wait(14m)
+    wait(9m)
     dig.mark_inside(next)
+    wait(5m)
+    expect dig.mark_inside(last) fails e and e.message.starts_with("Wait until 11:15")
     wait(1m)
     expect dig.mark_inside(last) fails e and e.message.starts_with("Dig is overdue")
   })

@@ -1,10 +1,12 @@
 // The button that marks a crew inside or out, or accounts for it, whichever comes next.
 import calls
 import widgets/dialog
+import ../../share/clashes
 import ../../share/site_time { Minute, clock }
 import ../../share/traffic { ListedTrip }
 import ../../share/trips { Plan }
 import ../../src/marking
+import ../../src/timetable
 import ./dig_clock
 
 pub view MarkButton(listed: ListedTrip) {
@@ -13,7 +15,12 @@ pub view MarkButton(listed: ListedTrip) {
   live is_due = @trip.can_still_go(dig_clock.now) and dig_clock.now >= @trip.plan.earliest_marking()
 
   fn mark_inside() {
-    detail = going_in_note(@trip.plan, dig_clock.now)
+    var detail = going_in_note(@trip.plan, dig_clock.now)
+    if dig_clock.now >= @trip.plan.entry().end {
+      right_now = await Server.timetable.watch()
+      detail = head_on_note(listed, right_now.near, dig_clock.now) + detail
+    }
+
     if await dialog.confirm("Mark {@trip.name} inside?", detail: detail, accept: "They're inside") {
       await Server.marking.mark_inside(@decision.seen)
     }
@@ -62,6 +69,16 @@ pub view StillInsideButton(listed: ListedTrip) {
       "Undo: they're still inside"
     </button>
   }
+}
+
+fn head_on_note(late: ListedTrip, near: [ListedTrip], now: Minute) -> Text {
+  met = near.filter(it => it.id != late.id and clashes.meets_by_going_late(late.trip, it.trip, now))
+  if met.is_empty() { return "" }
+  crews = met.sorted_by(it => it.trip.plan.exit_at).map(it => {
+    "{it.trip.name} coming out at {it.trip.plan.exit().times()}"
+  })
+
+  "Going in now would meet {crews.join(", and ")}. "
 }
 
 fn going_in_note(plan: Plan, now: Minute) -> Text {
