@@ -20,6 +20,18 @@ test "the officer adds cavers, who are listed by name, and only once" with scena
   })
 }
 
+test "a name isn't made new by a character that can't be seen" with scenarios {
+  play(() => {
+    dig = Dig()
+    expect dig.officer.send(Server.roster.add(Details { name: "An\u{200b}n" })) fails e
+      and e.message == "Ann is already on the roster."
+    renaming = Edit.of(Details { name: "Cy" }, Details { name: "\u{200e}Bo" })
+    expect dig.officer.send(Server.roster.change(dig.ids("Cy")[0], renaming)) fails e
+      and e.message == "Bo is already on the roster."
+    _ = dig.officer.send(Server.roster.add(Details { name: "Anna" }))
+  })
+}
+
 test "a team leader reads the roster, but can't add to it" with scenarios, test_tabs {
   play(() => {
     (leader, _) = invited("ann", :leader)
