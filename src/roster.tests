@@ -1,3 +1,4 @@
+import random
 import test_tabs { css }
 import server/scenarios { wait }
 import ./account { signed_in }
@@ -30,6 +31,53 @@ test "a name isn't made new by a character that can't be seen" with scenarios {
       and e.message == "Bo is already on the roster."
     _ = dig.officer.send(Server.roster.add(Details { name: "Anna" }))
   })
+}
+
+fn roster_of(names: [Str]) -> State {
+  var db = State {}
+  for i, name in names { db.cavers.insert("{i}", Caver { name }) }
+  db
+}
+
+// Joiners, direction marks, variation selectors, fillers, tags and control characters.
+const unseen: List<(Int, Int)> = [
+  (0x0, 0x8), (0x7f, 0x84), (0xad, 0xad), (0x34f, 0x34f), (0x61c, 0x61c), (0x115f, 0x1160),
+  (0x180b, 0x180f), (0x200b, 0x200f), (0x202a, 0x202e), (0x2060, 0x206f), (0x3164, 0x3164),
+  (0xfe00, 0xfe0f), (0xfeff, 0xfeff), (0xffa0, 0xffa0), (0xe0020, 0xe007f), (0xe0100, 0xe01ef),
+]
+
+// Gives "Zoë Lee" in a way that reads the same.
+fn disguised(edit rng: random.Rng) -> Text {
+  space = [" ", "  ", "\u{a0}", "\t"][rng.below(4)]
+  var name = ""
+  for letter in "{space}Zo{["ë", "e\u{308}"][rng.below(2)]}{space}Lee{space}".chars {
+    name.push_char(letter)
+    for _ in 0..rng.below(3) {
+      (first, last) = unseen[rng.below(unseen.size)]
+      name.push_char(Char.of(first + rng.below(last - first + 1)) else never)
+    }
+  }
+
+  name
+}
+
+test "a name that reads like another caver's is refused, and one that doesn't is saved" (
+  seed: u64,
+) {
+  var rng = random.new(seed)
+  (taken, name) = (disguised(edit rng), disguised(edit rng))
+  var db = roster_of([taken, "Cy"])
+  for id in ["new", "1"] {
+    expect save(edit db, id, Details { name }, 0) fails e
+      and e.message == "{taken} is already on the roster."
+  }
+
+  // The last has a Cyrillic o.
+  for other in ["Zoe Lee", "ZoëLee", "Zoë Le", "Z\u{43e}ë Lee"] {
+    expect save(edit db, other, Details { name: other }, 0) succeeds
+  }
+
+  expect save(edit db, "0", Details { name }, 0) succeeds
 }
 
 test "a team leader reads the roster, but can't add to it" with scenarios, test_tabs {
