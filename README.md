@@ -8,6 +8,8 @@ Open http://127.0.0.1:8081 and sign in with those, as the first safety officer. 
 
 An overdue crew is shown at the top of each signed-in screen, but nobody is phoned or mailed, so someone has to keep watch. Any safety officer can demote or disable another. NOTES.md has the rules.
 
+The roster refuses a name that differs from another only in case, spacing or characters that can't be seen. Look-alike letters from other alphabets stay different, so "Bo" with a Cyrillic о is accepted beside "Bo".
+
 If a crew is marked out by mistake, that can't be undone while another trip has its exit. So once that other crew has gone in, the first can't be put back on the roll call, and is never overdue.
 
 ## What's proved

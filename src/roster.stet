@@ -2,10 +2,10 @@
 // times the waiting trips again, since one may have missed new limits while the clock was fast.
 import calls { Edit, Seen }
 import fields
-import unicode
 import server/backend { Staff, Tx, User }
 import ../share/cavers { Caver, Name, Pace }
 import ../share/site_time { Minute, day_of, day_text, minute_of }
+import ./caver_names
 import ./retiming
 import ./schedule
 import ./state { State }
@@ -71,15 +71,17 @@ fn find(db: State, id: Str) -> Caver {
 }
 
 fn save(edit db: State, id: Str, details: Details, now: Minute) {
-  check_name_is_free(db, id, details.name)
+  // One of an earlier release's pair of namesakes can still be given their own minutes.
+  if db.cavers.get(id)?.name != details.name { check_name_is_free(db, id, details.name) }
   db.cavers.put(id, Caver { name: details.name, own_pace: details.own_pace })
   retiming.apply(edit db, now)
 }
 
 // A roll call can't tell two people apart if they have the same name.
 fn check_name_is_free(db: State, id: Str, name: Str) {
-  (holder_id, holder) = db.cavers.find(it => it.name, unicode.name_key(name)) else return
-  if holder_id != id {
-    fail calls.invalid("{holder.name} is already on the roster.", field: "name")
+  for holder in db.cavers.all_with_key(it => it.name, caver_names.key_of(name)) {
+    if holder.key() != id {
+      fail calls.invalid("{holder.value().name} is already on the roster.", field: "name")
+    }
   }
 }

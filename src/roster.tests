@@ -80,6 +80,15 @@ test "a name that reads like another caver's is refused, and one that doesn't is
   expect save(edit db, "0", Details { name }, 0) succeeds
 }
 
+test "either of an earlier release's namesakes can be renamed or timed, and no third joins them" {
+  var db = roster_of(["Ann", "An\u{200b}n"])
+  (id, name) = each(("0", "Ann"), ("1", "An\u{200b}n"))
+  expect save(edit db, id, Details { name, own_pace: 9 }, 0) succeeds
+  expect save(edit db, each(id, "new"), Details { name: "A\u{200b}nn" }, 0) fails e
+    and e.message.ends_with("is already on the roster.")
+  expect save(edit db, id, Details { name: "Anna" }, 0) succeeds
+}
+
 test "a team leader reads the roster, but can't add to it" with scenarios, test_tabs {
   play(() => {
     (leader, _) = invited("ann", :leader)

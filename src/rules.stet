@@ -1,6 +1,7 @@
 // The tests behind `State.rules`. Each compares the saved rows before a change and after it.
 import ../share/site_time { Minute, minutes_per_day }
 import ../share/trips { Status, Trip }
+import ./caver_names
 import ./schedule { is_timed_by_current_limits }
 import ./state { State }
 
@@ -8,6 +9,14 @@ pub fn keeps_limits_and_roster(before: State, after: State) -> Bool {
   after.usual_pace == before.usual_pace
     and after.longest_stay == before.longest_stay
     and after.cavers.all_changes(before.cavers, (_, _, _) => false)
+}
+
+pub fn new_names_are_free(before: State, after: State) -> Bool {
+  after.cavers.all_new_values(
+    before.cavers,
+    caver => caver.name,
+    name => after.cavers.count_by(it => it.name, caver_names.key_of(name)) == 1,
+  )
 }
 
 pub fn keeps_trips(before: State, after: State) -> Bool {

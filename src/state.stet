@@ -1,6 +1,5 @@
 // What the server saves, and the rules that it follows. Rows are held in memory, and each change is
 // synced to a log on disk before the reply is sent.
-import unicode
 import server/members
 import server/saved_state
 import server/store
@@ -8,6 +7,7 @@ import ../share/cavers { Caver, Pace }
 import ../share/roles { Role }
 import ../share/site_time { Minute, minute_of }
 import ../share/trips { Stay, Trip }
+import ./caver_names
 import ./history
 import ./roll_call
 import ./rules
@@ -20,7 +20,8 @@ pub type UserName = Text
 pub data CaverIndexes { name: store.Index<Text> }
 
 pub CaverIndexes is store.Indexes<Text, Caver> {
-  fn add_keys(edit self, _id: Text, caver: Caver) { @name.add_unique(unicode.name_key(caver.name)) }
+  // An earlier release may have saved a name twice, so a rule keeps them apart, and not this index.
+  fn add_keys(edit self, _id: Text, caver: Caver) { @name.add(caver_names.key_of(caver.name)) }
 }
 
 // `revision` goes up with each change, so that a decision can name the version that it was made on.
@@ -101,6 +102,8 @@ pub State is saved_state.Stored {
     kept_may_set =
       tx.keeps_rule("only a safety officer sets the limits and keeps the roster", may_set)
     proved require kept_may_set
+
+    tx.guard_rule("no caver is given another's name", rules.new_names_are_free(before, after))
 
     may_change = is_officer
       or rules.keeps_trips(before, after)

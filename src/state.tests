@@ -60,6 +60,21 @@ test "only a safety officer sets the limits and keeps the roster" (role: Role) {
   expect attempt.broken_rule(db => { db.usual_pace = 4 }) == broken
 }
 
+test "no caver is given another's name" {
+  (attempt, id) = (Attempt { status: :cancelled }, each("b", "new"))
+  expect attempt.broken_rule(db => db.cavers.put(id, Caver { name: "B\u{200b}o" })) is none
+  expect attempt.broken_rule(db => db.cavers.put(id, Caver { name: each("a", "A", "\u{200e}a") }))
+    == "no caver is given another's name"
+}
+
+test "the rules let an earlier release's namesakes be timed or renamed" {
+  var before = sample_state(:cancelled)
+  before.cavers.insert("twin", Caver { name: "\u{200e}a" })
+  var after = copy before
+  after.cavers.put("a", each(Caver { name: "a", own_pace: 9 }, Caver { name: "Ann" }))
+  expect rules.new_names_are_free(before, after)
+}
+
 test "a trip that can still go in is timed by the current limits" {
   rule = "a trip that can still go in is timed by the current limits"
   attempt = Attempt { now: each(120, 299) }
