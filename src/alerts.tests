@@ -1,6 +1,7 @@
 // The overdue alerts and the warnings belong on every screen, whatever its address.
 import test_tabs { css, open_tab }
 import server/scenarios { wait }
+import ./account { joined }
 import ./dig { Dig }
 import ./main { play }
 
@@ -26,5 +27,39 @@ test "an address with nothing at it has the alerts and the warnings, but not for
     visitor = open_tab("/nowhere", browser: "visitor")
     expect visitor.is_visible("There's nothing at this address.")
     expect visitor.count(css(".alert")) == 0
+  })
+}
+
+// Every screen, and each way in which an address can be wrong or refused.
+fn addresses(trip_id: Str) -> List<Text> {
+  screens = "/ /reserve /safety /logbook /people /account /forgot-password /reset"
+  of_trips = "/trips/{trip_id} /trips/{trip_id}/change /trips/x /trips/x/change"
+  "{screens} {of_trips} /nowhere /trips /safety/x/y /?day=x".words().list().map(it => Text(it))
+}
+
+test "every address shows each alert once to anyone who is signed in" {
+  set_time_limit(120s)
+  play(() => {
+    (dig, survey) = dig_in_trouble()
+    tab = each(joined("cy"), copy dig.lerato, copy dig.officer).open_tab("/")
+    var lacking = List<Text>()
+    for address in addresses(survey) {
+      tab.visit(address)
+      if tab.texts(css(".alert strong")) != both { lacking.push(address) }
+    }
+
+    expect lacking == []
+  })
+}
+
+test "no address tells a visitor about the dig" {
+  play(() => {
+    (_, survey) = dig_in_trouble()
+    tab = open_tab("/", browser: "visitor")
+    for address in addresses(survey) {
+      tab.visit(address)
+      expect tab.count(css(".alert")) == 0 and not tab.is_visible("Your session has ended.")
+      for secret in ["Survey", "Ghost", "Gus"] { expect not tab.received_text().contains(secret) }
+    }
   })
 }
