@@ -4,7 +4,7 @@
 
 ### Who may see and do what
 
-- A visitor sees nothing but the sign-in form. People join only by a safety officer's invitation.
+- A visitor learns nothing about the dig, at any address. People join only by a safety officer's invitation.
 - A **crew member** sees the timetable, the roster, the limits and the logbook, and changes none of them.
 - A **team leader** also reserves trips, and changes, cancels, marks and accounts for their own.
 - A **safety officer** may do that for any trip. Only they set the limits, keep the roster, invite people, give roles and see email addresses.
@@ -44,6 +44,7 @@
 - A crew is overdue from the minute that its way out ends, so from 15:19 for 15:00–15:19. Until it's marked out, the timetable says to keep the squeeze clear, whoever has reserved it, and only a safety officer can mark another crew inside.
 - From the minute that its way out ends, a trip that was never marked inside or cancelled is *unaccounted for*, however long ago that was. The warnings come below any overdue alerts, with the latest first. They stop nothing: the crew isn't on the roll call, and doesn't count as overdue.
 - A warning stays until the trip is cancelled, is given new times, or is *accounted for* by confirming that all of its cavers are on the surface. It then stays on its day, and keeps both crossings, since it may have used them.
+- The alerts and warnings are also on the screens that a visitor may open, such as an unknown address or a password reset, for anyone who is signed in.
 - A crew that's marked out early frees its cavers, and any crossing that hadn't begun. That can be undone for a day. The undo is refused, even to a safety officer, while another trip has the exit or one of the cavers.
 - New limits lengthen or shorten the crossings of trips that can still go in, and move none of their starts. If any of those would no longer fit, the limits are refused until it has been changed or cancelled.
 - The same goes for a caver's own minutes. A caver can't be taken off the roster while they're on a trip that can still go in, while they're inside, or for the day in which marking them out can be undone.

@@ -1,9 +1,10 @@
 // The overdue alerts and the warnings belong on every screen, whatever its address.
 import test_tabs { css, open_tab }
-import server/scenarios { wait }
+import server/scenarios { becomes_true, wait }
 import ./account { joined }
 import ./dig { Dig }
 import ./main { play }
+import ./marking
 
 with scenarios, test_tabs
 
@@ -61,5 +62,24 @@ test "no address tells a visitor about the dig" {
       expect tab.count(css(".alert")) == 0 and not tab.is_visible("Your session has ended.")
       for secret in ["Survey", "Ghost", "Gus"] { expect not tab.received_text().contains(secret) }
     }
+  })
+}
+
+test "a screen outside the shell follows the clock, other people's changes and the session" {
+  play(() => {
+    dig = Dig()
+    tab = dig.lerato.open_tab(each("/nowhere", "/reset"))
+    id = dig.reserve("Ghost", "Di", "11:00", "11:05")
+    wait(9m)
+    expect tab.count(css(".alert")) == 0
+    wait(1m)
+    expect tab.texts(css(".alert strong")) == ["Ghost is unaccounted for."]
+    if each(true, false) {
+      dig.pieter.send(Server.marking.account_for(dig.seen(id)))
+    } else {
+      expect dig.lerato.post("/_calls/sign_out", "").status() == 204
+    }
+
+    expect becomes_true(45s, () => tab.count(css(".alert")) == 0)
   })
 }

@@ -2,7 +2,7 @@
 // import that file here.
 import calls { CallError }
 import site
-import ./layout { Layout }
+import ./layout { Porch }
 import ./account_screen
 import ./booking_screens
 import ./logbook_screen
@@ -17,8 +17,9 @@ import ./trip_screen
 const config = site.Config {}
 
 // This takes a screen's place if there's no such address, or if a query that the screen awaits is
-// refused. It may be drawn inside the Shell or without it, so it brings its own margins.
-view ErrorPage(error: CallError) at else in Layout {
+// refused. A refusal is drawn in that screen's layouts, and not in the Porch. It may then be inside
+// the Shell or without it, so it brings its own margins.
+view ErrorPage(error: CallError) at else in Porch {
   // If a session has just ended, the layout is already offering a sign-in.
   if error.kind is :signed_out and not Server.session_ended {
     <main class="cave-mouth"><SignInForm/></main>

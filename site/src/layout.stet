@@ -14,21 +14,45 @@ import ./watch { Alerts }
 
 // Goes around every screen.
 pub view Layout(children: view()) {
+  // Setting a password ends the session, and that screen goes on to offer its own sign-in.
+  live is_locked = Server.session_ended and router.segments() != ["reset"]
+
   <title>"Turns Through the Squeeze"</title>
-  if Server.session_ended { <SignInAgain/> }
+  if @is_locked { <SignInAgain/> }
 
   // An invisible screen keeps its typing and its scroll position.
-  <div class.signed-out={Server.session_ended}>children()</div>
+  <div class.signed-out={@is_locked}>children()</div>
   <dialog.ConfirmDialog/>
   <toasts.ToastList/>
   <tooltips.Tooltips/>
 
   // The last title wins, and the screen's may be private.
-  if Server.session_ended { <title>"Sign in again"</title> }
+  if @is_locked { <title>"Sign in again"</title> }
 }
 
 // Goes around the screens that a visitor may see.
-pub view Porch(children: view()) in Layout { <main class="flow narrow">children()</main> }
+pub view Porch(children: view()) in Layout {
+  <main class="flow narrow">
+    if not Server.session_ended { <AlertsIfSignedIn/> }
+    children()
+  </main>
+}
+
+// A visitor is refused the watch, so this doesn't await it. The alerts need the clock to tick.
+view AlertsIfSignedIn() {
+  live right_now = Server.timetable.watch()
+
+  task live {
+    run while @right_now is not none
+
+    await Server.follow_changes()
+  }
+
+  if @right_now is some(watch) {
+    <p><dig_clock.Ticker/></p>
+    <Alerts watch={watch}/>
+  }
+}
 
 // Goes around the screens that need an account.
 pub view Shell(children: view()) in Layout {
