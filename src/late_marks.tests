@@ -52,7 +52,10 @@ test "an officer may mark a late crew, after a question that names the crew comi
     wait(3h + 5m)
     tab = dig.officer.open_tab("/")
     tab.click("Mark inside: Late")
-    expect tab.has_text(css("dialog"), "Going in now would meet Survey coming out at 15:00–15:19.")
+    expect tab.has_text(
+      css("dialog"),
+      "ended at 12:35, and going in now would meet Survey coming out at 15:00–15:19.",
+    )
     tab.click("They're inside")
     expect tab.texts(css("#roll-call dd")) == ["4 people", "Ann, Bo, Gus, Cy"]
   })
@@ -70,7 +73,7 @@ test "the question and the refusal name each crew that would be met, and no othe
     tab.click("Mark inside: Late")
     expect tab.has_text(
       css("dialog"),
-      "would meet Survey coming out at 15:00–15:19, and Map coming out at 15:15–15:20. Cy, Di.",
+      "would meet Survey coming out at 15:00–15:19, and Map coming out at 15:15–15:20. If",
     )
     tab.click("They're inside")
     expect tab.has_text(

@@ -15,12 +15,9 @@ pub view MarkButton(listed: ListedTrip) {
   live is_due = @trip.can_still_go(dig_clock.now) and dig_clock.now >= @trip.plan.earliest_marking()
 
   fn mark_inside() {
-    var detail = going_in_note(@trip.plan, dig_clock.now)
-    if dig_clock.now >= @trip.plan.entry().end {
-      right_now = await Server.timetable.watch()
-      detail = head_on_note(listed, right_now.near, dig_clock.now) + detail
-    }
-
+    is_late = dig_clock.now >= @trip.plan.entry().end
+    near: List<ListedTrip> = if is_late { (await Server.timetable.watch()).near } else { [] }
+    detail = going_in_note(listed, near, dig_clock.now)
     if await dialog.confirm("Mark {@trip.name} inside?", detail: detail, accept: "They're inside") {
       await Server.marking.mark_inside(@decision.seen)
     }
@@ -71,23 +68,24 @@ pub view StillInsideButton(listed: ListedTrip) {
   }
 }
 
-fn head_on_note(late: ListedTrip, near: [ListedTrip], now: Minute) -> Text {
+fn head_on_clause(late: ListedTrip, near: [ListedTrip], now: Minute) -> Text {
   met = near.filter(it => it.id != late.id and clashes.meets_by_going_late(late.trip, it.trip, now))
   if met.is_empty() { return "" }
   crews = met.sorted_by(it => it.trip.plan.exit_at).map(it => {
     "{it.trip.name} coming out at {it.trip.plan.exit().times()}"
   })
 
-  "Going in now would meet {crews.join(", and ")}. "
+  ", and going in now would meet {crews.join(", and ")}"
 }
 
-fn going_in_note(plan: Plan, now: Minute) -> Text {
+fn going_in_note(listed: ListedTrip, near: [ListedTrip], now: Minute) -> Text {
+  plan = listed.trip.plan
   timing = if now < plan.entry_at {
     "They have to wait at the squeeze until {clock(plan.entry_at)}."
   } else if now < plan.entry().end {
     "They all have to be through by {clock(plan.entry().end)}. If they can't be, change the times instead."
   } else {
-    "Their way in ended at {clock(plan.entry().end)}. If they aren't through already, change the times instead."
+    "Their way in ended at {clock(plan.entry().end)}{head_on_clause(listed, near, now)}. If they aren't through already, change the times instead."
   }
 
   "{plan.names()}. {timing} Their way out, {plan.exit().times()}, will be locked."
