@@ -74,7 +74,8 @@ fn describe_trip(was: Trip?, saved: Trip?) -> Text {
     (_, :inside(_)) => "Marked {now.name} inside: {now.plan.names()}."
     (_, :out(since, until)) => "Marked {now.name} out, after {length_text(until - since)}."
     (_, :cancelled) => "Cancelled {now.title()}."
-    (_, :accounted_for) => "Accounted for {now.title()}, with everyone on the surface: {now.plan.names()}."
+    (_, :accounted_for) =>
+      "Accounted for {now.title()}, with everyone on the surface: {now.plan.names()}."
   }
 }
 

@@ -104,11 +104,11 @@ pub fn statuses_go_in_order(before: State, after: State) -> Bool {
 }
 
 table may_become(was: Status, next: Status) -> Bool {
-  :booked                  | :booked or :inside(_) or :cancelled => true
-  :booked or :accounted_for | :accounted_for => true
-  :inside(_) or :out(_, _) | :inside(_) or :out(_, _)            => true
-  :cancelled               | :cancelled                          => true
-  _                        | _                                   => false
+  :booked                   | :booked or :inside(_) or :cancelled => true
+  :booked or :accounted_for | :accounted_for                      => true
+  :inside(_) or :out(_, _)  | :inside(_) or :out(_, _)            => true
+  :cancelled                | :cancelled                          => true
+  _                         | _                                   => false
 }
 
 // This doesn't call the helpers that marking does, so that a mistake in one of those breaks it.
@@ -147,7 +147,10 @@ pub fn sends_no_late_crew_head_on(before: State, after: State, now: Minute) -> B
     through_at = now + trips.crossing_minutes(saved.trip.plan.crew)
     schedule.trips_near(after, now, through_at).all(((other_id, other)) => {
       exit = other.trip.plan.exit()
-      other_id == id or not other.trip.holds(:outward) or exit.end <= now or through_at <= exit.start
+      other_id == id
+        or not other.trip.holds(:outward)
+        or exit.end <= now
+        or through_at <= exit.start
     })
   })
 }

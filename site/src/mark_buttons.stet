@@ -71,9 +71,9 @@ pub view StillInsideButton(listed: ListedTrip) {
 fn head_on_clause(late: ListedTrip, near: [ListedTrip], now: Minute) -> Text {
   met = near.filter(it => it.id != late.id and clashes.meets_by_going_late(late.trip, it.trip, now))
   if met.is_empty() { return "" }
-  crews = met.sorted_by(it => it.trip.plan.exit_at).map(it => {
-    "{it.trip.name} coming out at {it.trip.plan.exit().times()}"
-  })
+  crews = met
+    .sorted_by(it => it.trip.plan.exit_at)
+    .map(it => "{it.trip.name} coming out at {it.trip.plan.exit().times()}")
 
   ", and going in now would meet {crews.join(", and ")}"
 }
