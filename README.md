@@ -1,12 +1,12 @@
 # Turns Through the Squeeze
 
-The timetable for a cave passage that can be used in only one direction at a time. The safety officer keeps a roster of cavers, and sets the minutes that each needs and the longest stay. Team leaders reserve a way in and a way out together, and are offered the nearest times if theirs don't fit. They mark their crews inside and out. Everyone sees the day's traffic drawn as a section through the cave, who is underground, who is overdue, and a logbook.
+The timetable for a cave passage that can be used in only one direction at a time. The safety officer keeps a roster of cavers, and sets the minutes that each needs and the longest stay. Team leaders reserve a way in and a way out together, and are offered the nearest times if theirs don't fit. They mark their crews inside and out. Everyone sees the day's traffic drawn as a section through the cave, who is underground, who is overdue or unaccounted for, and a logbook.
 
     ADMIN_EMAIL=you@example.com ADMIN_PASSWORD=a-long-password stet run --watch
 
 Open http://127.0.0.1:8081 and sign in with those, as the first safety officer. Check the limits and add cavers under Safety, and then invite the team leaders under People. Until mail is set up, the server prints each invitation's link. It needs Node 22.15 or later, and `.ci/run` runs the proofs and the tests.
 
-An overdue crew is shown at the top of each signed-in screen, but nobody is phoned or mailed, so someone has to keep watch. Any safety officer can demote or disable another. NOTES.md has the rules.
+An overdue crew is shown at the top of each signed-in screen. Below that is a warning for each crew that's unaccounted for: its way out has ended, and nobody marked it inside. The warning stays until the trip's leader or a safety officer cancels the trip, gives it new times, or confirms that its cavers are on the surface. Nobody is phoned or mailed, so someone has to keep watch. Any safety officer can demote or disable another. NOTES.md has the rules.
 
 The roster refuses a name that differs from another only in case, spacing or characters that can't be seen. Look-alike letters from other alphabets stay different, so "Bo" with a Cyrillic о is accepted beside "Bo".
 
@@ -24,6 +24,9 @@ For every mutation, including any that's added later:
 - No trip is deleted. Each begins as booked, is only out after it has been inside, and stays cancelled once it's cancelled.
 - No caver is marked inside with two crews at once, or taken off the roster while they're inside or their mark out can be undone.
 - From the minute that a crew's way out ends until it's marked out, only a safety officer sends another crew in.
+- Once a crew's way in has ended, only a safety officer first marks it inside if a crossing from that minute would overlap a way out that another trip holds.
+- A trip that's unaccounted for changes only by being cancelled, given a way in that hasn't passed, or accounted for.
+- A trip is only accounted for if it's still booked and its way out has ended. It keeps its cavers and its times, and never changes again.
 - A crew is first marked inside at most 15 minutes early, never so early that it would outlast the stay, and before its way out begins. Marking it out can't be undone after a day. A mark has the time at which it was made.
 - No trip is given new times with a way in that has passed.
 - Only a trip's leader or a safety officer changes it, and only an officer changes the limits or the roster.
@@ -33,11 +36,13 @@ And of the functions that the mutations use:
 
 - A crew from the roster is refused a plan only if it can't get in and then out within the stay. The test for clashes refuses a trip only if it does clash, so a crew may follow right behind another's last caver.
 - The server's list of the crews inside has every crew that's marked inside, and no other.
+- What the server sends for the alerts has every trip whose way out has ended and that's still booked or inside, however long ago that was. Showing them on each screen is only tested.
+- The test for a late mark refuses it only if the way in has ended and the crew would meet another coming out.
 
 ### Where the proofs stop
 
 - They take on trust Stet's store, its sign-in and the server's clock. New limits skip a trip whose way out has begun, so one can miss them while the clock is fast. It then shows its old minutes, but can't go in on them.
-- They're about the timetable and the marks, and not about where people are. A crew that's early or late crosses outside its slot, and one that nobody marks inside is never overdue.
+- They're about the timetable and the marks, and not about where people are. A crew that's early or late crosses outside its slot, and one that nobody marks inside is only missed once its way out has ended.
 - They're about changes. The ones on clashes and on being inside twice say that a new dig has neither, and that no change brings one in. An earlier release's trips may have cavers who pass each other, and those trips can't go in.
 - They don't say that a valid request is saved, or saved as it was asked for.
 
@@ -46,6 +51,7 @@ And of the functions that the mutations use:
 - Every saved plan has a way out that follows its way in, within the longest stay that's saved with it.
 - Every change to a trip adds an entry about that trip to the logbook.
 - Only an officer sets someone else's name.
+- No caver is added with another's name, or renamed to it. Which names count as the same is only tested.
 - A server won't start on another release's rows if two trips meet head on or need the same caver, or a caver is inside twice. Those checks are tested on changes, and not at a start.
 
 ## What's only tested
@@ -54,7 +60,7 @@ And of the functions that the mutations use:
 - That a crew waits for one that comes out first.
 - Who may read what, and who may invite people and give roles. Tests that find each route by themselves look for a reply that tells a visitor about the dig, or tells an email address to anyone but an officer.
 - The offer of nearest times (against trying every minute), and the wording of the logbook's entries.
-- All that the page shows. Its tests read back the figures, measure the drawing, and set the server's clock apart from the device's.
+- All that the page shows, including the question before a late mark. Its tests look for the alerts at a list of addresses that has every screen, as each role and as a visitor. They also read back the figures, measure the drawing, and set the server's clock apart from the device's.
 
 ## The code
 
@@ -64,6 +70,8 @@ The drawing is plain markup, since Stet has no part for charts. It doesn't use e
 
 ## Putting it online
 Stet's pages are experimental, and `stet doc KNOWN.pages` lists their known bugs.
+
+On data from a release that had no warnings, every past trip that was never marked or cancelled gets one, until someone settles it. Such a release can't open the data again once a trip has been accounted for, so back it up first.
 
 For a hosting service, run `stet release --verify --target x86_64-linux-gnu` and then `stet deploy docker`, which adds a Dockerfile and out/backup. Ship everything in out/, and give it these settings. `stet doc DEPLOY BACKUPS` has the rest.
 - HOST=0.0.0.0 serves other machines, and PORT is 8080 by default. HOSTS lists the names that people call it by, separated by commas, such as notes.example.com or a router's nas.lan or nas.fritz.box. The server refuses any other, apart from an address or a local name such as localhost.
