@@ -1,23 +1,31 @@
 # Notes
 
+## Open questions
+
+- **Does an extra way out that a caver already had excuse missing an earlier one?** Here it doesn't. The roll call says that they missed it until they're marked out, or are given another once the missed one has begun. Otherwise a fallback for the evening would hide every miss before it.
+- **Can an extra way out that one undo went without come back with a later one?** Here it can, since it's still a freed one. It never comes back by itself.
+
 ## Rules that must always hold
 
 ### Who may see and do what
 
 - A visitor learns nothing about the dig, at any address. People join only by a safety officer's invitation.
 - A **crew member** sees the timetable, the roster, the limits and the logbook, and changes none of them.
-- A **team leader** also reserves trips, and changes, cancels, marks and accounts for their own.
-- A **safety officer** may do that for any trip. Only they set the limits, keep the roster, invite people, give roles and see email addresses.
+- A **team leader** also reserves trips, and changes, cancels, marks, accounts for and reserves extra ways out for their own.
+- A **safety officer** may do that for any trip. Only they reserve an extra way out that ends after the booked one starts, set the limits, keep the roster, invite people, give roles and see email addresses.
 
 ### The passage
 
-- A crew going in and a crew coming out never have the squeeze at the same time.
+- A crew going in and a crew coming out never have the squeeze at the same time. That includes extra ways out.
 - A crew may follow another, but none of its cavers ever passes one of that crew.
 - A crossing blocks the squeeze for the minutes of everyone in the crew, added up.
-- Every way in has a way out. From the first person going in to the last person coming out is never longer than the allowed stay.
-- Nobody can take, move, shorten or delete the exit of a crew that's marked inside. That includes its own leader and the safety officer.
+- Every way in has a way out. From the first person going in to the last person coming out is never longer than the allowed stay. Only a safety officer's extra way out may run past it.
+- While a caver is marked inside, nobody can take, move, shorten or delete any way out that's held for them, booked or extra. That includes their own leader and the safety officer.
+- An extra way out is only freed if all of its cavers are marked out before it begins. It never overlaps another way out of its own crew.
+- The booked way out alone decides when a crew is overdue.
+- The roll call has each caver from their mark inside until their own mark out, once. A trip is out just when its last caver is.
 - New limits don't apply to a crew that's inside. It keeps the minutes and the longest stay that it went in with.
-- No team leader marks a crew inside after its way in, when it would meet another coming out.
+- No team leader marks a crew inside after its way in, when it would meet another coming out, by a booked way out or an extra one.
 - A crew goes in as it was booked, timed by the limits and the roster of that moment.
 - Once a crew has gone in, its cavers and its times never change, even after it's marked out.
 - No trip is ever deleted, and a cancelled trip stays cancelled.
@@ -26,7 +34,7 @@
 - Once a trip's way out has ended, every signed-in screen shows it until someone has marked it out, cancelled it, moved it or accounted for it.
 - Only a trip that's unaccounted for can be accounted for. It can't then be changed, cancelled or marked again.
 - Nobody reserves a time that has passed.
-- Every change to a trip is in the logbook, and nothing in the logbook is ever changed or removed.
+- Every change to a trip is in the logbook, with the cavers' names for a reservation, a mark or an undo, and nothing in the logbook is ever changed or removed.
 
 ## Other rules that a user would notice
 
@@ -45,7 +53,14 @@
 - From the minute that its way out ends, a trip that was never marked inside or cancelled is *unaccounted for*, however long ago that was. The warnings come below any overdue alerts, with the latest first. They stop nothing: the crew isn't on the roll call, and doesn't count as overdue.
 - A warning stays until the trip is cancelled, is given new times, or is *accounted for* by confirming that all of its cavers are on the surface. It then stays on its day, and keeps both crossings, since it may have used them.
 - The alerts and warnings are also on the screens that a visitor may open, such as an unknown address or a password reset, for anyone who is signed in.
-- A crew that's marked out early frees its cavers, and any crossing that hadn't begun. That can be undone for a day. The undo is refused, even to a safety officer, while another trip has the exit or one of the cavers.
+- Cavers are marked out by name, and each is free for another trip from that minute. The booked way out keeps its full length until the last is out, which frees any crossing that hadn't begun.
+- Each caver's mark out can be undone for a day from that mark. The undo is refused, even to a safety officer, while another trip has that caver or the booked way out. Once a trip is out, one button undoes its last mark, for all the cavers in it.
+- An undo takes back each of that caver's freed extra ways out that clashes with nothing, even one whose time has passed. Otherwise it goes ahead without it, and the logbook says so.
+- An *extra way out* is for cavers who are still inside. It starts from this minute up to 23 h 59 min later, and not before the crew's way in has ended. Its cavers go in the crew's order, with the minutes that they went in with. A caver may have several, and their later trips stand in its way only by their crossings.
+- An extra way out keeps its full length and its names while any of its cavers is inside. It counts as a way out everywhere but for being overdue, and puts its trip on the day that it happens.
+- When an extra way out doesn't fit, the form offers the first later start that this person could reserve, at least 5 minutes from now.
+- A caver has missed an extra way out from the minute that it ends, and the roll call says so. The overdue alert gives the times of each one after the booked way out that's for someone still inside.
+- A trip's form says if a chosen caver is overdue, and still accepts them.
 - New limits lengthen or shorten the crossings of trips that can still go in, and move none of their starts. If any of those would no longer fit, the limits are refused until it has been changed or cancelled.
 - The same goes for a caver's own minutes. A caver can't be taken off the roster while they're on a trip that can still go in, while they're inside, or for the day in which marking them out can be undone.
 - Someone who is taken off the roster and added again counts as a different caver.
