@@ -5,7 +5,7 @@ import ./trips { Trip }
 
 pub type Clash =
   | in_squeeze(kind: Conflict, ours: Crossing, theirs: Crossing)
-  | same_caver(name: Text)
+  | same_caver(name: Text, until: Minute)
 
 pub fn between(ours: Trip, theirs: Trip) -> Clash? {
   claim (result is none) == are_apart(ours, theirs)
@@ -25,9 +25,11 @@ fn in_squeeze(ours: Trip, our_way: Direction, theirs: Trip, their_way: Direction
 
 fn same_caver(ours: Trip, theirs: Trip) -> Clash? {
   both_from = max(ours.plan.entry_at, theirs.plan.entry_at)
-  if both_from >= min(ours.ends_at(), theirs.ends_at()) { return none }
-  member = try ours.plan.crew.first_where(it => theirs.plan.has_caver(it.id))
-  :same_caver(member.name)
+  member = try ours.plan.crew.first_where(it => {
+    theirs.plan.has_caver(it.id) and both_from < min(ours.frees_at(it.id), theirs.frees_at(it.id))
+  })
+
+  :same_caver(member.name, theirs.frees_at(member.id))
 }
 
 // All of that but the test for passing, which an earlier release's trips may fail.
@@ -65,12 +67,14 @@ pub spec fn are_apart(a: Trip, b: Trip) -> Bool {
     }
   }
 
-  are_at_once = max(a.plan.entry_at, b.plan.entry_at) < min(a.ends_at(), b.ends_at())
-  share_a_caver = any one in a.plan.crew {
-    any other in b.plan.crew { one.id == other.id }
+  need_a_caver_at_once = any one in a.plan.crew {
+    any other in b.plan.crew {
+      one.id == other.id
+        and max(a.plan.entry_at, b.plan.entry_at) < min(a.frees_at(one.id), b.frees_at(one.id))
+    }
   }
 
-  share_the_squeeze_safely and not (are_at_once and share_a_caver)
+  share_the_squeeze_safely and not need_a_caver_at_once
 }
 
 // So it makes no difference which of two trips was reserved first.
@@ -88,7 +92,7 @@ pub fn Clash.explain(self, other: Trip) -> Text {
   match self {
     :in_squeeze(:head_on, ours, theirs) => "The {ours.direction.noun}, {ours.times()}, would meet {other.name} {theirs.direction.verb} at {theirs.times()}."
     :in_squeeze(:passing, ours, theirs) => "The {ours.direction.noun}, {ours.times()}, would have to pass or go abreast of {other.name} at {theirs.times()}. To follow a crew, your first caver has to start after its last, and be through after them."
-    :same_caver(name) =>
-      "{name} is with {other.name} from {clock(other.plan.entry_at)} to {clock(other.ends_at())}."
+    :same_caver(name, until) =>
+      "{name} is with {other.name} from {clock(other.plan.entry_at)} to {clock(until)}."
   }
 }

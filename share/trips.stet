@@ -12,6 +12,9 @@ pub type Stay = Int where 10 <= it <= minutes_per_day, "Enter from 10 to 1,440 m
 // changed.
 pub data Member { key id: Text, name: Name, pace: Pace }
 
+pub fn names(crew: [Member]) -> Text { crew.map(member => Text(member.name)).join(", ") }
+pub fn has_caver(crew: [Member], id: Str) -> Bool { crew.any(member => member.id == id) }
+
 // A crew goes through one person at a time.
 pub fn crossing_minutes(crew: [Member]) -> Int { crew.sum(member => Int(member.pace)) }
 
@@ -41,9 +44,9 @@ pub fn Plan.crossing(self, direction: Direction) -> Crossing {
 pub fn Plan.entry(self) -> Crossing { @crossing(:inward) }
 pub fn Plan.exit(self) -> Crossing { @crossing(:outward) }
 pub fn Plan.stay(self) -> Int { @exit().end - @entry_at }
-pub fn Plan.names(self) -> Text { @crew.map(member => Text(member.name)).join(", ") }
+pub fn Plan.names(self) -> Text { names(@crew) }
 pub fn Plan.caver_ids(self) -> List<Text> { @crew.map(member => copy member.id) }
-pub fn Plan.has_caver(self, id: Str) -> Bool { @crew.any(member => member.id == id) }
+pub fn Plan.has_caver(self, id: Str) -> Bool { has_caver(@crew, id) }
 
 // There's no signal underground, so a crew may be marked inside as it leaves the surface. That's
 // never so early that it would be marked inside for more than the longest stay.
@@ -96,7 +99,32 @@ pub type Status =
   | cancelled
   | accounted_for  // It was never marked inside, and its cavers have been seen on the surface.
 
-pub data Trip { name: Name, task: Task = "", plan: Plan, status: Status = :booked }
+// A trip is inside until its last caver is out. `out_ahead` has when each caver, by id, was marked
+// out ahead of the rest. The mark that brings out the last of them is in the status.
+pub data Trip {
+  name: Name,
+  task: Task = "",
+  plan: Plan,
+  status: Status = :booked,
+  out_ahead: Map<Text, Minute> = Map(),
+} where status is :inside(_) | :out(_, _) or out_ahead.is_empty()
+
+// When this caver of the crew was marked out, if they have been.
+pub fn Trip.out_at(self, id: Str) -> Minute? {
+  if @out_ahead.get(id) is some(minute) { return minute }
+  if @status is :out(_, until) { until } else { none }
+}
+
+pub fn Trip.has_inside(self, id: Str) -> Bool {
+  @status is :inside(_) and @plan.has_caver(id) and not @out_ahead.has(id)
+}
+
+// The crew's part of the roll call.
+pub fn Trip.cavers_inside(self) -> List<Member> {
+  claim result == @plan.crew.filter(it => @status is :inside(_) and @out_at(it.id) is none)
+
+  @plan.crew.filter(it => @status is :inside(_) and not @out_ahead.has(it.id))
+}
 
 // A crew that's out early gives back a crossing that hadn't begun. One that had begun still blocks
 // the squeeze for its full time. One that's accounted for may have used both.
@@ -118,7 +146,7 @@ pub fn Trip.held_crossings(self) -> List<Crossing> {
   Direction.all.filter(way => @holds(way)).map(way => @plan.crossing(way))
 }
 
-// When its cavers are free for another trip, by the timetable.
+// When the last of its cavers is free for another trip, by the timetable.
 pub fn Trip.ends_at(self) -> Minute {
   claim if @status is :booked | :inside(_) {
     result == @plan.exit_at + crossing_minutes(@plan.crew)
@@ -129,6 +157,10 @@ pub fn Trip.ends_at(self) -> Minute {
     :out(_, until) => min(until, @plan.exit().end)
     :cancelled => @plan.entry_at
   }
+}
+
+pub fn Trip.frees_at(self, id: Str) -> Minute {
+  if @out_at(id) is some(minute) { min(minute, @plan.exit().end) } else { @ends_at() }
 }
 
 // A crew that's late may still go in, for as long as its way out is ahead of it.
@@ -161,9 +193,14 @@ pub fn Trip.is_unaccounted_for(self, now: Minute) -> Bool {
   @status is :booked and now >= @plan.exit().end
 }
 
-// Marking a crew out can be undone for a day.
-pub fn Trip.could_be_inside(self, now: Minute) -> Bool {
-  @status is :out(_, until) and now - minutes_per_day <= until
+// Marking a caver out can be undone for a day.
+pub fn Trip.could_have_inside(self, id: Str, now: Minute) -> Bool {
+  @plan.has_caver(id) and @out_at(id) is some(minute) and now - minutes_per_day <= minute
+}
+
+// The cavers whose mark brought the trip out.
+pub fn Trip.last_out(self) -> List<Member> {
+  @plan.crew.filter(it => @status is :out(_, _) and not @out_ahead.has(it.id))
 }
 
 // A crew keeps its name from day to day, so this says which day's trip is meant.

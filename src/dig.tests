@@ -5,10 +5,12 @@ import test_tabs { BrowserTab, css, role }
 import time { Date, TimeOfDay }
 import server/scenarios { TestClient, wait }
 import ../share/requests { Request, Times }
+import ../share/site_time
 import ../share/traffic { Version }
 import ../share/trips { Trip }
 import ./account { signed_in }
 import ./booking
+import ./logbook
 import ./marking
 import ./people { invited }
 import ./roster { Details }
@@ -94,6 +96,29 @@ pub fn Dig.reserve(self, name: Str, crew: Str, entry: Str, exit: Str, day: Date 
 pub fn Dig.reserve_ghost(self) -> Text { @reserve("Ghost", "Di Ed", "13:00", "14:00") }
 
 pub fn Dig.mark_inside(self, id: Str) { @pieter.send(Server.marking.mark_inside(@seen(id))) }
+
+// Survey is inside, and Pieter's Scan is booked in at 13:30–13:40 and out at 16:00–16:10.
+pub fn Dig.survey_and_scan(self) -> (Text, Text) {
+  scan = @reserve("Scan", "Di Ed", "13:30", "16:00")
+  (@survey_inside(), scan)
+}
+
+pub fn Dig.mark_out(self, id: Str, names: Str) {
+  @officer.send(Server.marking.mark_out(@seen(id), caver_ids: @ids(names)))
+}
+
+pub fn Dig.undo(self, id: Str, names: Str) {
+  @officer.send(Server.marking.mark_still_inside(@seen(id), caver_ids: @ids(names)))
+}
+
+pub fn Dig.last_entry(self, id: Str) -> Text {
+  (@officer.send(Server.logbook.of_trip(id)).last() else never).text
+}
+
+pub fn Dig.wait_until(self, clock: Str, day: Date = monday) {
+  now = site_time.minute_of(@officer.send(Server.timetable.server_time()))
+  wait(1m * (site_time.minute_at(day, TimeOfDay.parse(clock) else never) - now))
+}
 
 pub fn pick_caver(tab: BrowserTab, name: Str) {
   tab.type(css("#cavers"), name)

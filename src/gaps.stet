@@ -12,12 +12,12 @@ pub fn nearest(wanted: Plan, others: [Trip], earliest: Minute, within: Int = rea
   (first, last) = (max(earliest, wanted.entry_at - within), wanted.entry_at + within)
   entries = free_starts(others, :inward, wanted.crew, first, min(last, site_time.end_of_calendar))
   exits = free_starts(others, :outward, wanted.crew, first, last + wanted.longest_stay)
-  with_same_cavers = others.filter(other => wanted.crew.any(it => other.plan.has_caver(it.id)))
+  busy = others.flat_map(other => times_needed(other, wanted.crew))
 
   var best: Plan? = none, least = Int.max_value()
   for entry_at in entries.sorted_by(it => (it - wanted.entry_at).abs()) {
     if (entry_at - wanted.entry_at).abs() >= least { break }
-    out_by = min(entry_at + wanted.longest_stay, next_needed(with_same_cavers, entry_at))
+    out_by = min(entry_at + wanted.longest_stay, next_needed(busy, entry_at))
     possible = exits.filter(it => entry_at + minutes <= it <= out_by - minutes)
     exit_at = possible.min_by(it => distance(wanted, entry_at, it)) else continue
     if distance(wanted, entry_at, exit_at) < least {
@@ -52,8 +52,15 @@ fn free_starts(
   starts
 }
 
-// The first minute from `from` on in which one of these trips needs its cavers.
-fn next_needed(others: [Trip], from: Minute) -> Minute {
-  ahead = others.filter(other => max(from, other.plan.entry_at) < other.ends_at())
-  ahead.map(other => max(from, other.plan.entry_at)).min() else Int.max_value()
+// From when until when this trip needs each of these cavers who is on it.
+fn times_needed(trip: Trip, crew: [Member]) -> List<(Minute, Minute)> {
+  crew
+    .filter(it => trip.plan.has_caver(it.id))
+    .map(it => (trip.plan.entry_at, trip.frees_at(it.id)))
+}
+
+// The first minute from `from` on that's within one of these times.
+fn next_needed(busy: [(Minute, Minute)], from: Minute) -> Minute {
+  ahead = busy.filter(((start, end)) => max(from, start) < end)
+  ahead.map(((start, _)) => max(from, start)).min() else Int.max_value()
 }

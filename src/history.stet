@@ -3,7 +3,7 @@
 import server/saved_state { Tx }
 import ../share/cavers { Caver }
 import ../share/site_time { Minute, day_of, day_text, length_text, minute_of }
-import ../share/trips { Plan, Trip }
+import ../share/trips { Plan, Trip, names }
 import ./state { Entry, Reservation, State }
 
 pub fn revise(edit db: State, id: Str, saved: Reservation, trip: Trip) {
@@ -67,12 +67,17 @@ fn with_pace(caver: Caver) -> Text {
 fn describe_trip(was: Trip?, saved: Trip?) -> Text {
   // The rules refuse this today, but the logbook doesn't rely on that.
   now = saved else return "Deleted {was?.title() else "a trip"}."
-  match (was?.status, now.status) {
-    (none, _) => "Reserved {now.title()}: {describe_plan(now.plan)}."
+  earlier = was else return "Reserved {now.title()}: {describe_plan(now.plan)}."
+  left = now.plan.crew.filter(it => earlier.has_inside(it.id) and not now.has_inside(it.id))
+  back = now.cavers_inside().filter(it => not earlier.has_inside(it.id))
+  match (earlier.status, now.status) {
     (_, :booked) => "Changed {now.title()}: {describe_plan(now.plan)}."
-    (some(:out(_, _)), :inside(_)) => "Marked {now.name} as still inside: {now.plan.names()}."
-    (_, :inside(_)) => "Marked {now.name} inside: {now.plan.names()}."
-    (_, :out(since, until)) => "Marked {now.name} out, after {length_text(until - since)}."
+    (:booked, :inside(_)) => "Marked {now.name} inside: {now.plan.names()}."
+    (_, :inside(_)) if not back.is_empty() => "Marked {now.name} as still inside: {names(back)}."
+    (_, :inside(_)) =>
+      "Marked {names(left)} out. Still inside with {now.name}: {names(now.cavers_inside())}."
+    (_, :out(since, until)) =>
+      "Marked {now.name} out, after {length_text(until - since)}: {names(left)}."
     (_, :cancelled) => "Cancelled {now.title()}."
     (_, :accounted_for) =>
       "Accounted for {now.title()}, with everyone on the surface: {now.plan.names()}."

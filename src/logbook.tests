@@ -28,7 +28,7 @@ test "a trip's history says who did what, including what new limits did to it" {
       "Reserved Dig on Monday 1 March: in 11:10–11:20 and out 13:00–13:10, with Cy, Di.",
       "Changed Dig on Monday 1 March: in 11:10–11:22 and out 13:00–13:12, with Cy, Di.",
       "Marked Dig inside: Cy, Di.",
-      "Marked Dig out, after 2 h.",
+      "Marked Dig out, after 2 h: Cy, Di.",
     ]
     expect tab.texts(css(".history small"))[2..]
       == ["2027-03-01 11:00 · pieter", "2027-03-01 13:00 · Safety officer"]

@@ -1,10 +1,10 @@
-// Marking a crew inside and out again, or accounting for one that was never marked.
+// Marking a crew inside and its cavers out again, or accounting for one that was never marked.
 import calls { Seen }
 import server/backend { Tx, User }
 import ../share/clashes
 import ../share/site_time { Minute, clock, clock_on, day_of, minute_of }
 import ../share/traffic { Version }
-import ../share/trips { Trip }
+import ../share/trips { Member, Trip }
 import ./access
 import ./booking
 import ./history
@@ -20,32 +20,61 @@ export mutation mark_inside(user: User, edit db: State, edit tx: Tx, seen: Seen<
   check_has_current_limits(db, saved.trip)
   planning.check_fits(db, seen.value.id, saved.trip)  // An earlier release may have reserved it.
   check_nobody_comes_out_first(db, saved.trip, now)
-  check_cavers_are_out(db, seen.value.id, saved.trip)
+  trip = Trip { ..saved.trip, status: :inside(now) }
+  check_cavers_are_out(db, seen.value.id, trip)
   if not access.is_officer(user) {
     check_meets_nobody_if_late(db, seen.value.id, saved.trip, now)
     check_nobody_is_overdue(db, now)
   }
 
-  history.revise(edit db, seen.value.id, saved, Trip { ..saved.trip, status: :inside(now) })
+  history.revise(edit db, seen.value.id, saved, trip)
 }
 
-// Time never stands in the way of this, since the roll call has to be true.
-export mutation mark_out(user: User, edit db: State, edit tx: Tx, seen: Seen<Version>) {
+// Marks these cavers out, or everyone who is still inside if none are named. Time never stands in
+// the way of this, since the roll call has to be true.
+export mutation mark_out(
+  user: User,
+  edit db: State,
+  edit tx: Tx,
+  seen: Seen<Version>,
+  caver_ids: List<Text>? = none,
+) {
   (saved, now) = (access.trip_to_decide_on(db, user, seen), minute_of(tx.now))
   :inside(since) =
     saved.trip.status else fail calls.invalid("{saved.trip.name} isn't marked inside.")
-  history.revise(edit db, seen.value.id, saved, Trip { ..saved.trip, status: :out(since, now) })
-}
-
-// For a crew that was marked out by mistake, and that nobody would otherwise miss.
-export mutation mark_still_inside(user: User, edit db: State, edit tx: Tx, seen: Seen<Version>) {
-  (saved, now) = (access.trip_to_decide_on(db, user, seen), minute_of(tx.now))
-  :out(since, _) = saved.trip.status else fail calls.invalid("{saved.trip.name} isn't marked out.")
-  if not saved.trip.could_be_inside(now) {
-    fail calls.invalid("{saved.trip.name} was marked out over a day ago.")
+  leaving = if caver_ids is some(ids) {
+    planning.part_inside(saved.trip, ids)
+  } else {
+    saved.trip.cavers_inside()
   }
 
-  trip = Trip { ..saved.trip, status: :inside(since) }
+  history.revise(edit db, seen.value.id, saved, with_cavers_out(saved.trip, leaving, since, now))
+}
+
+// For cavers who were marked out by mistake, and whom nobody would otherwise miss. If none are
+// named, it undoes the mark that brought the trip out.
+export mutation mark_still_inside(
+  user: User,
+  edit db: State,
+  edit tx: Tx,
+  seen: Seen<Version>,
+  caver_ids: List<Text>? = none,
+) {
+  (saved, now) = (access.trip_to_decide_on(db, user, seen), minute_of(tx.now))
+  since = match saved.trip.status {
+    :out(since, _) => since
+    :inside(since) if caver_ids is not none => since
+    else => fail calls.invalid("{saved.trip.name} isn't marked out.")
+  }
+
+  back = if caver_ids is some(ids) {
+    planning.part_of_crew(saved.trip, ids)
+  } else {
+    saved.trip.last_out()
+  }
+
+  check_marks_can_be_undone(saved.trip, back, now)
+  trip = with_cavers_back(saved.trip, back, since)
   check_cavers_are_out(db, seen.value.id, trip)
   planning.check_fits(db, seen.value.id, trip)
   history.revise(edit db, seen.value.id, saved, trip)
@@ -63,6 +92,35 @@ export mutation account_for(user: User, edit db: State, edit tx: Tx, seen: Seen<
   }
 
   history.revise(edit db, seen.value.id, saved, Trip { ..saved.trip, status: :accounted_for })
+}
+
+fn with_cavers_out(trip: Trip, leaving: [Member], since: Minute, now: Minute) -> Trip {
+  if trip.cavers_inside().all(it => trips.has_caver(leaving, it.id)) {
+    return Trip { ..trip, status: :out(since, now) }
+  }
+
+  var out_ahead = copy trip.out_ahead
+  for member in leaving { out_ahead[member.id] = now }
+  Trip { ..trip, out_ahead }
+}
+
+// Everyone else keeps the time at which they were marked out.
+fn with_cavers_back(trip: Trip, back: [Member], since: Minute) -> Trip {
+  var out_ahead = Map<Text, Minute>()
+  for member in trip.plan.crew {
+    if not trips.has_caver(back, member.id) and trip.out_at(member.id) is some(minute) {
+      out_ahead[member.id] = minute
+    }
+  }
+
+  Trip { ..trip, status: :inside(since), out_ahead }
+}
+
+fn check_marks_can_be_undone(trip: Trip, back: [Member], now: Minute) {
+  member = back.first_where(it => not trip.could_have_inside(it.id, now)) else return
+  if trip.has_inside(member.id) { fail calls.invalid("{member.name} isn't marked out.") }
+  who = if back == trip.plan.crew and trip.out_ahead.is_empty() { trip.name } else { member.name }
+  fail calls.invalid("{who} was marked out over a day ago.")
 }
 
 fn check_is_due(trip: Trip, now: Minute) {
@@ -98,7 +156,7 @@ fn check_nobody_comes_out_first(db: State, trip: Trip, now: Minute) {
 }
 
 fn check_cavers_are_out(db: State, id: Str, trip: Trip) {
-  if roll_call.first_elsewhere(db, id, trip.plan) is some((member, other)) {
+  if roll_call.first_elsewhere(db, id, trip) is some((member, other)) {
     fail calls.invalid("{member.name} is still marked inside with {other.name}.")
   }
 }

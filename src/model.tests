@@ -22,7 +22,15 @@ type Person = lerato | pieter | officer
 // The crew is a list of names.
 data Wish { crew: List<Text>, entry: Int, exit: Int }
 
-type TripStep = change(Wish) | cancel | mark_inside | mark_out | undo | account_for
+// A mark out that names nobody is for everyone inside, and such an undo is for the trip's last
+// mark.
+type TripStep =
+  | change(Wish)
+  | cancel
+  | mark_inside
+  | mark_out(names: List<Text>?)
+  | undo(names: List<Text>?)
+  | account_for
 
 type Step =
   | reserve(Wish)
@@ -38,6 +46,8 @@ data Outing {
   paces: List<Int> = [],
   stay: Int = 0,
   status: Status = :booked,
+  out_at: Map<Text, Int> = Map(),  // by name
+  last_marked: List<Text> = [],
   changes: Int = 0,
 }
 
@@ -52,6 +62,10 @@ data Model {
 fn Outing.minutes(self) -> Int { @paces.sum() }
 fn Outing.end(self) -> Int { @wish.exit + @minutes() }
 fn Outing.is_inside(self) -> Bool { @status is :inside(_) }
+
+fn Outing.roll_call(self) -> List<Text> {
+  @wish.crew.filter(name => @is_inside() and not @out_at.has(name))
+}
 
 // Each is whether it's going in, its start and its end.
 fn Outing.crossings(self) -> List<(Bool, Int, Int)> {
@@ -68,9 +82,9 @@ fn Outing.turns(self, start: Int) -> List<(Int, Int)> {
   List.filled_by(@paces.size, i => (start + @paces[..i].sum(), start + @paces[..i + 1].sum()))
 }
 
-fn Outing.needs_cavers_at(self, minute: Int) -> Bool {
-  if @status is :cancelled or (@status is :out(_, until) and minute >= until) { return false }
-  @wish.entry <= minute < @end()
+fn Outing.needs(self, name: Str, minute: Int) -> Bool {
+  if @status is :cancelled or (@out_at.get(name) is some(out) and minute >= out) { return false }
+  @wish.crew.has(name) and @wish.entry <= minute < @end()
 }
 
 // Each pair is tried both ways round.
@@ -84,9 +98,8 @@ fn gets_in_the_way(a: Outing, b: Outing) -> Bool {
     }
   }
 
-  are_at_once = a.needs_cavers_at(b.wish.entry) and b.needs_cavers_at(b.wish.entry)
-  a.wish.crew.any(name => b.wish.crew.has(name))
-    and (are_at_once or (a.is_inside() and b.is_inside()))
+  a.wish.crew.any(name => a.needs(name, b.wish.entry) and b.needs(name, b.wish.entry))
+    or a.roll_call().any(name => b.roll_call().has(name))
 }
 
 fn Model.is_safe(self) -> Bool {
@@ -113,6 +126,24 @@ fn Model.may_go_in(self, person: Person, outing: Outing) -> Bool {
   is_due and not must_wait and (person is :officer or not (is_anyone_overdue or is_head_on))
 }
 
+fn Outing.marked_out(self, names: [Text], since: Int, now: Int) -> Outing? {
+  if names.is_empty() or not names.all(name => @roll_call().has(name)) { return none }
+  var next = Outing { ..self, last_marked: names }
+  for name in names { next.out_at[name] = now }
+  if next.roll_call().is_empty() { next.status = :out(since, now) }
+  next
+}
+
+fn Outing.put_back(self, names: [Text], since: Int, now: Int) -> Outing? {
+  if names.is_empty() { return none }
+  var next = Outing { ..self, status: :inside(since) }
+  for name in names {
+    if now - (try next.out_at.swap_remove(name)) > 24 * 60 { return none }
+  }
+
+  next
+}
+
 fn Model.stepped(self, person: Person, outing: Outing, step: TripStep) -> Outing? {
   if person != outing.leader and person != :officer { return none }
   match (step, outing.status) {
@@ -122,11 +153,10 @@ fn Model.stepped(self, person: Person, outing: Outing, step: TripStep) -> Outing
       ..outing,
       status: :inside(@now),
     }
-    (:mark_out, :inside(since)) => Outing { ..outing, status: :out(since, @now) }
-    (:undo, :out(since, until)) if @now - until <= 24 * 60 => Outing {
-      ..outing,
-      status: :inside(since),
-    }
+    (:mark_out(names), :inside(since)) =>
+      outing.marked_out(names else outing.roll_call(), since, @now)
+    (:undo(none), :out(since, _)) => outing.put_back(outing.last_marked, since, @now)
+    (:undo(some(names)), :inside(since) | :out(since, _)) => outing.put_back(names, since, @now)
     (:account_for, :booked) if @now >= outing.end() => Outing { ..outing, status: :accounted_for }
     else => none
   }
@@ -163,12 +193,10 @@ fn Model.after(self, person: Person, step: Step) -> Model? {
 
 data Played { dig: Dig, ids: List<Text> = [] }
 
+fn Played.caver_ids(self, names: [Text]) -> List<Text> { @dig.ids(names.join(" ")) }
+
 fn Played.request(self, wish: Wish) -> Request {
-  Request {
-    name: "Dig",
-    caver_ids: @dig.ids(wish.crew.join(" ")),
-    times: Times(wish.entry, wish.exit),
-  }
+  Request { name: "Dig", caver_ids: @caver_ids(wish.crew), times: Times(wish.entry, wish.exit) }
 }
 
 // `model` stands for what the person's screen shows.
@@ -187,8 +215,11 @@ fn Played.send(edit self, model: Model, person: Person, step: Step) {
           _ = client.send(Server.booking.change(id, Edit.of(@request(outing.wish), @request(wish))))
         :cancel => client.send(Server.booking.cancel(seen))
         :mark_inside => client.send(Server.marking.mark_inside(seen))
-        :mark_out => client.send(Server.marking.mark_out(seen))
-        :undo => client.send(Server.marking.mark_still_inside(seen))
+        :mark_out(names) =>
+          client.send(Server.marking.mark_out(seen, caver_ids: names.map(it => @caver_ids(it))))
+        :undo(names) => client.send(
+          Server.marking.mark_still_inside(seen, caver_ids: names.map(it => @caver_ids(it)))
+        )
         :account_for => client.send(Server.marking.account_for(seen))
       }
     }
@@ -223,6 +254,8 @@ fn Played.expect_to_show(self, model: Model) {
     expect (plan.entry_at, plan.exit_at, plan.exit().end)
       == (outing.wish.entry, outing.wish.exit, outing.end())
     expect listed.trip.status == outing.status and listed.revision == outing.changes
+    expect listed.trip.cavers_inside().map(it => Text(it.name)) == outing.roll_call()
+    expect plan.crew.all(it => listed.trip.out_at(it.id) == outing.out_at.get(it.name))
     expect listed.may_manage == (outing.leader is :lerato)
     expect watch.inside.any(it => it.id == listed.id) == outing.is_inside()
     expect watch.unmarked.any(it => it.id == listed.id) == (outing.status is :booked)
@@ -238,6 +271,17 @@ fn draw_wish(edit rng: random.Rng, now: Int) -> Wish {
   Wish { crew: crew.words().list().map(name => Text(name)), entry, exit: entry + 3 + rng.below(40) }
 }
 
+// It's mostly part of the crew, in any order.
+fn draw_names(edit rng: random.Rng, crew: [Text]) -> List<Text> {
+  var names = List<Text>()
+  for name in crew {
+    if rng.below(3) > 0 { names.insert(rng.below(names.size + 1), name) }
+  }
+
+  if rng.below(12) == 0 { names.push("Flo") }
+  names
+}
+
 // A step is mostly about one of the latest trips, and taken by someone who may take it.
 fn draw_step(edit rng: random.Rng, model: Model) -> (Person, Step) {
   (anyone, kind) = (Person.all[rng.below(3)], rng.below(22))
@@ -246,14 +290,20 @@ fn draw_step(edit rng: random.Rng, model: Model) -> (Person, Step) {
   }
 
   index = model.outings.size - 1 - rng.below(min(4, model.outings.size))
+  names = if rng.below(3) == 0 {
+    none
+  } else {
+    some(draw_names(edit rng, model.outings[index].wish.crew))
+  }
+
   step: Step = match kind {
     5 => :set_limits(2 + rng.below(7), 25 + rng.below(50))
     6 => :set_gus_pace(2 + rng.below(10))
     7..=8 => :on_trip(index, :change(draw_wish(edit rng, model.now)))
     9 => :on_trip(index, :cancel)
     10..=14 => :on_trip(index, :mark_inside)
-    15..=17 => :on_trip(index, :mark_out)
-    18..=19 => :on_trip(index, :undo)
+    15..=17 => :on_trip(index, :mark_out(names))
+    18..=19 => :on_trip(index, :undo(names))
     else => :on_trip(index, :account_for)
   }
 

@@ -89,6 +89,27 @@ pub fn future_plan(db: State, caver_ids: [Text], times: Times, now: Minute) -> P
   plan(db, caver_ids, times.entry_at(), times.exit_at())
 }
 
+// These cavers of a trip, in the crew's order. Each has to be on it.
+pub fn part_of_crew(trip: Trip, caver_ids: [Text]) -> List<Member> {
+  if caver_ids.is_empty() { fail calls.invalid("Choose at least one caver.") }
+  if not caver_ids.all(id => trip.plan.has_caver(id)) {
+    fail calls.invalid("One of these cavers isn't with {trip.name}.")
+  }
+
+  trip.plan.crew.filter(member => caver_ids.has(member.id))
+}
+
+// The same, for cavers who all have to be inside.
+pub fn part_inside(trip: Trip, caver_ids: [Text]) -> List<Member> {
+  if trip.status is not :inside(_) { fail calls.invalid("{trip.name} isn't marked inside.") }
+  part = part_of_crew(trip, caver_ids)
+  if part.first_where(it => not trip.has_inside(it.id)) is some(member) {
+    fail calls.invalid("{member.name} has already been marked out.")
+  }
+
+  part
+}
+
 pub fn check_fits(db: State, id: Str, trip: Trip) {
   claim succeeds == schedule.fits(db, id, trip)
 

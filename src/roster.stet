@@ -46,7 +46,7 @@ export mutation remove(_: Staff, edit db: State, edit tx: Tx, seen: Seen<ListedC
   (caver, now) = (find(db, id), minute_of(tx.now))
   seen.check_unchanged(ListedCaver { id, details: Details(caver) })
   for (_, saved) in schedule.trips_inside(db) + schedule.trips_still_to_go(db, now) {
-    if saved.trip.plan.has_caver(id) {
+    if saved.trip.plan.has_caver(id) and saved.trip.out_at(id) is none {
       fail calls.invalid(
         "{caver.name} is with {saved.trip.title()}, so has to stay on the roster for now."
       )
@@ -55,8 +55,7 @@ export mutation remove(_: Staff, edit db: State, edit tx: Tx, seen: Seen<ListedC
 
   // This looks at every trip, since a crew may have been overdue for days before it came out.
   all_trips = db.reservations.all().values()
-  if all_trips.first_where(it => it.trip.could_be_inside(now) and it.trip.plan.has_caver(id))
-      is some(saved) {
+  if all_trips.first_where(it => it.trip.could_have_inside(id, now)) is some(saved) {
     fail calls.invalid(
       "{caver.name} was marked out with {saved.trip.name} within the last day. That can still be undone, so they have to stay on the roster for now."
     )

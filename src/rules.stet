@@ -81,14 +81,20 @@ pub fn trips_out_keep_their_plans(before: State, after: State) -> Bool {
   })
 }
 
-// Marking a crew out, cancelling it or accounting for it takes no more of the squeeze, so no clash
-// stands in their way.
+// Marking cavers out, cancelling a trip or accounting for it takes no more of the squeeze, so no
+// clash stands in their way.
 pub fn changed_trips_fit(before: State, after: State) -> Bool {
-  after.reservations.all_changes(before.reservations, (id, _, new_row) => {
+  after.reservations.all_changes(before.reservations, (id, old_row, new_row) => {
     saved = new_row else return true
     saved.trip.status is :out(_, _) | :cancelled | :accounted_for
+      or (old_row is some(was) and puts_nobody_inside(was.trip, saved.trip))
       or schedule.first_clash(after, id, saved.trip) is none
   })
+}
+
+fn puts_nobody_inside(was: Trip, trip: Trip) -> Bool {
+  was.status is :inside(_)
+    and trip.plan.crew.all(it => was.has_inside(it.id) or not trip.has_inside(it.id))
 }
 
 pub fn deletes_no_trip(before: State, after: State) -> Bool {
@@ -116,20 +122,38 @@ pub fn marks_are_on_time(before: State, after: State, now: Minute) -> Bool {
   after.reservations.all_changes(before.reservations, (_, old_row, new_row) => {
     (some(was), some(saved)) = (old_row, new_row) else return true
     plan = saved.trip.plan
-    match (was.trip.status, saved.trip.status) {
-      (:booked, :inside(since)) => since == now
-        and plan.entry_at - 15 <= now < plan.exit_at
-        and plan.exit().end - now <= after.longest_stay
-      (:inside(since), :out(_, _)) => saved.trip.status == :out(since, now)
-      (:out(since, until), :inside(still_since)) =>
-        still_since == since and now - minutes_per_day <= until
-      (:inside(_) | :out(_, _), status) => status == was.trip.status
-      else => true
-    }
+    plan.crew.all(it => is_true_mark(was.trip.out_at(it.id), saved.trip.out_at(it.id), now))
+      and match (was.trip.status, saved.trip.status) {
+        (:booked, :inside(since)) => since == now
+          and plan.entry_at - 15 <= now < plan.exit_at
+          and plan.exit().end - now <= after.longest_stay
+        (:inside(since), :out(_, _)) => saved.trip.status == :out(since, now)
+        (:out(since, _), :inside(still_since)) => still_since == since
+        (:inside(_) | :out(_, _), status) => status == was.trip.status
+        else => true
+      }
   })
 }
 
-// Like the rule above, this doesn't rely on `is_overdue`.
+// A caver's mark out has the minute that it was made, and can only be undone for a day.
+fn is_true_mark(was: Minute?, mark: Minute?, now: Minute) -> Bool {
+  match (was, mark) {
+    (none, some(minute)) => minute == now
+    (some(minute), none) => now - minutes_per_day <= minute
+    else => mark == was
+  }
+}
+
+// Otherwise a crew could be overdue with nobody in it.
+pub fn trips_inside_have_someone_inside(before: State, after: State) -> Bool {
+  after.reservations.all_changes(before.reservations, (_, _, new_row) => {
+    saved = new_row else return true
+    saved.trip.status is not :inside(_)
+      or saved.trip.plan.crew.any(it => saved.trip.has_inside(it.id))
+  })
+}
+
+// Like the rule on marks, this doesn't rely on `is_overdue`.
 pub fn sends_nobody_at_an_overdue_crew(before: State, after: State, now: Minute) -> Bool {
   after.reservations.all_changes(before.reservations, (_, old_row, new_row) => {
     (some(was), some(saved)) = (old_row, new_row) else return true
@@ -178,8 +202,7 @@ pub fn missed_trips_wait_to_be_settled(before: State, after: State, now: Minute)
 pub fn keeps_cavers_who_may_be_inside(before: State, after: State, now: Minute) -> Bool {
   after.cavers.all_changes(before.cavers, (caver_id, _, new_row) => {
     new_row is not none or after.reservations.all().values().all(saved => {
-      not (saved.trip.plan.has_caver(caver_id)
-        and (saved.trip.status is :inside(_) or saved.trip.could_be_inside(now)))
+      not (saved.trip.has_inside(caver_id) or saved.trip.could_have_inside(caver_id, now))
     })
   })
 }

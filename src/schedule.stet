@@ -141,7 +141,8 @@ pub proof fn nobody_is_met_on_the_way_out(
   }
 }
 
-// In the same terms, a caver's second trip only starts in once all of their first is out.
+// In the same terms, a caver's second trip only starts in once all of their first is out, unless
+// they've been marked out of one of them.
 pub proof fn nobody_is_due_in_two_places(
   db: State,
   first_id: Text,
@@ -156,6 +157,8 @@ pub proof fn nobody_is_due_in_two_places(
       and second.status is :booked | :inside(_)
       and first.plan.crew.any(it => it.id == caver_id)
       and second.plan.crew.any(it => it.id == caver_id)
+      and not first.out_ahead.has(caver_id)
+      and not second.out_ahead.has(caver_id)
       and first.plan.entry_at <= second.plan.entry_at {
     first.plan.exit_at + first.plan.crew.sum(it => Int(it.pace)) <= second.plan.entry_at
   }

@@ -150,6 +150,10 @@ pub State is saved_state.Stored {
       tx.keeps_rule("a crew is only marked when it may be, and with the true time", is_on_time)
     proved require kept_marks
 
+    has_someone = rules.trips_inside_have_someone_inside(before, after)
+    kept_someone = tx.keeps_rule("a trip is out when its last caver is", has_someone)
+    proved require kept_someone
+
     is_clear = is_officer or rules.sends_nobody_at_an_overdue_crew(before, after, now)
     kept_clear =
       tx.keeps_rule("only a safety officer sends a crew in while another is overdue", is_clear)

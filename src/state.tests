@@ -241,6 +241,42 @@ test "a crew is only marked when it may be, and with the true time" {
   expect if is_allowed { broken is none } else { broken == rule }
 }
 
+// Lerato's second crew, "b" and "c", which went in at 210.
+fn pair(status: Status, out_ahead: List<(Text, Minute)> = []) -> Trip {
+  Trip { ..trip_for(["b", "c"], 210, 400, status), out_ahead: Map.of_pairs(out_ahead) }
+}
+
+test "a caver's own mark has the true time, and is only undone for a day" {
+  (inside, out) = (Status.inside(210), Status.out(210, 300))
+  (next, now, marked, is_allowed) = each(
+    (pair(inside), 250, pair(inside, out_ahead: [("b", 250)]), true),
+    (pair(inside), 250, pair(inside, out_ahead: [("b", 249)]), false),
+    (pair(inside, out_ahead: [("b", 250)]), 260, pair(inside, out_ahead: [("b", 260)]), false),
+    (pair(inside, out_ahead: [("b", 250)]), 300, pair(out, out_ahead: [("b", 250)]), true),
+    (pair(inside, out_ahead: [("b", 250)]), 300, pair(out), false),
+    (pair(inside, out_ahead: [("b", 250)]), 250 + 1440, pair(inside), true),
+    (pair(inside, out_ahead: [("b", 250)]), 250 + 1441, pair(inside), false),
+    (pair(out), 310, pair(inside, out_ahead: [("b", 300)]), true),
+    (pair(out), 310, pair(inside, out_ahead: [("b", 310)]), false),
+  )
+  rule = "a crew is only marked when it may be, and with the true time"
+  broken = Attempt { next, now }.saving(marked, id: "2")
+  expect if is_allowed { broken is none } else { broken == rule }
+}
+
+test "a trip is out when its last caver is" {
+  emptied = pair(:inside(210), out_ahead: [("b", 250), ("c", 250)])
+  expect Attempt { next: pair(:inside(210)), now: 250 }.saving(emptied, id: "2")
+    == "a trip is out when its last caver is"
+}
+
+test "a caver is marked out of an earlier release's trip that passes another, but not put back" {
+  inside = trip_for(["b", "c"], 200, 400, :inside(200))
+  without_b = Trip { ..inside, out_ahead: Map.of_pairs([("b", 250)]) }
+  expect Attempt { next: inside, now: 250 }.saving(without_b, id: "2") is none
+  expect Attempt { next: without_b, now: 250 }.saving(inside, id: "2") == "no two trips clash"
+}
+
 test "a crew isn't marked inside so early that it would outlast the longest stay" {
   next = trip_for(["b"], 400, 750)
   expect Attempt { next, now: 395 }.saving(Trip { ..next, status: :inside(395) }, id: "2") is none

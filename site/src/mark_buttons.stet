@@ -61,7 +61,8 @@ pub view MarkButton(listed: ListedTrip) {
 pub view StillInsideButton(listed: ListedTrip) {
   live decision = calls.deciding_on(listed.version())
 
-  if listed.may_manage and listed.trip.could_be_inside(dig_clock.now) {
+  if listed.may_manage
+      and listed.trip.last_out().any(it => listed.trip.could_have_inside(it.id, dig_clock.now)) {
     <button on.click={await Server.marking.mark_still_inside(@decision.seen)}>
       "Undo: they're still inside"
     </button>

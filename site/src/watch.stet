@@ -2,6 +2,7 @@
 import icons { Icon }
 import ../../share/site_time { clock, clock_on, day_of, day_text, length_text, minutes_per_day }
 import ../../share/traffic { ListedTrip }
+import ../../share/trips { names }
 import ../../src/timetable { Watch }
 import ./dig_clock
 
@@ -21,7 +22,7 @@ view OverdueAlerts(inside: List<ListedTrip>) {
         <a href="/trips/{listed.id}">
           <strong>"{listed.trip.name} is {how_long} overdue."</strong>
         </a>
-        " {listed.trip.plan.names()} should have been out by {clock_on(due, dig_clock.today)}."
+        " {names(listed.trip.cavers_inside())} should have been out by {clock_on(due, dig_clock.today)}."
       </p>
     </div>
   }
@@ -84,13 +85,15 @@ pub view RightNow(watch: Watch) {
 }
 
 view RollCall(inside: List<ListedTrip>) {
+  live cavers = inside.flat_map(listed => listed.trip.cavers_inside())
+
   <div id="roll-call">
     <dt>"Marked inside"</dt>
     if inside.is_empty() {
       <dd>"Nobody"</dd>
     } else {
-      <dd>{inside.sum(listed => Int(listed.trip.plan.crew.size)).with_noun("person", "people")}</dd>
-      <dd>{inside.map(listed => listed.trip.plan.names()).join(", ")}</dd>
+      <dd>{@cavers.size.with_noun("person", "people")}</dd>
+      <dd>{names(@cavers)}</dd>
     }
   </div>
 }

@@ -1,0 +1,115 @@
+// Marking some of a crew out, and undoing that. Survey is Ann, Bo and Gus.
+import calls { Seen }
+import tasks
+import test_tabs { css }
+import server/scenarios { becomes_true, kill, start }
+import ../share/trips
+import ./advice
+import ./dig { Dig, times, tuesday }
+import ./main { play }
+import ./marking
+import ./roster
+import ./booking
+
+with scenarios
+
+test "a caver who's marked out leaves the roll call and may go again, while the crew's exit stays"
+    with test_tabs {
+  play(() => {
+    dig = Dig()
+    (survey, _) = dig.survey_and_scan()
+    dig.wait_until("13:30")
+    dig.mark_out(survey, "Gus")
+    expect dig.last_entry(survey) == "Marked Gus out. Still inside with Survey: Ann, Bo."
+    kill()
+    start([])
+    expect dig.pieter.open_tab("/").texts(css("#roll-call dd")) == ["2 people", "Ann, Bo"]
+    expect dig.reserve("Dig", "Flo", "15:12", "17:00") fails e
+      and e.message.ends_with("would meet Survey coming out at 15:00–15:19.")
+    expect dig.reserve("Again", "Gus Bo", "14:00", "17:00") fails e
+      and e.message == "Bo is with Survey from 12:00 to 15:19."
+
+    again = dig.reserve("Again", "Gus", "14:00", "17:00")
+    expect dig.undo(survey, "Gus") fails e and e.message == "Gus is with Again from 14:00 to 17:09."
+    dig.wait_until("14:00")
+    dig.mark_inside(again)
+    expect dig.undo(survey, "Gus") fails e and e.message == "Gus is still marked inside with Again."
+
+    dig.wait_until("15:19")
+    tab = dig.pieter.open_tab("/")
+    expect tab.texts(css(".overdue-alert"))
+      == ["Survey is now overdue. Ann, Bo should have been out by 15:19."]
+    expect tab.texts(css("#roll-call dd")) == ["3 people", "Ann, Bo, Gus"]
+    dig.mark_out(survey, "Bo")
+    expect dig.trip(survey).status is :inside(_)
+    dig.mark_out(survey, "Ann")
+    expect dig.last_entry(survey) == "Marked Survey out, after 3 h 19 min: Ann."
+    expect becomes_true(15s, () => tab.texts(css(".trip .badge"))[0] == "Out at 15:19")
+
+    // Gus is on another trip, which is nothing to Bo.
+    dig.undo(survey, "Bo")
+    expect dig.last_entry(survey) == "Marked Survey as still inside: Bo."
+    expect trips.names(dig.trip(survey).cavers_inside()) == "Bo"
+  })
+}
+
+test "only a caver who's inside with this crew is marked out, and only one who's out is put back" {
+  play(() => {
+    dig = Dig()
+    (survey, scan) = dig.survey_and_scan()
+    dig.mark_out(survey, "Gus")
+    expect dig.mark_out(survey, "") fails e and e.message == "Choose at least one caver."
+    expect dig.mark_out(survey, "Ann Cy") fails e
+      and e.message == "One of these cavers isn't with Survey."
+    expect dig.mark_out(survey, "Ann Gus") fails e
+      and e.message == "Gus has already been marked out."
+    expect dig.mark_out(scan, "Di") fails e and e.message == "Scan isn't marked inside."
+    expect dig.undo(survey, "") fails e and e.message == "Choose at least one caver."
+    expect dig.undo(survey, "Ann Gus") fails e and e.message == "Ann isn't marked out."
+    expect dig.undo(scan, "Di") fails e and e.message == "Scan isn't marked out."
+  })
+}
+
+test "each caver's day for an undo runs from their own mark, and so does their place on the roster" {
+  play(() => {
+    dig = Dig()
+    survey = dig.survey_inside()
+    dig.mark_out(survey, "Ann")
+    dig.wait_until("13:00")
+    dig.mark_out(survey, each("Bo", "Bo Gus"))
+    removing = Server.roster.remove(Seen.of(dig.officer.send(Server.roster.list())[0]))
+    dig.wait_until("12:00", day: tuesday)
+    expect dig.officer.send(removing) fails e and e.message.contains("can still be undone")
+    dig.wait_until("12:01", day: tuesday)
+    expect dig.undo(survey, "Ann") fails e and e.message == "Ann was marked out over a day ago."
+    dig.officer.send(removing)
+    dig.undo(survey, "Bo")
+  })
+}
+
+test "the times that are offered don't wait for a crew that the caver has left" {
+  play(() => {
+    dig = Dig()
+    dig.mark_out(dig.survey_inside(), "Gus")
+    advice = dig.pieter.send(Server.advice.about("", dig.ids("Gus"), times("14:55", "17:00")))
+    expect advice.alternative.map(plan => plan.entry().times()) == "14:51–15:00"
+  })
+}
+
+test "of undoing a caver's mark and booking them on another trip at once, exactly one happens" {
+  play(() => {
+    dig = Dig()
+    survey = dig.survey_inside()
+    dig.mark_out(survey, "Gus")
+    undoing = Server.marking.mark_still_inside(dig.seen(survey), caver_ids: dig.ids("Gus"))
+    taking = Server.booking.reserve(dig.request("Again", "Gus", "14:00", "17:00"))
+    simulate(only: [], () => {
+      replies = tasks.map_index(2, i => {
+        if i == 0 { dig.lerato.post_call(undoing) } else { dig.pieter.post_call(taking) }
+      })
+
+      expect replies.count(reply => reply.status() < 300) == 1
+      expect replies.count(reply => reply.contains("Gus is with")) == 1
+    })
+  })
+}
