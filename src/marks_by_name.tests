@@ -1,8 +1,8 @@
 // Marking some of a crew out, and undoing that. Survey is Ann, Bo and Gus.
 import calls { Seen }
 import tasks
-import test_tabs { css }
-import server/scenarios { becomes_true, kill, start }
+import test_tabs { css, role }
+import server/scenarios { becomes_true, kill, start, wait }
 import ../share/trips
 import ./advice
 import ./dig { Dig, times, tuesday }
@@ -111,5 +111,48 @@ test "of undoing a caver's mark and booking them on another trip at once, exactl
       expect replies.count(reply => reply.status() < 300) == 1
       expect replies.count(reply => reply.contains("Gus is with")) == 1
     })
+  })
+}
+
+// ## Through the page
+
+test "a leader ticks who is out, sees when each came out, and takes marks back" with test_tabs {
+  play(() => {
+    dig = Dig()
+    survey = dig.survey_inside()
+    dig.wait_until("13:30")
+    tab = dig.lerato.open_tab("/trips/{survey}")
+    tab.click("Mark out: Survey")
+    for name in ["Ann", "Bo", "Gus"] { tab.click(role(:checkbox, name)) }
+    expect tab.is_disabled("Mark 0 of 3 out")
+    tab.click(role(:checkbox, "Gus"))
+    expect tab.has_text(css("dialog"), "Ann, Bo will stay marked inside.")
+    tab.click("Mark 1 of 3 out")
+    expect tab.texts(css(".caver-marks small")) == ["Still inside", "Still inside", "Out at 13:30"]
+
+    wait(2m)
+    tab.click("Mark out: Survey")
+    expect tab.has_text(css("dialog"), "Count them on the surface: Ann, Bo.")
+    tab.click("Everyone is out")
+    expect tab.texts(css(".caver-marks small")) == ["Out at 13:32", "Out at 13:32", "Out at 13:30"]
+    expect dig.pieter.open_tab("/trips/{survey}").count(css("main button")) == 0
+
+    tab.click("Undo the last mark")
+    expect tab.texts(css(".caver-marks small")) == ["Still inside", "Still inside", "Out at 13:30"]
+    tab.click("Undo: Gus is still inside")
+    expect trips.names(dig.trip(survey).cavers_inside()) == "Ann, Bo, Gus"
+  })
+}
+
+test "a caver who's put back while the question is open isn't marked out unseen" with test_tabs {
+  play(() => {
+    dig = Dig()
+    survey = dig.survey_inside()
+    dig.mark_out(survey, "Gus")
+    tab = dig.lerato.open_tab("/")
+    tab.click("Mark out: Survey")
+    dig.undo(survey, "Gus")
+    expect becomes_true(15s, () => tab.is_visible("Mark 2 of 3 out"))
+    expect not tab.is_checked(role(:checkbox, "Gus"))
   })
 }

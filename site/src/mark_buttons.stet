@@ -4,7 +4,7 @@ import widgets/dialog
 import ../../share/clashes
 import ../../share/site_time { Minute, clock }
 import ../../share/traffic { ListedTrip }
-import ../../share/trips { Plan }
+import ../../share/trips { Member, Trip, names }
 import ../../src/marking
 import ../../src/timetable
 import ./dig_clock
@@ -20,17 +20,6 @@ pub view MarkButton(listed: ListedTrip) {
     detail = going_in_note(listed, near, dig_clock.now)
     if await dialog.confirm("Mark {@trip.name} inside?", detail: detail, accept: "They're inside") {
       await Server.marking.mark_inside(@decision.seen)
-    }
-  }
-
-  fn mark_out() {
-    detail = coming_out_note(@trip.plan, dig_clock.now)
-    if await dialog.confirm(
-      "Is all of {@trip.name} out?",
-      detail: detail,
-      accept: "Everyone is out",
-    ) {
-      await Server.marking.mark_out(@decision.seen)
     }
   }
 
@@ -50,7 +39,7 @@ pub view MarkButton(listed: ListedTrip) {
       "Mark inside"
     </button>
   } else if @trip.status is :inside(_) {
-    <button aria-label="Mark out: {@trip.name}" on.click={await mark_out()}>"Mark out"</button>
+    <MarkOutButton listed={listed}/>
   } else if @trip.is_unaccounted_for(dig_clock.now) {
     <button aria-label="Confirm on the surface: {@trip.name}" on.click={await account_for()}>
       "Confirm on the surface"
@@ -58,13 +47,88 @@ pub view MarkButton(listed: ListedTrip) {
   }
 }
 
-pub view StillInsideButton(listed: ListedTrip) {
+view MarkOutButton(listed: ListedTrip) {
+  var is_asking = false
   live decision = calls.deciding_on(listed.version())
 
-  if listed.may_manage
-      and listed.trip.last_out().any(it => listed.trip.could_have_inside(it.id, dig_clock.now)) {
+  <button aria-label="Mark out: {listed.trip.name}" on.click={@is_asking = true}>"Mark out"</button>
+  if @is_asking {
+    <MarkOutDialog
+      trip={listed.trip}
+      on.confirm={
+        await Server.marking.mark_out(@decision.seen, caver_ids: value)
+        @is_asking = false
+      }
+      on.close={@is_asking = false}
+    />
+  }
+}
+
+// Everyone starts ticked, so that a whole crew is marked out with one more press.
+view MarkOutDialog(trip: Trip, on.confirm: List<Text>, on.close) {
+  var ticked = Set.of(trip.cavers_inside().map(it => copy it.id))
+  live inside = trip.cavers_inside()
+  live leaving = @inside.filter(it => @ticked.has(it.id))
+
+  <dialog.Dialog aria-label="Who of {trip.name} is out?" on.close={on.close()}>
+    <form on.submit={await on.confirm(@leaving.map(it => copy it.id))}>
+      <h2>"Who of {trip.name} is out?"</h2>
+      <p class="muted">{coming_out_note(trip, @leaving, dig_clock.now)}</p>
+      <fieldset>
+        <legend>"On the surface"</legend>
+        for member in @inside {
+          <label>
+            <input
+              type="checkbox"
+              checked={@ticked.has(member.id)}
+              on.change={
+                if checked { @ticked.add(member.id) } else { @ticked.swap_remove(member.id) }
+              }
+            />
+            {member.name}
+          </label>
+        }
+      </fieldset>
+      <footer>
+        <button type="button" on.click={on.close()}>"Cancel"</button>
+        <button class="primary" autofocus disabled={@leaving.is_empty()}>
+          if @leaving == @inside {
+            "Everyone is out"
+          } else {
+            "Mark {@leaving.size} of {@inside.size} out"
+          }
+        </button>
+      </footer>
+    </form>
+  </dialog.Dialog>
+}
+
+// Undoes the mark that brought the trip out.
+pub view StillInsideButton(listed: ListedTrip) {
+  live decision = calls.deciding_on(listed.version())
+  live last = listed.trip.last_out()
+
+  if listed.may_manage and @last.any(it => listed.trip.could_have_inside(it.id, dig_clock.now)) {
     <button on.click={await Server.marking.mark_still_inside(@decision.seen)}>
-      "Undo: they're still inside"
+      if @last == listed.trip.plan.crew {
+        "Undo: they're still inside"
+      } else {
+        "Undo the last mark"
+      }
+    </button>
+  }
+}
+
+pub view UndoCaverButton(listed: ListedTrip, member: Member) {
+  live decision = calls.deciding_on(listed.version())
+
+  if listed.may_manage and listed.trip.could_have_inside(member.id, dig_clock.now) {
+    <button
+      class="small"
+      aria-label="Undo: {member.name} is still inside"
+      on.click={await Server.marking.mark_still_inside(@decision.seen, caver_ids: [copy member.id])}
+    >
+      "Undo"
     </button>
   }
 }
@@ -92,8 +156,13 @@ fn going_in_note(listed: ListedTrip, near: [ListedTrip], now: Minute) -> Text {
   "{plan.names()}. {timing} Their way out, {plan.exit().times()}, will be locked."
 }
 
-fn coming_out_note(plan: Plan, now: Minute) -> Text {
-  roll_call = "Count them on the surface: {plan.names()}."
-  if now >= plan.exit_at { return roll_call }
-  "{roll_call} Their way out at {clock(plan.exit_at)} will be free for other crews."
+fn coming_out_note(trip: Trip, leaving: [Member], now: Minute) -> Text {
+  roll_call = "Count them on the surface: {names(trip.cavers_inside())}."
+  staying = trip.cavers_inside().filter(it => not leaving.has(it))
+  if not staying.is_empty() {
+    return "{roll_call} {names(staying)} will stay marked inside."
+  }
+
+  if now >= trip.plan.exit_at { return roll_call }
+  "{roll_call} Their way out at {clock(trip.plan.exit_at)} will be free for other crews."
 }

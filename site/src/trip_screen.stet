@@ -12,7 +12,7 @@ import ../../src/logbook
 import ../../src/timetable
 import ./dig_clock
 import ./layout { Shell }
-import ./mark_buttons { MarkButton, StillInsideButton }
+import ./mark_buttons { MarkButton, StillInsideButton, UndoCaverButton }
 import ./trip_status { StatusBadge }
 
 view TripScreen(id: Text) at "/trips/{id}" in Shell {
@@ -46,6 +46,7 @@ view TripScreen(id: Text) at "/trips/{id}" in Shell {
     </p>
   }
   <Figures plan={@trip.plan}/>
+  if @trip.status is :inside(_) | :out(_, _) { <CaverMarks listed={@listed}/> }
   <div class="columns">
     <section><h2>"Each caver's turn"</h2><TurnTable plan={@trip.plan}/></section>
     <section>
@@ -78,6 +79,29 @@ view BookingButtons(listed: ListedTrip) {
     "Cancel trip"
   </button>
   <a class="button" href="/trips/{listed.id}/change">"Change"</a>
+}
+
+view CaverMarks(listed: ListedTrip) {
+  <section>
+    <h2>"Who is out"</h2>
+    <ul class="list caver-marks">
+      for member in listed.trip.plan.crew {
+        <li>
+          <div>
+            {member.name}
+            <small>
+              if listed.trip.out_at(member.id) is some(minute) {
+                "Out at {clock_on(minute, day_of(listed.trip.plan.entry_at))}"
+              } else {
+                "Still inside"
+              }
+            </small>
+          </div>
+          <UndoCaverButton listed={listed} member={member}/>
+        </li>
+      }
+    </ul>
+  </section>
 }
 
 view Figures(plan: Plan) {
