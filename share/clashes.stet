@@ -1,6 +1,6 @@
 // Whether two trips can both be on the timetable, and if not, why.
 import ./passage { Conflict, Crossing, Direction }
-import ./site_time { Minute, clock, minutes_per_day }
+import ./site_time { Minute, clock }
 import ./trips { Trip }
 
 pub type Clash =
@@ -10,17 +10,30 @@ pub type Clash =
 pub fn between(ours: Trip, theirs: Trip) -> Clash? {
   claim (result is none) == are_apart(ours, theirs)
 
-  in_squeeze(ours, :inward, theirs, :inward)
-    else in_squeeze(ours, :inward, theirs, :outward)
-    else in_squeeze(ours, :outward, theirs, :inward)
-    else in_squeeze(ours, :outward, theirs, :outward)
-    else same_caver(ours, theirs)
+  if ours.holds(:inward) and in_way_of(ours.plan.entry(), theirs) is some(clash) { return clash }
+  if ours.holds(:outward) and in_way_of(ours.plan.exit(), theirs) is some(clash) { return clash }
+  for extra in ours.extras {
+    if extra.is_held and in_way_of(extra.crossing(), theirs) is some(clash) { return clash }
+  }
+
+  same_caver(ours, theirs)
 }
 
-fn in_squeeze(ours: Trip, our_way: Direction, theirs: Trip, their_way: Direction) -> Clash? {
-  if not ours.holds(our_way) or not theirs.holds(their_way) { return none }
-  (a, b) = (ours.plan.crossing(our_way), theirs.plan.crossing(their_way))
-  :in_squeeze(try passage.conflict(a, b), a, b)
+// Finds a crossing of another trip that ours would meet or pass.
+pub fn in_way_of(ours: Crossing, theirs: Trip) -> Clash? {
+  claim (result is none) == is_clear_of(ours, theirs)
+
+  if theirs.holds(:inward) and in_squeeze(ours, theirs.plan.entry()) is some(clash) { return clash }
+  if theirs.holds(:outward) and in_squeeze(ours, theirs.plan.exit()) is some(clash) { return clash }
+  for extra in theirs.extras {
+    if extra.is_held and in_squeeze(ours, extra.crossing()) is some(clash) { return clash }
+  }
+
+  none
+}
+
+fn in_squeeze(ours: Crossing, theirs: Crossing) -> Clash? {
+  :in_squeeze(try passage.conflict(ours, theirs), ours, theirs)
 }
 
 fn same_caver(ours: Trip, theirs: Trip) -> Clash? {
@@ -36,35 +49,55 @@ fn same_caver(ours: Trip, theirs: Trip) -> Clash? {
 pub fn never_meet(a: Trip, b: Trip) -> Bool {
   claim if are_apart(a, b) { result }
 
-  in_squeeze(a, :inward, b, :outward) is none
-    and in_squeeze(a, :outward, b, :inward) is none
-    and same_caver(a, b) is none
+  not goes_in_at(a, b) and not goes_in_at(b, a) and same_caver(a, b) is none
 }
 
-// Whether `late` has missed its way in, and would meet `other` coming out if it started in now.
-pub fn meets_by_going_late(late: Trip, other: Trip, now: Minute) -> Bool {
-  spec needed = late.plan.crew.sum(member => Int(member.pace))
-  claim result
-    == (now >= late.plan.entry_at + needed
-      and other.holds(:outward)
-      and max(now, other.plan.exit_at) < min(now + needed, other.plan.exit().end))
+fn goes_in_at(entering: Trip, leaving: Trip) -> Bool {
+  entry = entering.plan.entry()
+  entering.holds(:inward) and not leaving.ways_out_during(entry.start, entry.end).is_empty()
+}
 
-  going_in = trips.crossing_of(late.plan.crew, :inward, now)
-  now >= late.plan.entry().end
-    and other.holds(:outward)
-    and passage.conflict(going_in, other.plan.exit()) is not none
+// If `late` has missed its way in, gives each way out that it would meet by starting in now, with
+// that crew's name, earliest first.
+pub fn met_by_going_late(late: Trip, others: [Trip], now: Minute) -> List<(Text, Crossing)> {
+  claim result.is_empty() == every other in others { not meets_by_going_late(late, other, now) }
+
+  if now < late.plan.entry().end { return [] }
+  var met = List<(Text, Crossing)>()
+  for other in others {
+    exits = other.ways_out_during(now, now + trips.crossing_minutes(late.plan.crew))
+    met.append(exits.map(exit => (Text(other.name), exit)))
+  }
+
+  met.sorted_by(it => it.1.start)
+}
+
+pub spec fn meets_by_going_late(late: Trip, other: Trip, now: Minute) -> Bool {
+  needed = late.plan.crew.sum(member => Int(member.pace))
+  now >= late.plan.entry_at + needed and trips.comes_out_during(other, now, now + needed)
+}
+
+// What has to be true of a crossing, and every trip but its own.
+pub spec fn is_clear_of(crossing: Crossing, trip: Trip) -> Bool {
+  clear_of_booked = every way: Direction {
+    if trip.holds(way) { passage.conflict(crossing, trip.plan.crossing(way)) is none }
+  }
+
+  clear_of_booked and every extra in trip.extras {
+    if extra.is_held { passage.conflict(crossing, extra.crossing()) is none }
+  }
 }
 
 // What has to be true of every two trips on the timetable.
 pub spec fn are_apart(a: Trip, b: Trip) -> Bool {
   opaque
 
-  share_the_squeeze_safely = every a_way: Direction {
-    every b_way: Direction {
-      if a.holds(a_way) and b.holds(b_way) {
-        passage.conflict(a.plan.crossing(a_way), b.plan.crossing(b_way)) is none
-      }
-    }
+  booked_are_clear = every way: Direction {
+    if a.holds(way) { is_clear_of(a.plan.crossing(way), b) }
+  }
+
+  extras_are_clear = every extra in a.extras {
+    if extra.is_held { is_clear_of(extra.crossing(), b) }
   }
 
   need_a_caver_at_once = any one in a.plan.crew {
@@ -74,7 +107,7 @@ pub spec fn are_apart(a: Trip, b: Trip) -> Bool {
     }
   }
 
-  share_the_squeeze_safely and not need_a_caver_at_once
+  booked_are_clear and extras_are_clear and not need_a_caver_at_once
 }
 
 // So it makes no difference which of two trips was reserved first.
@@ -82,10 +115,7 @@ pub proof fn order_does_not_matter(a: Trip, b: Trip) { claim are_apart(a, b) == 
 
 // So a search for clashes only has to look at a trip's neighbors.
 pub proof fn distant_trips_are_apart(a: Trip, b: Trip) {
-  claim if b.plan.entry_at < a.plan.entry_at - minutes_per_day
-      or b.plan.entry_at >= a.plan.exit().end {
-    are_apart(a, b)
-  }
+  claim if b.last_end() <= a.plan.entry_at or b.plan.entry_at >= a.last_end() { are_apart(a, b) }
 }
 
 pub fn Clash.explain(self, other: Trip) -> Text {

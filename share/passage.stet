@@ -17,6 +17,7 @@ pub data Crossing {
 } where start < first_through <= end and start <= last_start < end
 
 pub fn Crossing.blocks(self, minute: Minute) -> Bool { @start <= minute < @end }
+pub fn Crossing.overlaps(self, from: Minute, to: Minute) -> Bool { @start < to and from < @end }
 pub fn Crossing.times(self) -> Text { "{clock(@start)}–{clock(@end)}" }
 
 pub type Conflict = head_on | passing

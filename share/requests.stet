@@ -24,3 +24,9 @@ pub fn Times.exit_at(self) -> Minute {
   on_same_day = site_time.minute_at(@day, @exit)
   if on_same_day < @entry_at() { on_same_day + minutes_per_day } else { on_same_day }
 }
+
+// An extra way out, and when the first of its cavers starts out. It names the day, so that a time
+// that has just passed is refused, and isn't taken for tomorrow's.
+pub data ExtraRequest { caver_ids: List<Text>, day: Date, start: TimeOfDay }
+
+pub fn ExtraRequest.start_at(self) -> Minute { site_time.minute_at(@day, @start) }

@@ -92,6 +92,18 @@ pub proof fn a_larger_crew_takes_longer(crew: [Member], larger: [Member], extra:
   }
 }
 
+// An extra way out, for some of a crew that's inside. One that has been freed stays with its trip,
+// since an undo may take it back.
+pub data Extra { crew: List<Member>, start: Minute, reserved_at: Minute, is_held: Bool = true }
+  where crossing_minutes(crew) > 0 and 0 <= start <= site_time.end_of_calendar
+
+pub fn Extra.crossing(self) -> Crossing {
+  claim result.direction is :outward and result.start == @start
+  claim result.end - result.start == @crew.sum(member => Int(member.pace))
+
+  crossing_of(@crew, :outward, @start)
+}
+
 pub type Status =
   | booked
   | inside(since: Minute)
@@ -107,7 +119,10 @@ pub data Trip {
   plan: Plan,
   status: Status = :booked,
   out_ahead: Map<Text, Minute> = Map(),
-} where status is :inside(_) | :out(_, _) or out_ahead.is_empty()
+  extras: List<Extra> = [],  // in the order that they were reserved
+}
+  where (status is :inside(_) | :out(_, _) or (out_ahead.is_empty() and extras.is_empty()))
+    and extras.all(it => plan.entry_at <= it.start)
 
 // When this caver of the crew was marked out, if they have been.
 pub fn Trip.out_at(self, id: Str) -> Minute? {
@@ -142,8 +157,37 @@ pub fn Trip.holds(self, direction: Direction) -> Bool {
   }
 }
 
+pub fn Trip.held_extras(self) -> List<Extra> {
+  @extras.filter(it => it.is_held).sorted_by(it => it.start)
+}
+
 pub fn Trip.held_crossings(self) -> List<Crossing> {
-  Direction.all.filter(way => @holds(way)).map(way => @plan.crossing(way))
+  booked = Direction.all.filter(way => @holds(way)).map(way => @plan.crossing(way))
+  booked + @held_extras().map(it => it.crossing())
+}
+
+// The ways out, booked or extra, that it holds at some time in this range.
+pub fn Trip.ways_out_during(self, from: Minute, to: Minute) -> List<Crossing> {
+  claim result.is_empty() == not comes_out_during(self, from, to)
+
+  extra = @extras.filter(it => it.is_held and it.crossing().overlaps(from, to))
+  var found = extra.map(it => it.crossing())
+  if @holds(:outward) and @plan.exit().overlaps(from, to) { found.push(@plan.exit()) }
+  found
+}
+
+pub spec fn comes_out_during(trip: Trip, from: Int, to: Int) -> Bool {
+  (trip.holds(:outward) and trip.plan.exit_at < to and from < trip.plan.exit().end)
+    or any extra in trip.extras {
+      extra.is_held and extra.start < to and from < extra.crossing().end
+    }
+}
+
+// None of its crossings ends later. An extra way out can put this days after the way in.
+pub fn Trip.last_end(self) -> Minute {
+  claim @plan.exit().end <= result and every extra in @extras { extra.crossing().end <= result }
+
+  max(@plan.exit().end, @extras.map(it => it.crossing().end).max() else 0)
 }
 
 // When the last of its cavers is free for another trip, by the timetable.

@@ -2,12 +2,13 @@ import calls { Edit, Seen }
 import server/access_test { Customer }
 import server/scenarios { TestClient, anonymous, wait }
 import server/two_worlds
-import ../share/requests { Request, Times }
+import ../share/requests { ExtraRequest, Request, Times }
 import ../share/site_time { minute_of }
 import ../share/traffic { Version }
 import ./account { joined, signed_in }
 import ./advice
 import ./dig
+import ./extras
 import ./main { play }
 import ./marking
 import ./people { invited }
@@ -112,9 +113,12 @@ fn go_caving(leader: TestClient, officer: TestClient, name: Str) {
   leader.send(Server.booking.cancel(seen(leader.send(reserving), 1)))
   id = leader.send(reserving)
   leader.send(Server.marking.mark_inside(seen(id, 1)))
-  leader.send(Server.marking.mark_out(seen(id, 2)))
-  leader.send(Server.marking.mark_still_inside(seen(id, 3)))
-  leader.send(Server.marking.mark_out(seen(id, 4)))
+  early = Times(began_at + 60, began_at + 60)
+  extra = ExtraRequest { caver_ids: [caver_id], day: early.day, start: early.entry }
+  leader.send(Server.extras.reserve(id, extra))
+  leader.send(Server.marking.mark_out(seen(id, 3)))
+  leader.send(Server.marking.mark_still_inside(seen(id, 4)))
+  leader.send(Server.marking.mark_out(seen(id, 5)))
   new_task = Edit.of(request, Request { ..request, task: "Survey" })
   _ = leader.send(Server.booking.change(leader.send(reserving), new_task))
 }

@@ -4,12 +4,13 @@ import calls { Edit, Seen }
 import test_tabs { BrowserTab, css, role }
 import time { Date, TimeOfDay }
 import server/scenarios { TestClient, wait }
-import ../share/requests { Request, Times }
+import ../share/requests { ExtraRequest, Request, Times }
 import ../share/site_time
 import ../share/traffic { Version }
 import ../share/trips { Trip }
 import ./account { signed_in }
 import ./booking
+import ./extras
 import ./logbook
 import ./marking
 import ./people { invited }
@@ -18,6 +19,7 @@ import ./timetable
 
 pub const monday = Date { year: 2027, month: 3, day: 1 }
 pub const tuesday = Date { year: 2027, month: 3, day: 2 }
+pub const thursday = Date { year: 2027, month: 3, day: 4 }
 
 pub data Dig {
   officer: TestClient,
@@ -101,6 +103,23 @@ pub fn Dig.mark_inside(self, id: Str) { @pieter.send(Server.marking.mark_inside(
 pub fn Dig.survey_and_scan(self) -> (Text, Text) {
   scan = @reserve("Scan", "Di Ed", "13:30", "16:00")
   (@survey_inside(), scan)
+}
+
+pub fn Dig.extra(self, names: Str, start: Str, day: Date = monday) -> ExtraRequest {
+  ExtraRequest { caver_ids: @ids(names), day, start: TimeOfDay.parse(start) else never }
+}
+
+// Lerato reserves an extra way out.
+pub fn Dig.give(self, id: Str, names: Str, start: Str) {
+  @lerato.send(Server.extras.reserve(id, @extra(names, start)))
+}
+
+pub fn Dig.give_as_officer(self, id: Str, names: Str, start: Str, day: Date = monday) {
+  @officer.send(Server.extras.reserve(id, @extra(names, start, day: day)))
+}
+
+pub fn Dig.extra_times(self, id: Str) -> List<Text> {
+  @trip(id).held_extras().map(it => "{trips.names(it.crew)} {it.crossing().times()}")
 }
 
 pub fn Dig.mark_out(self, id: Str, names: Str) {

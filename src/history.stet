@@ -3,7 +3,7 @@
 import server/saved_state { Tx }
 import ../share/cavers { Caver }
 import ../share/site_time { Minute, day_of, day_text, length_text, minute_of }
-import ../share/trips { Plan, Trip, names }
+import ../share/trips { Extra, Plan, Trip, names }
 import ./state { Entry, Reservation, State }
 
 pub fn revise(edit db: State, id: Str, saved: Reservation, trip: Trip) {
@@ -70,6 +70,10 @@ fn describe_trip(was: Trip?, saved: Trip?) -> Text {
   earlier = was else return "Reserved {now.title()}: {describe_plan(now.plan)}."
   left = now.plan.crew.filter(it => earlier.has_inside(it.id) and not now.has_inside(it.id))
   back = now.cavers_inside().filter(it => not earlier.has_inside(it.id))
+  if now.extras.get(earlier.extras.size) is some(extra) {
+    return "Reserved an extra way out for {names(extra.crew)}, with {now.name}: {when(extra)}."
+  }
+
   match (earlier.status, now.status) {
     (_, :booked) => "Changed {now.title()}: {describe_plan(now.plan)}."
     (:booked, :inside(_)) => "Marked {now.name} inside: {now.plan.names()}."
@@ -86,4 +90,8 @@ fn describe_trip(was: Trip?, saved: Trip?) -> Text {
 
 fn describe_plan(plan: Plan) -> Text {
   "in {plan.entry().times()} and out {plan.exit().times()}, with {plan.names()}"
+}
+
+fn when(extra: Extra) -> Text {
+  "{extra.crossing().times()} on {day_text(day_of(extra.start))}"
 }

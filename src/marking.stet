@@ -148,9 +148,8 @@ fn check_has_current_limits(db: State, trip: Trip) {
 fn check_nobody_comes_out_first(db: State, trip: Trip, now: Minute) {
   if now >= trip.plan.entry_at { return }
   for (_, other) in schedule.trips_near(db, now, trip.plan.entry_at) {
-    exit = other.trip.plan.exit()
-    if other.trip.holds(:outward) and now < exit.end <= trip.plan.entry_at {
-      fail calls.invalid("Wait until {clock(exit.end)}, since {other.trip.name} comes out first.")
+    if other.trip.ways_out_during(now, trip.plan.entry_at).map(it => it.end).max() is some(end) {
+      fail calls.invalid("Wait until {clock(end)}, since {other.trip.name} comes out first.")
     }
   }
 }
@@ -170,11 +169,13 @@ fn check_meets_nobody_if_late(db: State, id: Str, trip: Trip, now: Minute) {
   }
 
   near = schedule.trips_near(db, now, now + trips.crossing_minutes(trip.plan.crew))
-  met = near.filter(it => it.0 != id and clashes.meets_by_going_late(trip, it.1.trip, now))
+  met = clashes.met_by_going_late(
+    trip,
+    near.filter(it => it.0 != id).map(it => copy it.1.trip),
+    now,
+  )
   if met.is_empty() { return }
-  crews = met.sorted_by(it => it.1.trip.plan.exit_at).map(((_, other)) => {
-    "{other.trip.name} coming out until {clock(other.trip.plan.exit().end)}"
-  })
+  crews = met.map(((name, exit)) => "{name} coming out until {clock(exit.end)}")
 
   fail calls.invalid(
     "{trip.name} has missed its way in, and would meet {crews.join(", and ")}. If it's through already, ask a safety officer to mark it."

@@ -5,6 +5,7 @@ import ./account
 import ./account_mail
 import ./advice
 import ./booking
+import ./extras
 import ./logbook
 import ./marking
 import ./people
@@ -26,6 +27,7 @@ pub fn add(edit router: backend.Router) {
   account.add_routes(edit router)
   advice.add_routes(edit router)
   booking.add_routes(edit router)
+  extras.add_routes(edit router)
   logbook.add_routes(edit router)
   marking.add_routes(edit router)
   people.add_routes(edit router)

@@ -82,7 +82,7 @@ pub fn trips_out_keep_their_plans(before: State, after: State) -> Bool {
 }
 
 // Marking cavers out, cancelling a trip or accounting for it takes no more of the squeeze, so no
-// clash stands in their way.
+// clash stands in their way. Extra ways out have a rule of their own.
 pub fn changed_trips_fit(before: State, after: State) -> Bool {
   after.reservations.all_changes(before.reservations, (id, old_row, new_row) => {
     saved = new_row else return true
@@ -170,11 +170,7 @@ pub fn sends_no_late_crew_head_on(before: State, after: State, now: Minute) -> B
     if now < saved.trip.plan.entry().end { return true }
     through_at = now + trips.crossing_minutes(saved.trip.plan.crew)
     schedule.trips_near(after, now, through_at).all(((other_id, other)) => {
-      exit = other.trip.plan.exit()
-      other_id == id
-        or not other.trip.holds(:outward)
-        or exit.end <= now
-        or through_at <= exit.start
+      other_id == id or other.trip.ways_out_during(now, through_at).is_empty()
     })
   })
 }

@@ -1,12 +1,12 @@
 // Questions about the saved timetable, which both the mutations and the rules ask.
-import ../share/clashes { Clash, are_apart }
-import ../share/passage { Direction }
+import ../share/clashes { Clash, are_apart, is_clear_of }
+import ../share/passage { Crossing, Direction }
 import ../share/site_time { Minute, minutes_per_day }
 import ../share/trips { Member, Plan, Trip }
 import ./state { Reservation, State }
 
 // Every trip that's under way at some time in this range, and some that ended just before it. No
-// stay is longer than a day, so the search needn't go further back.
+// stay is longer than a day, so only a trip with a later extra way out can be further back.
 pub fn trips_near(db: State, from: Minute, to: Minute) -> List<(Text, Reservation)> {
   claim every found in result {
     db.reservations.row(found.0) is some(saved) and identical(saved, found.1)
@@ -14,12 +14,16 @@ pub fn trips_near(db: State, from: Minute, to: Minute) -> List<(Text, Reservatio
 
   claim every id: Text {
     if db.reservations.row(id) is some(saved)
-        and from - minutes_per_day <= saved.trip.plan.entry_at < to {
+        and saved.trip.plan.entry_at < to
+        and (from - minutes_per_day <= saved.trip.plan.entry_at or from < saved.trip.last_end()) {
       any found in result { found.0 == id }
     }
   }
 
-  db.reservations.all_by(it => it.entry).from(from - minutes_per_day).before(to).to_list()
+  day_before = from - minutes_per_day
+  overstaying = db.reservations.all_by(it => it.overstay).from(from).to_list()
+  recent = db.reservations.all_by(it => it.entry).from(day_before).before(to).to_list()
+  overstaying.filter(it => it.1.trip.plan.entry_at < day_before) + recent
 }
 
 pub fn trips_still_to_go(db: State, now: Minute) -> List<(Text, Reservation)> {
@@ -80,7 +84,7 @@ pub fn trips_unmarked(db: State, to: Minute) -> List<(Text, Reservation)> {
 pub fn first_clash(db: State, id: Str, trip: Trip) -> (Clash, Trip)? {
   claim (result is none) == fits(db, id, trip)
 
-  near = trips_near(db, trip.plan.entry_at, trip.plan.exit().end)
+  near = trips_near(db, trip.plan.entry_at, trip.last_end())
   for done, (other_id, other) in near {
     invariant every i in 0..done { near[i].0 == id or are_apart(trip, near[i].1.trip) }
 
@@ -103,8 +107,32 @@ pub fn first_clash(db: State, id: Str, trip: Trip) -> (Clash, Trip)? {
   none
 }
 
+// The same for one crossing of the trip that's saved as `id`.
+pub fn first_in_way(db: State, id: Str, crossing: Crossing) -> (Clash, Trip)? {
+  claim (result is none) == has_room_for(db, id, crossing)
+
+  near = trips_near(db, crossing.start, crossing.end)
+  for done, (other_id, other) in near {
+    invariant every i in 0..done { near[i].0 == id or is_clear_of(crossing, near[i].1.trip) }
+
+    if other_id != id and clashes.in_way_of(crossing, other.trip) is some(clash) {
+      return (clash, other.trip)
+    }
+  }
+
+  none
+}
+
+pub spec fn has_room_for(db: State, id: Str, crossing: Crossing) -> Bool {
+  every other_id: Text {
+    if other_id != id and db.reservations.row(other_id) is some(other) {
+      is_clear_of(crossing, other.trip)
+    }
+  }
+}
+
 pub fn meets_nobody(db: State, id: Str, trip: Trip) -> Bool {
-  near = trips_near(db, trip.plan.entry_at, trip.plan.exit().end)
+  near = trips_near(db, trip.plan.entry_at, trip.last_end())
   near.all(((other_id, other)) => other_id == id or clashes.never_meet(trip, other.trip))
 }
 

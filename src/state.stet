@@ -5,9 +5,10 @@ import server/saved_state
 import server/store
 import ../share/cavers { Caver, Pace }
 import ../share/roles { Role }
-import ../share/site_time { Minute, minute_of }
+import ../share/site_time { Minute, minute_of, minutes_per_day }
 import ../share/trips { Stay, Trip }
 import ./caver_names
+import ./extra_rules
 import ./history
 import ./roll_call
 import ./rules
@@ -31,6 +32,7 @@ pub data ReservationIndexes {
   entry: store.Index<Minute>,
   due_out: store.Index<Minute>,
   unmarked: store.Index<Minute>,
+  overstay: store.Index<Minute>,
 }
 
 pub ReservationIndexes is store.Indexes<Text, Reservation> {
@@ -38,6 +40,8 @@ pub ReservationIndexes is store.Indexes<Text, Reservation> {
     @entry.add(saved.trip.plan.entry_at)
     if saved.trip.status is :inside(_) { @due_out.add(saved.trip.plan.exit_at) }
     if saved.trip.status is :booked { @unmarked.add(saved.trip.plan.exit_at) }
+    last_end = saved.trip.last_end()
+    if last_end > saved.trip.plan.entry_at + minutes_per_day { @overstay.add(last_end) }
   }
 }
 
@@ -130,6 +134,23 @@ pub State is saved_state.Stored {
     kept_plans =
       tx.keeps_rule("a trip that has come out keeps its cavers and its times", plans_stay)
     proved require kept_plans
+
+    extras_stay = extra_rules.extras_stay_put(before, after)
+    kept_extras = tx.keeps_rule("nobody moves or cancels an extra way out", extras_stay)
+    proved require kept_extras
+
+    are_proper = extra_rules.new_extras_are_proper(before, after, now)
+    kept_proper =
+      tx.keeps_rule("an extra way out is for cavers inside, within the next day", are_proper)
+    proved require kept_proper
+
+    are_early = is_officer or extra_rules.new_extras_come_first(before, after)
+    kept_early = tx.keeps_rule("only a safety officer reserves a later way out", are_early)
+    proved require kept_early
+
+    have_room = extra_rules.taken_extras_fit(before, after)
+    kept_room = tx.keeps_rule("an extra way out is only taken where it fits", have_room)
+    proved require kept_room
 
     is_ahead = rules.new_times_are_ahead(before, after, now)
     kept_is_ahead = tx.keeps_rule("nobody reserves a time that has passed", is_ahead)

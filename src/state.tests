@@ -2,7 +2,7 @@
 // rule were weakened or removed. Each names the rule that it expects, so that one rule can't hide
 // the loss of another.
 
-import ../share/trips { Member, Plan, Status, trip_for }
+import ../share/trips { Extra, Member, Plan, Status, trip_for }
 
 // Lerato's trip goes in at minute 200 and comes out at 300.
 fn sample_state(status: Status) -> State {
@@ -275,6 +275,48 @@ test "a caver is marked out of an earlier release's trip that passes another, bu
   without_b = Trip { ..inside, out_ahead: Map.of_pairs([("b", 250)]) }
   expect Attempt { next: inside, now: 250 }.saving(without_b, id: "2") is none
   expect Attempt { next: without_b, now: 250 }.saving(inside, id: "2") == "no two trips clash"
+}
+
+// That crew while it's inside, with extra ways out that were reserved at 250.
+fn with_extras(extras: List<(Text, Minute)>, out_ahead: List<(Text, Minute)> = []) -> Trip {
+  made = extras.map(((ids, start)) => {
+    Extra { crew: trip_for(ids.words().list(), 0, 100).plan.crew, start, reserved_at: 250 }
+  })
+
+  Trip { ..pair(:inside(210), out_ahead: out_ahead), extras: made }
+}
+
+test "nobody moves or cancels an extra way out" {
+  tampered =
+    each<List<(Text, Minute)>>([], [("b c", 261)], [("b", 260)], [("b", 280), ("b c", 260)])
+  attempt = Attempt { next: with_extras([("b c", 260)]), now: 250 }
+  expect attempt.saving(with_extras([("b c", 260), ("b", 280)]), id: "2") is none
+  expect attempt.saving(with_extras(tampered), id: "2")
+    == "nobody moves or cancels an extra way out"
+}
+
+test "an extra way out is for cavers inside, within the next day" {
+  rule = "an extra way out is for cavers inside, within the next day"
+  attempt = Attempt { next: with_extras([]), now: 250 }
+  expect attempt.saving(with_extras([("b c", each(250, 250 + 1439))]), id: "2") is none
+  improper = each<(Text, Minute)>(("b", 249), ("b", 250 + 1440), ("c b", 260), ("a", 260))
+  expect attempt.saving(with_extras([improper]), id: "2") == rule
+  expect attempt.saving(with_extras([("b", 260)], out_ahead: [("b", 250)]), id: "2") == rule
+}
+
+test "only a safety officer reserves a later way out" {
+  rule = "only a safety officer reserves a later way out"
+  (role, start, broken) =
+    each<(Role, Minute, Text?)>((:leader, 395, none), (:leader, 410, rule), (:officer, 410, none))
+  attempt = Attempt { user_id: "lerato", role, next: with_extras([]), now: 250 }
+  expect attempt.saving(with_extras([("b", start)]), id: "2") == broken
+}
+
+test "an extra way out is only taken where it fits, and no trip then takes it" {
+  attempt = Attempt { next: with_extras([("b", 260)]), now: 250 }
+  expect attempt.saving(with_extras([("b", 260), ("c", each(264, 300, 409))]), id: "2")
+    == "an extra way out is only taken where it fits"
+  expect attempt.saving(trip_for(["a"], 264, 300)) == "no two trips clash"
 }
 
 test "a crew isn't marked inside so early that it would outlast the longest stay" {

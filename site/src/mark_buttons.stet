@@ -134,12 +134,10 @@ pub view UndoCaverButton(listed: ListedTrip, member: Member) {
 }
 
 fn head_on_clause(late: ListedTrip, near: [ListedTrip], now: Minute) -> Text {
-  met = near.filter(it => it.id != late.id and clashes.meets_by_going_late(late.trip, it.trip, now))
+  others = near.filter(it => it.id != late.id).map(it => copy it.trip)
+  met = clashes.met_by_going_late(late.trip, others, now)
   if met.is_empty() { return "" }
-  crews = met
-    .sorted_by(it => it.trip.plan.exit_at)
-    .map(it => "{it.trip.name} coming out at {it.trip.plan.exit().times()}")
-
+  crews = met.map(((name, exit)) => "{name} coming out at {exit.times()}")
   ", and going in now would meet {crews.join(", and ")}"
 }
 

@@ -1,0 +1,64 @@
+// Reserving an extra way out for cavers who are inside. Nobody can move or cancel one.
+import calls
+import server/backend { Tx, User }
+import ../share/passage { Crossing }
+import ../share/requests { ExtraRequest }
+import ../share/site_time { Minute, clock, day_of, minute_of, minutes_per_day }
+import ../share/trips { Extra, Trip }
+import ./access
+import ./history
+import ./planning
+import ./schedule
+import ./state { State }
+
+export mutation reserve(user: User, edit db: State, edit tx: Tx, id: Text, request: ExtraRequest) {
+  saved = access.trip_to_manage(db, user, id)
+  extra = checked_extra(db, user, id, saved.trip, request, minute_of(tx.now))
+  var trip = copy saved.trip
+  trip.extras.push(extra)
+  history.revise(edit db, id, saved, trip)
+}
+
+fn checked_extra(
+  db: State,
+  user: User,
+  id: Str,
+  trip: Trip,
+  request: ExtraRequest,
+  now: Minute,
+) -> Extra {
+  crew = planning.part_inside(trip, request.caver_ids)
+  crossing = trips.crossing_of(crew, :outward, request.start_at())
+  if bad_timing(trip, crossing, access.is_officer(user), now) is some(timing) {
+    fail calls.invalid(timing.explain(trip, crossing, now))
+  }
+
+  if schedule.first_in_way(db, id, crossing) is some((clash, other)) {
+    fail calls.invalid(clash.explain(other))
+  }
+
+  Extra { crew, start: crossing.start, reserved_at: now }
+}
+
+// What rules out an extra way out, whatever the other crews do.
+type BadTiming = passed | too_far_ahead | still_going_in | overlaps_own(Crossing) | needs_officer
+
+fn bad_timing(trip: Trip, crossing: Crossing, is_officer: Bool, now: Minute) -> BadTiming? {
+  if crossing.start < now { return :passed }
+  if crossing.start >= now + minutes_per_day { return :too_far_ahead }
+  if crossing.start < trip.plan.entry().end { return :still_going_in }
+  if trip.ways_out_during(crossing.start, crossing.end) is [own, ..] { return :overlaps_own(own) }
+  if crossing.end > trip.plan.exit_at and not is_officer { return :needs_officer }
+  none
+}
+
+fn BadTiming.explain(self, trip: Trip, crossing: Crossing, now: Minute) -> Text {
+  match self {
+    :passed => "That time has already passed. It's {clock(now)} at the dig."
+    :too_far_ahead => "An extra way out has to start within the next 24 hours."
+    :still_going_in => "The crew is still going in until {clock(trip.plan.entry().end)}, so nobody can start out at {clock(crossing.start)}."
+    :overlaps_own(own) =>
+      "The way out, {crossing.times()}, would overlap {trip.name}'s own at {own.times()}."
+    :needs_officer => "Only a safety officer can reserve a way out that's later than the booked one, {trip.plan.exit().times()}."
+  }
+}
