@@ -7,8 +7,18 @@ import ./state { State }
 pub fn extras_stay_put(before: State, after: State) -> Bool {
   after.reservations.all_changes(before.reservations, (_, old_row, new_row) => {
     (some(was), some(saved)) = (old_row, new_row) else return true
-    every i in 0..was.trip.extras.size { saved.trip.extras.get(i) == was.trip.extras[i] }
+    every i in 0..was.trip.extras.size {
+      saved.trip.extras.get(i) is some(kept) and is_kept(was.trip.extras[i], kept, saved.trip)
+    }
   })
+}
+
+// It's only freed if all of its cavers were marked out before it began.
+fn is_kept(was: Extra, extra: Extra, trip: Trip) -> Bool {
+  extra == Extra { ..was, is_held: extra.is_held }
+    and (extra.is_held
+      or not was.is_held
+      or extra.crew.all(it => trip.out_at(it.id) is some(minute) and minute < extra.start))
 }
 
 pub fn new_extras_are_proper(before: State, after: State, now: Minute) -> Bool {

@@ -1,10 +1,10 @@
-// Reserving an extra way out for cavers who are inside. Nobody can move or cancel one.
+// Extra ways out, for cavers who are inside. Nobody can move or cancel one, and only marks free it.
 import calls
 import server/backend { Tx, User }
 import ../share/passage { Crossing }
 import ../share/requests { ExtraRequest }
 import ../share/site_time { Minute, clock, day_of, minute_of, minutes_per_day }
-import ../share/trips { Extra, Trip }
+import ../share/trips { Extra, Member, Trip }
 import ./access
 import ./history
 import ./planning
@@ -17,6 +17,31 @@ export mutation reserve(user: User, edit db: State, edit tx: Tx, id: Text, reque
   var trip = copy saved.trip
   trip.extras.push(extra)
   history.revise(edit db, id, saved, trip)
+}
+
+// Frees each extra way out whose cavers were all marked out before it began.
+pub fn free_unneeded(trip: Trip) -> Trip {
+  extras = trip.extras.map(extra => {
+    is_unneeded = extra.crew.all(it => trip.out_at(it.id) is some(minute) and minute < extra.start)
+    Extra { ..extra, is_held: extra.is_held and not is_unneeded }
+  })
+
+  Trip { ..trip, extras }
+}
+
+// Gives these cavers, whose marks out have been undone, each freed extra way out that still fits.
+pub fn take_back(db: State, id: Str, undone: Trip, back: [Member]) -> Trip {
+  var trip = copy undone
+  for i, extra in undone.extras {
+    if extra.is_held or not back.any(it => trips.has_caver(extra.crew, it.id)) { continue }
+    crossing = extra.crossing()
+    if trip.ways_out_during(crossing.start, crossing.end).is_empty()
+        and schedule.first_in_way(db, id, crossing) is none {
+      trip.extras[i].is_held = true
+    }
+  }
+
+  trip
 }
 
 fn checked_extra(

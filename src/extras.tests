@@ -169,3 +169,55 @@ test "of an extra way out and a way in that are asked for at once, exactly one i
     })
   })
 }
+
+// ## Freeing one, and taking it back
+
+test "an undo takes back a freed extra way out, or goes ahead without one that has been taken" {
+  play(() => {
+    dig = Dig()
+    (survey, _) = dig.survey_and_scan()
+    dig.wait_until("13:00")
+    dig.give(survey, "Ann", "14:00")
+    dig.wait_until("13:10")
+    dig.mark_out(survey, "Ann")
+    slot = "14:00–14:05 on Monday 1 March"
+    expect dig.last_entry(survey).ends_with("Gus. That frees the extra way out for Ann, {slot}.")
+    flo = dig.reserve("Dig", "Flo", "14:00", "17:00")
+    is_taken = each(true, false)
+    if not is_taken { dig.pieter.send(Server.booking.cancel(dig.seen(flo))) }
+    dig.undo(survey, "Ann")
+    expect dig.trip(survey).cavers_inside().size == 3
+    if is_taken {
+      expect dig.last_entry(survey)
+        == "Marked Survey as still inside: Ann. Ann has lost the extra way out, {slot}, since it no longer fits."
+      dig.pieter.send(Server.booking.cancel(dig.seen(flo)))
+      expect dig.extra_times(survey) == []
+    } else {
+      expect dig.last_entry(survey).ends_with("Ann. Ann has the extra way out again, {slot}.")
+      expect dig.extra_times(survey) == ["Ann 14:00–14:05"]
+    }
+  })
+}
+
+test "an extra way out keeps its full length unless all of its cavers are out before it begins" {
+  play(() => {
+    (dig, survey) = dig_with_extra()
+    dig.mark_out(survey, "Gus")
+    expect dig.extra_times(survey) == ["Bo, Gus 14:00–14:14"]
+    (at, left) = each<(Str, List<Text>)>(("13:59", []), ("14:00", ["Bo, Gus 14:00–14:14"]))
+    dig.wait_until(at)
+    dig.mark_out(survey, each("Bo", "Ann Bo"))
+    expect dig.extra_times(survey) == left
+  })
+}
+
+test "an undo doesn't take back an extra way out that a crewmate has since been given" {
+  play(() => {
+    (dig, survey) = dig_with_extra()
+    dig.mark_out(survey, "Bo Gus")
+    dig.give(survey, "Ann", "14:13")
+    dig.undo(survey, "Bo Gus")
+    expect dig.extra_times(survey) == ["Ann 14:13–14:18"]
+    expect dig.last_entry(survey).contains("Bo, Gus have lost the extra way out, 14:00–14:14")
+  })
+}

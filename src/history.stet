@@ -3,7 +3,7 @@
 import server/saved_state { Tx }
 import ../share/cavers { Caver }
 import ../share/site_time { Minute, day_of, day_text, length_text, minute_of }
-import ../share/trips { Extra, Plan, Trip, names }
+import ../share/trips { Extra, Member, Plan, Trip, names }
 import ./state { Entry, Reservation, State }
 
 pub fn revise(edit db: State, id: Str, saved: Reservation, trip: Trip) {
@@ -74,7 +74,7 @@ fn describe_trip(was: Trip?, saved: Trip?) -> Text {
     return "Reserved an extra way out for {names(extra.crew)}, with {now.name}: {when(extra)}."
   }
 
-  match (earlier.status, now.status) {
+  what = match (earlier.status, now.status) {
     (_, :booked) => "Changed {now.title()}: {describe_plan(now.plan)}."
     (:booked, :inside(_)) => "Marked {now.name} inside: {now.plan.names()}."
     (_, :inside(_)) if not back.is_empty() => "Marked {now.name} as still inside: {names(back)}."
@@ -86,6 +86,27 @@ fn describe_trip(was: Trip?, saved: Trip?) -> Text {
     (_, :accounted_for) =>
       "Accounted for {now.title()}, with everyone on the surface: {now.plan.names()}."
   }
+
+  what + describe_extras(earlier, now, back)
+}
+
+// What a mark or an undo did to the extra ways out. `back` is the cavers whose marks were undone.
+fn describe_extras(was: Trip, now: Trip, back: [Member]) -> Text {
+  var text = ""
+  for i, extra in now.extras {
+    was_held = was.extras.get(i)?.is_held == true
+    theirs = back.filter(it => trips.has_caver(extra.crew, it.id))
+    who = "{names(theirs)} {if theirs.size == 1 { "has" } else { "have" }}"
+    if was_held and not extra.is_held {
+      text.add(" That frees the extra way out for {names(extra.crew)}, {when(extra)}.")
+    } else if not was_held and extra.is_held {
+      text.add(" {who} the extra way out again, {when(extra)}.")
+    } else if not extra.is_held and not theirs.is_empty() {
+      text.add(" {who} lost the extra way out, {when(extra)}, since it no longer fits.")
+    }
+  }
+
+  text
 }
 
 fn describe_plan(plan: Plan) -> Text {

@@ -7,6 +7,7 @@ import ../share/traffic { Version }
 import ../share/trips { Member, Trip }
 import ./access
 import ./booking
+import ./extras
 import ./history
 import ./planning
 import ./roll_call
@@ -48,7 +49,8 @@ export mutation mark_out(
     saved.trip.cavers_inside()
   }
 
-  history.revise(edit db, seen.value.id, saved, with_cavers_out(saved.trip, leaving, since, now))
+  trip = with_cavers_out(saved.trip, leaving, since, now)
+  history.revise(edit db, seen.value.id, saved, extras.free_unneeded(trip))
 }
 
 // For cavers who were marked out by mistake, and whom nobody would otherwise miss. If none are
@@ -77,7 +79,7 @@ export mutation mark_still_inside(
   trip = with_cavers_back(saved.trip, back, since)
   check_cavers_are_out(db, seen.value.id, trip)
   planning.check_fits(db, seen.value.id, trip)
-  history.revise(edit db, seen.value.id, saved, trip)
+  history.revise(edit db, seen.value.id, saved, extras.take_back(db, seen.value.id, trip, back))
 }
 
 // Confirms that all of a crew that's unaccounted for is on the surface.

@@ -4,12 +4,13 @@
 import calls { Edit, Seen }
 import random
 import server/scenarios { TestClient, kill, start, wait }
-import ../share/requests { Request, Times }
+import ../share/requests { ExtraRequest, Request, Times }
 import ../share/site_time
 import ../share/traffic { Version }
 import ../share/trips { Status }
 import ./booking
 import ./dig { Dig, monday }
+import ./extras
 import ./logbook
 import ./main { play }
 import ./marking
@@ -31,6 +32,7 @@ type TripStep =
   | mark_out(names: List<Text>?)
   | undo(names: List<Text>?)
   | account_for
+  | extra(names: List<Text>, start: Int)
 
 type Step =
   | reserve(Wish)
@@ -40,6 +42,10 @@ type Step =
 
 // ## The model
 
+// One crossing, and an extra way out.
+data Pass { is_in: Bool = false, start: Int, paces: List<Int> }
+data Spare { names: List<Text>, pass: Pass, is_freed: Bool = false }
+
 data Outing {
   leader: Person,
   wish: Wish,
@@ -48,6 +54,7 @@ data Outing {
   status: Status = :booked,
   out_at: Map<Text, Int> = Map(),  // by name
   last_marked: List<Text> = [],
+  spares: List<Spare> = [],
   changes: Int = 0,
 }
 
@@ -67,19 +74,29 @@ fn Outing.roll_call(self) -> List<Text> {
   @wish.crew.filter(name => @is_inside() and not @out_at.has(name))
 }
 
-// Each is whether it's going in, its start and its end.
-fn Outing.crossings(self) -> List<(Bool, Int, Int)> {
-  both = [(true, @wish.entry, @wish.entry + @minutes()), (false, @wish.exit, @end())]
-  both.filter(it => if @status is :out(_, until) { it.1 <= until } else { @status != :cancelled })
+fn Outing.passes(self) -> List<Pass> {
+  both = [
+    Pass { is_in: true, start: @wish.entry, paces: @paces },
+    Pass { start: @wish.exit, paces: @paces },
+  ]
+  booked = both.filter(it => if @status is :out(_, until) {
+    it.start <= until
+  } else {
+    @status != :cancelled
+  })
+
+  booked + @spares.filter(it => not it.is_freed).map(it => copy it.pass)
 }
 
 fn Outing.comes_out_at(self, minute: Int) -> Bool {
-  @crossings().any(((is_in, start, end)) => not is_in and start <= minute < end)
+  @passes().any(it => not it.is_in and it.start <= minute < it.end())
 }
 
-// When each caver starts a crossing, and when they're through.
-fn Outing.turns(self, start: Int) -> List<(Int, Int)> {
-  List.filled_by(@paces.size, i => (start + @paces[..i].sum(), start + @paces[..i + 1].sum()))
+fn Pass.end(self) -> Int { @start + @paces.sum() }
+
+// When each caver starts through, and when they're through.
+fn Pass.turns(self) -> List<(Int, Int)> {
+  List.filled_by(@paces.size, i => (@start + @paces[..i].sum(), @start + @paces[..i + 1].sum()))
 }
 
 fn Outing.needs(self, name: Str, minute: Int) -> Bool {
@@ -89,12 +106,12 @@ fn Outing.needs(self, name: Str, minute: Int) -> Bool {
 
 // Each pair is tried both ways round.
 fn gets_in_the_way(a: Outing, b: Outing) -> Bool {
-  for (a_way, a_start, a_end) in a.crossings() {
-    for (b_way, b_start, _) in b.crossings() {
-      stays_behind = a_way == b_way
-        and a.turns(a_start)
-          .all(ahead => b.turns(b_start).all(behind => behind.0 > ahead.0 and behind.1 > ahead.1))
-      if a_start <= b_start < a_end and not stays_behind { return true }
+  for first in a.passes() {
+    for second in b.passes() {
+      stays_behind = first.is_in == second.is_in
+        and first.turns()
+          .all(ahead => second.turns().all(behind => behind.0 > ahead.0 and behind.1 > ahead.1))
+      if first.start <= second.start < first.end() and not stays_behind { return true }
     }
   }
 
@@ -105,6 +122,11 @@ fn gets_in_the_way(a: Outing, b: Outing) -> Bool {
 fn Model.is_safe(self) -> Bool {
   for i, a in @outings {
     if a.wish.exit - a.wish.entry < a.minutes() or a.end() - a.wish.entry > a.stay { return false }
+    own = a.passes()
+    for j, one in own {
+      if own[..j].any(it => it.start < one.end() and one.start < it.end()) { return false }
+    }
+
     for j, b in @outings {
       if i != j and gets_in_the_way(a, b) { return false }
     }
@@ -117,7 +139,7 @@ fn Model.may_go_in(self, person: Person, outing: Outing) -> Bool {
   entry = outing.wish.entry
   is_due = entry - 15 <= @now < outing.wish.exit and outing.end() - @now <= @stay
   must_wait =
-    @outings.any(it => it.crossings().any(((is_in, _, end)) => not is_in and @now < end <= entry))
+    @outings.any(it => it.passes().any(pass => not pass.is_in and @now < pass.end() <= entry))
   is_anyone_overdue = @outings.any(it => it.is_inside() and it.end() <= @now)
   is_head_on = @now >= entry + outing.minutes() and any i in 0..outing.minutes() {
     @outings.any(it => it != outing and it.comes_out_at(@now + i))
@@ -131,6 +153,12 @@ fn Outing.marked_out(self, names: [Text], since: Int, now: Int) -> Outing? {
   var next = Outing { ..self, last_marked: names }
   for name in names { next.out_at[name] = now }
   if next.roll_call().is_empty() { next.status = :out(since, now) }
+  for i, spare in @spares {
+    if spare.names.all(name => next.out_at.get(name) is some(out) and out < spare.pass.start) {
+      next.spares[i].is_freed = true
+    }
+  }
+
   next
 }
 
@@ -142,6 +170,30 @@ fn Outing.put_back(self, names: [Text], since: Int, now: Int) -> Outing? {
   }
 
   next
+}
+
+fn Outing.with_spare(self, person: Person, names: [Text], start: Int, now: Int) -> Outing? {
+  if names.is_empty() or not names.all(name => @roll_call().has(name)) { return none }
+  if start < max(now, @wish.entry + @minutes()) or start - now >= 24 * 60 { return none }
+  var spare = Spare { names: [], pass: Pass { start, paces: [] } }
+  for i, name in @wish.crew {
+    if not names.has(name) { continue }
+    spare.names.push(name)
+    spare.pass.paces.push(@paces[i])
+  }
+
+  if person != :officer and spare.pass.end() > @wish.exit { return none }
+  Outing { ..self, spares: @spares + [spare] }
+}
+
+// After an undo, each freed way out of a caver who's back is tried, and is kept if it's safe.
+fn Model.take_spares_back(edit self, index: Int, was: Outing) {
+  back = @outings[index].roll_call().filter(name => not was.roll_call().has(name))
+  for i, spare in was.spares {
+    if not spare.is_freed or not back.any(name => spare.names.has(name)) { continue }
+    @outings[index].spares[i].is_freed = false
+    if not @is_safe() { @outings[index].spares[i].is_freed = true }
+  }
 }
 
 fn Model.stepped(self, person: Person, outing: Outing, step: TripStep) -> Outing? {
@@ -158,6 +210,7 @@ fn Model.stepped(self, person: Person, outing: Outing, step: TripStep) -> Outing
     (:undo(none), :out(since, _)) => outing.put_back(outing.last_marked, since, @now)
     (:undo(some(names)), :inside(since) | :out(since, _)) => outing.put_back(names, since, @now)
     (:account_for, :booked) if @now >= outing.end() => Outing { ..outing, status: :accounted_for }
+    (:extra(names, start), _) => outing.with_spare(person, names, start, @now)
     else => none
   }
 }
@@ -174,6 +227,7 @@ fn Model.after(self, person: Person, step: Step) -> Model? {
     else => return none
   }
 
+  if step is :on_trip(index, :undo(_)) { next.take_spares_back(index, @outings[index]) }
   for i in 0..next.outings.size {
     var outing = copy next.outings[i]
     if outing.status is :booked and @now < outing.wish.exit {
@@ -221,6 +275,11 @@ fn Played.send(edit self, model: Model, person: Person, step: Step) {
           Server.marking.mark_still_inside(seen, caver_ids: names.map(it => @caver_ids(it)))
         )
         :account_for => client.send(Server.marking.account_for(seen))
+        :extra(names, start) => {
+          (day, time) = (site_time.day_of(start), site_time.time_of(start))
+          request = ExtraRequest { caver_ids: @caver_ids(names), day, start: time }
+          client.send(Server.extras.reserve(id, request))
+        }
       }
     }
     :set_limits(usual_pace, longest_stay) => {
@@ -256,6 +315,12 @@ fn Played.expect_to_show(self, model: Model) {
     expect listed.trip.status == outing.status and listed.revision == outing.changes
     expect listed.trip.cavers_inside().map(it => Text(it.name)) == outing.roll_call()
     expect plan.crew.all(it => listed.trip.out_at(it.id) == outing.out_at.get(it.name))
+    expect listed.trip.extras.map(
+      it => (trips.names(it.crew), it.start, it.crossing().end, it.is_held)
+    )
+      == outing.spares.map(
+        it => (it.names.join(", "), it.pass.start, it.pass.end(), not it.is_freed)
+      )
     expect listed.may_manage == (outing.leader is :lerato)
     expect watch.inside.any(it => it.id == listed.id) == outing.is_inside()
     expect watch.unmarked.any(it => it.id == listed.id) == (outing.status is :booked)
@@ -311,20 +376,48 @@ fn draw_step(edit rng: random.Rng, model: Model) -> (Person, Step) {
   (if rng.below(4) == 0 { anyone } else { rightful }, step)
 }
 
-test "the server accepts, refuses, saves and logs just what a plain model does" (seed: u64)
-    with scenarios {
-  set_time_limit(5m)
+// Here the steps are mostly about crews that have gone in, so that extra ways out are often freed,
+// taken by others and taken back.
+fn draw_step_underground(edit rng: random.Rng, model: Model) -> (Person, Step) {
+  places = List.filled_by(model.outings.size, i => i)
+  booked = places.filter(
+    i => model.outings[i].status is :booked and model.now < model.outings[i].wish.exit
+  )
+  gone_in = places.filter(i => model.outings[i].status is :inside(_) | :out(_, _))
+  kind = rng.below(12)
+  if kind == 0 { return draw_step(edit rng, model) }
+  if kind < 4 or gone_in.is_empty() {
+    if rng.below(2) == 0 and booked.last() is some(index) {
+      return (model.outings[index].leader, :on_trip(index, :mark_inside))
+    }
+
+    wish = draw_wish(edit rng, model.now)
+    return (:lerato, :reserve(Wish { ..wish, exit: wish.exit + 40 }))
+  }
+
+  index = gone_in[rng.below(min(2, gone_in.size))]
+  names = draw_names(edit rng, model.outings[index].wish.crew)
+  step: TripStep = match kind {
+    4..=7 => :extra(names, model.now - 2 + rng.below(90))
+    8..=9 => :mark_out(names)
+    else => :undo(names)
+  }
+
+  (if rng.below(3) == 0 { :officer } else { model.outings[index].leader }, :on_trip(index, step))
+}
+
+fn compare(seed: u64, draw: fn(edit random.Rng, Model) -> (Person, Step), longest_pause: Int) {
   play(() => {
     var rng = random.new(seed), server = Played { dig: Dig() }
     var model = Model { now: site_time.start_of(monday) + 11 * 60 }
     for _ in 0..80 {
-      (person, step) = draw_step(edit rng, model)
+      (person, step) = draw(edit rng, model)
       expected = model.after(person, step)
       expect server.accepts(model, person, step) == (expected is not none)
       if expected is some(next) { model = copy next }
       server.expect_to_show(model)
       if rng.below(4) == 0 {
-        minutes = 1 + rng.below(12)
+        minutes = 1 + rng.below(longest_pause)
         wait(1m * minutes)
         model.now += minutes
       }
@@ -338,4 +431,16 @@ test "the server accepts, refuses, saves and logs just what a plain model does" 
         == outing.changes
     }
   })
+}
+
+test "the server accepts, refuses, saves and logs just what a plain model does" (seed: u64)
+    with scenarios {
+  set_time_limit(5m)
+  compare(seed, draw_step, 12)
+}
+
+test "it does so too for cavers who come out early, late or one at a time" (seed: u64)
+    with scenarios {
+  set_time_limit(5m)
+  compare(seed, draw_step_underground, 6)
 }

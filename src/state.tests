@@ -295,6 +295,15 @@ test "nobody moves or cancels an extra way out" {
     == "nobody moves or cancels an extra way out"
 }
 
+test "an extra way out is only freed if all of its cavers were marked out before it began" {
+  rule = "nobody moves or cancels an extra way out"
+  (ids, now, broken) =
+    each<(Text, Minute, Text?)>(("b", 259, none), ("b", 260, rule), ("b c", 259, rule))
+  var freed = with_extras([(copy ids, 260)], out_ahead: [("b", now)])
+  freed.extras[0].is_held = false
+  expect Attempt { next: with_extras([(ids, 260)]), now }.saving(freed, id: "2") == broken
+}
+
 test "an extra way out is for cavers inside, within the next day" {
   rule = "an extra way out is for cavers inside, within the next day"
   attempt = Attempt { next: with_extras([]), now: 250 }
