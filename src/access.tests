@@ -115,6 +115,7 @@ fn go_caving(leader: TestClient, officer: TestClient, name: Str) {
   leader.send(Server.marking.mark_inside(seen(id, 1)))
   early = Times(began_at + 60, began_at + 60)
   extra = ExtraRequest { caver_ids: [caver_id], day: early.day, start: early.entry }
+  _ = leader.send(Server.advice.about_extra(id, extra))
   leader.send(Server.extras.reserve(id, extra))
   leader.send(Server.marking.mark_out(seen(id, 3)))
   leader.send(Server.marking.mark_still_inside(seen(id, 4)))

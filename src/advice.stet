@@ -1,10 +1,12 @@
-// Tells a leader whether a trip would fit while they're still filling in the form.
+// Tells a leader whether a trip or an extra way out would fit while they're filling in the form.
 import time { Date }
 import server/backend { Now, User }
-import ../share/requests { Times }
+import ../share/passage { Crossing }
+import ../share/requests { ExtraRequest, Times }
 import ../share/site_time { Minute, day_of, minute_of }
 import ../share/trips { Plan, Trip }
 import ./access
+import ./extras
 import ./gaps
 import ./planning
 import ./schedule
@@ -47,6 +49,29 @@ export query about(
   advice
 }
 
+pub data ExtraAdvice {
+  fitting: Crossing? = none,
+  problem: Text? = none,
+  alternative: Crossing? = none,
+}
+
+export query about_extra(
+  user: User,
+  db: State,
+  now: Now,
+  id: Text,
+  request: ExtraRequest?,
+) -> ExtraAdvice {
+  trip = access.trip_to_manage(db, user, id).trip
+  wanted = request else return ExtraAdvice {}
+  extra = extras.checked_extra(db, user, id, trip, wanted, minute_of(now)) catch refusal {
+    offer = later_extra(db, user, id, trip, wanted, minute_of(now))
+    return ExtraAdvice { problem: refusal.message, alternative: offer }
+  }
+
+  ExtraAdvice { fitting: extra.crossing() }
+}
+
 // An offer that started this very minute would have passed by the time that it was accepted.
 const minutes_to_decide = 5
 
@@ -61,4 +86,17 @@ fn alternative(db: State, trip_id: Str, caver_ids: [Text], times: Times, now: Mi
   near = schedule.trips_near(db, entry_at - gaps.reach, entry_at + gaps.reach + longest_stay)
   others = near.filter(it => it.0 != trip_id).map(it => copy it.1.trip)
   gaps.nearest(Plan { crew, entry_at, exit_at, longest_stay }, others, earliest)
+}
+
+fn later_extra(
+  db: State,
+  user: User,
+  id: Str,
+  trip: Trip,
+  wanted: ExtraRequest,
+  now: Minute,
+) -> Crossing? {
+  crew = planning.part_inside(trip, wanted.caver_ids) catch _ { return none }
+  from = max(wanted.start_at() + 1, now + minutes_to_decide)
+  trips.crossing_of(crew, :outward, try extras.first_start(db, user, id, trip, crew, from, now))
 }

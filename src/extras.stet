@@ -6,6 +6,7 @@ import ../share/requests { ExtraRequest }
 import ../share/site_time { Minute, clock, day_of, minute_of, minutes_per_day }
 import ../share/trips { Extra, Member, Trip }
 import ./access
+import ./gaps
 import ./history
 import ./planning
 import ./schedule
@@ -44,7 +45,7 @@ pub fn take_back(db: State, id: Str, undone: Trip, back: [Member]) -> Trip {
   trip
 }
 
-fn checked_extra(
+pub fn checked_extra(
   db: State,
   user: User,
   id: Str,
@@ -63,6 +64,24 @@ fn checked_extra(
   }
 
   Extra { crew, start: crossing.start, reserved_at: now }
+}
+
+// The first start from `from` on that `checked_extra` would accept for this part of the crew.
+pub fn first_start(
+  db: State,
+  user: User,
+  id: Str,
+  trip: Trip,
+  crew: [Member],
+  from: Minute,
+  now: Minute,
+) -> Minute? {
+  last = now + minutes_per_day - 1
+  near = schedule.trips_near(db, now, last + trips.crossing_minutes(crew))
+  others = near.filter(it => it.0 != id).map(it => copy it.1.trip)
+  gaps.free_starts(others, :outward, crew, from, last).first_where(start => {
+    bad_timing(trip, trips.crossing_of(crew, :outward, start), access.is_officer(user), now) is none
+  })
 }
 
 // What rules out an extra way out, whatever the other crews do.

@@ -1,6 +1,7 @@
 // Survey is Ann, Bo and Gus, who are inside from 12:00 and come out at 15:00–15:19.
 import calls { Edit }
 import tasks
+import test_tabs { css, role }
 import server/scenarios { kill, start }
 import ./account { joined }
 import ./advice
@@ -219,5 +220,48 @@ test "an undo doesn't take back an extra way out that a crewmate has since been 
     dig.undo(survey, "Bo Gus")
     expect dig.extra_times(survey) == ["Ann 14:13–14:18"]
     expect dig.last_entry(survey).contains("Bo, Gus have lost the extra way out, 14:00–14:14")
+  })
+}
+
+// ## Through the page
+
+test "the form explains a clash, and the leader reserves the time that it offers" with test_tabs {
+  play(() => {
+    dig = Dig()
+    (survey, scan) = dig.survey_and_scan()
+    dig.wait_until("13:00")
+    for id in [copy survey, scan] {
+      expect not dig.pieter.open_tab("/trips/{id}").is_visible("Extra way out")
+    }
+
+    tab = dig.lerato.open_tab("/trips/{survey}")
+    tab.click("Extra way out")
+    expect tab.value("Way out starts") == "13:05" and tab.is_disabled("Reserve it")
+    tab.click(role(:checkbox, "Gus"))
+    tab.type("Way out starts", "13:25")
+    expect tab.texts(css("#problem"))
+      == ["The way out, 13:25–13:34, would meet Scan going in at 13:30–13:40."]
+    expect tab.texts(css("#alternative"))
+      == ["The next that fits is 13:40–13:49, on Monday 1 March."]
+    tab.click("Use that time")
+    expect tab.texts(css("#fitting")) == ["13:40–13:49 on Monday 1 March, which is 9 min."]
+    tab.click("Reserve it")
+    expect dig.extra_times(survey) == ["Gus 13:40–13:49"] and tab.count(css("dialog")) == 0
+  })
+}
+
+test "a time that passes while an officer's form is open is refused, and isn't taken for tomorrow's"
+    with test_tabs {
+  play(() => {
+    dig = Dig()
+    survey = dig.survey_inside()
+    dig.wait_until("13:00")
+    tab = dig.officer.open_tab("/trips/{survey}")
+    tab.click("Extra way out")
+    tab.click(role(:checkbox, "Gus"))
+    tab.type("Way out starts", "13:00")
+    dig.wait_until("13:01")
+    tab.click("Reserve it")
+    expect tab.has_text(css(".form-error"), "already passed") and dig.extra_times(survey) == []
   })
 }

@@ -35,7 +35,8 @@ fn distance(wanted: Plan, entry_at: Minute, exit_at: Minute) -> Int {
   shift.abs() + 2 * (exit_at - wanted.exit_at - shift).abs()
 }
 
-fn free_starts(
+// The minutes in this range at which the crew could start through, as far as these trips go.
+pub fn free_starts(
   others: [Trip],
   direction: Direction,
   crew: [Member],

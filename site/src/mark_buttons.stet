@@ -7,6 +7,7 @@ import ../../share/traffic { ListedTrip }
 import ../../share/trips { Member, Trip, names }
 import ../../src/marking
 import ../../src/timetable
+import ./caver_ticks { CaverTicks }
 import ./dig_clock
 
 pub view MarkButton(listed: ListedTrip) {
@@ -74,21 +75,7 @@ view MarkOutDialog(trip: Trip, on.confirm: List<Text>, on.close) {
     <form on.submit={await on.confirm(@leaving.map(it => copy it.id))}>
       <h2>"Who of {trip.name} is out?"</h2>
       <p class="muted">{coming_out_note(trip, @leaving, dig_clock.now)}</p>
-      <fieldset>
-        <legend>"On the surface"</legend>
-        for member in @inside {
-          <label>
-            <input
-              type="checkbox"
-              checked={@ticked.has(member.id)}
-              on.change={
-                if checked { @ticked.add(member.id) } else { @ticked.swap_remove(member.id) }
-              }
-            />
-            {member.name}
-          </label>
-        }
-      </fieldset>
+      <CaverTicks legend="On the surface" cavers={@inside} ticked={edit @ticked}/>
       <footer>
         <button type="button" on.click={on.close()}>"Cancel"</button>
         <button class="primary" autofocus disabled={@leaving.is_empty()}>

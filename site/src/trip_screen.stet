@@ -11,6 +11,7 @@ import ../../src/booking
 import ../../src/logbook
 import ../../src/timetable
 import ./dig_clock
+import ./extra_form { ExtraButton }
 import ./layout { Shell }
 import ./mark_buttons { MarkButton, StillInsideButton, UndoCaverButton }
 import ./trip_status { StatusBadge }
@@ -32,6 +33,7 @@ view TripScreen(id: Text) at "/trips/{id}" in Shell {
       </p>
     </hgroup>
     if @listed.may_manage and @trip.status is :booked { <BookingButtons listed={@listed}/> }
+    if @listed.may_manage and @trip.status is :inside(_) { <ExtraButton listed={@listed}/> }
     <MarkButton listed={@listed}/>
     <StillInsideButton listed={@listed}/>
   </header>
