@@ -1,5 +1,6 @@
 // The rules of the squeeze itself: which two crossings can both happen.
-import ./site_time { Minute, clock }
+import time { Date }
+import ./site_time { Minute, clock, clock_on }
 
 pub table Direction | noun: Str | verb: Str    | title: Str {
   inward            | "way in"  | "going in"   | "Going in"
@@ -19,6 +20,9 @@ pub data Crossing {
 pub fn Crossing.blocks(self, minute: Minute) -> Bool { @start <= minute < @end }
 pub fn Crossing.overlaps(self, from: Minute, to: Minute) -> Bool { @start < to and from < @end }
 pub fn Crossing.times(self) -> Text { "{clock(@start)}–{clock(@end)}" }
+
+// Names the weekday too, unless it starts on the day that the reader has in mind.
+pub fn Crossing.times_on(self, day: Date) -> Text { "{clock_on(@start, day)}–{clock(@end)}" }
 
 pub type Conflict = head_on | passing
 

@@ -3,7 +3,7 @@
 import time { Date }
 import ./passage { Crossing, Direction }
 import ./site_time { Minute, minutes_per_day }
-import ./trips { Trip }
+import ./trips { Trip, names }
 
 // A trip as the page gets it.
 pub data ListedTrip { key id: Text, revision: Int, trip: Trip, leader: Text, may_manage: Bool }
@@ -13,16 +13,22 @@ pub data Version { id: Text, revision: Int }
 
 pub fn ListedTrip.version(self) -> Version { Version { id: @id, revision: @revision } }
 
-// One crew's turn through the squeeze.
-pub data Turn { trip_id: Text, trip: Trip, crossing: Crossing }
+// One crew's turn through the squeeze. If it's an extra way out, `extra_for` names its cavers.
+pub data Turn { trip_id: Text, trip: Trip, crossing: Crossing, extra_for: Text? }
+
+pub fn Turn.who(self) -> Text {
+  if @extra_for is some(cavers) { "{@trip.name} (extra for {cavers})" } else { @trip.name }
+}
 
 // The turns that block the squeeze at some time in this range, earliest first.
 pub fn turns(trips: [ListedTrip], from: Minute, to: Minute) -> List<Turn> {
   var found = List<Turn>()
   for listed in trips {
-    for crossing in listed.trip.held_crossings() {
-      if crossing.start < to and from < crossing.end {
-        found.push(Turn { trip_id: listed.id, trip: listed.trip, crossing })
+    var held: List<(Crossing, Text?)> = listed.trip.booked_crossings().map(it => (it, none))
+    for extra in listed.trip.held_extras() { held.push((extra.crossing(), names(extra.crew))) }
+    for (crossing, extra_for) in held {
+      if crossing.overlaps(from, to) {
+        found.push(Turn { trip_id: listed.id, trip: listed.trip, crossing, extra_for })
       }
     }
   }

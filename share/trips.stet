@@ -161,9 +161,12 @@ pub fn Trip.held_extras(self) -> List<Extra> {
   @extras.filter(it => it.is_held).sorted_by(it => it.start)
 }
 
+pub fn Trip.booked_crossings(self) -> List<Crossing> {
+  Direction.all.filter(way => @holds(way)).map(way => @plan.crossing(way))
+}
+
 pub fn Trip.held_crossings(self) -> List<Crossing> {
-  booked = Direction.all.filter(way => @holds(way)).map(way => @plan.crossing(way))
-  booked + @held_extras().map(it => it.crossing())
+  @booked_crossings() + @held_extras().map(it => it.crossing())
 }
 
 // The ways out, booked or extra, that it holds at some time in this range.
@@ -227,6 +230,22 @@ pub proof fn a_crew_inside_is_awaited_or_overdue(trip: Trip, now: Minute) {
   claim if trip.status is :inside(_) and now >= trip.plan.exit_at {
     trip.plan.exit().blocks(now) != trip.is_overdue(now)
   }
+}
+
+// Each extra way out that has ended, with those of its cavers who are still inside and haven't been
+// given another since it began. One that they already had doesn't count, or it would hide the miss.
+pub fn Trip.missed_extras(self, now: Minute) -> List<(Crossing, List<Member>)> {
+  var missed = List<(Crossing, List<Member>)>()
+  for i, extra in @extras {
+    if not extra.is_held or now < extra.crossing().end { continue }
+    since = @extras[i + 1..].filter(it => it.is_held and it.reserved_at >= extra.start)
+    cavers = extra.crew.filter(
+      it => @has_inside(it.id) and not since.any(other => has_caver(other.crew, it.id))
+    )
+    if not cavers.is_empty() { missed.push((extra.crossing(), cavers)) }
+  }
+
+  missed.sorted_by(it => it.0.start)
 }
 
 // A crew that nobody marked inside may have gone in all the same.

@@ -56,13 +56,15 @@ export query trip(user: User, db: State, id: Text) -> ListedTrip {
   listed(db, user, id, access.trip_to_read(db, user, id))
 }
 
-// A trip that runs past midnight is on both days.
+// A trip that runs past midnight is on both days, and it's on each day that it has an extra way
+// out.
 fn trips_on(db: State, date: Date) -> List<(Text, Reservation)> {
   midnight = site_time.start_of(date)
   near = schedule.trips_near(db, midnight, midnight + minutes_per_day)
-  near.filter(
-    ((_, saved)) => saved.trip.status != :cancelled and saved.trip.plan.exit().end > midnight
-  )
+  near.filter(((_, saved)) => {
+    (saved.trip.status != :cancelled and saved.trip.plan.exit().end > midnight)
+      or not saved.trip.ways_out_during(midnight, midnight + minutes_per_day).is_empty()
+  })
 }
 
 fn week_of(db: State, date: Date) -> List<Weekday> {

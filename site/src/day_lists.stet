@@ -38,7 +38,11 @@ pub view TurnRow(turn: Turn) {
     </span>
     <div>
       <strong class="number">{@crossing.times()}</strong>
-      <small>"{turn.trip.name}, {turn.trip.plan.crew.size} {@crossing.direction.verb}"</small>
+      if turn.extra_for is some(cavers) {
+        <small>"{turn.trip.name}, extra way out for {cavers}"</small>
+      } else {
+        <small>"{turn.trip.name}, {turn.trip.plan.crew.size} {@crossing.direction.verb}"</small>
+      }
     </div>
     if @crossing.blocks(dig_clock.now) { <span class="badge primary">"Now"</span> }
     <span class="muted number turn-length">{length_text(@crossing.end - @crossing.start)}</span>

@@ -10,6 +10,7 @@ import ../../src/advice { Advice }
 import ../../src/roster { ListedCaver }
 import ../../src/timetable
 import ./diagram { Diagram }
+import ./dig_clock
 import ./layout { Field }
 
 // `children` are the form's buttons.
@@ -32,6 +33,7 @@ pub view TripFields(
         <Field label="Task (optional)" value={edit @draft.task} autocomplete="off"/>
       </div>
       <CaverPicker cavers={cavers} chosen={@caver_ids} on.change={@draft.caver_ids.set(value)}/>
+      <OverdueCavers chosen={@caver_ids}/>
       <div class="fields times">
         <Field label="Day" type="date" value={edit @draft.times.day} required/>
         <Field label="Way in starts" type="time" value={edit @draft.times.entry} required/>
@@ -79,6 +81,21 @@ view CaverPicker(cavers: List<ListedCaver>, chosen: List<Text>, on.change: List<
       </small>
     }
   </div>
+}
+
+// This only warns, since they may well be out by the time of the trip.
+view OverdueCavers(chosen: List<Text>) {
+  live right_now = Server.timetable.watch()
+
+  watch = @right_now else return
+
+  for listed in watch.inside if listed.trip.is_overdue(dig_clock.now) {
+    for member in listed.trip.cavers_inside() if chosen.has(member.id) {
+      <p class="danger overdue-caver" role="status">
+        "{member.name} is overdue with {listed.trip.name}, and can't go in again until marked out."
+      </p>
+    }
+  }
 }
 
 view Verdict(advice: Advice, on.accept: Times) {

@@ -6,7 +6,7 @@ import extra/data_table
 import widgets/dialog
 import ../../share/site_time { clock, clock_on, day_of, day_text, length_text }
 import ../../share/traffic { ListedTrip }
-import ../../share/trips { Plan }
+import ../../share/trips { Plan, Trip, names }
 import ../../src/booking
 import ../../src/logbook
 import ../../src/timetable
@@ -48,7 +48,9 @@ view TripScreen(id: Text) at "/trips/{id}" in Shell {
     </p>
   }
   <Figures plan={@trip.plan}/>
-  if @trip.status is :inside(_) | :out(_, _) { <CaverMarks listed={@listed}/> }
+  if @trip.status is :inside(_) | :out(_, _) {
+    <div class="columns"><CaverMarks listed={@listed}/><Extras trip={@trip}/></div>
+  }
   <div class="columns">
     <section><h2>"Each caver's turn"</h2><TurnTable plan={@trip.plan}/></section>
     <section>
@@ -100,6 +102,25 @@ view CaverMarks(listed: ListedTrip) {
             </small>
           </div>
           <UndoCaverButton listed={listed} member={member}/>
+        </li>
+      }
+    </ul>
+  </section>
+}
+
+view Extras(trip: Trip) {
+  live held = trip.held_extras()
+
+  if @held.is_empty() { return }
+  <section>
+    <h2>"Extra ways out"</h2>
+    <ul class="list extras">
+      for extra in @held key extra.start {
+        <li>
+          <div>
+            <strong class="number">{extra.crossing().times()}</strong>
+            <small>"{names(extra.crew)} · {day_text(day_of(extra.start))}"</small>
+          </div>
         </li>
       }
     </ul>

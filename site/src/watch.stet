@@ -1,8 +1,9 @@
 // What whoever keeps watch at the entrance needs to know right now.
 import icons { Icon }
+import time { Date }
 import ../../share/site_time { clock, clock_on, day_of, day_text, length_text, minutes_per_day }
 import ../../share/traffic { ListedTrip }
-import ../../share/trips { names }
+import ../../share/trips { Trip, names }
 import ../../src/timetable { Watch }
 import ./dig_clock
 
@@ -23,9 +24,22 @@ view OverdueAlerts(inside: List<ListedTrip>) {
           <strong>"{listed.trip.name} is {how_long} overdue."</strong>
         </a>
         " {names(listed.trip.cavers_inside())} should have been out by {clock_on(due, dig_clock.today)}."
+        {later_ways_out(listed.trip, dig_clock.today)}
       </p>
     </div>
   }
+}
+
+fn later_ways_out(trip: Trip, today: Date) -> Text {
+  var text = ""
+  for extra in trip.held_extras() {
+    awaited = extra.crew.filter(it => trip.has_inside(it.id))
+    if extra.start > trip.plan.exit_at and not awaited.is_empty() {
+      text.add(" Extra way out for {names(awaited)}: {extra.crossing().times_on(today)}.")
+    }
+  }
+
+  text
 }
 
 // The latest comes first, so that it isn't lost under old trips that nobody has settled.
@@ -46,7 +60,7 @@ view UnaccountedWarnings(unmarked: List<ListedTrip>) {
 pub view RightNow(watch: Watch) {
   live ahead = traffic.turns(watch.near, dig_clock.now, dig_clock.now + minutes_per_day)
   live current = @ahead.filter(turn => turn.crossing.blocks(dig_clock.now))
-  live crews = @current.map(turn => Text(turn.trip.name)).join(", then ")
+  live crews = @current.map(turn => turn.who()).join(", then ")
   live next = @ahead.first_where(turn => turn.crossing.start > dig_clock.now)
 
   <dl class="stats right-now">
@@ -73,7 +87,7 @@ pub view RightNow(watch: Watch) {
       if @next is some(turn) {
         <dd>{clock_on(turn.crossing.start, dig_clock.today)}</dd>
         <dd>
-          "{turn.trip.name} {turn.crossing.direction.verb}, {length_text(turn.crossing.start - dig_clock.now)} from now"
+          "{turn.who()} {turn.crossing.direction.verb}, {length_text(turn.crossing.start - dig_clock.now)} from now"
         </dd>
       } else {
         <dd>"None"</dd>
@@ -94,6 +108,13 @@ view RollCall(inside: List<ListedTrip>) {
     } else {
       <dd>{@cavers.size.with_noun("person", "people")}</dd>
       <dd>{names(@cavers)}</dd>
+      for listed in inside {
+        for i, (crossing, who) in listed.trip.missed_extras(dig_clock.now) key i {
+          <dd class="warning missed">
+            "{names(who)} missed the extra way out at {crossing.times_on(dig_clock.today)}."
+          </dd>
+        }
+      }
     }
   </div>
 }
