@@ -2,7 +2,7 @@ import test_tabs { BrowserTab, css, open_blank_tab }
 import server/scenarios { anonymous, becomes_true, kill, start, wait }
 import ./account { joined, sign_in_by_form }
 import ./booking
-import ./dig { Dig, tuesday }
+import ./dig { Dig, thursday, tuesday }
 import ./main { play }
 import ./marking
 
@@ -60,6 +60,62 @@ test "each crossing is drawn at its time, for its full length, in its direction"
     expect tab.count(css(".inward .people span")) == 5
     bars = tab.bounding_boxes(css(".stay"))
     expect not bars[0].overlaps(bars[1])
+  })
+}
+
+test "an extra way out is drawn at its time, labeled with its cavers, on the day that it happens"
+    with test_tabs {
+  play(() => {
+    dig = Dig()
+    (survey, _) = dig.survey_and_scan()
+    dig.give(survey, "Gus", "13:21")
+    tab = dig.pieter.open_tab("/")
+    expect measure(tab, ".crossing.outward") == [(240, 259), (141, 150), (300, 310)]
+    expect tab.texts(css(".extra .label")) == ["Extra: Gus · 13:21–13:30"]
+    tab.close()
+
+    dig.wait_until("08:00", day: thursday)
+    dig.give_as_officer(survey, "Ann Bo Gus", "09:00", day: thursday)
+    later = dig.pieter.open_tab("/")
+    expect later.texts(css(".hour"))[0] == "00:00"
+    expect measure(later, ".crossing") == [(540, 559)]
+    expect later.texts(css(".label")) == ["Survey · 3 cavers", "Extra: Ann, Bo, Gus · 09:00–09:19"]
+  })
+}
+
+test "short crossings and the names of short trips can be read on any screen" with test_tabs {
+  play(() => {
+    dig = Dig()
+    _ = dig.reserve("Sediment run", "Cy", "11:05", "11:10")
+    _ = dig.reserve("Ladder check", "Di", "11:20", "11:25")
+    _ = dig.reserve("Late photography", "Flo", "23:30", "23:45")
+    dig.give(dig.survey_inside(), "Ann", "13:21")
+    tab = dig.pieter.open_tab("/")
+    for width in [320, 390, 900, 1280] {
+      tab.resize(width, 800)
+      expect not tab.overflows_horizontally(css("html"))
+      expect tab.bounding_boxes(css(".people")).all(box => box.width >= 9.0)
+      (plot, labels) = (tab.bounding_box(css(".plot")), tab.bounding_boxes(css(".label")))
+      names = tab.bounding_boxes(css(".label strong"))
+      expect names.size == 5
+      for i, label in labels {
+        expect not labels[..i].any(other => other.overlaps(label))
+        expect plot.x <= names[i].x and names[i].x + names[i].width <= plot.x + plot.width
+        expect names[i].width <= label.width and names[i].height < 20.0  // It's all on one line.
+      }
+    }
+  })
+}
+
+test "the key explains red, and an overdue alert is in larger type than a warning" with test_tabs {
+  play(() => {
+    dig = Dig()
+    _ = (dig.reserve_ghost(), dig.survey_inside())
+    dig.wait_until("15:30")
+    tab = dig.pieter.open_tab("/")
+    expect tab.texts(css("figcaption .red")) == ["Overdue"]
+    alert = tab.bounding_box(css(".overdue-alert strong"))
+    expect alert.height > 1.25 * tab.bounding_box(css(".unaccounted-warning strong")).height
   })
 }
 

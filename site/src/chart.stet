@@ -23,6 +23,8 @@ pub fn Span.place(self, minute: Minute) -> F64 {
 
 pub fn Span.width(self, from: Minute, to: Minute) -> F64 { @place(to) - @place(from) }
 
+pub fn Span.middle(self, from: Minute, to: Minute) -> F64 { (@place(from) + @place(to)) / 2.0 }
+
 // Gives each trip the highest lane in which it doesn't touch another.
 pub fn lanes(trips: [Span]) -> List<Int> {
   var chosen = List<Int>()
@@ -38,4 +40,42 @@ pub fn lanes(trips: [Span]) -> List<Int> {
   }
 
   chosen
+}
+
+// A bar to draw, and how many characters its label has.
+pub data Labeled { span: Span, characters: Int }
+
+pub type Side = within | after | before
+
+// `room` is the label's width, as a percentage of the window.
+pub data Placing { lane: Int, side: Side, room: F64 }
+
+// Places bars and their labels in a plot that's at least this many characters wide. A label that's
+// too long for its bar goes beside it, and the lane is kept clear for it.
+pub fn arrange(window: Span, bars: [Labeled], characters: Int) -> List<Placing> {
+  labels = bars.map(bar => label_for(window, bar, characters))
+  chosen = lanes(labels.map(it => it.taken))
+  List.filled_by(bars.size, i => Placing {
+    lane: chosen[i],
+    side: labels[i].side,
+    room: F64(labels[i].minutes) * 100.0 / F64(window.to - window.from),
+  })
+}
+
+// `taken` covers the bar and its label.
+data Label { side: Side, minutes: Int, taken: Span }
+
+// If no side has room for one line, the label wraps on the side that has most.
+fn label_for(window: Span, bar: Labeled, characters: Int) -> Label {
+  from = bar.span.from.clamp(window.from, window.to)
+  to = bar.span.to.clamp(window.from, window.to)
+  needed = ((bar.characters + 2) * (window.to - window.from)).ceil_div(characters)
+  (after, before) = (min(needed, window.to - to), min(needed, from - window.from))
+  if to - from >= max(after, before) {
+    Label { side: :within, minutes: to - from, taken: Span { from, to } }
+  } else if after >= before {
+    Label { side: :after, minutes: after, taken: Span { from, to: to + after } }
+  } else {
+    Label { side: :before, minutes: before, taken: Span { from: from - before, to } }
+  }
 }

@@ -20,3 +20,11 @@ test "no trip is drawn over another, in whatever order they come" (drawn: List<(
     }
   }
 }
+
+test "a label goes in its bar if it fits, or else beside it, where no other bar goes" {
+  spans = [hours(0, 3), hours(4, 5), hours(6, 7), hours(9, 10)]
+  placed = arrange(hours(0, 10), spans.map(span => Labeled { span, characters: 6 }), 40)
+  expect placed.map(it => (it.side, it.lane))
+    == [(:within, 0), (:after, 0), (:after, 1), (:before, 2)]
+  expect placed.map(it => it.room) == [30.0, 20.0, 20.0, 20.0]
+}

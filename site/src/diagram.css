@@ -1,7 +1,9 @@
-figure { display: grid; gap: 0.5rem; margin: 0 }
+figure { container: figure / inline-size; display: grid; gap: 0.5rem; margin: 0 }
 figcaption { font-size: 0.85rem; gap: 0.25rem 1rem }
 .key { display: inline-flex; align-items: center; gap: 0.25rem; color: var(--way-text); font-weight: 600 }
-.lit { padding-inline: 0.5rem; border-radius: 0 0 0.4rem 0.4rem; background: #fbe9c6; color: #33271e }
+.swatch { padding-inline: 0.5rem; border-radius: 0 0 0.4rem 0.4rem }
+.lit { background: #fbe9c6; color: #33271e }
+.red { background: #c62f24; color: #fff }
 
 /* The cave is dark in both themes. Its layers are measured down from the top. */
 .cave {
@@ -35,12 +37,15 @@ figcaption { font-size: 0.85rem; gap: 0.25rem 1rem }
   text-transform: uppercase;
 }
 
-.plot { position: relative; flex: 1; overflow: hidden }
+.plot { container-type: inline-size; position: relative; flex: 1; overflow: hidden }
 .hour { position: absolute; inset-block: 0; padding: 0.35rem 0.25rem; border-left: 1px solid #ffffff1a; font-size: 0.72rem }
 .now { position: absolute; inset-block: 1.6rem 0; z-index: 1; border-left: 2px dotted #fff }
 .now span { position: absolute; bottom: 0.3rem; translate: -50%; padding: 0 0.4rem; border-radius: 1rem; background: #fff; color: #15100c; font-size: 0.7rem; font-weight: 600 }
 
 .route { --depth: calc(var(--squeeze) + 0.9rem + var(--lane) * var(--lane-height)) }
+
+/* A short crossing or stay is widened about its middle, so that it can still be seen. */
+.crossing, .stay { min-width: 0.625rem; translate: -50% }
 
 /* The faint shaft joins a crossing to its crew's bar. */
 .crossing {
@@ -58,25 +63,56 @@ figcaption { font-size: 0.85rem; gap: 0.25rem 1rem }
   position: absolute;
   top: calc(var(--surface) + var(--depth));
   z-index: 2;
-  overflow: hidden;
+  display: grid;
+  align-items: center;
+  height: 1.8rem;
   border-radius: 0 0 0.6rem 0.6rem;
   background: #6b5640;
   color: #fff;
-  line-height: 1.8rem;
-  text-indent: 0.3rem;
+}
+
+.label {
+  position: absolute;
+  display: -webkit-box;
+  -webkit-box-orient: vertical;
+  -webkit-line-clamp: 2;
+  overflow: hidden;
+  overflow-wrap: anywhere;
+  width: calc(var(--room) * 1cqw);
+  padding-inline: 0.3rem;
+  line-height: 0.9rem;
   text-align: center;
-  text-overflow: ellipsis;
-  white-space: nowrap;
 }
 
 .inside .stay { background: #fbe9c6; color: #33271e }
 .overdue .stay { background: #c62f24; color: #fff }
+.extra .stay { background: #6ec6f0; color: #15100c }
 .done .stay { background: #46382c; color: #cfc2b2 }
 .done .crossing { opacity: 0.55 }
 .proposed .stay { background: #15100c }
 .proposed :is(.stay, .people) { outline: 2px dashed #fff; outline-offset: -1px }
 .proposed .people span { opacity: 0.65 }
 a:is(:hover, :focus-visible) :is(.stay, .people) { outline: 2px solid #fff }
+
+/* diagram.stet arranges the labels for each of these. One that's beside its bar is on the rock. */
+@container figure (width >= 52rem) {
+  .cave { --lanes: var(--wide-lanes) }
+  .route { --lane: var(--wide-lane); --room: var(--wide-room) }
+  .wide-after .label { left: 100%; color: #f6eee3; text-align: left }
+  .wide-before .label { right: 100%; color: #f6eee3; text-align: right }
+}
+
+@container figure (width < 52rem) {
+  .cave { --lanes: var(--narrow-lanes) }
+  .route { --lane: var(--narrow-lane); --room: var(--narrow-room) }
+  .narrow-after .label { left: 100%; color: #f6eee3; text-align: left }
+  .narrow-before .label { right: 100%; color: #f6eee3; text-align: right }
+  .headcount { display: none }
+
+  /* Widened crossings can overlap here, so neither direction may hide the other. */
+  .people { height: calc(var(--squeeze) * 0.7) }
+  .outward .people { margin-top: calc(var(--squeeze) * 0.3) }
+}
 
 /* A narrow screen still shows the whole day, with fewer labels. */
 @media (max-width: 64rem) {
@@ -87,5 +123,4 @@ a:is(:hover, :focus-visible) :is(.stay, .people) { outline: 2px solid #fff }
   .strata { padding-inline: 0.2rem; font-size: 0.55rem; letter-spacing: 0.02em }
   .strata span { writing-mode: vertical-rl; rotate: 180deg }
   .people { gap: 0 }
-  .headcount { display: none }
 }

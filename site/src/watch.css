@@ -1,5 +1,18 @@
 .right-now :is(.inward, .outward) { color: var(--way-text) }
 
+/* Nothing else on a screen is filled with red, so this is louder than any warning. */
+.overdue-alert {
+  padding-block: 1rem;
+  border: 3px solid #7d140c;
+  background: #c62f24;
+  color: #fff;
+  font-size: 1.05rem;
+  print-color-adjust: exact;
+}
+
+.overdue-alert :global(:is(a, p, svg)) { color: inherit }
+.overdue-alert strong { font-size: 1.25rem; font-weight: 700 }
+
 /* So that it isn't only the color that tells a warning from an overdue alert. */
 .unaccounted-warning { border: 2px dashed color-mix(in srgb, currentColor 45%, transparent) }
 
