@@ -79,6 +79,8 @@ pub spec fn meets_by_going_late(late: Trip, other: Trip, now: Minute) -> Bool {
 
 // What has to be true of a crossing, and every trip but its own.
 pub spec fn is_clear_of(crossing: Crossing, trip: Trip) -> Bool {
+  opaque
+
   clear_of_booked = every way: Direction {
     if trip.holds(way) { passage.conflict(crossing, trip.plan.crossing(way)) is none }
   }
@@ -112,6 +114,39 @@ pub spec fn are_apart(a: Trip, b: Trip) -> Bool {
 
 // So it makes no difference which of two trips was reserved first.
 pub proof fn order_does_not_matter(a: Trip, b: Trip) { claim are_apart(a, b) == are_apart(b, a) }
+
+// Whether `trip` is `was` with nothing more of the squeeze, or of its cavers' time.
+pub spec fn takes_no_more(was: Trip, trip: Trip) -> Bool {
+  trip.plan == was.plan
+    and (every way: Direction {
+      if trip.holds(way) { was.holds(way) }
+    })
+    and (every extra in trip.extras {
+      if extra.is_held { was.extras.has(extra) }
+    })
+    and every one in was.plan.crew { trip.frees_at(one.id) <= was.frees_at(one.id) }
+}
+
+pub proof fn taking_less_brings_no_clash(was: Trip, trip: Trip, other: Trip) {
+  claim if takes_no_more(was, trip) and are_apart(was, other) { are_apart(trip, other) }
+}
+
+// Whether the two differ in nothing that matters to other trips but their extra ways out.
+pub spec fn differ_only_in_extras(was: Trip, trip: Trip) -> Bool {
+  trip.plan == was.plan and trip.status == was.status and identical(trip.out_ahead, was.out_ahead)
+}
+
+pub proof fn clear_extras_bring_no_clash(was: Trip, trip: Trip, other: Trip) {
+  claim if differ_only_in_extras(was, trip)
+      and are_apart(was, other)
+      and every extra in trip.extras {
+        if extra.is_held {
+          was.extras.has(extra) or is_clear_of(extra.crossing(), other)
+        }
+      } {
+    are_apart(trip, other)
+  }
+}
 
 // So a search for clashes only has to look at a trip's neighbors.
 pub proof fn distant_trips_are_apart(a: Trip, b: Trip) {

@@ -13,6 +13,7 @@ pub type Stay = Int where 10 <= it <= minutes_per_day, "Enter from 10 to 1,440 m
 pub data Member { key id: Text, name: Name, pace: Pace }
 
 pub fn names(crew: [Member]) -> Text { crew.map(member => Text(member.name)).join(", ") }
+pub fn ids_of(crew: [Member]) -> List<Text> { crew.map(member => copy member.id) }
 pub fn has_caver(crew: [Member], id: Str) -> Bool { crew.any(member => member.id == id) }
 
 // A crew goes through one person at a time.
@@ -45,7 +46,7 @@ pub fn Plan.entry(self) -> Crossing { @crossing(:inward) }
 pub fn Plan.exit(self) -> Crossing { @crossing(:outward) }
 pub fn Plan.stay(self) -> Int { @exit().end - @entry_at }
 pub fn Plan.names(self) -> Text { names(@crew) }
-pub fn Plan.caver_ids(self) -> List<Text> { @crew.map(member => copy member.id) }
+pub fn Plan.caver_ids(self) -> List<Text> { ids_of(@crew) }
 pub fn Plan.has_caver(self, id: Str) -> Bool { has_caver(@crew, id) }
 
 // There's no signal underground, so a crew may be marked inside as it leaves the surface. That's

@@ -21,6 +21,16 @@ fn is_kept(was: Extra, extra: Extra, trip: Trip) -> Bool {
       or extra.crew.all(it => trip.out_at(it.id) is some(minute) and minute < extra.start))
 }
 
+// What that means for a caver: while they're inside, no change takes their way out from them.
+pub proof fn a_caver_inside_keeps_an_extra_way_out(was: Extra, extra: Extra, trip: Trip, id: Text) {
+  claim if is_kept(was, extra, trip)
+      and was.is_held
+      and trips.has_caver(was.crew, id)
+      and trip.has_inside(id) {
+    extra.is_held and extra.crossing() == was.crossing()
+  }
+}
+
 pub fn new_extras_are_proper(before: State, after: State, now: Minute) -> Bool {
   after.reservations.all_changes(before.reservations, (_, old_row, new_row) => {
     (some(was), some(saved)) = (old_row, new_row) else return true
@@ -31,7 +41,7 @@ pub fn new_extras_are_proper(before: State, after: State, now: Minute) -> Bool {
 }
 
 // Its cavers are inside, in the crew's order, and have the minutes that they went in with.
-fn is_proper(extra: Extra, trip: Trip, now: Minute) -> Bool {
+pub fn is_proper(extra: Extra, trip: Trip, now: Minute) -> Bool {
   extra.crew == trip.plan.crew.filter(it => trips.has_caver(extra.crew, it.id))
     and extra.crew.all(it => trip.has_inside(it.id))
     and max(now, trip.plan.entry().end) <= extra.start < now + minutes_per_day
@@ -51,23 +61,38 @@ pub fn new_extras_come_first(before: State, after: State) -> Bool {
 pub fn taken_extras_fit(before: State, after: State) -> Bool {
   after.reservations.all_changes(before.reservations, (id, old_row, new_row) => {
     (some(was), some(saved)) = (old_row, new_row) else return true
-    every i in 0..saved.trip.extras.size {
-      not saved.trip.extras[i].is_held
-        or was.trip.extras.get(i)?.is_held == true
-        or has_room(after, id, saved.trip, i)
-    }
+    has_room_for_taken(after, id, was.trip, saved.trip)
   })
 }
 
-fn has_room(db: State, id: Str, trip: Trip, place: Int) -> Bool {
-  crossing = trip.extras[place].crossing()
-  overlaps_own = any i in 0..trip.extras.size {
-    i != place
-      and trip.extras[i].is_held
-      and trip.extras[i].crossing().overlaps(crossing.start, crossing.end)
-  }
+fn has_room_for_taken(db: State, id: Str, was: Trip, trip: Trip) -> Bool {
+  claim result == only_takes_what_fits(db, id, was, trip)
 
-  not overlaps_own
-    and not trip.plan.exit().overlaps(crossing.start, crossing.end)
-    and schedule.first_in_way(db, id, crossing) is none
+  every i in 0..trip.extras.size {
+    not is_taken(was, trip, i)
+      or (is_alone(trip, i) and schedule.first_in_way(db, id, trip.extras[i].crossing()) is none)
+  }
+}
+
+pub spec fn only_takes_what_fits(db: State, id: Str, was: Trip, trip: Trip) -> Bool {
+  every i in 0..trip.extras.size {
+    if is_taken(was, trip, i) {
+      is_alone(trip, i) and schedule.has_room_for(db, id, trip.extras[i].crossing())
+    }
+  }
+}
+
+// Whether the extra way out at this place is new, or has been taken back.
+fn is_taken(was: Trip, trip: Trip, place: Int) -> Bool {
+  trip.extras[place].is_held and was.extras.get(place)?.is_held != true
+}
+
+// Whether the extra way out at this place overlaps no other way out of its own crew.
+pub fn is_alone(trip: Trip, place: Int) -> Bool {
+  crossing = trip.extras[place].crossing()
+  not trip.plan.exit().overlaps(crossing.start, crossing.end) and every i in 0..trip.extras.size {
+    i == place
+      or not trip.extras[i].is_held
+      or not trip.extras[i].crossing().overlaps(crossing.start, crossing.end)
+  }
 }

@@ -6,6 +6,7 @@ import ../share/requests { ExtraRequest }
 import ../share/site_time { Minute, clock, day_of, minute_of, minutes_per_day }
 import ../share/trips { Extra, Member, Trip }
 import ./access
+import ./extra_rules
 import ./gaps
 import ./history
 import ./planning
@@ -15,13 +16,34 @@ import ./state { State }
 export mutation reserve(user: User, edit db: State, edit tx: Tx, id: Text, request: ExtraRequest) {
   saved = access.trip_to_manage(db, user, id)
   extra = checked_extra(db, user, id, saved.trip, request, minute_of(tx.now))
-  var trip = copy saved.trip
+  history.revise(edit db, id, saved, with_extra(db, id, saved.trip, extra))
+}
+
+fn with_extra(db: State, id: Str, was: Trip, extra: Extra) -> Trip {
+  proved require was.status is :inside(_) and schedule.has_room_for(db, id, extra.crossing())
+  proved require not trips.comes_out_during(was, extra.start, extra.crossing().end)
+  claim identical(result, Trip { ..was, extras: result.extras })
+  claim result.extras == was.extras + [extra]
+  claim extra_rules.only_takes_what_fits(db, id, was, result)
+  claim if schedule.fits(db, id, was) { schedule.fits(db, id, result) }
+
+  var trip = copy was
   trip.extras.push(extra)
-  history.revise(edit db, id, saved, trip)
+  proof schedule.extras_with_room_still_fit(db, id, was, trip)
+  trip
 }
 
 // Frees each extra way out whose cavers were all marked out before it began.
 pub fn free_unneeded(trip: Trip) -> Trip {
+  claim identical(result, Trip { ..trip, extras: result.extras })
+  claim result.extras.size == trip.extras.size and every i in 0..trip.extras.size {
+    result.extras[i] == Extra { ..trip.extras[i], is_held: result.extras[i].is_held }
+      and result.extras[i].is_held
+        == (trip.extras[i].is_held and any one in trip.extras[i].crew {
+          not (trip.out_at(one.id) is some(minute) and minute < trip.extras[i].start)
+        })
+  }
+
   extras = trip.extras.map(extra => {
     is_unneeded = extra.crew.all(it => trip.out_at(it.id) is some(minute) and minute < extra.start)
     Extra { ..extra, is_held: extra.is_held and not is_unneeded }
@@ -32,8 +54,16 @@ pub fn free_unneeded(trip: Trip) -> Trip {
 
 // Gives these cavers, whose marks out have been undone, each freed extra way out that still fits.
 pub fn take_back(db: State, id: Str, undone: Trip, back: [Member]) -> Trip {
+  proved require undone.status is :inside(_)
+  claim only_takes_back(db, id, undone, result)
+  claim extra_rules.only_takes_what_fits(db, id, undone, result)
+  claim if schedule.fits(db, id, undone) { schedule.fits(db, id, result) }
+
   var trip = copy undone
   for i, extra in undone.extras {
+    invariant only_takes_back(db, id, undone, trip)
+    invariant every j in i..undone.extras.size { trip.extras[j] == undone.extras[j] }
+
     if extra.is_held or not back.any(it => trips.has_caver(extra.crew, it.id)) { continue }
     crossing = extra.crossing()
     if trip.ways_out_during(crossing.start, crossing.end).is_empty()
@@ -42,7 +72,19 @@ pub fn take_back(db: State, id: Str, undone: Trip, back: [Member]) -> Trip {
     }
   }
 
+  proof schedule.extras_with_room_still_fit(db, id, undone, trip)
   trip
+}
+
+spec fn only_takes_back(db: State, id: Str, was: Trip, trip: Trip) -> Bool {
+  identical(trip, Trip { ..was, extras: trip.extras })
+    and trip.extras.size == was.extras.size
+    and every i in 0..was.extras.size {
+      trip.extras[i] == was.extras[i]
+        or (trip.extras[i] == Extra { ..was.extras[i], is_held: true }
+          and extra_rules.is_alone(trip, i)
+          and schedule.has_room_for(db, id, trip.extras[i].crossing()))
+    }
 }
 
 pub fn checked_extra(
@@ -53,6 +95,19 @@ pub fn checked_extra(
   request: ExtraRequest,
   now: Minute,
 ) -> Extra {
+  claim if succeeds {
+    result.start == request.start_at() and extra_rules.is_proper(result, trip, now)
+  }
+
+  claim if succeeds {
+    schedule.has_room_for(db, id, result.crossing())
+      and not trips.comes_out_during(trip, result.start, result.crossing().end)
+  }
+
+  claim if succeeds {
+    access.is_officer(user) or result.crossing().end <= trip.plan.exit_at
+  }
+
   crew = planning.part_inside(trip, request.caver_ids)
   crossing = trips.crossing_of(crew, :outward, request.start_at())
   if bad_timing(trip, crossing, access.is_officer(user), now) is some(timing) {

@@ -4,7 +4,7 @@ import server/backend { Tx, User }
 import ../share/clashes
 import ../share/site_time { Minute, clock, clock_on, day_of, minute_of }
 import ../share/traffic { Version }
-import ../share/trips { Member, Trip }
+import ../share/trips { Member, Status, Trip }
 import ./access
 import ./booking
 import ./extras
@@ -19,9 +19,9 @@ export mutation mark_inside(user: User, edit db: State, edit tx: Tx, seen: Seen<
   booking.check_is_booked(saved.trip)
   check_is_due(saved.trip, now)
   check_has_current_limits(db, saved.trip)
-  planning.check_fits(db, seen.value.id, saved.trip)  // An earlier release may have reserved it.
-  check_nobody_comes_out_first(db, saved.trip, now)
   trip = Trip { ..saved.trip, status: :inside(now) }
+  planning.check_fits(db, seen.value.id, trip)  // An earlier release may have reserved it.
+  check_nobody_comes_out_first(db, saved.trip, now)
   check_cavers_are_out(db, seen.value.id, trip)
   if not access.is_officer(user) {
     check_meets_nobody_if_late(db, seen.value.id, saved.trip, now)
@@ -43,14 +43,11 @@ export mutation mark_out(
   (saved, now) = (access.trip_to_decide_on(db, user, seen), minute_of(tx.now))
   :inside(since) =
     saved.trip.status else fail calls.invalid("{saved.trip.name} isn't marked inside.")
-  leaving = if caver_ids is some(ids) {
-    planning.part_inside(saved.trip, ids)
-  } else {
-    saved.trip.cavers_inside()
-  }
-
-  trip = with_cavers_out(saved.trip, leaving, since, now)
-  history.revise(edit db, seen.value.id, saved, extras.free_unneeded(trip))
+  named = caver_ids else trips.ids_of(saved.trip.cavers_inside())
+  leaving = planning.part_inside(saved.trip, named)
+  trip = extras.free_unneeded(with_cavers_out(saved.trip, leaving, since, now))
+  proof schedule.taking_less_still_fits(db, seen.value.id, saved.trip, trip)
+  history.revise(edit db, seen.value.id, saved, trip)
 }
 
 // For cavers who were marked out by mistake, and whom nobody would otherwise miss. If none are
@@ -69,12 +66,7 @@ export mutation mark_still_inside(
     else => fail calls.invalid("{saved.trip.name} isn't marked out.")
   }
 
-  back = if caver_ids is some(ids) {
-    planning.part_of_crew(saved.trip, ids)
-  } else {
-    saved.trip.last_out()
-  }
-
+  back = planning.part_of_crew(saved.trip, caver_ids else trips.ids_of(saved.trip.last_out()))
   check_marks_can_be_undone(saved.trip, back, now)
   trip = with_cavers_back(saved.trip, back, since)
   check_cavers_are_out(db, seen.value.id, trip)
@@ -97,19 +89,59 @@ export mutation account_for(user: User, edit db: State, edit tx: Tx, seen: Seen<
 }
 
 fn with_cavers_out(trip: Trip, leaving: [Member], since: Minute, now: Minute) -> Trip {
+  proved require trip.status == :inside(since) and every one in leaving { trip.has_inside(one.id) }
+
+  // It marks out those who are named and nobody else, and the trip with the last of them.
+  claim every one in trip.plan.crew {
+    result.out_at(one.id)
+      == if trips.has_caver(leaving, one.id) { some(now) } else { trip.out_at(one.id) }
+  }
+
+  claim result.status
+    == if every one in trip.plan.crew { result.out_at(one.id) is not none } {
+      Status.out(since, now)
+    } else {
+      trip.status
+    }
+
+  claim identical(result, Trip { ..trip, status: result.status, out_ahead: result.out_ahead })
+
   if trip.cavers_inside().all(it => trips.has_caver(leaving, it.id)) {
     return Trip { ..trip, status: :out(since, now) }
   }
 
   var out_ahead = copy trip.out_ahead
-  for member in leaving { out_ahead[member.id] = now }
+  for done, member in leaving {
+    invariant every id: Text {
+      out_ahead.get(id)
+        == if trips.has_caver(leaving[..done], id) { some(now) } else { trip.out_ahead.get(id) }
+    }
+
+    out_ahead[member.id] = now
+  }
+
   Trip { ..trip, out_ahead }
 }
 
-// Everyone else keeps the time at which they were marked out.
 fn with_cavers_back(trip: Trip, back: [Member], since: Minute) -> Trip {
+  // Everyone else keeps the time at which they were marked out.
+  claim every one in trip.plan.crew {
+    result.out_at(one.id) == if trips.has_caver(back, one.id) { none } else { trip.out_at(one.id) }
+  }
+
+  claim identical(result, Trip { ..trip, status: :inside(since), out_ahead: result.out_ahead })
+
   var out_ahead = Map<Text, Minute>()
-  for member in trip.plan.crew {
+  for done, member in trip.plan.crew {
+    invariant every id: Text {
+      out_ahead.get(id)
+        == if trips.has_caver(trip.plan.crew[..done], id) and not trips.has_caver(back, id) {
+          trip.out_at(id)
+        } else {
+          none
+        }
+    }
+
     if not trips.has_caver(back, member.id) and trip.out_at(member.id) is some(minute) {
       out_ahead[member.id] = minute
     }
@@ -119,6 +151,8 @@ fn with_cavers_back(trip: Trip, back: [Member], since: Minute) -> Trip {
 }
 
 fn check_marks_can_be_undone(trip: Trip, back: [Member], now: Minute) {
+  claim succeeds == every one in back { trip.could_have_inside(one.id, now) }
+
   member = back.first_where(it => not trip.could_have_inside(it.id, now)) else return
   if trip.has_inside(member.id) { fail calls.invalid("{member.name} isn't marked out.") }
   who = if back == trip.plan.crew and trip.out_ahead.is_empty() { trip.name } else { member.name }

@@ -91,6 +91,15 @@ pub fn future_plan(db: State, caver_ids: [Text], times: Times, now: Minute) -> P
 
 // These cavers of a trip, in the crew's order. Each has to be on it.
 pub fn part_of_crew(trip: Trip, caver_ids: [Text]) -> List<Member> {
+  claim succeeds == (caver_ids.size > 0 and every id in caver_ids { trip.plan.has_caver(id) })
+  claim if succeeds {
+    result.size > 0 and result == trip.plan.crew.filter(it => caver_ids.has(it.id))
+  }
+
+  claim if succeeds {
+    every id: Text { trips.has_caver(result, id) == caver_ids.has(id) }
+  }
+
   if caver_ids.is_empty() { fail calls.invalid("Choose at least one caver.") }
   if not caver_ids.all(id => trip.plan.has_caver(id)) {
     fail calls.invalid("One of these cavers isn't with {trip.name}.")
@@ -101,6 +110,19 @@ pub fn part_of_crew(trip: Trip, caver_ids: [Text]) -> List<Member> {
 
 // The same, for cavers who all have to be inside.
 pub fn part_inside(trip: Trip, caver_ids: [Text]) -> List<Member> {
+  claim succeeds == (caver_ids.size > 0 and every id in caver_ids { trip.has_inside(id) })
+  claim if succeeds {
+    result.size > 0 and every one in result { trip.has_inside(one.id) }
+  }
+
+  claim if succeeds {
+    result == trip.plan.crew.filter(it => trips.has_caver(result, it.id))
+  }
+
+  claim if succeeds {
+    every id: Text { trips.has_caver(result, id) == caver_ids.has(id) }
+  }
+
   if trip.status is not :inside(_) { fail calls.invalid("{trip.name} isn't marked inside.") }
   part = part_of_crew(trip, caver_ids)
   if part.first_where(it => not trip.has_inside(it.id)) is some(member) {

@@ -2,7 +2,7 @@
 // has its crossings worked out again. A crew that's inside keeps what it went in with.
 import calls
 import ../share/site_time { Minute, day_of, day_text }
-import ../share/trips { Trip }
+import ../share/trips { Plan, Trip }
 import ./history
 import ./planning
 import ./schedule
@@ -77,10 +77,15 @@ pub fn retime(edit db: State, now: Minute) -> List<Obstacle> {
 
     if plan == before { continue }
     history.revise(edit db, id, saved, Trip { ..saved.trip, plan })
+    prove every other: Plan {
+      schedule.follows_limits(db, other) == schedule.follows_limits(old db, other)
+    }
+
     retimed.push(id)
   }
 
   // A crew may only stay behind another once both have been slowed, so clashes are looked for last.
+  proof schedule.changes_that_fit_bring_no_clash(old db, db)
   obstacles + clashes_of(db, retimed)
 }
 

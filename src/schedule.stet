@@ -21,9 +21,48 @@ pub fn trips_near(db: State, from: Minute, to: Minute) -> List<(Text, Reservatio
   }
 
   day_before = from - minutes_per_day
-  overstaying = db.reservations.all_by(it => it.overstay).from(from).to_list()
-  recent = db.reservations.all_by(it => it.entry).from(day_before).before(to).to_list()
-  overstaying.filter(it => it.1.trip.plan.entry_at < day_before) + recent
+  earlier = trips_overstaying(db, from).filter(it => it.1.trip.plan.entry_at < day_before)
+  recent = trips_entering(db, day_before, to)
+  prove every id: Text {
+    if db.reservations.row(id) is some(saved)
+        and saved.trip.plan.entry_at < day_before
+        and from < saved.trip.last_end() {
+      any found in earlier { found.0 == id }
+    }
+  }
+
+  earlier + recent
+}
+
+fn trips_entering(db: State, from: Minute, to: Minute) -> List<(Text, Reservation)> {
+  claim every found in result {
+    db.reservations.row(found.0) is some(saved) and identical(saved, found.1)
+  }
+
+  claim every id: Text {
+    if db.reservations.row(id) is some(saved) and from <= saved.trip.plan.entry_at < to {
+      any found in result { found.0 == id }
+    }
+  }
+
+  db.reservations.all_by(it => it.entry).from(from).before(to).to_list()
+}
+
+// The trips that have a crossing over a day after their way in, and aren't over before `from`.
+fn trips_overstaying(db: State, from: Minute) -> List<(Text, Reservation)> {
+  claim every found in result {
+    db.reservations.row(found.0) is some(saved) and identical(saved, found.1)
+  }
+
+  claim every id: Text {
+    if db.reservations.row(id) is some(saved)
+        and saved.trip.last_end() > saved.trip.plan.entry_at + minutes_per_day
+        and saved.trip.last_end() >= from {
+      any found in result { found.0 == id }
+    }
+  }
+
+  db.reservations.all_by(it => it.overstay).from(from).to_list()
 }
 
 pub fn trips_still_to_go(db: State, now: Minute) -> List<(Text, Reservation)> {
@@ -150,6 +189,62 @@ pub spec fn has_no_clashes(db: State) -> Bool {
   }
 }
 
+// So a change only has to look for the clashes of the trips that it touches.
+pub proof fn changes_that_fit_bring_no_clash(before: State, after: State) {
+  claim if has_no_clashes(before) and every id: Text {
+    if after.reservations.row(id) is some(saved) {
+      identical(after.reservations.row(id), before.reservations.row(id))
+        or fits(after, id, saved.trip)
+    }
+  } {
+    has_no_clashes(after)
+  }
+
+  prove every a: Trip {
+    every b: Trip { are_apart(a, b) == are_apart(b, a) }
+  } by {
+    clashes.order_does_not_matter(a, b)
+  }
+}
+
+pub proof fn taking_less_still_fits(db: State, id: Str, was: Trip, trip: Trip) {
+  require clashes.takes_no_more(was, trip)
+  claim if fits(db, id, was) { fits(db, id, trip) }
+
+  prove every other_id: Text {
+    if db.reservations.row(other_id) is some(other) and are_apart(was, other.trip) {
+      are_apart(trip, other.trip)
+    }
+  } by {
+    if db.reservations.row(other_id) is some(other) {
+      clashes.taking_less_brings_no_clash(was, trip, other.trip)
+    }
+  }
+}
+
+pub proof fn extras_with_room_still_fit(db: State, id: Str, was: Trip, trip: Trip) {
+  require clashes.differ_only_in_extras(was, trip)
+  require every extra in trip.extras {
+    if extra.is_held {
+      was.extras.has(extra) or has_room_for(db, id, extra.crossing())
+    }
+  }
+
+  claim if fits(db, id, was) { fits(db, id, trip) }
+
+  prove every other_id: Text {
+    if other_id != id
+        and db.reservations.row(other_id) is some(other)
+        and are_apart(was, other.trip) {
+      are_apart(trip, other.trip)
+    }
+  } by {
+    if db.reservations.row(other_id) is some(other) {
+      clashes.clear_extras_bring_no_clash(was, trip, other.trip)
+    }
+  }
+}
+
 // What a timetable with no clashes means for two crews, in terms of nothing but their saved rows.
 // One of them is never going in during any of the minutes that the other needs to come out.
 pub proof fn nobody_is_met_on_the_way_out(
@@ -165,6 +260,27 @@ pub proof fn nobody_is_met_on_the_way_out(
       and leaving.status is :booked | :inside(_)
       and entering.status is :booked | :inside(_)
       and 0 <= minute - leaving.plan.exit_at < leaving.plan.crew.sum(it => Int(it.pace)) {
+    not (0 <= minute - entering.plan.entry_at < entering.plan.crew.sum(it => Int(it.pace)))
+  }
+}
+
+// Nor is a crew going in during any of the minutes of another's extra way out, however late that
+// is.
+pub proof fn nobody_is_met_on_an_extra_way_out(
+  db: State,
+  leaving_id: Text,
+  entering_id: Text,
+  place: Int,
+  minute: Minute,
+) {
+  claim if has_no_clashes(db)
+      and leaving_id != entering_id
+      and db.reservations.row(leaving_id)?.trip is some(leaving)
+      and db.reservations.row(entering_id)?.trip is some(entering)
+      and leaving.extras.get(place) is some(extra)
+      and extra.is_held
+      and entering.status is :booked | :inside(_)
+      and 0 <= minute - extra.start < extra.crew.sum(it => Int(it.pace)) {
     not (0 <= minute - entering.plan.entry_at < entering.plan.crew.sum(it => Int(it.pace)))
   }
 }

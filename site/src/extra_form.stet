@@ -6,6 +6,7 @@ import widgets/toasts
 import ../../share/requests { ExtraRequest }
 import ../../share/site_time { Minute, day_of, day_text, length_text, time_of }
 import ../../share/traffic { ListedTrip }
+import ../../share/trips { ids_of }
 import ../../src/advice { ExtraAdvice }
 import ../../src/extras
 import ./caver_ticks { CaverTicks }
@@ -30,8 +31,7 @@ view ExtraDialog(listed: ListedTrip, first_start: Minute, on.close) {
   var day: Date? = day_of(first_start)
   var start: TimeOfDay? = time_of(first_start)
   live inside = listed.trip.cavers_inside()
-  live request =
-    request_of(@inside.map(it => copy it.id).filter(id => @ticked.has(id)), @day, @start)
+  live request = request_of(ids_of(@inside).filter(id => @ticked.has(id)), @day, @start)
   live latest_advice = Server.advice.about_extra(listed.id, @request)
   live advice = calls.keep_previous(@latest_advice)
 

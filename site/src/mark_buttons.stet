@@ -4,7 +4,7 @@ import widgets/dialog
 import ../../share/clashes
 import ../../share/site_time { Minute, clock }
 import ../../share/traffic { ListedTrip }
-import ../../share/trips { Member, Trip, names }
+import ../../share/trips { Member, Trip, ids_of, names }
 import ../../src/marking
 import ../../src/timetable
 import ./caver_ticks { CaverTicks }
@@ -67,12 +67,12 @@ view MarkOutButton(listed: ListedTrip) {
 
 // Everyone starts ticked, so that a whole crew is marked out with one more press.
 view MarkOutDialog(trip: Trip, on.confirm: List<Text>, on.close) {
-  var ticked = Set.of(trip.cavers_inside().map(it => copy it.id))
+  var ticked = Set.of(ids_of(trip.cavers_inside()))
   live inside = trip.cavers_inside()
   live leaving = @inside.filter(it => @ticked.has(it.id))
 
   <dialog.Dialog aria-label="Who of {trip.name} is out?" on.close={on.close()}>
-    <form on.submit={await on.confirm(@leaving.map(it => copy it.id))}>
+    <form on.submit={await on.confirm(ids_of(@leaving))}>
       <h2>"Who of {trip.name} is out?"</h2>
       <p class="muted">{coming_out_note(trip, @leaving, dig_clock.now)}</p>
       <CaverTicks legend="On the surface" cavers={@inside} ticked={edit @ticked}/>
