@@ -154,5 +154,24 @@ test "a caver who's put back while the question is open isn't marked out unseen"
     dig.undo(survey, "Gus")
     expect becomes_true(15s, () => tab.is_visible("Mark 2 of 3 out"))
     expect not tab.is_checked(role(:checkbox, "Gus"))
+    tab.click("Mark 2 of 3 out")
+    expect dig.trip(survey).cavers_inside().size == 3  // The first press is stopped.
+    tab.click("Mark 2 of 3 out")
+    expect trips.names(dig.trip(survey).cavers_inside()) == "Gus"
+  })
+}
+
+test "marking everyone out takes two presses, whatever others did while the screen was open"
+    with test_tabs {
+  play(() => {
+    dig = Dig()
+    survey = dig.survey_inside()
+    tab = dig.lerato.open_tab("/")
+    dig.give_as_officer(survey, "Gus", "13:00")
+    dig.mark_out(survey, "Gus")
+    expect becomes_true(15s, () => tab.texts(css("#roll-call dd"))[0] == "2 people")
+    tab.click("Mark out: Survey")
+    tab.click("Everyone is out")
+    expect dig.trip(survey).status is :out(_, _)
   })
 }

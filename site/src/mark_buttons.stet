@@ -50,31 +50,29 @@ pub view MarkButton(listed: ListedTrip) {
 
 view MarkOutButton(listed: ListedTrip) {
   var is_asking = false
-  live decision = calls.deciding_on(listed.version())
 
   <button aria-label="Mark out: {listed.trip.name}" on.click={@is_asking = true}>"Mark out"</button>
-  if @is_asking {
-    <MarkOutDialog
-      trip={listed.trip}
-      on.confirm={
-        await Server.marking.mark_out(@decision.seen, caver_ids: value)
-        @is_asking = false
-      }
-      on.close={@is_asking = false}
-    />
-  }
+  if @is_asking { <MarkOutDialog key={listed.id} listed={listed} on.close={@is_asking = false}/> }
 }
 
-// Everyone starts ticked, so that a whole crew is marked out with one more press.
-view MarkOutDialog(trip: Trip, on.confirm: List<Text>, on.close) {
-  var ticked = Set.of(ids_of(trip.cavers_inside()))
-  live inside = trip.cavers_inside()
+// Everyone starts ticked, so that a whole crew is marked out with one more press. The decision is
+// made here, so that only a change since the question was asked stops that press.
+view MarkOutDialog(listed: ListedTrip, on.close) {
+  var ticked = Set.of(ids_of(listed.trip.cavers_inside()))
+  live decision = calls.deciding_on(listed.version())
+  live trip = listed.trip
+  live inside = @trip.cavers_inside()
   live leaving = @inside.filter(it => @ticked.has(it.id))
 
-  <dialog.Dialog aria-label="Who of {trip.name} is out?" on.close={on.close()}>
-    <form on.submit={await on.confirm(ids_of(@leaving))}>
-      <h2>"Who of {trip.name} is out?"</h2>
-      <p class="muted">{coming_out_note(trip, @leaving, dig_clock.now)}</p>
+  fn mark_out() {
+    await Server.marking.mark_out(@decision.seen, caver_ids: ids_of(@leaving))
+    await on.close()
+  }
+
+  <dialog.Dialog aria-label="Who of {@trip.name} is out?" on.close={on.close()}>
+    <form on.submit={await mark_out()}>
+      <h2>"Who of {@trip.name} is out?"</h2>
+      <p class="muted">{coming_out_note(@trip, @leaving, dig_clock.now)}</p>
       <CaverTicks legend="On the surface" cavers={@inside} ticked={edit @ticked}/>
       <footer>
         <button type="button" on.click={on.close()}>"Cancel"</button>

@@ -1,6 +1,6 @@
 .right-now :is(.inward, .outward) { color: var(--way-text) }
 
-/* Nothing else on a screen is filled with red, so this is louder than any warning. */
+/* This is the red of an overdue crew's bar, and has to be louder than any warning. */
 .overdue-alert {
   padding-block: 1rem;
   border: 3px solid #7d140c;
