@@ -127,11 +127,22 @@ pub data Trip {
 
 // When this caver of the crew was marked out, if they have been.
 pub fn Trip.out_at(self, id: Str) -> Minute? {
+  // The marks and their rules both go by this.
+  claim (result is none) == (@status is not :out(_, _) and not @out_ahead.has(id))
+  claim if @out_ahead.has(id) {
+    result == @out_ahead.get(id)
+  } else if @status is :out(_, until) {
+    result == until
+  }
+
   if @out_ahead.get(id) is some(minute) { return minute }
   if @status is :out(_, until) { until } else { none }
 }
 
 pub fn Trip.has_inside(self, id: Str) -> Bool {
+  claim result
+    == (@status is :inside(_) and @out_at(id) is none and any one in @plan.crew { one.id == id })
+
   @status is :inside(_) and @plan.has_caver(id) and not @out_ahead.has(id)
 }
 
@@ -207,7 +218,10 @@ pub fn Trip.ends_at(self) -> Minute {
   }
 }
 
+// The same for one of them.
 pub fn Trip.frees_at(self, id: Str) -> Minute {
+  claim if @out_at(id) is some(minute) { result <= minute } else { result == @ends_at() }
+
   if @out_at(id) is some(minute) { min(minute, @plan.exit().end) } else { @ends_at() }
 }
 
@@ -259,6 +273,8 @@ pub fn Trip.is_unaccounted_for(self, now: Minute) -> Bool {
 
 // Marking a caver out can be undone for a day.
 pub fn Trip.could_have_inside(self, id: Str, now: Minute) -> Bool {
+  claim result == (@plan.has_caver(id) and @out_at(id) is some(minute) and now - minute <= 24 * 60)
+
   @plan.has_caver(id) and @out_at(id) is some(minute) and now - minutes_per_day <= minute
 }
 

@@ -82,3 +82,15 @@ test "the question and the refusal name each crew that would be met, and no othe
     )
   })
 }
+
+test "the question names an extra way out that would be met" with test_tabs {
+  play(() => {
+    dig = Dig()
+    _ = dig.reserve("Late", "Cy", "12:30", "16:30")
+    dig.give(dig.survey_inside(), "Gus", "13:00")
+    wait(1h)
+    tab = dig.officer.open_tab("/")
+    tab.click("Mark inside: Late")
+    expect tab.has_text(css("dialog"), "would meet Survey coming out at 13:00–13:09.")
+  })
+}

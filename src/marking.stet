@@ -85,7 +85,9 @@ export mutation account_for(user: User, edit db: State, edit tx: Tx, seen: Seen<
     )
   }
 
-  history.revise(edit db, seen.value.id, saved, Trip { ..saved.trip, status: :accounted_for })
+  trip = Trip { ..saved.trip, status: :accounted_for }
+  proof schedule.taking_less_still_fits(db, seen.value.id, saved.trip, trip)
+  history.revise(edit db, seen.value.id, saved, trip)
 }
 
 fn with_cavers_out(trip: Trip, leaving: [Member], since: Minute, now: Minute) -> Trip {

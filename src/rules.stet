@@ -117,7 +117,7 @@ table may_become(was: Status, next: Status) -> Bool {
   _                         | _                                   => false
 }
 
-// This doesn't call the helpers that marking does, so that a mistake in one of those breaks it.
+// Of the helpers that marking calls, this only uses `out_at`, so a mistake in another breaks it.
 pub fn marks_are_on_time(before: State, after: State, now: Minute) -> Bool {
   after.reservations.all_changes(before.reservations, (_, old_row, new_row) => {
     (some(was), some(saved)) = (old_row, new_row) else return true

@@ -328,6 +328,14 @@ test "an extra way out is only taken where it fits, and no trip then takes it" {
   expect attempt.saving(trip_for(["a"], 264, 300)) == "no two trips clash"
 }
 
+test "only a safety officer marks a late crew that would meet an extra way out" {
+  rule = "only a safety officer marks a late crew that would meet another"
+  (role, now, broken) =
+    each<(Role, Minute, Text?)>((:leader, 255, none), (:leader, 256, rule), (:officer, 256, none))
+  attempt = Attempt { user_id: "lerato", role, now, next: with_extras([("b", 260)]) }
+  expect attempt.saving(trip_for(["a"], 200, 300, :inside(now))) == broken
+}
+
 test "a crew isn't marked inside so early that it would outlast the longest stay" {
   next = trip_for(["b"], 400, 750)
   expect Attempt { next, now: 395 }.saving(Trip { ..next, status: :inside(395) }, id: "2") is none

@@ -52,7 +52,9 @@ view MarkOutButton(listed: ListedTrip) {
   var is_asking = false
 
   <button aria-label="Mark out: {listed.trip.name}" on.click={@is_asking = true}>"Mark out"</button>
-  if @is_asking { <MarkOutDialog key={listed.id} listed={listed} on.close={@is_asking = false}/> }
+  if @is_asking {
+    <MarkOutDialog key={listed.id} listed={listed} on.close={@is_asking = false}/>
+  }
 }
 
 // Everyone starts ticked, so that a whole crew is marked out with one more press. The decision is
