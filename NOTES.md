@@ -38,6 +38,7 @@
 
 ## Other rules that a user would notice
 
+- In the drawing, a crossing is never narrower than about 10 pixels, so short ones may seem to overlap. The running order has the exact times.
 - All times are South African (UTC+2), whatever the device's zone. An open screen sets its clock by the server's every half minute.
 - A way out that's earlier on the clock than its way in is on the next day.
 - A crew may follow right behind another's last caver, so both may be in the squeeze together. Its first caver has to start after that one, and be through after them.
