@@ -51,7 +51,15 @@ test "only a safety officer can tell what a member's email address is" with scen
     // The test can't make up a trip that fits.
     times = dig.times("12:00", "13:00")
     _ = leader.send(Server.advice.about("", caver_ids, times))
-    _ = leader.send(Server.booking.reserve(Request { name: "Dig", caver_ids, times }))
+    id = leader.send(Server.booking.reserve(Request { name: "Dig", caver_ids, times }))
+    wait(1h)
+    leader.send(Server.marking.mark_inside(seen(id, 1)))
+    extra = ExtraRequest { caver_ids, day: times.day, start: dig.times("12:30", "13:00").entry }
+    _ = leader.send(Server.advice.about_extra(id, extra))
+    leader.send(Server.extras.reserve(id, extra))
+    later = Request { name: "Scan", caver_ids, times: dig.times("14:00", "15:00") }
+    renaming = Edit.of(later, Request { ..later, name: "Map" })
+    _ = leader.send(Server.booking.change(leader.send(Server.booking.reserve(later)), renaming))
   })
 }
 
