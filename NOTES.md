@@ -2,8 +2,8 @@
 
 ## Open questions
 
-- **Does an extra way out that a caver already had excuse missing an earlier one?** Here it doesn't. The roll call says that they missed it until they're marked out, or are given another once the missed one has begun. Otherwise a fallback for the evening would hide every miss before it.
-- **Can an extra way out that one undo went without come back with a later one?** Here it can, since it's still a freed one. It never comes back by itself.
+- **Should a delay move a crew that's inside?** The ticket moves every crossing, but nobody may move the times or the ways out of a crew that has gone in, and that rule is kept. Here such a crew stays where it is, the form says so, and the other trips move around it. The delay is only refused if one of them would then clash with it.
+- **Should a delay move the way out of a trip that's past its way in, and isn't marked inside?** Here it does, as the ticket says, though a change by hand can't. If that crew has gone in unmarked, it will come out at the old time, so the form warns the officer to mark it first.
 
 ## Rules that must always hold
 
@@ -12,7 +12,7 @@
 - A visitor learns nothing about the dig, at any address. People join only by a safety officer's invitation.
 - A **crew member** sees the timetable, the roster, the limits and the logbook, and changes none of them.
 - A **team leader** also reserves trips, and changes, cancels, marks, accounts for and reserves extra ways out for their own.
-- A **safety officer** may do that for any trip. Only they reserve an extra way out that ends after the booked one starts, set the limits, keep the roster, invite people, give roles and see email addresses.
+- A **safety officer** may do that for any trip. Only they reserve an extra way out that ends after the booked one starts, delay the day, set the limits, keep the roster, invite people, give roles and see email addresses.
 
 ### The passage
 
@@ -34,6 +34,8 @@
 - Once a trip's way out has ended, every signed-in screen shows it until someone has marked it out, cancelled it, moved it or accounted for it.
 - Only a trip that's unaccounted for can be accounted for. It can't then be changed, cancelled or marked again.
 - Nobody reserves a time that has passed.
+- A delay moves every trip just as its form listed it, or moves none.
+- Each trip that a delay moves is in the logbook, with its old and new times.
 - Every change to a trip is in the logbook, with the cavers' names for a reservation, a mark or an undo, and nothing in the logbook is ever changed or removed.
 
 ## Other rules that a user would notice
@@ -46,7 +48,7 @@
 - A new dig starts with 5 minutes a person and a longest stay of 6 hours. A pace is 1 to 120 minutes, and the longest stay is 10 minutes to 24 hours.
 - A caver can't be added with another's name, or renamed to it. Case doesn't count, and nor do characters that can't be seen, extra spaces or the kind of space. If an earlier release saved such a pair, either can be renamed, or keep its name and be given new minutes.
 - When times don't fit, the form offers the nearest that do, up to 12 hours away and at least 5 minutes from now. It prefers moving the whole trip to changing its length.
-- A trip can be changed or cancelled until it's marked inside. A change needs a way in that hasn't passed. A cancelled trip leaves the timetable.
+- A trip can be changed or cancelled until it's marked inside. A change by hand needs a way in that hasn't passed. A cancelled trip leaves the timetable.
 - Someone who is no longer a team leader can't manage the trips that they reserved. The safety officer can.
 - A crew can be marked inside up to 15 minutes early, unless that would outlast the longest stay or another crew comes out first. It can be marked late until its way out begins. That reserves no new way in.
 - Once a trip's way in has ended, a leader's mark is refused if a crossing of the whole crew, starting now, would overlap a way out that another trip holds. A safety officer may still make it, since the crew may have gone in on time. The question that's asked first names each crew that's coming out, and its times. Undoing a mark out sends nobody in, so this doesn't apply to it.
@@ -56,11 +58,16 @@
 - The alerts and warnings are also on the screens that a visitor may open, such as an unknown address or a password reset, for anyone who is signed in.
 - Cavers are marked out by name, and each is free for another trip from that minute. The booked way out keeps its full length until the last is out, which frees any crossing that hadn't begun.
 - Each caver's mark out can be undone for a day from that mark. The undo is refused, even to a safety officer, while another trip has that caver or the booked way out. Once a trip is out, one button undoes its last mark, for all the cavers in it.
-- An undo takes back each of that caver's freed extra ways out that clashes with nothing, even one whose time has passed. Otherwise it goes ahead without it, and the logbook says so.
+- An undo takes back each of that caver's freed extra ways out that clashes with nothing, even one whose time has passed. Otherwise it goes ahead without it, and the logbook says so. That one may come back with a later undo, but never by itself.
 - An *extra way out* is for cavers who are still inside. It starts from this minute up to 23 h 59 min later, and not before the crew's way in has ended. Its cavers go in the crew's order, with the minutes that they went in with. A caver may have several, and their later trips stand in its way only by their crossings.
 - An extra way out keeps its full length and its names while any of its cavers is inside. It counts as a way out everywhere but for being overdue, and puts its trip on the day that it happens.
 - When an extra way out doesn't fit, the form offers the first later start that this person could reserve, at least 5 minutes from now.
-- A caver has missed an extra way out from the minute that it ends, and the roll call says so. The overdue alert gives the times of each one after the booked way out that's for someone still inside.
+- A caver has missed an extra way out from the minute that it ends, and the roll call says so until they're marked out, or are given another once the missed one has begun. One that they already had doesn't excuse it. The overdue alert gives the times of each one after the booked way out that's for someone still inside.
+- A *delay* is of 1 to 240 minutes, from a time that hasn't passed, this minute included. It moves each booked trip's crossings that start from then until midnight, and the way out of each trip whose way in moves. With nothing to move, it saves nothing.
+- A delay is refused if a trip would clash with another, outlast the longest stay, go in after the year 9999, or be moved without today's limits and roster. The form names each such trip, and each that's in its way.
+- If a delay's list has changed by the time that it's confirmed, nothing moves, and the form shows the new one.
+- The logbook words an officer's change by hand as a delay too, if it does just what a delay could have done to that trip.
+- The list of trips shows who is already out of a crew that's inside. The running order counts, for a booked way out, those who weren't marked out before it began. The drawing names an extra way out's crew.
 - A trip's form says if a chosen caver is overdue, and still accepts them.
 - New limits lengthen or shorten the crossings of trips that can still go in, and move none of their starts. If any of those would no longer fit, the limits are refused until it has been changed or cancelled.
 - The same goes for a caver's own minutes. A caver can't be taken off the roster while they're on a trip that can still go in, while they're inside, or for the day in which marking them out can be undone.
