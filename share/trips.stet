@@ -153,6 +153,12 @@ pub fn Trip.cavers_inside(self) -> List<Member> {
   @plan.crew.filter(it => @status is :inside(_) and not @out_ahead.has(it.id))
 }
 
+// How many a booked crossing is for. Anyone who was marked out before the way out began isn't in it.
+pub fn Trip.headcount(self, direction: Direction) -> Int {
+  if direction is :inward { return @plan.crew.size }
+  @plan.crew.count(it => not (@out_at(it.id) is some(minute) and minute < @plan.exit_at))
+}
+
 // A crew that's out early gives back a crossing that hadn't begun. One that had begun still blocks
 // the squeeze for its full time. One that's accounted for may have used both.
 pub fn Trip.holds(self, direction: Direction) -> Bool {

@@ -36,6 +36,58 @@ test "the day lists each trip and each crossing, and counts a shared minute once
   })
 }
 
+test "the lists show who is already out, and don't count them in the way out" with test_tabs {
+  play(() => {
+    dig = Dig()
+    (survey, _) = dig.survey_and_scan()
+    dig.wait_until("13:00")
+    dig.mark_out(survey, "Gus")
+    tab = dig.pieter.open_tab("/")
+    expect tab.texts(css(".trip-crew")) == ["Ann, Bo", "Di, Ed"]
+    expect tab.texts(css(".trip-out")) == ["Already out: Gus"]
+    running_order: List<Text> = [
+      "12:00–12:19 Survey, 3 going in 19 min",
+      "13:30–13:40 Scan, 2 going in 10 min",
+      "15:00–15:19 Survey, 2 coming out 19 min",
+      "16:00–16:10 Scan, 2 coming out 10 min",
+    ]
+    expect turns(tab) == running_order
+    tab.close()
+
+    dig.wait_until("15:10")
+    dig.mark_out(survey, "Ann Bo")
+    later = dig.pieter.open_tab("/")
+    expect turns(later) == running_order
+    expect later.texts(css(".trip-crew"))[0] == "Ann, Bo, Gus"
+      and later.count(css(".trip-out")) == 0
+  })
+}
+
+fn turns(tab: BrowserTab) -> List<Text> {
+  (times, crews) = (tab.texts(css(".turn strong")), tab.texts(css(".turn small")))
+  lengths = tab.texts(css(".turn-length"))
+  List.filled_by(times.size, i => "{times[i]} {crews[i]} {lengths[i]}")
+}
+
+test "a caver is counted in a way out that had begun, or once their mark is undone" with test_tabs {
+  play(() => {
+    dig = Dig()
+    survey = dig.survey_inside()
+    dig.wait_until("14:59")
+    dig.mark_out(survey, "Gus")
+    dig.wait_until("15:00")
+    dig.mark_out(survey, "Ann")
+    dig.wait_until("15:30")
+    tab = dig.pieter.open_tab("/")
+    expect tab.texts(css(".trip .badge, .trip-crew, .trip-out"))
+      == ["Overdue by 11 min", "Bo", "Already out: Ann, Gus"]
+    expect tab.texts(css(".turn small"))[1] == "Survey, 2 coming out"
+    dig.undo(survey, "Gus")
+    expect becomes_true(15s, () => tab.texts(css(".turn small"))[1] == "Survey, 3 coming out")
+    expect tab.texts(css(".trip-crew, .trip-out")) == ["Bo, Gus", "Already out: Ann"]
+  })
+}
+
 // Measures the drawing, and gives each shape's two ends in minutes from its left edge.
 fn measure(tab: BrowserTab, selector: Str) -> List<(Int, Int)> {
   plot = tab.bounding_box(css(".plot"))
@@ -63,7 +115,7 @@ test "each crossing is drawn at its time, for its full length, in its direction"
   })
 }
 
-test "an extra way out is drawn at its time, labeled with its cavers, on the day that it happens"
+test "an extra way out is drawn at its time, with its crew and cavers, on the day that it happens"
     with test_tabs {
   play(() => {
     dig = Dig()
@@ -71,7 +123,7 @@ test "an extra way out is drawn at its time, labeled with its cavers, on the day
     dig.give(survey, "Gus", "13:21")
     tab = dig.pieter.open_tab("/")
     expect measure(tab, ".crossing.outward") == [(240, 259), (141, 150), (300, 310)]
-    expect tab.texts(css(".extra .label")) == ["Extra: Gus · 13:21–13:30"]
+    expect tab.texts(css(".extra .label")) == ["Survey, extra: Gus · 13:21–13:30"]
     tab.close()
 
     dig.wait_until("08:00", day: thursday)
@@ -79,7 +131,8 @@ test "an extra way out is drawn at its time, labeled with its cavers, on the day
     later = dig.pieter.open_tab("/")
     expect later.texts(css(".hour"))[0] == "00:00"
     expect measure(later, ".crossing") == [(540, 559)]
-    expect later.texts(css(".label")) == ["Survey · 3 cavers", "Extra: Ann, Bo, Gus · 09:00–09:19"]
+    expect later.texts(css(".label"))
+      == ["Survey · 3 cavers", "Survey, extra: Ann, Bo, Gus · 09:00–09:19"]
   })
 }
 

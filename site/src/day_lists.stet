@@ -3,12 +3,14 @@ import icons { Icon }
 import time { Date }
 import ../../share/site_time { clock_on, length_text }
 import ../../share/traffic { ListedTrip, Turn }
+import ../../share/trips { names }
 import ./dig_clock
 import ./mark_buttons { MarkButton }
 import ./trip_status { StatusBadge }
 
 pub view TripRow(listed: ListedTrip, day: Date) {
   live plan = listed.trip.plan
+  live already_out = @plan.crew.filter(it => listed.trip.status is :inside(_) and not listed.trip.has_inside(it.id))
 
   <li class="trip">
     <div>
@@ -16,7 +18,10 @@ pub view TripRow(listed: ListedTrip, day: Date) {
         <a class="trip-name" href="/trips/{listed.id}">{listed.trip.name}</a>
         <StatusBadge trip={listed.trip}/>
       </p>
-      <p class="trip-crew">{@plan.names()}</p>
+      <p class="trip-crew">{names(@plan.crew.filter(it => not @already_out.has(it)))}</p>
+      if not @already_out.is_empty() {
+        <p class="success trip-out">"Already out: {names(@already_out)}"</p>
+      }
       <small class="trip-times">
         "{clock_on(@plan.entry_at, day)} to {clock_on(@plan.exit().end, day)} · {length_text(@plan.stay())} · led by {listed.leader}"
       </small>
@@ -41,7 +46,7 @@ pub view TurnRow(turn: Turn) {
       if turn.extra_for is some(cavers) {
         <small>"{turn.trip.name}, extra way out for {cavers}"</small>
       } else {
-        <small>"{turn.trip.name}, {turn.trip.plan.crew.size} {@crossing.direction.verb}"</small>
+        <small>"{turn.trip.name}, {turn.trip.headcount(@crossing.direction)} {@crossing.direction.verb}"</small>
       }
     </div>
     if @crossing.blocks(dig_clock.now) { <span class="badge primary">"Now"</span> }

@@ -90,7 +90,7 @@ fn span_of(trip: Trip) -> Span {
 }
 
 fn Bar.title(self) -> Text {
-  if @extra is some(extra) { "Extra: {names(extra.crew)}" } else { @trip.name }
+  if @extra is some(extra) { "{@trip.name}, extra: {names(extra.crew)}" } else { @trip.name }
 }
 
 fn Bar.detail(self) -> Text {
