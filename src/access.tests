@@ -98,6 +98,7 @@ fn set_up_users(name: Str) -> Customer {
     people: [leader],
     staff: [copy officer],  // They may see every user's data.
     staff_only: [
+      "/_calls/delaying/*",
       "/_calls/people/*",
       "/_calls/roster/* except /_calls/roster/list",
       "/_calls/safety/* except /_calls/safety/current_limits",

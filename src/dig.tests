@@ -4,12 +4,14 @@ import calls { Edit, Seen }
 import test_tabs { BrowserTab, css, role }
 import time { Date, TimeOfDay }
 import server/scenarios { TestClient, wait }
+import ../share/delays { Delay, DelayMinutes, Preview }
 import ../share/requests { ExtraRequest, Request, Times }
 import ../share/site_time
 import ../share/traffic { Version }
 import ../share/trips { Trip }
 import ./account { signed_in }
 import ./booking
+import ./delaying
 import ./extras
 import ./logbook
 import ./marking
@@ -104,6 +106,21 @@ pub fn Dig.survey_and_scan(self) -> (Text, Text) {
   scan = @reserve("Scan", "Di Ed", "13:30", "16:00")
   (@survey_inside(), scan)
 }
+
+// The same two, while both are still booked.
+pub fn Dig.two_trips(self) -> List<Text> {
+  [@reserve_survey(), @reserve("Scan", "Di Ed", "13:30", "16:00")]
+}
+
+pub fn delay(from: Str, minutes: DelayMinutes, day: Date = monday) -> Delay {
+  Delay { day, from: TimeOfDay.parse(from) else never, minutes }
+}
+
+pub fn Dig.preview(self, wanted: Delay) -> Preview {
+  @officer.send(Server.delaying.preview(wanted)) else never
+}
+
+pub fn Dig.confirm(self, shown: Preview) { @officer.send(Server.delaying.confirm(Seen.of(shown))) }
 
 pub fn Dig.extra(self, names: Str, start: Str, day: Date = monday) -> ExtraRequest {
   ExtraRequest { caver_ids: @ids(names), day, start: TimeOfDay.parse(start) else never }

@@ -5,6 +5,7 @@ import ./account
 import ./account_mail
 import ./advice
 import ./booking
+import ./delaying
 import ./extras
 import ./logbook
 import ./marking
@@ -27,6 +28,7 @@ pub fn add(edit router: backend.Router) {
   account.add_routes(edit router)
   advice.add_routes(edit router)
   booking.add_routes(edit router)
+  delaying.add_routes(edit router)
   extras.add_routes(edit router)
   logbook.add_routes(edit router)
   marking.add_routes(edit router)

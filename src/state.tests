@@ -105,6 +105,16 @@ test "nobody reserves a time that has passed" {
   expect Attempt { now: 250 }.saving(trip_for(["a"], 200, 240)) == rule
 }
 
+test "once a way in has passed, only an officer delays its way out, and only until that has" {
+  (rule, later) = ("nobody reserves a time that has passed", trip_for(["a"], 200, 330))
+  expect Attempt { now: each(201, 300) }.saving(later) is none
+  expect Attempt { now: 301 }.saving(later) == rule
+  expect Attempt { user_id: "lerato", role: :leader, now: 201 }.saving(later) == rule
+  for trip in [trip_for(["a"], 200, 290), trip_for(["a"], 210, 330), trip_for(["b"], 200, 330)] {
+    expect Attempt { now: 250 }.saving(trip) == rule
+  }
+}
+
 test "no two trips clash" {
   expect Attempt {}.saving(trip_for(["b"], 305, 400), id: "2") is none
   clashing = each(trip_for(["b"], 304, 400), trip_for(["a"], 250, 400), trip_for(["b"], 200, 400))
