@@ -1,7 +1,10 @@
 // A trip's revisions, and the logbook's entries. Those are worked out from what each change did, so
 // no mutation can forget to write one.
+import time { Date }
 import server/saved_state { Tx }
 import ../share/cavers { Caver }
+import ../share/delays { DelayMinutes }
+import ../share/roles { Role }
 import ../share/site_time { Minute, day_of, day_text, length_text, minute_of }
 import ../share/trips { Extra, Member, Plan, Trip, names }
 import ./schedule
@@ -19,7 +22,7 @@ pub fn revise(edit db: State, id: Str, saved: Reservation, trip: Trip) {
 pub fn record(before: State, edit after: State, edit tx: Tx) {
   claim only_adds_entries(old after, after, (old tx).user_id, minute_of((old tx).now))
 
-  for (trip_id, text) in describe_changes(before, after) {
+  for (trip_id, text) in describe_changes(before, after, tx.role >= Role.officer.rank) {
     invariant only_adds_entries(old after, after, (old tx).user_id, minute_of((old tx).now))
 
     after.log.insert(tx.new_id(), Entry { at: minute_of(tx.now), by_id: tx.user_id, trip_id, text })
@@ -37,7 +40,7 @@ spec fn only_adds_entries(before: State, after: State, by_id: Str, at: Minute) -
 }
 
 // Gives a sentence for each thing that changed, with the id of the trip that it's about, if any.
-fn describe_changes(before: State, after: State) -> List<(Text?, Text)> {
+fn describe_changes(before: State, after: State, is_officer: Bool) -> List<(Text?, Text)> {
   var found = List<(Text?, Text)>()
   if (after.usual_pace, after.longest_stay) != (before.usual_pace, before.longest_stay) {
     (pace, stay) = (length_text(after.usual_pace), length_text(after.longest_stay))
@@ -50,7 +53,7 @@ fn describe_changes(before: State, after: State) -> List<(Text?, Text)> {
   })
 
   _ = after.reservations.all_changes(before.reservations, (id, was, now) => {
-    found.push((some(copy id), describe_trip(was?.trip, now?.trip)))
+    found.push((some(copy id), describe_trip(was?.trip, now?.trip, is_officer)))
     true
   })
 
@@ -70,10 +73,11 @@ fn with_pace(caver: Caver) -> Text {
   "{caver.name} ({caver.own_pace.map(pace => length_text(pace)) else "usual time"})"
 }
 
-fn describe_trip(was: Trip?, saved: Trip?) -> Text {
+fn describe_trip(was: Trip?, saved: Trip?, is_officer: Bool) -> Text {
   // The rules refuse this today, but the logbook doesn't rely on that.
   now = saved else return "Deleted {was?.title() else "a trip"}."
   earlier = was else return "Reserved {now.title()}: {describe_plan(now.plan)}."
+  if is_officer and describe_delay(earlier, now) is some(text) { return text }
   left = now.plan.crew.filter(it => earlier.has_inside(it.id) and not now.has_inside(it.id))
   back = now.cavers_inside().filter(it => not earlier.has_inside(it.id))
   if now.extras.get(earlier.extras.size) is some(extra) {
@@ -94,6 +98,20 @@ fn describe_trip(was: Trip?, saved: Trip?) -> Text {
   }
 
   what + describe_extras(earlier, now, back)
+}
+
+// Gives none unless all that happened to the trip is what a delay does.
+fn describe_delay(was: Trip, now: Trip) -> Text? {
+  minutes = try DelayMinutes.of(now.plan.exit_at - was.plan.exit_at)
+  entry_shift = now.plan.entry_at - was.plan.entry_at
+  if entry_shift != 0 and entry_shift != minutes { return none }
+  if now != Trip { ..was, plan: now.plan } or now.plan.crew != was.plan.crew { return none }
+  day = day_of(was.plan.entry_at)
+  "Delayed {was.title()} by {length_text(minutes)}: {times_on(now.plan, day)}, with {now.plan.names()}. It was {times_on(was.plan, day)}."
+}
+
+fn times_on(plan: Plan, day: Date) -> Text {
+  "in {plan.entry().times_on(day)} and out {plan.exit().times_on(day)}"
 }
 
 // What a mark or an undo did to the extra ways out. `back` is the cavers whose marks were undone.

@@ -1,7 +1,8 @@
 import calls { Edit }
 import test_tabs { css }
 import server/scenarios { becomes_true, wait }
-import ./dig { Dig }
+import ./booking
+import ./dig { Dig, delay }
 import ./main { play }
 import ./marking
 import ./safety { Limits }
@@ -32,6 +33,36 @@ test "a trip's history says who did what, including what new limits did to it" {
     ]
     expect tab.texts(css(".history small"))[2..]
       == ["2027-03-01 11:00 · pieter", "2027-03-01 13:00 · Safety officer"]
+  })
+}
+
+test "each trip that a delay moves has its old times and its new, and the day of each" {
+  play(() => {
+    dig = Dig()
+    ids = dig.two_trips() + [dig.reserve("Night", "Cy", "23:30", "02:00")]
+    dig.confirm(dig.preview(delay("12:01", 40)))
+    expect ids.map(id => dig.last_entry(id)) == [
+      "Delayed Survey on Monday 1 March by 40 min: in 12:00–12:19 and out 15:40–15:59, with Ann, Bo, Gus. It was in 12:00–12:19 and out 15:00–15:19.",
+      "Delayed Scan on Monday 1 March by 40 min: in 14:10–14:20 and out 16:40–16:50, with Di, Ed. It was in 13:30–13:40 and out 16:00–16:10.",
+      "Delayed Night on Monday 1 March by 40 min: in Tue 00:10–00:15 and out Tue 02:40–02:45, with Cy. It was in 23:30–23:35 and out Tue 02:00–02:05.",
+    ]
+    tab = dig.lerato.open_tab("/trips/{ids[0]}")
+    expect tab.texts(css(".history small"))[1..] == ["2027-03-01 11:00 · Safety officer"]
+  })
+}
+
+test "a leader's change isn't called a delay, and nor is one that does anything else" {
+  play(() => {
+    dig = Dig()
+    (id, was) = (dig.reserve_survey(), dig.request("Survey", "Ann Bo Gus", "12:00", "15:00"))
+    (person, request) = each(
+      (copy dig.lerato, dig.request("Survey", "Ann Bo Gus", "12:30", "15:30")),
+      (copy dig.officer, dig.request("Survey", "Ann Bo Gus", "12:10", "15:30")),
+      (copy dig.officer, dig.request("Survey", "Ann Bo", "12:30", "15:30")),
+      (copy dig.officer, dig.request("Map", "Ann Bo Gus", "12:30", "15:30")),
+    )
+    _ = person.send(Server.booking.change(id, Edit.of(was, request)))
+    expect dig.last_entry(id).starts_with("Changed")
   })
 }
 
