@@ -4,11 +4,13 @@
 import calls { Edit, Seen }
 import random
 import server/scenarios { TestClient, kill, start, wait }
+import ../share/delays { Delay, DelayMinutes }
 import ../share/requests { ExtraRequest, Request, Times }
 import ../share/site_time
 import ../share/traffic { Version }
 import ../share/trips { Status }
 import ./booking
+import ./delaying
 import ./dig { Dig, monday }
 import ./extras
 import ./logbook
@@ -39,6 +41,7 @@ type Step =
   | on_trip(index: Int, step: TripStep)
   | set_limits(usual_pace: Int, stay: Int)
   | set_gus_pace(Int)
+  | delay(from: Int, minutes: DelayMinutes)
 
 // ## The model
 
@@ -215,6 +218,26 @@ fn Model.stepped(self, person: Person, outing: Outing, step: TripStep) -> Outing
   }
 }
 
+// A trip keeps its length, so it can't be moved unless it has today's.
+fn Model.delayed(self, from: Int, minutes: Int) -> Model? {
+  midnight = (from / 1440 + 1) * 1440
+  var next = copy self
+  for i, outing in @outings {
+    goes_in_later = from <= outing.wish.entry < midnight
+    comes_out_later = goes_in_later or from <= outing.wish.exit < midnight
+    if outing.status != :booked or not comes_out_later { continue }
+    if outing.paces != @paces_of(outing.wish.crew) or outing.stay != @stay { return none }
+    if goes_in_later { next.outings[i].wish.entry += minutes }
+    next.outings[i].wish.exit += minutes
+  }
+
+  next
+}
+
+fn Model.paces_of(self, crew: [Text]) -> List<Int> {
+  crew.map(name => if name == "Gus" { @gus_pace } else { @usual_pace })
+}
+
 // Returns none if the step should be refused.
 fn Model.after(self, person: Person, step: Step) -> Model? {
   var next = copy self
@@ -224,6 +247,8 @@ fn Model.after(self, person: Person, step: Step) -> Model? {
       next.outings[index] = try @stepped(person, @outings[index], trip_step)
     :set_limits(usual_pace, stay) if person is :officer => next = Model { ..next, usual_pace, stay }
     :set_gus_pace(pace) if person is :officer => next.gus_pace = pace
+    :delay(from, minutes) if person is :officer and from >= @now =>
+      next = try @delayed(from, minutes)
     else => return none
   }
 
@@ -231,8 +256,7 @@ fn Model.after(self, person: Person, step: Step) -> Model? {
   for i in 0..next.outings.size {
     var outing = copy next.outings[i]
     if outing.status is :booked and @now < outing.wish.exit {
-      outing.paces =
-        outing.wish.crew.map(name => if name == "Gus" { next.gus_pace } else { next.usual_pace })
+      outing.paces = next.paces_of(outing.wish.crew)
       outing.stay = next.stay
     }
 
@@ -290,6 +314,10 @@ fn Played.send(edit self, model: Model, person: Person, step: Step) {
       was = Details { name: "Gus", own_pace: model.gus_pace }
       change = Edit.of(was, Details { ..was, own_pace: pace })
       _ = client.send(Server.roster.change(@dig.ids("Gus")[0], change))
+    }
+    :delay(from, minutes) => {
+      wanted = Delay { day: site_time.day_of(from), from: site_time.time_of(from), minutes }
+      client.send(Server.delaying.confirm(Seen.of(@dig.preview(wanted))))
     }
   }
 }
@@ -406,6 +434,18 @@ fn draw_step_underground(edit rng: random.Rng, model: Model) -> (Person, Step) {
   (if rng.below(3) == 0 { :officer } else { model.outings[index].leader }, :on_trip(index, step))
 }
 
+// Here the day is often delayed, mostly from the very minute of a crossing or the one after it.
+fn draw_step_with_delays(edit rng: random.Rng, model: Model) -> (Person, Step) {
+  kind = rng.below(4)
+  if kind == 0 { return draw_step_underground(edit rng, model) }
+  if kind < 3 { return draw_step(edit rng, model) }
+  starts =
+    model.outings.flat_map(it => it.passes()).map(it => it.start).filter(it => it > model.now)
+  starts_or_now = starts + [model.now - 1, model.now]
+  from = starts_or_now[rng.below(starts_or_now.size)] + rng.below(2)
+  (if rng.below(8) == 0 { :lerato } else { :officer }, :delay(from, 1 + rng.below(15)))
+}
+
 fn compare(seed: u64, draw: fn(edit random.Rng, Model) -> (Person, Step), longest_pause: Int) {
   play(() => {
     var rng = random.new(seed), server = Played { dig: Dig() }
@@ -443,4 +483,9 @@ test "it does so too for cavers who come out early, late or one at a time" (seed
     with scenarios {
   set_time_limit(5m)
   compare(seed, draw_step_underground, 6)
+}
+
+test "it does so too on a morning of delays" (seed: u64) with scenarios {
+  set_time_limit(5m)
+  compare(seed, draw_step_with_delays, 8)
 }
