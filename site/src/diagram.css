@@ -87,6 +87,7 @@ figcaption { font-size: 0.85rem; gap: 0.25rem 1rem }
 .inside .stay { background: #fbe9c6; color: #33271e }
 .overdue .stay { background: #c62f24; color: #fff }
 .extra .stay { background: #6ec6f0; color: #15100c }
+.extra .label span { display: inline-block; white-space: pre }
 .done .stay { background: #46382c; color: #cfc2b2 }
 .done .crossing { opacity: 0.55 }
 .proposed .stay { background: #15100c }
