@@ -9,7 +9,14 @@ import ./schedule
 import ./state { Reservation, State }
 
 pub data Weekday { key date: Date, trip_count: Int }
-pub data Day { date: Date, trips: List<ListedTrip>, week: List<Weekday>, may_reserve: Bool }
+
+pub data Day {
+  date: Date,
+  trips: List<ListedTrip>,
+  week: List<Weekday>,
+  may_reserve: Bool,
+  may_delay: Bool,
+}
 
 export query server_time(_: User, now: Now) -> Moment { now }
 
@@ -21,6 +28,7 @@ export query day(user: User, db: State, now: Now, chosen: Date?) -> Day {
     trips: trips_on(db, date).map(((id, saved)) => listed(db, user, id, saved)),
     week: week_of(db, date),
     may_reserve: access.may_reserve(user),
+    may_delay: access.is_officer(user),
   }
 }
 

@@ -7,6 +7,7 @@ import ../../share/traffic
 import ../../src/roster
 import ../../src/timetable { Day }
 import ./day_lists { TripRow, TurnRow }
+import ./delay_form { DelayButton }
 import ./diagram { Diagram }
 import ./dig_clock
 import ./layout { Shell }
@@ -34,6 +35,9 @@ view TimetableScreen(day: Date? = none) at "/" in Shell {
       value={@shown.date}
       on.change={router.replace("/?day={value}")}
     />
+    if @shown.may_delay and @shown.date >= dig_clock.today {
+      <DelayButton key={@shown.date} day={@shown.date} turns={@turns}/>
+    }
     if @shown.may_reserve and @shown.date >= dig_clock.today {
       <a class="button primary" href="/reserve?day={@shown.date}">
         <Icon name={icons.plus}/>"Reserve a trip"
