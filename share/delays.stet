@@ -10,7 +10,15 @@ pub data Delay { day: Date, from: TimeOfDay, minutes: DelayMinutes }
 
 pub fn Delay.start(self) -> Minute { site_time.minute_at(@day, @from) }
 pub fn Delay.end(self) -> Minute { site_time.start_of(@day) + minutes_per_day }
-pub fn Delay.covers(self, minute: Minute) -> Bool { @start() <= minute < @end() }
+
+pub fn Delay.covers(self, minute: Minute) -> Bool {
+  // A delay and its claims both go by this. It's true on the day, from the given time on.
+  claim result
+    == (minute.floor_div(24 * 60) == @day.day_number()
+      and minute.floor_mod(24 * 60) >= @from.hour * 60 + @from.minute)
+
+  @start() <= minute < @end()
+}
 
 // A trip's two booked crossings.
 pub data Slots { way_in: Crossing, way_out: Crossing }

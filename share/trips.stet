@@ -153,7 +153,8 @@ pub fn Trip.cavers_inside(self) -> List<Member> {
   @plan.crew.filter(it => @status is :inside(_) and not @out_ahead.has(it.id))
 }
 
-// How many a booked crossing is for. Anyone who was marked out before the way out began isn't in it.
+// How many a booked crossing is for. Anyone who was marked out before the way out began isn't in
+// it.
 pub fn Trip.headcount(self, direction: Direction) -> Int {
   if direction is :inward { return @plan.crew.size }
   @plan.crew.count(it => not (@out_at(it.id) is some(minute) and minute < @plan.exit_at))

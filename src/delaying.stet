@@ -2,7 +2,6 @@
 // keeps its times and its ways out.
 import calls { Seen }
 import server/backend { Now, Staff, Tx }
-import ../share/clashes
 import ../share/delays { Delay, Move, Preview, Slots, Unmoved }
 import ../share/site_time { Minute, clock, length_text, minute_of }
 import ../share/trips { Plan, Trip }
@@ -20,6 +19,9 @@ export query preview(_: Staff, db: State, now: Now, wanted: Delay?) -> Preview? 
 }
 
 export mutation confirm(_: Staff, edit db: State, edit tx: Tx, seen: Seen<Preview>) {
+  claim if succeeds { is_delayed(old db, db, seen.value.delay) }
+  claim if succeeds { is_as_listed(old db, db, seen.value.moves) }
+
   done = carry_out(edit db, seen.value.delay, minute_of(tx.now))
   if done.problems is [first, ..] { fail calls.invalid("Nothing has moved. {first}") }
   seen.check_unchanged(
@@ -28,8 +30,63 @@ export mutation confirm(_: Staff, edit db: State, edit tx: Tx, seen: Seen<Previe
   )
 }
 
+// Each booked trip that has a crossing in the delay has moved, and no other trip has changed.
+spec fn is_delayed(before: State, after: State, delay: Delay) -> Bool {
+  every id: Text {
+    if before.reservations.row(id) is some(was)
+        and was.trip.status is :booked
+        and (delay.covers(was.trip.plan.entry_at) or delay.covers(was.trip.plan.exit_at)) {
+      after.reservations.row(id) is some(saved) and has_moved(was, saved, delay)
+    } else {
+      identical(after.reservations.row(id), before.reservations.row(id))
+    }
+  }
+}
+
+// Its way out starts later, and so does its way in if that's in the delay. The rest is as it was.
+spec fn has_moved(was: Reservation, saved: Reservation, delay: Delay) -> Bool {
+  (old_plan, plan) = (was.trip.plan, saved.trip.plan)
+  plan.entry_at - old_plan.entry_at
+      == (if delay.covers(old_plan.entry_at) { delay.minutes } else { 0 })
+    and plan.exit_at - old_plan.exit_at == delay.minutes
+    and plan.crew == old_plan.crew
+    and plan.longest_stay == old_plan.longest_stay
+    and identical(saved.trip, Trip { ..was.trip, plan })
+    and saved.leader_id == was.leader_id
+}
+
+// Each trip on the list has gone from its old times to its new, and no other has changed.
+spec fn is_as_listed(before: State, after: State, moves: [Move]) -> Bool {
+  (every move in moves {
+    before.reservations.row(move.trip_id) is some(was)
+      and after.reservations.row(move.trip_id) is some(saved)
+      and (move.from.way_in, move.from.way_out) == (was.trip.plan.entry(), was.trip.plan.exit())
+      and (move.to.way_in, move.to.way_out) == (saved.trip.plan.entry(), saved.trip.plan.exit())
+  })
+    and every id: Text {
+      identical(after.reservations.row(id), before.reservations.row(id))
+        or any move in moves { move.trip_id == id }
+    }
+}
+
 // The result may only be saved if there are no problems.
 fn carry_out(edit db: State, delay: Delay, now: Minute) -> Preview {
+  claim identical(db, State { ..old db, reservations: db.reservations })
+  claim if result.problems.is_empty() { delay.start() >= now and is_delayed(old db, db, delay) }
+  claim if result.problems.is_empty() { is_as_listed(old db, db, result.moves) }
+  claim if result.problems.is_empty() {
+    every id: Text {
+      if db.reservations.row(id) is some(row) {
+        identical(db.reservations.row(id), (old db).reservations.row(id))
+          or (schedule.fits(db, id, row.trip) and schedule.follows_limits(db, row.trip.plan))
+      }
+    }
+  }
+
+  claim if result.problems.is_empty() and schedule.has_no_clashes(old db) {
+    schedule.has_no_clashes(db)
+  }
+
   if delay.start() < now {
     return Preview {
       delay,
@@ -37,68 +94,130 @@ fn carry_out(edit db: State, delay: Delay, now: Minute) -> Preview {
     }
   }
 
-  near = schedule.trips_near(db, delay.start(), delay.end())
-  unmoved = near.filter_map(it => unmoved_part(it.0, it.1.trip, delay))
-  var moves = List<Move>(), problems = List<Text>(), stuck = Set<Text>()
-  for (id, saved) in near {
-    trip = saved.trip
-    if trip.status is not :booked { continue }
-    if not delay.covers(trip.plan.entry_at) and not delay.covers(trip.plan.exit_at) { continue }
-    plan = delayed_plan(db, trip, delay) catch refusal {
-      problems.push(refusal.message)
-      stuck.add(id)
-      continue
-    }
-
-    history.revise(edit db, id, saved, Trip { ..copy trip, plan })
-    moves.push(Move { trip_id: id, name: trip.name, from: Slots(trip.plan), to: Slots(plan) })
-  }
+  due = trips_to_move(db, delay)
+  stuck = due.filter_map(it => (copy it.0, try why_stuck(db, it.1.trip, delay)))
+  movable = due.filter(it => why_stuck(db, it.1.trip, delay) is none)
+  unmoved = unmoved_crews(db, delay)
+  moves = move_all(edit db, movable, delay)
 
   // A trip may need the time that a later one gives up, so clashes are looked for last.
-  Preview { delay, moves, unmoved, problems: problems + clashes_of(db, moves, stuck) }
+  proof schedule.changes_that_fit_bring_no_clash(old db, db)
+  problems = stuck.map(it => copy it.1) + clashes_of(db, moves, stuck.map(it => copy it.0))
+  Preview { delay, moves, unmoved, problems }
 }
 
-fn unmoved_part(trip_id: Str, trip: Trip, delay: Delay) -> Unmoved? {
-  crossings = trip.held_crossings().filter(it => delay.covers(it.start))
-  if trip.status is :booked or crossings.is_empty() { return none }
-  Unmoved { trip_id, name: trip.name, crossings: crossings.sorted_by(it => it.start) }
+fn is_due(trip: Trip, delay: Delay) -> Bool {
+  trip.status is :booked and (delay.covers(trip.plan.entry_at) or delay.covers(trip.plan.exit_at))
 }
 
-fn delayed_plan(db: State, trip: Trip, delay: Delay) -> Plan {
-  was = trip.plan
-  entry_at = if delay.covers(was.entry_at) { was.entry_at + delay.minutes } else { was.entry_at }
-  stay = was.exit().end + delay.minutes - entry_at
-  if stay > was.longest_stay {
-    fail calls.invalid(
-      "{trip.title()} would be underground for {length_text(stay)}, and the longest stay is {length_text(was.longest_stay)}."
-    )
+fn trips_to_move(db: State, delay: Delay) -> List<(Text, Reservation)> {
+  claim every found in result {
+    db.reservations.row(found.0) is some(saved)
+      and identical(saved, found.1)
+      and is_due(saved.trip, delay)
+  }
+
+  claim every id: Text {
+    if db.reservations.row(id) is some(saved) and is_due(saved.trip, delay) {
+      any found in result { found.0 == id }
+    }
+  }
+
+  schedule.trips_near(db, delay.start(), delay.end()).filter(it => is_due(it.1.trip, delay))
+}
+
+fn unmoved_crews(db: State, delay: Delay) -> List<Unmoved> {
+  schedule.trips_near(db, delay.start(), delay.end()).filter_map(((trip_id, saved)) => {
+    crossings = saved.trip.held_crossings().filter(it => delay.covers(it.start))
+    if saved.trip.status is :booked or crossings.is_empty() { return none }
+    Unmoved { trip_id, name: saved.trip.name, crossings: crossings.sorted_by(it => it.start) }
+  })
+}
+
+fn new_entry(plan: Plan, delay: Delay) -> Minute {
+  if delay.covers(plan.entry_at) { plan.entry_at + delay.minutes } else { plan.entry_at }
+}
+
+// What stops a trip from moving, whatever the other crews do.
+fn why_stuck(db: State, trip: Trip, delay: Delay) -> Text? {
+  claim if result is none { schedule.follows_limits(db, trip.plan) }
+
+  (plan, entry_at) = (trip.plan, new_entry(trip.plan, delay))
+  stay = plan.exit().end + delay.minutes - entry_at
+  if stay > plan.longest_stay {
+    return "{trip.title()} would be underground for {length_text(stay)}, and the longest stay is {length_text(plan.longest_stay)}."
   }
 
   if entry_at >= site_time.end_of_calendar {
-    fail calls.invalid("{trip.title()} would go in after the calendar ends.")
+    return "{trip.title()} would go in after the calendar ends."
   }
 
   // New limits skip a trip from the minute that its way out starts, and a delay can still move it.
-  if not schedule.has_current_limits(db, was) {
-    fail calls.invalid(
-      "The limits or the roster have changed since {trip.title()} was timed. Change or cancel it first."
-    )
+  if not schedule.has_current_limits(db, plan) {
+    return "The limits or the roster have changed since {trip.title()} was timed. Change or cancel it first."
   }
 
-  Plan { ..was, entry_at, exit_at: was.exit_at + delay.minutes }
+  none
+}
+
+fn move_all(edit db: State, rows: [(Text, Reservation)], delay: Delay) -> List<Move> {
+  proved require every row in rows {
+    db.reservations.row(row.0) is some(saved) and identical(saved, row.1)
+  }
+
+  claim identical(db, State { ..old db, reservations: db.reservations })
+  claim have_moved(old db, db, rows, delay)
+  claim result.size == rows.size and every i in 0..rows.size { result[i].trip_id == rows[i].0 }
+  claim is_as_listed(old db, db, result)
+
+  for done, (id, saved) in rows {
+    invariant have_moved(old db, db, rows[..done], delay)
+
+    history.revise(edit db, id, saved, Trip {
+      ..copy saved.trip,
+      plan: delayed(saved.trip.plan, delay),
+    })
+  }
+
+  rows.map(((trip_id, saved)) => Move {
+    trip_id,
+    name: saved.trip.name,
+    from: Slots(saved.trip.plan),
+    to: Slots(delayed(saved.trip.plan, delay)),
+  })
+}
+
+fn delayed(plan: Plan, delay: Delay) -> Plan {
+  Plan { ..plan, entry_at: new_entry(plan, delay), exit_at: plan.exit_at + delay.minutes }
+}
+
+spec fn have_moved(before: State, after: State, rows: [(Text, Reservation)], delay: Delay) -> Bool {
+  every id: Text {
+    if any row in rows { row.0 == id } {
+      before.reservations.row(id) is some(was)
+        and after.reservations.row(id) is some(saved)
+        and has_moved(was, saved, delay)
+    } else {
+      identical(after.reservations.row(id), before.reservations.row(id))
+    }
+  }
 }
 
 // Names every trip that's in a moved one's way, apart from those that should have moved too.
-fn clashes_of(db: State, moves: [Move], stuck: Set<Text>) -> List<Text> {
+fn clashes_of(db: State, moves: [Move], stuck: [Text]) -> List<Text> {
+  claim if result.is_empty() and stuck.is_empty() {
+    every move in moves {
+      if db.reservations.row(move.trip_id) is some(row) {
+        schedule.fits(db, move.trip_id, row.trip)
+      }
+    }
+  }
+
   var problems = List<Text>()
   for move in moves {
     saved = db.reservations.get(move.trip_id) else panic("a trip that has moved is saved")
-    for (id, other) in schedule.trips_near(db, saved.trip.plan.entry_at, saved.trip.last_end()) {
-      if id == move.trip_id or stuck.has(id) { continue }
-      if clashes.between(saved.trip, other.trip) is some(clash) {
-        problems.push("{move.name} wouldn't fit. {clash.explain(other.trip)}")
-      }
-    }
+    found = schedule.all_clashes(db, move.trip_id, saved.trip).filter(it => not stuck.has(it.0))
+    problems.append(found.map(((_, reason)) => "{move.name} wouldn't fit. {reason}"))
   }
 
   problems

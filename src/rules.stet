@@ -32,8 +32,8 @@ pub fn only_changes_trips_of(leader_id: Str, before: State, after: State) -> Boo
     )
 }
 
-// A new way out needs a way in that's still ahead too, so it can't be put in the past either. But an
-// officer may delay one that hasn't passed, for the same cavers.
+// A new way out needs a way in that's still ahead too, so it can't be put in the past either. But
+// an officer may delay one that hasn't passed, for the same cavers.
 pub fn new_times_are_ahead(before: State, after: State, now: Minute, is_officer: Bool) -> Bool {
   after.reservations.all_changes(before.reservations, (_, old_row, new_row) => {
     plan = new_row?.trip.plan else return true

@@ -146,7 +146,35 @@ pub fn first_clash(db: State, id: Str, trip: Trip) -> (Clash, Trip)? {
   none
 }
 
-// The same for one crossing of the trip that's saved as `id`.
+// Gives the id of every such trip, and why it's in the way.
+pub fn all_clashes(db: State, id: Str, trip: Trip) -> List<(Text, Text)> {
+  claim result.is_empty() == fits(db, id, trip)
+
+  var found = List<(Text, Text)>()
+  near = trips_near(db, trip.plan.entry_at, trip.last_end())
+  for done, (other_id, other) in near {
+    invariant found.is_empty()
+      == every i in 0..done { near[i].0 == id or are_apart(trip, near[i].1.trip) }
+
+    if other_id != id and clashes.between(trip, other.trip) is some(clash) {
+      found.push((copy other_id, clash.explain(other.trip)))
+    }
+  }
+
+  prove every other_id: Text {
+    if found.is_empty() and other_id != id and db.reservations.row(other_id) is some(other) {
+      are_apart(trip, other.trip)
+    }
+  } by {
+    if db.reservations.row(other_id) is some(other) {
+      clashes.distant_trips_are_apart(trip, other.trip)
+    }
+  }
+
+  found
+}
+
+// The same as `first_clash`, for one crossing of the trip that's saved as `id`.
 pub fn first_in_way(db: State, id: Str, crossing: Crossing) -> (Clash, Trip)? {
   claim (result is none) == has_room_for(db, id, crossing)
 

@@ -10,7 +10,8 @@ import ./trip_status { StatusBadge }
 
 pub view TripRow(listed: ListedTrip, day: Date) {
   live plan = listed.trip.plan
-  live already_out = @plan.crew.filter(it => listed.trip.status is :inside(_) and not listed.trip.has_inside(it.id))
+  live already_out =
+    @plan.crew.filter(it => listed.trip.status is :inside(_) and not listed.trip.has_inside(it.id))
 
   <li class="trip">
     <div>
@@ -46,7 +47,9 @@ pub view TurnRow(turn: Turn) {
       if turn.extra_for is some(cavers) {
         <small>"{turn.trip.name}, extra way out for {cavers}"</small>
       } else {
-        <small>"{turn.trip.name}, {turn.trip.headcount(@crossing.direction)} {@crossing.direction.verb}"</small>
+        <small>
+          "{turn.trip.name}, {turn.trip.headcount(@crossing.direction)} {@crossing.direction.verb}"
+        </small>
       }
     </div>
     if @crossing.blocks(dig_clock.now) { <span class="badge primary">"Now"</span> }

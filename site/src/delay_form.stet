@@ -16,7 +16,11 @@ pub view DelayButton(day: Date, turns: List<Turn>) {
 
   <button on.click={@is_open = true}>"Delay the day"</button>
   if @is_open {
-    <DelayDialog day={day} first_from={next_start(day, turns, dig_clock.now)} on.close={@is_open = false}/>
+    <DelayDialog
+      day={day}
+      first_from={next_start(day, turns, dig_clock.now)}
+      on.close={@is_open = false}
+    />
   }
 }
 
@@ -43,9 +47,16 @@ view DelayDialog(day: Date, first_from: Minute, on.close) {
         <Field label="Delay, in minutes" inputmode="numeric" value={edit @minutes} required/>
       </form>
       if @wanted is not none and @shown.value is some(some(preview)) {
-        <Decision key={preview.delay} preview={preview} is_stale={@shown.is_stale} on.close={on.close()}/>
+        <Decision
+          key={preview.delay}
+          preview={preview}
+          is_stale={@shown.is_stale}
+          on.close={on.close()}
+        />
       } else {
-        <p class="muted" role="status">"Enter a time, and from 1 to 240 minutes, to see what would move."</p>
+        <p class="muted" role="status">
+          "Enter a time, and from 1 to 240 minutes, to see what would move."
+        </p>
         <button on.click={on.close()}>"Back"</button>
       }
     </div>
@@ -119,6 +130,8 @@ view MoveRow(move: Move, day: Date) {
 view Times(label: Str, from: Crossing, to: Crossing, day: Date) {
   <p class="number">
     "{label} {to.times_on(day)} "
-    <span class="muted">if from == to { "(stays)" } else { "(was {from.times_on(day)})" }</span>
+    <span class="muted">
+      if from == to { "(stays)" } else { "(was {from.times_on(day)})" }
+    </span>
   </p>
 }
