@@ -64,7 +64,7 @@
 - When an extra way out doesn't fit, the form offers the first later start that this person could reserve, at least 5 minutes from now.
 - A caver has missed an extra way out from the minute that it ends, and the roll call says so until they're marked out, or are given another once the missed one has begun. One that they already had doesn't excuse it. The overdue alert gives the times of each one after the booked way out that's for someone still inside.
 - A *delay* is of 1 to 240 minutes, from a time that hasn't passed, this minute included. It moves each booked trip's crossings that start from then until midnight, and the way out of each trip whose way in moves. With nothing to move, it saves nothing.
-- A delay is refused if a trip would clash with another, outlast the longest stay, go in after the year 9999, or be moved without today's limits and roster. The form names each such trip, and each that's in its way.
+- A delay is refused if a trip would clash with another, outlast the longest stay, go in after the year 9999, or be moved without today's limits and roster. The form names each such trip, and each that's in its way. The form starts at the day's next crossing.
 - If a delay's list has changed by the time that it's confirmed, nothing moves, and the form shows the new one.
 - The logbook words an officer's change by hand as a delay too, if it does just what a delay could have done to that trip.
 - The list of trips shows who is already out of a crew that's inside. The running order counts, for a booked way out, those who weren't marked out before it began. The drawing names an extra way out's crew.

@@ -1,6 +1,6 @@
 # Turns Through the Squeeze
 
-The timetable for a cave passage that can be used in only one direction at a time. The safety officer keeps a roster of cavers, and sets the minutes that each needs and the longest stay. Team leaders reserve a way in and a way out together, and are offered the nearest times if theirs don't fit. They mark their crews inside, and their cavers out, together or by name. For cavers who have to come out early, they reserve an extra way out, and a safety officer can reserve a late one. Everyone sees the day's traffic drawn as a section through the cave, who is underground, who is overdue or unaccounted for, and a logbook.
+The timetable for a cave passage that can be used in only one direction at a time. The safety officer keeps a roster of cavers, and sets the minutes that each needs and the longest stay. Team leaders reserve a way in and a way out together, and are offered the nearest times if theirs don't fit. They mark their crews inside, and their cavers out, together or by name. For cavers who have to come out early, they reserve an extra way out, and a safety officer can reserve a late one. When the dig is held up, an officer delays the rest of the day in one step, which moves every trip that hasn't gone in. Everyone sees the day's traffic drawn as a section through the cave, who is underground, who is overdue or unaccounted for, and a logbook.
 
     ADMIN_EMAIL=you@example.com ADMIN_PASSWORD=a-long-password stet run --watch
 
@@ -31,7 +31,7 @@ For every mutation, including any that's added later:
 - A trip that's unaccounted for changes only by being cancelled, given a way in that hasn't passed, or accounted for.
 - A trip is only accounted for if it's still booked and its way out has ended. It keeps its cavers and its times, and never changes again.
 - A crew is first marked inside at most 15 minutes early, never so early that it would outlast the stay, and before its way out begins. A caver's mark out can't be undone after a day. A mark has the time at which it was made.
-- No trip is given new times with a way in that has passed.
+- No trip is given a way in that has passed. Once its way in has passed, its times only change with a new way in, or by an officer putting off a way out that hasn't passed, for the same cavers.
 - Only a trip's leader or a safety officer changes it, and only an officer changes the limits or the roster.
 - The logbook is only added to, and each entry has the person who made the change, and its time.
 
@@ -41,6 +41,7 @@ And of the functions that the mutations use:
 - The server's list of the crews inside has every crew that's marked inside, and no other. A crew's part of the roll call is just its cavers who haven't been marked out.
 - What the server sends for the alerts has every trip whose way out has ended and that's still booked or inside, however long ago that was. Showing them on each screen is only tested.
 - Marking out by name marks those cavers and no others, and an undo leaves everyone else's mark as it was. Passing on the names that were ticked is only tested.
+- A delay that's accepted moves each booked trip's crossings from its time until midnight by its minutes, and the way out of each whose way in moves. Those trips keep their cavers, their lengths and their leaders, and no other trip changes. Each goes from the old times to the new on the list that was confirmed, and none moves that wasn't on it. That a refused one saves nothing is left to Stet's store, and showing the list is only tested.
 - The test for a late mark refuses it only if the way in has ended and the crew would meet another coming out.
 
 ### Where the proofs stop
@@ -48,7 +49,7 @@ And of the functions that the mutations use:
 - They take on trust Stet's store, its sign-in and the server's clock. New limits skip a trip whose way out has begun, so one can miss them while the clock is fast. It then shows its old minutes, but can't go in on them.
 - They're about the timetable and the marks, and not about where people are. A crew that's early or late crosses outside its slot, and one that nobody marks inside is only missed once its way out has ended. A late mark reserves no way in, so an extra way out can be reserved while that crew is still crossing.
 - They're about changes. The ones on clashes and on being inside twice say that a new dig has neither, and that no change brings one in. An earlier release's trips may have cavers who pass each other, and those trips can't go in.
-- They don't say that a valid request is saved, or saved as it was asked for.
+- They don't say that a valid request is saved, or, apart from a delay, that it's saved as it was asked for.
 
 ## What's checked as it runs, and tested
 
@@ -63,7 +64,8 @@ And of the functions that the mutations use:
 - That the server accepts, saves and logs just what it should. src/model.tests compares it with a plain model over generated mornings, and scenes try races, crashes and a clock that's put back.
 - That a crew waits for one that comes out first.
 - That an undo takes back each freed extra way out that still fits, and who has missed one.
-- Who may read what, and who may invite people and give roles. Tests that find each route by themselves look for a reply that tells a visitor about the dig, or tells an email address to anyone but an officer.
+- That a delay is only refused when it has to be, that the refusal names the trips, and that the logbook has each trip's old and new times.
+- Who may read what, and who may delay the day, invite people and give roles. Tests that find each route by themselves look for a reply that tells a visitor about the dig, or tells an email address to anyone but an officer.
 - The offer of nearest times (against trying every minute), the offer of a later extra way out, and the wording of the logbook's entries.
 - All that the page shows, including the question before a late mark. Its tests look for the alerts at a list of addresses that has every screen, as each role and as a visitor. They also read back the figures, measure the drawing, and set the server's clock apart from the device's.
 
@@ -71,7 +73,7 @@ And of the functions that the mutations use:
 
 Start with share/passage.stet, share/trips.stet and share/clashes.stet, which are the rules of the squeeze. src/state.stet has what's saved and what every change has to keep, src/rules.stet and src/extra_rules.stet spell those rules out, and src/access.stet says who may manage a trip. The screens are in site/src/. No table is private, since everyone who has an account may read them all. Email addresses stay with the accounts, and only officers see them.
 
-The drawing is plain markup, since Stet has no part for charts. It doesn't use extra/zoomable, which would scale its labels too: the whole day fits a phone, and the running order has the exact times. A very short crossing is drawn wider than its time, so on a narrow screen the two directions are set a little apart. Cavers are chosen for a mark or an extra way out by checkboxes, and not by the combobox, so that everyone in the crew is in view. Trips, crossings and accounts are short lists with nothing to sort, so they use the look's list and not extra/data_table.
+The drawing is plain markup, since Stet has no part for charts. It doesn't use extra/zoomable, which would scale its labels too: the whole day fits a phone, and the running order has the exact times. A very short crossing is drawn wider than its time, so on a narrow screen the two directions are set a little apart. Cavers are chosen for a mark or an extra way out by checkboxes, and not by the combobox, so that everyone in the crew is in view. Trips, crossings, accounts and a delay's moves are short lists with nothing to sort, so they use the look's list and not extra/data_table.
 
 ## Putting it online
 Stet's pages are experimental, and `stet doc KNOWN.pages` lists their known bugs.
