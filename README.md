@@ -1,6 +1,6 @@
 # Turns Through the Squeeze
 
-The timetable for a cave passage that can be used in only one direction at a time. The safety officer keeps a roster of cavers, and sets the minutes that each needs and the longest stay. Team leaders reserve a way in and a way out together, and are offered the nearest times if theirs don't fit. They mark their crews inside, and their cavers out, together or by name. For cavers who have to come out early, they reserve an extra way out, and a safety officer can reserve a late one. When the dig is held up, an officer delays the rest of the day in one step, which moves every trip that hasn't gone in. Everyone sees the day's traffic drawn as a section through the cave, who is underground, who is overdue or unaccounted for, and a logbook.
+The timetable for a cave passage that can be used in only one direction at a time. The safety officer keeps a roster of cavers, and sets the minutes that each needs and the longest stay. Team leaders reserve a way in and a way out together, and are offered the nearest times if theirs don't fit. They mark their crews inside, and their cavers out, together or by name. For cavers who have to come out early, they reserve an extra way out, and a safety officer can reserve a late one. When the dig is held up, an officer delays the rest of the day in one step, which moves the trips that haven't been marked inside. Everyone sees the day's traffic drawn as a section through the cave, who is underground, who is overdue or unaccounted for, and a logbook.
 
     ADMIN_EMAIL=you@example.com ADMIN_PASSWORD=a-long-password stet run --watch
 
@@ -14,42 +14,69 @@ If a caver is marked out by mistake, that can't be undone while another trip has
 
 ## What's proved
 
-For every mutation, including any that's added later:
+These hold for every change that the server saves, including any kind that's added later. They go by the timetable and the marks, and not by where people really are.
+
+**The squeeze**
 
 - No two reserved crossings overlap in opposite directions, extra ways out included. Each lasts for the minutes of everyone in it, as they're saved with the trip.
-- No caver is timetabled to pass one from another crew, or to be on two trips at once. A caver's time on a trip ends with its booked way out, or with their own mark out if that's sooner.
-- Whenever a trip, the limits or the roster change, the trips concerned that can still go in have the officer's current minutes for each caver, and the current longest stay.
-- A crew goes in with the cavers and times that were booked. By the officer's figures at that moment, each crossing has its full time, and the way out ends within the longest stay.
-- Once a crew has gone in, its cavers and its times never change, even if it's marked out and that's undone. It can't be cancelled.
-- An extra way out is only reserved for cavers who are inside, in the crew's order and with the minutes that they went in with. It starts within the next 24 hours, and not before the way in has ended. Only a safety officer reserves one that ends after the booked way out starts.
-- An extra way out is only reserved or taken back if it overlaps no other way out of its crew, and meets or passes no other crew. It's never moved, shortened or removed, and is only freed if all of its cavers were marked out before it began.
+- No caver is timetabled to pass one from another crew.
+- No caver is timetabled on two trips at once. They count as free once their booked way out ends, even if they have a later extra way out, or once they're marked out if that's sooner.
+
+**Before a crew is marked inside**
+
+- When a trip, the limits or the roster change, each trip concerned that can still go in has the officer's current minutes and longest stay.
+- No trip is given a way in that starts in the past.
+- Once a trip's way in has started, its crossings only move if it's given a new way in, or if an officer puts off a way out that isn't in the past. New limits may still change their lengths.
+- A trip that's unaccounted for can only be cancelled, given a new way in, or accounted for.
+- A trip can only be accounted for if it's still booked and its way out has ended. It keeps its cavers and its times, and never changes again.
+
+**Marking a crew inside.** These four don't apply to undoing a mark out.
+
+- A crew is marked inside with the cavers and times that were booked. By the officer's figures at that moment, each crossing has its full time, and the way out ends within the longest stay.
+- It's marked at most 15 minutes early, never so early that it would outlast the stay, and before its way out begins.
+- While a crew is overdue, only a safety officer marks another inside. A crew that's only unaccounted for stops nobody.
+- Only a safety officer marks a crew that has missed its way in, if going in at that minute would meet another trip's way out, booked or extra. That isn't checked until the way in has ended.
+
+**Once a crew has been marked inside**
+
+- Its cavers and its times never change, even if it's marked out and that's undone. It can't be cancelled.
+- It only counts as inside while one of its cavers does.
+- No caver is marked inside with two crews at once.
+- Each mark has the time at which it was made, and a mark out can't be undone after a day.
+- No caver is taken off the roster while they're inside, or while their mark out can be undone.
+
+**Extra ways out**
+
+- One is only reserved for cavers who are inside, in the crew's order and with the minutes that they went in with.
+- It starts within the next 24 hours, and not before the way in has ended. Only a safety officer reserves one that ends after the booked way out starts.
+- It's only reserved, or restored by an undo, if it overlaps no other way out of its crew, and meets or passes no other crew.
+- It's never moved, shortened or removed, and is only freed if all of its cavers were marked out before it began.
+
+**The record**
+
 - No trip is deleted. Each begins as booked, is only out after it has been inside, and stays cancelled once it's cancelled.
-- A trip is only inside while one of its cavers is.
-- No caver is marked inside with two crews at once, or taken off the roster while they're inside or their mark out can be undone.
-- From the minute that a crew's booked way out ends until all of it is marked out, only a safety officer sends another crew in.
-- Once a crew's way in has ended, only a safety officer first marks it inside if a crossing from that minute would overlap a way out, booked or extra, that another trip holds.
-- A trip that's unaccounted for changes only by being cancelled, given a way in that hasn't passed, or accounted for.
-- A trip is only accounted for if it's still booked and its way out has ended. It keeps its cavers and its times, and never changes again.
-- A crew is first marked inside at most 15 minutes early, never so early that it would outlast the stay, and before its way out begins. A caver's mark out can't be undone after a day. A mark has the time at which it was made.
-- No trip is given a way in that has passed. Once its way in has passed, its times only change with a new way in, or by an officer putting off a way out that hasn't passed, for the same cavers.
 - Only a trip's leader or a safety officer changes it, and only an officer changes the limits or the roster.
 - The logbook is only added to, and each entry has the person who made the change, and its time.
 
-And of the functions that the mutations use:
+The rest is proved of single steps in the server. Passing a form's entries to those steps, and showing their answers, is only tested.
 
-- A crew from the roster is refused a plan only if it can't get in and then out within the stay. The test for clashes refuses a trip only if it does clash, so a crew may follow right behind another's last caver.
-- The server's list of the crews inside has every crew that's marked inside, and no other. A crew's part of the roll call is just its cavers who haven't been marked out.
-- What the server sends for the alerts has every trip whose way out has ended and that's still booked or inside, however long ago that was. Showing them on each screen is only tested.
-- Marking out by name marks those cavers and no others, and an undo leaves everyone else's mark as it was. Passing on the names that were ticked is only tested.
-- A delay that's accepted moves each booked trip's crossings from its time until midnight by its minutes, and the way out of each whose way in moves. Those trips keep their cavers, their lengths and their leaders, and no other trip changes. Each goes from the old times to the new on the list that was confirmed, and none moves that wasn't on it. That a refused one saves nothing is left to Stet's store, and showing the list is only tested.
+- An accepted delay moves just the trips on the list that was confirmed, from the old times on it to the new. They keep their cavers, their lengths and their leaders.
+- What moves is each booked trip's crossings that start from the given time until midnight, and the way out of each trip whose way in moves. All move by the given minutes.
+- The test of a trip's length refuses it only if the crew can't get in and then out within the stay.
+- The test for clashes refuses a trip only if it does clash, so a crew may follow right behind another's last caver.
 - The test for a late mark refuses it only if the way in has ended and the crew would meet another coming out.
+- The roll call is made from every crew that's marked inside, and has just those of its cavers who haven't been marked out.
+- The server sends every trip that's overdue or unaccounted for to the alerts, however old it is.
+- Marking out by name marks those cavers and no others, and an undo leaves everyone else's mark as it was.
 
 ### Where the proofs stop
 
-- They take on trust Stet's store, its sign-in and the server's clock. New limits skip a trip whose way out has begun, so one can miss them while the clock is fast. It then shows its old minutes, but can't go in on them.
-- They're about the timetable and the marks, and not about where people are. A crew that's early or late crosses outside its slot, and one that nobody marks inside is only missed once its way out has ended. A late mark reserves no way in, so an extra way out can be reserved while that crew is still crossing.
-- They're about changes. The ones on clashes and on being inside twice say that a new dig has neither, and that no change brings one in. An earlier release's trips may have cavers who pass each other, and those trips can't go in.
+- A crew that goes in unmarked still counts as booked. Its way out can be cancelled, or moved by a delay, and then given to another crew. Nobody is warned about it until its way out, as it's now timetabled, has ended.
+- A crew that's early or late crosses outside its slot. A late mark reserves no way in, so an extra way out can be reserved while that crew is still crossing.
 - They don't say that a valid request is saved, or, apart from a delay, that it's saved as it was asked for.
+- They take on trust Stet's sign-in and its store, including that a refused change saves nothing.
+- They trust the server's clock too. While it's fast, a trip can seem to be over and miss new limits. It then shows its old minutes, but can't go in on them.
+- They cover a new dig and each change to it, but not what an earlier release saved. That may have trips whose cavers would pass each other, and those can't go in.
 
 ## What's checked as it runs, and tested
 
