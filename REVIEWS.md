@@ -32,3 +32,45 @@ Each of these follows README.md or NOTES.md, or is left open by them. I saw each
 8. **After a delay, the first mark on an open screen is refused.** The officer delays at 11:00, and at 12:30 the leader presses "Mark inside" and "They're inside". A notice says that it wasn't saved, and a leader who misses that leaves the crew unmarked. "Confirm on the surface" does the same.
 9. **The roll call can have one name twice.** While Ann is inside, rename her "Ann Smith", add a new "Ann" and send her in. The roll call has "Ann" twice, and no "Ann Smith". "Bo" with a Cyrillic о is also accepted beside "Bo".
 10. **A clock that's put back can log a negative stay,** as in "Marked Survey out, after -2 h".
+
+## 2027-01-08, a second look
+
+This looked where the review above didn't. Two small bugs, both in what the page shows. I found none in the timetable's rules or in what's saved. The program hasn't changed, so all that's above still stands.
+
+### What I tried
+
+- **Upgrades:** data from three earlier commits (257b077, 1d26c29 and f7958e8), each killed with a crew inside, and the first with namesakes and trips that pass each other. Each opened with its crew inside and its logbook as it was. The older server then refused the newer data, as README.md says.
+- **Mail and accounts, with a relay on this machine:** a refused address among good ones, an outage and a kill before sending, and links that were used, withdrawn, replaced or disabled. Two officers demoted each other at once 60 times, and one was always left. I also restarted with an old and a new ADMIN_EMAIL.
+- **A damaged data folder:** each file cut short, altered, emptied and removed, and two servers on one folder. It either kept the roster and the crew inside or refused to start, apart from a journal that was cut short after a kill. It then starts without the lost changes, and only its log says so.
+- **Size:** 300 cavers, 7,300 trips and 117,000 logbook entries. New limits took up to 0.6 s, a search 0.3 s and a restart 0.7 s.
+- **The page:** the roster, People and the logbook, with odd numbers, odd addresses and a dark phone. A crew of 24, typed dates on a slow line, nine tabs, midnight, double presses with a lost reply, and a form that's left and opened again.
+- **Not tried:** out/backup and the Dockerfile, since `stet deploy docker` needs a tool that isn't installed here, and a relay with TLS or a login.
+
+### Bugs
+
+**1. Sorting the roster by "Time through" gives the wrong order.**
+
+- *Input:* The usual time is 5 minutes, Gus has 9 and Hal has 3. On Safety, press "Time through", and then press it again.
+- *Right answer:* 3, then the 5s, then 9, and the reverse on the second press. Those are the times that the column shows, and an officer would look at its end for the slowest or the quickest.
+- *What it did:* "Hal 3 min, Gus 9 min, Ann usual 5 min, …", and then "Gus 9 min, Hal 3 min, Ann usual 5 min, …". Everyone on the usual time comes last both ways.
+
+**2. A character that can't be seen in a crew's name turns its overdue alert backwards.** It's unlikely to get there by accident, but any leader can paste it.
+
+- *Input:* Reserve "Survey" followed by U+202E (right-to-left override), with Ann and Bo, in at 11:10 and out at 11:45. Mark it inside, and look at 12:00.
+- *Right answer:* The name is refused, or the alert reads "Survey is 5 min overdue. Ann, Bo should have been out by 11:55." Everyone relies on that alert, whoever named the crew.
+- *What it did:* Chromium shows "Survey.55:11 yb tuo neeb evah dluohs oB ,nnA .eudrevo nim 5 si". The running order and the drawing are reversed after the name too. A name that shows as nothing is also accepted: U+2800 for a crew or a caver, and U+3164 for a caver.
+
+### For the owner to decide
+
+As above, each follows README.md or NOTES.md or is left open by them, I saw each happen, and the worst come first. Survey is the same crew.
+
+1. **A caver who is hurt underground can't be given a longer crossing.** Survey is inside, and an officer raises Gus from 9 minutes to 45. The officer's extra way out for him at 14:00 still ends at 14:09. A leader can then reserve a way in at 14:09 and mark that crew inside.
+2. **A missed extra way out stops nobody, and raises no alert.** In that case Gus hasn't been marked out at 14:09, and the timetable says "Going in" and not "Keep clear". A line under the roll call says that he missed it, but Survey's own screen doesn't.
+3. **A crew that's unaccounted for can't be treated as underground.** Nobody marked Survey, and at 15:19 even an officer can't mark it inside or give it an extra way out. The roll call says "Nobody". Another leader marks a crew inside at that minute, with Ann in it, and the question doesn't mention Survey. Cancelling Survey ends the warning without asking whether its cavers are on the surface.
+4. **A screen that's open during an upgrade can go on giving wrong answers.** A timetable that was opened on f7958e8 kept following changes after this release started, with no notice. It said "Free" and "Nobody has reserved it" during an extra way out, and kept a caver on the roll call who had been marked out by name. A reload showed the extra way out. README.md doesn't say to reload every screen.
+5. **The screen at the entrance stops showing alerts 30 days after its sign-in.** With a crew overdue, the alert gave way to "Your session has ended", with no warning beforehand.
+6. **Quicker limits give away part of an unmarked crew's way out.** Survey goes in unmarked, and at 13:00 the usual time is cut to 2 minutes. Its way out becomes 15:00–15:13, and another crew can reserve a way in at 15:13.
+7. **A caver can be booked to go in before their own late way out.** An officer gives Gus an extra way out at 18:00. Another leader's form says "This fits" for Gus going in at 16:00, and saves it.
+8. **A disabled officer's invitations still work.** An officer invites a second address as an officer, and is then disabled. The link is accepted, and that account can disable the first safety officer. It's listed under People as "Invited" until then.
+9. **At midnight an overdue crew leaves the list of trips and the drawing.** Night is due out at 23:55. At 00:02 the timetable says "0 trips" and has no "Mark out", and a question about who is out that was opened at 23:58 has gone with no notice. The alert and the roll call stay, and the alert links to the trip.
+10. **Offline, the form still says "This fits" for times that don't.** Change a way in from 13:00 to 15:05, during Survey's way out. The old verdict and its old times stay until the network is back, and only the general notice says that the page is behind.
