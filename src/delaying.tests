@@ -197,6 +197,56 @@ test "a crew that has gone in stays where it is, and the rest have to fit around
   })
 }
 
+test "a crew that may have gone in unmarked keeps its way out and its warning" {
+  play(() => {
+    dig = Dig()
+    ids: List<Text> = [dig.reserve_survey(), dig.reserve("Scan", "Di Ed", "14:30", "16:00")]
+    dig.wait_until("14:00")
+    expect_refused(dig, delay("14:00", 30), ids, [
+      "Scan wouldn't fit. The way in, 15:00–15:10, would meet Survey coming out at 15:00–15:19.",
+    ])
+    shown = dig.preview(delay("14:00", 120))
+    expect listed(shown) == ["Scan 16:30–16:40 18:00–18:10"]
+    expect shown.unmoved.map(it => copy it.name) == ["Survey"]
+    dig.confirm(shown)
+    expect saved_times(dig, ids) == [survey_as_booked, "16:30–16:40 18:00–18:10"]
+    expect dig.reserve("Dig", "Cy", "15:05", "17:00") fails e
+      and e.message.ends_with("would meet Survey coming out at 15:00–15:19.")
+    dig.wait_until("15:19")
+    dig.lerato.send(Server.marking.account_for(dig.seen(ids[0])))
+  })
+}
+
+test "an unmarked trip can be delayed up to the minute that its way in starts" {
+  play(() => {
+    dig = Dig()
+    ids: List<Text> = [dig.reserve_survey()]
+    (now, from, times) = each(
+      ("12:00", "12:00", "12:30–12:49 15:30–15:49"),
+      ("11:00", "12:01", "12:00–12:19 15:30–15:49"),
+      ("12:00", "12:01", "12:00–12:19 15:30–15:49"),
+      ("12:01", "12:01", survey_as_booked),
+      ("15:00", "15:00", survey_as_booked),
+    )
+    dig.wait_until(now)
+    shown = dig.preview(delay(from, 30))
+    expect shown.moves.is_empty() == (times == survey_as_booked)
+    dig.confirm(shown)
+    expect saved_times(dig, ids) == [times]
+  })
+}
+
+test "a list that was read before a trip's way in started doesn't move it afterwards" {
+  play(() => {
+    dig = Dig()
+    ids = dig.two_trips()
+    shown = dig.preview(delay("13:00", 10))
+    dig.wait_until("12:01")
+    expect dig.confirm(shown) fails e and e.message.starts_with("Nothing has moved")
+    expect saved_times(dig, ids) == [survey_as_booked, scan_as_booked]
+  })
+}
+
 test "a way out isn't moved past the longest stay" {
   play(() => {
     dig = Dig()
