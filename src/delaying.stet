@@ -22,6 +22,16 @@ export mutation confirm(_: Staff, edit db: State, edit tx: Tx, seen: Seen<Previe
   claim if succeeds { is_delayed(old db, db, seen.value.delay) }
   claim if succeeds { is_as_listed(old db, db, seen.value.moves) }
 
+  // Whatever its marks say, a crew that may be underground keeps its way out and its warning.
+  claim if succeeds {
+    every id: Text {
+      if (old db).reservations.row(id) is some(was)
+          and was.trip.plan.entry_at < minute_of((old tx).now) {
+        identical(db.reservations.row(id), (old db).reservations.row(id))
+      }
+    }
+  }
+
   done = carry_out(edit db, seen.value.delay, minute_of(tx.now))
   if done.problems is [first, ..] { fail calls.invalid("Nothing has moved. {first}") }
   seen.check_unchanged(

@@ -225,7 +225,7 @@ fn Model.delayed(self, from: Int, minutes: Int) -> Model? {
   for i, outing in @outings {
     goes_in_later = from <= outing.wish.entry < midnight
     comes_out_later = goes_in_later or from <= outing.wish.exit < midnight
-    if outing.status != :booked or not comes_out_later { continue }
+    if outing.status != :booked or outing.wish.entry < @now or not comes_out_later { continue }
     if outing.paces != @paces_of(outing.wish.crew) or outing.stay != @stay { return none }
     if goes_in_later { next.outings[i].wish.entry += minutes }
     next.outings[i].wish.exit += minutes

@@ -32,15 +32,14 @@ pub fn only_changes_trips_of(leader_id: Str, before: State, after: State) -> Boo
     )
 }
 
-// A new way out needs a way in that's still ahead too, so it can't be put in the past either. But
-// an officer may delay one that hasn't passed, for the same cavers.
-pub fn new_times_are_ahead(before: State, after: State, now: Minute, is_officer: Bool) -> Bool {
+// A new way out needs a way in that's still ahead too. So it can't be put in the past, or be taken
+// from a crew that may have gone in unmarked, unless that crew is given a new way in.
+pub fn new_times_are_ahead(before: State, after: State, now: Minute) -> Bool {
   after.reservations.all_changes(before.reservations, (_, old_row, new_row) => {
     plan = new_row?.trip.plan else return true
     if plan.entry_at >= now { return true }
     was = old_row?.trip.plan else return false
-    is_delayed = is_officer and now <= was.exit_at < plan.exit_at and plan.crew == was.crew
-    plan.entry_at == was.entry_at and (plan.exit_at == was.exit_at or is_delayed)
+    plan.entry_at == was.entry_at and plan.exit_at == was.exit_at
   })
 }
 

@@ -152,7 +152,7 @@ pub State is saved_state.Stored {
     kept_room = tx.keeps_rule("an extra way out is only taken where it fits", have_room)
     proved require kept_room
 
-    is_ahead = rules.new_times_are_ahead(before, after, now, is_officer)
+    is_ahead = rules.new_times_are_ahead(before, after, now)
     kept_is_ahead = tx.keeps_rule("nobody reserves a time that has passed", is_ahead)
     proved require kept_is_ahead
 

@@ -105,10 +105,11 @@ test "nobody reserves a time that has passed" {
   expect Attempt { now: 250 }.saving(trip_for(["a"], 200, 240)) == rule
 }
 
-test "once a way in has passed, only an officer delays its way out, and only until that has" {
+test "once a way in has passed, nobody moves its way out without giving it a new way in" {
   (rule, later) = ("nobody reserves a time that has passed", trip_for(["a"], 200, 330))
-  expect Attempt { now: each(201, 300) }.saving(later) is none
-  expect Attempt { now: 301 }.saving(later) == rule
+  expect Attempt { now: 200 }.saving(later) is none
+  expect Attempt { now: 250 }.saving(trip_for(["a"], 250, 330)) is none
+  for now in [201, 300, 301] { expect Attempt { now }.saving(later) == rule }
   expect Attempt { user_id: "lerato", role: :leader, now: 201 }.saving(later) == rule
   for trip in [trip_for(["a"], 200, 290), trip_for(["a"], 210, 330), trip_for(["b"], 200, 330)] {
     expect Attempt { now: 250 }.saving(trip) == rule
