@@ -2,8 +2,7 @@
 
 ## Open questions
 
-- **Should a delay move a crew that's inside?** The ticket moves every crossing, but nobody may move the times or the ways out of a crew that has gone in, and that rule is kept. Here such a crew stays where it is, the form says so, and the other trips move around it. The delay is only refused if one of them would then clash with it.
-- **Should a delay move the way out of a trip that's past its way in, and isn't marked inside?** Here it does, as the ticket says, though a change by hand can't. If that crew has gone in unmarked, it will come out at the old time, so the form warns the officer to mark it first.
+None.
 
 ## Rules that must always hold
 
@@ -34,6 +33,7 @@
 - Once a trip's way out has ended, every signed-in screen shows it until someone has marked it out, cancelled it, moved it or accounted for it.
 - Only a trip that's unaccounted for can be accounted for. It can't then be changed, cancelled or marked again.
 - Nobody reserves a time that has passed.
+- Once a trip's way in has started, no delay moves its way out or puts off its warning, whether or not it's marked inside.
 - A delay moves every trip just as its form listed it, or moves none.
 - Each trip that a delay moves is in the logbook, with its old and new times.
 - Every change to a trip is in the logbook, with the cavers' names for a reservation, a mark or an undo, and nothing in the logbook is ever changed or removed.
@@ -63,7 +63,8 @@
 - An extra way out keeps its full length and its names while any of its cavers is inside. It counts as a way out everywhere but for being overdue, and puts its trip on the day that it happens.
 - When an extra way out doesn't fit, the form offers the first later start that this person could reserve, at least 5 minutes from now.
 - A caver has missed an extra way out from the minute that it ends, and the roll call says so until they're marked out, or are given another once the missed one has begun. One that they already had doesn't excuse it. The overdue alert gives the times of each one after the booked way out that's for someone still inside.
-- A *delay* is of 1 to 240 minutes, from a time that hasn't passed, this minute included. It moves each booked trip's crossings that start from then until midnight, and the way out of each trip whose way in moves. With nothing to move, it saves nothing.
+- A *delay* is of 1 to 240 minutes, from a time that hasn't passed, this minute included. Of the trips that are yet to go in, it moves the crossings that start from then until midnight, and the way out of each trip whose way in moves. With nothing to move, it saves nothing.
+- A delay leaves a crew that's inside where it is, and any trip from the minute after its way in starts, so from 12:01 for 12:00. The form says so, and the other trips move around it.
 - A delay is refused if a trip would clash with another, outlast the longest stay, go in after the year 9999, or be moved without today's limits and roster. The form names each such trip, and each that's in its way. The form starts at the day's next crossing.
 - If a delay's list has changed by the time that it's confirmed, nothing moves, and the form shows the new one.
 - The logbook words an officer's change by hand as a delay too, if it does just what a delay could have done to that trip.

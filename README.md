@@ -1,6 +1,6 @@
 # Turns Through the Squeeze
 
-The timetable for a cave passage that can be used in only one direction at a time. The safety officer keeps a roster of cavers, and sets the minutes that each needs and the longest stay. Team leaders reserve a way in and a way out together, and are offered the nearest times if theirs don't fit. They mark their crews inside, and their cavers out, together or by name. For cavers who have to come out early, they reserve an extra way out, and a safety officer can reserve a late one. When the dig is held up, an officer delays the rest of the day in one step, which moves the trips that haven't been marked inside. Everyone sees the day's traffic drawn as a section through the cave, who is underground, who is overdue or unaccounted for, and a logbook.
+The timetable for a cave passage that can be used in only one direction at a time. The safety officer keeps a roster of cavers, and sets the minutes that each needs and the longest stay. Team leaders reserve a way in and a way out together, and are offered the nearest times if theirs don't fit. They mark their crews inside, and their cavers out, together or by name. For cavers who have to come out early, they reserve an extra way out, and a safety officer can reserve a late one. When the dig is held up, an officer delays the rest of the day in one step, which moves the trips that are yet to go in. Everyone sees the day's traffic drawn as a section through the cave, who is underground, who is overdue or unaccounted for, and a logbook.
 
     ADMIN_EMAIL=you@example.com ADMIN_PASSWORD=a-long-password stet run --watch
 
@@ -26,7 +26,7 @@ These hold for every change that the server saves, including any kind that's add
 
 - When a trip, the limits or the roster change, each trip concerned that can still go in has the officer's current minutes and longest stay.
 - No trip is given a way in that starts in the past.
-- Once a trip's way in has started, its crossings only move if it's given a new way in, or if an officer puts off a way out that isn't in the past. New limits may still change their lengths.
+- From the minute after a trip's way in starts, its crossings only move if it's given a new way in. New limits may still change their lengths.
 - A trip that's unaccounted for can only be cancelled, given a new way in, or accounted for.
 - A trip can only be accounted for if it's still booked and its way out has ended. It keeps its cavers and its times, and never changes again.
 
@@ -61,7 +61,8 @@ These hold for every change that the server saves, including any kind that's add
 The rest is proved of single steps in the server. Passing a form's entries to those steps, and showing their answers, is only tested.
 
 - An accepted delay moves just the trips on the list that was confirmed, from the old times on it to the new. They keep their cavers, their lengths and their leaders.
-- What moves is each booked trip's crossings that start from the given time until midnight, and the way out of each trip whose way in moves. All move by the given minutes.
+- From the minute after a trip's way in starts, a delay changes nothing about it, marked or not. So it keeps its way out, and the time of its warning.
+- Of the other booked trips, what moves is the crossings that start from the given time until midnight, and the way out of each trip whose way in moves. All move by the given minutes.
 - The test of a trip's length refuses it only if the crew can't get in and then out within the stay.
 - The test for clashes refuses a trip only if it does clash, so a crew may follow right behind another's last caver.
 - The test for a late mark refuses it only if the way in has ended and the crew would meet another coming out.
@@ -71,7 +72,7 @@ The rest is proved of single steps in the server. Passing a form's entries to th
 
 ### Where the proofs stop
 
-- A crew that goes in unmarked still counts as booked. Its way out can be cancelled, or moved by a delay, and then given to another crew. Nobody is warned about it until its way out, as it's now timetabled, has ended.
+- A crew that goes in unmarked still counts as booked. Its trip can be cancelled, changed by hand or shortened by new limits, and its way out then given to another crew. Nobody is warned about it until its way out, as it's now timetabled, has ended.
 - A crew that's early or late crosses outside its slot. A late mark reserves no way in, so an extra way out can be reserved while that crew is still crossing.
 - They don't say that a valid request is saved, or, apart from a delay, that it's saved as it was asked for.
 - They take on trust Stet's sign-in and its store, including that a refused change saves nothing.

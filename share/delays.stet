@@ -27,8 +27,9 @@ pub fn Slots.new(plan: Plan) -> Slots { Slots { way_in: plan.entry(), way_out: p
 
 pub data Move { key trip_id: Text, name: Text, from: Slots, to: Slots }
 
-// The crossings that a delay covers and leaves where they are, since their crew has gone in.
-pub data Unmoved { key trip_id: Text, name: Text, crossings: List<Crossing> }
+// The crossings that a delay covers and leaves where they are, since their crew has gone in, or may
+// have without being marked.
+pub data Unmoved { key trip_id: Text, name: Text, is_marked: Bool, crossings: List<Crossing> }
 
 // What the officer is shown, and confirms. If there's any problem, nothing moves.
 pub data Preview {

@@ -162,21 +162,19 @@ test "a time that passes while the form is open is refused" {
   })
 }
 
-test "the form says which crews have gone in, and warns of one that may have" {
+test "the form says which crews keep their times, since they have gone in or may have" {
   play(() => {
     dig = Dig()
     (survey, _) = dig.survey_and_scan()
+    _ = dig.reserve("Map", "Cy", "17:00", "18:00")
     dig.give(survey, "Gus", "14:10")
     dig.wait_until("13:31")
     tab = filled_form(dig, "13:31", "30")
-    expect listed(tab) == [
-      "Scan",
-      "In 13:30–13:40 (stays)",
-      "Out 16:30–16:40 (was 16:00–16:10)",
-      "It isn't marked inside. If it has gone in, mark it first, so that it keeps its way out.",
-    ]
+    expect listed(tab)
+      == ["Map", "In 17:30–17:35 (was 17:00–17:05)", "Out 18:30–18:35 (was 18:00–18:05)"]
     expect tab.texts(css(".unmoved")) == [
       "Survey has gone in, so it keeps its times: coming out at 14:10–14:19, coming out at 15:00–15:19.",
+      "Scan may have gone in unmarked, so it keeps its times: coming out at 16:00–16:10.",
     ]
   })
 }

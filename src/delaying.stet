@@ -1,5 +1,5 @@
-// Delaying the rest of a day. Only trips that are still booked move, since a crew that has gone in
-// keeps its times and its ways out.
+// Delaying the rest of a day. A crew that has gone in keeps its times and its ways out, and so does
+// one whose way in has started, since it may have gone in unmarked.
 import calls { Seen }
 import server/backend { Now, Staff, Tx }
 import ../share/delays { Delay, Move, Preview, Slots, Unmoved }
@@ -19,7 +19,10 @@ export query preview(_: Staff, db: State, now: Now, wanted: Delay?) -> Preview? 
 }
 
 export mutation confirm(_: Staff, edit db: State, edit tx: Tx, seen: Seen<Preview>) {
-  claim if succeeds { is_delayed(old db, db, seen.value.delay) }
+  claim if succeeds {
+    is_delayed(old db, db, seen.value.delay, minute_of((old tx).now))
+  }
+
   claim if succeeds { is_as_listed(old db, db, seen.value.moves) }
 
   // Whatever its marks say, a crew that may be underground keeps its way out and its warning.
@@ -40,11 +43,13 @@ export mutation confirm(_: Staff, edit db: State, edit tx: Tx, seen: Seen<Previe
   )
 }
 
-// Each booked trip that has a crossing in the delay has moved, and no other trip has changed.
-spec fn is_delayed(before: State, after: State, delay: Delay) -> Bool {
+// Each trip that's yet to go in and has a crossing in the delay has moved, and no other has
+// changed.
+spec fn is_delayed(before: State, after: State, delay: Delay, now: Minute) -> Bool {
   every id: Text {
     if before.reservations.row(id) is some(was)
         and was.trip.status is :booked
+        and was.trip.plan.entry_at >= now
         and (delay.covers(was.trip.plan.entry_at) or delay.covers(was.trip.plan.exit_at)) {
       after.reservations.row(id) is some(saved) and has_moved(was, saved, delay)
     } else {
@@ -82,7 +87,10 @@ spec fn is_as_listed(before: State, after: State, moves: [Move]) -> Bool {
 // The result may only be saved if there are no problems.
 fn carry_out(edit db: State, delay: Delay, now: Minute) -> Preview {
   claim identical(db, State { ..old db, reservations: db.reservations })
-  claim if result.problems.is_empty() { delay.start() >= now and is_delayed(old db, db, delay) }
+  claim if result.problems.is_empty() {
+    delay.start() >= now and is_delayed(old db, db, delay, now)
+  }
+
   claim if result.problems.is_empty() { is_as_listed(old db, db, result.moves) }
   claim if result.problems.is_empty() {
     every id: Text {
@@ -104,10 +112,10 @@ fn carry_out(edit db: State, delay: Delay, now: Minute) -> Preview {
     }
   }
 
-  due = trips_to_move(db, delay)
+  due = trips_to_move(db, delay, now)
   stuck = due.filter_map(it => (copy it.0, try why_stuck(db, it.1.trip, delay)))
   movable = due.filter(it => why_stuck(db, it.1.trip, delay) is none)
-  unmoved = unmoved_crews(db, delay)
+  unmoved = unmoved_crews(db, delay, now)
   moves = move_all(edit db, movable, delay)
 
   // A trip may need the time that a later one gives up, so clashes are looked for last.
@@ -116,31 +124,41 @@ fn carry_out(edit db: State, delay: Delay, now: Minute) -> Preview {
   Preview { delay, moves, unmoved, problems }
 }
 
-fn is_due(trip: Trip, delay: Delay) -> Bool {
-  trip.status is :booked and (delay.covers(trip.plan.entry_at) or delay.covers(trip.plan.exit_at))
+fn is_yet_to_go_in(trip: Trip, now: Minute) -> Bool {
+  trip.status is :booked and now <= trip.plan.entry_at
 }
 
-fn trips_to_move(db: State, delay: Delay) -> List<(Text, Reservation)> {
+fn is_due(trip: Trip, delay: Delay, now: Minute) -> Bool {
+  is_yet_to_go_in(trip, now)
+    and (delay.covers(trip.plan.entry_at) or delay.covers(trip.plan.exit_at))
+}
+
+fn trips_to_move(db: State, delay: Delay, now: Minute) -> List<(Text, Reservation)> {
   claim every found in result {
     db.reservations.row(found.0) is some(saved)
       and identical(saved, found.1)
-      and is_due(saved.trip, delay)
+      and is_due(saved.trip, delay, now)
   }
 
   claim every id: Text {
-    if db.reservations.row(id) is some(saved) and is_due(saved.trip, delay) {
+    if db.reservations.row(id) is some(saved) and is_due(saved.trip, delay, now) {
       any found in result { found.0 == id }
     }
   }
 
-  schedule.trips_near(db, delay.start(), delay.end()).filter(it => is_due(it.1.trip, delay))
+  schedule.trips_near(db, delay.start(), delay.end()).filter(it => is_due(it.1.trip, delay, now))
 }
 
-fn unmoved_crews(db: State, delay: Delay) -> List<Unmoved> {
+fn unmoved_crews(db: State, delay: Delay, now: Minute) -> List<Unmoved> {
   schedule.trips_near(db, delay.start(), delay.end()).filter_map(((trip_id, saved)) => {
     crossings = saved.trip.held_crossings().filter(it => delay.covers(it.start))
-    if saved.trip.status is :booked or crossings.is_empty() { return none }
-    Unmoved { trip_id, name: saved.trip.name, crossings: crossings.sorted_by(it => it.start) }
+    if is_yet_to_go_in(saved.trip, now) or crossings.is_empty() { return none }
+    Unmoved {
+      trip_id,
+      name: saved.trip.name,
+      is_marked: saved.trip.status is not :booked,
+      crossings: crossings.sorted_by(it => it.start),
+    }
   })
 }
 
@@ -162,7 +180,8 @@ fn why_stuck(db: State, trip: Trip, delay: Delay) -> Text? {
     return "{trip.title()} would go in after the calendar ends."
   }
 
-  // New limits skip a trip from the minute that its way out starts, and a delay can still move it.
+  // New limits skip a trip that has missed its way out, which is due again if the clock is put
+  // back.
   if not schedule.has_current_limits(db, plan) {
     return "The limits or the roster have changed since {trip.title()} was timed. Change or cancel it first."
   }

@@ -3,7 +3,7 @@
 import calls { Edit }
 import tasks
 import time { Date }
-import server/scenarios { kill, start }
+import server/scenarios { kill, move_clock, start }
 import ./account { joined }
 import ./booking
 import ./dig { Dig, delay, monday, tuesday }
@@ -275,26 +275,15 @@ test "a refusal names every trip in the way, but none that's only there because 
   })
 }
 
-test "a trip that has missed its way in has its way out moved, up to the minute that it starts" {
+test "a trip that missed new limits while the server's clock was fast isn't moved on the old ones" {
   play(() => {
     dig = Dig()
     ids: List<Text> = [dig.reserve_survey()]
-    dig.wait_until("15:00")
-    dig.confirm(dig.preview(delay("15:00", 1)))
-    expect saved_times(dig, ids) == ["12:00–12:19 15:01–15:20"]
-    dig.wait_until("15:02")
-    expect dig.preview(delay("15:02", 30)).moves == []
-  })
-}
-
-test "a trip that new limits have skipped isn't given time to go in on the old ones" {
-  play(() => {
-    dig = Dig()
-    ids: List<Text> = [dig.reserve_survey()]
-    dig.wait_until("15:00")
+    move_clock(4h)
     was = Limits { usual_pace: 5, longest_stay: 360 }
     _ = dig.officer.send(Server.safety.set_limits(Edit.of(was, Limits { ..was, usual_pace: 6 })))
-    expect_refused(dig, delay("15:00", 30), ids, [
+    move_clock(-4h)
+    expect_refused(dig, delay("12:00", 30), ids, [
       "The limits or the roster have changed since Survey on Monday 1 March was timed. Change or cancel it first.",
     ])
   })

@@ -106,8 +106,9 @@ view Verdict(preview: Preview) {
   }
   for unmoved in preview.unmoved {
     crossings = unmoved.crossings.map(it => "{it.direction.verb} at {it.times_on(day)}")
+    why = if unmoved.is_marked { "has gone in" } else { "may have gone in unmarked" }
     <p class="warning unmoved">
-      "{unmoved.name} has gone in, so it keeps its times: {crossings.join(", ")}."
+      "{unmoved.name} {why}, so it keeps its times: {crossings.join(", ")}."
     </p>
   }
 }
@@ -118,11 +119,6 @@ view MoveRow(move: Move, day: Date) {
       <strong>{move.name}</strong>
       <Times label="In" from={move.from.way_in} to={move.to.way_in} day={day}/>
       <Times label="Out" from={move.from.way_out} to={move.to.way_out} day={day}/>
-      if move.from.way_in.start < dig_clock.now {
-        <p class="warning unmarked">
-          "It isn't marked inside. If it has gone in, mark it first, so that it keeps its way out."
-        </p>
-      }
     </div>
   </li>
 }
