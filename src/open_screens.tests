@@ -1,12 +1,14 @@
 // Marks that are made on a screen, or on a question, that has been open while things changed.
 // Survey is Ann, Bo and Gus, booked in at 12:00–12:19 and out at 15:00–15:19.
 import calls { Edit }
-import test_tabs { css }
-import server/scenarios { becomes_true, wait }
+import test_tabs { BrowserTab, css }
+import server/scenarios { becomes_true, move_clock, wait }
 import ../share/trips
 import ./booking
 import ./dig { Dig, delay }
 import ./main { play }
+import ./roster { Details }
+import ./safety { Limits }
 
 with scenarios, test_tabs
 
@@ -87,5 +89,136 @@ test "an open question follows the clock, and names a crew that would now be met
     )
     tab.click("They're inside")
     expect dig.trip(survey).status is :inside(_)
+  })
+}
+
+// ## Each kind of change, at each time
+
+// What an officer may do to Survey before it goes in, and once Gus has been marked out of it.
+type Replan = delay | times | cavers | order | name | task | minutes | stay | caver_name
+type Remark = extra_way_out | bo_out | gus_out_again
+
+fn replan(dig: Dig, id: Str, change: Replan) {
+  was = dig.officer.send(Server.booking.request_for(id))
+  var request = copy was
+  limits = Limits { usual_pace: 5, longest_stay: 360 }
+  match change {
+    :delay => return dig.confirm(dig.preview(delay("12:00", 5)))
+    :times => request = dig.request("Survey", "Ann Bo Gus", "12:00", "15:30")
+    :cavers => request.caver_ids = dig.ids("Ann Cy Gus")
+    :order => request.caver_ids = dig.ids("Bo Ann Gus")
+    :name => request.name = "Map"
+    :task => request.task = "Sieving"
+    :minutes | :stay => {
+      set = if change is :minutes {
+        Limits { ..limits, usual_pace: 6 }
+      } else {
+        Limits { ..limits, longest_stay: 300 }
+      }
+
+      _ = dig.officer.send(Server.safety.set_limits(Edit.of(limits, set)))
+    }
+    :caver_name => {
+      renaming = Edit.of(Details { name: "Bo" }, Details { name: "Bongani" })
+      _ = dig.officer.send(Server.roster.change(dig.ids("Bo")[0], renaming))
+    }
+  }
+
+  _ = dig.officer.send(Server.booking.change(id, Edit.of(was, request)))
+}
+
+fn remark(dig: Dig, id: Str, change: Remark) {
+  match change {
+    :extra_way_out => dig.give_as_officer(id, "Ann", "14:00")
+    :bo_out => dig.mark_out(id, "Bo")
+    :gus_out_again => {
+      wait(1m)
+      dig.undo(id, "Gus")
+      dig.mark_out(id, "Gus")
+    }
+  }
+}
+
+// The last is a change that the page hasn't heard of when the question is accepted.
+type Timing = before_asking | while_asking | unheard
+
+fn question(tab: BrowserTab) -> List<Text> { tab.texts(css("dialog :is(h2, p):not(.form-error)")) }
+
+// What's true is what a screen that's opened now would ask.
+fn true_question(dig: Dig) -> List<Text> {
+  tab = dig.lerato.open_tab("/")
+  tab.click(css(".trip > button"))
+  asked = question(tab)
+  tab.close()
+  asked
+}
+
+// Lerato's one trip is changed, and she accepts its question. That has to be saved just if it was
+// still true, and otherwise once she has accepted the one that is.
+fn expect_mark_follows_question(dig: Dig, id: Str, timing: Timing, change: fn()) {
+  tab = dig.lerato.open_tab("/")
+  if timing is :before_asking { change() }
+  wait(15s)
+  tab.click(css(".trip > button"))
+  asked = question(tab)
+  if timing is :unheard { tab.set_network(:hold_streams) }
+  if timing is not :before_asking { change() }
+  if timing is :while_asking { wait(15s) }
+  (truth, unmarked) = (true_question(dig), dig.trip(id))
+  expect truth.size == 2 and question(tab) == if timing is :unheard { asked } else { truth }
+  tab.click(css("dialog .primary"))
+  expect (dig.trip(id) != unmarked) == (asked == truth)
+  if asked == truth { return }
+  expect becomes_true(15s, () => question(tab) == truth)
+  tab.click(css("dialog .primary"))
+  expect dig.trip(id) != unmarked
+}
+
+test "a mark inside is saved first time just if its question is still true" {
+  set_time_limit(120s)
+  play(() => {
+    dig = Dig()
+    (survey, change) = (dig.reserve_survey(), each(Replan.all))
+    dig.wait_until("11:50")
+    expect_mark_follows_question(dig, survey, each(Timing.all), () => replan(dig, survey, change))
+  })
+}
+
+test "so is a count on the surface, whatever was changed before the trip was missed" {
+  set_time_limit(120s)
+  play(() => {
+    dig = Dig()
+    (survey, change) = (dig.reserve_survey(), each(Replan.all))
+    expect_mark_follows_question(dig, survey, :before_asking, () => {
+      replan(dig, survey, change)
+      move_clock(5h)
+      wait(1m)
+    })
+  })
+}
+
+test "so is a mark out" {
+  set_time_limit(120s)
+  play(() => {
+    dig = Dig()
+    (survey, change) = (dig.survey_inside(), each(Remark.all))
+    dig.mark_out(survey, "Gus")
+    expect_mark_follows_question(dig, survey, each(Timing.all), () => remark(dig, survey, change))
+  })
+}
+
+test "an undo by name is saved first time just if that caver's mark is unchanged" {
+  set_time_limit(120s)
+  play(() => {
+    dig = Dig()
+    (survey, change) = (dig.survey_inside(), each(Remark.all))
+    dig.mark_out(survey, "Gus")
+    tab = dig.lerato.open_tab("/trips/{survey}")
+    is_heard = each(true, false)
+    if not is_heard { tab.set_network(:hold_streams) }
+    remark(dig, survey, change)
+    if is_heard { wait(15s) }
+    tab.click("Undo: Gus is still inside")
+    expect dig.trip(survey).has_inside(dig.ids("Gus")[0]) == (change != :gus_out_again)
   })
 }
