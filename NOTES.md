@@ -26,6 +26,7 @@ None.
 - New limits don't apply to a crew that's inside. It keeps the minutes and the longest stay that it went in with.
 - No team leader marks a crew inside after its way in, when it would meet another coming out, by a booked way out or an extra one.
 - A crew goes in as it was booked, timed by the limits and the roster of that moment.
+- Nobody marks a crew inside on a question that showed other cavers or times.
 - Once a crew has gone in, its cavers and its times never change, even after it's marked out.
 - No trip is ever deleted, and a cancelled trip stays cancelled.
 - Nobody is booked on two trips at once, or marked inside with two crews at once.
@@ -52,6 +53,7 @@ None.
 - Someone who is no longer a team leader can't manage the trips that they reserved. The safety officer can.
 - A crew can be marked inside up to 15 minutes early, unless that would outlast the longest stay or another crew comes out first. It can be marked late until its way out begins. That reserves no new way in.
 - Once a trip's way in has ended, a leader's mark is refused if a crossing of the whole crew, starting now, would overlap a way out that another trip holds. A safety officer may still make it, since the crew may have gone in on time. The question that's asked first names each crew that's coming out, and its times. Undoing a mark out sends nobody in, so this doesn't apply to it.
+- The question before a mark follows the clock and the timetable while it's open, and closes if that mark can no longer be made. The first answer is saved, however long the screen has been open, unless the crew's name, cavers or times have changed since the question was opened. The person is then told so, and can accept the new one. An undo is only stopped in that way if a mark that it would undo has changed. Cancelling a trip is stopped once by any change to it.
 - A crew is overdue from the minute that its way out ends, so from 15:19 for 15:00–15:19. Until it's marked out, the timetable says to keep the squeeze clear, whoever has reserved it, and only a safety officer can mark another crew inside.
 - From the minute that its way out ends, a trip that was never marked inside or cancelled is *unaccounted for*, however long ago that was. The warnings come below any overdue alerts, with the latest first. They stop nothing: the crew isn't on the roll call, and doesn't count as overdue.
 - A warning stays until the trip is cancelled, is given new times, or is *accounted for* by confirming that all of its cavers are on the surface. It then stays on its day, and keeps both crossings, since it may have used them.

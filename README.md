@@ -63,6 +63,7 @@ The rest is proved of single steps in the server. Passing a form's entries to th
 - An accepted delay moves just the trips on the list that was confirmed, from the old times on it to the new. They keep their cavers, their lengths and their leaders.
 - From the minute after a trip's way in starts, a delay changes nothing about it, marked or not. So it keeps its way out, and the time of its warning.
 - Of the other booked trips, what moves is the crossings that start from the given time until midnight, and the way out of each trip whose way in moves. All move by the given minutes.
+- A mark inside is only saved if the crew has the cavers and the crossings that were sent with its question.
 - The test of a trip's length refuses it only if the crew can't get in and then out within the stay.
 - The test for clashes refuses a trip only if it does clash, so a crew may follow right behind another's last caver.
 - The test for a late mark refuses it only if the way in has ended and the crew would meet another coming out.
@@ -95,6 +96,7 @@ The rest is proved of single steps in the server. Passing a form's entries to th
 - That a delay is only refused when it has to be, that the refusal names the trips, and that the logbook has each trip's old and new times.
 - Who may read what, and who may delay the day, invite people and give roles. Tests that find each route by themselves look for a reply that tells a visitor about the dig, or tells an email address to anyone but an officer.
 - The offer of nearest times (against trying every minute), the offer of a later extra way out, and the wording of the logbook's entries.
+- That a mark is saved first time while its question is true, and that an open question stays true. Each kind of change is tried before it's asked, while it's open, and while the page is offline.
 - All that the page shows, including the question before a late mark. Its tests look for the alerts at a list of addresses that has every screen, as each role and as a visitor. They also read back the figures, measure the drawing, and set the server's clock apart from the device's.
 
 ## The code

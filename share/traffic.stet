@@ -8,7 +8,7 @@ import ./trips { Trip, names }
 // A trip as the page gets it.
 pub data ListedTrip { key id: Text, revision: Int, trip: Trip, leader: Text, may_manage: Bool }
 
-// What a decision about a trip is made on.
+// What a decision to cancel a trip is made on.
 pub data Version { id: Text, revision: Int }
 
 pub fn ListedTrip.version(self) -> Version { Version { id: @id, revision: @revision } }

@@ -2,6 +2,7 @@
 // that are only for safety officers take `Staff`.
 import calls { Seen }
 import server/backend { User }
+import ../share/marks { Question }
 import ../share/roles { Role }
 import ../share/traffic { Version }
 import ./state { Reservation, State }
@@ -38,5 +39,12 @@ pub fn trip_to_manage(db: State, user: User, id: Str) -> Reservation {
 pub fn trip_to_decide_on(db: State, user: User, seen: Seen<Version>) -> Reservation {
   saved = trip_to_manage(db, user, seen.value.id)
   seen.check_unchanged(Version { id: seen.value.id, revision: saved.revision })
+  saved
+}
+
+// The same, but only if the change has made a mark's question untrue.
+pub fn trip_to_mark(db: State, user: User, seen: Seen<Question>) -> Reservation {
+  saved = trip_to_manage(db, user, seen.value.id)
+  seen.check_unchanged(Question(seen.value.id, saved.trip))
   saved
 }

@@ -2,6 +2,7 @@ import calls { Edit, Seen }
 import server/access_test { Customer }
 import server/scenarios { TestClient, anonymous, wait }
 import server/two_worlds
+import ../share/marks { MarksOut, Question }
 import ../share/requests { ExtraRequest, Request, Times }
 import ../share/site_time { minute_of }
 import ../share/traffic { Version }
@@ -53,7 +54,7 @@ test "only a safety officer can tell what a member's email address is" with scen
     _ = leader.send(Server.advice.about("", caver_ids, times))
     id = leader.send(Server.booking.reserve(Request { name: "Dig", caver_ids, times }))
     wait(1h)
-    leader.send(Server.marking.mark_inside(seen(id, 1)))
+    leader.send(Server.marking.mark_inside(asked(leader, id)))
     extra = ExtraRequest { caver_ids, day: times.day, start: dig.times("12:30", "13:00").entry }
     _ = leader.send(Server.advice.about_extra(id, extra))
     leader.send(Server.extras.reserve(id, extra))
@@ -116,21 +117,26 @@ fn go_caving(leader: TestClient, officer: TestClient, name: Str) {
   missed = Request { ..request, times: Times(began_at + 1, began_at + 6) }
   missed_id = leader.send(Server.booking.reserve(missed))
   wait(11m)
-  leader.send(Server.marking.account_for(seen(missed_id, 1)))
+  leader.send(Server.marking.account_for(asked(leader, missed_id)))
 
   reserving = Server.booking.reserve(request)
   leader.send(Server.booking.cancel(seen(leader.send(reserving), 1)))
   id = leader.send(reserving)
-  leader.send(Server.marking.mark_inside(seen(id, 1)))
+  leader.send(Server.marking.mark_inside(asked(leader, id)))
   early = Times(began_at + 60, began_at + 60)
   extra = ExtraRequest { caver_ids: [caver_id], day: early.day, start: early.entry }
   _ = leader.send(Server.advice.about_extra(id, extra))
   leader.send(Server.extras.reserve(id, extra))
-  leader.send(Server.marking.mark_out(seen(id, 3)))
-  leader.send(Server.marking.mark_still_inside(seen(id, 4)))
-  leader.send(Server.marking.mark_out(seen(id, 5)))
+  leader.send(Server.marking.mark_out(asked(leader, id)))
+  last = MarksOut(id, leader.send(Server.timetable.trip(id)).trip, [caver_id])
+  leader.send(Server.marking.mark_still_inside(Seen.of(last)))
+  leader.send(Server.marking.mark_out(asked(leader, id)))
   new_task = Edit.of(request, Request { ..request, task: "Survey" })
   _ = leader.send(Server.booking.change(leader.send(reserving), new_task))
 }
 
 fn seen(id: Str, revision: Int) -> Seen<Version> { Seen.of(Version { id, revision }) }
+
+fn asked(leader: TestClient, id: Str) -> Seen<Question> {
+  Seen.of(Question(id, leader.send(Server.timetable.trip(id)).trip))
+}

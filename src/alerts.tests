@@ -75,7 +75,7 @@ test "a screen outside the shell follows the clock, other people's changes and t
     wait(1m)
     expect tab.texts(css(".alert strong")) == ["Ghost is unaccounted for."]
     if each(true, false) {
-      dig.pieter.send(Server.marking.account_for(dig.seen(id)))
+      dig.pieter.send(Server.marking.account_for(dig.asked(id)))
     } else {
       expect dig.lerato.post("/_calls/sign_out", "").status() == 204
     }

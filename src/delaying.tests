@@ -169,7 +169,7 @@ test "a list that's no longer true moves nothing" {
       2 => dig.officer.send(Server.booking.cancel(dig.seen(ids[0])))
       3 => {
         dig.wait_until("11:45")
-        dig.officer.send(Server.marking.mark_inside(dig.seen(ids[0])))
+        dig.officer.send(Server.marking.mark_inside(dig.asked(ids[0])))
       }
       else => dig.wait_until("11:51")
     }
@@ -213,7 +213,7 @@ test "a crew that may have gone in unmarked keeps its way out and its warning" {
     expect dig.reserve("Dig", "Cy", "15:05", "17:00") fails e
       and e.message.ends_with("would meet Survey coming out at 15:00–15:19.")
     dig.wait_until("15:19")
-    dig.lerato.send(Server.marking.account_for(dig.seen(ids[0])))
+    dig.lerato.send(Server.marking.account_for(dig.asked(ids[0])))
   })
 }
 

@@ -5,6 +5,7 @@ import test_tabs { BrowserTab, css, role }
 import time { Date, TimeOfDay }
 import server/scenarios { TestClient, wait }
 import ../share/delays { Delay, DelayMinutes, Preview }
+import ../share/marks { MarksOut, Question }
 import ../share/requests { ExtraRequest, Request, Times }
 import ../share/site_time
 import ../share/traffic { Version }
@@ -75,7 +76,7 @@ pub fn Dig.reserve_survey(self) -> Text {
 pub fn Dig.survey_inside(self) -> Text {
   id = @reserve_survey()
   wait(1h)
-  @lerato.send(Server.marking.mark_inside(@seen(id)))
+  @lerato.send(Server.marking.mark_inside(@asked(id)))
   id
 }
 
@@ -91,6 +92,14 @@ pub fn Dig.seen(self, id: Str) -> Seen<Version> {
   Seen.of(@officer.send(Server.timetable.trip(id)).version())
 }
 
+pub fn Dig.asked(self, id: Str) -> Seen<Question> { Seen.of(Question(id, @trip(id))) }
+
+// The marks that an undo is decided on. With no names, they're those that brought the trip out.
+pub fn Dig.marks(self, id: Str, names: Str? = none) -> Seen<MarksOut> {
+  trip = @trip(id)
+  Seen.of(MarksOut(id, trip, names.map(it => @ids(it)) else trips.ids_of(trip.last_out())))
+}
+
 // Reserves a trip for Pieter.
 pub fn Dig.reserve(self, name: Str, crew: Str, entry: Str, exit: Str, day: Date = monday) -> Text {
   @pieter.send(Server.booking.reserve(@request(name, crew, entry, exit, day: day)))
@@ -99,7 +108,7 @@ pub fn Dig.reserve(self, name: Str, crew: Str, entry: Str, exit: Str, day: Date 
 // Pieter's crew of two, which is due in at 13:00–13:10 and out at 14:00–14:10.
 pub fn Dig.reserve_ghost(self) -> Text { @reserve("Ghost", "Di Ed", "13:00", "14:00") }
 
-pub fn Dig.mark_inside(self, id: Str) { @pieter.send(Server.marking.mark_inside(@seen(id))) }
+pub fn Dig.mark_inside(self, id: Str) { @pieter.send(Server.marking.mark_inside(@asked(id))) }
 
 // Survey is inside, and Pieter's Scan is booked in at 13:30–13:40 and out at 16:00–16:10.
 pub fn Dig.survey_and_scan(self) -> (Text, Text) {
@@ -140,11 +149,11 @@ pub fn Dig.extra_times(self, id: Str) -> List<Text> {
 }
 
 pub fn Dig.mark_out(self, id: Str, names: Str) {
-  @officer.send(Server.marking.mark_out(@seen(id), caver_ids: @ids(names)))
+  @officer.send(Server.marking.mark_out(@asked(id), caver_ids: @ids(names)))
 }
 
 pub fn Dig.undo(self, id: Str, names: Str) {
-  @officer.send(Server.marking.mark_still_inside(@seen(id), caver_ids: @ids(names)))
+  @officer.send(Server.marking.mark_still_inside(@marks(id, names: names), caver_ids: @ids(names)))
 }
 
 pub fn Dig.last_entry(self, id: Str) -> Text {

@@ -19,7 +19,7 @@ test "a leader can't send a late crew in at one that's coming out" {
       wait(pause)
     }
 
-    dig.lerato.send(Server.marking.mark_out(dig.seen(survey)))
+    dig.lerato.send(Server.marking.mark_out(dig.asked(survey)))
     dig.mark_inside(late)
   })
 }

@@ -22,7 +22,7 @@ test "a trip's history says who did what, including what new limits did to it" {
 
     dig.mark_inside(id)
     wait(2h)
-    dig.officer.send(Server.marking.mark_out(dig.seen(id)))
+    dig.officer.send(Server.marking.mark_out(dig.asked(id)))
 
     tab = dig.lerato.open_tab("/trips/{id}")
     expect tab.texts(css(".history p")) == [

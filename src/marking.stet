@@ -2,8 +2,8 @@
 import calls { Seen }
 import server/backend { Tx, User }
 import ../share/clashes
+import ../share/marks { MarksOut, Question }
 import ../share/site_time { Minute, clock, clock_on, day_of, minute_of }
-import ../share/traffic { Version }
 import ../share/trips { Member, Status, Trip }
 import ./access
 import ./booking
@@ -14,8 +14,17 @@ import ./roll_call
 import ./schedule
 import ./state { State }
 
-export mutation mark_inside(user: User, edit db: State, edit tx: Tx, seen: Seen<Version>) {
-  (saved, now) = (access.trip_to_decide_on(db, user, seen), minute_of(tx.now))
+export mutation mark_inside(user: User, edit db: State, edit tx: Tx, seen: Seen<Question>) {
+  // Nobody goes in on a question that showed other cavers or times.
+  claim if succeeds {
+    db.reservations.row(seen.value.id)?.trip is some(marked)
+      and marked.status is :inside(_)
+      and marked.plan.caver_ids() == seen.value.caver_ids
+      and (marked.plan.entry().start, marked.plan.entry().end) == seen.value.way_in
+      and (marked.plan.exit().start, marked.plan.exit().end) == seen.value.way_out
+  }
+
+  (saved, now) = (access.trip_to_mark(db, user, seen), minute_of(tx.now))
   booking.check_is_booked(saved.trip)
   check_is_due(saved.trip, now)
   check_has_current_limits(db, saved.trip)
@@ -37,10 +46,10 @@ export mutation mark_out(
   user: User,
   edit db: State,
   edit tx: Tx,
-  seen: Seen<Version>,
+  seen: Seen<Question>,
   caver_ids: List<Text>? = none,
 ) {
-  (saved, now) = (access.trip_to_decide_on(db, user, seen), minute_of(tx.now))
+  (saved, now) = (access.trip_to_mark(db, user, seen), minute_of(tx.now))
   :inside(since) =
     saved.trip.status else fail calls.invalid("{saved.trip.name} isn't marked inside.")
   named = caver_ids else trips.ids_of(saved.trip.cavers_inside())
@@ -56,17 +65,19 @@ export mutation mark_still_inside(
   user: User,
   edit db: State,
   edit tx: Tx,
-  seen: Seen<Version>,
+  seen: Seen<MarksOut>,
   caver_ids: List<Text>? = none,
 ) {
-  (saved, now) = (access.trip_to_decide_on(db, user, seen), minute_of(tx.now))
+  (saved, now) = (access.trip_to_manage(db, user, seen.value.id), minute_of(tx.now))
+  named = caver_ids else trips.ids_of(saved.trip.last_out())
+  seen.check_unchanged(MarksOut(seen.value.id, saved.trip, named))
   since = match saved.trip.status {
     :out(since, _) => since
     :inside(since) if caver_ids is not none => since
     else => fail calls.invalid("{saved.trip.name} isn't marked out.")
   }
 
-  back = planning.part_of_crew(saved.trip, caver_ids else trips.ids_of(saved.trip.last_out()))
+  back = planning.part_of_crew(saved.trip, named)
   check_marks_can_be_undone(saved.trip, back, now)
   trip = with_cavers_back(saved.trip, back, since)
   check_cavers_are_out(db, seen.value.id, trip)
@@ -75,8 +86,8 @@ export mutation mark_still_inside(
 }
 
 // Confirms that all of a crew that's unaccounted for is on the surface.
-export mutation account_for(user: User, edit db: State, edit tx: Tx, seen: Seen<Version>) {
-  (saved, now) = (access.trip_to_decide_on(db, user, seen), minute_of(tx.now))
+export mutation account_for(user: User, edit db: State, edit tx: Tx, seen: Seen<Question>) {
+  (saved, now) = (access.trip_to_mark(db, user, seen), minute_of(tx.now))
   booking.check_is_booked(saved.trip)
   if not saved.trip.is_unaccounted_for(now) {
     due = clock_on(saved.trip.plan.exit().end, day_of(now))

@@ -32,11 +32,11 @@ test "of marking a crew inside and cancelling it at once, exactly one happens" {
   play(() => {
     dig = Dig()
     id = dig.reserve("Dig", "Cy", "11:10", "13:00")
-    seen = dig.seen(id)
+    (asked, seen) = (dig.asked(id), dig.seen(id))
     simulate(only: [], () => {
       replies = tasks.map_index(2, i => {
         if i == 0 {
-          dig.pieter.post_call(Server.marking.mark_inside(seen))
+          dig.pieter.post_call(Server.marking.mark_inside(asked))
         } else {
           dig.officer.post_call(Server.booking.cancel(seen))
         }
@@ -53,11 +53,11 @@ test "of undoing a mark out and taking that crew's caver or its exit at once, ex
   play(() => {
     dig = Dig()
     first = dig.survey_inside()
-    dig.lerato.send(Server.marking.mark_out(dig.seen(first)))
-    undoing = Server.marking.mark_still_inside(dig.seen(first))
+    dig.lerato.send(Server.marking.mark_out(dig.asked(first)))
+    undoing = Server.marking.mark_still_inside(dig.marks(first))
     takes_caver = each(true, false)
     if takes_caver { wait(3h + 19m) }
-    going_in = Server.marking.mark_inside(dig.seen(dig.reserve("Again", "Ann", "15:20", "17:00")))
+    going_in = Server.marking.mark_inside(dig.asked(dig.reserve("Again", "Ann", "15:20", "17:00")))
     taking_exit = Server.booking.reserve(dig.request("Dig", "Cy", "15:00", "16:00"))
     simulate(only: [], () => {
       replies = tasks.map_index(2, i => {
@@ -106,9 +106,9 @@ test "while a crew is overdue only an officer sends another in, and never with i
       (dig.reserve("Again", "Cy", "11:25", "13:00"), dig.reserve("Rescue", "Di", "11:20", "12:00"))
     wait(20m)
     expect dig.mark_inside(rescue) fails e and e.message.starts_with("Dig is overdue")
-    expect dig.officer.send(Server.marking.mark_inside(dig.seen(again))) fails e
+    expect dig.officer.send(Server.marking.mark_inside(dig.asked(again))) fails e
       and e.message == "Cy is still marked inside with Dig."
-    dig.officer.send(Server.marking.mark_inside(dig.seen(rescue)))
+    dig.officer.send(Server.marking.mark_inside(dig.asked(rescue)))
   })
 }
 
@@ -137,7 +137,7 @@ test "a leader who is told to wait for a crew can't go in until that crew is rea
     expect dig.mark_inside(next) fails e and e.message.starts_with("Wait until 11:15")
     wait(1m + 30s)
     expect dig.mark_inside(next) fails e and e.message.starts_with("Dig is overdue")
-    dig.pieter.send(Server.marking.mark_out(dig.seen(first)))
+    dig.pieter.send(Server.marking.mark_out(dig.asked(first)))
     dig.mark_inside(next)
   })
 }
@@ -145,12 +145,13 @@ test "a leader who is told to wait for a crew can't go in until that crew is rea
 test "nobody marks someone else's crew" with test_tabs {
   play(() => {
     dig = Dig()
-    seen = dig.seen(dig.survey_inside())
+    id = dig.survey_inside()
     expect not dig.pieter.open_tab("/").is_visible("Mark out")
     for other in [copy dig.pieter, joined("cy")] {
-      expect other.send(Server.marking.mark_inside(seen)) fails e and e.kind is :forbidden
-      expect other.send(Server.marking.mark_out(seen)) fails e and e.kind is :forbidden
-      expect other.send(Server.marking.mark_still_inside(seen)) fails e and e.kind is :forbidden
+      expect other.send(Server.marking.mark_inside(dig.asked(id))) fails e and e.kind is :forbidden
+      expect other.send(Server.marking.mark_out(dig.asked(id))) fails e and e.kind is :forbidden
+      expect other.send(Server.marking.mark_still_inside(dig.marks(id))) fails e
+        and e.kind is :forbidden
     }
   })
 }
@@ -162,8 +163,8 @@ test "a leader who is demoted leaves their crew to the safety officer" {
     lerato =
       dig.officer.send(Server.people.list()).first_where(it => it.name == "lerato") else never
     dig.officer.send(Server.people.set_role(lerato.id, :member))
-    expect dig.lerato.send(Server.marking.mark_out(dig.seen(id))) fails e and e.kind is :forbidden
-    dig.officer.send(Server.marking.mark_out(dig.seen(id)))
+    expect dig.lerato.send(Server.marking.mark_out(dig.asked(id))) fails e and e.kind is :forbidden
+    dig.officer.send(Server.marking.mark_out(dig.asked(id)))
   })
 }
 
@@ -173,7 +174,7 @@ test "a crew is marked inside and logged once, even if the server crashes or its
     dig = Dig()
     id = dig.reserve("Dig", "Cy", "11:10", "16:00")
     same_call = dig.pieter.with_header("idempotency-key", "going-in")
-    going_in = Server.marking.mark_inside(dig.seen(id))
+    going_in = Server.marking.mark_inside(dig.asked(id))
     _ = simulate(() => same_call.post_call(going_in))
     same_call.send(going_in)
     expect dig.trip(id).status is :inside(_)
@@ -185,15 +186,15 @@ test "an early exit frees the slot, and can be undone for a day if that's still 
   play(() => {
     dig = Dig()
     id = dig.survey_inside()
-    dig.lerato.send(Server.marking.mark_out(dig.seen(id)))
+    dig.lerato.send(Server.marking.mark_out(dig.asked(id)))
     taker = dig.reserve("Dig", "Cy", "15:00", "16:00")
-    undoing = Server.marking.mark_still_inside(dig.seen(id))
+    undoing = Server.marking.mark_still_inside(dig.marks(id))
     expect dig.lerato.send(undoing) fails e and e.message.contains("would meet Dig")
     dig.officer.send(Server.booking.cancel(dig.seen(taker)))
     dig.lerato.send(undoing)
-    dig.lerato.send(Server.marking.mark_out(dig.seen(id)))
+    dig.lerato.send(Server.marking.mark_out(dig.asked(id)))
     wait(25h)
-    expect dig.lerato.send(Server.marking.mark_still_inside(dig.seen(id))) fails e
+    expect dig.lerato.send(Server.marking.mark_still_inside(dig.marks(id))) fails e
       and e.message.contains("over a day ago")
   })
 }

@@ -101,7 +101,8 @@ test "of undoing a caver's mark and booking them on another trip at once, exactl
     dig = Dig()
     survey = dig.survey_inside()
     dig.mark_out(survey, "Gus")
-    undoing = Server.marking.mark_still_inside(dig.seen(survey), caver_ids: dig.ids("Gus"))
+    undoing =
+      Server.marking.mark_still_inside(dig.marks(survey, names: "Gus"), caver_ids: dig.ids("Gus"))
     taking = Server.booking.reserve(dig.request("Again", "Gus", "14:00", "17:00"))
     simulate(only: [], () => {
       replies = tasks.map_index(2, i => {

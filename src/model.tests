@@ -287,18 +287,22 @@ fn Played.send(edit self, model: Model, person: Person, step: Step) {
     }
     :on_trip(index, trip_step) => {
       (id, outing) = (@ids[index], model.outings[index])
-      seen = Seen.of(Version { id, revision: outing.changes })
       match trip_step {
         :change(wish) =>
           _ = client.send(Server.booking.change(id, Edit.of(@request(outing.wish), @request(wish))))
-        :cancel => client.send(Server.booking.cancel(seen))
-        :mark_inside => client.send(Server.marking.mark_inside(seen))
-        :mark_out(names) =>
-          client.send(Server.marking.mark_out(seen, caver_ids: names.map(it => @caver_ids(it))))
-        :undo(names) => client.send(
-          Server.marking.mark_still_inside(seen, caver_ids: names.map(it => @caver_ids(it)))
+        :cancel =>
+          client.send(Server.booking.cancel(Seen.of(Version { id, revision: outing.changes })))
+        :mark_inside => client.send(Server.marking.mark_inside(@dig.asked(id)))
+        :mark_out(names) => client.send(
+          Server.marking.mark_out(@dig.asked(id), caver_ids: names.map(it => @caver_ids(it)))
         )
-        :account_for => client.send(Server.marking.account_for(seen))
+        :undo(names) => {
+          seen = @dig.marks(id, names: names.map(it => it.join(" ")))
+          client.send(
+            Server.marking.mark_still_inside(seen, caver_ids: names.map(it => @caver_ids(it)))
+          )
+        }
+        :account_for => client.send(Server.marking.account_for(@dig.asked(id)))
         :extra(names, start) => {
           (day, time) = (site_time.day_of(start), site_time.time_of(start))
           request = ExtraRequest { caver_ids: @caver_ids(names), day, start: time }

@@ -12,6 +12,12 @@ import ./safety { Limits }
 
 with scenarios, test_tabs
 
+// Gives a press that was made offline the time to be sent again.
+fn reconnect(tab: BrowserTab) {
+  tab.set_network(:ok)
+  wait(5s)
+}
+
 test "the first mark inside after a delay is saved" {
   play(() => {
     dig = Dig()
@@ -92,6 +98,29 @@ test "an open question follows the clock, and names a crew that would now be met
   })
 }
 
+test "a question closes if its crew can no longer be marked, and an answer is then refused aloud" {
+  play(() => {
+    dig = Dig()
+    survey = dig.reserve_survey()
+    dig.wait_until("11:50")
+    tab = dig.lerato.open_tab("/")
+    tab.click("Mark inside: Survey")
+    is_heard = each(true, false)
+    if not is_heard { tab.set_network(:offline) }
+    dig.confirm(dig.preview(delay("12:00", 30)))
+    if not is_heard {
+      tab.click("They're inside")
+      reconnect(tab)
+      expect tab.has_text(css("body"), "That didn't go through")
+    }
+
+    expect becomes_true(15s, () => tab.count(css("dialog")) == 0)
+    dig.wait_until("12:15")
+    expect tab.is_visible("Mark inside") and tab.count(css("dialog")) == 0
+    expect dig.trip(survey).status is :booked
+  })
+}
+
 // ## Each kind of change, at each time
 
 // What an officer may do to Survey before it goes in, and once Gus has been marked out of it.
@@ -132,8 +161,8 @@ fn remark(dig: Dig, id: Str, change: Remark) {
     :extra_way_out => dig.give_as_officer(id, "Ann", "14:00")
     :bo_out => dig.mark_out(id, "Bo")
     :gus_out_again => {
-      wait(1m)
       dig.undo(id, "Gus")
+      wait(1m)
       dig.mark_out(id, "Gus")
     }
   }
@@ -142,11 +171,11 @@ fn remark(dig: Dig, id: Str, change: Remark) {
 // The last is a change that the page hasn't heard of when the question is accepted.
 type Timing = before_asking | while_asking | unheard
 
-fn question(tab: BrowserTab) -> List<Text> { tab.texts(css("dialog :is(h2, p):not(.form-error)")) }
+fn question(tab: BrowserTab) -> List<Text> { tab.texts(css("dialog :is(h2, p.muted)")) }
 
 // What's true is what a screen that's opened now would ask.
 fn true_question(dig: Dig) -> List<Text> {
-  tab = dig.lerato.open_tab("/")
+  tab = dig.lerato.open_tab("/", browser: "another")
   tab.click(css(".trip > button"))
   asked = question(tab)
   tab.close()
@@ -154,22 +183,31 @@ fn true_question(dig: Dig) -> List<Text> {
 }
 
 // Lerato's one trip is changed, and she accepts its question. That has to be saved just if it was
-// still true, and otherwise once she has accepted the one that is.
-fn expect_mark_follows_question(dig: Dig, id: Str, timing: Timing, change: fn()) {
+// still true, and otherwise once she has accepted the one that is. If it changed and changed back
+// while it was open, she may have read the other.
+fn expect_mark_follows_question(
+  dig: Dig,
+  id: Str,
+  timing: Timing,
+  changes_back: Bool = false,
+  change: fn(),
+) {
   tab = dig.lerato.open_tab("/")
   if timing is :before_asking { change() }
   wait(15s)
   tab.click(css(".trip > button"))
   asked = question(tab)
-  if timing is :unheard { tab.set_network(:hold_streams) }
+  if timing is :unheard { tab.set_network(:offline) }
   if timing is not :before_asking { change() }
   if timing is :while_asking { wait(15s) }
   (truth, unmarked) = (true_question(dig), dig.trip(id))
   expect truth.size == 2 and question(tab) == if timing is :unheard { asked } else { truth }
   tab.click(css("dialog .primary"))
-  expect (dig.trip(id) != unmarked) == (asked == truth)
-  if asked == truth { return }
-  expect becomes_true(15s, () => question(tab) == truth)
+  if timing is :unheard { reconnect(tab) }
+  stayed_true = asked == truth and not (changes_back and timing is :while_asking)
+  expect (dig.trip(id) != unmarked) == stayed_true
+  if stayed_true { return }
+  expect question(tab) == truth
   tab.click(css("dialog .primary"))
   expect dig.trip(id) != unmarked
 }
@@ -203,7 +241,13 @@ test "so is a mark out" {
     dig = Dig()
     (survey, change) = (dig.survey_inside(), each(Remark.all))
     dig.mark_out(survey, "Gus")
-    expect_mark_follows_question(dig, survey, each(Timing.all), () => remark(dig, survey, change))
+    expect_mark_follows_question(
+      dig,
+      survey,
+      each(Timing.all),
+      changes_back: change is :gus_out_again,
+      () => remark(dig, survey, change),
+    )
   })
 }
 
@@ -215,10 +259,11 @@ test "an undo by name is saved first time just if that caver's mark is unchanged
     dig.mark_out(survey, "Gus")
     tab = dig.lerato.open_tab("/trips/{survey}")
     is_heard = each(true, false)
-    if not is_heard { tab.set_network(:hold_streams) }
+    if not is_heard { tab.set_network(:offline) }
     remark(dig, survey, change)
     if is_heard { wait(15s) }
     tab.click("Undo: Gus is still inside")
+    if not is_heard { reconnect(tab) }
     expect dig.trip(survey).has_inside(dig.ids("Gus")[0]) == (change != :gus_out_again)
   })
 }

@@ -140,14 +140,14 @@ test "someone stays on the roster until marking them out can't be undone" with s
     dig = Dig()
     id = dig.survey_inside()
     wait(each(0h, 72h))
-    dig.lerato.send(Server.marking.mark_out(dig.seen(id)))
+    dig.lerato.send(Server.marking.mark_out(dig.asked(id)))
     removing = Server.roster.remove(Seen.of(dig.officer.send(Server.roster.list())[0]))
     wait(24h)
     expect dig.officer.send(removing) fails e
       and e.message
         == "Ann was marked out with Survey within the last day. That can still be undone, so they have to stay on the roster for now."
     wait(1m)
-    expect dig.lerato.send(Server.marking.mark_still_inside(dig.seen(id))) fails e
+    expect dig.lerato.send(Server.marking.mark_still_inside(dig.marks(id))) fails e
       and e.kind is :invalid
     dig.officer.send(removing)
   })

@@ -246,7 +246,7 @@ test "an overdue crew is on every screen until it's marked out, even days later"
     expect tab.texts(css(".overdue-alert"))
       == ["Dig is 48 h 1 min overdue. Cy should have been out by Mon 11:10."]
     expect tab.is_visible("Keep clear") and tab.texts(css("#roll-call dd")) == ["1 person", "Cy"]
-    dig.officer.send(Server.marking.mark_out(dig.seen(id)))
+    dig.officer.send(Server.marking.mark_out(dig.asked(id)))
     expect becomes_true(15s, () => tab.count(css(".overdue-alert")) == 0)
   })
 }
@@ -276,7 +276,7 @@ test "the watch says to keep clear just while a crew is overdue, whatever else i
     tab = dig.lerato.open_tab("/")
     for minute in 0..22 {
       if is_sent_in and minute == 12 {
-        dig.officer.send(Server.marking.mark_inside(dig.seen(next)))
+        dig.officer.send(Server.marking.mark_inside(dig.asked(next)))
       }
 
       expect (tab.texts(css("#squeeze-now dd"))[0] == "Keep clear") == (minute >= 10)

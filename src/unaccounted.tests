@@ -61,7 +61,7 @@ test "a warning stops no other crew, and goes when its trip is cancelled or move
     flo = dig.lerato.send(Server.booking.reserve(dig.request("Scan", "Flo", "14:20", "15:30")))
     wait(3h + 20m)
     tab = dig.lerato.open_tab("/")
-    dig.lerato.send(Server.marking.mark_inside(dig.seen(flo)))
+    dig.lerato.send(Server.marking.mark_inside(dig.asked(flo)))
     expect becomes_true(15s, () => tab.texts(css("#roll-call dd")) == ["1 person", "Flo"])
     expect tab.count(css(".unaccounted-warning")) == 1
     meet_fate(dig, id, each(:cancelled, :moved), days: 1)
@@ -84,7 +84,7 @@ test "only its leader or an officer accounts for a crew, once it's due out, and 
     (dig, member) = (Dig(), joined("cy"))
     id = dig.reserve_ghost()
     request = dig.pieter.send(Server.booking.request_for(id))
-    confirming = Server.marking.account_for(dig.seen(id))
+    confirming = Server.marking.account_for(dig.asked(id))
     wait(3h + 9m)
     for person in [copy dig.pieter, copy dig.officer] {
       expect person.send(confirming) fails e
@@ -99,15 +99,16 @@ test "only its leader or an officer accounts for a crew, once it's due out, and 
     each(copy dig.pieter, copy dig.officer).send(confirming)
     kill()
     start([])
-    (seen, refusal) = (dig.seen(id), "Ghost has already been accounted for.")
+    (asked, refusal) = (dig.asked(id), "Ghost has already been accounted for.")
     moving = Edit.of(request, dig.request("Ghost", "Di Ed", "13:00", "14:00", day: tuesday))
     for person in [copy dig.pieter, copy dig.officer] {
       expect person.send(Server.booking.change(id, moving)) fails e and e.message == refusal
-      expect person.send(Server.booking.cancel(seen)) fails e and e.message == refusal
-      expect person.send(Server.marking.mark_inside(seen)) fails e and e.message == refusal
-      expect person.send(Server.marking.account_for(seen)) fails e and e.message == refusal
-      expect person.send(Server.marking.mark_out(seen)) fails e and e.kind is :invalid
-      expect person.send(Server.marking.mark_still_inside(seen)) fails e and e.kind is :invalid
+      expect person.send(Server.booking.cancel(dig.seen(id))) fails e and e.message == refusal
+      expect person.send(Server.marking.mark_inside(asked)) fails e and e.message == refusal
+      expect person.send(Server.marking.account_for(asked)) fails e and e.message == refusal
+      expect person.send(Server.marking.mark_out(asked)) fails e and e.kind is :invalid
+      expect person.send(Server.marking.mark_still_inside(dig.marks(id))) fails e
+        and e.kind is :invalid
     }
   })
 }
@@ -142,7 +143,7 @@ test "of accounting for a crew and moving it at once, exactly one happens" {
     dig = Dig()
     id = dig.reserve_ghost()
     wait(4h)
-    confirming = Server.marking.account_for(dig.seen(id))
+    confirming = Server.marking.account_for(dig.asked(id))
     was = dig.request("Ghost", "Di Ed", "13:00", "14:00")
     moving =
       Server.booking.change(id, Edit.of(was, dig.request("Ghost", "Di Ed", "16:00", "17:00")))
@@ -169,9 +170,9 @@ table Fate     | is_settled: Bool {
 
 fn meet_fate(dig: Dig, id: Str, fate: Fate, days: Int = 30) {
   if fate is :inside | :out | :out_undone { dig.mark_inside(id) }
-  if fate is :out | :out_undone { dig.pieter.send(Server.marking.mark_out(dig.seen(id))) }
+  if fate is :out | :out_undone { dig.pieter.send(Server.marking.mark_out(dig.asked(id))) }
   match fate {
-    :out_undone => dig.pieter.send(Server.marking.mark_still_inside(dig.seen(id)))
+    :out_undone => dig.pieter.send(Server.marking.mark_still_inside(dig.marks(id)))
     :cancelled => dig.pieter.send(Server.booking.cancel(dig.seen(id)))
     :moved => {
       was = dig.pieter.send(Server.booking.request_for(id))

@@ -2,6 +2,7 @@
 import calls
 import widgets/dialog
 import ../../share/clashes
+import ../../share/marks { MarksOut, Question }
 import ../../share/site_time { Minute, clock }
 import ../../share/traffic { ListedTrip }
 import ../../share/trips { Member, Trip, ids_of, names }
@@ -10,58 +11,84 @@ import ../../src/timetable
 import ./caver_ticks { CaverTicks }
 import ./dig_clock
 
+table Mark   | label: Str {
+  inside     | "Mark inside"
+  out        | "Mark out"
+  on_surface | "Confirm on the surface"
+}
+
+fn next_mark(trip: Trip, now: Minute) -> Mark? {
+  if trip.can_still_go(now) and now >= trip.plan.earliest_marking() { return :inside }
+  if trip.status is :inside(_) { return :out }
+  if trip.is_unaccounted_for(now) { :on_surface } else { none }
+}
+
+// An open question closes if its mark can no longer be made.
 pub view MarkButton(listed: ListedTrip) {
-  live trip = listed.trip
-  live decision = calls.deciding_on(listed.version())
-  live is_due = @trip.can_still_go(dig_clock.now) and dig_clock.now >= @trip.plan.earliest_marking()
-
-  fn mark_inside() {
-    is_late = dig_clock.now >= @trip.plan.entry().end
-    near: List<ListedTrip> = if is_late { (await Server.timetable.watch()).near } else { [] }
-    detail = going_in_note(listed, near, dig_clock.now)
-    if await dialog.confirm("Mark {@trip.name} inside?", detail: detail, accept: "They're inside") {
-      await Server.marking.mark_inside(@decision.seen)
-    }
-  }
-
-  fn account_for() {
-    if await dialog.confirm(
-      "Is all of {@trip.name} on the surface?",
-      detail: "Count them: {@trip.plan.names()}. This ends the warning, and can't be undone.",
-      accept: "Everyone is on the surface",
-    ) {
-      await Server.marking.account_for(@decision.seen)
-    }
-  }
-
-  if not listed.may_manage { return }
-  if @is_due {
-    <button aria-label="Mark inside: {@trip.name}" on.click={await mark_inside()}>
-      "Mark inside"
-    </button>
-  } else if @trip.status is :inside(_) {
-    <MarkOutButton listed={listed}/>
-  } else if @trip.is_unaccounted_for(dig_clock.now) {
-    <button aria-label="Confirm on the surface: {@trip.name}" on.click={await account_for()}>
-      "Confirm on the surface"
-    </button>
+  if listed.may_manage and next_mark(listed.trip, dig_clock.now) is some(mark) {
+    <AskingButton key={(listed.id, mark)} listed={listed} mark={mark}/>
   }
 }
 
-view MarkOutButton(listed: ListedTrip) {
+// Each question is drawn from the trip as it now is, and has its own decision. So only a change to
+// the question since it was opened stops a press.
+view AskingButton(listed: ListedTrip, mark: Mark) {
   var is_asking = false
 
-  <button aria-label="Mark out: {listed.trip.name}" on.click={@is_asking = true}>"Mark out"</button>
-  if @is_asking {
-    <MarkOutDialog key={listed.id} listed={listed} on.close={@is_asking = false}/>
+  <button aria-label="{mark.label}: {listed.trip.name}" on.click={@is_asking = true}>
+    {mark.label}
+  </button>
+  if not @is_asking { return }
+  match mark {
+    :inside => <MarkInsideDialog listed={listed} on.close={@is_asking = false}/>
+    :out => <MarkOutDialog listed={listed} on.close={@is_asking = false}/>
+    :on_surface => <AccountForDialog listed={listed} on.close={@is_asking = false}/>
   }
 }
 
-// Everyone starts ticked, so that a whole crew is marked out with one more press. The decision is
-// made here, so that only a change since the question was asked stops that press.
+view MarkInsideDialog(listed: ListedTrip, on.close) {
+  live decision = calls.deciding_on(Question(listed.id, listed.trip))
+  live right_now = Server.timetable.watch()
+
+  // A late crew's question isn't whole until the page knows who is coming out.
+  live is_whole = @right_now is not none or dig_clock.now < listed.trip.plan.entry().end
+
+  <dialog.AlertDialog aria-label="Mark {listed.trip.name} inside?" on.close={on.close()}>
+    <form on.submit={await Server.marking.mark_inside(@decision.seen)}>
+      <h2>"Mark {listed.trip.name} inside?"</h2>
+      <p class="muted" aria-live="polite">
+        {going_in_note(listed, @right_now?.near else [], dig_clock.now)}
+      </p>
+      <footer>
+        <button type="button" on.click={on.close()}>"Cancel"</button>
+        <button class="primary" autofocus disabled={not @is_whole}>"They're inside"</button>
+      </footer>
+    </form>
+  </dialog.AlertDialog>
+}
+
+view AccountForDialog(listed: ListedTrip, on.close) {
+  live decision = calls.deciding_on(Question(listed.id, listed.trip))
+  live title = "Is all of {listed.trip.name} on the surface?"
+
+  <dialog.AlertDialog aria-label={@title} on.close={on.close()}>
+    <form on.submit={await Server.marking.account_for(@decision.seen)}>
+      <h2>{@title}</h2>
+      <p class="muted">
+        "Count them: {listed.trip.plan.names()}. This ends the warning, and can't be undone."
+      </p>
+      <footer>
+        <button type="button" on.click={on.close()}>"Cancel"</button>
+        <button class="primary" autofocus>"Everyone is on the surface"</button>
+      </footer>
+    </form>
+  </dialog.AlertDialog>
+}
+
+// Everyone starts ticked, so that a whole crew is marked out with one more press.
 view MarkOutDialog(listed: ListedTrip, on.close) {
   var ticked = Set.of(ids_of(listed.trip.cavers_inside()))
-  live decision = calls.deciding_on(listed.version())
+  live decision = calls.deciding_on(Question(listed.id, listed.trip))
   live trip = listed.trip
   live inside = @trip.cavers_inside()
   live leaving = @inside.filter(it => @ticked.has(it.id))
@@ -92,8 +119,8 @@ view MarkOutDialog(listed: ListedTrip, on.close) {
 
 // Undoes the mark that brought the trip out.
 pub view StillInsideButton(listed: ListedTrip) {
-  live decision = calls.deciding_on(listed.version())
   live last = listed.trip.last_out()
+  live decision = calls.deciding_on(MarksOut(listed.id, listed.trip, ids_of(@last)))
 
   if listed.may_manage and @last.any(it => listed.trip.could_have_inside(it.id, dig_clock.now)) {
     <button on.click={await Server.marking.mark_still_inside(@decision.seen)}>
@@ -107,7 +134,7 @@ pub view StillInsideButton(listed: ListedTrip) {
 }
 
 pub view UndoCaverButton(listed: ListedTrip, member: Member) {
-  live decision = calls.deciding_on(listed.version())
+  live decision = calls.deciding_on(MarksOut(listed.id, listed.trip, [copy member.id]))
 
   if listed.may_manage and listed.trip.could_have_inside(member.id, dig_clock.now) {
     <button
