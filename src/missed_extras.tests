@@ -1,0 +1,66 @@
+// What a missed extra way out stops. Survey is inside, and Gus is due out at 14:00–14:09.
+import test_tabs { css }
+import server/scenarios { becomes_true, wait }
+import ./dig { Dig }
+import ./main { play }
+import ./marking
+
+with scenarios, test_tabs
+
+const alert =
+  "Gus missed an extra way out. Still inside with Survey, and should have come out at 14:00–14:09."
+
+// Also gives Pieter's Scan, which is booked in at 14:09.
+fn waiting_for_gus(dig: Dig) -> (Text, Text) {
+  (scan, survey) = (dig.reserve("Scan", "Di Ed", "14:09", "16:00"), dig.survey_inside())
+  dig.give(survey, "Gus", "14:00")
+  (survey, scan)
+}
+
+test "from the minute that it's missed there's an alert, and the timetable says to keep clear" {
+  play(() => {
+    dig = Dig()
+    (survey, _) = waiting_for_gus(dig)
+    dig.wait_until("14:08")
+    (tab, logbook) = (dig.pieter.open_tab("/"), dig.lerato.open_tab("/logbook"))
+    expect tab.count(css(".alert")) == 0 and logbook.count(css(".alert")) == 0
+    expect tab.texts(css("#squeeze-now dd"))[0] == "Coming out"
+    wait(1m)
+    expect tab.texts(css(".alert")) == [alert] and logbook.texts(css(".alert")) == [alert]
+    expect tab.texts(css("#squeeze-now dd")) == [
+      "Keep clear",
+      "Someone who missed an extra way out may be in it",
+      "Going in by the timetable: Scan, until 14:19",
+    ]
+    expect tab.texts(css(".trip .badge"))[0] == "Inside"
+    logbook.click("Gus missed an extra way out.")
+    expect logbook.address() == "/trips/{survey}"
+  })
+}
+
+test "only a safety officer then marks a crew inside, though anyone may still reserve" {
+  play(() => {
+    dig = Dig()
+    (_, scan) = waiting_for_gus(dig)
+    dig.wait_until("14:09")
+    expect dig.mark_inside(scan) fails e
+      and e.message
+        == "Gus of Survey missed the extra way out at 14:00–14:09, and may be in the squeeze. For now, only a safety officer can send a crew in."
+    _ = dig.reserve("Map", "Cy", "14:20", "17:00")
+    dig.officer.send(Server.marking.mark_inside(dig.asked(scan)))
+  })
+}
+
+test "that ends when the caver is marked out, or is given another" {
+  play(() => {
+    dig = Dig()
+    (survey, scan) = waiting_for_gus(dig)
+    dig.wait_until("14:10")
+    tab = dig.pieter.open_tab("/")
+    expect tab.texts(css(".alert")) == [alert]
+    if each(true, false) { dig.mark_out(survey, "Gus") } else { dig.give(survey, "Gus", "14:40") }
+    expect becomes_true(15s, () => tab.count(css(".alert")) == 0)
+    expect tab.texts(css("#squeeze-now dd"))[0] == "Going in"
+    dig.mark_inside(scan)
+  })
+}
