@@ -257,8 +257,13 @@ pub proof fn a_crew_inside_is_awaited_or_overdue(trip: Trip, now: Minute) {
 // Each extra way out that has ended, with those of its cavers who are still inside and haven't been
 // given another since it began. One that they already had doesn't count, or it would hide the miss.
 pub fn Trip.missed_extras(self, now: Minute) -> List<(Crossing, List<Member>)> {
+  // The roll call, the alerts, the marks and their rule all go by this.
+  claim result.is_empty() == every i in 0..@extras.size { not is_missed(self, i, now) }
+
   var missed = List<(Crossing, List<Member>)>()
   for i, extra in @extras {
+    invariant missed.is_empty() == every j in 0..i { not is_missed(self, j, now) }
+
     if not extra.is_held or now < extra.crossing().end { continue }
     since = @extras[i + 1..].filter(it => it.is_held and it.reserved_at >= extra.start)
     cavers = extra.crew.filter(
@@ -268,6 +273,15 @@ pub fn Trip.missed_extras(self, now: Minute) -> List<(Crossing, List<Member>)> {
   }
 
   missed.sorted_by(it => it.0.start)
+}
+
+spec fn is_missed(trip: Trip, place: Int, now: Minute) -> Bool {
+  extra = trip.extras[place]
+  extra.is_held and now - extra.start >= crossing_minutes(extra.crew) and any one in extra.crew {
+    trip.has_inside(one.id) and every later in trip.extras[place + 1..] {
+      not (later.is_held and later.reserved_at >= extra.start and has_caver(later.crew, one.id))
+    }
+  }
 }
 
 // A crew that nobody marked inside may have gone in all the same.

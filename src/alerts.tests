@@ -1,4 +1,4 @@
-// The overdue alerts and the warnings belong on every screen, whatever its address.
+// The alerts and the warnings belong on every screen, whatever its address.
 import test_tabs { css, open_tab }
 import server/scenarios { becomes_true, wait }
 import ./account { joined }
@@ -8,22 +8,27 @@ import ./marking
 
 with scenarios, test_tabs
 
-// It's 15:25. Survey is still inside, and Ghost was never marked.
+// It's 15:25. Survey is still inside, Gus missed an extra way out, and Ghost was never marked.
 fn dig_in_trouble() -> (Dig, Text) {
   dig = Dig()
   (_, survey) = (dig.reserve_ghost(), dig.survey_inside())
+  dig.give(survey, "Gus", "14:30")
   wait(3h + 25m)
   (dig, survey)
 }
 
-const both: List<Text> = ["Survey is 6 min overdue.", "Ghost is unaccounted for."]
+const in_order: List<Text> = [
+  "Survey is 6 min overdue.",
+  "Gus missed an extra way out.",
+  "Ghost is unaccounted for.",
+]
 
 test "an address with nothing at it has the alerts and the warnings, but not for a visitor" {
   play(() => {
     (dig, _) = dig_in_trouble()
     tab = dig.pieter.open_tab("/nowhere")
     expect tab.is_visible("There's nothing at this address.")
-    expect tab.texts(css(".alert strong")) == both
+    expect tab.texts(css(".alert strong")) == in_order
 
     visitor = open_tab("/nowhere", browser: "visitor")
     expect visitor.is_visible("There's nothing at this address.")
@@ -46,7 +51,7 @@ test "every address shows each alert once to anyone who is signed in" {
     var lacking = List<Text>()
     for address in addresses(survey) {
       tab.visit(address)
-      if tab.texts(css(".alert strong")) != both { lacking.push(address) }
+      if tab.texts(css(".alert strong")) != in_order { lacking.push(address) }
     }
 
     expect lacking == []

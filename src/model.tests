@@ -47,7 +47,7 @@ type Step =
 
 // One crossing, and an extra way out.
 data Pass { is_in: Bool = false, start: Int, paces: List<Int> }
-data Spare { names: List<Text>, pass: Pass, is_freed: Bool = false }
+data Spare { names: List<Text>, pass: Pass, given_at: Int, is_freed: Bool = false }
 
 data Outing {
   leader: Person,
@@ -93,6 +93,16 @@ fn Outing.passes(self) -> List<Pass> {
 
 fn Outing.comes_out_at(self, minute: Int) -> Bool {
   @passes().any(it => not it.is_in and it.start <= minute < it.end())
+}
+
+// Someone who's inside had an extra way out that has ended, and has been given none since it began.
+fn Outing.has_missing_caver(self, now: Int) -> Bool {
+  @roll_call().any(name => {
+    theirs = @spares.filter(it => not it.is_freed and it.names.has(name))
+    any i in 0..theirs.size {
+      theirs[i].pass.end() <= now and theirs[i + 1..].all(it => it.given_at < theirs[i].pass.start)
+    }
+  })
 }
 
 fn Pass.end(self) -> Int { @start + @paces.sum() }
@@ -144,11 +154,14 @@ fn Model.may_go_in(self, person: Person, outing: Outing) -> Bool {
   must_wait =
     @outings.any(it => it.passes().any(pass => not pass.is_in and @now < pass.end() <= entry))
   is_anyone_overdue = @outings.any(it => it.is_inside() and it.end() <= @now)
+  is_anyone_missing = @outings.any(it => it.has_missing_caver(@now))
   is_head_on = @now >= entry + outing.minutes() and any i in 0..outing.minutes() {
     @outings.any(it => it != outing and it.comes_out_at(@now + i))
   }
 
-  is_due and not must_wait and (person is :officer or not (is_anyone_overdue or is_head_on))
+  is_due
+    and not must_wait
+    and (person is :officer or not (is_anyone_overdue or is_anyone_missing or is_head_on))
 }
 
 fn Outing.marked_out(self, names: [Text], since: Int, now: Int) -> Outing? {
@@ -178,7 +191,7 @@ fn Outing.put_back(self, names: [Text], since: Int, now: Int) -> Outing? {
 fn Outing.with_spare(self, person: Person, names: [Text], start: Int, now: Int) -> Outing? {
   if names.is_empty() or not names.all(name => @roll_call().has(name)) { return none }
   if start < max(now, @wish.entry + @minutes()) or start - now >= 24 * 60 { return none }
-  var spare = Spare { names: [], pass: Pass { start, paces: [] } }
+  var spare = Spare { names: [], pass: Pass { start, paces: [] }, given_at: now }
   for i, name in @wish.crew {
     if not names.has(name) { continue }
     spare.names.push(name)

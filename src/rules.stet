@@ -164,6 +164,14 @@ pub fn sends_nobody_at_an_overdue_crew(before: State, after: State, now: Minute)
   })
 }
 
+pub fn sends_nobody_at_a_missing_caver(before: State, after: State, now: Minute) -> Bool {
+  after.reservations.all_changes(before.reservations, (_, old_row, new_row) => {
+    (some(was), some(saved)) = (old_row, new_row) else return true
+    if was.trip.status is not :booked or saved.trip.status is not :inside(_) { return true }
+    schedule.trips_inside(before).all(((_, other)) => other.trip.missed_extras(now).is_empty())
+  })
+}
+
 // A crew that has missed its way in has no slot, so its mark may send it through from this minute.
 pub fn sends_no_late_crew_head_on(before: State, after: State, now: Minute) -> Bool {
   after.reservations.all_changes(before.reservations, (id, old_row, new_row) => {

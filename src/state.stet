@@ -180,6 +180,13 @@ pub State is saved_state.Stored {
       tx.keeps_rule("only a safety officer sends a crew in while another is overdue", is_clear)
     proved require kept_clear
 
+    is_nobody_missing = is_officer or rules.sends_nobody_at_a_missing_caver(before, after, now)
+    kept_missing = tx.keeps_rule(
+      "only a safety officer sends a crew in while an extra way out is missed",
+      is_nobody_missing,
+    )
+    proved require kept_missing
+
     meets_nobody = is_officer or rules.sends_no_late_crew_head_on(before, after, now)
     kept_way =
       tx.keeps_rule("only a safety officer marks a late crew that would meet another", meets_nobody)

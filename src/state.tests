@@ -363,6 +363,20 @@ test "only a safety officer sends a crew in while another is overdue" {
   expect attempt.saving(Trip { ..next, status: :inside(now) }, id: "2") == broken
 }
 
+test "only a safety officer sends a crew in while an extra way out is missed" {
+  rule = "only a safety officer sends a crew in while an extra way out is missed"
+  (role, now, out_ahead, broken) = each<(Role, Minute, List<(Text, Minute)>, Text?)>(
+    (:leader, 254, [], none),
+    (:leader, 265, [], rule),
+    (:leader, 265, [("c", 262)], rule),
+    (:leader, 265, [("b", 262)], none),
+    (:officer, 265, [], none),
+  )
+  next = with_extras([("b", 260)], out_ahead: out_ahead)
+  attempt = Attempt { user_id: "lerato", role, now, next }
+  expect attempt.saving(trip_for(["a"], 200, 300, :inside(now))) == broken
+}
+
 test "only a safety officer marks a late crew that would meet another" {
   rule = "only a safety officer marks a late crew that would meet another"
   (role, entry_at, now, status, broken) = each<(Role, Minute, Minute, Status, Text?)>(
