@@ -25,6 +25,7 @@ None.
 - The roll call has each caver from their mark inside until their own mark out, once. A trip is out just when its last caver is.
 - New limits don't apply to a crew that's inside. It keeps the minutes and the longest stay that it went in with.
 - No team leader marks a crew inside after its way in, when it would meet another coming out, by a booked way out or an extra one.
+- No team leader marks a crew inside while the roll call says that a caver has missed an extra way out.
 - A crew goes in as it was booked, timed by the limits and the roster of that moment.
 - Nobody marks a crew inside on a question that showed other cavers or times.
 - Once a crew has gone in, its cavers and its times never change, even after it's marked out.
@@ -55,7 +56,7 @@ None.
 - Once a trip's way in has ended, a leader's mark is refused if a crossing of the whole crew, starting now, would overlap a way out that another trip holds. A safety officer may still make it, since the crew may have gone in on time. The question that's asked first names each crew that's coming out, and its times. Undoing a mark out sends nobody in, so this doesn't apply to it.
 - The question before a mark follows the clock and the timetable while it's open, and closes if that mark can no longer be made. The first answer is saved, however long the screen has been open, unless the crew's name, cavers or times have changed since the question was opened. The person is then told so, and can accept the new one. An undo is only stopped in that way if a mark that it would undo has changed. Cancelling a trip is stopped once by any change to it.
 - A crew is overdue from the minute that its way out ends, so from 15:19 for 15:00–15:19. Until it's marked out, the timetable says to keep the squeeze clear, whoever has reserved it, and only a safety officer can mark another crew inside.
-- From the minute that its way out ends, a trip that was never marked inside or cancelled is *unaccounted for*, however long ago that was. The warnings come below any overdue alerts, with the latest first. They stop nothing: the crew isn't on the roll call, and doesn't count as overdue.
+- From the minute that its way out ends, a trip that was never marked inside or cancelled is *unaccounted for*, however long ago that was. The warnings come below any alerts, with the latest first. They stop nothing: the crew isn't on the roll call, and doesn't count as overdue.
 - A warning stays until the trip is cancelled, is given new times, or is *accounted for* by confirming that all of its cavers are on the surface. It then stays on its day, and keeps both crossings, since it may have used them.
 - The alerts and warnings are also on the screens that a visitor may open, such as an unknown address or a password reset, for anyone who is signed in.
 - Cavers are marked out by name, and each is free for another trip from that minute. The booked way out keeps its full length until the last is out, which frees any crossing that hadn't begun.
@@ -65,6 +66,7 @@ None.
 - An extra way out keeps its full length and its names while any of its cavers is inside. It counts as a way out everywhere but for being overdue, and puts its trip on the day that it happens.
 - When an extra way out doesn't fit, the form offers the first later start that this person could reserve, at least 5 minutes from now.
 - A caver has missed an extra way out from the minute that it ends, and the roll call says so until they're marked out, or are given another once the missed one has begun. One that they already had doesn't excuse it. The overdue alert gives the times of each one after the booked way out that's for someone still inside.
+- While the roll call says so, the timetable says to keep the squeeze clear, and only a safety officer can mark another crew inside. Each missed one has an alert below the overdue ones, with its cavers, their crew and its times. It stops no reservation, and no undo of a mark out.
 - A *delay* is of 1 to 240 minutes, from a time that hasn't passed, this minute included. Of the trips that are yet to go in, it moves the crossings that start from then until midnight, and the way out of each trip whose way in moves. With nothing to move, it saves nothing.
 - A delay leaves a crew that's inside where it is, and any trip from the minute after its way in starts, so from 12:01 for 12:00. The form says so, and the other trips move around it.
 - A delay is refused if a trip would clash with another, outlast the longest stay, go in after the year 9999, or be moved without today's limits and roster. The form names each such trip, and each that's in its way. The form starts at the day's next crossing.

@@ -6,7 +6,7 @@ The timetable for a cave passage that can be used in only one direction at a tim
 
 Open http://127.0.0.1:8081 and sign in with those, as the first safety officer. Check the limits and add cavers under Safety, and then invite the team leaders under People. Until mail is set up, the server prints each invitation's link. It needs Node 22.15 or later, and `.ci/run` runs the proofs and the tests.
 
-An overdue crew is shown at the top of each signed-in screen. Below that is a warning for each crew that's unaccounted for: its way out has ended, and nobody marked it inside. The warning stays until the trip's leader or a safety officer cancels the trip, gives it new times, or confirms that its cavers are on the surface. Nobody is phoned or mailed, so someone has to keep watch. Any safety officer can demote or disable another. NOTES.md has the rules.
+An overdue crew is shown at the top of each signed-in screen. Below that is an alert for each caver who has missed an extra way out, and then a warning for each crew that's unaccounted for: its way out has ended, and nobody marked it inside. The warning stays until the trip's leader or a safety officer cancels the trip, gives it new times, or confirms that its cavers are on the surface. Nobody is phoned or mailed, so someone has to keep watch. Any safety officer can demote or disable another. NOTES.md has the rules.
 
 The roster refuses a name that differs from another only in case, spacing or characters that can't be seen. Look-alike letters from other alphabets stay different, so "Bo" with a Cyrillic о is accepted beside "Bo".
 
@@ -30,11 +30,12 @@ These hold for every change that the server saves, including any kind that's add
 - A trip that's unaccounted for can only be cancelled, given a new way in, or accounted for.
 - A trip can only be accounted for if it's still booked and its way out has ended. It keeps its cavers and its times, and never changes again.
 
-**Marking a crew inside.** These four don't apply to undoing a mark out.
+**Marking a crew inside.** These five don't apply to undoing a mark out.
 
 - A crew is marked inside with the cavers and times that were booked. By the officer's figures at that moment, each crossing has its full time, and the way out ends within the longest stay.
 - It's marked at most 15 minutes early, never so early that it would outlast the stay, and before its way out begins.
 - While a crew is overdue, only a safety officer marks another inside. A crew that's only unaccounted for stops nobody.
+- The same goes while a caver who is inside has missed an extra way out: it has ended, and they've been given no other since it began.
 - Only a safety officer marks a crew that has missed its way in, if going in at that minute would meet another trip's way out, booked or extra. That isn't checked until the way in has ended.
 
 **Once a crew has been marked inside**
@@ -68,7 +69,7 @@ The rest is proved of single steps in the server. Passing a form's entries to th
 - The test for clashes refuses a trip only if it does clash, so a crew may follow right behind another's last caver.
 - The test for a late mark refuses it only if the way in has ended and the crew would meet another coming out.
 - The roll call is made from every crew that's marked inside, and has just those of its cavers who haven't been marked out.
-- The server sends every trip that's overdue or unaccounted for to the alerts, however old it is.
+- The server sends every trip that's inside or unaccounted for to the alerts, however old it is.
 - Marking out by name marks those cavers and no others, and an undo leaves everyone else's mark as it was.
 
 ### Where the proofs stop
@@ -92,7 +93,7 @@ The rest is proved of single steps in the server. Passing a form's entries to th
 
 - That the server accepts, saves and logs just what it should. src/model.tests compares it with a plain model over generated mornings, and scenes try races, crashes and a clock that's put back.
 - That a crew waits for one that comes out first.
-- That an undo takes back each freed extra way out that still fits, and who has missed one.
+- That an undo takes back each freed extra way out that still fits, and which cavers and times are named when one is missed.
 - That a delay is only refused when it has to be, that the refusal names the trips, and that the logbook has each trip's old and new times.
 - Who may read what, and who may delay the day, invite people and give roles. Tests that find each route by themselves look for a reply that tells a visitor about the dig, or tells an email address to anyone but an officer.
 - The offer of nearest times (against trying every minute), the offer of a later extra way out, and the wording of the logbook's entries.

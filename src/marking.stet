@@ -35,6 +35,7 @@ export mutation mark_inside(user: User, edit db: State, edit tx: Tx, seen: Seen<
   if not access.is_officer(user) {
     check_meets_nobody_if_late(db, seen.value.id, saved.trip, now)
     check_nobody_is_overdue(db, now)
+    check_nobody_is_missing(db, now)
   }
 
   history.revise(edit db, seen.value.id, saved, trip)
@@ -237,6 +238,17 @@ fn check_nobody_is_overdue(db: State, now: Minute) {
     if other.trip.is_overdue(now) {
       fail calls.invalid(
         "{other.trip.name} is overdue, and may be in the squeeze. Until it's out, only a safety officer can send a crew in."
+      )
+    }
+  }
+}
+
+// So may a caver who has missed an extra way out, or they may be stuck in it.
+fn check_nobody_is_missing(db: State, now: Minute) {
+  for (_, other) in schedule.trips_inside(db) {
+    if other.trip.missed_extras(now) is [(crossing, cavers), ..] {
+      fail calls.invalid(
+        "{trips.names(cavers)} of {other.trip.name} missed the extra way out at {crossing.times_on(day_of(now))}, and may be in the squeeze. For now, only a safety officer can send a crew in."
       )
     }
   }

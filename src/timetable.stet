@@ -38,11 +38,11 @@ export query day(user: User, db: State, now: Now, chosen: Date?) -> Day {
 pub data Watch { inside: List<ListedTrip>, unmarked: List<ListedTrip>, near: List<ListedTrip> }
 
 export query watch(user: User, db: State, now: Now) -> Watch {
-  // Once its way out has ended, a trip is sent to every screen until someone has settled it.
+  // Every screen is sent each crew that's inside, and each unsettled trip whose way out has ended.
   claim every id: Text {
     if db.reservations.row(id)?.trip is some(it)
-        and it.status is :booked | :inside(_)
-        and it.plan.exit().end <= minute_of(now) {
+        and (it.status is :inside(_)
+          or (it.status is :booked and it.plan.exit().end <= minute_of(now))) {
       succeeds
         and any shown in (if it.status is :booked { result.unmarked } else { result.inside }) {
           shown.id == id and shown.trip == it

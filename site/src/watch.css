@@ -13,6 +13,8 @@
 .overdue-alert :global(:is(a, p, svg)) { color: inherit }
 .overdue-alert strong { font-size: 1.25rem; font-weight: 700 }
 
+.missed-alert { border: 2px solid #c62f24 }
+
 /* So that it isn't only the color that tells a warning from an overdue alert. */
 .unaccounted-warning { border: 2px dashed color-mix(in srgb, currentColor 45%, transparent) }
 

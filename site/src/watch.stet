@@ -1,7 +1,7 @@
 // What whoever keeps watch at the entrance needs to know right now.
 import icons { Icon }
 import time { Date }
-import ../../share/site_time { clock, clock_on, day_of, day_text, length_text, minutes_per_day }
+import ../../share/site_time { Minute, clock, clock_on, day_of, day_text, length_text, minutes_per_day }
 import ../../share/traffic { ListedTrip }
 import ../../share/trips { Trip, names }
 import ../../src/timetable { Watch }
@@ -10,6 +10,7 @@ import ./dig_clock
 // This is on every screen, since nothing else in the app matters as much.
 pub view Alerts(watch: Watch) {
   <OverdueAlerts inside={watch.inside}/>
+  <MissedAlerts inside={watch.inside}/>
   <UnaccountedWarnings unmarked={watch.unmarked}/>
 }
 
@@ -42,6 +43,20 @@ fn later_ways_out(trip: Trip, today: Date) -> Text {
   text
 }
 
+view MissedAlerts(inside: List<ListedTrip>) {
+  for listed in inside {
+    for i, (crossing, who) in listed.trip.missed_extras(dig_clock.now) key i {
+      <div class="alert danger missed-alert" role="alert">
+        <Icon name={icons.triangle_alert}/>
+        <p>
+          <a href="/trips/{listed.id}"><strong>"{names(who)} missed an extra way out."</strong></a>
+          " Still inside with {listed.trip.name}, and should have come out at {crossing.times_on(dig_clock.today)}."
+        </p>
+      </div>
+    }
+  }
+}
+
 // The latest comes first, so that it isn't lost under old trips that nobody has settled.
 view UnaccountedWarnings(unmarked: List<ListedTrip>) {
   for listed in unmarked.reversed() if listed.trip.is_unaccounted_for(dig_clock.now) {
@@ -66,9 +81,9 @@ pub view RightNow(watch: Watch) {
   <dl class="stats right-now">
     <div id="squeeze-now">
       <dt>"The squeeze now"</dt>
-      if watch.inside.any(listed => listed.trip.is_overdue(dig_clock.now)) {
+      if why_keep_clear(watch.inside, dig_clock.now) is some(reason) {
         <dd class="danger">"Keep clear"</dd>
-        <dd>"An overdue crew may be coming out"</dd>
+        <dd>{reason}</dd>
         if @current.last() is some(last) {
           <dd>
             "{last.crossing.direction.title} by the timetable: {@crews}, until {clock(last.crossing.end)}"
@@ -96,6 +111,12 @@ pub view RightNow(watch: Watch) {
     </div>
     <RollCall inside={watch.inside}/>
   </dl>
+}
+
+fn why_keep_clear(inside: [ListedTrip], now: Minute) -> Text? {
+  if inside.any(it => it.trip.is_overdue(now)) { return "An overdue crew may be coming out" }
+  if inside.all(it => it.trip.missed_extras(now).is_empty()) { return none }
+  "Someone who missed an extra way out may be in it"
 }
 
 view RollCall(inside: List<ListedTrip>) {
