@@ -1,0 +1,2 @@
+
+1042314440 18743 28 2 4897
