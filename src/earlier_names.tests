@@ -4,10 +4,16 @@
 // - Map is Gus, who is inside until 15:00, with an extra way out at 11:30. Its task has one too.
 // - Ghost is Di, booked in at 11:05 and out at 11:20. Scan is Ed, in at 12:10 and out at 16:00.
 // - Lerato leads them all, Pieter has been invited, and a caver is named only U+3164.
-import test_tabs { css }
+import calls { Edit }
+import test_tabs { BrowserTab, css }
 import server/scenarios { TestClient, wait }
+import ../share/requests { Request }
 import ./account { signed_in }
+import ./booking
+import ./dig { times, tuesday }
 import ./main { play_on }
+import ./people
+import ./roster { Details }
 import ./timetable
 
 with scenarios, test_tabs
@@ -35,5 +41,55 @@ test "a crew whose name turns text around has an alert that reads forwards, and 
     tab.click("Mark out: Survey")
     tab.click("Everyone is out")
     expect tab.count(css(".overdue-alert")) == 0
+  })
+}
+
+fn expect_forwards(tab: BrowserTab) {
+  expect not tab.texts(css("main"))[0].chars
+    .any(c => c is '\u{202a}'..='\u{202e}' | '\u{2066}'..='\u{2069}')
+}
+
+test "nothing is turned around in the timetable, the questions before a mark or the logbook" {
+  set_time_limit(120s)
+  play_at_noon(lerato => {
+    tab = signed_in("admin").open_tab("/")
+    for (button, answer) in [
+      ("Confirm on the surface: Ghost", "Everyone is on the surface"),
+      ("Mark inside: Scan", "They're inside"),
+      ("Mark out: Map", "Everyone is out"),
+    ] {
+      tab.click(button)
+      expect_forwards(tab)
+      tab.click(answer)
+      expect tab.count(css("dialog")) == 0
+    }
+
+    expect lerato.send(Server.timetable.watch()).inside.map(it => it.trip.plan.names())
+      == ["Ann, Bo", "Ed"]
+    tab.visit("/logbook")
+    expect_forwards(tab)
+  })
+}
+
+test "such a name may stay while something else is changed, and may be put right" {
+  play_at_noon(lerato => {
+    wait(24h)  // The data has that day's idempotency keys, and a scene's clients use the same ones.
+    officer = signed_in("admin")
+    scan = (lerato.send(Server.timetable.watch()).unmarked.last() else never).id
+    was = lerato.send(Server.booking.request_for(scan))
+    later = Request { ..was, times: times("13:00", "16:30", day: tuesday) }
+    _ = lerato.send(Server.booking.change(scan, Edit.of(was, later)))
+    expect lerato.send(Server.booking.change(scan, Edit.of(later, Request {
+      ..later,
+      name: "Scans\u{202e}",
+    }))) fails e and e.kind is :invalid
+
+    for listed in officer.send(Server.roster.list()) {
+      slower = Details { ..listed.details, own_pace: 6 }
+      _ = officer.send(Server.roster.change(listed.id, Edit.of(listed.details, slower)))
+    }
+
+    officer.send(Server.people.invite("Pieter\u{202e}", "pieter@example.com", :member))
+    _ = lerato.send(Server.booking.change(scan, Edit.of(later, Request { ..later, name: "Scan" })))
   })
 }

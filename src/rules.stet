@@ -2,6 +2,7 @@
 import ../share/site_time { Minute, minutes_per_day }
 import ../share/trips { Status, Trip }
 import ./caver_names
+import ./naming { name_problem, task_problem }
 import ./schedule { is_timed_by_current_limits }
 import ./state { State }
 
@@ -17,6 +18,13 @@ pub fn new_names_are_free(before: State, after: State) -> Bool {
     caver => caver.name,
     name => after.cavers.count_by(it => it.name, caver_names.key_of(name)) == 1,
   )
+}
+
+pub fn new_names_can_be_read(before: State, after: State) -> Bool {
+  after.names.all_new_values(before.names, name => name, name => name_problem(name) is none)
+    and after.cavers.all_new_values(before.cavers, it => it.name, name => name_problem(name) is none)
+    and after.reservations.all_new_values(before.reservations, it => it.trip.name, name => name_problem(name) is none)
+    and after.reservations.all_new_values(before.reservations, it => it.trip.task, task => task_problem(task) is none)
 }
 
 pub fn keeps_trips(before: State, after: State) -> Bool {

@@ -108,6 +108,7 @@ pub State is saved_state.Stored {
     proved require kept_may_set
 
     tx.guard_rule("no caver is given another's name", rules.new_names_are_free(before, after))
+    tx.guard_rule("a new name or task can be read", rules.new_names_can_be_read(before, after))
 
     may_change = is_officer
       or rules.keeps_trips(before, after)

@@ -75,6 +75,16 @@ test "the rules let an earlier release's namesakes be timed or renamed" {
   expect rules.new_names_are_free(before, after)
 }
 
+test "a new name or task can be read" {
+  (attempt, trip) = (Attempt {}, trip_for(["a"], 200, 300))
+  rule = "a new name or task can be read"
+  (name, broken) = each<(Text, Text?)>(("Zoë", none), ("Zoë\u{202e}", rule), ("\u{2800}", rule))
+  expect attempt.broken_rule(db => db.names.put("ann", name)) == broken
+  expect attempt.broken_rule(db => db.cavers.put("b", Caver { name })) == broken
+  expect attempt.saving(Trip { ..trip, name }) == broken
+  expect attempt.saving(Trip { ..trip, task: "\u{2066}" }) == rule
+}
+
 test "a trip that can still go in is timed by the current limits" {
   rule = "a trip that can still go in is timed by the current limits"
   attempt = Attempt { now: each(120, 299) }
