@@ -49,6 +49,7 @@ None.
 - The safety officer sets a usual pace, and may give any caver their own.
 - A new dig starts with 5 minutes a person and a longest stay of 6 hours. A pace is 1 to 120 minutes, and the longest stay is 10 minutes to 24 hours.
 - A caver can't be added with another's name, or renamed to it. Case doesn't count, and nor do characters that can't be seen, extra spaces or the kind of space. If an earlier release saved such a pair, either can be renamed, or keep its name and be given new minutes.
+- A name or a task that only an earlier release would accept can be kept while something else is changed, and such a caver can still be put in a crew. README.md says which are refused.
 - When times don't fit, the form offers the nearest that do, up to 12 hours away and at least 5 minutes from now. It prefers moving the whole trip to changing its length.
 - A trip can be changed or cancelled until it's marked inside. A change by hand needs a way in that hasn't passed. A cancelled trip leaves the timetable.
 - Someone who is no longer a team leader can't manage the trips that they reserved. The safety officer can.

@@ -8,6 +8,8 @@ Open http://127.0.0.1:8081 and sign in with those, as the first safety officer. 
 
 An overdue crew is shown at the top of each signed-in screen. Below that is an alert for each caver who has missed an extra way out, and then a warning for each crew that's unaccounted for: its way out has ended, and nobody marked it inside. The warning stays until the trip's leader or a safety officer cancels the trip, gives it new times, or confirms that its cavers are on the surface. Nobody is phoned or mailed, so someone has to keep watch. Any safety officer can demote or disable another. NOTES.md has the rules.
 
+A crew's or a caver's name may have 60 characters, an account's 100, and a task 200. A new or changed one is refused if it has any of U+202A–U+202E or U+2066–U+2069, which turn the text after them around. A name is also refused if it has only spaces, U+2800 and characters that can't be seen, meaning control characters and those that Unicode calls default-ignorable. That's the limit of the check: any other character counts as seen, even if some font draws it blank. Names that were saved before stay as they are. The alerts, the timetable, the questions before a mark and the logbook leave those nine characters out, but elsewhere, as in a refusal that quotes such a name, they may still turn text around.
+
 The roster refuses a name that differs from another only in case, spacing or characters that can't be seen. Look-alike letters from other alphabets stay different, so "Bo" with a Cyrillic о is accepted beside "Bo".
 
 If a caver is marked out by mistake, that can't be undone while another trip has that caver, or has taken their crew's booked way out. So once that other crew has gone in, they can't be put back on the first crew's roll call.
@@ -87,6 +89,7 @@ The rest is proved of single steps in the server. Passing a form's entries to th
 - Every change to a trip adds an entry about that trip to the logbook.
 - Only an officer sets someone else's name.
 - No caver is added with another's name, or renamed to it. Which names count as the same is only tested.
+- No new or changed name or task is one of those that are refused above. Which those are is only tested.
 - A server won't start on another release's rows if two trips meet head on or need the same caver, or a caver is inside twice. Those checks are tested on changes, and not at a start.
 
 ## What's only tested
@@ -96,6 +99,7 @@ The rest is proved of single steps in the server. Passing a form's entries to th
 - That an undo takes back each freed extra way out that still fits, and which cavers and times are named when one is missed.
 - That a delay is only refused when it has to be, that the refusal names the trips, and that the logbook has each trip's old and new times.
 - Who may read what, and who may delay the day, invite people and give roles. Tests that find each route by themselves look for a reply that tells a visitor about the dig, or tells an email address to anyone but an officer.
+- That an earlier release's data with such names opens, reads forwards and can be marked. src/earlier_data/ is a small sample of it.
 - The offer of nearest times (against trying every minute), the offer of a later extra way out, and the wording of the logbook's entries.
 - That a mark is saved first time while its question is true, and that an open question stays true. Each kind of change is tried before it's asked, while it's open, and while the page is offline.
 - All that the page shows, including the question before a late mark. Its tests look for the alerts at a list of addresses that has every screen, as each role and as a visitor. They also read back the figures, measure the drawing, and set the server's clock apart from the device's.

@@ -17,7 +17,7 @@ pub fn ListedTrip.version(self) -> Version { Version { id: @id, revision: @revis
 pub data Turn { trip_id: Text, trip: Trip, crossing: Crossing, extra_for: Text? }
 
 pub fn Turn.who(self) -> Text {
-  if @extra_for is some(cavers) { "{@trip.name} (extra for {cavers})" } else { @trip.name }
+  if @extra_for is some(cavers) { "{@trip.label()} (extra for {cavers})" } else { @trip.label() }
 }
 
 // The turns that block the squeeze at some time in this range, earliest first.

@@ -2,6 +2,7 @@
 import ./cavers { Name, Pace }
 import ./passage { Crossing, Direction }
 import ./site_time { Minute, minutes_per_day }
+import ./text_direction { forwards }
 
 pub type Task = Text where it.char_count() <= 200, "Keep the task to 200 characters."
 
@@ -12,7 +13,7 @@ pub type Stay = Int where 10 <= it <= minutes_per_day, "Enter from 10 to 1,440 m
 // changed.
 pub data Member { key id: Text, name: Name, pace: Pace }
 
-pub fn names(crew: [Member]) -> Text { crew.map(member => Text(member.name)).join(", ") }
+pub fn names(crew: [Member]) -> Text { crew.map(member => forwards(member.name)).join(", ") }
 pub fn ids_of(crew: [Member]) -> List<Text> { crew.map(member => copy member.id) }
 pub fn has_caver(crew: [Member], id: Str) -> Bool { crew.any(member => member.id == id) }
 
@@ -304,7 +305,10 @@ pub fn Trip.last_out(self) -> List<Member> {
   @plan.crew.filter(it => @status is :out(_, _) and not @out_ahead.has(it.id))
 }
 
+// The crew's name, as it's put in a sentence.
+pub fn Trip.label(self) -> Text { forwards(@name) }
+
 // A crew keeps its name from day to day, so this says which day's trip is meant.
 pub fn Trip.title(self) -> Text {
-  "{@name} on {site_time.day_text(site_time.day_of(@plan.entry_at))}"
+  "{@label()} on {site_time.day_text(site_time.day_of(@plan.entry_at))}"
 }

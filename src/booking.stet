@@ -7,6 +7,7 @@ import ../share/traffic { Version }
 import ../share/trips { Trip }
 import ./access
 import ./history
+import ./naming
 import ./planning
 import ./state { Reservation, State }
 
@@ -67,6 +68,9 @@ fn as_request(trip: Trip) -> Request {
 }
 
 fn checked_trip(db: State, id: Str, request: Request, now: Moment) -> Trip {
+  was = db.reservations.get(id)?.trip
+  if was?.name != request.name { naming.check_name(request.name) }
+  if was?.task != request.task { naming.check_task(request.task) }
   plan = planning.future_plan(db, request.caver_ids, request.times, minute_of(now))
   trip = Trip { name: request.name, task: request.task, plan }
   planning.check_fits(db, id, trip)

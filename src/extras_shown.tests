@@ -1,8 +1,10 @@
 // Where extra ways out are shown. Survey is Ann, Bo and Gus, who come out at 15:00–15:19.
+import calls { Edit }
 import test_tabs { css }
 import server/scenarios { becomes_true, kill, start }
 import ./dig { Dig, pick_caver, thursday }
 import ./main { play }
+import ./roster { Details }
 
 with scenarios, test_tabs
 
@@ -95,6 +97,25 @@ test "a later extra way out lifts nothing that being overdue brings, and the ale
       == ["Bo is overdue with Survey, and can't go in again until marked out."]
     tab.click("Reserve both ways")
     expect tab.texts(css(".trip-crew")) == ["Bo, Cy, Gus"]
+  })
+}
+
+test "a name in a right-to-left script is kept apart from the figures that follow it" {
+  play(() => {
+    dig = Dig()
+    _ = dig.officer.send(
+      Server.roster.change(
+        dig.ids("Cy")[0],
+        Edit.of(Details { name: "Cy" }, Details { name: "ليلى" }),
+      )
+    )
+    id = dig.reserve("مسح", "Cy", "11:00", "11:05")
+    dig.mark_inside(id)
+    dig.give_as_officer(id, "Cy", "11:30")
+    dig.wait_until("11:10")
+    tab = dig.pieter.open_tab("/")
+    expect tab.has_text(css(".overdue-alert"), "Extra way out for ليلى: 11:30–11:35.")
+    expect tab.texts(css(".overdue-alert bdi, .turn bdi")) == ["ليلى", "مسح", "مسح", "مسح"]
   })
 }
 

@@ -1,7 +1,16 @@
 // What a new name or task may have in it. This isn't in their types, since an earlier release's
 // have to open, and may stay as they are.
+import calls
 import ../share/text_direction { turns_text }
 import ./caver_names
+
+pub fn check_name(name: Str) {
+  if name_problem(name) is some(problem) { fail calls.invalid(problem, field: "name") }
+}
+
+pub fn check_task(task: Str) {
+  if task_problem(task) is some(problem) { fail calls.invalid(problem, field: "task") }
+}
 
 pub fn name_problem(name: Str) -> Text? {
   if task_problem(name) is some(problem) { return problem }

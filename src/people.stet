@@ -9,6 +9,7 @@ import server/password_reset
 import ./account
 import ./account { UserName }
 import ./account_mail
+import ./naming
 import ../share/roles { Role }
 import ./state { database, State }
 
@@ -60,6 +61,7 @@ Invitation is backend.Change {
   fn save(self, staff: Staff, edit db: State, edit tx: Tx) {
     member = password_reset.invite(edit tx, @email, members.as_staff(staff), database)
     members.set_role(edit tx, member.id, @role.rank, members.as_staff(staff), database)
+    if db.names.get(member.id) != @name { naming.check_name(@name) }
     db.names.put(member.id, @name)
   }
 }

@@ -6,6 +6,7 @@ import server/backend { Staff, Tx, User }
 import ../share/cavers { Caver, Name, Pace }
 import ../share/site_time { Minute, day_of, day_text, minute_of }
 import ./caver_names
+import ./naming
 import ./retiming
 import ./schedule
 import ./state { State }
@@ -70,8 +71,12 @@ fn find(db: State, id: Str) -> Caver {
 }
 
 fn save(edit db: State, id: Str, details: Details, now: Minute) {
-  // One of an earlier release's pair of namesakes can still be given their own minutes.
-  if db.cavers.get(id)?.name != details.name { check_name_is_free(db, id, details.name) }
+  // A caver can keep a name that only an earlier release accepted, and be given their own minutes.
+  if db.cavers.get(id)?.name != details.name {
+    naming.check_name(details.name)
+    check_name_is_free(db, id, details.name)
+  }
+
   db.cavers.put(id, Caver { name: details.name, own_pace: details.own_pace })
   retiming.apply(edit db, now)
 }

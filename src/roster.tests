@@ -1,6 +1,7 @@
 import random
 import test_tabs { css }
 import server/scenarios { wait }
+import ../share/text_direction
 import ./account { signed_in }
 import ./dig { Dig }
 import ./main { play }
@@ -65,7 +66,9 @@ test "a name that reads like another caver's is refused, and one that doesn't is
   seed: u64,
 ) {
   var rng = random.new(seed)
-  (taken, name) = (disguised(edit rng), disguised(edit rng))
+
+  // Only an earlier release's name can have a character that turns text around.
+  (taken, name) = (disguised(edit rng), text_direction.forwards(disguised(edit rng)))
   var db = roster_of([taken, "Cy"])
   for id in ["new", "1"] {
     expect save(edit db, id, Details { name }, 0) fails e

@@ -1,4 +1,5 @@
 // A checkbox for each of some cavers.
+import ../../share/text_direction { forwards }
 import ../../share/trips { Member }
 
 // `ticked` has their ids.
@@ -12,7 +13,7 @@ pub view CaverTicks(legend: Str, cavers: List<Member>, edit ticked: Set<Text>) {
           checked={@ticked.has(member.id)}
           on.change={if checked { @ticked.add(member.id) } else { @ticked.swap_remove(member.id) }}
         />
-        {member.name}
+        {forwards(member.name)}
       </label>
     }
   </fieldset>

@@ -2,6 +2,7 @@
 import icons { Icon }
 import time { Date }
 import ../../share/site_time { clock_on, length_text }
+import ../../share/text_direction { forwards }
 import ../../share/traffic { ListedTrip, Turn }
 import ../../share/trips { names }
 import ./dig_clock
@@ -16,7 +17,7 @@ pub view TripRow(listed: ListedTrip, day: Date) {
   <li class="trip">
     <div>
       <p class="row">
-        <a class="trip-name" href="/trips/{listed.id}">{listed.trip.name}</a>
+        <a class="trip-name" href="/trips/{listed.id}">{listed.trip.label()}</a>
         <StatusBadge trip={listed.trip}/>
       </p>
       <p class="trip-crew">{names(@plan.crew.filter(it => not @already_out.has(it)))}</p>
@@ -24,7 +25,7 @@ pub view TripRow(listed: ListedTrip, day: Date) {
         <p class="success trip-out">"Already out: {names(@already_out)}"</p>
       }
       <small class="trip-times">
-        "{clock_on(@plan.entry_at, day)} to {clock_on(@plan.exit().end, day)} · {length_text(@plan.stay())} · led by {listed.leader}"
+        "{clock_on(@plan.entry_at, day)} to {clock_on(@plan.exit().end, day)} · {length_text(@plan.stay())} · led by {forwards(listed.leader)}"
       </small>
     </div>
     <MarkButton listed={listed}/>
@@ -45,10 +46,10 @@ pub view TurnRow(turn: Turn) {
     <div>
       <strong class="number">{@crossing.times()}</strong>
       if turn.extra_for is some(cavers) {
-        <small>"{turn.trip.name}, extra way out for {cavers}"</small>
+        <small><bdi>{turn.trip.label()}</bdi>", extra way out for {cavers}"</small>
       } else {
         <small>
-          "{turn.trip.name}, {turn.trip.headcount(@crossing.direction)} {@crossing.direction.verb}"
+          <bdi>{turn.trip.label()}</bdi>", {turn.trip.headcount(@crossing.direction)} {@crossing.direction.verb}"
         </small>
       }
     </div>

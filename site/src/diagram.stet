@@ -90,7 +90,7 @@ fn span_of(trip: Trip) -> Span {
 }
 
 fn Bar.title(self) -> Text {
-  if @extra is some(extra) { "{@trip.name}, extra: {names(extra.crew)}" } else { @trip.name }
+  if @extra is some(extra) { "{@trip.label()}, extra: {names(extra.crew)}" } else { @trip.label() }
 }
 
 fn Bar.detail(self) -> Text {
@@ -106,10 +106,10 @@ fn Bar.labeled(self, is_wide: Bool) -> Labeled {
 
 fn Bar.summary(self) -> Text {
   if @extra is some(extra) {
-    return "{@trip.name}: extra way out for {names(extra.crew)}, {extra.crossing().times()}"
+    return "{@trip.label()}: extra way out for {names(extra.crew)}, {extra.crossing().times()}"
   }
 
-  "{@trip.name}: in {@trip.plan.entry().times()}, out {@trip.plan.exit().times()}"
+  "{@trip.label()}: in {@trip.plan.entry().times()}, out {@trip.plan.exit().times()}"
 }
 
 view Hours(window: Span) {
@@ -149,7 +149,7 @@ view Route(bar: Bar, window: Span, narrow: Placing, wide: Placing) {
       <Block crossing={extra.crossing()} crew={extra.crew} tip={bar.summary()} window={window}/>
     } else {
       for crossing in @trip.booked_crossings() key crossing.direction {
-        tip = "{@trip.name} {crossing.direction.verb}, {crossing.times()}"
+        tip = "{@trip.label()} {crossing.direction.verb}, {crossing.times()}"
         <Block crossing={crossing} crew={@trip.plan.crew} tip={tip} window={window}/>
       }
     }
@@ -160,7 +160,7 @@ view Route(bar: Bar, window: Span, narrow: Placing, wide: Placing) {
       style.width="{window.width(bar.span.from, bar.span.to)}%"
     >
       <span class="label">
-        <strong>{bar.title()}</strong>
+        <strong dir="ltr">{bar.title()}</strong>
         <span class.headcount={@is_stay}>{bar.detail()}</span>
       </span>
     </div>

@@ -1,5 +1,6 @@
 // Who did what, and when.
 import extra/data_table { DataTable, Query }
+import ../../share/text_direction { forwards }
 import ../../src/logbook
 import ./layout { Shell }
 
@@ -34,9 +35,9 @@ view LogbookScreen(
   <DataTable table={@table} label="Logbook" empty="Nothing has happened yet.">
     view cell(line, field) {
       if field == "text" and line.trip_id is some(trip_id) {
-        <span>"{line.text} " <a href="/trips/{trip_id}">"Open"</a></span>
+        <span>"{forwards(line.text)} " <a href="/trips/{trip_id}">"Open"</a></span>
       } else {
-        "{@table.cell_text(line, field)}"
+        {forwards(@table.cell_text(line, field))}
       }
     }
   </DataTable>

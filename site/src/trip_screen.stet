@@ -5,6 +5,7 @@ import icons { Icon }
 import extra/data_table
 import widgets/dialog
 import ../../share/site_time { clock, clock_on, day_of, day_text, length_text }
+import ../../share/text_direction { forwards }
 import ../../share/traffic { ListedTrip }
 import ../../share/trips { Plan, Trip, names }
 import ../../src/booking
@@ -57,7 +58,7 @@ view TripScreen(id: Text) at "/trips/{id}" in Shell {
       <h2>"History"</h2>
       <ol class="list history">
         for line in @lines {
-          <li><div><p>{line.text}</p><small>"{line.time} · {line.person}"</small></div></li>
+          <li><div><p>{forwards(line.text)}</p><small>"{line.time} · {line.person}"</small></div></li>
         }
       </ol>
     </section>

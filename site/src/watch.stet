@@ -1,6 +1,5 @@
 // What whoever keeps watch at the entrance needs to know right now.
 import icons { Icon }
-import time { Date }
 import ../../share/site_time { Minute, clock, clock_on, day_of, day_text, length_text, minutes_per_day }
 import ../../share/traffic { ListedTrip }
 import ../../share/trips { Trip, names }
@@ -22,25 +21,23 @@ view OverdueAlerts(inside: List<ListedTrip>) {
       <Icon name={icons.siren}/>
       <p>
         <a href="/trips/{listed.id}">
-          <strong>"{listed.trip.name} is {how_long} overdue."</strong>
+          <strong>"{listed.trip.label()} is {how_long} overdue."</strong>
         </a>
         " {names(listed.trip.cavers_inside())} should have been out by {clock_on(due, dig_clock.today)}."
-        {later_ways_out(listed.trip, dig_clock.today)}
+        <LaterWaysOut trip={listed.trip}/>
       </p>
     </div>
   }
 }
 
-fn later_ways_out(trip: Trip, today: Date) -> Text {
-  var text = ""
-  for extra in trip.held_extras() {
+// Without the <bdi>, a name in a right-to-left script would swap the two times that follow it.
+view LaterWaysOut(trip: Trip) {
+  for extra in trip.held_extras() key extra.start {
     awaited = extra.crew.filter(it => trip.has_inside(it.id))
     if extra.start > trip.plan.exit_at and not awaited.is_empty() {
-      text.add(" Extra way out for {names(awaited)}: {extra.crossing().times_on(today)}.")
+      " Extra way out for "<bdi>{names(awaited)}</bdi>": {extra.crossing().times_on(dig_clock.today)}."
     }
   }
-
-  text
 }
 
 view MissedAlerts(inside: List<ListedTrip>) {
@@ -50,7 +47,7 @@ view MissedAlerts(inside: List<ListedTrip>) {
         <Icon name={icons.triangle_alert}/>
         <p>
           <a href="/trips/{listed.id}"><strong>"{names(who)} missed an extra way out."</strong></a>
-          " Still inside with {listed.trip.name}, and should have come out at {crossing.times_on(dig_clock.today)}."
+          " Still inside with {listed.trip.label()}, and should have come out at {crossing.times_on(dig_clock.today)}."
         </p>
       </div>
     }
@@ -65,7 +62,7 @@ view UnaccountedWarnings(unmarked: List<ListedTrip>) {
     <div class="alert warning unaccounted-warning" role="alert">
       <Icon name={icons.circle_question_mark}/>
       <p>
-        <a href="/trips/{listed.id}"><strong>"{listed.trip.name} is unaccounted for."</strong></a>
+        <a href="/trips/{listed.id}"><strong>"{listed.trip.label()} is unaccounted for."</strong></a>
         " {listed.trip.plan.names()} should have been out by {clock(due)}{on_day}, but nobody marked them inside."
       </p>
     </div>
