@@ -1,8 +1,9 @@
 // Rows have to be readable to their ends, however long their names are.
 import test_tabs { css }
-import server/scenarios { wait }
+import server/scenarios { move_clock, wait }
 import ./dig { Dig }
 import ./main { play }
+import ./people
 import ./roster { Details }
 
 with scenarios, test_tabs
@@ -45,5 +46,32 @@ test "the running order and a trip's extra ways out are read to their ends" {
       expect not tab.overflows_horizontally(css(".extras small"))
         and not tab.overflows_horizontally(css("html"))
     }
+  })
+}
+
+test "no list cuts a row off, and no screen scrolls sideways, with the longest names at any width" {
+  set_time_limit(120s)
+  play(() => {
+    var dig = Dig()
+    word = each("W".repeat(59), "Wide word ".repeat(6).first_bytes(59))
+    cavers = List.filled_by(4, i => Text("{word}{i}"))
+    dig.officer.send(
+      Server.people.invite("{word}{word.first_bytes(41)}", "{"w".repeat(60)}@example.com", :leader)
+    )
+    id = crew_inside(edit dig, "{word}s", cavers.map(it => it[..]))
+    move_clock(4h)  // The crew is overdue, and has missed its extra way out.
+    tab = dig.officer.open_tab("/")
+    var cut_off = List<Text>()
+    for address in ["/", "/trips/{id}", "/people"] {
+      tab.visit(address)
+      for width in [320, 390, 700, 900, 1280] {
+        tab.resize(width, 800)
+        for part in ["html", ".list :is(li, li > div, p, small, strong)", ".alert p"] {
+          if tab.overflows_horizontally(css(part)) { cut_off.push("{address} at {width}: {part}") }
+        }
+      }
+    }
+
+    expect cut_off.join("\n") == ""
   })
 }
