@@ -43,6 +43,7 @@ None.
 ## Other rules that a user would notice
 
 - In the drawing, a crossing is never narrower than about 10 pixels, so short ones may seem to overlap. The running order has the exact times.
+- A row in a list wraps, so the running order and a trip's extra ways out can be read to their ends at any width. Only the drawing shortens a long name.
 - All times are South African (UTC+2), whatever the device's zone. An open screen sets its clock by the server's every half minute.
 - A way out that's earlier on the clock than its way in is on the next day.
 - A crew may follow right behind another's last caver, so both may be in the squeeze together. Its first caver has to start after that one, and be through after them.

@@ -102,7 +102,7 @@ The rest is proved of single steps in the server. Passing a form's entries to th
 - That an earlier release's data with such names opens, reads forwards and can be marked. src/earlier_data/ is a small sample of it.
 - The offer of nearest times (against trying every minute), the offer of a later extra way out, and the wording of the logbook's entries.
 - That a mark is saved first time while its question is true, and that an open question stays true. Each kind of change is tried before it's asked, while it's open, and while the page is offline.
-- All that the page shows, including the question before a late mark. Its tests look for the alerts at a list of addresses that has every screen, as each role and as a visitor. They also read back the figures, measure the drawing, and set the server's clock apart from the device's.
+- All that the page shows, including the question before a late mark. Its tests look for the alerts at a list of addresses that has every screen, as each role and as a visitor. They also read back the figures, measure the drawing and the lists, and set the server's clock apart from the device's.
 
 ## The code
 

@@ -7,6 +7,12 @@
 .inward { --way: #f5b13d; --way-text: light-dark(#8a5200, #f5b13d) }
 .outward { --way: #6ec6f0; --way-text: light-dark(#0b628c, #6ec6f0) }
 
+/* A row's end may be its count or its day, so it wraps where the look would cut it off. */
+.list > li > div, .list small { white-space: normal }
+
+/* A name may be one word that's wider than a phone. */
+.list > li > div, .alert > p, .stats dd + dd, hgroup { overflow-wrap: anywhere }
+
 .inline-form { display: flex; flex-wrap: wrap; align-items: start; gap: 0.75rem }
 .inline-form > div { flex: 1 1 9rem }
 

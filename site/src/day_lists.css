@@ -1,5 +1,5 @@
 .trip { flex-wrap: wrap }
-.trip > div:first-child { flex: 1 1 12rem; display: grid; gap: 0.15rem; overflow-wrap: anywhere }
+.trip > div:first-child { flex: 1 1 12rem; display: grid; gap: 0.15rem }
 .trip-name { font-weight: 600; color: inherit }
 .turn.past > * { opacity: 0.6 }
 
