@@ -22,9 +22,21 @@ pub fn new_names_are_free(before: State, after: State) -> Bool {
 
 pub fn new_names_can_be_read(before: State, after: State) -> Bool {
   after.names.all_new_values(before.names, name => name, name => name_problem(name) is none)
-    and after.cavers.all_new_values(before.cavers, it => it.name, name => name_problem(name) is none)
-    and after.reservations.all_new_values(before.reservations, it => it.trip.name, name => name_problem(name) is none)
-    and after.reservations.all_new_values(before.reservations, it => it.trip.task, task => task_problem(task) is none)
+    and after.cavers.all_new_values(
+      before.cavers,
+      it => it.name,
+      name => name_problem(name) is none,
+    )
+    and after.reservations.all_new_values(
+      before.reservations,
+      it => it.trip.name,
+      name => name_problem(name) is none,
+    )
+    and after.reservations.all_new_values(
+      before.reservations,
+      it => it.trip.task,
+      task => task_problem(task) is none,
+    )
 }
 
 pub fn keeps_trips(before: State, after: State) -> Bool {

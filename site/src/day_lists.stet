@@ -49,7 +49,8 @@ pub view TurnRow(turn: Turn) {
         <small><bdi>{turn.trip.label()}</bdi>", extra way out for {cavers}"</small>
       } else {
         <small>
-          <bdi>{turn.trip.label()}</bdi>", {turn.trip.headcount(@crossing.direction)} {@crossing.direction.verb}"
+          <bdi>{turn.trip.label()}</bdi>
+          ", {turn.trip.headcount(@crossing.direction)} {@crossing.direction.verb}"
         </small>
       }
     </div>

@@ -58,7 +58,9 @@ view TripScreen(id: Text) at "/trips/{id}" in Shell {
       <h2>"History"</h2>
       <ol class="list history">
         for line in @lines {
-          <li><div><p>{forwards(line.text)}</p><small>"{line.time} · {line.person}"</small></div></li>
+          <li>
+            <div><p>{forwards(line.text)}</p><small>"{line.time} · {line.person}"</small></div>
+          </li>
         }
       </ol>
     </section>

@@ -1,6 +1,8 @@
 // What whoever keeps watch at the entrance needs to know right now.
 import icons { Icon }
-import ../../share/site_time { Minute, clock, clock_on, day_of, day_text, length_text, minutes_per_day }
+import ../../share/site_time {
+  Minute, clock, clock_on, day_of, day_text, length_text, minutes_per_day,
+}
 import ../../share/traffic { ListedTrip }
 import ../../share/trips { Trip, names }
 import ../../src/timetable { Watch }
@@ -35,7 +37,9 @@ view LaterWaysOut(trip: Trip) {
   for extra in trip.held_extras() key extra.start {
     awaited = extra.crew.filter(it => trip.has_inside(it.id))
     if extra.start > trip.plan.exit_at and not awaited.is_empty() {
-      " Extra way out for "<bdi>{names(awaited)}</bdi>": {extra.crossing().times_on(dig_clock.today)}."
+      " Extra way out for "
+      <bdi>{names(awaited)}</bdi>
+      ": {extra.crossing().times_on(dig_clock.today)}."
     }
   }
 }
@@ -62,7 +66,9 @@ view UnaccountedWarnings(unmarked: List<ListedTrip>) {
     <div class="alert warning unaccounted-warning" role="alert">
       <Icon name={icons.circle_question_mark}/>
       <p>
-        <a href="/trips/{listed.id}"><strong>"{listed.trip.label()} is unaccounted for."</strong></a>
+        <a href="/trips/{listed.id}">
+          <strong>"{listed.trip.label()} is unaccounted for."</strong>
+        </a>
         " {listed.trip.plan.names()} should have been out by {clock(due)}{on_day}, but nobody marked them inside."
       </p>
     </div>
