@@ -37,7 +37,7 @@ These hold for every change that the server saves, including any kind that's add
 - A crew is marked inside with the cavers and times that were booked. By the officer's figures at that moment, each crossing has its full time, and the way out ends within the longest stay.
 - It's marked at most 15 minutes early, never so early that it would outlast the stay, and before its way out begins.
 - While a crew is overdue, only a safety officer marks another inside. A crew that's only unaccounted for stops nobody.
-- The same goes while a caver who is inside has missed an extra way out: it has ended, and they've been given no other since it began.
+- Only a safety officer marks a crew inside while a caver has missed an extra way out. That means that it has ended, they're still inside, and they've been given no other since it began.
 - Only a safety officer marks a crew that has missed its way in, if going in at that minute would meet another trip's way out, booked or extra. That isn't checked until the way in has ended.
 
 **Once a crew has been marked inside**
@@ -108,10 +108,12 @@ The rest is proved of single steps in the server. Passing a form's entries to th
 
 Start with share/passage.stet, share/trips.stet and share/clashes.stet, which are the rules of the squeeze. src/state.stet has what's saved and what every change has to keep, src/rules.stet and src/extra_rules.stet spell those rules out, and src/access.stet says who may manage a trip. The screens are in site/src/. No table is private, since everyone who has an account may read them all. Email addresses stay with the accounts, and only officers see them.
 
-The drawing is plain markup, since Stet has no part for charts. It doesn't use extra/zoomable, which would scale its labels too: the whole day fits a phone, and the running order has the exact times. A very short crossing is drawn wider than its time, so on a narrow screen the two directions are set a little apart. Cavers are chosen for a mark or an extra way out by checkboxes, and not by the combobox, so that everyone in the crew is in view. Trips, crossings, accounts and a delay's moves are short lists with nothing to sort, so they use the look's list and not extra/data_table.
+The drawing is plain markup, since Stet has no part for charts. It doesn't use extra/zoomable, which would scale its labels too: the whole day fits a phone, and the running order has the exact times. A very short crossing is drawn wider than its time, so on a narrow screen the two directions are set a little apart. Cavers are chosen for a mark or an extra way out by checkboxes, and not by the combobox, so that everyone in the crew is in view. A mark's question is drawn in a dialog, and doesn't use `dialog.confirm`, whose words can't change while it's open. Trips, crossings, accounts and a delay's moves are short lists with nothing to sort, so they use the look's list and not extra/data_table.
 
 ## Putting it online
 Stet's pages are experimental, and `stet doc KNOWN.pages` lists their known bugs.
+
+Reload every open screen after an upgrade. One from an earlier release has no alert for a missed extra way out, and its marks are refused.
 
 On data from a release that had no warnings, every past trip that was never marked or cancelled gets one, until someone settles it. Such a release can't open the data again once a trip has been accounted for, so back it up first. Nor can a release from before extra ways out open the data once this one has saved a trip.
 
