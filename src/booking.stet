@@ -9,14 +9,18 @@ import ./access
 import ./history
 import ./naming
 import ./planning
+import ./schedule
 import ./state { Reservation, State }
 
 // Returns the new trip's id.
 export mutation reserve(user: User, edit db: State, edit tx: Tx, request: Request) -> Text {
+  claim if succeeds and schedule.has_no_clashes(old db) { schedule.has_no_clashes(db) }
+
   access.check_may_reserve(user)
   id = tx.new_id()
   trip = checked_trip(db, id, request, tx.now)
   db.reservations.insert(id, Reservation { leader_id: tx.user_id, trip })
+  proof schedule.changes_that_fit_bring_no_clash(old db, db)
   id
 }
 
