@@ -1,9 +1,5 @@
 # Notes
 
-## Open questions
-
-None.
-
 ## Rules that must always hold
 
 ### Who may see and do what
@@ -16,28 +12,25 @@ None.
 ### The passage
 
 - A crew going in and a crew coming out never have the squeeze at the same time. That includes extra ways out.
-- A crew may follow another, but none of its cavers ever passes one of that crew.
+- A crew may follow right behind another's last caver, so both may be in the squeeze together. None of its cavers ever passes one of that crew, so its first has to start after that last one, and be through after them.
 - A crossing blocks the squeeze for the minutes of everyone in the crew, added up.
 - Every way in has a way out. From the first person going in to the last person coming out is never longer than the allowed stay. Only a safety officer's extra way out may run past it.
 - While a caver is marked inside, nobody can take, move, shorten or delete any way out that's held for them, booked or extra. That includes their own leader and the safety officer.
 - An extra way out is only freed if all of its cavers are marked out before it begins. It never overlaps another way out of its own crew.
-- The booked way out alone decides when a crew is overdue.
+- A crew is *overdue* from the minute that its booked way out ends, so from 15:19 for 15:00–15:19, whatever extra ways out it has. Until it's marked out, the timetable says to keep the squeeze clear, and no team leader marks a crew inside.
 - The roll call has each caver from their mark inside until their own mark out, once. A trip is out just when its last caver is.
-- New limits don't apply to a crew that's inside. It keeps the minutes and the longest stay that it went in with.
-- No team leader marks a crew inside after its way in, when it would meet another coming out, by a booked way out or an extra one.
-- No team leader marks a crew inside while the roll call says that a caver has missed an extra way out.
-- A crew goes in as it was booked, timed by the limits and the roster of that moment.
-- Nobody marks a crew inside on a question that showed other cavers or times.
-- Once a crew has gone in, its cavers and its times never change, even after it's marked out.
+- Once a crew has gone in, its cavers, its times, its minutes and its longest stay never change, even after it's marked out.
+- Once a trip's way in has ended, no team leader marks it inside if a crossing of the whole crew, starting now, would meet another trip's way out, booked or extra. A safety officer may, since the crew may have gone in on time. The question names each crew that would be met.
+- A caver has *missed* an extra way out from the minute that it ends, until they're marked out or are given another once the missed one has begun. For that long, the roll call and an alert say so, the timetable says to keep the squeeze clear, and no team leader marks a crew inside.
+- A trip that can still go in is timed by today's limits and roster, and its crew goes in as it was booked.
+- Nobody marks a crew on a question that showed another name, other cavers or other times. An open question follows the clock and the timetable, and closes if its mark can no longer be made. If one of those three changes while it's open, the first answer is stopped, and the person can accept the new question.
 - No trip is ever deleted, and a cancelled trip stays cancelled.
 - Nobody is booked on two trips at once, or marked inside with two crews at once.
-- A trip that can still go in is always timed by today's limits and roster.
-- Once a trip's way out has ended, every signed-in screen shows it until someone has marked it out, cancelled it, moved it or accounted for it.
-- Only a trip that's unaccounted for can be accounted for. It can't then be changed, cancelled or marked again.
+- Once a trip's way out has ended, every signed-in screen shows it until someone has marked it out, cancelled it, moved it or accounted for it. If it was never marked inside, it's *unaccounted for*.
+- Only a trip that's unaccounted for can be *accounted for*, by confirming that all of its cavers are on the surface. It stays on its day with both crossings, and can't be changed, cancelled or marked again.
 - Nobody reserves a time that has passed.
-- Once a trip's way in has started, no delay moves its way out or puts off its warning, whether or not it's marked inside.
-- A delay moves every trip just as its form listed it, or moves none.
-- Each trip that a delay moves is in the logbook, with its old and new times.
+- A delay leaves alone a crew that's inside, and any trip from the minute after its way in starts, so from 12:01 for 12:00. Such a trip keeps its way out and the time of its warning, and the form says so.
+- A delay moves every trip just as its form listed it, or moves none and shows the new list. Each trip that it moves is in the logbook, with its old and new times.
 - Every change to a trip is in the logbook, with the cavers' names for a reservation, a mark or an undo, and nothing in the logbook is ever changed or removed.
 
 ## Other rules that a user would notice
@@ -46,7 +39,6 @@ None.
 - A row in a list wraps, so the running order and a trip's extra ways out can be read to their ends at any width. Only the drawing shortens a long name.
 - All times are South African (UTC+2), whatever the device's zone. An open screen sets its clock by the server's every half minute.
 - A way out that's earlier on the clock than its way in is on the next day.
-- A crew may follow right behind another's last caver, so both may be in the squeeze together. Its first caver has to start after that one, and be through after them.
 - The safety officer sets a usual pace, and may give any caver their own.
 - A new dig starts with 5 minutes a person and a longest stay of 6 hours. A pace is 1 to 120 minutes, and the longest stay is 10 minutes to 24 hours.
 - A caver can't be added with another's name, or renamed to it. Case doesn't count, and nor do characters that can't be seen, extra spaces or the kind of space. If an earlier release saved such a pair, either can be renamed, or keep its name and be given new minutes.
@@ -55,29 +47,20 @@ None.
 - A trip can be changed or cancelled until it's marked inside. A change by hand needs a way in that hasn't passed. A cancelled trip leaves the timetable.
 - Someone who is no longer a team leader can't manage the trips that they reserved. The safety officer can.
 - A crew can be marked inside up to 15 minutes early, unless that would outlast the longest stay or another crew comes out first. It can be marked late until its way out begins. That reserves no new way in.
-- Once a trip's way in has ended, a leader's mark is refused if a crossing of the whole crew, starting now, would overlap a way out that another trip holds. A safety officer may still make it, since the crew may have gone in on time. The question that's asked first names each crew that's coming out, and its times. Undoing a mark out sends nobody in, so this doesn't apply to it.
-- The question before a mark follows the clock and the timetable while it's open, and closes if that mark can no longer be made. The first answer is saved, however long the screen has been open, unless the crew's name, cavers or times have changed since the question was opened. The person is then told so, and can accept the new one. An undo is only stopped in that way if a mark that it would undo has changed. Cancelling a trip is stopped once by any change to it.
-- A crew is overdue from the minute that its way out ends, so from 15:19 for 15:00–15:19. Until it's marked out, the timetable says to keep the squeeze clear, whoever has reserved it, and only a safety officer can mark another crew inside.
-- From the minute that its way out ends, a trip that was never marked inside or cancelled is *unaccounted for*, however long ago that was. The warnings come below any alerts, with the latest first. They stop nothing: the crew isn't on the roll call, and doesn't count as overdue.
-- A warning stays until the trip is cancelled, is given new times, or is *accounted for* by confirming that all of its cavers are on the surface. It then stays on its day, and keeps both crossings, since it may have used them.
-- The alerts and warnings are also on the screens that a visitor may open, such as an unknown address or a password reset, for anyone who is signed in.
+- On a screen that has been left open, an undo is stopped once if a mark that it would undo has changed, and cancelling a trip is stopped once by any change to it.
+- The alerts come in this order: overdue crews, missed extra ways out, and then crews that are unaccounted for, with the latest first. An overdue alert gives the times of each later extra way out that's for someone still inside.
 - Cavers are marked out by name, and each is free for another trip from that minute. The booked way out keeps its full length until the last is out, which frees any crossing that hadn't begun.
 - Each caver's mark out can be undone for a day from that mark. The undo is refused, even to a safety officer, while another trip has that caver or the booked way out. Once a trip is out, one button undoes its last mark, for all the cavers in it.
 - An undo takes back each of that caver's freed extra ways out that clashes with nothing, even one whose time has passed. Otherwise it goes ahead without it, and the logbook says so. That one may come back with a later undo, but never by itself.
 - An *extra way out* is for cavers who are still inside. It starts from this minute up to 23 h 59 min later, and not before the crew's way in has ended. Its cavers go in the crew's order, with the minutes that they went in with. A caver may have several, and their later trips stand in its way only by their crossings.
-- An extra way out keeps its full length and its names while any of its cavers is inside. It counts as a way out everywhere but for being overdue, and puts its trip on the day that it happens.
+- An extra way out keeps its full length and its names while any of its cavers is inside. It puts its trip on the day that it happens.
 - When an extra way out doesn't fit, the form offers the first later start that this person could reserve, at least 5 minutes from now.
-- A caver has missed an extra way out from the minute that it ends, and the roll call says so until they're marked out, or are given another once the missed one has begun. One that they already had doesn't excuse it. The overdue alert gives the times of each one after the booked way out that's for someone still inside.
-- While the roll call says so, the timetable says to keep the squeeze clear, and only a safety officer can mark another crew inside. Each missed one has an alert below the overdue ones, with its cavers, their crew and its times. It stops no reservation, and no undo of a mark out.
 - A *delay* is of 1 to 240 minutes, from a time that hasn't passed, this minute included. Of the trips that are yet to go in, it moves the crossings that start from then until midnight, and the way out of each trip whose way in moves. With nothing to move, it saves nothing.
-- A delay leaves a crew that's inside where it is, and any trip from the minute after its way in starts, so from 12:01 for 12:00. The form says so, and the other trips move around it.
 - A delay is refused if a trip would clash with another, outlast the longest stay, go in after the year 9999, or be moved without today's limits and roster. The form names each such trip, and each that's in its way. The form starts at the day's next crossing.
-- If a delay's list has changed by the time that it's confirmed, nothing moves, and the form shows the new one.
 - The logbook words an officer's change by hand as a delay too, if it does just what a delay could have done to that trip.
 - The list of trips shows who is already out of a crew that's inside. The running order counts, for a booked way out, those who weren't marked out before it began. The drawing names an extra way out's crew.
 - A trip's form says if a chosen caver is overdue, and still accepts them.
-- New limits lengthen or shorten the crossings of trips that can still go in, and move none of their starts. If any of those would no longer fit, the limits are refused until it has been changed or cancelled.
-- The same goes for a caver's own minutes. A caver can't be taken off the roster while they're on a trip that can still go in, while they're inside, or for the day in which marking them out can be undone.
-- Someone who is taken off the roster and added again counts as a different caver.
+- New limits, or a caver's new minutes, lengthen or shorten the crossings of trips that can still go in, and move none of their starts. If any of those would no longer fit, the change is refused until that trip has been changed or cancelled.
+- A caver can't be taken off the roster while they're on a trip that can still go in, while they're inside, or while their mark out can be undone. Someone who is added again counts as a different caver.
 - An earlier release may have reserved two trips whose cavers would pass each other. Neither can be marked inside until one has been changed or cancelled.
 - If the server's clock is put back, a trip that seemed to be over may have missed new limits. It can't go in until it has been timed again, which saving it does, and so does any change to the limits or the roster.
