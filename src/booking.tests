@@ -22,6 +22,15 @@ test "a crossing is refused if it would meet another, up to the last minute of t
   })
 }
 
+test "of two trips that a crossing would meet, the refusal names the one that goes in first" {
+  play(() => {
+    dig = Dig()
+    _ = (dig.reserve_survey(), dig.reserve("Map", "Cy", "11:30", "15:15"))
+    expect dig.reserve("Dig", "Di", "15:16", "17:00") fails e
+      and e.message == "The way in, 15:16–15:21, would meet Map coming out at 15:15–15:20."
+  })
+}
+
 test "a crew may follow another, but not pass it" {
   play(() => {
     dig = Dig()

@@ -1,10 +1,11 @@
-import calls { Edit }
+import calls { Edit, Seen }
 import test_tabs { css }
 import server/scenarios { becomes_true, wait }
 import ./booking
 import ./dig { Dig, delay }
 import ./main { play }
 import ./marking
+import ./roster { Details }
 import ./safety { Limits }
 
 with scenarios, test_tabs
@@ -63,6 +64,76 @@ test "a leader's change isn't called a delay, and nor is one that does anything 
     )
     _ = person.send(Server.booking.change(id, Edit.of(was, request)))
     expect dig.last_entry(id).starts_with("Changed")
+  })
+}
+
+test "a change to the roster or the limits is logged before what it did to a trip" {
+  play(() => {
+    dig = Dig()
+    survey = dig.reserve_survey()
+    renaming = Edit.of(Details { name: "Bo" }, Details { name: "Bongani", own_pace: 7 })
+    _ = dig.officer.send(Server.roster.change(dig.ids("Bo")[0], renaming))
+    cy = copy dig.officer.send(Server.roster.list())[2]
+    dig.officer.send(Server.roster.remove(Seen.of(cy)))
+    limits = Limits { usual_pace: 5, longest_stay: 360 }
+    shorter = Edit.of(limits, Limits { ..limits, longest_stay: 300 })
+    _ = dig.officer.send(Server.safety.set_limits(shorter))
+    dig.lerato.send(Server.booking.cancel(dig.seen(survey)))
+
+    retimed = "Changed Survey on Monday 1 March: in 12:00–12:21 and out 15:00–15:21, with Ann, Bongani, Gus. Open"
+    expect dig.pieter.open_tab("/logbook").texts(css("td.wrap"))[..6].reversed() == [
+      "Changed Bo (usual time) to Bongani (7 min).",
+      retimed,
+      "Took Cy off the roster.",
+      "Set the limits to 5 min a person, and a longest stay of 5 h.",
+      retimed,
+      "Cancelled Survey on Monday 1 March. Open",
+    ]
+  })
+}
+
+test "an officer's change by hand is called a delay if it's of four hours at most" {
+  play(() => {
+    dig = Dig()
+    (id, was) = (dig.reserve_survey(), dig.request("Survey", "Ann Bo Gus", "12:00", "15:00"))
+    (entry, exit, words) = each(
+      (
+        "16:00",
+        "19:00",
+        "Delayed Survey on Monday 1 March by 4 h: in 16:00–16:19 and out 19:00–19:19, with Ann, Bo, Gus. It was in 12:00–12:19 and out 15:00–15:19.",
+      ),
+      (
+        "16:01",
+        "19:01",
+        "Changed Survey on Monday 1 March: in 16:01–16:20 and out 19:01–19:20, with Ann, Bo, Gus.",
+      ),
+    )
+    later = dig.request("Survey", "Ann Bo Gus", entry, exit)
+    _ = dig.officer.send(Server.booking.change(id, Edit.of(was, later)))
+    expect dig.last_entry(id) == words
+  })
+}
+
+test "a reservation's entry names no weekday for a way out after midnight" {
+  play(() => {
+    dig = Dig()
+    expect dig.last_entry(dig.reserve("Night", "Cy", "23:30", "02:00"))
+      == "Reserved Night on Monday 1 March: in 23:30–23:35 and out 02:00–02:05, with Cy."
+  })
+}
+
+test "a mark and its undo each say what became of an extra way out for two" {
+  play(() => {
+    dig = Dig()
+    survey = dig.survey_inside()
+    dig.give(survey, "Ann Bo", "14:00")
+    dig.wait_until("13:00")
+    dig.mark_out(survey, "Ann Bo")
+    expect dig.last_entry(survey)
+      == "Marked Ann, Bo out. Still inside with Survey: Gus. That frees the extra way out for Ann, Bo, 14:00–14:10 on Monday 1 March."
+    dig.undo(survey, "Ann Bo")
+    expect dig.last_entry(survey)
+      == "Marked Survey as still inside: Ann, Bo. Ann, Bo have the extra way out again, 14:00–14:10 on Monday 1 March."
   })
 }
 

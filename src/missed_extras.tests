@@ -64,3 +64,22 @@ test "that ends when the caver is marked out, or is given another" {
     dig.mark_inside(scan)
   })
 }
+
+test "a leader is told of a crew in the way first, then of an overdue one, and not of the miss" {
+  play(() => {
+    dig = Dig()
+    (late, scan) =
+      (dig.reserve("Late", "Cy", "12:30", "17:30"), dig.reserve("Scan", "Di Ed", "15:30", "17:00"))
+    dig.give(dig.survey_inside(), "Gus", "14:00")
+    dig.wait_until("15:10")
+    expect dig.mark_inside(late) fails e
+      and e.message
+        == "Late has missed its way in, and would meet Survey coming out until 15:19. If it's through already, ask a safety officer to mark it."
+    dig.wait_until("15:30")
+    expect dig.mark_inside(scan) fails e
+      and e.message
+        == "Survey is overdue, and may be in the squeeze. Until it's out, only a safety officer can send a crew in."
+    expect dig.pieter.open_tab("/").texts(css("#squeeze-now dd"))[..2]
+      == ["Keep clear", "An overdue crew may be coming out"]
+  })
+}

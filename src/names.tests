@@ -65,6 +65,20 @@ test "a name or a task can't turn text around, and a name has to show" with scen
   })
 }
 
+test "a character that turns text is the reason given, before a blank name or a namesake"
+    with scenarios {
+  play(() => {
+    dig = Dig()
+    survey = dig.reserve_survey()
+    for name in ["\u{202e}", "Bo\u{202e}"] {
+      expect refusal(dig, survey, :new_caver, name) == turns_text
+    }
+
+    expect refusal(dig, survey, :new_caver, "Bo\u{200e}") == "Bo is already on the roster."
+    expect refusal(dig, survey, :new_task, "\u{3164}") is none
+  })
+}
+
 test "each form gives the reason" with scenarios, test_tabs {
   play(() => {
     tab = Dig().officer.open_tab("/reserve")
