@@ -1,14 +1,14 @@
 // The tests behind those of `State.rules` that are about extra ways out.
 import ../share/site_time { Minute, minutes_per_day }
 import ../share/trips { Extra, Trip }
+import ./rules/trip_changes { all_edited }
 import ./schedule
 import ./state { State }
 
 pub fn extras_stay_put(before: State, after: State) -> Bool {
-  after.reservations.all_changes(before.reservations, (_, old_row, new_row) => {
-    (some(was), some(saved)) = (old_row, new_row) else return true
-    every i in 0..was.trip.extras.size {
-      saved.trip.extras.get(i) is some(kept) and is_kept(was.trip.extras[i], kept, saved.trip)
+  all_edited(before, after, (_, was, trip) => {
+    every i in 0..was.extras.size {
+      trip.extras.get(i) is some(kept) and is_kept(was.extras[i], kept, trip)
     }
   })
 }
@@ -32,10 +32,9 @@ pub proof fn a_caver_inside_keeps_an_extra_way_out(was: Extra, extra: Extra, tri
 }
 
 pub fn new_extras_are_proper(before: State, after: State, now: Minute) -> Bool {
-  after.reservations.all_changes(before.reservations, (_, old_row, new_row) => {
-    (some(was), some(saved)) = (old_row, new_row) else return true
-    every i in was.trip.extras.size..saved.trip.extras.size {
-      is_proper(saved.trip.extras[i], saved.trip, now)
+  all_edited(before, after, (_, was, trip) => {
+    every i in was.extras.size..trip.extras.size {
+      is_proper(trip.extras[i], trip, now)
     }
   })
 }
@@ -50,19 +49,15 @@ pub fn is_proper(extra: Extra, trip: Trip, now: Minute) -> Bool {
 }
 
 pub fn new_extras_come_first(before: State, after: State) -> Bool {
-  after.reservations.all_changes(before.reservations, (_, old_row, new_row) => {
-    (some(was), some(saved)) = (old_row, new_row) else return true
-    every i in was.trip.extras.size..saved.trip.extras.size {
-      saved.trip.extras[i].crossing().end <= saved.trip.plan.exit_at
+  all_edited(before, after, (_, was, trip) => {
+    every i in was.extras.size..trip.extras.size {
+      trip.extras[i].crossing().end <= trip.plan.exit_at
     }
   })
 }
 
 pub fn taken_extras_fit(before: State, after: State) -> Bool {
-  after.reservations.all_changes(before.reservations, (id, old_row, new_row) => {
-    (some(was), some(saved)) = (old_row, new_row) else return true
-    has_room_for_taken(after, id, was.trip, saved.trip)
-  })
+  all_edited(before, after, (id, was, trip) => has_room_for_taken(after, id, was, trip))
 }
 
 fn has_room_for_taken(db: State, id: Str, was: Trip, trip: Trip) -> Bool {

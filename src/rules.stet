@@ -3,6 +3,7 @@ import ../share/site_time { Minute, minutes_per_day }
 import ../share/trips { Status, Trip }
 import ./caver_names
 import ./naming { name_problem, task_problem }
+import ./rules/trip_changes { all_edited, all_sent_in }
 import ./schedule { is_timed_by_current_limits }
 import ./state { State }
 
@@ -21,23 +22,14 @@ pub fn new_names_are_free(before: State, after: State) -> Bool {
 }
 
 pub fn new_names_can_be_read(before: State, after: State) -> Bool {
-  after.names.all_new_values(before.names, name => name, name => name_problem(name) is none)
-    and after.cavers.all_new_values(
-      before.cavers,
-      it => it.name,
-      name => name_problem(name) is none,
-    )
-    and after.reservations.all_new_values(
-      before.reservations,
-      it => it.trip.name,
-      name => name_problem(name) is none,
-    )
-    and after.reservations.all_new_values(
-      before.reservations,
-      it => it.trip.task,
-      task => task_problem(task) is none,
-    )
+  after.names.all_new_values(before.names, name => name, is_good_name)
+    and after.cavers.all_new_values(before.cavers, it => it.name, is_good_name)
+    and after.reservations.all_new_values(before.reservations, it => it.trip.name, is_good_name)
+    and after.reservations.all_new_values(before.reservations, it => it.trip.task, is_good_task)
 }
+
+fn is_good_name(name: Str) -> Bool { name_problem(name) is none }
+fn is_good_task(task: Str) -> Bool { task_problem(task) is none }
 
 pub fn keeps_trips(before: State, after: State) -> Bool {
   after.reservations.all_changes(before.reservations, (_, _, _) => false)
@@ -77,27 +69,25 @@ pub fn trips_follow_limits(before: State, after: State, now: Minute) -> Bool {
 
 // A trip stops following the limits once it's inside, so this is the last chance to tie it to them.
 pub fn crews_go_in_as_booked(before: State, after: State) -> Bool {
-  after.reservations.all_changes(before.reservations, (_, old_row, new_row) => {
-    (some(was), some(saved)) = (old_row, new_row) else return true
-    if was.trip.status is not :booked or saved.trip.status is not :inside(_) { return true }
-    saved.trip.plan == was.trip.plan and schedule.has_current_limits(after, saved.trip.plan)
+  all_sent_in(before, after, (_, was, trip) => {
+    trip.plan == was.plan and schedule.has_current_limits(after, trip.plan)
   })
 }
 
 pub fn crews_inside_keep_their_exits(before: State, after: State) -> Bool {
-  after.reservations.all_changes(before.reservations, (_, old_row, new_row) => {
-    was = old_row else return true
-    if was.trip.status is not :inside(_) { return true }
-    kept = new_row else return false
-    kept.trip.plan == was.trip.plan and kept.trip.status is :inside(_) | :out(_, _)
-  })
+  plans_are_fixed(before, after, status => status is :inside(_))
 }
 
 // Otherwise, marking a crew out and undoing that would be a way to move its exit.
 pub fn trips_out_keep_their_plans(before: State, after: State) -> Bool {
+  plans_are_fixed(before, after, status => status is :out(_, _))
+}
+
+// Whether each trip that had such a status is still there, with the same plan, and is inside or out.
+fn plans_are_fixed(before: State, after: State, applies_to: fn(Status) -> Bool) -> Bool {
   after.reservations.all_changes(before.reservations, (_, old_row, new_row) => {
     was = old_row else return true
-    if was.trip.status is not :out(_, _) { return true }
+    if not applies_to(was.trip.status) { return true }
     kept = new_row else return false
     kept.trip.plan == was.trip.plan and kept.trip.status is :inside(_) | :out(_, _)
   })
@@ -139,19 +129,18 @@ table may_become(was: Status, next: Status) -> Bool {
   _                         | _                                   => false
 }
 
-// Of the helpers that marking calls, this only uses `out_at`, so a mistake in another breaks it.
+// This works out the times for itself. If it called `earliest_marking` or `could_have_inside`, as
+// the mutations do, a slip in one of those would get past both.
 pub fn marks_are_on_time(before: State, after: State, now: Minute) -> Bool {
-  after.reservations.all_changes(before.reservations, (_, old_row, new_row) => {
-    (some(was), some(saved)) = (old_row, new_row) else return true
-    plan = saved.trip.plan
-    plan.crew.all(it => is_true_mark(was.trip.out_at(it.id), saved.trip.out_at(it.id), now))
-      and match (was.trip.status, saved.trip.status) {
+  all_edited(before, after, (_, was, trip) => {
+    trip.plan.crew.all(it => is_true_mark(was.out_at(it.id), trip.out_at(it.id), now))
+      and match (was.status, trip.status) {
         (:booked, :inside(since)) => since == now
-          and plan.entry_at - 15 <= now < plan.exit_at
-          and plan.exit().end - now <= after.longest_stay
-        (:inside(since), :out(_, _)) => saved.trip.status == :out(since, now)
+          and trip.plan.entry_at - 15 <= now < trip.plan.exit_at
+          and trip.plan.exit().end - now <= after.longest_stay
+        (:inside(since), :out(_, _)) => trip.status == :out(since, now)
         (:out(since, _), :inside(still_since)) => still_since == since
-        (:inside(_) | :out(_, _), status) => status == was.trip.status
+        (:inside(_) | :out(_, _), status) => status == was.status
         else => true
       }
   })
@@ -175,52 +164,45 @@ pub fn trips_inside_have_someone_inside(before: State, after: State) -> Bool {
   })
 }
 
-// Like the rule on marks, this doesn't rely on `is_overdue`.
+// The mutation goes by `is_overdue`. This compares the times itself, so it would catch a slip there.
 pub fn sends_nobody_at_an_overdue_crew(before: State, after: State, now: Minute) -> Bool {
-  after.reservations.all_changes(before.reservations, (_, old_row, new_row) => {
-    (some(was), some(saved)) = (old_row, new_row) else return true
-    if was.trip.status is not :booked or saved.trip.status is not :inside(_) { return true }
+  all_sent_in(before, after, (_, _, _) => {
     schedule.trips_inside(before).all(((_, other)) => now < other.trip.plan.exit().end)
   })
 }
 
 pub fn sends_nobody_at_a_missing_caver(before: State, after: State, now: Minute) -> Bool {
-  after.reservations.all_changes(before.reservations, (_, old_row, new_row) => {
-    (some(was), some(saved)) = (old_row, new_row) else return true
-    if was.trip.status is not :booked or saved.trip.status is not :inside(_) { return true }
+  all_sent_in(before, after, (_, _, _) => {
     schedule.trips_inside(before).all(((_, other)) => other.trip.missed_extras(now).is_empty())
   })
 }
 
 // A crew that has missed its way in has no slot, so its mark may send it through from this minute.
 pub fn sends_no_late_crew_head_on(before: State, after: State, now: Minute) -> Bool {
-  after.reservations.all_changes(before.reservations, (id, old_row, new_row) => {
-    (some(was), some(saved)) = (old_row, new_row) else return true
-    if was.trip.status is not :booked or saved.trip.status is not :inside(_) { return true }
-    if now < saved.trip.plan.entry().end { return true }
-    through_at = now + trips.crossing_minutes(saved.trip.plan.crew)
+  all_sent_in(before, after, (id, _, trip) => {
+    if now < trip.plan.entry().end { return true }
+    through_at = now + trips.crossing_minutes(trip.plan.crew)
     schedule.trips_near(after, now, through_at).all(((other_id, other)) => {
       other_id == id or other.trip.ways_out_during(now, through_at).is_empty()
     })
   })
 }
 
-// This doesn't rely on `is_unaccounted_for`, and nor does the next.
+// The mutation and the warnings go by `is_unaccounted_for`. This rule and the next compare the times
+// themselves, so they would catch a slip there.
 pub fn only_accounts_for_missed_trips(before: State, after: State, now: Minute) -> Bool {
-  after.reservations.all_changes(before.reservations, (_, old_row, new_row) => {
-    (some(was), some(saved)) = (old_row, new_row) else return true
-    if saved.trip.status is not :accounted_for { return true }
-    saved.trip == Trip { ..was.trip, status: :accounted_for }
-      and (was.trip.status is :accounted_for or now >= was.trip.plan.exit().end)
+  all_edited(before, after, (_, was, trip) => {
+    if trip.status is not :accounted_for { return true }
+    trip == Trip { ..was, status: :accounted_for }
+      and (was.status is :accounted_for or now >= was.plan.exit().end)
   })
 }
 
 // Otherwise a warning could go with nobody deciding that it should, as by new limits.
 pub fn missed_trips_wait_to_be_settled(before: State, after: State, now: Minute) -> Bool {
-  after.reservations.all_changes(before.reservations, (_, old_row, new_row) => {
-    (some(was), some(saved)) = (old_row, new_row) else return true
-    if was.trip.status is not :booked or now < was.trip.plan.exit().end { return true }
-    saved.trip.status is :cancelled | :accounted_for or saved.trip.plan.entry_at >= now
+  all_edited(before, after, (_, was, trip) => {
+    if was.status is not :booked or now < was.plan.exit().end { return true }
+    trip.status is :cancelled | :accounted_for or trip.plan.entry_at >= now
   })
 }
 
