@@ -106,7 +106,7 @@ The rest is proved of single steps in the server. Passing a form's entries to th
 
 ## The code
 
-Start with share/passage.stet, share/trips.stet and share/clashes.stet, which are the rules of the squeeze. src/state.stet has what's saved and what every change has to keep, src/rules.stet and src/extra_rules.stet spell those rules out, and src/access.stet says who may manage a trip. The screens are in site/src/. No table is private, since everyone who has an account may read them all. Email addresses stay with the accounts, and only officers see them.
+Start with share/passage.stet, share/trips.stet and share/clashes.stet, which are the rules of the squeeze. src/state.stet has what's saved and what every change has to keep, the files in src/rules/ spell those rules out, and src/access.stet says who may manage a trip. The screens are in site/src/. No table is private, since everyone who has an account may read them all. Email addresses stay with the accounts, and only officers see them.
 
 The drawing is plain markup, since Stet has no part for charts. It doesn't use extra/zoomable, which would scale its labels too: the whole day fits a phone, and the running order has the exact times. A very short crossing is drawn wider than its time, so on a narrow screen the two directions are set a little apart. Cavers are chosen for a mark or an extra way out by checkboxes, and not by the combobox, so that everyone in the crew is in view. A mark's question is drawn in a dialog, and doesn't use `dialog.confirm`, whose words can't change while it's open. Trips, crossings, accounts and a delay's moves are short lists with nothing to sort, so they use the look's list and not extra/data_table.
 

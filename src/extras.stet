@@ -6,10 +6,10 @@ import ../share/requests { ExtraRequest }
 import ../share/site_time { Minute, clock, day_of, minute_of, minutes_per_day }
 import ../share/trips { Extra, Member, Trip }
 import ./access
-import ./extra_rules
 import ./gaps
 import ./history
 import ./planning
+import ./rules/extra_rules
 import ./schedule
 import ./state { State }
 

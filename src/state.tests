@@ -72,7 +72,7 @@ test "the rules let an earlier release's namesakes be timed or renamed" {
   before.cavers.insert("twin", Caver { name: "\u{200e}a" })
   var after = copy before
   after.cavers.put("a", each(Caver { name: "a", own_pace: 9 }, Caver { name: "Ann" }))
-  expect rules.new_names_are_free(before, after)
+  expect name_rules.new_names_are_free(before, after)
 }
 
 test "a new name or task can be read" {
@@ -458,10 +458,10 @@ test "each trip that's added, changed or deleted needs an entry of its own, and 
   put(edit after, id, trip_for(["b"], 400, 500))
   if verb == "Deleted" { after.reservations.remove(id) }
   after.log.insert("2", Entry { at: 120, by_id: "olga", trip_id: "3", text: "Another trip." })
-  expect not rules.logs_each_changed_trip(before, after)
+  expect not logbook_rules.logs_each_changed_trip(before, after)
 
   history.record(before, edit after, edit tx)
-  expect rules.logs_each_changed_trip(before, after)
+  expect logbook_rules.logs_each_changed_trip(before, after)
   entries = after.log.all_with_key(it => it.trip, id).values()
   expect entries.count(it => it.text.starts_with("{verb} Survey on Thursday 1 January")) == 1
 }

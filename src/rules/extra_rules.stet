@@ -1,11 +1,34 @@
-// The tests behind those of `State.rules` that are about extra ways out.
-import ../share/site_time { Minute, minutes_per_day }
-import ../share/trips { Extra, Trip }
-import ./rules/trip_changes { all_edited }
-import ./schedule
-import ./state { State }
+// Which extra ways out may be reserved, and when one may be freed or taken back.
+import server/saved_state { Tx }
+import ../../share/site_time { Minute, minutes_per_day }
+import ../../share/trips { Extra, Trip }
+import ../schedule
+import ../state { State }
+import ./trip_changes { all_edited }
 
-pub fn extras_stay_put(before: State, after: State) -> Bool {
+pub fn enforce(before: State, after: State, edit tx: Tx, now: Minute, is_officer: Bool) {
+  var kept =
+    tx.keeps_rule("nobody moves or cancels an extra way out", extras_stay_put(before, after))
+  proved require kept
+
+  kept = tx.keeps_rule(
+    "an extra way out is for cavers inside, within the next day",
+    new_extras_are_proper(before, after, now),
+  )
+  proved require kept
+
+  kept = tx.keeps_rule(
+    "only a safety officer reserves a later way out",
+    is_officer or new_extras_come_first(before, after),
+  )
+  proved require kept
+
+  kept =
+    tx.keeps_rule("an extra way out is only taken where it fits", taken_extras_fit(before, after))
+  proved require kept
+}
+
+fn extras_stay_put(before: State, after: State) -> Bool {
   all_edited(before, after, (_, was, trip) => {
     every i in 0..was.extras.size {
       trip.extras.get(i) is some(kept) and is_kept(was.extras[i], kept, trip)
@@ -31,11 +54,9 @@ pub proof fn a_caver_inside_keeps_an_extra_way_out(was: Extra, extra: Extra, tri
   }
 }
 
-pub fn new_extras_are_proper(before: State, after: State, now: Minute) -> Bool {
+fn new_extras_are_proper(before: State, after: State, now: Minute) -> Bool {
   all_edited(before, after, (_, was, trip) => {
-    every i in was.extras.size..trip.extras.size {
-      is_proper(trip.extras[i], trip, now)
-    }
+    every i in was.extras.size..trip.extras.size { is_proper(trip.extras[i], trip, now) }
   })
 }
 
@@ -48,7 +69,7 @@ pub fn is_proper(extra: Extra, trip: Trip, now: Minute) -> Bool {
     and extra.is_held
 }
 
-pub fn new_extras_come_first(before: State, after: State) -> Bool {
+fn new_extras_come_first(before: State, after: State) -> Bool {
   all_edited(before, after, (_, was, trip) => {
     every i in was.extras.size..trip.extras.size {
       trip.extras[i].crossing().end <= trip.plan.exit_at
@@ -56,7 +77,7 @@ pub fn new_extras_come_first(before: State, after: State) -> Bool {
   })
 }
 
-pub fn taken_extras_fit(before: State, after: State) -> Bool {
+fn taken_extras_fit(before: State, after: State) -> Bool {
   all_edited(before, after, (id, was, trip) => has_room_for_taken(after, id, was, trip))
 }
 
