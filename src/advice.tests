@@ -1,5 +1,6 @@
-import server/scenarios { TestClient }
+import server/scenarios
 import ../share/site_time { clock_on }
+import ./actor { Actor }
 import ./dig { Dig, monday, times, tuesday }
 import ./main { play }
 
@@ -28,8 +29,8 @@ test "a trip that's being changed isn't in its own way" with scenarios {
   })
 }
 
-fn offered_extra(dig: Dig, person: TestClient, id: Str, names: Str, start: Str) -> Text? {
-  advice = person.send(Server.advice.about_extra(id, dig.extra(names, start)))
+fn offered_extra(person: Actor, id: Str, names: Str, start: Str) -> Text? {
+  advice = person.send(Server.advice.about_extra(id, person.extra(names, start)))
   advice.alternative.map(it => clock_on(it.start, monday))
 }
 
@@ -38,16 +39,16 @@ test "an extra way out that doesn't fit gets the first later start that this per
   play(() => {
     dig = Dig()
     (id, _) = dig.survey_and_scan()
-    expect offered_extra(dig, dig.lerato, id, "Gus", "12:10") == "12:19"
+    expect offered_extra(dig.lerato, id, "Gus", "12:10") == "12:19"
     dig.wait_until("13:00")
-    expect offered_extra(dig, dig.lerato, id, "Gus", "13:21") is none
-    expect offered_extra(dig, dig.lerato, id, "Gus", "13:25") == "13:40"
-    expect offered_extra(dig, dig.lerato, id, "Gus", "12:59") == "13:05"
-    expect offered_extra(dig, dig.lerato, id, "Bo", "14:56") is none
-    expect offered_extra(dig, dig.officer, id, "Bo", "14:56") == "15:19"
-    expect offered_extra(dig, dig.officer, id, "Bo", "16:00") == "16:06"
-    expect offered_extra(dig, dig.officer, id, each("", "Cy"), "13:30") is none
-    expect offered_extra(dig, dig.pieter, id, "Gus", "13:25") fails e and e.kind is :forbidden
+    expect offered_extra(dig.lerato, id, "Gus", "13:21") is none
+    expect offered_extra(dig.lerato, id, "Gus", "13:25") == "13:40"
+    expect offered_extra(dig.lerato, id, "Gus", "12:59") == "13:05"
+    expect offered_extra(dig.lerato, id, "Bo", "14:56") is none
+    expect offered_extra(dig.officer, id, "Bo", "14:56") == "15:19"
+    expect offered_extra(dig.officer, id, "Bo", "16:00") == "16:06"
+    expect offered_extra(dig.officer, id, each("", "Cy"), "13:30") is none
+    expect offered_extra(dig.pieter, id, "Gus", "13:25") fails e and e.kind is :forbidden
   })
 }
 
@@ -56,8 +57,8 @@ test "the offer reaches to the last minute of the next 24 hours, and no further"
     dig = Dig()
     id = dig.survey_inside()
     (entry, offer) = each<(Str, Text?)>(("11:54", "Tue 11:59"), ("11:55", none))
-    _ = dig.reserve("Dig", "Cy", entry, "15:00", day: tuesday)
-    asking = Server.advice.about_extra(id, dig.extra("Ann", "11:55", day: tuesday))
+    _ = dig.pieter.reserve("Dig", "Cy", entry, "15:00", day: tuesday)
+    asking = Server.advice.about_extra(id, dig.officer.extra("Ann", "11:55", day: tuesday))
     expect dig.officer.send(asking).alternative.map(it => clock_on(it.start, monday)) == offer
   })
 }

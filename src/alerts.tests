@@ -1,10 +1,8 @@
 // The alerts and the warnings belong on every screen, whatever its address.
 import test_tabs { css, open_tab }
 import server/scenarios { becomes_true, wait }
-import ./account { joined }
 import ./dig { Dig }
 import ./main { play }
-import ./marking
 
 with scenarios, test_tabs
 
@@ -12,7 +10,7 @@ with scenarios, test_tabs
 fn dig_in_trouble() -> (Dig, Text) {
   dig = Dig()
   (_, survey) = (dig.reserve_ghost(), dig.survey_inside())
-  dig.give(survey, "Gus", "14:30")
+  dig.lerato.reserve_extra(survey, "Gus", "14:30")
   wait(3h + 25m)
   (dig, survey)
 }
@@ -47,7 +45,7 @@ test "every address shows each alert once to anyone who is signed in" {
   set_time_limit(120s)
   play(() => {
     (dig, survey) = dig_in_trouble()
-    tab = each(joined("cy"), copy dig.lerato, copy dig.officer).open_tab("/")
+    tab = each(dig.invite_crew_member(), copy dig.lerato, copy dig.officer).open_tab("/")
     var lacking = List<Text>()
     for address in addresses(survey) {
       tab.visit(address)
@@ -74,15 +72,15 @@ test "a screen outside the shell follows the clock, other people's changes and t
   play(() => {
     dig = Dig()
     tab = dig.lerato.open_tab(each("/nowhere", "/reset"))
-    id = dig.reserve("Ghost", "Di", "11:00", "11:05")
+    id = dig.pieter.reserve("Ghost", "Di", "11:00", "11:05")
     wait(9m)
     expect tab.count(css(".alert")) == 0
     wait(1m)
     expect tab.texts(css(".alert strong")) == ["Ghost is unaccounted for."]
     if each(true, false) {
-      dig.pieter.send(Server.marking.account_for(dig.asked(id)))
+      dig.pieter.account_for(id)
     } else {
-      expect dig.lerato.post("/_calls/sign_out", "").status() == 204
+      expect dig.lerato.client.post("/_calls/sign_out", "").status() == 204
     }
 
     expect becomes_true(45s, () => tab.count(css(".alert")) == 0)

@@ -13,20 +13,20 @@ test "a crossing is refused if it would meet another, up to the last minute of t
   play(() => {
     dig = Dig()
     _ = dig.reserve_survey()
-    expect dig.reserve("Dig", "Cy", "15:18", "16:00") fails e
+    expect dig.pieter.reserve("Dig", "Cy", "15:18", "16:00") fails e
       and e.message == "The way in, 15:18–15:23, would meet Survey coming out at 15:00–15:19."
-    expect dig.reserve("Dig", "Cy", "11:30", "11:56") fails e
+    expect dig.pieter.reserve("Dig", "Cy", "11:30", "11:56") fails e
       and e.message == "The way out, 11:56–12:01, would meet Survey going in at 12:00–12:19."
-    _ = dig.reserve("Dig", "Cy", "15:19", "16:00")
-    _ = dig.reserve("Dig", "Cy", "11:30", "11:55")
+    _ = dig.pieter.reserve("Dig", "Cy", "15:19", "16:00")
+    _ = dig.pieter.reserve("Dig", "Cy", "11:30", "11:55")
   })
 }
 
 test "of two trips that a crossing would meet, the refusal names the one that goes in first" {
   play(() => {
     dig = Dig()
-    _ = (dig.reserve_survey(), dig.reserve("Map", "Cy", "11:30", "15:15"))
-    expect dig.reserve("Dig", "Di", "15:16", "17:00") fails e
+    _ = (dig.reserve_survey(), dig.pieter.reserve("Map", "Cy", "11:30", "15:15"))
+    expect dig.pieter.reserve("Dig", "Di", "15:16", "17:00") fails e
       and e.message == "The way in, 15:16–15:21, would meet Map coming out at 15:15–15:20."
   })
 }
@@ -35,8 +35,9 @@ test "a crew may follow another, but not pass it" {
   play(() => {
     dig = Dig()
     _ = dig.reserve_survey()
-    expect dig.reserve("Dig", "Cy Di", "12:05", "16:00") fails e and e.message.contains("to pass")
-    _ = dig.reserve("Dig", "Cy Di", "12:15", "15:19")
+    expect dig.pieter.reserve("Dig", "Cy Di", "12:05", "16:00") fails e
+      and e.message.contains("to pass")
+    _ = dig.pieter.reserve("Dig", "Cy Di", "12:15", "15:19")
   })
 }
 
@@ -47,30 +48,31 @@ test "a crew can't follow so closely that one of its cavers would pass one of th
 
     // Gus is last, at 12:10–12:19 and at 15:10–15:19. Cy needs five minutes.
     (entry, exit) = each(("12:01", "16:00"), ("12:11", "16:00"), ("13:00", "15:14"))
-    expect dig.reserve("Dig", "Cy Di Ed Flo", entry, exit) fails e and e.message.contains("to pass")
-    _ = dig.reserve("Dig", "Cy Di Ed Flo", "12:15", "15:15")
+    expect dig.pieter.reserve("Dig", "Cy Di Ed Flo", entry, exit) fails e
+      and e.message.contains("to pass")
+    _ = dig.pieter.reserve("Dig", "Cy Di Ed Flo", "12:15", "15:15")
   })
 }
 
 test "the last person has to be out within the longest stay" {
   play(() => {
     dig = Dig()
-    expect dig.reserve("Dig", "Cy Di", "12:00", "17:51") fails e
+    expect dig.pieter.reserve("Dig", "Cy Di", "12:00", "17:51") fails e
       and e.message
         == "That's 6 h 1 min underground, and the longest stay is 6 h. Start the way out by 17:50."
-    expect dig.reserve("Dig", "Cy Di", "12:00", "11:00") fails e
+    expect dig.pieter.reserve("Dig", "Cy Di", "12:00", "11:00") fails e
       and e.message.starts_with("That's 23 h 10 min underground, until the next day,")
-    expect dig.reserve("Dig", "Cy Di", "12:00", "12:09") fails e
+    expect dig.pieter.reserve("Dig", "Cy Di", "12:00", "12:09") fails e
       and e.message.starts_with("The crew is still going in until 12:10")
-    _ = dig.reserve("Dig", "Cy Di", "12:00", "17:50")
+    _ = dig.pieter.reserve("Dig", "Cy Di", "12:00", "17:50")
   })
 }
 
 test "a way out after midnight blocks the next day's squeeze" {
   play(() => {
     dig = Dig()
-    _ = dig.reserve("Night", "Cy Di", "22:00", "01:00")
-    expect dig.reserve("Dawn", "Ed", "01:05", "03:00", day: tuesday) fails e
+    _ = dig.pieter.reserve("Night", "Cy Di", "22:00", "01:00")
+    expect dig.pieter.reserve("Dawn", "Ed", "01:05", "03:00", day: tuesday) fails e
       and e.message.contains("would meet Night")
   })
 }
@@ -79,11 +81,11 @@ test "a crew is made of people on the roster, each once, who aren't on another t
   play(() => {
     dig = Dig()
     _ = dig.reserve_survey()
-    expect dig.reserve("Dig", "", "13:00", "14:00") fails e
+    expect dig.pieter.reserve("Dig", "", "13:00", "14:00") fails e
       and e.message == "Choose at least one caver."
-    expect dig.reserve("Dig", "Cy Cy", "13:00", "14:00") fails e
+    expect dig.pieter.reserve("Dig", "Cy Cy", "13:00", "14:00") fails e
       and e.message == "Cy is in the crew twice."
-    expect dig.reserve("Dig", "Cy Bo", "13:00", "14:00") fails e
+    expect dig.pieter.reserve("Dig", "Cy Bo", "13:00", "14:00") fails e
       and e.message == "Bo is with Survey from 12:00 to 15:19."
     unknown = Request { ..dig.request("Dig", "", "13:00", "14:00"), caver_ids: ["nobody"] }
     expect dig.pieter.send(Server.booking.reserve(unknown)) fails e and e.message.contains("roster")
@@ -93,9 +95,9 @@ test "a crew is made of people on the roster, each once, who aren't on another t
 test "a time that has passed can't be reserved, but this minute can" {
   play(() => {
     dig = Dig()
-    expect dig.reserve("Dig", "Cy", "10:59", "14:00") fails e
+    expect dig.pieter.reserve("Dig", "Cy", "10:59", "14:00") fails e
       and e.message == "That way in has already passed. It's 11:00 at the dig."
-    _ = dig.reserve("Dig", "Cy", "11:00", "14:00")
+    _ = dig.pieter.reserve("Dig", "Cy", "11:00", "14:00")
   })
 }
 
@@ -103,8 +105,9 @@ test "the last minute of the calendar can be reserved, and the first can't" {
   play(() => {
     dig = Dig()
     (first, last) = (Date { year: 0, month: 1, day: 1 }, Date { year: 9999, month: 12, day: 31 })
-    expect dig.reserve("Dig", "Cy", "00:00", "02:00", day: first) fails e and e.kind is :invalid
-    id = dig.reserve("Dig", "Cy", "23:59", "02:00", day: last)
+    expect dig.pieter.reserve("Dig", "Cy", "00:00", "02:00", day: first) fails e
+      and e.kind is :invalid
+    id = dig.pieter.reserve("Dig", "Cy", "23:59", "02:00", day: last)
     expect dig.trip(id).plan.exit().times() == "02:00–02:05"
   })
 }
@@ -228,7 +231,7 @@ test "a crew can't grow into an opposite crossing, or past the longest stay" {
     _ = dig.reserve_survey()
     (entry, exit, reason) =
       each(("14:55", "16:00", "would meet"), ("13:00", "18:55", "longest stay"))
-    id = dig.reserve("Dig", "Cy", entry, exit)
+    id = dig.pieter.reserve("Dig", "Cy", entry, exit)
     growth =
       Edit.of(dig.request("Dig", "Cy", entry, exit), dig.request("Dig", "Cy Di", entry, exit))
     expect dig.pieter.send(Server.booking.change(id, growth)) fails e and e.message.contains(reason)
@@ -242,14 +245,14 @@ test "only its leader or an officer can change or cancel a trip" with test_tabs 
     id = dig.reserve_survey()
     tab = dig.pieter.open_tab("/trips/{id}")
     expect not tab.is_visible("Change") and not tab.is_visible("Cancel trip")
-    for other in [copy dig.pieter, joined("cy")] {
+    for other in [copy dig.pieter, dig.invite_crew_member()] {
       expect other.send(Server.booking.change(id, dig.later_survey())) fails e
         and e.kind is :forbidden
-      expect other.send(Server.booking.cancel(dig.seen(id))) fails e and e.kind is :forbidden
+      expect other.cancel(id) fails e and e.kind is :forbidden
     }
 
     _ = dig.officer.send(Server.booking.change(id, dig.later_survey()))
-    dig.lerato.send(Server.booking.cancel(dig.seen(id)))
+    dig.lerato.cancel(id)
     expect dig.lerato.send(Server.booking.change(id, dig.later_survey())) fails e
       and e.message == "Survey has been cancelled."
   })
@@ -259,7 +262,7 @@ test "a screen that's behind can't undo someone else's change, or cancel what it
   play(() => {
     dig = Dig()
     id = dig.reserve_survey()
-    (seen, request) = (dig.seen(id), dig.lerato.send(Server.booking.request_for(id)))
+    (seen, request) = (dig.lerato.seen(id), dig.lerato.send(Server.booking.request_for(id)))
     _ = dig.officer.send(Server.booking.change(id, dig.later_survey()))
     renaming = Server.booking.change(id, Edit.of(request, Request { ..request, name: "Mapping" }))
     expect dig.lerato.send(renaming) fails e and e.code == "changed_elsewhere"

@@ -2,7 +2,6 @@
 // Scan at 13:30–13:40 and 16:00–16:10.
 import test_tabs { BrowserTab, css }
 import server/scenarios { becomes_true, kill, start, wait }
-import ./account { joined }
 import ./dig { Dig, delay, tuesday }
 import ./main { play }
 
@@ -54,7 +53,7 @@ test "the form lists the old times and the new, which the timetable has once it'
 test "the list can be read on a phone, with a long name and times on another day" {
   play(() => {
     dig = Dig()
-    _ = (dig.two_trips(), dig.reserve("N".repeat(60), "Cy", "23:30", "02:00"))
+    _ = (dig.two_trips(), dig.pieter.reserve("N".repeat(60), "Cy", "23:30", "02:00"))
     tab = filled_form(dig, "12:00", "40")
     expect listed(tab)[7..]
       == ["In Tue 00:10–00:15 (was 23:30–23:35)", "Out Tue 02:40–02:45 (was Tue 02:00–02:05)"]
@@ -74,8 +73,8 @@ test "the list can be read on a phone, with a long name and times on another day
 test "only an officer is offered the form, for today or a later day, from its next crossing" {
   play(() => {
     dig = Dig()
-    _ = (dig.two_trips(), dig.reserve("Night", "Cy", "23:57", "02:00"))
-    for person in [copy dig.lerato, joined("cy")] {
+    _ = (dig.two_trips(), dig.pieter.reserve("Night", "Cy", "23:57", "02:00"))
+    for person in [copy dig.lerato, dig.invite_crew_member()] {
       expect not person.open_tab("/").is_visible("Delay the day")
     }
 
@@ -91,8 +90,8 @@ test "only an officer is offered the form, for today or a later day, from its ne
 test "the form says when there's nothing to move, or why it can't be done" {
   play(() => {
     dig = Dig()
-    _ = (dig.two_trips(), dig.reserve("Night", "Cy", "23:30", "02:00"))
-    _ = dig.reserve("Early", "Flo", "02:45", "04:00", day: tuesday)
+    _ = (dig.two_trips(), dig.pieter.reserve("Night", "Cy", "23:30", "02:00"))
+    _ = dig.pieter.reserve("Early", "Flo", "02:45", "04:00", day: tuesday)
     tab = filled_form(dig, "23:31", "45")
     expect tab.is_visible("There's nothing to move") and tab.is_disabled("Confirm the delay")
     for (from, problem) in [
@@ -123,7 +122,7 @@ test "if the list has changed, a press moves nothing, and the officer is shown t
     tab = filled_form(dig, "12:00", "30")
     has_been_drawn = each(true, false)
     if not has_been_drawn { tab.set_network(:offline) }
-    dig.confirm(dig.preview(delay("12:00", 30)))
+    dig.officer.delay_day("12:00", 30)
     if has_been_drawn { wait(15s) }
     expect listed(tab)[1].starts_with(if has_been_drawn { "In 13:00" } else { "In 12:30" })
     tab.click("Confirm the delay")
@@ -166,8 +165,8 @@ test "the form says which crews keep their times, since they have gone in or may
   play(() => {
     dig = Dig()
     (survey, _) = dig.survey_and_scan()
-    _ = dig.reserve("Map", "Cy", "17:00", "18:00")
-    dig.give(survey, "Gus", "14:10")
+    _ = dig.pieter.reserve("Map", "Cy", "17:00", "18:00")
+    dig.lerato.reserve_extra(survey, "Gus", "14:10")
     dig.wait_until("13:31")
     tab = filled_form(dig, "13:31", "30")
     expect listed(tab)

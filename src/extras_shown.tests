@@ -13,7 +13,7 @@ test "the running order, the day's figures, the watch and the trip's screen have
     dig = Dig()
     (survey, _) = dig.survey_and_scan()
     dig.wait_until("13:00")
-    dig.give(survey, "Gus", "13:21")
+    dig.lerato.reserve_extra(survey, "Gus", "13:21")
     tab = dig.pieter.open_tab("/")
     expect tab.texts(css(".turn strong"))
       == ["12:00–12:19", "13:21–13:30", "13:30–13:40", "15:00–15:19", "16:00–16:10"]
@@ -43,15 +43,15 @@ test "the roll call says who missed an extra way out, until they're out or are g
   play(() => {
     dig = Dig()
     survey = dig.survey_inside()
-    dig.give(survey, "Ann Bo", "14:00")
-    dig.give_as_officer(survey, "Ann Bo Gus", "18:00")
+    dig.lerato.reserve_extra(survey, "Ann Bo", "14:00")
+    dig.officer.reserve_extra(survey, "Ann Bo Gus", "18:00")
     dig.wait_until("14:09")
     expect missed(dig) == []
     dig.wait_until("14:10")
     expect missed(dig) == ["Ann, Bo missed the extra way out at 14:00–14:10."]
-    dig.give(survey, "Ann", "14:30")
+    dig.lerato.reserve_extra(survey, "Ann", "14:30")
     expect missed(dig) == ["Bo missed the extra way out at 14:00–14:10."]
-    dig.mark_out(survey, "Bo")
+    dig.officer.mark_out(survey, "Bo")
     expect missed(dig) == []
     dig.wait_until("14:35")
     expect missed(dig) == ["Ann missed the extra way out at 14:30–14:35."]
@@ -62,11 +62,11 @@ test "an extra way out that an undo took back can be missed, and one that it los
   play(() => {
     dig = Dig()
     survey = dig.survey_inside()
-    dig.give(survey, "Ann", "14:00")
-    dig.mark_out(survey, "Ann")
+    dig.lerato.reserve_extra(survey, "Ann", "14:00")
+    dig.officer.mark_out(survey, "Ann")
     is_lost = each(true, false)
-    if is_lost { _ = dig.reserve("Dig", "Flo", "14:00", "17:00") }
-    dig.undo(survey, "Ann")
+    if is_lost { _ = dig.pieter.reserve("Dig", "Flo", "14:00", "17:00") }
+    dig.officer.undo(survey, "Ann")
     dig.wait_until("14:05")
     expect missed(dig).has("Ann missed the extra way out at 14:00–14:05.") != is_lost
   })
@@ -76,19 +76,19 @@ test "a later extra way out lifts nothing that being overdue brings, and the ale
   play(() => {
     dig = Dig()
     (survey, _) = dig.survey_and_scan()
-    _ = dig.reserve("Evening", "Ann", "17:30", "19:00")
-    flo = dig.reserve("Dig", "Flo", "15:30", "17:00")
-    dig.give(survey, "Gus", "14:00")
+    _ = dig.pieter.reserve("Evening", "Ann", "17:30", "19:00")
+    flo = dig.pieter.reserve("Dig", "Flo", "15:30", "17:00")
+    dig.lerato.reserve_extra(survey, "Gus", "14:00")
     dig.wait_until("15:30")
-    dig.give_as_officer(survey, "Ann Bo Gus", "18:00")
+    dig.officer.reserve_extra(survey, "Ann Bo Gus", "18:00")
     tab = dig.pieter.open_tab("/")
     expect tab.texts(css(".overdue-alert")) == [
       "Survey is 11 min overdue. Ann, Bo, Gus should have been out by 15:19. Extra way out for Ann, Bo, Gus: 18:00–18:19.",
     ]
     expect tab.texts(css("#squeeze-now dd"))[0] == "Keep clear"
-    expect dig.mark_inside(flo) fails e and e.message.starts_with("Survey is overdue")
+    expect dig.pieter.mark_inside(flo) fails e and e.message.starts_with("Survey is overdue")
 
-    dig.mark_out(survey, "Gus")
+    dig.officer.mark_out(survey, "Gus")
     expect becomes_true(15s, () => not tab.has_text(css(".overdue-alert"), "Gus"))
     tab.visit("/reserve?day=2027-03-02")
     tab.type("Crew name", "Sieving")
@@ -109,9 +109,9 @@ test "a name in a right-to-left script is kept apart from the figures that follo
         Edit.of(Details { name: "Cy" }, Details { name: "ليلى" }),
       )
     )
-    id = dig.reserve("مسح", "Cy", "11:00", "11:05")
-    dig.mark_inside(id)
-    dig.give_as_officer(id, "Cy", "11:30")
+    id = dig.pieter.reserve("مسح", "Cy", "11:00", "11:05")
+    dig.pieter.mark_inside(id)
+    dig.officer.reserve_extra(id, "Cy", "11:30")
     dig.wait_until("11:10")
     tab = dig.pieter.open_tab("/")
     expect tab.has_text(css(".overdue-alert"), "Extra way out for ليلى: 11:30–11:35.")
@@ -124,7 +124,7 @@ test "an extra way out is on the day that it happens, days after its crew went i
     dig = Dig()
     survey = dig.survey_inside()
     dig.wait_until("08:00", day: thursday)
-    dig.give_as_officer(survey, "Ann Bo Gus", "09:00", day: thursday)
+    dig.officer.reserve_extra(survey, "Ann Bo Gus", "09:00", day: thursday)
     kill()
     start([])
     tab = dig.pieter.open_tab("/")
@@ -132,7 +132,7 @@ test "an extra way out is on the day that it happens, days after its crew went i
     expect tab.texts(css("#day-summary")) == ["1 trip · squeeze blocked for 19 min"]
     expect tab.texts(css(".week small")) == ["1 trip", "–", "–", "1 trip", "–", "–", "–"]
     expect tab.texts(css("#next-crossing dd"))[0] == "09:00"
-    dig.mark_out(survey, "Ann Bo Gus")
+    dig.officer.mark_out(survey, "Ann Bo Gus")
     expect becomes_true(15s, () => tab.count(css(".turn")) == 0 and tab.count(css(".trip")) == 0)
   })
 }

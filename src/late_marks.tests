@@ -3,7 +3,6 @@ import test_tabs { css }
 import server/scenarios { wait }
 import ./dig { Dig }
 import ./main { play }
-import ./marking
 
 with scenarios
 
@@ -12,35 +11,35 @@ const meets_survey = "has missed its way in, and would meet Survey coming out un
 test "a leader can't send a late crew in at one that's coming out" {
   play(() => {
     dig = Dig()
-    (late, survey) = (dig.reserve("Late", "Cy", "12:30", "16:30"), dig.survey_inside())
+    (late, survey) = (dig.pieter.reserve("Late", "Cy", "12:30", "16:30"), dig.survey_inside())
     wait(2h + 56m)
     for pause in [9m, 13m, 1m] {  // These are tried at 14:56, 15:05 and 15:18.
-      expect dig.mark_inside(late) fails e and e.message == "Late {meets_survey}"
+      expect dig.pieter.mark_inside(late) fails e and e.message == "Late {meets_survey}"
       wait(pause)
     }
 
-    dig.lerato.send(Server.marking.mark_out(dig.asked(survey)))
-    dig.mark_inside(late)
+    dig.lerato.mark_all_out(survey)
+    dig.pieter.mark_inside(late)
   })
 }
 
 test "a late crew can be marked inside if it would be through before the other starts out" {
   play(() => {
     dig = Dig()
-    (late, _) = (dig.reserve("Late", "Cy", "12:30", "16:30"), dig.survey_inside())
+    (late, _) = (dig.pieter.reserve("Late", "Cy", "12:30", "16:30"), dig.survey_inside())
     wait(2h + 55m)
-    dig.mark_inside(late)
+    dig.pieter.mark_inside(late)
   })
 }
 
 test "a crew is only late once its way in has ended" {
   play(() => {
     dig = Dig()
-    (flo, _) = (dig.reserve("Scan", "Flo", "14:55", "16:00"), dig.survey_inside())
+    (flo, _) = (dig.pieter.reserve("Scan", "Flo", "14:55", "16:00"), dig.survey_inside())
     wait(2h + 59m)
-    if each(true, false) { return dig.mark_inside(flo) }
+    if each(true, false) { return dig.pieter.mark_inside(flo) }
     wait(1m)
-    expect dig.mark_inside(flo) fails e and e.message == "Scan {meets_survey}"
+    expect dig.pieter.mark_inside(flo) fails e and e.message == "Scan {meets_survey}"
   })
 }
 
@@ -48,7 +47,7 @@ test "an officer may mark a late crew, after a question that names the crew comi
     with test_tabs {
   play(() => {
     dig = Dig()
-    _ = (dig.reserve("Late", "Cy", "12:30", "16:30"), dig.survey_inside())
+    _ = (dig.pieter.reserve("Late", "Cy", "12:30", "16:30"), dig.survey_inside())
     wait(3h + 5m)
     tab = dig.officer.open_tab("/")
     tab.click("Mark inside: Late")
@@ -64,9 +63,9 @@ test "an officer may mark a late crew, after a question that names the crew comi
 test "the question and the refusal name each crew that would be met, and no other" with test_tabs {
   play(() => {
     dig = Dig()
-    late = dig.reserve("Late", "Cy Di", "12:30", "15:24")
-    _ = dig.reserve("Map", "Ed", "11:30", "15:15")
-    _ = dig.reserve("Scan", "Flo", "11:40", "15:45")
+    late = dig.pieter.reserve("Late", "Cy Di", "12:30", "15:24")
+    _ = dig.pieter.reserve("Map", "Ed", "11:30", "15:15")
+    _ = dig.pieter.reserve("Scan", "Flo", "11:40", "15:45")
     _ = dig.survey_inside()
     wait(3h + 16m)
     tab = dig.pieter.open_tab("/trips/{late}")
@@ -86,8 +85,8 @@ test "the question and the refusal name each crew that would be met, and no othe
 test "the question names an extra way out that would be met" with test_tabs {
   play(() => {
     dig = Dig()
-    _ = dig.reserve("Late", "Cy", "12:30", "16:30")
-    dig.give(dig.survey_inside(), "Gus", "13:00")
+    _ = dig.pieter.reserve("Late", "Cy", "12:30", "16:30")
+    dig.lerato.reserve_extra(dig.survey_inside(), "Gus", "13:00")
     wait(1h)
     tab = dig.officer.open_tab("/")
     tab.click("Mark inside: Late")

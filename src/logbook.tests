@@ -4,7 +4,6 @@ import server/scenarios { becomes_true, wait }
 import ./booking
 import ./dig { Dig, delay }
 import ./main { play }
-import ./marking
 import ./roster { Details }
 import ./safety { Limits }
 
@@ -13,7 +12,7 @@ with scenarios, test_tabs
 test "a trip's history says who did what, including what new limits did to it" {
   play(() => {
     dig = Dig()
-    id = dig.reserve("Dig", "Cy Di", "11:10", "13:00")
+    id = dig.pieter.reserve("Dig", "Cy Di", "11:10", "13:00")
     _ = dig.reserve_survey()
     limits = Limits { usual_pace: 5, longest_stay: 360 }
     _ = dig.officer.send(Server.safety.set_limits(Edit.of(limits, Limits {
@@ -21,9 +20,9 @@ test "a trip's history says who did what, including what new limits did to it" {
       usual_pace: 6,
     })))
 
-    dig.mark_inside(id)
+    dig.pieter.mark_inside(id)
     wait(2h)
-    dig.officer.send(Server.marking.mark_out(dig.asked(id)))
+    dig.officer.mark_all_out(id)
 
     tab = dig.lerato.open_tab("/trips/{id}")
     expect tab.texts(css(".history p")) == [
@@ -40,8 +39,8 @@ test "a trip's history says who did what, including what new limits did to it" {
 test "each trip that a delay moves has its old times and its new, and the day of each" {
   play(() => {
     dig = Dig()
-    ids = dig.two_trips() + [dig.reserve("Night", "Cy", "23:30", "02:00")]
-    dig.confirm(dig.preview(delay("12:01", 40)))
+    ids = dig.two_trips() + [dig.pieter.reserve("Night", "Cy", "23:30", "02:00")]
+    dig.officer.delay_day("12:01", 40)
     expect ids.map(id => dig.last_entry(id)) == [
       "Delayed Survey on Monday 1 March by 40 min: in 12:00–12:19 and out 15:40–15:59, with Ann, Bo, Gus. It was in 12:00–12:19 and out 15:00–15:19.",
       "Delayed Scan on Monday 1 March by 40 min: in 14:10–14:20 and out 16:40–16:50, with Di, Ed. It was in 13:30–13:40 and out 16:00–16:10.",
@@ -78,7 +77,7 @@ test "a change to the roster or the limits is logged before what it did to a tri
     limits = Limits { usual_pace: 5, longest_stay: 360 }
     shorter = Edit.of(limits, Limits { ..limits, longest_stay: 300 })
     _ = dig.officer.send(Server.safety.set_limits(shorter))
-    dig.lerato.send(Server.booking.cancel(dig.seen(survey)))
+    dig.lerato.cancel(survey)
 
     retimed = "Changed Survey on Monday 1 March: in 12:00–12:21 and out 15:00–15:21, with Ann, Bongani, Gus. Open"
     expect dig.pieter.open_tab("/logbook").texts(css("td.wrap"))[..6].reversed() == [
@@ -117,7 +116,7 @@ test "an officer's change by hand is called a delay if it's of four hours at mos
 test "a reservation's entry names no weekday for a way out after midnight" {
   play(() => {
     dig = Dig()
-    expect dig.last_entry(dig.reserve("Night", "Cy", "23:30", "02:00"))
+    expect dig.last_entry(dig.pieter.reserve("Night", "Cy", "23:30", "02:00"))
       == "Reserved Night on Monday 1 March: in 23:30–23:35 and out 02:00–02:05, with Cy."
   })
 }
@@ -126,12 +125,12 @@ test "a mark and its undo each say what became of an extra way out for two" {
   play(() => {
     dig = Dig()
     survey = dig.survey_inside()
-    dig.give(survey, "Ann Bo", "14:00")
+    dig.lerato.reserve_extra(survey, "Ann Bo", "14:00")
     dig.wait_until("13:00")
-    dig.mark_out(survey, "Ann Bo")
+    dig.officer.mark_out(survey, "Ann Bo")
     expect dig.last_entry(survey)
       == "Marked Ann, Bo out. Still inside with Survey: Gus. That frees the extra way out for Ann, Bo, 14:00–14:10 on Monday 1 March."
-    dig.undo(survey, "Ann Bo")
+    dig.officer.undo(survey, "Ann Bo")
     expect dig.last_entry(survey)
       == "Marked Survey as still inside: Ann, Bo. Ann, Bo have the extra way out again, 14:00–14:10 on Monday 1 March."
   })

@@ -1,4 +1,5 @@
 // Rows have to be readable to their ends, however long their names are.
+import calls { Edit }
 import test_tabs { css }
 import server/scenarios { move_clock, wait }
 import ./dig { Dig }
@@ -9,28 +10,29 @@ import ./roster { Details }
 with scenarios, test_tabs
 
 // Pieter's crew of four goes in at 12:00 and out at 15:00, and all but the third have an extra way
-// out at 14:00.
-fn crew_inside(edit dig: Dig, crew_name: Str, cavers: [Str]) -> Text {
-  for i, name in cavers {
-    dig.cavers["{i}"] = dig.officer.send(Server.roster.add(Details { name }))
+// out at 14:00. They're Ann, Bo, Cy and Di, under these names.
+fn crew_inside(dig: Dig, crew_name: Str, cavers: [Str]) -> Text {
+  for i, was in ["Ann", "Bo", "Cy", "Di"] {
+    renaming = Edit.of(Details { name: was }, Details { name: cavers[i] })
+    _ = dig.officer.send(Server.roster.change(dig.ids(was)[0], renaming))
   }
 
-  id = dig.reserve(crew_name, "0 1 2 3", "12:00", "15:00")
+  id = dig.pieter.reserve(crew_name, "Ann Bo Cy Di", "12:00", "15:00")
   wait(1h)
-  dig.mark_inside(id)
-  dig.give_as_officer(id, "0 1 3", "14:00")
+  dig.pieter.mark_inside(id)
+  dig.officer.reserve_extra(id, "Ann Bo Di", "14:00")
   id
 }
 
 test "the running order and a trip's extra ways out are read to their ends" {
   set_time_limit(120s)
   play(() => {
-    var dig = Dig()
+    dig = Dig()
     (crew, three) = (
       "Dinaledi Chamber sediment sampling team",
       "Nompumelelo Hlophe, Maropeng Ramalepa, Keneiloe Molopyane",
     )
-    id = crew_inside(edit dig, crew, [
+    id = crew_inside(dig, crew, [
       "Nompumelelo Hlophe", "Maropeng Ramalepa", "Dirk van Rooyen", "Keneiloe Molopyane",
     ])
     tab = dig.pieter.open_tab("/")
@@ -52,13 +54,13 @@ test "the running order and a trip's extra ways out are read to their ends" {
 test "no list cuts a row off, and no screen scrolls sideways, with the longest names at any width" {
   set_time_limit(120s)
   play(() => {
-    var dig = Dig()
+    dig = Dig()
     word = each("W".repeat(59), "Wide word ".repeat(6).first_bytes(59))
     cavers = List.filled_by(4, i => Text("{word}{i}"))
     dig.officer.send(
       Server.people.invite("{word}{word.first_bytes(41)}", "{"w".repeat(60)}@example.com", :leader)
     )
-    id = crew_inside(edit dig, "{word}s", cavers.map(it => it[..]))
+    id = crew_inside(dig, "{word}s", cavers.map(it => it[..]))
     move_clock(4h)  // The crew is overdue, and has missed its extra way out.
     tab = dig.officer.open_tab("/")
     var cut_off = List<Text>()

@@ -1,7 +1,6 @@
 import tasks
 import test_tabs { css }
 import server/scenarios { kill, start, wait }
-import ./account { joined }
 import ./dig { Dig }
 import ./logbook
 import ./main { play }
@@ -16,13 +15,13 @@ test "nobody can take, move or cancel the exit of a crew that's inside, even aft
     kill()
     start([])
     for person in [copy dig.lerato, copy dig.officer] {
-      expect person.send(Server.booking.cancel(dig.seen(id))) fails e
+      expect person.cancel(id) fails e
         and e.message == "Survey is inside, so its way out can't be changed or cancelled."
       expect person.send(Server.booking.change(id, dig.later_survey())) fails e
         and e.message.contains("is inside")
       for (entry, exit) in [("15:10", "16:00"), ("13:00", "15:00")] {
-        taking = Server.booking.reserve(dig.request("Dig", "Cy", entry, exit))
-        expect person.send(taking) fails e and e.message.contains("15:00–15:19")
+        expect person.reserve("Dig", "Cy", entry, exit) fails e
+          and e.message.contains("15:00–15:19")
       }
     }
   })
@@ -31,8 +30,8 @@ test "nobody can take, move or cancel the exit of a crew that's inside, even aft
 test "of marking a crew inside and cancelling it at once, exactly one happens" {
   play(() => {
     dig = Dig()
-    id = dig.reserve("Dig", "Cy", "11:10", "13:00")
-    (asked, seen) = (dig.asked(id), dig.seen(id))
+    id = dig.pieter.reserve("Dig", "Cy", "11:10", "13:00")
+    (asked, seen) = (dig.pieter.asked(id), dig.officer.seen(id))
     simulate(only: [], () => {
       replies = tasks.map_index(2, i => {
         if i == 0 {
@@ -53,11 +52,12 @@ test "of undoing a mark out and taking that crew's caver or its exit at once, ex
   play(() => {
     dig = Dig()
     first = dig.survey_inside()
-    dig.lerato.send(Server.marking.mark_out(dig.asked(first)))
-    undoing = Server.marking.mark_still_inside(dig.marks(first))
+    dig.lerato.mark_all_out(first)
+    undoing = Server.marking.mark_still_inside(dig.lerato.marks(first))
     takes_caver = each(true, false)
     if takes_caver { wait(3h + 19m) }
-    going_in = Server.marking.mark_inside(dig.asked(dig.reserve("Again", "Ann", "15:20", "17:00")))
+    again = dig.pieter.reserve("Again", "Ann", "15:20", "17:00")
+    going_in = Server.marking.mark_inside(dig.pieter.asked(again))
     taking_exit = Server.booking.reserve(dig.request("Dig", "Cy", "15:00", "16:00"))
     simulate(only: [], () => {
       replies = tasks.map_index(2, i => {
@@ -76,24 +76,26 @@ test "of undoing a mark out and taking that crew's caver or its exit at once, ex
 test "a crew is marked inside from a quarter hour before its way in, until its way out" {
   play(() => {
     dig = Dig()
-    (first, missed) =
-      (dig.reserve("Dig", "Cy", "11:16", "13:00"), dig.reserve("Scan", "Di", "11:30", "12:00"))
-    expect dig.mark_inside(first) fails e
+    (first, missed) = (
+      dig.pieter.reserve("Dig", "Cy", "11:16", "13:00"),
+      dig.pieter.reserve("Scan", "Di", "11:30", "12:00"),
+    )
+    expect dig.pieter.mark_inside(first) fails e
       and e.message == "It's too early. Dig can be marked inside from 11:01."
     wait(1m)
-    dig.mark_inside(first)
+    dig.pieter.mark_inside(first)
     wait(59m)
-    expect dig.mark_inside(missed) fails e and e.message.contains("has missed its way out")
+    expect dig.pieter.mark_inside(missed) fails e and e.message.contains("has missed its way out")
   })
 }
 
 test "a crew isn't marked in early if that would outlast the stay, or someone comes out first" {
   play(() => {
     dig = Dig()
-    longest = dig.reserve("Dig", "Cy", "11:10", "17:05")
-    expect dig.mark_inside(longest) fails e and e.message.contains("from 11:10")
-    _ = dig.reserve("Errand", "Di", "11:00", "11:05")
-    expect dig.mark_inside(dig.reserve("Scan", "Ed", "11:15", "12:00")) fails e
+    longest = dig.pieter.reserve("Dig", "Cy", "11:10", "17:05")
+    expect dig.pieter.mark_inside(longest) fails e and e.message.contains("from 11:10")
+    _ = dig.pieter.reserve("Errand", "Di", "11:00", "11:05")
+    expect dig.pieter.mark_inside(dig.pieter.reserve("Scan", "Ed", "11:15", "12:00")) fails e
       and e.message == "Wait until 11:10, since Errand comes out first."
   })
 }
@@ -101,44 +103,48 @@ test "a crew isn't marked in early if that would outlast the stay, or someone co
 test "while a crew is overdue only an officer sends another in, and never with its cavers" {
   play(() => {
     dig = Dig()
-    dig.mark_inside(dig.reserve("Dig", "Cy", "11:00", "11:10"))
-    (again, rescue) =
-      (dig.reserve("Again", "Cy", "11:25", "13:00"), dig.reserve("Rescue", "Di", "11:20", "12:00"))
+    dig.pieter.mark_inside(dig.pieter.reserve("Dig", "Cy", "11:00", "11:10"))
+    (again, rescue) = (
+      dig.pieter.reserve("Again", "Cy", "11:25", "13:00"),
+      dig.pieter.reserve("Rescue", "Di", "11:20", "12:00"),
+    )
     wait(20m)
-    expect dig.mark_inside(rescue) fails e and e.message.starts_with("Dig is overdue")
-    expect dig.officer.send(Server.marking.mark_inside(dig.asked(again))) fails e
+    expect dig.pieter.mark_inside(rescue) fails e and e.message.starts_with("Dig is overdue")
+    expect dig.officer.mark_inside(again) fails e
       and e.message == "Cy is still marked inside with Dig."
-    dig.officer.send(Server.marking.mark_inside(dig.asked(rescue)))
+    dig.officer.mark_inside(rescue)
   })
 }
 
 test "a crew only holds up the next as overdue once its way out has ended" {
   play(() => {
     dig = Dig()
-    dig.mark_inside(dig.reserve("Dig", "Cy", "11:00", "11:10"))
-    (next, last) =
-      (dig.reserve("Scan", "Di", "11:05", "12:00"), dig.reserve("Map", "Ed", "11:15", "13:00"))
+    dig.pieter.mark_inside(dig.pieter.reserve("Dig", "Cy", "11:00", "11:10"))
+    (next, last) = (
+      dig.pieter.reserve("Scan", "Di", "11:05", "12:00"),
+      dig.pieter.reserve("Map", "Ed", "11:15", "13:00"),
+    )
     wait(9m)
-    dig.mark_inside(next)
+    dig.pieter.mark_inside(next)
     wait(5m)
-    expect dig.mark_inside(last) fails e and e.message.starts_with("Wait until 11:15")
+    expect dig.pieter.mark_inside(last) fails e and e.message.starts_with("Wait until 11:15")
     wait(1m)
-    expect dig.mark_inside(last) fails e and e.message.starts_with("Dig is overdue")
+    expect dig.pieter.mark_inside(last) fails e and e.message.starts_with("Dig is overdue")
   })
 }
 
 test "a leader who is told to wait for a crew can't go in until that crew is really out" {
   play(() => {
     dig = Dig()
-    first = dig.reserve("Dig", "Cy", "11:00", "11:10")
-    dig.mark_inside(first)
-    next = dig.reserve("Scan", "Di", "11:15", "12:00")
+    first = dig.pieter.reserve("Dig", "Cy", "11:00", "11:10")
+    dig.pieter.mark_inside(first)
+    next = dig.pieter.reserve("Scan", "Di", "11:15", "12:00")
     wait(14m)
-    expect dig.mark_inside(next) fails e and e.message.starts_with("Wait until 11:15")
+    expect dig.pieter.mark_inside(next) fails e and e.message.starts_with("Wait until 11:15")
     wait(1m + 30s)
-    expect dig.mark_inside(next) fails e and e.message.starts_with("Dig is overdue")
-    dig.pieter.send(Server.marking.mark_out(dig.asked(first)))
-    dig.mark_inside(next)
+    expect dig.pieter.mark_inside(next) fails e and e.message.starts_with("Dig is overdue")
+    dig.pieter.mark_all_out(first)
+    dig.pieter.mark_inside(next)
   })
 }
 
@@ -147,11 +153,10 @@ test "nobody marks someone else's crew" with test_tabs {
     dig = Dig()
     id = dig.survey_inside()
     expect not dig.pieter.open_tab("/").is_visible("Mark out")
-    for other in [copy dig.pieter, joined("cy")] {
-      expect other.send(Server.marking.mark_inside(dig.asked(id))) fails e and e.kind is :forbidden
-      expect other.send(Server.marking.mark_out(dig.asked(id))) fails e and e.kind is :forbidden
-      expect other.send(Server.marking.mark_still_inside(dig.marks(id))) fails e
-        and e.kind is :forbidden
+    for other in [copy dig.pieter, dig.invite_crew_member()] {
+      expect other.mark_inside(id) fails e and e.kind is :forbidden
+      expect other.mark_all_out(id) fails e and e.kind is :forbidden
+      expect other.undo_last_mark(id) fails e and e.kind is :forbidden
     }
   })
 }
@@ -163,8 +168,8 @@ test "a leader who is demoted leaves their crew to the safety officer" {
     lerato =
       dig.officer.send(Server.people.list()).first_where(it => it.name == "lerato") else never
     dig.officer.send(Server.people.set_role(lerato.id, :member))
-    expect dig.lerato.send(Server.marking.mark_out(dig.asked(id))) fails e and e.kind is :forbidden
-    dig.officer.send(Server.marking.mark_out(dig.asked(id)))
+    expect dig.lerato.mark_all_out(id) fails e and e.kind is :forbidden
+    dig.officer.mark_all_out(id)
   })
 }
 
@@ -172,9 +177,9 @@ test "a crew is marked inside and logged once, even if the server crashes or its
   set_time_limit(120s)
   play(() => {
     dig = Dig()
-    id = dig.reserve("Dig", "Cy", "11:10", "16:00")
-    same_call = dig.pieter.with_header("idempotency-key", "going-in")
-    going_in = Server.marking.mark_inside(dig.asked(id))
+    id = dig.pieter.reserve("Dig", "Cy", "11:10", "16:00")
+    same_call = dig.pieter.client.with_header("idempotency-key", "going-in")
+    going_in = Server.marking.mark_inside(dig.pieter.asked(id))
     _ = simulate(() => same_call.post_call(going_in))
     same_call.send(going_in)
     expect dig.trip(id).status is :inside(_)
@@ -186,23 +191,22 @@ test "an early exit frees the slot, and can be undone for a day if that's still 
   play(() => {
     dig = Dig()
     id = dig.survey_inside()
-    dig.lerato.send(Server.marking.mark_out(dig.asked(id)))
-    taker = dig.reserve("Dig", "Cy", "15:00", "16:00")
-    undoing = Server.marking.mark_still_inside(dig.marks(id))
+    dig.lerato.mark_all_out(id)
+    taker = dig.pieter.reserve("Dig", "Cy", "15:00", "16:00")
+    undoing = Server.marking.mark_still_inside(dig.lerato.marks(id))
     expect dig.lerato.send(undoing) fails e and e.message.contains("would meet Dig")
-    dig.officer.send(Server.booking.cancel(dig.seen(taker)))
+    dig.officer.cancel(taker)
     dig.lerato.send(undoing)
-    dig.lerato.send(Server.marking.mark_out(dig.asked(id)))
+    dig.lerato.mark_all_out(id)
     wait(25h)
-    expect dig.lerato.send(Server.marking.mark_still_inside(dig.marks(id))) fails e
-      and e.message.contains("over a day ago")
+    expect dig.lerato.undo_last_mark(id) fails e and e.message.contains("over a day ago")
   })
 }
 
 test "a leader marks their crew inside, counts them out, and takes that back" with test_tabs {
   play(() => {
     dig = Dig()
-    _ = dig.reserve("Dig", "Cy Di", "11:10", "13:00")
+    _ = dig.pieter.reserve("Dig", "Cy Di", "11:10", "13:00")
     tab = dig.pieter.open_tab("/")
     tab.click("Mark inside: Dig")
     expect tab.has_text(css("dialog"), "wait at the squeeze until 11:10")

@@ -19,35 +19,37 @@ test "a caver who's marked out leaves the roll call and may go again, while the 
     dig = Dig()
     (survey, _) = dig.survey_and_scan()
     dig.wait_until("13:30")
-    dig.mark_out(survey, "Gus")
+    dig.officer.mark_out(survey, "Gus")
     expect dig.last_entry(survey) == "Marked Gus out. Still inside with Survey: Ann, Bo."
     kill()
     start([])
     expect dig.pieter.open_tab("/").texts(css("#roll-call dd")) == ["2 people", "Ann, Bo"]
-    expect dig.reserve("Dig", "Flo", "15:12", "17:00") fails e
+    expect dig.pieter.reserve("Dig", "Flo", "15:12", "17:00") fails e
       and e.message.ends_with("would meet Survey coming out at 15:00–15:19.")
-    expect dig.reserve("Again", "Gus Bo", "14:00", "17:00") fails e
+    expect dig.pieter.reserve("Again", "Gus Bo", "14:00", "17:00") fails e
       and e.message == "Bo is with Survey from 12:00 to 15:19."
 
-    again = dig.reserve("Again", "Gus", "14:00", "17:00")
-    expect dig.undo(survey, "Gus") fails e and e.message == "Gus is with Again from 14:00 to 17:09."
+    again = dig.pieter.reserve("Again", "Gus", "14:00", "17:00")
+    expect dig.officer.undo(survey, "Gus") fails e
+      and e.message == "Gus is with Again from 14:00 to 17:09."
     dig.wait_until("14:00")
-    dig.mark_inside(again)
-    expect dig.undo(survey, "Gus") fails e and e.message == "Gus is still marked inside with Again."
+    dig.pieter.mark_inside(again)
+    expect dig.officer.undo(survey, "Gus") fails e
+      and e.message == "Gus is still marked inside with Again."
 
     dig.wait_until("15:19")
     tab = dig.pieter.open_tab("/")
     expect tab.texts(css(".overdue-alert"))
       == ["Survey is now overdue. Ann, Bo should have been out by 15:19."]
     expect tab.texts(css("#roll-call dd")) == ["3 people", "Ann, Bo, Gus"]
-    dig.mark_out(survey, "Bo")
+    dig.officer.mark_out(survey, "Bo")
     expect dig.trip(survey).status is :inside(_)
-    dig.mark_out(survey, "Ann")
+    dig.officer.mark_out(survey, "Ann")
     expect dig.last_entry(survey) == "Marked Survey out, after 3 h 19 min: Ann."
     expect becomes_true(15s, () => tab.texts(css(".trip .badge"))[0] == "Out at 15:19")
 
     // Gus is on another trip, which is nothing to Bo.
-    dig.undo(survey, "Bo")
+    dig.officer.undo(survey, "Bo")
     expect dig.last_entry(survey) == "Marked Survey as still inside: Bo."
     expect trips.names(dig.trip(survey).cavers_inside()) == "Bo"
   })
@@ -57,16 +59,16 @@ test "only a caver who's inside with this crew is marked out, and only one who's
   play(() => {
     dig = Dig()
     (survey, scan) = dig.survey_and_scan()
-    dig.mark_out(survey, "Gus")
-    expect dig.mark_out(survey, "") fails e and e.message == "Choose at least one caver."
-    expect dig.mark_out(survey, "Ann Cy") fails e
+    dig.officer.mark_out(survey, "Gus")
+    expect dig.officer.mark_out(survey, "") fails e and e.message == "Choose at least one caver."
+    expect dig.officer.mark_out(survey, "Ann Cy") fails e
       and e.message == "One of these cavers isn't with Survey."
-    expect dig.mark_out(survey, "Ann Gus") fails e
+    expect dig.officer.mark_out(survey, "Ann Gus") fails e
       and e.message == "Gus has already been marked out."
-    expect dig.mark_out(scan, "Di") fails e and e.message == "Scan isn't marked inside."
-    expect dig.undo(survey, "") fails e and e.message == "Choose at least one caver."
-    expect dig.undo(survey, "Ann Gus") fails e and e.message == "Ann isn't marked out."
-    expect dig.undo(scan, "Di") fails e and e.message == "Scan isn't marked out."
+    expect dig.officer.mark_out(scan, "Di") fails e and e.message == "Scan isn't marked inside."
+    expect dig.officer.undo(survey, "") fails e and e.message == "Choose at least one caver."
+    expect dig.officer.undo(survey, "Ann Gus") fails e and e.message == "Ann isn't marked out."
+    expect dig.officer.undo(scan, "Di") fails e and e.message == "Scan isn't marked out."
   })
 }
 
@@ -74,23 +76,24 @@ test "each caver's day for an undo runs from their own mark, and so does their p
   play(() => {
     dig = Dig()
     survey = dig.survey_inside()
-    dig.mark_out(survey, "Ann")
+    dig.officer.mark_out(survey, "Ann")
     dig.wait_until("13:00")
-    dig.mark_out(survey, each("Bo", "Bo Gus"))
+    dig.officer.mark_out(survey, each("Bo", "Bo Gus"))
     removing = Server.roster.remove(Seen.of(dig.officer.send(Server.roster.list())[0]))
     dig.wait_until("12:00", day: tuesday)
     expect dig.officer.send(removing) fails e and e.message.contains("can still be undone")
     dig.wait_until("12:01", day: tuesday)
-    expect dig.undo(survey, "Ann") fails e and e.message == "Ann was marked out over a day ago."
+    expect dig.officer.undo(survey, "Ann") fails e
+      and e.message == "Ann was marked out over a day ago."
     dig.officer.send(removing)
-    dig.undo(survey, "Bo")
+    dig.officer.undo(survey, "Bo")
   })
 }
 
 test "the times that are offered don't wait for a crew that the caver has left" {
   play(() => {
     dig = Dig()
-    dig.mark_out(dig.survey_inside(), "Gus")
+    dig.officer.mark_out(dig.survey_inside(), "Gus")
     advice = dig.pieter.send(Server.advice.about("", dig.ids("Gus"), times("14:55", "17:00")))
     expect advice.alternative.map(plan => plan.entry().times()) == "14:51–15:00"
   })
@@ -100,9 +103,9 @@ test "of undoing a caver's mark and booking them on another trip at once, exactl
   play(() => {
     dig = Dig()
     survey = dig.survey_inside()
-    dig.mark_out(survey, "Gus")
-    undoing =
-      Server.marking.mark_still_inside(dig.marks(survey, names: "Gus"), caver_ids: dig.ids("Gus"))
+    dig.officer.mark_out(survey, "Gus")
+    marks = dig.lerato.marks(survey, names: "Gus")
+    undoing = Server.marking.mark_still_inside(marks, caver_ids: dig.ids("Gus"))
     taking = Server.booking.reserve(dig.request("Again", "Gus", "14:00", "17:00"))
     simulate(only: [], () => {
       replies = tasks.map_index(2, i => {
@@ -149,10 +152,10 @@ test "a caver who's put back while the question is open isn't marked out unseen"
   play(() => {
     dig = Dig()
     survey = dig.survey_inside()
-    dig.mark_out(survey, "Gus")
+    dig.officer.mark_out(survey, "Gus")
     tab = dig.lerato.open_tab("/")
     tab.click("Mark out: Survey")
-    dig.undo(survey, "Gus")
+    dig.officer.undo(survey, "Gus")
     expect becomes_true(15s, () => tab.is_visible("Mark 2 of 3 out"))
     expect not tab.is_checked(role(:checkbox, "Gus"))
     tab.click("Mark 2 of 3 out")
@@ -168,8 +171,8 @@ test "marking everyone out takes two presses, whatever others did while the scre
     dig = Dig()
     survey = dig.survey_inside()
     tab = dig.lerato.open_tab("/")
-    dig.give_as_officer(survey, "Gus", "13:00")
-    dig.mark_out(survey, "Gus")
+    dig.officer.reserve_extra(survey, "Gus", "13:00")
+    dig.officer.mark_out(survey, "Gus")
     expect becomes_true(15s, () => tab.texts(css("#roll-call dd"))[0] == "2 people")
     tab.click("Mark out: Survey")
     tab.click("Everyone is out")

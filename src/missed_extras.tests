@@ -3,7 +3,6 @@ import test_tabs { css }
 import server/scenarios { becomes_true, wait }
 import ./dig { Dig }
 import ./main { play }
-import ./marking
 
 with scenarios, test_tabs
 
@@ -12,8 +11,8 @@ const alert =
 
 // Also gives Pieter's Scan, which is booked in at 14:09.
 fn waiting_for_gus(dig: Dig) -> (Text, Text) {
-  (scan, survey) = (dig.reserve("Scan", "Di Ed", "14:09", "16:00"), dig.survey_inside())
-  dig.give(survey, "Gus", "14:00")
+  (scan, survey) = (dig.pieter.reserve("Scan", "Di Ed", "14:09", "16:00"), dig.survey_inside())
+  dig.lerato.reserve_extra(survey, "Gus", "14:00")
   (survey, scan)
 }
 
@@ -43,11 +42,11 @@ test "only a safety officer then marks a crew inside, though anyone may still re
     dig = Dig()
     (_, scan) = waiting_for_gus(dig)
     dig.wait_until("14:09")
-    expect dig.mark_inside(scan) fails e
+    expect dig.pieter.mark_inside(scan) fails e
       and e.message
         == "Gus of Survey missed the extra way out at 14:00–14:09, and may be in the squeeze. For now, only a safety officer can send a crew in."
-    _ = dig.reserve("Map", "Cy", "14:20", "17:00")
-    dig.officer.send(Server.marking.mark_inside(dig.asked(scan)))
+    _ = dig.pieter.reserve("Map", "Cy", "14:20", "17:00")
+    dig.officer.mark_inside(scan)
   })
 }
 
@@ -58,25 +57,32 @@ test "that ends when the caver is marked out, or is given another" {
     dig.wait_until("14:10")
     tab = dig.pieter.open_tab("/")
     expect tab.texts(css(".alert")) == [alert]
-    if each(true, false) { dig.mark_out(survey, "Gus") } else { dig.give(survey, "Gus", "14:40") }
+    if each(true, false) {
+      dig.officer.mark_out(survey, "Gus")
+    } else {
+      dig.lerato.reserve_extra(survey, "Gus", "14:40")
+    }
+
     expect becomes_true(15s, () => tab.count(css(".alert")) == 0)
     expect tab.texts(css("#squeeze-now dd"))[0] == "Going in"
-    dig.mark_inside(scan)
+    dig.pieter.mark_inside(scan)
   })
 }
 
 test "a leader is told of a crew in the way first, then of an overdue one, and not of the miss" {
   play(() => {
     dig = Dig()
-    (late, scan) =
-      (dig.reserve("Late", "Cy", "12:30", "17:30"), dig.reserve("Scan", "Di Ed", "15:30", "17:00"))
-    dig.give(dig.survey_inside(), "Gus", "14:00")
+    (late, scan) = (
+      dig.pieter.reserve("Late", "Cy", "12:30", "17:30"),
+      dig.pieter.reserve("Scan", "Di Ed", "15:30", "17:00"),
+    )
+    dig.lerato.reserve_extra(dig.survey_inside(), "Gus", "14:00")
     dig.wait_until("15:10")
-    expect dig.mark_inside(late) fails e
+    expect dig.pieter.mark_inside(late) fails e
       and e.message
         == "Late has missed its way in, and would meet Survey coming out until 15:19. If it's through already, ask a safety officer to mark it."
     dig.wait_until("15:30")
-    expect dig.mark_inside(scan) fails e
+    expect dig.pieter.mark_inside(scan) fails e
       and e.message
         == "Survey is overdue, and may be in the squeeze. Until it's out, only a safety officer can send a crew in."
     expect dig.pieter.open_tab("/").texts(css("#squeeze-now dd"))[..2]

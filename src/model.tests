@@ -10,12 +10,10 @@ import ../share/site_time
 import ../share/traffic { Version }
 import ../share/trips { Status }
 import ./booking
-import ./delaying
 import ./dig { Dig, monday }
 import ./extras
 import ./logbook
 import ./main { play }
-import ./marking
 import ./roster { Details }
 import ./safety { Limits }
 import ./timetable
@@ -292,49 +290,44 @@ fn Played.request(self, wish: Wish) -> Request {
 
 // `model` stands for what the person's screen shows.
 fn Played.send(edit self, model: Model, person: Person, step: Step) {
-  client: TestClient = [copy @dig.lerato, copy @dig.pieter, copy @dig.officer][Int(person)]
+  actor = [copy @dig.lerato, copy @dig.pieter, copy @dig.officer][Int(person)]
   match step {
     :reserve(wish) => {
-      id = client.send(Server.booking.reserve(@request(wish)))
+      id = actor.send(Server.booking.reserve(@request(wish)))
       @ids.push(id)
     }
     :on_trip(index, trip_step) => {
       (id, outing) = (@ids[index], model.outings[index])
       match trip_step {
         :change(wish) =>
-          _ = client.send(Server.booking.change(id, Edit.of(@request(outing.wish), @request(wish))))
+          _ = actor.send(Server.booking.change(id, Edit.of(@request(outing.wish), @request(wish))))
         :cancel =>
-          client.send(Server.booking.cancel(Seen.of(Version { id, revision: outing.changes })))
-        :mark_inside => client.send(Server.marking.mark_inside(@dig.asked(id)))
-        :mark_out(names) => client.send(
-          Server.marking.mark_out(@dig.asked(id), caver_ids: names.map(it => @caver_ids(it)))
-        )
-        :undo(names) => {
-          seen = @dig.marks(id, names: names.map(it => it.join(" ")))
-          client.send(
-            Server.marking.mark_still_inside(seen, caver_ids: names.map(it => @caver_ids(it)))
-          )
-        }
-        :account_for => client.send(Server.marking.account_for(@dig.asked(id)))
+          actor.send(Server.booking.cancel(Seen.of(Version { id, revision: outing.changes })))
+        :mark_inside => actor.mark_inside(id)
+        :mark_out(none) => actor.mark_all_out(id)
+        :mark_out(some(names)) => actor.mark_out(id, names.join(" "))
+        :undo(none) => actor.undo_last_mark(id)
+        :undo(some(names)) => actor.undo(id, names.join(" "))
+        :account_for => actor.account_for(id)
         :extra(names, start) => {
           (day, time) = (site_time.day_of(start), site_time.time_of(start))
           request = ExtraRequest { caver_ids: @caver_ids(names), day, start: time }
-          client.send(Server.extras.reserve(id, request))
+          actor.send(Server.extras.reserve(id, request))
         }
       }
     }
     :set_limits(usual_pace, longest_stay) => {
       was = Limits { usual_pace: model.usual_pace, longest_stay: model.stay }
-      _ = client.send(Server.safety.set_limits(Edit.of(was, Limits { usual_pace, longest_stay })))
+      _ = actor.send(Server.safety.set_limits(Edit.of(was, Limits { usual_pace, longest_stay })))
     }
     :set_gus_pace(pace) => {
       was = Details { name: "Gus", own_pace: model.gus_pace }
       change = Edit.of(was, Details { ..was, own_pace: pace })
-      _ = client.send(Server.roster.change(@dig.ids("Gus")[0], change))
+      _ = actor.send(Server.roster.change(@dig.ids("Gus")[0], change))
     }
     :delay(from, minutes) => {
       wanted = Delay { day: site_time.day_of(from), from: site_time.time_of(from), minutes }
-      client.send(Server.delaying.confirm(Seen.of(@dig.preview(wanted))))
+      actor.confirm(@dig.officer.preview(wanted))
     }
   }
 }

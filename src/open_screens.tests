@@ -23,7 +23,7 @@ test "the first mark inside after a delay is saved" {
     dig = Dig()
     survey = dig.reserve_survey()
     tab = dig.lerato.open_tab("/")
-    dig.confirm(dig.preview(delay("12:00", 30)))
+    dig.officer.delay_day("12:00", 30)
     dig.wait_until("12:30")
     tab.click("Mark inside: Survey")
     expect tab.has_text(css("dialog"), "through by 12:49.")
@@ -39,7 +39,7 @@ test "the first count on the surface after a delay is saved" {
     dig = Dig()
     survey = dig.reserve_survey()
     tab = dig.lerato.open_tab("/")
-    dig.confirm(dig.preview(delay("12:00", 30)))
+    dig.officer.delay_day("12:00", 30)
     dig.wait_until("15:49")
     tab.click("Confirm on the surface: Survey")
     tab.click("Everyone is on the surface")
@@ -51,9 +51,9 @@ test "the first undo by name after someone else's extra way out is saved" {
   play(() => {
     dig = Dig()
     survey = dig.survey_inside()
-    dig.mark_out(survey, "Gus")
+    dig.officer.mark_out(survey, "Gus")
     tab = dig.lerato.open_tab("/trips/{survey}")
-    dig.give_as_officer(survey, "Ann", "14:00")
+    dig.officer.reserve_extra(survey, "Ann", "14:00")
     expect becomes_true(15s, () => tab.count(css(".extras li")) == 1)
     tab.click("Undo: Gus is still inside")
     expect trips.names(dig.trip(survey).cavers_inside()) == "Ann, Bo, Gus"
@@ -83,7 +83,7 @@ test "an open question follows the clock, and names a crew that would now be met
   play(() => {
     dig = Dig()
     survey = dig.reserve_survey()
-    dig.mark_inside(dig.reserve("Scan", "Di Ed", "11:10", "12:25"))
+    dig.pieter.mark_inside(dig.pieter.reserve("Scan", "Di Ed", "11:10", "12:25"))
     dig.wait_until("12:10")
     tab = dig.officer.open_tab("/")
     tab.click("Mark inside: Survey")
@@ -107,7 +107,7 @@ test "a question closes if its crew can no longer be marked, and an answer is th
     tab.click("Mark inside: Survey")
     is_heard = each(true, false)
     if not is_heard { tab.set_network(:offline) }
-    dig.confirm(dig.preview(delay("12:00", 30)))
+    dig.officer.delay_day("12:00", 30)
     if not is_heard {
       tab.click("They're inside")
       reconnect(tab)
@@ -132,7 +132,7 @@ fn replan(dig: Dig, id: Str, change: Replan) {
   var request = copy was
   limits = Limits { usual_pace: 5, longest_stay: 360 }
   match change {
-    :delay => return dig.confirm(dig.preview(delay("12:00", 5)))
+    :delay => return dig.officer.delay_day("12:00", 5)
     :times => request = dig.request("Survey", "Ann Bo Gus", "12:00", "15:30")
     :cavers => request.caver_ids = dig.ids("Ann Cy Gus")
     :order => request.caver_ids = dig.ids("Bo Ann Gus")
@@ -158,12 +158,12 @@ fn replan(dig: Dig, id: Str, change: Replan) {
 
 fn remark(dig: Dig, id: Str, change: Remark) {
   match change {
-    :extra_way_out => dig.give_as_officer(id, "Ann", "14:00")
-    :bo_out => dig.mark_out(id, "Bo")
+    :extra_way_out => dig.officer.reserve_extra(id, "Ann", "14:00")
+    :bo_out => dig.officer.mark_out(id, "Bo")
     :gus_out_again => {
-      dig.undo(id, "Gus")
+      dig.officer.undo(id, "Gus")
       wait(1m)
-      dig.mark_out(id, "Gus")
+      dig.officer.mark_out(id, "Gus")
     }
   }
 }
@@ -175,7 +175,7 @@ fn question(tab: BrowserTab) -> List<Text> { tab.texts(css("dialog :is(h2, p.mut
 
 // What's true is what a screen that's opened now would ask.
 fn true_question(dig: Dig) -> List<Text> {
-  tab = dig.lerato.open_tab("/", browser: "another")
+  tab = dig.lerato.client.open_tab("/", browser: "another")
   tab.click(css(".trip > button"))
   asked = question(tab)
   tab.close()
@@ -240,7 +240,7 @@ test "so is a mark out" {
   play(() => {
     dig = Dig()
     (survey, change) = (dig.survey_inside(), each(Remark.all))
-    dig.mark_out(survey, "Gus")
+    dig.officer.mark_out(survey, "Gus")
     expect_mark_follows_question(
       dig,
       survey,
@@ -256,7 +256,7 @@ test "an undo by name is saved first time just if that caver's mark is unchanged
   play(() => {
     dig = Dig()
     (survey, change) = (dig.survey_inside(), each(Remark.all))
-    dig.mark_out(survey, "Gus")
+    dig.officer.mark_out(survey, "Gus")
     tab = dig.lerato.open_tab("/trips/{survey}")
     is_heard = each(true, false)
     if not is_heard { tab.set_network(:offline) }

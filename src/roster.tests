@@ -5,7 +5,6 @@ import ../share/text_direction
 import ./account { signed_in }
 import ./dig { Dig }
 import ./main { play }
-import ./marking
 import ./people { invited }
 
 test "the officer adds cavers, who are listed by name, and only once" with scenarios, test_tabs {
@@ -121,7 +120,7 @@ test "a caver's new time lengthens their trip, and another is removed" with scen
 test "a caver's time can't grow into an opposite crossing" with scenarios {
   play(() => {
     dig = Dig()
-    _ = (dig.reserve_survey(), dig.reserve("Dig", "Cy", "14:55", "16:00"))
+    _ = (dig.reserve_survey(), dig.pieter.reserve("Dig", "Cy", "14:55", "16:00"))
     slower = Edit.of(Details { name: "Cy" }, Details { name: "Cy", own_pace: 6 })
     expect dig.officer.send(Server.roster.change(dig.ids("Cy")[0], slower)) fails e
       and e.message.contains("14:55–15:01, would meet Survey")
@@ -143,15 +142,14 @@ test "someone stays on the roster until marking them out can't be undone" with s
     dig = Dig()
     id = dig.survey_inside()
     wait(each(0h, 72h))
-    dig.lerato.send(Server.marking.mark_out(dig.asked(id)))
+    dig.lerato.mark_all_out(id)
     removing = Server.roster.remove(Seen.of(dig.officer.send(Server.roster.list())[0]))
     wait(24h)
     expect dig.officer.send(removing) fails e
       and e.message
         == "Ann was marked out with Survey within the last day. That can still be undone, so they have to stay on the roster for now."
     wait(1m)
-    expect dig.lerato.send(Server.marking.mark_still_inside(dig.marks(id))) fails e
-      and e.kind is :invalid
+    expect dig.lerato.undo_last_mark(id) fails e and e.kind is :invalid
     dig.officer.send(removing)
   })
 }

@@ -18,7 +18,8 @@ fn set(dig: Dig, usual_pace: Int, longest_stay: Int) {
 test "a slower pace lengthens every trip that can still go, even one that's late" {
   play(() => {
     dig = Dig()
-    (survey, follower) = (dig.reserve_survey(), dig.reserve("Dig", "Cy Di", "12:17", "16:00"))
+    (survey, follower) =
+      (dig.reserve_survey(), dig.pieter.reserve("Dig", "Cy Di", "12:17", "16:00"))
     wait(65m)
     set(dig, 7, 300)
     expect dig.trip(survey).plan.exit().times() == "15:00–15:23"
@@ -31,7 +32,7 @@ test "limits that would break a trip are refused, and nothing changes" {
   play(() => {
     dig = Dig()
     survey = dig.reserve_survey()
-    _ = dig.reserve("Dig", "Cy", "15:19", "16:00")
+    _ = dig.pieter.reserve("Dig", "Cy", "15:19", "16:00")
     expect set(dig, 6, 360) fails e and e.message.contains("15:00–15:21, would meet Dig")
     expect set(dig, 5, 198) fails e
       and e.message.starts_with("Change or cancel Survey on Monday 1 March")
@@ -46,7 +47,7 @@ test "new limits neither shorten the exit of a crew that's inside, nor grow anot
   play(() => {
     dig = Dig()
     survey = dig.survey_inside()
-    _ = dig.reserve("Dig", "Cy", "14:55", "15:30")
+    _ = dig.pieter.reserve("Dig", "Cy", "14:55", "15:30")
     expect set(dig, 6, 360) fails e and e.message.contains("would meet Survey coming out")
     set(dig, 1, 60)
     expect dig.trip(survey).plan.exit().times() == "15:00–15:19"
@@ -55,7 +56,7 @@ test "new limits neither shorten the exit of a crew that's inside, nor grow anot
 
 // Cy's trip seemed to be over when the usual pace went up to nine minutes.
 fn trip_that_missed_limits(dig: Dig) -> Text {
-  id = dig.reserve("Dig", "Cy", "11:10", "12:00")
+  id = dig.pieter.reserve("Dig", "Cy", "11:10", "12:00")
   move_clock(2h)
   set(dig, 9, 360)
   move_clock(-2h)
@@ -66,12 +67,12 @@ test "a trip that missed new limits while the server's clock was fast can't go i
   play(() => {
     dig = Dig()
     id = trip_that_missed_limits(dig)
-    expect dig.mark_inside(id) fails e
+    expect dig.pieter.mark_inside(id) fails e
       and e.message
         == "The limits or the roster have changed since Dig was timed. Change the trip and save it before it goes in."
     request = dig.pieter.send(Server.booking.request_for(id))
     _ = dig.pieter.send(Server.booking.change(id, Edit.of(request, request)))
-    dig.mark_inside(id)
+    dig.pieter.mark_inside(id)
     expect dig.trip(id).plan.exit().times() == "12:00–12:09"
   })
 }

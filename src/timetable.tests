@@ -4,16 +4,15 @@ import ./account { joined, sign_in_by_form }
 import ./booking
 import ./dig { Dig, thursday, tuesday }
 import ./main { play }
-import ./marking
 
 with scenarios
 
 test "the day lists each trip and each crossing, and counts a shared minute once" with test_tabs {
   play(() => {
     dig = Dig()
-    _ = dig.reserve("Sieving", "Cy Di", "12:15", "13:00")
+    _ = dig.pieter.reserve("Sieving", "Cy Di", "12:15", "13:00")
     _ = dig.reserve_survey()
-    _ = dig.reserve("Scan", "Cy", "09:00", "10:00", day: tuesday)
+    _ = dig.pieter.reserve("Scan", "Cy", "09:00", "10:00", day: tuesday)
     (_, tab) = (joined("cy"), open_blank_tab())
     tab.set_time_zone("America/Denver")
     tab.visit("/")
@@ -41,7 +40,7 @@ test "the lists show who is already out, and don't count them in the way out" wi
     dig = Dig()
     (survey, _) = dig.survey_and_scan()
     dig.wait_until("13:00")
-    dig.mark_out(survey, "Gus")
+    dig.officer.mark_out(survey, "Gus")
     tab = dig.pieter.open_tab("/")
     expect tab.texts(css(".trip-crew")) == ["Ann, Bo", "Di, Ed"]
     expect tab.texts(css(".trip-out")) == ["Already out: Gus"]
@@ -55,7 +54,7 @@ test "the lists show who is already out, and don't count them in the way out" wi
     tab.close()
 
     dig.wait_until("15:10")
-    dig.mark_out(survey, "Ann Bo")
+    dig.officer.mark_out(survey, "Ann Bo")
     later = dig.pieter.open_tab("/")
     expect turns(later) == running_order
     expect later.texts(css(".trip-crew"))[0] == "Ann, Bo, Gus"
@@ -74,15 +73,15 @@ test "a caver is counted in a way out that had begun, or once their mark is undo
     dig = Dig()
     survey = dig.survey_inside()
     dig.wait_until("14:59")
-    dig.mark_out(survey, "Gus")
+    dig.officer.mark_out(survey, "Gus")
     dig.wait_until("15:00")
-    dig.mark_out(survey, "Ann")
+    dig.officer.mark_out(survey, "Ann")
     dig.wait_until("15:30")
     tab = dig.pieter.open_tab("/")
     expect tab.texts(css(".trip .badge, .trip-crew, .trip-out"))
       == ["Overdue by 11 min", "Bo", "Already out: Ann, Gus"]
     expect tab.texts(css(".turn small"))[1] == "Survey, 2 coming out"
-    dig.undo(survey, "Gus")
+    dig.officer.undo(survey, "Gus")
     expect becomes_true(15s, () => tab.texts(css(".turn small"))[1] == "Survey, 3 coming out")
     expect tab.texts(css(".trip-crew, .trip-out")) == ["Bo, Gus", "Already out: Ann"]
   })
@@ -103,7 +102,7 @@ test "each crossing is drawn at its time, for its full length, in its direction"
   play(() => {
     dig = Dig()
     _ = dig.reserve_survey()
-    _ = dig.reserve("Sieving", "Cy Di", "12:15", "13:00")
+    _ = dig.pieter.reserve("Sieving", "Cy Di", "12:15", "13:00")
     tab = dig.pieter.open_tab("/")
     expect tab.texts(css(".hour"))[..2] == ["11:00", "12:00"]
     expect measure(tab, ".crossing.inward") == [(60, 79), (75, 85)]
@@ -120,14 +119,14 @@ test "an extra way out is drawn at its time, with its crew and cavers, on the da
   play(() => {
     dig = Dig()
     (survey, _) = dig.survey_and_scan()
-    dig.give(survey, "Gus", "13:21")
+    dig.lerato.reserve_extra(survey, "Gus", "13:21")
     tab = dig.pieter.open_tab("/")
     expect measure(tab, ".crossing.outward") == [(240, 259), (141, 150), (300, 310)]
     expect tab.texts(css(".extra .label")) == ["Survey, extra: Gus · 13:21–13:30"]
     tab.close()
 
     dig.wait_until("08:00", day: thursday)
-    dig.give_as_officer(survey, "Ann Bo Gus", "09:00", day: thursday)
+    dig.officer.reserve_extra(survey, "Ann Bo Gus", "09:00", day: thursday)
     later = dig.pieter.open_tab("/")
     expect later.texts(css(".hour"))[0] == "00:00"
     expect measure(later, ".crossing") == [(540, 559)]
@@ -139,10 +138,10 @@ test "an extra way out is drawn at its time, with its crew and cavers, on the da
 test "short crossings and the names of short trips can be read on any screen" with test_tabs {
   play(() => {
     dig = Dig()
-    _ = dig.reserve("Sediment run", "Cy", "11:05", "11:10")
-    _ = dig.reserve("Ladder check", "Di", "11:20", "11:25")
-    _ = dig.reserve("Late photography", "Flo", "23:30", "23:45")
-    dig.give(dig.survey_inside(), "Ann", "13:21")
+    _ = dig.pieter.reserve("Sediment run", "Cy", "11:05", "11:10")
+    _ = dig.pieter.reserve("Ladder check", "Di", "11:20", "11:25")
+    _ = dig.pieter.reserve("Late photography", "Flo", "23:30", "23:45")
+    dig.lerato.reserve_extra(dig.survey_inside(), "Ann", "13:21")
     tab = dig.pieter.open_tab("/")
     for width in [320, 390, 900, 1280] {
       tab.resize(width, 800)
@@ -175,7 +174,7 @@ test "the key explains red, and an overdue alert is in larger type than a warnin
 test "a trip that runs past midnight is on both days" with test_tabs {
   play(() => {
     dig = Dig()
-    _ = dig.reserve("Night", "Cy Di", "23:57", "01:00")
+    _ = dig.pieter.reserve("Night", "Cy Di", "23:57", "01:00")
     tab = dig.pieter.open_tab("/")
     expect tab.texts(css("#day-summary")) == ["1 trip · squeeze blocked for 3 min"]
     expect tab.has_text(css(".trip-times"), "23:57 to Tue 01:10")
@@ -205,7 +204,7 @@ test "an open screen follows other people's reservations, and the clock" with te
 test "the watch shows who is crossing, who is next and who is inside" with test_tabs {
   play(() => {
     dig = Dig()
-    _ = dig.reserve("Sieving", "Cy Di", "12:15", "13:00")
+    _ = dig.pieter.reserve("Sieving", "Cy Di", "12:15", "13:00")
     _ = dig.survey_inside()
     tab = dig.pieter.open_tab("/")
     expect tab.texts(css("#squeeze-now dd")) == ["Going in", "Survey, until 12:19"]
@@ -225,8 +224,8 @@ test "the watch shows who is crossing, who is next and who is inside" with test_
 test "an overdue crew is on every screen until it's marked out, even days later" with test_tabs {
   play(() => {
     dig = Dig()
-    id = dig.reserve("Dig", "Cy", "11:00", "11:05")
-    dig.mark_inside(id)
+    id = dig.pieter.reserve("Dig", "Cy", "11:00", "11:05")
+    dig.pieter.mark_inside(id)
     first = dig.lerato.open_tab("/account")
     wait(9m)
     expect first.count(css(".overdue-alert")) == 0
@@ -246,7 +245,7 @@ test "an overdue crew is on every screen until it's marked out, even days later"
     expect tab.texts(css(".overdue-alert"))
       == ["Dig is 48 h 1 min overdue. Cy should have been out by Mon 11:10."]
     expect tab.is_visible("Keep clear") and tab.texts(css("#roll-call dd")) == ["1 person", "Cy"]
-    dig.officer.send(Server.marking.mark_out(dig.asked(id)))
+    dig.officer.mark_all_out(id)
     expect becomes_true(15s, () => tab.count(css(".overdue-alert")) == 0)
   })
 }
@@ -254,8 +253,8 @@ test "an overdue crew is on every screen until it's marked out, even days later"
 test "the watch doesn't wave the next crew in while one is overdue" with test_tabs {
   play(() => {
     dig = Dig()
-    dig.mark_inside(dig.reserve("Dig", "Cy", "11:00", "11:10"))
-    _ = dig.reserve("Map", "Ed", "11:20", "12:30")
+    dig.pieter.mark_inside(dig.pieter.reserve("Dig", "Cy", "11:00", "11:10"))
+    _ = dig.pieter.reserve("Map", "Ed", "11:20", "12:30")
     wait(21m)
     expect dig.lerato.open_tab("/").texts(css("#squeeze-now dd")) == [
       "Keep clear",
@@ -269,15 +268,13 @@ test "the watch says to keep clear just while a crew is overdue, whatever else i
     with test_tabs {
   play(() => {
     dig = Dig()
-    first = dig.reserve("Dig", "Cy", "11:00", "11:05")
-    dig.mark_inside(first)
-    next = dig.reserve("Map", "Ed", "11:11", "11:17")
+    first = dig.pieter.reserve("Dig", "Cy", "11:00", "11:05")
+    dig.pieter.mark_inside(first)
+    next = dig.pieter.reserve("Map", "Ed", "11:11", "11:17")
     is_sent_in = each(true, false)
     tab = dig.lerato.open_tab("/")
     for minute in 0..22 {
-      if is_sent_in and minute == 12 {
-        dig.officer.send(Server.marking.mark_inside(dig.asked(next)))
-      }
+      if is_sent_in and minute == 12 { dig.officer.mark_inside(next) }
 
       expect (tab.texts(css("#squeeze-now dd"))[0] == "Keep clear") == (minute >= 10)
       wait(1m)
@@ -288,14 +285,15 @@ test "the watch says to keep clear just while a crew is overdue, whatever else i
 test "a trip is reserved once, even if it's sent again after the server is killed" {
   play(() => {
     dig = Dig()
-    same_call = dig.lerato.with_header("idempotency-key", "k1")
+    same_call = dig.lerato.client.with_header("idempotency-key", "k1")
     reserving = Server.booking.reserve(dig.request("Survey", "Ann", "12:00", "13:00"))
     id = same_call.send(reserving)
     kill()
     start([])
     expect same_call.send(reserving) == id
     expect dig.pieter.send(Server.timetable.day(none)).trips.map(it => copy it.id) == [id]
-    expect dig.reserve("Dig", "Cy", "13:00", "14:00") fails e and e.message.contains("would meet")
+    expect dig.pieter.reserve("Dig", "Cy", "13:00", "14:00") fails e
+      and e.message.contains("would meet")
   })
 }
 

@@ -3,7 +3,6 @@ import calls { Edit }
 import tasks
 import test_tabs { css }
 import server/scenarios { becomes_true, kill, start, wait }
-import ./account { joined }
 import ./booking
 import ./dig { Dig, tuesday }
 import ./main { play }
@@ -15,7 +14,8 @@ test "a crew that was never marked is warned of once its way out ends, and days 
     with test_tabs {
   set_time_limit(120s)
   play(() => {
-    (dig, member) = (Dig(), joined("cy"))
+    dig = Dig()
+    member = dig.invite_crew_member()
     id = dig.reserve_ghost()
     wait(3h + 9m)
     first = member.open_tab("/logbook")
@@ -44,7 +44,7 @@ test "a screen that's left open, or has lost the network, warns by the clock alo
   set_time_limit(120s)
   play(() => {
     dig = Dig()
-    _ = dig.reserve("Ghost", "Di Ed", "11:05", "11:15", day: tuesday)
+    _ = dig.pieter.reserve("Ghost", "Di Ed", "11:05", "11:15", day: tuesday)
     tab = dig.lerato.open_tab("/account")
     wait(24h + 24m)
     tab.set_network(each(:ok, :offline))
@@ -58,10 +58,10 @@ test "a warning stops no other crew, and goes when its trip is cancelled or move
   play(() => {
     dig = Dig()
     id = dig.reserve_ghost()
-    flo = dig.lerato.send(Server.booking.reserve(dig.request("Scan", "Flo", "14:20", "15:30")))
+    flo = dig.lerato.reserve("Scan", "Flo", "14:20", "15:30")
     wait(3h + 20m)
     tab = dig.lerato.open_tab("/")
-    dig.lerato.send(Server.marking.mark_inside(dig.asked(flo)))
+    dig.lerato.mark_inside(flo)
     expect becomes_true(15s, () => tab.texts(css("#roll-call dd")) == ["1 person", "Flo"])
     expect tab.count(css(".unaccounted-warning")) == 1
     meet_fate(dig, id, each(:cancelled, :moved), days: 1)
@@ -72,7 +72,11 @@ test "a warning stops no other crew, and goes when its trip is cancelled or move
 test "warnings come below the overdue alerts, with the latest first" with test_tabs {
   play(() => {
     dig = Dig()
-    _ = (dig.reserve_ghost(), dig.reserve("Map", "Cy", "13:30", "15:20"), dig.survey_inside())
+    _ = (
+      dig.reserve_ghost(),
+      dig.pieter.reserve("Map", "Cy", "13:30", "15:20"),
+      dig.survey_inside(),
+    )
     wait(3h + 25m)
     expect dig.lerato.open_tab("/account").texts(css(".alert strong"))
       == ["Survey is 6 min overdue.", "Map is unaccounted for.", "Ghost is unaccounted for."]
@@ -81,10 +85,11 @@ test "warnings come below the overdue alerts, with the latest first" with test_t
 
 test "only its leader or an officer accounts for a crew, once it's due out, and that's final" {
   play(() => {
-    (dig, member) = (Dig(), joined("cy"))
+    dig = Dig()
+    member = dig.invite_crew_member()
     id = dig.reserve_ghost()
     request = dig.pieter.send(Server.booking.request_for(id))
-    confirming = Server.marking.account_for(dig.asked(id))
+    confirming = Server.marking.account_for(dig.pieter.asked(id))
     wait(3h + 9m)
     for person in [copy dig.pieter, copy dig.officer] {
       expect person.send(confirming) fails e
@@ -99,16 +104,15 @@ test "only its leader or an officer accounts for a crew, once it's due out, and 
     each(copy dig.pieter, copy dig.officer).send(confirming)
     kill()
     start([])
-    (asked, refusal) = (dig.asked(id), "Ghost has already been accounted for.")
+    refusal = "Ghost has already been accounted for."
     moving = Edit.of(request, dig.request("Ghost", "Di Ed", "13:00", "14:00", day: tuesday))
     for person in [copy dig.pieter, copy dig.officer] {
       expect person.send(Server.booking.change(id, moving)) fails e and e.message == refusal
-      expect person.send(Server.booking.cancel(dig.seen(id))) fails e and e.message == refusal
-      expect person.send(Server.marking.mark_inside(asked)) fails e and e.message == refusal
-      expect person.send(Server.marking.account_for(asked)) fails e and e.message == refusal
-      expect person.send(Server.marking.mark_out(asked)) fails e and e.kind is :invalid
-      expect person.send(Server.marking.mark_still_inside(dig.marks(id))) fails e
-        and e.kind is :invalid
+      expect person.cancel(id) fails e and e.message == refusal
+      expect person.mark_inside(id) fails e and e.message == refusal
+      expect person.account_for(id) fails e and e.message == refusal
+      expect person.mark_all_out(id) fails e and e.kind is :invalid
+      expect person.undo_last_mark(id) fails e and e.kind is :invalid
     }
   })
 }
@@ -143,7 +147,7 @@ test "of accounting for a crew and moving it at once, exactly one happens" {
     dig = Dig()
     id = dig.reserve_ghost()
     wait(4h)
-    confirming = Server.marking.account_for(dig.asked(id))
+    confirming = Server.marking.account_for(dig.officer.asked(id))
     was = dig.request("Ghost", "Di Ed", "13:00", "14:00")
     moving =
       Server.booking.change(id, Edit.of(was, dig.request("Ghost", "Di Ed", "16:00", "17:00")))
@@ -169,11 +173,11 @@ table Fate     | is_settled: Bool {
 }
 
 fn meet_fate(dig: Dig, id: Str, fate: Fate, days: Int = 30) {
-  if fate is :inside | :out | :out_undone { dig.mark_inside(id) }
-  if fate is :out | :out_undone { dig.pieter.send(Server.marking.mark_out(dig.asked(id))) }
+  if fate is :inside | :out | :out_undone { dig.pieter.mark_inside(id) }
+  if fate is :out | :out_undone { dig.pieter.mark_all_out(id) }
   match fate {
-    :out_undone => dig.pieter.send(Server.marking.mark_still_inside(dig.marks(id)))
-    :cancelled => dig.pieter.send(Server.booking.cancel(dig.seen(id)))
+    :out_undone => dig.pieter.undo_last_mark(id)
+    :cancelled => dig.pieter.cancel(id)
     :moved => {
       was = dig.pieter.send(Server.booking.request_for(id))
       var later = copy was
@@ -188,7 +192,7 @@ test "a screen names a crew just if its way out has ended and nobody has settled
     with test_tabs {
   play(() => {
     dig = Dig()
-    meet_fate(dig, dig.reserve("Ghost", "Di Ed", "11:00", "11:10"), fate)
+    meet_fate(dig, dig.pieter.reserve("Ghost", "Di Ed", "11:00", "11:10"), fate)
     for (pause, has_ended) in [(19m, false), (1m, true), (25h, true), (200h, true)] {
       wait(pause)
       tab = dig.lerato.open_tab("/account")
