@@ -2,16 +2,14 @@ import calls { Edit, Seen }
 import server/access_test { Customer }
 import server/scenarios { TestClient, anonymous, wait }
 import server/two_worlds
-import ../share/marks { MarksOut, Question }
 import ../share/requests { ExtraRequest, Request, Times }
-import ../share/site_time { minute_of }
-import ../share/traffic { Version }
+import ../share/site_time { clock, day_of, minute_of }
 import ./account { joined, signed_in }
+import ./actor { Actor }
 import ./advice
 import ./dig
 import ./extras
 import ./main { play }
-import ./marking
 import ./people { invited }
 import ./roster
 import ./safety { Limits }
@@ -40,25 +38,23 @@ test "each route keeps users apart" with scenarios {
 test "only a safety officer can tell what a member's email address is" with scenarios {
   set_time_limit(5m)
   two_worlds.run(play, worlds => {
-    (admin, (bo, _), (leader, _)) = (signed_in("admin"), invited("bo"), invited("lerato", :leader))
-    caver_ids: List<Text> = [admin.send(Server.roster.add(roster.Details { name: "Cy" }))]
+    (admin, (bo, _), (lerato, _)) = (signed_in("admin"), invited("bo"), invited("lerato", :leader))
+    leader = leading(lerato, admin, "Cy")
     _ = worlds.secretly_either(
       owner: admin,
-      outsiders: [bo, copy leader, anonymous()],
+      outsiders: [bo, copy lerato, anonymous()],
       () => admin.post_call(Server.people.invite("Ann", "ann@example.com", :member)),
       () => admin.post_call(Server.people.invite("Ann", "amy@example.com", :member)),
     )
 
     // The test can't make up a trip that fits.
-    times = dig.times("12:00", "13:00")
-    _ = leader.send(Server.advice.about("", caver_ids, times))
-    id = leader.send(Server.booking.reserve(Request { name: "Dig", caver_ids, times }))
+    _ = leader.send(Server.advice.about("", leader.ids("Cy"), dig.times("12:00", "13:00")))
+    id = leader.reserve("Dig", "Cy", "12:00", "13:00")
     wait(1h)
-    leader.send(Server.marking.mark_inside(asked(leader, id)))
-    extra = ExtraRequest { caver_ids, day: times.day, start: dig.times("12:30", "13:00").entry }
-    _ = leader.send(Server.advice.about_extra(id, extra))
-    leader.send(Server.extras.reserve(id, extra))
-    later = Request { name: "Scan", caver_ids, times: dig.times("14:00", "15:00") }
+    leader.mark_inside(id)
+    _ = leader.send(Server.advice.about_extra(id, leader.extra("Cy", "12:30")))
+    leader.reserve_extra(id, "Cy", "12:30")
+    later = leader.request("Scan", "Cy", "14:00", "15:00")
     renaming = Edit.of(later, Request { ..later, name: "Map" })
     _ = leader.send(Server.booking.change(leader.send(Server.booking.reserve(later)), renaming))
   })
@@ -76,11 +72,8 @@ test "a visitor can't tell anything about the roster, the limits or the trips" w
       admin = signed_in("admin")
       _ = worlds.secretly(owner: admin, outsiders: [anonymous()], () => {
         go_caving(admin, admin, "Survey")
-        limits = admin.send(Server.safety.current_limits())
-        admin.post_call(Server.safety.set_limits(Edit.of(limits, Limits {
-          usual_pace: 6,
-          longest_stay: 300,
-        })))
+        change = Actor { client: admin }.new_limits(usual_pace: 6, longest_stay: 300)
+        admin.post_call(Server.safety.set_limits(change))
       })
     },
     except: [signing_in],
@@ -109,34 +102,39 @@ fn set_up_users(name: Str) -> Customer {
   }
 }
 
+// Puts a caver on the roster for this leader, since these scenes don't start from `Dig`.
+fn leading(leader: TestClient, officer: TestClient, caver: Str) -> Actor {
+  var actor = Actor { client: leader }
+  actor.cavers[caver] = officer.send(Server.roster.add(roster.Details { name: caver }))
+  actor
+}
+
 // Makes each call that needs a real trip. The two leaders' trips don't get in each other's way.
-fn go_caving(leader: TestClient, officer: TestClient, name: Str) {
-  caver_id = officer.send(Server.roster.add(roster.Details { name: "{name}'s caver" }))
+fn go_caving(client: TestClient, officer: TestClient, name: Str) {
+  caver = "{name}'s-caver"
+  leader = leading(client, officer, caver)
   began_at = minute_of(leader.send(Server.timetable.server_time()))
-  request = Request { name, caver_ids: [caver_id], times: Times(began_at + 25, began_at + 130) }
+  request = Request {
+    name,
+    caver_ids: leader.ids(caver),
+    times: Times(began_at + 25, began_at + 130),
+  }
+
   missed = Request { ..request, times: Times(began_at + 1, began_at + 6) }
   missed_id = leader.send(Server.booking.reserve(missed))
   wait(11m)
-  leader.send(Server.marking.account_for(asked(leader, missed_id)))
+  leader.account_for(missed_id)
 
   reserving = Server.booking.reserve(request)
-  leader.send(Server.booking.cancel(seen(leader.send(reserving), 1)))
+  leader.cancel(leader.send(reserving))
   id = leader.send(reserving)
-  leader.send(Server.marking.mark_inside(asked(leader, id)))
-  early = Times(began_at + 60, began_at + 60)
-  extra = ExtraRequest { caver_ids: [caver_id], day: early.day, start: early.entry }
+  leader.mark_inside(id)
+  extra = leader.extra(caver, clock(began_at + 60), day: day_of(began_at + 60))
   _ = leader.send(Server.advice.about_extra(id, extra))
   leader.send(Server.extras.reserve(id, extra))
-  leader.send(Server.marking.mark_out(asked(leader, id)))
-  last = MarksOut(id, leader.send(Server.timetable.trip(id)).trip, [caver_id])
-  leader.send(Server.marking.mark_still_inside(Seen.of(last)))
-  leader.send(Server.marking.mark_out(asked(leader, id)))
+  leader.mark_all_out(id)
+  leader.undo_last_mark(id)
+  leader.mark_all_out(id)
   new_task = Edit.of(request, Request { ..request, task: "Survey" })
   _ = leader.send(Server.booking.change(leader.send(reserving), new_task))
-}
-
-fn seen(id: Str, revision: Int) -> Seen<Version> { Seen.of(Version { id, revision }) }
-
-fn asked(leader: TestClient, id: Str) -> Seen<Question> {
-  Seen.of(Question(id, leader.send(Server.timetable.trip(id)).trip))
 }

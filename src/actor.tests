@@ -1,19 +1,21 @@
 // Someone who is signed in, and what they do in a scene, as in `dig.pieter.mark_inside(id)`.
 // Cavers are given by name, as in "Ann Bo", and times as in "12:00".
-import calls { ExportCall, Seen }
+import calls { Edit, ExportCall, Seen }
 import test_tabs { BrowserTab }
 import time { Date, TimeOfDay }
 import server/scenarios { Reply, TestClient }
+import ../share/cavers { Pace }
 import ../share/delays { Delay, DelayMinutes, Preview }
 import ../share/marks { MarksOut, Question }
 import ../share/requests { ExtraRequest, Request }
 import ../share/traffic { Version }
-import ../share/trips { Trip }
+import ../share/trips { Stay, Trip }
 import ./booking
 import ./delaying
 import ./dig { delay, monday, times }
 import ./extras
 import ./marking
+import ./safety { Limits }
 import ./timetable
 
 // `cavers` has each caver's id, by the name that they were added with.
@@ -45,9 +47,23 @@ pub fn Actor.extra(self, names: Str, start: Str, day: Date = monday) -> ExtraReq
   ExtraRequest { caver_ids: @ids(names), day, start: TimeOfDay.parse(start) else never }
 }
 
+// A limit that isn't given stays as it is.
+pub fn Actor.new_limits(
+  self,
+  usual_pace: Pace? = none,
+  longest_stay: Stay? = none,
+) -> Edit<Limits> {
+  was = @limits()
+  Edit.of(was, Limits {
+    usual_pace: usual_pace else was.usual_pace,
+    longest_stay: longest_stay else was.longest_stay,
+  })
+}
+
 // ## What their screen shows now
 // A scene that races two calls, or sends one late, builds it from these.
 
+pub fn Actor.limits(self) -> Limits { @send(Server.safety.current_limits()) }
 pub fn Actor.trip(self, id: Str) -> Trip { @send(Server.timetable.trip(id)).trip }
 
 pub fn Actor.seen(self, id: Str) -> Seen<Version> {
@@ -92,6 +108,12 @@ pub fn Actor.undo(self, id: Str, names: Str) {
 
 pub fn Actor.reserve_extra(self, id: Str, names: Str, start: Str, day: Date = monday) {
   @send(Server.extras.reserve(id, @extra(names, start, day: day)))
+}
+
+pub fn Actor.set_limits(self, usual_pace: Pace? = none, longest_stay: Stay? = none) {
+  _ = @send(
+    Server.safety.set_limits(@new_limits(usual_pace: usual_pace, longest_stay: longest_stay))
+  )
 }
 
 pub fn Actor.preview(self, wanted: Delay) -> Preview {

@@ -9,7 +9,6 @@ import ./dig { Dig, delay, monday, tuesday }
 import ./logbook
 import ./main { play }
 import ./people { invited }
-import ./safety { Limits }
 import ./timetable
 
 with scenarios
@@ -280,8 +279,7 @@ test "a trip that missed new limits while the server's clock was fast isn't move
     dig = Dig()
     ids: List<Text> = [dig.reserve_survey()]
     move_clock(4h)
-    was = Limits { usual_pace: 5, longest_stay: 360 }
-    _ = dig.officer.send(Server.safety.set_limits(Edit.of(was, Limits { ..was, usual_pace: 6 })))
+    dig.officer.set_limits(usual_pace: 6)
     move_clock(-4h)
     expect_refused(dig, delay("12:00", 30), ids, [
       "The limits or the roster have changed since Survey on Monday 1 March was timed. Change or cancel it first.",

@@ -8,7 +8,6 @@ import ./booking
 import ./dig { Dig, thursday, times, tuesday }
 import ./main { play }
 import ./roster { Details }
-import ./safety { Limits }
 
 with scenarios
 
@@ -122,9 +121,8 @@ test "neither new limits nor a leader's late mark can send a crew at an extra wa
   play(() => {
     (dig, _) = dig_with_extra()
     flo = dig.pieter.reserve("Dig", "Flo", "13:55", "17:00")
-    limits = Limits { usual_pace: 5, longest_stay: 360 }
-    slower = Server.safety.set_limits(Edit.of(limits, Limits { ..limits, usual_pace: 6 }))
-    expect dig.officer.send(slower) fails e and e.message.contains("coming out at 14:00–14:14")
+    expect dig.officer.set_limits(usual_pace: 6) fails e
+      and e.message.contains("coming out at 14:00–14:14")
     dig.wait_until("14:05")
     expect dig.pieter.mark_inside(flo) fails e
       and e.message.contains("Survey coming out until 14:14")

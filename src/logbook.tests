@@ -5,7 +5,6 @@ import ./booking
 import ./dig { Dig, delay }
 import ./main { play }
 import ./roster { Details }
-import ./safety { Limits }
 
 with scenarios, test_tabs
 
@@ -14,12 +13,7 @@ test "a trip's history says who did what, including what new limits did to it" {
     dig = Dig()
     id = dig.pieter.reserve("Dig", "Cy Di", "11:10", "13:00")
     _ = dig.reserve_survey()
-    limits = Limits { usual_pace: 5, longest_stay: 360 }
-    _ = dig.officer.send(Server.safety.set_limits(Edit.of(limits, Limits {
-      ..limits,
-      usual_pace: 6,
-    })))
-
+    dig.officer.set_limits(usual_pace: 6)
     dig.pieter.mark_inside(id)
     wait(2h)
     dig.officer.mark_all_out(id)
@@ -74,9 +68,7 @@ test "a change to the roster or the limits is logged before what it did to a tri
     _ = dig.officer.send(Server.roster.change(dig.ids("Bo")[0], renaming))
     cy = copy dig.officer.send(Server.roster.list())[2]
     dig.officer.send(Server.roster.remove(Seen.of(cy)))
-    limits = Limits { usual_pace: 5, longest_stay: 360 }
-    shorter = Edit.of(limits, Limits { ..limits, longest_stay: 300 })
-    _ = dig.officer.send(Server.safety.set_limits(shorter))
+    dig.officer.set_limits(longest_stay: 300)
     dig.lerato.cancel(survey)
 
     retimed = "Changed Survey on Monday 1 March: in 12:00–12:21 and out 15:00–15:21, with Ann, Bongani, Gus. Open"

@@ -317,8 +317,8 @@ fn Played.send(edit self, model: Model, person: Person, step: Step) {
       }
     }
     :set_limits(usual_pace, longest_stay) => {
-      was = Limits { usual_pace: model.usual_pace, longest_stay: model.stay }
-      _ = actor.send(Server.safety.set_limits(Edit.of(was, Limits { usual_pace, longest_stay })))
+      expect actor.limits() == Limits { usual_pace: model.usual_pace, longest_stay: model.stay }
+      actor.set_limits(usual_pace: usual_pace, longest_stay: longest_stay)
     }
     :set_gus_pace(pace) => {
       was = Details { name: "Gus", own_pace: model.gus_pace }

@@ -8,7 +8,6 @@ import ./booking
 import ./dig { Dig, delay }
 import ./main { play }
 import ./roster { Details }
-import ./safety { Limits }
 
 with scenarios, test_tabs
 
@@ -130,7 +129,6 @@ type Remark = extra_way_out | bo_out | gus_out_again
 fn replan(dig: Dig, id: Str, change: Replan) {
   was = dig.officer.send(Server.booking.request_for(id))
   var request = copy was
-  limits = Limits { usual_pace: 5, longest_stay: 360 }
   match change {
     :delay => return dig.officer.delay_day("12:00", 5)
     :times => request = dig.request("Survey", "Ann Bo Gus", "12:00", "15:30")
@@ -138,15 +136,8 @@ fn replan(dig: Dig, id: Str, change: Replan) {
     :order => request.caver_ids = dig.ids("Bo Ann Gus")
     :name => request.name = "Map"
     :task => request.task = "Sieving"
-    :minutes | :stay => {
-      set = if change is :minutes {
-        Limits { ..limits, usual_pace: 6 }
-      } else {
-        Limits { ..limits, longest_stay: 300 }
-      }
-
-      _ = dig.officer.send(Server.safety.set_limits(Edit.of(limits, set)))
-    }
+    :minutes => dig.officer.set_limits(usual_pace: 6)
+    :stay => dig.officer.set_limits(longest_stay: 300)
     :caver_name => {
       renaming = Edit.of(Details { name: "Bo" }, Details { name: "Bongani" })
       _ = dig.officer.send(Server.roster.change(dig.ids("Bo")[0], renaming))

@@ -7,21 +7,13 @@ import ./roster
 
 with scenarios
 
-fn set(dig: Dig, usual_pace: Int, longest_stay: Int) {
-  current = dig.officer.send(Server.safety.current_limits())
-  _ = dig.officer.send(Server.safety.set_limits(Edit.of(current, Limits {
-    usual_pace,
-    longest_stay,
-  })))
-}
-
 test "a slower pace lengthens every trip that can still go, even one that's late" {
   play(() => {
     dig = Dig()
     (survey, follower) =
       (dig.reserve_survey(), dig.pieter.reserve("Dig", "Cy Di", "12:17", "16:00"))
     wait(65m)
-    set(dig, 7, 300)
+    dig.officer.set_limits(usual_pace: 7, longest_stay: 300)
     expect dig.trip(survey).plan.exit().times() == "15:00–15:23"
     expect dig.trip(follower).plan.entry().times() == "12:17–12:31"
     expect dig.trip(follower).plan.longest_stay == 300
@@ -33,13 +25,13 @@ test "limits that would break a trip are refused, and nothing changes" {
     dig = Dig()
     survey = dig.reserve_survey()
     _ = dig.pieter.reserve("Dig", "Cy", "15:19", "16:00")
-    expect set(dig, 6, 360) fails e and e.message.contains("15:00–15:21, would meet Dig")
-    expect set(dig, 5, 198) fails e
+    expect dig.officer.set_limits(usual_pace: 6) fails e
+      and e.message.contains("15:00–15:21, would meet Dig")
+    expect dig.officer.set_limits(longest_stay: 198) fails e
       and e.message.starts_with("Change or cancel Survey on Monday 1 March")
     expect dig.trip(survey).plan.exit().times() == "15:00–15:19"
-    expect dig.lerato.send(Server.safety.current_limits())
-      == Limits { usual_pace: 5, longest_stay: 360 }
-    set(dig, 5, 199)
+    expect dig.lerato.limits() == Limits { usual_pace: 5, longest_stay: 360 }
+    dig.officer.set_limits(longest_stay: 199)
   })
 }
 
@@ -48,8 +40,9 @@ test "new limits neither shorten the exit of a crew that's inside, nor grow anot
     dig = Dig()
     survey = dig.survey_inside()
     _ = dig.pieter.reserve("Dig", "Cy", "14:55", "15:30")
-    expect set(dig, 6, 360) fails e and e.message.contains("would meet Survey coming out")
-    set(dig, 1, 60)
+    expect dig.officer.set_limits(usual_pace: 6) fails e
+      and e.message.contains("would meet Survey coming out")
+    dig.officer.set_limits(usual_pace: 1, longest_stay: 60)
     expect dig.trip(survey).plan.exit().times() == "15:00–15:19"
   })
 }
@@ -58,7 +51,7 @@ test "new limits neither shorten the exit of a crew that's inside, nor grow anot
 fn trip_that_missed_limits(dig: Dig) -> Text {
   id = dig.pieter.reserve("Dig", "Cy", "11:10", "12:00")
   move_clock(2h)
-  set(dig, 9, 360)
+  dig.officer.set_limits(usual_pace: 9)
   move_clock(-2h)
   id
 }
@@ -108,8 +101,6 @@ test "the officer sees what's in the way of new limits, and a leader can't set t
     expect tab.texts(css(".stats dt + dd")) == ["6 min", "4 h 30 min"]
 
     expect not dig.lerato.open_tab("/safety").is_visible("Change the limits")
-    current = dig.lerato.send(Server.safety.current_limits())
-    loosening = Server.safety.set_limits(Edit.of(current, Limits { ..current, longest_stay: 999 }))
-    expect dig.lerato.send(loosening) fails e and e.kind is :forbidden
+    expect dig.lerato.set_limits(longest_stay: 999) fails e and e.kind is :forbidden
   })
 }
