@@ -38,7 +38,7 @@ test "an extra way out that doesn't fit gets the first later start that this per
     with scenarios {
   play(() => {
     dig = Dig()
-    (id, _) = dig.survey_and_scan()
+    (id, _) = (dig.survey_inside(), dig.reserve_scan())
     expect offered_extra(dig.lerato, id, "Gus", "12:10") == "12:19"
     dig.wait_until("13:00")
     expect offered_extra(dig.lerato, id, "Gus", "13:21") is none

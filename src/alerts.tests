@@ -11,7 +11,7 @@ fn dig_in_trouble() -> (Dig, Text) {
   dig = Dig()
   (_, survey) = (dig.reserve_ghost(), dig.survey_inside())
   dig.lerato.reserve_extra(survey, "Gus", "14:30")
-  wait(3h + 25m)
+  dig.wait_until("15:25")
   (dig, survey)
 }
 
@@ -73,7 +73,7 @@ test "a screen outside the shell follows the clock, other people's changes and t
     dig = Dig()
     tab = dig.lerato.open_tab(each("/nowhere", "/reset"))
     id = dig.pieter.reserve("Ghost", "Di", "11:00", "11:05")
-    wait(9m)
+    dig.wait_until("11:09")
     expect tab.count(css(".alert")) == 0
     wait(1m)
     expect tab.texts(css(".alert strong")) == ["Ghost is unaccounted for."]

@@ -20,7 +20,7 @@ fn listed(tab: BrowserTab) -> List<Text> { tab.texts(css(".move strong, .move p"
 test "the form lists the old times and the new, which the timetable has once it's confirmed" {
   play(() => {
     dig = Dig()
-    _ = dig.two_trips()
+    _ = (dig.reserve_survey(), dig.reserve_scan())
     tab = filled_form(dig, "12:01", "45")
     expect listed(tab)[..3]
       == ["Survey", "In 12:00–12:19 (stays)", "Out 15:45–16:04 (was 15:00–15:19)"]
@@ -53,7 +53,11 @@ test "the form lists the old times and the new, which the timetable has once it'
 test "the list can be read on a phone, with a long name and times on another day" {
   play(() => {
     dig = Dig()
-    _ = (dig.two_trips(), dig.pieter.reserve("N".repeat(60), "Cy", "23:30", "02:00"))
+    _ = (
+      dig.reserve_survey(),
+      dig.reserve_scan(),
+      dig.pieter.reserve("N".repeat(60), "Cy", "23:30", "02:00"),
+    )
     tab = filled_form(dig, "12:00", "40")
     expect listed(tab)[7..]
       == ["In Tue 00:10–00:15 (was 23:30–23:35)", "Out Tue 02:40–02:45 (was Tue 02:00–02:05)"]
@@ -73,7 +77,11 @@ test "the list can be read on a phone, with a long name and times on another day
 test "only an officer is offered the form, for today or a later day, from its next crossing" {
   play(() => {
     dig = Dig()
-    _ = (dig.two_trips(), dig.pieter.reserve("Night", "Cy", "23:57", "02:00"))
+    _ = (
+      dig.reserve_survey(),
+      dig.reserve_scan(),
+      dig.pieter.reserve("Night", "Cy", "23:57", "02:00"),
+    )
     for person in [copy dig.lerato, dig.invite_crew_member()] {
       expect not person.open_tab("/").is_visible("Delay the day")
     }
@@ -90,7 +98,11 @@ test "only an officer is offered the form, for today or a later day, from its ne
 test "the form says when there's nothing to move, or why it can't be done" {
   play(() => {
     dig = Dig()
-    _ = (dig.two_trips(), dig.pieter.reserve("Night", "Cy", "23:30", "02:00"))
+    _ = (
+      dig.reserve_survey(),
+      dig.reserve_scan(),
+      dig.pieter.reserve("Night", "Cy", "23:30", "02:00"),
+    )
     _ = dig.pieter.reserve("Early", "Flo", "02:45", "04:00", day: tuesday)
     tab = filled_form(dig, "23:31", "45")
     expect tab.is_visible("There's nothing to move") and tab.is_disabled("Confirm the delay")
@@ -164,7 +176,7 @@ test "a time that passes while the form is open is refused" {
 test "the form says which crews keep their times, since they have gone in or may have" {
   play(() => {
     dig = Dig()
-    (survey, _) = dig.survey_and_scan()
+    (survey, _) = (dig.survey_inside(), dig.reserve_scan())
     _ = dig.pieter.reserve("Map", "Cy", "17:00", "18:00")
     dig.lerato.reserve_extra(survey, "Gus", "14:10")
     dig.wait_until("13:31")

@@ -42,7 +42,7 @@ fn expect_refused(dig: Dig, wanted: Delay, ids: [Text], problems: List<Text>) {
 test "each trip moves as it was listed, and keeps its leader and its cavers after a restart" {
   play(() => {
     dig = Dig()
-    ids = dig.two_trips()
+    ids: List<Text> = [dig.reserve_survey(), dig.reserve_scan()]
     shown = dig.officer.preview(delay("12:00", 30))
     expect listed(shown) == ["Survey 12:30–12:49 15:30–15:49", "Scan 14:00–14:10 16:30–16:40"]
     expect shown.moves.map(it => described(it.from)) == [survey_as_booked, scan_as_booked]
@@ -60,7 +60,7 @@ test "each trip moves as it was listed, and keeps its leader and its cavers afte
 test "only the crossings that start from the given minute move" {
   play(() => {
     dig = Dig()
-    ids = dig.two_trips()
+    ids: List<Text> = [dig.reserve_survey(), dig.reserve_scan()]
     (from, survey, scan) = each(
       ("12:01", "12:00–12:19 15:30–15:49", "14:00–14:10 16:30–16:40"),
       ("16:00", survey_as_booked, "13:30–13:40 16:30–16:40"),
@@ -76,7 +76,7 @@ test "only the crossings that start from the given minute move" {
 test "a delay starts from this minute at the earliest, and is of 1 to 240 minutes" {
   play(() => {
     dig = Dig()
-    ids = dig.two_trips()
+    ids: List<Text> = [dig.reserve_survey(), dig.reserve_scan()]
     expect_refused(dig, delay("10:59", 30), ids, [
       "That time has already passed. It's 11:00 at the dig.",
     ])
@@ -108,7 +108,7 @@ test "a trip may be pushed past midnight, but not into one of the next day's" {
   play(() => {
     dig = Dig()
     night = dig.pieter.reserve("Night", "Cy", "23:30", "02:00")
-    ids = dig.two_trips()
+    ids: List<Text> = [dig.reserve_survey(), dig.reserve_scan()]
       + [night, dig.pieter.reserve("Early", "Flo", "02:45", "04:00", day: tuesday)]
     expect_refused(dig, delay("12:00", 45), ids, [
       "Night wouldn't fit. The way out, 02:45–02:50, would meet Early going in at 02:45–02:50.",
@@ -132,7 +132,7 @@ test "a way out after midnight moves with its own day, if its way in doesn't mov
 test "a cancelled trip isn't moved" {
   play(() => {
     dig = Dig()
-    ids = dig.two_trips()
+    ids: List<Text> = [dig.reserve_survey(), dig.reserve_scan()]
     dig.pieter.cancel(ids[1])
     shown = dig.officer.preview(delay("12:00", 15))
     expect listed(shown) == ["Survey 12:15–12:34 15:15–15:34"] and shown.unmoved == []
@@ -145,7 +145,8 @@ test "a cancelled trip isn't moved" {
 test "of two officers who confirm the same list at once, one delays the day" {
   play(() => {
     dig = Dig()
-    (ids, officers) = (dig.two_trips(), [copy dig.officer.client, invited("olga", :officer).0])
+    ids: List<Text> = [dig.reserve_survey(), dig.reserve_scan()]
+    officers = [copy dig.officer.client, invited("olga", :officer).0]
     call = Server.delaying.confirm(Seen.of(dig.officer.preview(delay("12:00", 30))))
     simulate(only: [], () => {
       replies = tasks.map_index(2, i => officers[i].post_call(call))
@@ -158,7 +159,7 @@ test "of two officers who confirm the same list at once, one delays the day" {
 test "a list that's no longer true moves nothing" {
   play(() => {
     dig = Dig()
-    ids = dig.two_trips()
+    ids: List<Text> = [dig.reserve_survey(), dig.reserve_scan()]
     shown = dig.officer.preview(delay("11:50", 30))
     request = dig.request("Survey", "Ann Bo Gus", "12:00", "15:00")
     smaller = Edit.of(request, dig.request("Survey", "Ann Bo", "12:00", "15:00"))
@@ -181,7 +182,7 @@ test "a list that's no longer true moves nothing" {
 test "a crew that has gone in stays where it is, and the rest have to fit around it" {
   play(() => {
     dig = Dig()
-    (survey, scan) = dig.survey_and_scan()
+    (survey, scan) = (dig.survey_inside(), dig.reserve_scan())
     dig.lerato.reserve_extra(survey, "Gus", "14:10")
     ids: List<Text> = [copy survey, scan]
     expect_refused(dig, delay("12:00", 31), ids, [
@@ -238,7 +239,7 @@ test "an unmarked trip can be delayed up to the minute that its way in starts" {
 test "a list that was read before a trip's way in started doesn't move it afterwards" {
   play(() => {
     dig = Dig()
-    ids = dig.two_trips()
+    ids: List<Text> = [dig.reserve_survey(), dig.reserve_scan()]
     shown = dig.officer.preview(delay("13:00", 10))
     dig.wait_until("12:01")
     expect dig.officer.confirm(shown) fails e and e.message.starts_with("Nothing has moved")
@@ -249,7 +250,7 @@ test "a list that was read before a trip's way in started doesn't move it afterw
 test "a way out isn't moved past the longest stay" {
   play(() => {
     dig = Dig()
-    ids = dig.two_trips()
+    ids: List<Text> = [dig.reserve_survey(), dig.reserve_scan()]
     expect dig.officer.preview(delay("12:01", 161)).problems == []
     expect_refused(dig, delay("12:01", 162), ids, [
       "Survey on Monday 1 March would be underground for 6 h 1 min, and the longest stay is 6 h.",

@@ -55,7 +55,7 @@ pub fn Dig.reserve_survey(self) -> Text {
 // The same crew, marked inside at 12:00.
 pub fn Dig.survey_inside(self) -> Text {
   id = @reserve_survey()
-  wait(1h)
+  @wait_until("12:00")
   @lerato.mark_inside(id)
   id
 }
@@ -69,16 +69,8 @@ pub fn Dig.later_survey(self) -> Edit<Request> {
 // Pieter's crew of two, which is due in at 13:00–13:10 and out at 14:00–14:10.
 pub fn Dig.reserve_ghost(self) -> Text { @pieter.reserve("Ghost", "Di Ed", "13:00", "14:00") }
 
-// Survey is inside, and Pieter's Scan is booked in at 13:30–13:40 and out at 16:00–16:10.
-pub fn Dig.survey_and_scan(self) -> (Text, Text) {
-  scan = @pieter.reserve("Scan", "Di Ed", "13:30", "16:00")
-  (@survey_inside(), scan)
-}
-
-// The same two, while both are still booked.
-pub fn Dig.two_trips(self) -> List<Text> {
-  [@reserve_survey(), @pieter.reserve("Scan", "Di Ed", "13:30", "16:00")]
-}
+// The same two, as a crew that's due in at 13:30–13:40 and out at 16:00–16:10.
+pub fn Dig.reserve_scan(self) -> Text { @pieter.reserve("Scan", "Di Ed", "13:30", "16:00") }
 
 // ## What's saved, which is the same whoever reads it
 

@@ -15,7 +15,7 @@ test "only its leader or an officer gives a crew an extra way out, where the squ
   play(() => {
     dig = Dig()
     member = dig.invite_crew_member()
-    (survey, _) = dig.survey_and_scan()
+    (survey, _) = (dig.survey_inside(), dig.reserve_scan())
     dig.wait_until("13:00")
     expect dig.lerato.reserve_extra(survey, "Gus", "13:25") fails e
       and e.message == "The way out, 13:25–13:34, would meet Scan going in at 13:30–13:40."
@@ -34,7 +34,7 @@ test "only its leader or an officer gives a crew an extra way out, where the squ
 test "a leader's lies between the way in and the booked way out, and an officer's may be later" {
   play(() => {
     dig = Dig()
-    (survey, _) = dig.survey_and_scan()
+    (survey, _) = (dig.survey_inside(), dig.reserve_scan())
     dig.wait_until("12:10")
     expect dig.lerato.reserve_extra(survey, "Ann", "12:18") fails e
       and e.message == "The crew is still going in until 12:19, so nobody can start out at 12:18."
@@ -56,7 +56,7 @@ test "a leader's lies between the way in and the booked way out, and an officer'
 test "it's only for cavers of the crew who are still inside, and they go in the crew's order" {
   play(() => {
     dig = Dig()
-    (survey, scan) = dig.survey_and_scan()
+    (survey, scan) = (dig.survey_inside(), dig.reserve_scan())
     dig.officer.mark_out(survey, "Bo")
     expect dig.lerato.reserve_extra(survey, "", "14:00") fails e
       and e.message == "Choose at least one caver."
@@ -88,7 +88,7 @@ test "it starts within the next 24 hours, this minute included" {
 // It's 13:00, and Bo and Gus have 14:00–14:14.
 fn dig_with_extra() -> (Dig, Text) {
   dig = Dig()
-  (survey, _) = dig.survey_and_scan()
+  (survey, _) = (dig.survey_inside(), dig.reserve_scan())
   dig.wait_until("13:00")
   dig.lerato.reserve_extra(survey, "Bo Gus", "14:00")
   (dig, survey)
@@ -157,7 +157,7 @@ test "an extra way out blocks the squeeze days after its crew went in, and after
 test "of an extra way out and a way in that are asked for at once, exactly one is given" {
   play(() => {
     dig = Dig()
-    (survey, _) = dig.survey_and_scan()
+    (survey, _) = (dig.survey_inside(), dig.reserve_scan())
     dig.wait_until("13:00")
     coming_out = Server.extras.reserve(survey, dig.lerato.extra("Ann", "14:00"))
     going_in = Server.booking.reserve(dig.request("Dig", "Flo", "14:00", "17:00"))
@@ -177,7 +177,7 @@ test "of an extra way out and a way in that are asked for at once, exactly one i
 test "an undo takes back a freed extra way out, or goes ahead without one that has been taken" {
   play(() => {
     dig = Dig()
-    (survey, _) = dig.survey_and_scan()
+    (survey, _) = (dig.survey_inside(), dig.reserve_scan())
     dig.wait_until("13:00")
     dig.lerato.reserve_extra(survey, "Ann", "14:00")
     dig.wait_until("13:10")
@@ -229,7 +229,7 @@ test "an undo doesn't take back an extra way out that a crewmate has since been 
 test "the form explains a clash, and the leader reserves the time that it offers" with test_tabs {
   play(() => {
     dig = Dig()
-    (survey, scan) = dig.survey_and_scan()
+    (survey, scan) = (dig.survey_inside(), dig.reserve_scan())
     dig.wait_until("13:00")
     for id in [copy survey, scan] {
       expect not dig.pieter.open_tab("/trips/{id}").is_visible("Extra way out")

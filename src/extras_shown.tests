@@ -11,7 +11,7 @@ with scenarios, test_tabs
 test "the running order, the day's figures, the watch and the trip's screen have an extra way out" {
   play(() => {
     dig = Dig()
-    (survey, _) = dig.survey_and_scan()
+    (survey, _) = (dig.survey_inside(), dig.reserve_scan())
     dig.wait_until("13:00")
     dig.lerato.reserve_extra(survey, "Gus", "13:21")
     tab = dig.pieter.open_tab("/")
@@ -75,7 +75,7 @@ test "an extra way out that an undo took back can be missed, and one that it los
 test "a later extra way out lifts nothing that being overdue brings, and the alert gives its times" {
   play(() => {
     dig = Dig()
-    (survey, _) = dig.survey_and_scan()
+    (survey, _) = (dig.survey_inside(), dig.reserve_scan())
     _ = dig.pieter.reserve("Evening", "Ann", "17:30", "19:00")
     flo = dig.pieter.reserve("Dig", "Flo", "15:30", "17:00")
     dig.lerato.reserve_extra(survey, "Gus", "14:00")

@@ -12,12 +12,12 @@ test "a leader can't send a late crew in at one that's coming out" {
   play(() => {
     dig = Dig()
     (late, survey) = (dig.pieter.reserve("Late", "Cy", "12:30", "16:30"), dig.survey_inside())
-    wait(2h + 56m)
-    for pause in [9m, 13m, 1m] {  // These are tried at 14:56, 15:05 and 15:18.
+    for time in ["14:56", "15:05", "15:18"] {
+      dig.wait_until(time)
       expect dig.pieter.mark_inside(late) fails e and e.message == "Late {meets_survey}"
-      wait(pause)
     }
 
+    dig.wait_until("15:19")
     dig.lerato.mark_all_out(survey)
     dig.pieter.mark_inside(late)
   })
@@ -27,7 +27,7 @@ test "a late crew can be marked inside if it would be through before the other s
   play(() => {
     dig = Dig()
     (late, _) = (dig.pieter.reserve("Late", "Cy", "12:30", "16:30"), dig.survey_inside())
-    wait(2h + 55m)
+    dig.wait_until("14:55")
     dig.pieter.mark_inside(late)
   })
 }
@@ -36,9 +36,9 @@ test "a crew is only late once its way in has ended" {
   play(() => {
     dig = Dig()
     (flo, _) = (dig.pieter.reserve("Scan", "Flo", "14:55", "16:00"), dig.survey_inside())
-    wait(2h + 59m)
+    dig.wait_until("14:59")
     if each(true, false) { return dig.pieter.mark_inside(flo) }
-    wait(1m)
+    dig.wait_until("15:00")
     expect dig.pieter.mark_inside(flo) fails e and e.message == "Scan {meets_survey}"
   })
 }
@@ -48,7 +48,7 @@ test "an officer may mark a late crew, after a question that names the crew comi
   play(() => {
     dig = Dig()
     _ = (dig.pieter.reserve("Late", "Cy", "12:30", "16:30"), dig.survey_inside())
-    wait(3h + 5m)
+    dig.wait_until("15:05")
     tab = dig.officer.open_tab("/")
     tab.click("Mark inside: Late")
     expect tab.has_text(
@@ -67,7 +67,7 @@ test "the question and the refusal name each crew that would be met, and no othe
     _ = dig.pieter.reserve("Map", "Ed", "11:30", "15:15")
     _ = dig.pieter.reserve("Scan", "Flo", "11:40", "15:45")
     _ = dig.survey_inside()
-    wait(3h + 16m)
+    dig.wait_until("15:16")
     tab = dig.pieter.open_tab("/trips/{late}")
     tab.click("Mark inside: Late")
     expect tab.has_text(
@@ -87,7 +87,7 @@ test "the question names an extra way out that would be met" with test_tabs {
     dig = Dig()
     _ = dig.pieter.reserve("Late", "Cy", "12:30", "16:30")
     dig.lerato.reserve_extra(dig.survey_inside(), "Gus", "13:00")
-    wait(1h)
+    dig.wait_until("13:00")
     tab = dig.officer.open_tab("/")
     tab.click("Mark inside: Late")
     expect tab.has_text(css("dialog"), "would meet Survey coming out at 13:00–13:09.")

@@ -15,7 +15,7 @@ test "a trip's history says who did what, including what new limits did to it" {
     _ = dig.reserve_survey()
     dig.officer.set_limits(usual_pace: 6)
     dig.pieter.mark_inside(id)
-    wait(2h)
+    dig.wait_until("13:00")
     dig.officer.mark_all_out(id)
 
     tab = dig.lerato.open_tab("/trips/{id}")
@@ -33,7 +33,11 @@ test "a trip's history says who did what, including what new limits did to it" {
 test "each trip that a delay moves has its old times and its new, and the day of each" {
   play(() => {
     dig = Dig()
-    ids = dig.two_trips() + [dig.pieter.reserve("Night", "Cy", "23:30", "02:00")]
+    ids: List<Text> = [
+      dig.reserve_survey(),
+      dig.reserve_scan(),
+      dig.pieter.reserve("Night", "Cy", "23:30", "02:00"),
+    ]
     dig.officer.delay_day("12:01", 40)
     expect ids.map(id => dig.last_entry(id)) == [
       "Delayed Survey on Monday 1 March by 40 min: in 12:00–12:19 and out 15:40–15:59, with Ann, Bo, Gus. It was in 12:00–12:19 and out 15:00–15:19.",

@@ -18,7 +18,7 @@ fn crew_inside(dig: Dig, crew_name: Str, cavers: [Str]) -> Text {
   }
 
   id = dig.pieter.reserve(crew_name, "Ann Bo Cy Di", "12:00", "15:00")
-  wait(1h)
+  dig.wait_until("12:00")
   dig.pieter.mark_inside(id)
   dig.officer.reserve_extra(id, "Ann Bo Di", "14:00")
   id

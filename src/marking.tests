@@ -55,7 +55,7 @@ test "of undoing a mark out and taking that crew's caver or its exit at once, ex
     dig.lerato.mark_all_out(first)
     undoing = Server.marking.mark_still_inside(dig.lerato.marks(first))
     takes_caver = each(true, false)
-    if takes_caver { wait(3h + 19m) }
+    if takes_caver { dig.wait_until("15:19") }
     again = dig.pieter.reserve("Again", "Ann", "15:20", "17:00")
     going_in = Server.marking.mark_inside(dig.pieter.asked(again))
     taking_exit = Server.booking.reserve(dig.request("Dig", "Cy", "15:00", "16:00"))
@@ -82,9 +82,9 @@ test "a crew is marked inside from a quarter hour before its way in, until its w
     )
     expect dig.pieter.mark_inside(first) fails e
       and e.message == "It's too early. Dig can be marked inside from 11:01."
-    wait(1m)
+    dig.wait_until("11:01")
     dig.pieter.mark_inside(first)
-    wait(59m)
+    dig.wait_until("12:00")
     expect dig.pieter.mark_inside(missed) fails e and e.message.contains("has missed its way out")
   })
 }
@@ -108,7 +108,7 @@ test "while a crew is overdue only an officer sends another in, and never with i
       dig.pieter.reserve("Again", "Cy", "11:25", "13:00"),
       dig.pieter.reserve("Rescue", "Di", "11:20", "12:00"),
     )
-    wait(20m)
+    dig.wait_until("11:20")
     expect dig.pieter.mark_inside(rescue) fails e and e.message.starts_with("Dig is overdue")
     expect dig.officer.mark_inside(again) fails e
       and e.message == "Cy is still marked inside with Dig."
@@ -124,11 +124,11 @@ test "a crew only holds up the next as overdue once its way out has ended" {
       dig.pieter.reserve("Scan", "Di", "11:05", "12:00"),
       dig.pieter.reserve("Map", "Ed", "11:15", "13:00"),
     )
-    wait(9m)
+    dig.wait_until("11:09")
     dig.pieter.mark_inside(next)
-    wait(5m)
+    dig.wait_until("11:14")
     expect dig.pieter.mark_inside(last) fails e and e.message.starts_with("Wait until 11:15")
-    wait(1m)
+    dig.wait_until("11:15")
     expect dig.pieter.mark_inside(last) fails e and e.message.starts_with("Dig is overdue")
   })
 }
@@ -139,9 +139,10 @@ test "a leader who is told to wait for a crew can't go in until that crew is rea
     first = dig.pieter.reserve("Dig", "Cy", "11:00", "11:10")
     dig.pieter.mark_inside(first)
     next = dig.pieter.reserve("Scan", "Di", "11:15", "12:00")
-    wait(14m)
+    dig.wait_until("11:14")
     expect dig.pieter.mark_inside(next) fails e and e.message.starts_with("Wait until 11:15")
-    wait(1m + 30s)
+    dig.wait_until("11:15")
+    wait(30s)
     expect dig.pieter.mark_inside(next) fails e and e.message.starts_with("Dig is overdue")
     dig.pieter.mark_all_out(first)
     dig.pieter.mark_inside(next)

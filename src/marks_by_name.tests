@@ -17,7 +17,7 @@ test "a caver who's marked out leaves the roll call and may go again, while the 
     with test_tabs {
   play(() => {
     dig = Dig()
-    (survey, _) = dig.survey_and_scan()
+    (survey, _) = (dig.survey_inside(), dig.reserve_scan())
     dig.wait_until("13:30")
     dig.officer.mark_out(survey, "Gus")
     expect dig.last_entry(survey) == "Marked Gus out. Still inside with Survey: Ann, Bo."
@@ -58,7 +58,7 @@ test "a caver who's marked out leaves the roll call and may go again, while the 
 test "only a caver who's inside with this crew is marked out, and only one who's out is put back" {
   play(() => {
     dig = Dig()
-    (survey, scan) = dig.survey_and_scan()
+    (survey, scan) = (dig.survey_inside(), dig.reserve_scan())
     dig.officer.mark_out(survey, "Gus")
     expect dig.officer.mark_out(survey, "") fails e and e.message == "Choose at least one caver."
     expect dig.officer.mark_out(survey, "Ann Cy") fails e
@@ -134,7 +134,7 @@ test "a leader ticks who is out, sees when each came out, and takes marks back" 
     tab.click("Mark 1 of 3 out")
     expect tab.texts(css(".caver-marks small")) == ["Still inside", "Still inside", "Out at 13:30"]
 
-    wait(2m)
+    dig.wait_until("13:32")
     tab.click("Mark out: Survey")
     expect tab.has_text(css("dialog"), "Count them on the surface: Ann, Bo.")
     tab.click("Everyone is out")

@@ -87,7 +87,7 @@ test "an open question follows the clock, and names a crew that would now be met
     tab = dig.officer.open_tab("/")
     tab.click("Mark inside: Survey")
     expect tab.has_text(css("dialog"), "They all have to be through by 12:19.")
-    wait(12m)
+    dig.wait_until("12:22")
     expect tab.has_text(
       css("dialog"),
       "Their way in ended at 12:19, and going in now would meet Scan coming out at 12:25–12:35.",

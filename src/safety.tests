@@ -12,7 +12,7 @@ test "a slower pace lengthens every trip that can still go, even one that's late
     dig = Dig()
     (survey, follower) =
       (dig.reserve_survey(), dig.pieter.reserve("Dig", "Cy Di", "12:17", "16:00"))
-    wait(65m)
+    dig.wait_until("12:05")
     dig.officer.set_limits(usual_pace: 7, longest_stay: 300)
     expect dig.trip(survey).plan.exit().times() == "15:00–15:23"
     expect dig.trip(follower).plan.entry().times() == "12:17–12:31"

@@ -38,7 +38,7 @@ test "the day lists each trip and each crossing, and counts a shared minute once
 test "the lists show who is already out, and don't count them in the way out" with test_tabs {
   play(() => {
     dig = Dig()
-    (survey, _) = dig.survey_and_scan()
+    (survey, _) = (dig.survey_inside(), dig.reserve_scan())
     dig.wait_until("13:00")
     dig.officer.mark_out(survey, "Gus")
     tab = dig.pieter.open_tab("/")
@@ -118,7 +118,7 @@ test "an extra way out is drawn at its time, with its crew and cavers, on the da
     with test_tabs {
   play(() => {
     dig = Dig()
-    (survey, _) = dig.survey_and_scan()
+    (survey, _) = (dig.survey_inside(), dig.reserve_scan())
     dig.lerato.reserve_extra(survey, "Gus", "13:21")
     tab = dig.pieter.open_tab("/")
     expect measure(tab, ".crossing.outward") == [(240, 259), (141, 150), (300, 310)]
@@ -192,11 +192,11 @@ test "an open screen follows other people's reservations, and the clock" with te
     expect tab.is_visible("No crew has reserved the squeeze on this day.")
     _ = dig.reserve_survey()
     expect becomes_true(15s, () => tab.texts(css(".trip .badge")) == ["Booked"])
-    wait(1h)
+    dig.wait_until("12:00")
     expect tab.texts(css("#dig-clock")) == ["12:00 SAST"] and tab.is_visible("Due in now")
-    wait(19m)
+    dig.wait_until("12:19")
     expect tab.is_visible("Not marked in")
-    wait(161m)
+    dig.wait_until("15:00")
     expect tab.is_visible("Never marked in")
   })
 }
@@ -212,10 +212,10 @@ test "the watch shows who is crossing, who is next and who is inside" with test_
     expect tab.texts(css("#roll-call dd")) == ["3 people", "Ann, Bo, Gus"]
     expect tab.texts(css(".route.inside strong")) == ["Survey"]
     expect tab.count(css(".turn .badge")) == 1
-    wait(15m)
+    dig.wait_until("12:15")
     expect tab.texts(css("#squeeze-now dd")) == ["Going in", "Survey, then Sieving, until 12:25"]
     expect tab.texts(css("#next-crossing dd")) == ["13:00", "Sieving coming out, 45 min from now"]
-    wait(10m)
+    dig.wait_until("12:25")
     expect tab.texts(css("#squeeze-now dd"))[0] == "Free"
     expect tab.count(css(".turn .badge")) == 0 and tab.count(css(".turn.past")) == 2
   })
@@ -227,7 +227,7 @@ test "an overdue crew is on every screen until it's marked out, even days later"
     id = dig.pieter.reserve("Dig", "Cy", "11:00", "11:05")
     dig.pieter.mark_inside(id)
     first = dig.lerato.open_tab("/account")
-    wait(9m)
+    dig.wait_until("11:09")
     expect first.count(css(".overdue-alert")) == 0
     wait(1m)
     expect first.texts(css(".overdue-alert"))
@@ -255,7 +255,7 @@ test "the watch doesn't wave the next crew in while one is overdue" with test_ta
     dig = Dig()
     dig.pieter.mark_inside(dig.pieter.reserve("Dig", "Cy", "11:00", "11:10"))
     _ = dig.pieter.reserve("Map", "Ed", "11:20", "12:30")
-    wait(21m)
+    dig.wait_until("11:21")
     expect dig.lerato.open_tab("/").texts(css("#squeeze-now dd")) == [
       "Keep clear",
       "An overdue crew may be coming out",

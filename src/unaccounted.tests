@@ -17,7 +17,7 @@ test "a crew that was never marked is warned of once its way out ends, and days 
     dig = Dig()
     member = dig.invite_crew_member()
     id = dig.reserve_ghost()
-    wait(3h + 9m)
+    dig.wait_until("14:09")
     first = member.open_tab("/logbook")
     expect first.count(css(".unaccounted-warning")) == 0
     wait(1m)
@@ -46,7 +46,7 @@ test "a screen that's left open, or has lost the network, warns by the clock alo
     dig = Dig()
     _ = dig.pieter.reserve("Ghost", "Di Ed", "11:05", "11:15", day: tuesday)
     tab = dig.lerato.open_tab("/account")
-    wait(24h + 24m)
+    dig.wait_until("11:24", day: tuesday)
     tab.set_network(each(:ok, :offline))
     expect tab.count(css(".unaccounted-warning")) == 0
     wait(1m)
@@ -59,7 +59,7 @@ test "a warning stops no other crew, and goes when its trip is cancelled or move
     dig = Dig()
     id = dig.reserve_ghost()
     flo = dig.lerato.reserve("Scan", "Flo", "14:20", "15:30")
-    wait(3h + 20m)
+    dig.wait_until("14:20")
     tab = dig.lerato.open_tab("/")
     dig.lerato.mark_inside(flo)
     expect becomes_true(15s, () => tab.texts(css("#roll-call dd")) == ["1 person", "Flo"])
@@ -77,7 +77,7 @@ test "warnings come below the overdue alerts, with the latest first" with test_t
       dig.pieter.reserve("Map", "Cy", "13:30", "15:20"),
       dig.survey_inside(),
     )
-    wait(3h + 25m)
+    dig.wait_until("15:25")
     expect dig.lerato.open_tab("/account").texts(css(".alert strong"))
       == ["Survey is 6 min overdue.", "Map is unaccounted for.", "Ghost is unaccounted for."]
   })
@@ -90,13 +90,13 @@ test "only its leader or an officer accounts for a crew, once it's due out, and 
     id = dig.reserve_ghost()
     request = dig.pieter.send(Server.booking.request_for(id))
     confirming = Server.marking.account_for(dig.pieter.asked(id))
-    wait(3h + 9m)
+    dig.wait_until("14:09")
     for person in [copy dig.pieter, copy dig.officer] {
       expect person.send(confirming) fails e
         and e.message == "Ghost isn't due out until 14:10, so it can't be accounted for yet."
     }
 
-    wait(each(1m, 21m))
+    dig.wait_until(each("14:10", "14:30"))
     for other in [copy member, copy dig.lerato] {
       expect other.send(confirming) fails e and e.kind is :forbidden
     }
@@ -121,7 +121,7 @@ test "a leader follows the warning and counts their crew, which stays on its day
   play(() => {
     dig = Dig()
     _ = dig.reserve_ghost()
-    wait(3h + 30m)
+    dig.wait_until("14:30")
     other = dig.lerato.open_tab("/")
     expect other.is_visible("Unaccounted for") and not other.is_visible("Confirm on the surface")
     other.close()
@@ -146,7 +146,7 @@ test "of accounting for a crew and moving it at once, exactly one happens" {
   play(() => {
     dig = Dig()
     id = dig.reserve_ghost()
-    wait(4h)
+    dig.wait_until("15:00")
     confirming = Server.marking.account_for(dig.officer.asked(id))
     was = dig.request("Ghost", "Di Ed", "13:00", "14:00")
     moving =
