@@ -52,7 +52,8 @@ test "an extra way out that doesn't fit gets the first later start that this per
   })
 }
 
-test "the offer reaches to the last minute of the next 24 hours, and no further" with scenarios {
+test "the offer of an extra way out reaches to the last minute of the next 24 hours, and no further"
+    with scenarios {
   play(() => {
     dig = Dig()
     id = dig.survey_inside()

@@ -193,7 +193,7 @@ test "a trip is reserved once, whatever the network does" with test_tabs {
   })
 }
 
-test "a crew member isn't offered the form" with test_tabs {
+test "a crew member isn't offered the form for reserving" with test_tabs {
   play(() => {
     tab = joined("cy").open_tab("/")
     expect not tab.is_visible("Reserve a trip")

@@ -17,7 +17,7 @@ fn filled_form(dig: Dig, from: Str, minutes: Str, address: Str = "/") -> Browser
 
 fn listed(tab: BrowserTab) -> List<Text> { tab.texts(css(".move strong, .move p")) }
 
-test "the form lists the old times and the new, which the timetable has once it's confirmed" {
+test "a delay's form lists the old times and the new, which the timetable has once it's confirmed" {
   play(() => {
     dig = Dig()
     _ = (dig.reserve_survey(), dig.reserve_scan())
@@ -50,7 +50,7 @@ test "the form lists the old times and the new, which the timetable has once it'
   })
 }
 
-test "the list can be read on a phone, with a long name and times on another day" {
+test "a delay's list can be read on a phone, with a long name and times on another day" {
   play(() => {
     dig = Dig()
     _ = (
@@ -74,7 +74,7 @@ test "the list can be read on a phone, with a long name and times on another day
   })
 }
 
-test "only an officer is offered the form, for today or a later day, from its next crossing" {
+test "only an officer is offered a delay, for today or a later day, from its next crossing" {
   play(() => {
     dig = Dig()
     _ = (
@@ -95,7 +95,7 @@ test "only an officer is offered the form, for today or a later day, from its ne
   })
 }
 
-test "the form says when there's nothing to move, or why it can't be done" {
+test "a delay's form says when there's nothing to move, or why it can't be done" {
   play(() => {
     dig = Dig()
     _ = (
@@ -127,7 +127,7 @@ test "the form says when there's nothing to move, or why it can't be done" {
   })
 }
 
-test "if the list has changed, a press moves nothing, and the officer is shown the new one" {
+test "if a delay's list has changed, a press moves nothing, and the officer is shown the new one" {
   play(() => {
     dig = Dig()
     survey = dig.reserve_survey()
@@ -161,7 +161,7 @@ test "a delay whose reply is lost is made once" {
   })
 }
 
-test "a time that passes while the form is open is refused" {
+test "a time that passes while a delay's form is open is refused" {
   play(() => {
     dig = Dig()
     _ = dig.reserve_survey()
@@ -173,7 +173,7 @@ test "a time that passes while the form is open is refused" {
   })
 }
 
-test "the form says which crews keep their times, since they have gone in or may have" {
+test "a delay's form says which crews keep their times, since they have gone in or may have" {
   play(() => {
     dig = Dig()
     (survey, _) = (dig.survey_inside(), dig.reserve_scan())

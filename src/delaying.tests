@@ -39,7 +39,7 @@ fn expect_refused(dig: Dig, wanted: Delay, ids: [Text], problems: List<Text>) {
   expect ids.map(id => (dig.trip(id), entries(dig, id))) == before
 }
 
-test "each trip moves as it was listed, and keeps its leader and its cavers after a restart" {
+test "a delay moves each trip as listed, with its leader and its cavers, and outlasts a restart" {
   play(() => {
     dig = Dig()
     ids: List<Text> = [dig.reserve_survey(), dig.reserve_scan()]
@@ -57,7 +57,7 @@ test "each trip moves as it was listed, and keeps its leader and its cavers afte
   })
 }
 
-test "only the crossings that start from the given minute move" {
+test "a delay moves only the crossings that start from the given minute" {
   play(() => {
     dig = Dig()
     ids: List<Text> = [dig.reserve_survey(), dig.reserve_scan()]
@@ -104,7 +104,7 @@ test "only a safety officer can delay the day, even if all of its trips are one 
   })
 }
 
-test "a trip may be pushed past midnight, but not into one of the next day's" {
+test "a delay may push a trip past midnight, but not into one of the next day's" {
   play(() => {
     dig = Dig()
     night = dig.pieter.reserve("Night", "Cy", "23:30", "02:00")
@@ -119,7 +119,7 @@ test "a trip may be pushed past midnight, but not into one of the next day's" {
   })
 }
 
-test "a way out after midnight moves with its own day, if its way in doesn't move" {
+test "a way out after midnight is delayed with its own day, if its way in doesn't move" {
   play(() => {
     dig = Dig()
     _ = dig.pieter.reserve("Night", "Cy", "23:30", "00:00")
@@ -129,7 +129,7 @@ test "a way out after midnight moves with its own day, if its way in doesn't mov
   })
 }
 
-test "a cancelled trip isn't moved" {
+test "a delay doesn't move a cancelled trip" {
   play(() => {
     dig = Dig()
     ids: List<Text> = [dig.reserve_survey(), dig.reserve_scan()]
@@ -156,7 +156,7 @@ test "of two officers who confirm the same list at once, one delays the day" {
   })
 }
 
-test "a list that's no longer true moves nothing" {
+test "a delay whose list is no longer true moves nothing" {
   play(() => {
     dig = Dig()
     ids: List<Text> = [dig.reserve_survey(), dig.reserve_scan()]
@@ -179,7 +179,7 @@ test "a list that's no longer true moves nothing" {
   })
 }
 
-test "a crew that has gone in stays where it is, and the rest have to fit around it" {
+test "a delay leaves a crew that has gone in where it is, and the rest have to fit around it" {
   play(() => {
     dig = Dig()
     (survey, scan) = (dig.survey_inside(), dig.reserve_scan())
@@ -197,7 +197,7 @@ test "a crew that has gone in stays where it is, and the rest have to fit around
   })
 }
 
-test "a crew that may have gone in unmarked keeps its way out and its warning" {
+test "a delay leaves a crew that may have gone in unmarked its way out and its warning" {
   play(() => {
     dig = Dig()
     ids: List<Text> = [dig.reserve_survey(), dig.pieter.reserve("Scan", "Di Ed", "14:30", "16:00")]
@@ -236,7 +236,7 @@ test "an unmarked trip can be delayed up to the minute that its way in starts" {
   })
 }
 
-test "a list that was read before a trip's way in started doesn't move it afterwards" {
+test "a delay that was listed before a trip's way in started doesn't move it afterwards" {
   play(() => {
     dig = Dig()
     ids: List<Text> = [dig.reserve_survey(), dig.reserve_scan()]
@@ -247,7 +247,7 @@ test "a list that was read before a trip's way in started doesn't move it afterw
   })
 }
 
-test "a way out isn't moved past the longest stay" {
+test "a way out isn't delayed past the longest stay" {
   play(() => {
     dig = Dig()
     ids: List<Text> = [dig.reserve_survey(), dig.reserve_scan()]
@@ -258,7 +258,7 @@ test "a way out isn't moved past the longest stay" {
   })
 }
 
-test "a refusal names every trip in the way, but none that's only there because it couldn't move" {
+test "a refused delay names every trip in the way, but none that's only there because it's stuck" {
   play(() => {
     dig = Dig()
     ids: List<Text> = [
@@ -288,7 +288,7 @@ test "a trip that missed new limits while the server's clock was fast isn't move
   })
 }
 
-test "no trip is pushed off the end of the calendar" {
+test "no trip is delayed off the end of the calendar" {
   play(() => {
     (dig, day) = (Dig(), Date { year: 9999, month: 12, day: 31 })
     ids: List<Text> = [dig.pieter.reserve("Last", "Cy", "23:30", "23:40", day: day)]

@@ -71,7 +71,7 @@ test "nothing is turned around in the timetable, the questions before a mark or 
   })
 }
 
-test "such a name may stay while something else is changed, and may be put right" {
+test "a saved name that's now refused may stay while something else changes, and may be put right" {
   play_at_noon(lerato => {
     wait(24h)  // The data has that day's idempotency keys, and a scene's clients use the same ones.
     officer = signed_in("admin")

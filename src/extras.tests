@@ -31,7 +31,7 @@ test "only its leader or an officer gives a crew an extra way out, where the squ
   })
 }
 
-test "a leader's lies between the way in and the booked way out, and an officer's may be later" {
+test "a leader's extra way out lies between the booked crossings, and an officer's may be later" {
   play(() => {
     dig = Dig()
     (survey, _) = (dig.survey_inside(), dig.reserve_scan())
@@ -53,7 +53,7 @@ test "a leader's lies between the way in and the booked way out, and an officer'
   })
 }
 
-test "it's only for cavers of the crew who are still inside, and they go in the crew's order" {
+test "an extra way out is only for a crew's cavers who are still inside, in the crew's order" {
   play(() => {
     dig = Dig()
     (survey, scan) = (dig.survey_inside(), dig.reserve_scan())
@@ -71,7 +71,7 @@ test "it's only for cavers of the crew who are still inside, and they go in the 
   })
 }
 
-test "it starts within the next 24 hours, this minute included" {
+test "an extra way out starts within the next 24 hours, this minute included" {
   play(() => {
     dig = Dig()
     survey = dig.survey_inside()
@@ -226,7 +226,7 @@ test "an undo doesn't take back an extra way out that a crewmate has since been 
 
 // ## Through the page
 
-test "the form explains a clash, and the leader reserves the time that it offers" with test_tabs {
+test "the form for an extra way out explains a clash, and offers a time that fits" with test_tabs {
   play(() => {
     dig = Dig()
     (survey, scan) = (dig.survey_inside(), dig.reserve_scan())

@@ -22,7 +22,7 @@ fn fits(plan: Plan, others: [Trip]) -> Bool {
   others.all(other => clashes.between(Trip { name: "New", plan }, other) is none)
 }
 
-test "it finds a plan as near as the nearest that trying every minute finds" (
+test "the plan that's offered is as near as the nearest that trying every minute finds" (
   ours: (Crew, Start, Wait),
   theirs: List<(Crew, Start, Wait)>,
   earliest: Start,

@@ -60,7 +60,8 @@ test "an officer may mark a late crew, after a question that names the crew comi
   })
 }
 
-test "the question and the refusal name each crew that would be met, and no other" with test_tabs {
+test "a late mark's question and refusal name each crew that would be met, and no other"
+    with test_tabs {
   play(() => {
     dig = Dig()
     late = dig.pieter.reserve("Late", "Cy Di", "12:30", "15:24")
@@ -82,7 +83,7 @@ test "the question and the refusal name each crew that would be met, and no othe
   })
 }
 
-test "the question names an extra way out that would be met" with test_tabs {
+test "a late mark's question names an extra way out that would be met" with test_tabs {
   play(() => {
     dig = Dig()
     _ = dig.pieter.reserve("Late", "Cy", "12:30", "16:30")

@@ -16,7 +16,7 @@ fn waiting_for_gus(dig: Dig) -> (Text, Text) {
   (survey, scan)
 }
 
-test "from the minute that it's missed there's an alert, and the timetable says to keep clear" {
+test "from the minute that an extra way out is missed, there's an alert and a call to keep clear" {
   play(() => {
     dig = Dig()
     (survey, _) = waiting_for_gus(dig)
@@ -37,7 +37,7 @@ test "from the minute that it's missed there's an alert, and the timetable says 
   })
 }
 
-test "only a safety officer then marks a crew inside, though anyone may still reserve" {
+test "while an extra way out is missed only an officer marks a crew inside, but leaders reserve" {
   play(() => {
     dig = Dig()
     (_, scan) = waiting_for_gus(dig)
@@ -50,7 +50,7 @@ test "only a safety officer then marks a crew inside, though anyone may still re
   })
 }
 
-test "that ends when the caver is marked out, or is given another" {
+test "a missed extra way out stops nobody once its caver is marked out, or is given another" {
   play(() => {
     dig = Dig()
     (survey, scan) = waiting_for_gus(dig)

@@ -489,13 +489,13 @@ test "the server accepts, refuses, saves and logs just what a plain model does" 
   compare(seed, draw_step, 12)
 }
 
-test "it does so too for cavers who come out early, late or one at a time" (seed: u64)
+test "the server matches the model for cavers who come out early, late or one at a time" (seed: u64)
     with scenarios {
   set_time_limit(5m)
   compare(seed, draw_step_underground, 6)
 }
 
-test "it does so too on a morning of delays" (seed: u64) with scenarios {
+test "the server matches the model on a morning of delays" (seed: u64) with scenarios {
   set_time_limit(5m)
   compare(seed, draw_step_with_delays, 8)
 }

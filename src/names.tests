@@ -79,7 +79,7 @@ test "a character that turns text is the reason given, before a blank name or a 
   })
 }
 
-test "each form gives the reason" with scenarios, test_tabs {
+test "each form says why a name or a task is refused" with scenarios, test_tabs {
   play(() => {
     tab = Dig().officer.open_tab("/reserve")
     pick_caver(tab, "Ann")

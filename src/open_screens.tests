@@ -213,7 +213,7 @@ test "a mark inside is saved first time just if its question is still true" {
   })
 }
 
-test "so is a count on the surface, whatever was changed before the trip was missed" {
+test "a count on the surface is saved first time, whatever was changed before the trip was missed" {
   set_time_limit(120s)
   play(() => {
     dig = Dig()
@@ -226,7 +226,7 @@ test "so is a count on the surface, whatever was changed before the trip was mis
   })
 }
 
-test "so is a mark out" {
+test "a mark out is saved first time just if its question is still true" {
   set_time_limit(120s)
   play(() => {
     dig = Dig()
