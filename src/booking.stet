@@ -6,6 +6,8 @@ import ../share/site_time { minute_of }
 import ../share/traffic { Version }
 import ../share/trips { Trip }
 import ./access
+import ./fit_proofs
+import ./fitting
 import ./history
 import ./naming
 import ./planning
@@ -14,13 +16,13 @@ import ./state { Reservation, State }
 
 // Returns the new trip's id.
 export mutation reserve(user: User, edit db: State, edit tx: Tx, request: Request) -> Text {
-  claim if succeeds and schedule.has_no_clashes(old db) { schedule.has_no_clashes(db) }
+  claim if succeeds and fitting.has_no_clashes(old db) { fitting.has_no_clashes(db) }
 
   access.check_may_reserve(user)
   id = tx.new_id()
   trip = checked_trip(db, id, request, tx.now)
   db.reservations.insert(id, Reservation { leader_id: tx.user_id, trip })
-  proof schedule.changes_that_fit_bring_no_clash(old db, db)
+  proof fit_proofs.changes_that_fit_bring_no_clash(old db, db)
   id
 }
 

@@ -5,9 +5,12 @@ import server/backend { Now, Staff, Tx }
 import ../share/delays { Delay, Move, Preview, Slots, Unmoved }
 import ../share/site_time { Minute, clock, length_text, minute_of }
 import ../share/trips { Plan, Trip }
+import ./fit_proofs
+import ./fitting
 import ./history
 import ./schedule
 import ./state { Reservation, State }
+import ./timing
 
 // What a delay would do. It tries it on a copy.
 export query preview(_: Staff, db: State, now: Now, wanted: Delay?) -> Preview? {
@@ -96,13 +99,13 @@ fn carry_out(edit db: State, delay: Delay, now: Minute) -> Preview {
     every id: Text {
       if db.reservations.row(id) is some(row) {
         identical(db.reservations.row(id), (old db).reservations.row(id))
-          or (schedule.fits(db, id, row.trip) and schedule.follows_limits(db, row.trip.plan))
+          or (fitting.fits(db, id, row.trip) and timing.follows_limits(db, row.trip.plan))
       }
     }
   }
 
-  claim if result.problems.is_empty() and schedule.has_no_clashes(old db) {
-    schedule.has_no_clashes(db)
+  claim if result.problems.is_empty() and fitting.has_no_clashes(old db) {
+    fitting.has_no_clashes(db)
   }
 
   if delay.start() < now {
@@ -119,7 +122,7 @@ fn carry_out(edit db: State, delay: Delay, now: Minute) -> Preview {
   moves = move_all(edit db, movable, delay)
 
   // A trip may need the time that a later one gives up, so clashes are looked for last.
-  proof schedule.changes_that_fit_bring_no_clash(old db, db)
+  proof fit_proofs.changes_that_fit_bring_no_clash(old db, db)
   problems = stuck.map(it => copy it.1) + clashes_of(db, moves, stuck.map(it => copy it.0))
   Preview { delay, moves, unmoved, problems }
 }
@@ -168,7 +171,7 @@ fn new_entry(plan: Plan, delay: Delay) -> Minute {
 
 // What stops a trip from moving, whatever the other crews do.
 fn why_stuck(db: State, trip: Trip, delay: Delay) -> Text? {
-  claim if result is none { schedule.follows_limits(db, trip.plan) }
+  claim if result is none { timing.follows_limits(db, trip.plan) }
 
   (plan, entry_at) = (trip.plan, new_entry(trip.plan, delay))
   stay = plan.exit().end + delay.minutes - entry_at
@@ -182,7 +185,7 @@ fn why_stuck(db: State, trip: Trip, delay: Delay) -> Text? {
 
   // New limits skip a trip that has missed its way out, which is due again if the clock is put
   // back.
-  if not schedule.has_current_limits(db, plan) {
+  if not timing.has_current_limits(db, plan) {
     return "The limits or the roster have changed since {trip.title()} was timed. Change or cancel it first."
   }
 
@@ -236,16 +239,14 @@ spec fn have_moved(before: State, after: State, rows: [(Text, Reservation)], del
 fn clashes_of(db: State, moves: [Move], stuck: [Text]) -> List<Text> {
   claim if result.is_empty() and stuck.is_empty() {
     every move in moves {
-      if db.reservations.row(move.trip_id) is some(row) {
-        schedule.fits(db, move.trip_id, row.trip)
-      }
+      if db.reservations.row(move.trip_id) is some(row) { fitting.fits(db, move.trip_id, row.trip) }
     }
   }
 
   var problems = List<Text>()
   for move in moves {
     saved = db.reservations.get(move.trip_id) else panic("a trip that has moved is saved")
-    found = schedule.all_clashes(db, move.trip_id, saved.trip).filter(it => not stuck.has(it.0))
+    found = fitting.all_clashes(db, move.trip_id, saved.trip).filter(it => not stuck.has(it.0))
     problems.append(found.map(((_, reason)) => "{move.name} wouldn't fit. {reason}"))
   }
 

@@ -6,6 +6,8 @@ import ../share/requests { ExtraRequest }
 import ../share/site_time { Minute, clock, day_of, minute_of, minutes_per_day }
 import ../share/trips { Extra, Member, Trip }
 import ./access
+import ./fit_proofs
+import ./fitting
 import ./gaps
 import ./history
 import ./planning
@@ -20,16 +22,16 @@ export mutation reserve(user: User, edit db: State, edit tx: Tx, id: Text, reque
 }
 
 fn with_extra(db: State, id: Str, was: Trip, extra: Extra) -> Trip {
-  proved require was.status is :inside(_) and schedule.has_room_for(db, id, extra.crossing())
+  proved require was.status is :inside(_) and fitting.has_room_for(db, id, extra.crossing())
   proved require not trips.comes_out_during(was, extra.start, extra.crossing().end)
   claim identical(result, Trip { ..was, extras: result.extras })
   claim result.extras == was.extras + [extra]
   claim extra_rules.only_takes_what_fits(db, id, was, result)
-  claim if schedule.fits(db, id, was) { schedule.fits(db, id, result) }
+  claim if fitting.fits(db, id, was) { fitting.fits(db, id, result) }
 
   var trip = copy was
   trip.extras.push(extra)
-  proof schedule.extras_with_room_still_fit(db, id, was, trip)
+  proof fit_proofs.extras_with_room_still_fit(db, id, was, trip)
   trip
 }
 
@@ -57,7 +59,7 @@ pub fn take_back(db: State, id: Str, undone: Trip, back: [Member]) -> Trip {
   proved require undone.status is :inside(_)
   claim only_takes_back(db, id, undone, result)
   claim extra_rules.only_takes_what_fits(db, id, undone, result)
-  claim if schedule.fits(db, id, undone) { schedule.fits(db, id, result) }
+  claim if fitting.fits(db, id, undone) { fitting.fits(db, id, result) }
 
   var trip = copy undone
   for i, extra in undone.extras {
@@ -67,12 +69,12 @@ pub fn take_back(db: State, id: Str, undone: Trip, back: [Member]) -> Trip {
     if extra.is_held or not back.any(it => trips.has_caver(extra.crew, it.id)) { continue }
     crossing = extra.crossing()
     if trip.ways_out_during(crossing.start, crossing.end).is_empty()
-        and schedule.first_in_way(db, id, crossing) is none {
+        and fitting.first_in_way(db, id, crossing) is none {
       trip.extras[i].is_held = true
     }
   }
 
-  proof schedule.extras_with_room_still_fit(db, id, undone, trip)
+  proof fit_proofs.extras_with_room_still_fit(db, id, undone, trip)
   trip
 }
 
@@ -83,7 +85,7 @@ spec fn only_takes_back(db: State, id: Str, was: Trip, trip: Trip) -> Bool {
       trip.extras[i] == was.extras[i]
         or (trip.extras[i] == Extra { ..was.extras[i], is_held: true }
           and extra_rules.is_alone(trip, i)
-          and schedule.has_room_for(db, id, trip.extras[i].crossing()))
+          and fitting.has_room_for(db, id, trip.extras[i].crossing()))
     }
 }
 
@@ -100,7 +102,7 @@ pub fn checked_extra(
   }
 
   claim if succeeds {
-    schedule.has_room_for(db, id, result.crossing())
+    fitting.has_room_for(db, id, result.crossing())
       and not trips.comes_out_during(trip, result.start, result.crossing().end)
   }
 
@@ -114,7 +116,7 @@ pub fn checked_extra(
     fail calls.invalid(timing.explain(trip, crossing, now))
   }
 
-  if schedule.first_in_way(db, id, crossing) is some((clash, other)) {
+  if fitting.first_in_way(db, id, crossing) is some((clash, other)) {
     fail calls.invalid(clash.explain(other))
   }
 

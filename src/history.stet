@@ -7,16 +7,18 @@ import ../share/delays { DelayMinutes }
 import ../share/roles { Role }
 import ../share/site_time { Minute, day_of, day_text, length_text, minute_of }
 import ../share/trips { Extra, Member, Plan, Trip, names }
+import ./fit_proofs
+import ./fitting
 import ./schedule
 import ./state { Entry, Reservation, State }
 
 pub fn revise(edit db: State, id: Str, saved: Reservation, trip: Trip) {
-  claim if schedule.has_no_clashes(old db) and schedule.fits(old db, id, trip) {
-    schedule.has_no_clashes(db)
+  claim if fitting.has_no_clashes(old db) and fitting.fits(old db, id, trip) {
+    fitting.has_no_clashes(db)
   }
 
   db.reservations.put(id, Reservation { ..saved, trip, revision: saved.revision + 1 })
-  proof schedule.changes_that_fit_bring_no_clash(old db, db)
+  proof fit_proofs.changes_that_fit_bring_no_clash(old db, db)
 }
 
 pub fn record(before: State, edit after: State, edit tx: Tx) {

@@ -8,11 +8,13 @@ import ../share/trips { Member, Status, Trip }
 import ./access
 import ./booking
 import ./extras
+import ./fit_proofs
 import ./history
 import ./planning
 import ./roll_call
 import ./schedule
 import ./state { State }
+import ./timing
 
 export mutation mark_inside(user: User, edit db: State, edit tx: Tx, seen: Seen<Question>) {
   // Nobody goes in on a question that showed other cavers or times.
@@ -56,7 +58,7 @@ export mutation mark_out(
   named = caver_ids else trips.ids_of(saved.trip.cavers_inside())
   leaving = planning.part_inside(saved.trip, named)
   trip = extras.free_unneeded(with_cavers_out(saved.trip, leaving, since, now))
-  proof schedule.taking_less_still_fits(db, seen.value.id, saved.trip, trip)
+  proof fit_proofs.taking_less_still_fits(db, seen.value.id, saved.trip, trip)
   history.revise(edit db, seen.value.id, saved, trip)
 }
 
@@ -98,7 +100,7 @@ export mutation account_for(user: User, edit db: State, edit tx: Tx, seen: Seen<
   }
 
   trip = Trip { ..saved.trip, status: :accounted_for }
-  proof schedule.taking_less_still_fits(db, seen.value.id, saved.trip, trip)
+  proof fit_proofs.taking_less_still_fits(db, seen.value.id, saved.trip, trip)
   history.revise(edit db, seen.value.id, saved, trip)
 }
 
@@ -188,7 +190,7 @@ fn check_is_due(trip: Trip, now: Minute) {
 
 // New limits skip a trip that has missed its way out, which is due again if the clock is put back.
 fn check_has_current_limits(db: State, trip: Trip) {
-  if not schedule.has_current_limits(db, trip.plan) {
+  if not timing.has_current_limits(db, trip.plan) {
     fail calls.invalid(
       "The limits or the roster have changed since {trip.name} was timed. Change the trip and save it before it goes in."
     )

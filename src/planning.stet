@@ -3,18 +3,20 @@ import calls
 import ../share/requests { Times }
 import ../share/site_time { Minute, clock, day_of, length_text }
 import ../share/trips { Member, Plan, Trip }
+import ./fitting
 import ./schedule
 import ./state { State }
+import ./timing
 
 pub fn crew_of(db: State, caver_ids: [Text]) -> List<Member> {
   claim succeeds == is_a_crew(db, caver_ids)
   claim if succeeds {
-    trips.crossing_minutes(result) == caver_ids.sum(id => schedule.minutes_needed(db, id))
+    trips.crossing_minutes(result) == caver_ids.sum(id => timing.minutes_needed(db, id))
   }
 
   claim if succeeds {
     result.size == caver_ids.size and every i in 0..result.size {
-      result[i].id == caver_ids[i] and schedule.is_as_on_roster(db, result[i])
+      result[i].id == caver_ids[i] and timing.is_as_on_roster(db, result[i])
     }
   }
 
@@ -22,14 +24,14 @@ pub fn crew_of(db: State, caver_ids: [Text]) -> List<Member> {
   var crew = List<Member>()
   for done, id in caver_ids {
     invariant crew.size == done and every i in 0..done {
-      crew[i].id == caver_ids[i] and schedule.is_as_on_roster(db, crew[i])
+      crew[i].id == caver_ids[i] and timing.is_as_on_roster(db, crew[i])
     }
 
     invariant every i in 0..done { not caver_ids[..i].has(caver_ids[i]) }
     invariant crew.sum(it => Int(it.pace))
-      == caver_ids[..done].sum(it => schedule.minutes_needed(db, it))
+      == caver_ids[..done].sum(it => timing.minutes_needed(db, it))
 
-    member = schedule.member(db, id)
+    member = timing.member(db, id)
       else fail calls.invalid("One of these cavers is no longer on the roster.")
     if crew.has(member) { fail calls.invalid("{member.name} is in the crew twice.") }
     crew.push(member)
@@ -47,12 +49,12 @@ spec fn is_a_crew(db: State, ids: [Text]) -> Bool {
 
 pub fn plan(db: State, caver_ids: [Text], entry_at: Minute, exit_at: Minute) -> Plan {
   // It's accepted just if the crew can get in, and then out within the stay.
-  spec needed = caver_ids.sum(id => schedule.minutes_needed(db, id))
+  spec needed = caver_ids.sum(id => timing.minutes_needed(db, id))
   claim succeeds
     == (is_a_crew(db, caver_ids)
       and entry_at + needed <= exit_at
       and exit_at + needed - entry_at <= db.longest_stay)
-  claim if succeeds { schedule.follows_limits(db, result) }
+  claim if succeeds { timing.follows_limits(db, result) }
   claim if succeeds { result.entry_at == entry_at and result.exit_at == exit_at }
 
   crew = crew_of(db, caver_ids)
@@ -133,9 +135,9 @@ pub fn part_inside(trip: Trip, caver_ids: [Text]) -> List<Member> {
 }
 
 pub fn check_fits(db: State, id: Str, trip: Trip) {
-  claim succeeds == schedule.fits(db, id, trip)
+  claim succeeds == fitting.fits(db, id, trip)
 
-  if schedule.first_clash(db, id, trip) is some((clash, other)) {
+  if fitting.first_clash(db, id, trip) is some((clash, other)) {
     fail calls.invalid(clash.explain(other))
   }
 }

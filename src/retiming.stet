@@ -3,10 +3,13 @@
 import calls
 import ../share/site_time { Minute, day_of, day_text }
 import ../share/trips { Plan, Trip }
+import ./fit_proofs
+import ./fitting
 import ./history
 import ./planning
 import ./schedule
 import ./state { Reservation, State }
+import ./timing
 
 // A trip that would no longer fit.
 pub data Obstacle { trip_id: Text, title: Text, reason: Text }
@@ -25,12 +28,12 @@ pub fn apply(edit db: State, now: Minute) {
 
 // The result may only be saved if there are no obstacles.
 pub fn retime(edit db: State, now: Minute) -> List<Obstacle> {
-  claim if result.is_empty() and schedule.has_no_clashes(old db) { schedule.has_no_clashes(db) }
+  claim if result.is_empty() and fitting.has_no_clashes(old db) { fitting.has_no_clashes(db) }
   claim if result.is_empty() {
     every id: Text {
       if db.reservations.row(id) is some(row) {
         identical(db.reservations.row(id), (old db).reservations.row(id))
-          or schedule.fits(db, id, row.trip)
+          or fitting.fits(db, id, row.trip)
       }
     }
   }
@@ -43,7 +46,7 @@ pub fn retime(edit db: State, now: Minute) -> List<Obstacle> {
   claim if result.is_empty() {
     every id: Text {
       if db.reservations.row(id) is some(row) and row.trip.can_still_go(now) {
-        schedule.follows_limits(db, row.trip.plan)
+        timing.follows_limits(db, row.trip.plan)
       }
     }
   }
@@ -54,7 +57,7 @@ pub fn retime(edit db: State, now: Minute) -> List<Obstacle> {
     invariant if obstacles.is_empty() {
       every i in 0..done {
         if db.reservations.row(waiting[i].0) is some(row) {
-          schedule.follows_limits(db, row.trip.plan)
+          timing.follows_limits(db, row.trip.plan)
         }
       }
     }
@@ -78,14 +81,14 @@ pub fn retime(edit db: State, now: Minute) -> List<Obstacle> {
     if plan == before { continue }
     history.revise(edit db, id, saved, Trip { ..saved.trip, plan })
     prove every other: Plan {
-      schedule.follows_limits(db, other) == schedule.follows_limits(old db, other)
+      timing.follows_limits(db, other) == timing.follows_limits(old db, other)
     }
 
     retimed.push(id)
   }
 
   // A crew may only stay behind another once both have been slowed, so clashes are looked for last.
-  proof schedule.changes_that_fit_bring_no_clash(old db, db)
+  proof fit_proofs.changes_that_fit_bring_no_clash(old db, db)
   obstacles + clashes_of(db, retimed)
 }
 
@@ -103,14 +106,14 @@ spec fn is_only_retimed(old_row: Reservation?, new_row: Reservation?, now: Minut
 fn clashes_of(db: State, ids: [Text]) -> List<Obstacle> {
   claim if result.is_empty() {
     every id in ids {
-      if db.reservations.row(id) is some(row) { schedule.fits(db, id, row.trip) }
+      if db.reservations.row(id) is some(row) { fitting.fits(db, id, row.trip) }
     }
   }
 
   var obstacles = List<Obstacle>()
   for id in ids {
     saved = db.reservations.get(id) else continue
-    if schedule.first_clash(db, id, saved.trip) is some((clash, other)) {
+    if fitting.first_clash(db, id, saved.trip) is some((clash, other)) {
       obstacles.push(Obstacle(id, saved.trip, clash.explain(other)))
     }
   }

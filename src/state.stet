@@ -8,6 +8,7 @@ import ../share/roles { Role }
 import ../share/site_time { Minute, minute_of, minutes_per_day }
 import ../share/trips { Stay, Trip }
 import ./caver_names
+import ./fitting
 import ./history
 import ./roll_call
 import ./rules/extra_rules
@@ -121,7 +122,7 @@ pub State is saved_state.Stored {
 
     // So a timetable that has no clashes, and nobody inside with two crews, never gets either.
     if not tx.skips_proof {
-      proved require if schedule.has_no_clashes(before) { schedule.has_no_clashes(after) }
+      proved require if fitting.has_no_clashes(before) { fitting.has_no_clashes(after) }
       proved require if roll_call.counts_everyone_once(before) {
         roll_call.counts_everyone_once(after)
       }
@@ -133,7 +134,7 @@ pub State is saved_state.Stored {
   fn invariants(before: State, after: State, edit checks: saved_state.Checks) {
     none_meet = after.reservations.all_changes(before.reservations, (id, _, new_row) => {
       saved = new_row else return true
-      schedule.meets_nobody(after, id, saved.trip)
+      fitting.meets_nobody(after, id, saved.trip)
     })
 
     checks.guard_rule("no two trips meet head on, or need a caver at once", none_meet)
@@ -147,5 +148,5 @@ pub State is saved_state.Stored {
   }
 }
 
-pub proof fn a_new_timetable_has_no_clashes() { claim schedule.has_no_clashes(State {}) }
+pub proof fn a_new_timetable_has_no_clashes() { claim fitting.has_no_clashes(State {}) }
 pub proof fn a_new_roll_call_has_nobody_twice() { claim roll_call.counts_everyone_once(State {}) }

@@ -5,6 +5,7 @@ import ../../share/trips { Extra, Trip }
 import ../schedule
 import ../state { State }
 import ./trip_changes { all_edited }
+import ../fitting
 
 pub fn enforce(before: State, after: State, edit tx: Tx, now: Minute, is_officer: Bool) {
   var kept =
@@ -86,14 +87,14 @@ fn has_room_for_taken(db: State, id: Str, was: Trip, trip: Trip) -> Bool {
 
   every i in 0..trip.extras.size {
     not is_taken(was, trip, i)
-      or (is_alone(trip, i) and schedule.first_in_way(db, id, trip.extras[i].crossing()) is none)
+      or (is_alone(trip, i) and fitting.first_in_way(db, id, trip.extras[i].crossing()) is none)
   }
 }
 
 pub spec fn only_takes_what_fits(db: State, id: Str, was: Trip, trip: Trip) -> Bool {
   every i in 0..trip.extras.size {
     if is_taken(was, trip, i) {
-      is_alone(trip, i) and schedule.has_room_for(db, id, trip.extras[i].crossing())
+      is_alone(trip, i) and fitting.has_room_for(db, id, trip.extras[i].crossing())
     }
   }
 }

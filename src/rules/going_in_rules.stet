@@ -5,6 +5,7 @@ import ../../share/trips
 import ../schedule
 import ../state { State }
 import ./trip_changes { all_sent_in }
+import ../timing
 
 pub fn enforce(before: State, after: State, edit tx: Tx, now: Minute, is_officer: Bool) {
   var kept = tx.keeps_rule(
@@ -35,7 +36,7 @@ pub fn enforce(before: State, after: State, edit tx: Tx, now: Minute, is_officer
 // A trip stops following the limits once it's inside, so this is the last chance to tie it to them.
 fn crews_go_in_as_booked(before: State, after: State) -> Bool {
   all_sent_in(before, after, (_, was, trip) => {
-    trip.plan == was.plan and schedule.has_current_limits(after, trip.plan)
+    trip.plan == was.plan and timing.has_current_limits(after, trip.plan)
   })
 }
 

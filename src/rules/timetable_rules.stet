@@ -2,9 +2,11 @@
 import server/saved_state { Tx }
 import ../../share/site_time { Minute }
 import ../../share/trips { Trip }
-import ../schedule { is_timed_by_current_limits }
+import ../schedule
 import ../state { State }
 import ./permission_rules { keeps_limits_and_roster }
+import ../timing
+import ../fitting
 
 pub fn enforce(before: State, after: State, edit tx: Tx, now: Minute) {
   var kept = tx.keeps_rule(
@@ -24,12 +26,12 @@ pub fn enforce(before: State, after: State, edit tx: Tx, now: Minute) {
 fn trips_follow_limits(before: State, after: State, now: Minute) -> Bool {
   if not keeps_limits_and_roster(before, after) {
     waiting = schedule.trips_still_to_go(after, now)
-    return waiting.all(((_, saved)) => is_timed_by_current_limits(after, saved.trip, now))
+    return waiting.all(((_, saved)) => timing.is_timed_by_current_limits(after, saved.trip, now))
   }
 
   after.reservations.all_changes(before.reservations, (_, _, new_row) => {
     saved = new_row else return true
-    is_timed_by_current_limits(after, saved.trip, now)
+    timing.is_timed_by_current_limits(after, saved.trip, now)
   })
 }
 
@@ -51,7 +53,7 @@ fn changed_trips_fit(before: State, after: State) -> Bool {
     saved = new_row else return true
     saved.trip.status is :out(_, _) | :cancelled | :accounted_for
       or (old_row is some(was) and puts_nobody_inside(was.trip, saved.trip))
-      or schedule.first_clash(after, id, saved.trip) is none
+      or fitting.first_clash(after, id, saved.trip) is none
   })
 }
 
