@@ -45,7 +45,8 @@ fn same_caver(ours: Trip, theirs: Trip) -> Clash? {
   :same_caver(member.name, theirs.frees_at(member.id))
 }
 
-// All of that but the test for passing, which an earlier release's trips may fail.
+// Whether two trips never cross in opposite directions at once, and never need the same caver at
+// once. Unlike `between`, this lets one pass the other, as an earlier release's trips may.
 pub fn never_meet(a: Trip, b: Trip) -> Bool {
   claim if are_apart(a, b) { result }
 

@@ -83,8 +83,8 @@ fn alternative(db: State, trip_id: Str, caver_ids: [Text], times: Times, now: Mi
   earliest = now + minutes_to_decide
   entry_at = max(times.entry_at(), earliest)
   exit_at = entry_at + (times.exit_at() - times.entry_at()).clamp(minutes, longest_stay - minutes)
-  near = schedule.trips_near(db, entry_at - gaps.reach, entry_at + gaps.reach + longest_stay)
-  others = near.filter(it => it.0 != trip_id).map(it => copy it.1.trip)
+  (from, to) = (entry_at - gaps.reach, entry_at + gaps.reach + longest_stay)
+  others = schedule.others_near(db, trip_id, from, to)
   gaps.nearest(Plan { crew, entry_at, exit_at, longest_stay }, others, earliest)
 }
 

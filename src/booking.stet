@@ -11,7 +11,6 @@ import ./fitting
 import ./history
 import ./naming
 import ./planning
-import ./schedule
 import ./state { Reservation, State }
 
 // Returns the new trip's id.

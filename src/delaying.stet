@@ -246,8 +246,8 @@ fn clashes_of(db: State, moves: [Move], stuck: [Text]) -> List<Text> {
   var problems = List<Text>()
   for move in moves {
     saved = db.reservations.get(move.trip_id) else panic("a trip that has moved is saved")
-    found = fitting.all_clashes(db, move.trip_id, saved.trip).filter(it => not stuck.has(it.0))
-    problems.append(found.map(((_, reason)) => "{move.name} wouldn't fit. {reason}"))
+    found = fitting.blockers(db, move.trip_id, saved.trip).filter(it => not stuck.has(it.trip_id))
+    problems.append(found.map(it => "{move.name} wouldn't fit. {it.reason}"))
   }
 
   problems

@@ -116,9 +116,7 @@ pub fn checked_extra(
     fail calls.invalid(timing.explain(trip, crossing, now))
   }
 
-  if fitting.first_in_way(db, id, crossing) is some((clash, other)) {
-    fail calls.invalid(clash.explain(other))
-  }
+  if fitting.first_in_way(db, id, crossing) is some(blocker) { fail calls.invalid(blocker.reason) }
 
   Extra { crew, start: crossing.start, reserved_at: now }
 }
@@ -134,8 +132,7 @@ pub fn first_start(
   now: Minute,
 ) -> Minute? {
   last = now + minutes_per_day - 1
-  near = schedule.trips_near(db, now, last + trips.crossing_minutes(crew))
-  others = near.filter(it => it.0 != id).map(it => copy it.1.trip)
+  others = schedule.others_near(db, id, now, last + trips.crossing_minutes(crew))
   gaps.free_starts(others, :outward, crew, from, last).first_where(start => {
     bad_timing(trip, trips.crossing_of(crew, :outward, start), access.is_officer(user), now) is none
   })

@@ -9,7 +9,6 @@ import ../share/site_time { Minute, day_of, day_text, length_text, minute_of }
 import ../share/trips { Extra, Member, Plan, Trip, names }
 import ./fit_proofs
 import ./fitting
-import ./schedule
 import ./state { Entry, Reservation, State }
 
 pub fn revise(edit db: State, id: Str, saved: Reservation, trip: Trip) {

@@ -220,12 +220,8 @@ fn check_meets_nobody_if_late(db: State, id: Str, trip: Trip, now: Minute) {
     }
   }
 
-  near = schedule.trips_near(db, now, now + trips.crossing_minutes(trip.plan.crew))
-  met = clashes.met_by_going_late(
-    trip,
-    near.filter(it => it.0 != id).map(it => copy it.1.trip),
-    now,
-  )
+  others = schedule.others_near(db, id, now, now + trips.crossing_minutes(trip.plan.crew))
+  met = clashes.met_by_going_late(trip, others, now)
   if met.is_empty() { return }
   crews = met.map(((name, exit)) => "{name} coming out until {clock(exit.end)}")
 

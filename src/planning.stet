@@ -4,7 +4,6 @@ import ../share/requests { Times }
 import ../share/site_time { Minute, clock, day_of, length_text }
 import ../share/trips { Member, Plan, Trip }
 import ./fitting
-import ./schedule
 import ./state { State }
 import ./timing
 
@@ -137,7 +136,5 @@ pub fn part_inside(trip: Trip, caver_ids: [Text]) -> List<Member> {
 pub fn check_fits(db: State, id: Str, trip: Trip) {
   claim succeeds == fitting.fits(db, id, trip)
 
-  if fitting.first_clash(db, id, trip) is some((clash, other)) {
-    fail calls.invalid(clash.explain(other))
-  }
+  if fitting.first_blocker(db, id, trip) is some(blocker) { fail calls.invalid(blocker.reason) }
 }

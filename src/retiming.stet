@@ -113,8 +113,8 @@ fn clashes_of(db: State, ids: [Text]) -> List<Obstacle> {
   var obstacles = List<Obstacle>()
   for id in ids {
     saved = db.reservations.get(id) else continue
-    if fitting.first_clash(db, id, saved.trip) is some((clash, other)) {
-      obstacles.push(Obstacle(id, saved.trip, clash.explain(other)))
+    if fitting.first_blocker(db, id, saved.trip) is some(blocker) {
+      obstacles.push(Obstacle(id, saved.trip, blocker.reason))
     }
   }
 

@@ -1,6 +1,7 @@
-// Finds saved trips by their times and their status. The mutations and the rules both use these, so
-// each claims that it misses none.
+// Finds saved trips by their times and their status. The mutations and the rules both go by these,
+// so only the claims here would notice a trip that's missed.
 import ../share/site_time { Minute, minutes_per_day }
+import ../share/trips { Trip }
 import ./state { Reservation, State }
 
 // Every trip that's under way at some time in this range, and some that ended just before it. No
@@ -30,6 +31,11 @@ pub fn trips_near(db: State, from: Minute, to: Minute) -> List<(Text, Reservatio
   }
 
   earlier + recent
+}
+
+// The same trips, apart from the one that's saved as `id`.
+pub fn others_near(db: State, id: Str, from: Minute, to: Minute) -> List<Trip> {
+  trips_near(db, from, to).filter(it => it.0 != id).map(it => copy it.1.trip)
 }
 
 fn trips_entering(db: State, from: Minute, to: Minute) -> List<(Text, Reservation)> {
@@ -64,7 +70,6 @@ fn trips_overstaying(db: State, from: Minute) -> List<(Text, Reservation)> {
 }
 
 pub fn trips_still_to_go(db: State, now: Minute) -> List<(Text, Reservation)> {
-  // Retiming and its rule both use this, so only these claims would notice a trip that it missed.
   claim every found in result {
     db.reservations.row(found.0) is some(saved)
       and identical(saved, found.1)

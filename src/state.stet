@@ -20,7 +20,6 @@ import ./rules/roll_call_rules
 import ./rules/status_rules
 import ./rules/timetable_rules
 import ./rules/unaccounted_rules
-import ./schedule
 
 // A form shows the message that follows each `where`.
 pub type UserName = Text

@@ -2,7 +2,6 @@
 import server/saved_state { Tx }
 import ../../share/site_time { Minute, minutes_per_day }
 import ../../share/trips { Extra, Trip }
-import ../schedule
 import ../state { State }
 import ./trip_changes { all_edited }
 import ../fitting

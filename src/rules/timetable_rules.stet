@@ -53,7 +53,7 @@ fn changed_trips_fit(before: State, after: State) -> Bool {
     saved = new_row else return true
     saved.trip.status is :out(_, _) | :cancelled | :accounted_for
       or (old_row is some(was) and puts_nobody_inside(was.trip, saved.trip))
-      or fitting.first_clash(after, id, saved.trip) is none
+      or fitting.first_blocker(after, id, saved.trip) is none
   })
 }
 
