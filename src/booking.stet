@@ -8,7 +8,6 @@ import ../share/trips { Trip }
 import ./access
 import ./fit_proofs
 import ./fitting
-import ./history
 import ./naming
 import ./planning
 import ./state { Reservation, State }
@@ -42,14 +41,14 @@ export mutation change(
   saved = access.trip_to_manage(db, user, id)
   check_is_booked(saved.trip)
   trip = checked_trip(db, id, request.over(as_request(saved.trip)), tx.now)
-  if trip != saved.trip { history.revise(edit db, id, saved, trip) }
+  if trip != saved.trip { db.revise(id, saved, trip) }
   as_request(trip)
 }
 
 export mutation cancel(user: User, edit db: State, seen: Seen<Version>) {
   saved = access.trip_to_decide_on(db, user, seen)
   check_is_booked(saved.trip)
-  history.revise(edit db, seen.value.id, saved, Trip { ..saved.trip, status: :cancelled })
+  db.revise(seen.value.id, saved, Trip { ..saved.trip, status: :cancelled })
 }
 
 pub fn check_is_booked(trip: Trip) {

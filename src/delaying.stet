@@ -7,7 +7,6 @@ import ../share/site_time { Minute, clock, length_text, minute_of }
 import ../share/trips { Plan, Trip }
 import ./fit_proofs
 import ./fitting
-import ./history
 import ./schedule
 import ./state { Reservation, State }
 import ./timing
@@ -205,10 +204,7 @@ fn move_all(edit db: State, rows: [(Text, Reservation)], delay: Delay) -> List<M
   for done, (id, saved) in rows {
     invariant have_moved(old db, db, rows[..done], delay)
 
-    history.revise(edit db, id, saved, Trip {
-      ..copy saved.trip,
-      plan: delayed(saved.trip.plan, delay),
-    })
+    db.revise(id, saved, Trip { ..copy saved.trip, plan: delayed(saved.trip.plan, delay) })
   }
 
   rows.map(((trip_id, saved)) => Move {

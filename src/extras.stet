@@ -9,7 +9,6 @@ import ./access
 import ./fit_proofs
 import ./fitting
 import ./gaps
-import ./history
 import ./planning
 import ./rules/extra_rules
 import ./schedule
@@ -18,7 +17,7 @@ import ./state { State }
 export mutation reserve(user: User, edit db: State, edit tx: Tx, id: Text, request: ExtraRequest) {
   saved = access.trip_to_manage(db, user, id)
   extra = checked_extra(db, user, id, saved.trip, request, minute_of(tx.now))
-  history.revise(edit db, id, saved, with_extra(db, id, saved.trip, extra))
+  db.revise(id, saved, with_extra(db, id, saved.trip, extra))
 }
 
 fn with_extra(db: State, id: Str, was: Trip, extra: Extra) -> Trip {

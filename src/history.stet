@@ -1,24 +1,15 @@
-// A trip's revisions, and the logbook's entries. Those are worked out from what each change did, so
-// no mutation can forget to write one.
+// Writes the logbook. Its entries are worked out from what each change did, so no mutation can
+// forget to write one.
 import time { Date }
 import server/saved_state { Tx }
+import server/store
 import ../share/cavers { Caver }
 import ../share/delays { DelayMinutes }
+import ../share/passage { Crossing }
 import ../share/roles { Role }
 import ../share/site_time { Minute, day_of, day_text, length_text, minute_of }
 import ../share/trips { Extra, Member, Plan, Trip, names }
-import ./fit_proofs
-import ./fitting
-import ./state { Entry, Reservation, State }
-
-pub fn revise(edit db: State, id: Str, saved: Reservation, trip: Trip) {
-  claim if fitting.has_no_clashes(old db) and fitting.fits(old db, id, trip) {
-    fitting.has_no_clashes(db)
-  }
-
-  db.reservations.put(id, Reservation { ..saved, trip, revision: saved.revision + 1 })
-  proof fit_proofs.changes_that_fit_bring_no_clash(old db, db)
-}
+import ./state { Entry, State }
 
 pub fn record(before: State, edit after: State, edit tx: Tx) {
   claim only_adds_entries(old after, after, (old tx).user_id, minute_of((old tx).now))
@@ -48,24 +39,37 @@ fn describe_changes(before: State, after: State, is_officer: Bool) -> List<(Text
     found.push((none, "Set the limits to {pace} a person, and a longest stay of {stay}."))
   }
 
-  _ = after.cavers.all_changes(before.cavers, (_, was, now) => {
-    found.push((none, describe_caver(was, now)))
-    true
+  for_each_change(before.cavers, after.cavers, (_, was, caver) => {
+    found.push((none, describe_caver(was, caver)))
   })
 
-  _ = after.reservations.all_changes(before.reservations, (id, was, now) => {
-    found.push((some(copy id), describe_trip(was?.trip, now?.trip, is_officer)))
-    true
+  for_each_change(before.reservations, after.reservations, (id, was, saved) => {
+    found.push((some(copy id), describe_trip(was?.trip, saved?.trip, is_officer)))
   })
 
   found
 }
 
-fn describe_caver(was: Caver?, now: Caver?) -> Text {
-  match (was, now) {
-    (none, some(added)) => "Added {with_pace(added)} to the roster."
-    (some(removed), none) => "Took {removed.name} off the roster."
-    (some(earlier), some(later)) => "Changed {with_pace(earlier)} to {with_pace(later)}."
+// The store has no loop over the rows that a change touched, but `all_changes` visits just those.
+// It goes on for as long as it's told true, and then visits none twice.
+fn for_each_change<Row: Copy + Owned + Equal, By: store.Indexes<Text, Row>>(
+  before: store.Table<Text, Row, store.InMemory, By>,
+  after: store.Table<Text, Row, store.InMemory, By>,
+  visit: fn(Text, Row?, Row?),
+) {
+  _ = after.all_changes(before, (id, old_row, new_row) => {
+    visit(id, old_row, new_row)
+    true
+  })
+}
+
+// ## The roster
+
+fn describe_caver(old_caver: Caver?, new_caver: Caver?) -> Text {
+  match (old_caver, new_caver) {
+    (none, some(caver)) => "Added {with_pace(caver)} to the roster."
+    (some(was), none) => "Took {was.name} off the roster."
+    (some(was), some(caver)) => "Changed {with_pace(was)} to {with_pace(caver)}."
     (none, none) => panic("a row that changed is there before or after")
   }
 }
@@ -74,51 +78,73 @@ fn with_pace(caver: Caver) -> Text {
   "{caver.name} ({caver.own_pace.map(pace => length_text(pace)) else "usual time"})"
 }
 
-fn describe_trip(was: Trip?, saved: Trip?, is_officer: Bool) -> Text {
+// ## Trips
+
+fn describe_trip(old_trip: Trip?, new_trip: Trip?, is_officer: Bool) -> Text {
   // The rules refuse this today, but the logbook doesn't rely on that.
-  now = saved else return "Deleted {was?.title() else "a trip"}."
-  earlier = was else return "Reserved {now.title()}: {describe_plan(now.plan)}."
-  if is_officer and describe_delay(earlier, now) is some(text) { return text }
-  left = now.plan.crew.filter(it => earlier.has_inside(it.id) and not now.has_inside(it.id))
-  back = now.cavers_inside().filter(it => not earlier.has_inside(it.id))
-  if now.extras.get(earlier.extras.size) is some(extra) {
-    return "Reserved an extra way out for {names(extra.crew)}, with {now.name}: {when(extra)}."
-  }
-
-  what = match (earlier.status, now.status) {
-    (_, :booked) => "Changed {now.title()}: {describe_plan(now.plan)}."
-    (:booked, :inside(_)) => "Marked {now.name} inside: {now.plan.names()}."
-    (_, :inside(_)) if not back.is_empty() => "Marked {now.name} as still inside: {names(back)}."
-    (_, :inside(_)) =>
-      "Marked {names(left)} out. Still inside with {now.name}: {names(now.cavers_inside())}."
-    (_, :out(since, until)) =>
-      "Marked {now.name} out, after {length_text(until - since)}: {names(left)}."
-    (_, :cancelled) => "Cancelled {now.title()}."
+  trip = new_trip else return "Deleted {old_trip?.title() else "a trip"}."
+  was = old_trip else return "Reserved {trip.title()}: {describe_plan(trip.plan)}."
+  match (was.status, trip.status) {
+    (_, :booked) if is_officer and minutes_delayed(was, trip) is some(minutes) =>
+      describe_delay(was, trip, minutes)
+    (_, :booked) => "Changed {trip.title()}: {describe_plan(trip.plan)}."
+    (_, :cancelled) => "Cancelled {trip.title()}."
     (_, :accounted_for) =>
-      "Accounted for {now.title()}, with everyone on the surface: {now.plan.names()}."
+      "Accounted for {trip.title()}, with everyone on the surface: {trip.plan.names()}."
+    (:booked, :inside(_)) => "Marked {trip.name} inside: {trip.plan.names()}."
+    (_, :inside(_)) if trip.extras.get(was.extras.size) is some(extra) =>
+      "Reserved an extra way out for {names(extra.crew)}, with {trip.name}: {when(extra)}."
+    (_, :inside(_) | :out(_, _)) => describe_marks(was, trip)
+  }
+}
+
+// Gives none unless all that happened to the trip is what a delay does. The saved rows don't say
+// which form was used, so an officer's change by hand can count too.
+fn minutes_delayed(was: Trip, trip: Trip) -> DelayMinutes? {
+  minutes = try DelayMinutes.of(trip.plan.exit_at - was.plan.exit_at)
+  entry_shift = trip.plan.entry_at - was.plan.entry_at
+  if entry_shift != 0 and entry_shift != minutes { return none }
+  if trip != Trip { ..was, plan: trip.plan } or trip.plan.crew != was.plan.crew { return none }
+  minutes
+}
+
+fn describe_delay(was: Trip, trip: Trip, minutes: DelayMinutes) -> Text {
+  day = day_of(was.plan.entry_at)
+  "Delayed {was.title()} by {length_text(minutes)}: {describe_plan(trip.plan, day: day)}. It was {describe_times(was.plan, day)}."
+}
+
+fn describe_plan(plan: Plan, day: Date? = none) -> Text {
+  "{describe_times(plan, day)}, with {plan.names()}"
+}
+
+// If there's a day in mind, a crossing on any other is given its weekday.
+fn describe_times(plan: Plan, day: Date?) -> Text {
+  "in {times_of(plan.entry(), day)} and out {times_of(plan.exit(), day)}"
+}
+
+fn times_of(crossing: Crossing, day: Date?) -> Text {
+  if day is some(in_mind) { crossing.times_on(in_mind) } else { crossing.times() }
+}
+
+// Cavers have been marked out, or that has been undone.
+fn describe_marks(was: Trip, trip: Trip) -> Text {
+  left = trip.plan.crew.filter(it => was.has_inside(it.id) and not trip.has_inside(it.id))
+  back = trip.cavers_inside().filter(it => not was.has_inside(it.id))
+  marks = if trip.status is :out(since, until) {
+    "Marked {trip.name} out, after {length_text(until - since)}: {names(left)}."
+  } else if back.is_empty() {
+    "Marked {names(left)} out. Still inside with {trip.name}: {names(trip.cavers_inside())}."
+  } else {
+    "Marked {trip.name} as still inside: {names(back)}."
   }
 
-  what + describe_extras(earlier, now, back)
-}
-
-// Gives none unless all that happened to the trip is what a delay does.
-fn describe_delay(was: Trip, now: Trip) -> Text? {
-  minutes = try DelayMinutes.of(now.plan.exit_at - was.plan.exit_at)
-  entry_shift = now.plan.entry_at - was.plan.entry_at
-  if entry_shift != 0 and entry_shift != minutes { return none }
-  if now != Trip { ..was, plan: now.plan } or now.plan.crew != was.plan.crew { return none }
-  day = day_of(was.plan.entry_at)
-  "Delayed {was.title()} by {length_text(minutes)}: {times_on(now.plan, day)}, with {now.plan.names()}. It was {times_on(was.plan, day)}."
-}
-
-fn times_on(plan: Plan, day: Date) -> Text {
-  "in {plan.entry().times_on(day)} and out {plan.exit().times_on(day)}"
+  marks + describe_extras(was, trip, back)
 }
 
 // What a mark or an undo did to the extra ways out. `back` is the cavers whose marks were undone.
-fn describe_extras(was: Trip, now: Trip, back: [Member]) -> Text {
+fn describe_extras(was: Trip, trip: Trip, back: [Member]) -> Text {
   var text = ""
-  for i, extra in now.extras {
+  for i, extra in trip.extras {
     was_held = was.extras.get(i)?.is_held == true
     theirs = back.filter(it => trips.has_caver(extra.crew, it.id))
     who = "{names(theirs)} {if theirs.size == 1 { "has" } else { "have" }}"
@@ -132,10 +158,6 @@ fn describe_extras(was: Trip, now: Trip, back: [Member]) -> Text {
   }
 
   text
-}
-
-fn describe_plan(plan: Plan) -> Text {
-  "in {plan.entry().times()} and out {plan.exit().times()}, with {plan.names()}"
 }
 
 fn when(extra: Extra) -> Text {

@@ -9,7 +9,6 @@ import ./access
 import ./booking
 import ./extras
 import ./fit_proofs
-import ./history
 import ./planning
 import ./roll_call
 import ./schedule
@@ -40,7 +39,7 @@ export mutation mark_inside(user: User, edit db: State, edit tx: Tx, seen: Seen<
     check_nobody_is_missing(db, now)
   }
 
-  history.revise(edit db, seen.value.id, saved, trip)
+  db.revise(seen.value.id, saved, trip)
 }
 
 // Marks these cavers out, or everyone who is still inside if none are named. Time never stands in
@@ -59,7 +58,7 @@ export mutation mark_out(
   leaving = planning.part_inside(saved.trip, named)
   trip = extras.free_unneeded(with_cavers_out(saved.trip, leaving, since, now))
   proof fit_proofs.taking_less_still_fits(db, seen.value.id, saved.trip, trip)
-  history.revise(edit db, seen.value.id, saved, trip)
+  db.revise(seen.value.id, saved, trip)
 }
 
 // For cavers who were marked out by mistake, and whom nobody would otherwise miss. If none are
@@ -85,7 +84,7 @@ export mutation mark_still_inside(
   trip = with_cavers_back(saved.trip, back, since)
   check_cavers_are_out(db, seen.value.id, trip)
   planning.check_fits(db, seen.value.id, trip)
-  history.revise(edit db, seen.value.id, saved, extras.take_back(db, seen.value.id, trip, back))
+  db.revise(seen.value.id, saved, extras.take_back(db, seen.value.id, trip, back))
 }
 
 // Confirms that all of a crew that's unaccounted for is on the surface.
@@ -101,7 +100,7 @@ export mutation account_for(user: User, edit db: State, edit tx: Tx, seen: Seen<
 
   trip = Trip { ..saved.trip, status: :accounted_for }
   proof fit_proofs.taking_less_still_fits(db, seen.value.id, saved.trip, trip)
-  history.revise(edit db, seen.value.id, saved, trip)
+  db.revise(seen.value.id, saved, trip)
 }
 
 fn with_cavers_out(trip: Trip, leaving: [Member], since: Minute, now: Minute) -> Trip {

@@ -5,7 +5,6 @@ import ../share/site_time { Minute, day_of, day_text }
 import ../share/trips { Plan, Trip }
 import ./fit_proofs
 import ./fitting
-import ./history
 import ./planning
 import ./schedule
 import ./state { Reservation, State }
@@ -79,7 +78,7 @@ pub fn retime(edit db: State, now: Minute) -> List<Obstacle> {
     }
 
     if plan == before { continue }
-    history.revise(edit db, id, saved, Trip { ..saved.trip, plan })
+    db.revise(id, saved, Trip { ..saved.trip, plan })
     prove every other: Plan {
       timing.follows_limits(db, other) == timing.follows_limits(old db, other)
     }

@@ -8,6 +8,7 @@ import ../share/roles { Role }
 import ../share/site_time { Minute, minute_of, minutes_per_day }
 import ../share/trips { Stay, Trip }
 import ./caver_names
+import ./fit_proofs
 import ./fitting
 import ./history
 import ./roll_call
@@ -76,6 +77,16 @@ pub type State {
 }
 
 pub State is store.Tables
+
+// Every change to a trip that's already saved goes through this, so that its revision goes up.
+pub fn State.revise(edit self, id: Str, saved: Reservation, trip: Trip) {
+  claim if fitting.has_no_clashes(old self) and fitting.fits(old self, id, trip) {
+    fitting.has_no_clashes(self)
+  }
+
+  @reservations.put(id, Reservation { ..saved, trip, revision: saved.revision + 1 })
+  proof fit_proofs.changes_that_fit_bring_no_clash(old self, self)
+}
 
 pub const database = saved_state.Database<State>.new()
 
