@@ -1,8 +1,8 @@
 // A trip is one crew's way in and way out. They're one value, so neither exists without the other.
 import ./cavers { Name, Pace }
+import ./naming { forwards }
 import ./passage { Crossing, Direction }
 import ./site_time { Minute, minutes_per_day }
-import ./text_direction { forwards }
 
 pub type Task = Text where it.char_count() <= 200, "Keep the task to 200 characters."
 

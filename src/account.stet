@@ -2,9 +2,9 @@
 import calls
 import server/backend { Password, Session, User }
 import ../share/joining { anyone_may_join }
-import ./account_mail
-import ./naming
+import ../share/naming
 import ../share/roles { Role }
+import ./account_mail
 import ./state { database, State }
 
 pub type UserName = state.UserName

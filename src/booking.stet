@@ -1,6 +1,7 @@
 // Reserving a trip, and changing or cancelling it before it goes in.
 import calls { Edit, Seen }
 import server/backend { Tx, User }
+import ../share/naming
 import ../share/requests { Request, Times }
 import ../share/site_time { minute_of }
 import ../share/traffic { Version }
@@ -8,7 +9,6 @@ import ../share/trips { Trip }
 import ./access
 import ./fit_proofs
 import ./fitting
-import ./naming
 import ./planning
 import ./state { Reservation, State }
 

@@ -6,11 +6,11 @@
 import server/backend { After, Staff, Tx }
 import server/members
 import server/password_reset
+import ../share/naming
+import ../share/roles { Role }
 import ./account
 import ./account { UserName }
 import ./account_mail
-import ./naming
-import ../share/roles { Role }
 import ./state { database, State }
 
 // If the role went to whoever joined first, a stranger could take over a new server. If no admin

@@ -4,9 +4,8 @@ import calls { Edit, Seen }
 import fields
 import server/backend { Staff, Tx, User }
 import ../share/cavers { Caver, Name, Pace }
+import ../share/naming
 import ../share/site_time { Minute, day_of, day_text, minute_of }
-import ./caver_names
-import ./naming
 import ./retiming
 import ./schedule
 import ./state { State }
@@ -83,7 +82,7 @@ fn save(edit db: State, id: Str, details: Details, now: Minute) {
 
 // A roll call can't tell two people apart if they have the same name.
 fn check_name_is_free(db: State, id: Str, name: Str) {
-  for holder in db.cavers.all_with_key(it => it.name, caver_names.key_of(name)) {
+  for holder in db.cavers.all_with_key(it => it.name, naming.namesake_key(name)) {
     if holder.key() != id {
       fail calls.invalid("{holder.value().name} is already on the roster.", field: "name")
     }

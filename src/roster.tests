@@ -1,7 +1,7 @@
 import random
 import test_tabs { css }
 import server/scenarios { wait }
-import ../share/text_direction
+import ../share/naming { unseen }
 import ./account { signed_in }
 import ./dig { Dig }
 import ./main { play }
@@ -39,13 +39,6 @@ fn roster_of(names: [Str]) -> State {
   db
 }
 
-// Joiners, direction marks, variation selectors, fillers, tags and control characters.
-pub const unseen: List<(Int, Int)> = [
-  (0x0, 0x8), (0x7f, 0x84), (0xad, 0xad), (0x34f, 0x34f), (0x61c, 0x61c), (0x115f, 0x1160),
-  (0x180b, 0x180f), (0x200b, 0x200f), (0x202a, 0x202e), (0x2060, 0x206f), (0x3164, 0x3164),
-  (0xfe00, 0xfe0f), (0xfeff, 0xfeff), (0xffa0, 0xffa0), (0xe0020, 0xe007f), (0xe0100, 0xe01ef),
-]
-
 // Gives "Zoë Lee" in a way that reads the same.
 fn disguised(edit rng: random.Rng) -> Text {
   space = [" ", "  ", "\u{a0}", "\t"][rng.below(4)]
@@ -67,7 +60,7 @@ test "a name that reads like another caver's is refused, and one that doesn't is
   var rng = random.new(seed)
 
   // Only an earlier release's name can have a character that turns text around.
-  (taken, name) = (disguised(edit rng), text_direction.forwards(disguised(edit rng)))
+  (taken, name) = (disguised(edit rng), naming.forwards(disguised(edit rng)))
   var db = roster_of([taken, "Cy"])
   for id in ["new", "1"] {
     expect save(edit db, id, Details { name }, 0) fails e

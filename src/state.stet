@@ -4,10 +4,10 @@ import server/members
 import server/saved_state
 import server/store
 import ../share/cavers { Caver, Pace }
+import ../share/naming
 import ../share/roles { Role }
 import ../share/site_time { Minute, minute_of, minutes_per_day }
 import ../share/trips { Stay, Trip }
-import ./caver_names
 import ./fit_proofs
 import ./fitting
 import ./history
@@ -30,7 +30,7 @@ pub data CaverIndexes { name: store.Index<Text> }
 
 pub CaverIndexes is store.Indexes<Text, Caver> {
   // An earlier release may have saved a name twice, so a rule keeps them apart, and not this index.
-  fn add_keys(edit self, _id: Text, caver: Caver) { @name.add(caver_names.key_of(caver.name)) }
+  fn add_keys(edit self, _id: Text, caver: Caver) { @name.add(naming.namesake_key(caver.name)) }
 }
 
 // `revision` goes up with each change, so that a decision can name the version that it was made on.

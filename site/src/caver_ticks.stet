@@ -1,5 +1,5 @@
 // A checkbox for each of some cavers.
-import ../../share/text_direction { forwards }
+import ../../share/naming { forwards }
 import ../../share/trips { Member }
 
 // `ticked` has their ids.

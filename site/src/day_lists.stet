@@ -1,8 +1,8 @@
 // The day's trips, and its crossings in the order that they happen.
 import icons { Icon }
 import time { Date }
+import ../../share/naming { forwards }
 import ../../share/site_time { clock_on, length_text }
-import ../../share/text_direction { forwards }
 import ../../share/traffic { ListedTrip, Turn }
 import ../../share/trips { names }
 import ./dig_clock

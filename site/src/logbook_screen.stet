@@ -1,6 +1,6 @@
 // Who did what, and when.
 import extra/data_table { DataTable, Query }
-import ../../share/text_direction { forwards }
+import ../../share/naming { forwards }
 import ../../src/logbook
 import ./layout { Shell }
 

@@ -4,8 +4,8 @@ import fields
 import icons { Icon }
 import extra/data_table
 import widgets/dialog
+import ../../share/naming { forwards }
 import ../../share/site_time { clock, clock_on, day_of, day_text, length_text }
-import ../../share/text_direction { forwards }
 import ../../share/traffic { ListedTrip }
 import ../../share/trips { Plan, Trip, names }
 import ../../src/booking

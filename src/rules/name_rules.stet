@@ -1,7 +1,6 @@
 // What a new name may be. A name that's left as it was isn't tested.
 import server/saved_state { Tx }
-import ../caver_names
-import ../naming { name_problem, task_problem }
+import ../../share/naming { name_problem, namesake_key, task_problem }
 import ../state { State }
 
 pub fn enforce(before: State, after: State, edit tx: Tx) {
@@ -13,7 +12,7 @@ pub fn new_names_are_free(before: State, after: State) -> Bool {
   after.cavers.all_new_values(
     before.cavers,
     caver => caver.name,
-    name => after.cavers.count_by(it => it.name, caver_names.key_of(name)) == 1,
+    name => after.cavers.count_by(it => it.name, namesake_key(name)) == 1,
   )
 }
 

@@ -1,5 +1,12 @@
+// Which characters are refused. src/refused_names.tests tries each place where a name is typed.
 import random
-import ./roster { unseen }
+
+// Joiners, direction marks, variation selectors, fillers, tags and control characters.
+pub const unseen: List<(Int, Int)> = [
+  (0x0, 0x8), (0x7f, 0x84), (0xad, 0xad), (0x34f, 0x34f), (0x61c, 0x61c), (0x115f, 0x1160),
+  (0x180b, 0x180f), (0x200b, 0x200f), (0x202a, 0x202e), (0x2060, 0x206f), (0x3164, 0x3164),
+  (0xfe00, 0xfe0f), (0xfeff, 0xfeff), (0xffa0, 0xffa0), (0xe0020, 0xe007f), (0xe0100, 0xe01ef),
+]
 
 const turning = "\u{202a}\u{202b}\u{202c}\u{202d}\u{202e}\u{2066}\u{2067}\u{2068}\u{2069}"
 

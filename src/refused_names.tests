@@ -1,4 +1,4 @@
-// Which names and tasks are refused.
+// Each form and each call refuses a bad name or task. share/naming.tests checks which are bad.
 import calls { Edit }
 import test_tabs { css }
 import server/scenarios
