@@ -67,7 +67,7 @@ pub fn met_by_going_late(late: Trip, others: [Trip], now: Minute) -> List<(Text,
   var met = List<(Text, Crossing)>()
   for other in others {
     exits = other.ways_out_during(now, now + trips.crossing_minutes(late.plan.crew))
-    met.append(exits.map(exit => (other.label(), exit)))
+    met.append(exits.map(exit => (other.shown_name(), exit)))
   }
 
   met.sorted_by(it => it.1.start)

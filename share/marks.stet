@@ -19,7 +19,7 @@ pub fn Question.new(id: Str, trip: Trip) -> Question {
   cavers = trip.plan.crew.filter(it => trip.out_at(it.id) is none)
   Question {
     id,
-    crew_name: trip.label(),
+    crew_name: trip.shown_name(),
     status: trip.status,
     caver_ids: ids_of(cavers),
     caver_names: names(cavers),

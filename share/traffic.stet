@@ -17,7 +17,11 @@ pub fn ListedTrip.version(self) -> Version { Version { id: @id, revision: @revis
 pub data Turn { trip_id: Text, trip: Trip, crossing: Crossing, extra_for: Text? }
 
 pub fn Turn.who(self) -> Text {
-  if @extra_for is some(cavers) { "{@trip.label()} (extra for {cavers})" } else { @trip.label() }
+  if @extra_for is some(cavers) {
+    "{@trip.shown_name()} (extra for {cavers})"
+  } else {
+    @trip.shown_name()
+  }
 }
 
 // The turns that block the squeeze at some time in this range, earliest first.

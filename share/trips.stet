@@ -116,7 +116,7 @@ pub type Status =
 // A trip is inside until its last caver is out. `out_ahead` has when each caver, by id, was marked
 // out ahead of the rest. The mark that brings out the last of them is in the status.
 pub data Trip {
-  name: Name,
+  name: Name,  // To show it, use `shown_name`.
   task: Task = "",
   plan: Plan,
   status: Status = :booked,
@@ -294,7 +294,7 @@ pub fn Trip.is_unaccounted_for(self, now: Minute) -> Bool {
 }
 
 // Marking a caver out can be undone for a day.
-pub fn Trip.could_have_inside(self, id: Str, now: Minute) -> Bool {
+pub fn Trip.can_undo_mark_out(self, id: Str, now: Minute) -> Bool {
   claim result == (@plan.has_caver(id) and @out_at(id) is some(minute) and now - minute <= 24 * 60)
 
   @plan.has_caver(id) and @out_at(id) is some(minute) and now - minutes_per_day <= minute
@@ -305,10 +305,12 @@ pub fn Trip.last_out(self) -> List<Member> {
   @plan.crew.filter(it => @status is :out(_, _) and not @out_ahead.has(it.id))
 }
 
-// The crew's name, as it's put in a sentence.
-pub fn Trip.label(self) -> Text { forwards(@name) }
+// Use this where people read the crew's name, since a saved one may turn the rest of a sentence
+// around. `name` is the text as it was typed, which is for a form or a comparison, though refusals
+// and some headings still quote it.
+pub fn Trip.shown_name(self) -> Text { forwards(@name) }
 
-// A crew keeps its name from day to day, so this says which day's trip is meant.
-pub fn Trip.title(self) -> Text {
-  "{@label()} on {site_time.day_text(site_time.day_of(@plan.entry_at))}"
+// A crew keeps its name from day to day, so use this where the day isn't plain, as in the logbook.
+pub fn Trip.shown_name_and_day(self) -> Text {
+  "{@shown_name()} on {site_time.day_text(site_time.day_of(@plan.entry_at))}"
 }

@@ -175,17 +175,17 @@ fn why_stuck(db: State, trip: Trip, delay: Delay) -> Text? {
   (plan, entry_at) = (trip.plan, new_entry(trip.plan, delay))
   stay = plan.exit().end + delay.minutes - entry_at
   if stay > plan.longest_stay {
-    return "{trip.title()} would be underground for {length_text(stay)}, and the longest stay is {length_text(plan.longest_stay)}."
+    return "{trip.shown_name_and_day()} would be underground for {length_text(stay)}, and the longest stay is {length_text(plan.longest_stay)}."
   }
 
   if entry_at >= site_time.end_of_calendar {
-    return "{trip.title()} would go in after the calendar ends."
+    return "{trip.shown_name_and_day()} would go in after the calendar ends."
   }
 
   // New limits skip a trip that has missed its way out, which is due again if the clock is put
   // back.
   if not timing.has_current_limits(db, plan) {
-    return "The limits or the roster have changed since {trip.title()} was timed. Change or cancel it first."
+    return "The limits or the roster have changed since {trip.shown_name_and_day()} was timed. Change or cancel it first."
   }
 
   none

@@ -82,15 +82,14 @@ fn with_pace(caver: Caver) -> Text {
 
 fn describe_trip(old_trip: Trip?, new_trip: Trip?, is_officer: Bool) -> Text {
   // The rules refuse this today, but the logbook doesn't rely on that.
-  trip = new_trip else return "Deleted {old_trip?.title() else "a trip"}."
-  was = old_trip else return "Reserved {trip.title()}: {describe_plan(trip.plan)}."
+  trip = new_trip else return "Deleted {old_trip?.shown_name_and_day() else "a trip"}."
+  was = old_trip else return "Reserved {trip.shown_name_and_day()}: {describe_plan(trip.plan)}."
   match (was.status, trip.status) {
     (_, :booked) if is_officer and minutes_delayed(was, trip) is some(minutes) =>
       describe_delay(was, trip, minutes)
-    (_, :booked) => "Changed {trip.title()}: {describe_plan(trip.plan)}."
-    (_, :cancelled) => "Cancelled {trip.title()}."
-    (_, :accounted_for) =>
-      "Accounted for {trip.title()}, with everyone on the surface: {trip.plan.names()}."
+    (_, :booked) => "Changed {trip.shown_name_and_day()}: {describe_plan(trip.plan)}."
+    (_, :cancelled) => "Cancelled {trip.shown_name_and_day()}."
+    (_, :accounted_for) => "Accounted for {trip.shown_name_and_day()}, with everyone on the surface: {trip.plan.names()}."
     (:booked, :inside(_)) => "Marked {trip.name} inside: {trip.plan.names()}."
     (_, :inside(_)) if trip.extras.get(was.extras.size) is some(extra) =>
       "Reserved an extra way out for {names(extra.crew)}, with {trip.name}: {when(extra)}."
@@ -110,7 +109,7 @@ fn minutes_delayed(was: Trip, trip: Trip) -> DelayMinutes? {
 
 fn describe_delay(was: Trip, trip: Trip, minutes: DelayMinutes) -> Text {
   day = day_of(was.plan.entry_at)
-  "Delayed {was.title()} by {length_text(minutes)}: {describe_plan(trip.plan, day: day)}. It was {describe_times(was.plan, day)}."
+  "Delayed {was.shown_name_and_day()} by {length_text(minutes)}: {describe_plan(trip.plan, day: day)}. It was {describe_times(was.plan, day)}."
 }
 
 fn describe_plan(plan: Plan, day: Date? = none) -> Text {

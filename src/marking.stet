@@ -166,9 +166,9 @@ fn with_cavers_back(trip: Trip, back: [Member], since: Minute) -> Trip {
 }
 
 fn check_marks_can_be_undone(trip: Trip, back: [Member], now: Minute) {
-  claim succeeds == every one in back { trip.could_have_inside(one.id, now) }
+  claim succeeds == every one in back { trip.can_undo_mark_out(one.id, now) }
 
-  member = back.first_where(it => not trip.could_have_inside(it.id, now)) else return
+  member = back.first_where(it => not trip.can_undo_mark_out(it.id, now)) else return
   if trip.has_inside(member.id) { fail calls.invalid("{member.name} isn't marked out.") }
   who = if back == trip.plan.crew and trip.out_ahead.is_empty() { trip.name } else { member.name }
   fail calls.invalid("{who} was marked out over a day ago.")

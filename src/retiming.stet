@@ -14,7 +14,7 @@ import ./timing
 pub data Obstacle { trip_id: Text, title: Text, reason: Text }
 
 fn Obstacle.new(trip_id: Str, trip: Trip, reason: Str) -> Obstacle {
-  Obstacle { trip_id, title: trip.title(), reason }
+  Obstacle { trip_id, title: trip.shown_name_and_day(), reason }
 }
 
 // Refuses the whole change if any trip is in its way. No trip is moved without someone deciding to.

@@ -48,14 +48,14 @@ export mutation remove(_: Staff, edit db: State, edit tx: Tx, seen: Seen<ListedC
   for (_, saved) in schedule.trips_inside(db) + schedule.trips_still_to_go(db, now) {
     if saved.trip.plan.has_caver(id) and saved.trip.out_at(id) is none {
       fail calls.invalid(
-        "{caver.name} is with {saved.trip.title()}, so has to stay on the roster for now."
+        "{caver.name} is with {saved.trip.shown_name_and_day()}, so has to stay on the roster for now."
       )
     }
   }
 
   // This looks at every trip, since a crew may have been overdue for days before it came out.
   all_trips = db.reservations.all().values()
-  if all_trips.first_where(it => it.trip.could_have_inside(id, now)) is some(saved) {
+  if all_trips.first_where(it => it.trip.can_undo_mark_out(id, now)) is some(saved) {
     fail calls.invalid(
       "{caver.name} was marked out with {saved.trip.name} within the last day. That can still be undone, so they have to stay on the roster for now."
     )

@@ -17,7 +17,7 @@ pub view TripRow(listed: ListedTrip, day: Date) {
   <li class="trip">
     <div>
       <p class="row">
-        <a class="trip-name" href="/trips/{listed.id}">{listed.trip.label()}</a>
+        <a class="trip-name" href="/trips/{listed.id}">{listed.trip.shown_name()}</a>
         <StatusBadge trip={listed.trip}/>
       </p>
       <p class="trip-crew">{names(@plan.crew.filter(it => not @already_out.has(it)))}</p>
@@ -46,10 +46,10 @@ pub view TurnRow(turn: Turn) {
     <div>
       <strong class="number">{@crossing.times()}</strong>
       if turn.extra_for is some(cavers) {
-        <small><bdi>{turn.trip.label()}</bdi>", extra way out for {cavers}"</small>
+        <small><bdi>{turn.trip.shown_name()}</bdi>", extra way out for {cavers}"</small>
       } else {
         <small>
-          <bdi>{turn.trip.label()}</bdi>
+          <bdi>{turn.trip.shown_name()}</bdi>
           ", {turn.trip.headcount(@crossing.direction)} {@crossing.direction.verb}"
         </small>
       }

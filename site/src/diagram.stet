@@ -90,7 +90,11 @@ fn span_of(trip: Trip) -> Span {
 }
 
 fn Bar.title(self) -> Text {
-  if @extra is some(extra) { "{@trip.label()}, extra: {names(extra.crew)}" } else { @trip.label() }
+  if @extra is some(extra) {
+    "{@trip.shown_name()}, extra: {names(extra.crew)}"
+  } else {
+    @trip.shown_name()
+  }
 }
 
 fn Bar.detail(self) -> Text {
@@ -106,10 +110,10 @@ fn Bar.labeled(self, is_wide: Bool) -> Labeled {
 
 fn Bar.summary(self) -> Text {
   if @extra is some(extra) {
-    return "{@trip.label()}: extra way out for {names(extra.crew)}, {extra.crossing().times()}"
+    return "{@trip.shown_name()}: extra way out for {names(extra.crew)}, {extra.crossing().times()}"
   }
 
-  "{@trip.label()}: in {@trip.plan.entry().times()}, out {@trip.plan.exit().times()}"
+  "{@trip.shown_name()}: in {@trip.plan.entry().times()}, out {@trip.plan.exit().times()}"
 }
 
 view Hours(window: Span) {
@@ -149,7 +153,7 @@ view Route(bar: Bar, window: Span, narrow: Placing, wide: Placing) {
       <Block crossing={extra.crossing()} crew={extra.crew} tip={bar.summary()} window={window}/>
     } else {
       for crossing in @trip.booked_crossings() key crossing.direction {
-        tip = "{@trip.label()} {crossing.direction.verb}, {crossing.times()}"
+        tip = "{@trip.shown_name()} {crossing.direction.verb}, {crossing.times()}"
         <Block crossing={crossing} crew={@trip.plan.crew} tip={tip} window={window}/>
       }
     }

@@ -35,7 +35,7 @@ pub view MarkButton(listed: ListedTrip) {
 view AskingButton(listed: ListedTrip, mark: Mark) {
   var is_asking = false
 
-  <button aria-label="{mark.label}: {listed.trip.label()}" on.click={@is_asking = true}>
+  <button aria-label="{mark.label}: {listed.trip.shown_name()}" on.click={@is_asking = true}>
     {mark.label}
   </button>
   if not @is_asking { return }
@@ -53,9 +53,9 @@ view MarkInsideDialog(listed: ListedTrip, on.close) {
   // A late crew's question isn't whole until the page knows who is coming out.
   live is_whole = @right_now is not none or dig_clock.now < listed.trip.plan.entry().end
 
-  <dialog.AlertDialog aria-label="Mark {listed.trip.label()} inside?" on.close={on.close()}>
+  <dialog.AlertDialog aria-label="Mark {listed.trip.shown_name()} inside?" on.close={on.close()}>
     <form on.submit={await Server.marking.mark_inside(@decision.seen)}>
-      <h2>"Mark {listed.trip.label()} inside?"</h2>
+      <h2>"Mark {listed.trip.shown_name()} inside?"</h2>
       <p class="muted" aria-live="polite">
         {going_in_note(listed, @right_now?.near else [], dig_clock.now)}
       </p>
@@ -69,7 +69,7 @@ view MarkInsideDialog(listed: ListedTrip, on.close) {
 
 view AccountForDialog(listed: ListedTrip, on.close) {
   live decision = calls.deciding_on(Question(listed.id, listed.trip))
-  live title = "Is all of {listed.trip.label()} on the surface?"
+  live title = "Is all of {listed.trip.shown_name()} on the surface?"
 
   <dialog.AlertDialog aria-label={@title} on.close={on.close()}>
     <form on.submit={await Server.marking.account_for(@decision.seen)}>
@@ -98,9 +98,9 @@ view MarkOutDialog(listed: ListedTrip, on.close) {
     await on.close()
   }
 
-  <dialog.Dialog aria-label="Who of {@trip.label()} is out?" on.close={on.close()}>
+  <dialog.Dialog aria-label="Who of {@trip.shown_name()} is out?" on.close={on.close()}>
     <form on.submit={await mark_out()}>
-      <h2>"Who of {@trip.label()} is out?"</h2>
+      <h2>"Who of {@trip.shown_name()} is out?"</h2>
       <p class="muted">{coming_out_note(@trip, @leaving, dig_clock.now)}</p>
       <CaverTicks legend="On the surface" cavers={@inside} ticked={edit @ticked}/>
       <footer>
@@ -122,7 +122,7 @@ pub view StillInsideButton(listed: ListedTrip) {
   live last = listed.trip.last_out()
   live decision = calls.deciding_on(MarksOut(listed.id, listed.trip, ids_of(@last)))
 
-  if listed.may_manage and @last.any(it => listed.trip.could_have_inside(it.id, dig_clock.now)) {
+  if listed.may_manage and @last.any(it => listed.trip.can_undo_mark_out(it.id, dig_clock.now)) {
     <button on.click={await Server.marking.mark_still_inside(@decision.seen)}>
       if @last == listed.trip.plan.crew {
         "Undo: they're still inside"
@@ -136,7 +136,7 @@ pub view StillInsideButton(listed: ListedTrip) {
 pub view UndoCaverButton(listed: ListedTrip, member: Member) {
   live decision = calls.deciding_on(MarksOut(listed.id, listed.trip, [copy member.id]))
 
-  if listed.may_manage and listed.trip.could_have_inside(member.id, dig_clock.now) {
+  if listed.may_manage and listed.trip.can_undo_mark_out(member.id, dig_clock.now) {
     <button
       class="small"
       aria-label="Undo: {member.name} is still inside"

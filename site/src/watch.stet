@@ -23,7 +23,7 @@ view OverdueAlerts(inside: List<ListedTrip>) {
       <Icon name={icons.siren}/>
       <p>
         <a href="/trips/{listed.id}">
-          <strong>"{listed.trip.label()} is {how_long} overdue."</strong>
+          <strong>"{listed.trip.shown_name()} is {how_long} overdue."</strong>
         </a>
         " {names(listed.trip.cavers_inside())} should have been out by {clock_on(due, dig_clock.today)}."
         <LaterWaysOut trip={listed.trip}/>
@@ -51,7 +51,7 @@ view MissedAlerts(inside: List<ListedTrip>) {
         <Icon name={icons.triangle_alert}/>
         <p>
           <a href="/trips/{listed.id}"><strong>"{names(who)} missed an extra way out."</strong></a>
-          " Still inside with {listed.trip.label()}, and should have come out at {crossing.times_on(dig_clock.today)}."
+          " Still inside with {listed.trip.shown_name()}, and should have come out at {crossing.times_on(dig_clock.today)}."
         </p>
       </div>
     }
@@ -67,7 +67,7 @@ view UnaccountedWarnings(unmarked: List<ListedTrip>) {
       <Icon name={icons.circle_question_mark}/>
       <p>
         <a href="/trips/{listed.id}">
-          <strong>"{listed.trip.label()} is unaccounted for."</strong>
+          <strong>"{listed.trip.shown_name()} is unaccounted for."</strong>
         </a>
         " {listed.trip.plan.names()} should have been out by {clock(due)}{on_day}, but nobody marked them inside."
       </p>

@@ -24,7 +24,7 @@ pub fn enforce(before: State, after: State, edit tx: Tx, now: Minute) {
   proved require kept
 }
 
-// This works out the times for itself. If it called `earliest_marking` or `could_have_inside`, as
+// This works out the times for itself. If it called `earliest_marking` or `can_undo_mark_out`, as
 // the mutations do, a slip in one of those would get past both.
 fn marks_are_on_time(before: State, after: State, now: Minute) -> Bool {
   all_edited(before, after, (_, was, trip) => {
@@ -63,7 +63,7 @@ fn trips_inside_have_someone_inside(before: State, after: State) -> Bool {
 fn keeps_cavers_who_may_be_inside(before: State, after: State, now: Minute) -> Bool {
   after.cavers.all_changes(before.cavers, (caver_id, _, new_row) => {
     new_row is not none or after.reservations.all().values().all(saved => {
-      not (saved.trip.has_inside(caver_id) or saved.trip.could_have_inside(caver_id, now))
+      not (saved.trip.has_inside(caver_id) or saved.trip.can_undo_mark_out(caver_id, now))
     })
   })
 }
