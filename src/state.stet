@@ -109,7 +109,7 @@ pub State is saved_state.Stored {
     history.record(before, edit after, edit tx)
   }
 
-  // This runs after every change, whichever mutation, job or sign-up made it. If a rule is broken,
+  // This runs after every change, whichever mutation or job made it. If a rule is broken,
   // nothing is saved, and the log names the first. Each file in rules/ begins by listing its own: a
   // `keeps_rule` is proved as well as checked, and a `guard_rule` is only checked. To add a rule,
   // copy one of those, and test it in state.tests.
