@@ -1,8 +1,8 @@
-import calls { Edit, Seen }
+import calls { Edit }
 import server/access_test { Customer }
 import server/scenarios { TestClient, anonymous, wait }
 import server/two_worlds
-import ../share/requests { ExtraRequest, Request, Times }
+import ../share/requests { Request, Times }
 import ../share/site_time { clock, day_of, minute_of }
 import ./account { joined, signed_in }
 import ./actor { Actor }
@@ -12,7 +12,7 @@ import ./extras
 import ./main { play }
 import ./people { invited }
 import ./roster
-import ./safety { Limits }
+import ./safety
 import ./timetable
 import ./booking
 

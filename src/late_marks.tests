@@ -1,6 +1,6 @@
 // Marking a crew inside once its way in has ended. Survey comes out at 15:00–15:19.
 import test_tabs { css }
-import server/scenarios { wait }
+import server/scenarios
 import ./dig { Dig }
 import ./main { play }
 

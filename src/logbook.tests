@@ -1,6 +1,6 @@
 import calls { Edit, Seen }
 import test_tabs { css }
-import server/scenarios { becomes_true, wait }
+import server/scenarios { becomes_true }
 import ./booking
 import ./dig { Dig, delay }
 import ./main { play }

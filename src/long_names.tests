@@ -1,7 +1,7 @@
 // Rows have to be readable to their ends, however long their names are.
 import calls { Edit }
 import test_tabs { css }
-import server/scenarios { move_clock, wait }
+import server/scenarios { move_clock }
 import ./dig { Dig }
 import ./main { play }
 import ./people

@@ -3,7 +3,7 @@
 // The model is written from NOTES.md, and calls none of the server's code.
 import calls { Edit, Seen }
 import random
-import server/scenarios { TestClient, kill, start, wait }
+import server/scenarios { kill, start, wait }
 import ../share/delays { Delay, DelayMinutes }
 import ../share/requests { ExtraRequest, Request, Times }
 import ../share/site_time

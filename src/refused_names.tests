@@ -1,6 +1,6 @@
 // Each form and each call refuses a bad name or task. share/naming.tests checks which are bad.
 import calls { Edit }
-import test_tabs { css }
+import test_tabs
 import server/scenarios
 import ../share/requests { Request }
 import ./booking

@@ -1,5 +1,5 @@
 import test_tabs { css }
-import server/scenarios { move_clock, wait }
+import server/scenarios { move_clock }
 import ./booking
 import ./dig { Dig }
 import ./main { play }
