@@ -51,7 +51,7 @@ fn describe_changes(before: State, after: State, is_officer: Bool) -> List<(Text
 }
 
 // The store has no loop over the rows that a change touched, but `all_changes` visits just those.
-// It goes on for as long as it's told true, and then visits none twice.
+// It would stop at a row that got false, and visit that one twice, so every row gets true.
 fn for_each_change<Row: Copy + Owned + Equal, By: store.Indexes<Text, Row>>(
   before: store.Table<Text, Row, store.InMemory, By>,
   after: store.Table<Text, Row, store.InMemory, By>,
